@@ -1,0 +1,123 @@
+// The parts of an answer, in a form where `==` means "says the same thing". The order of an
+// object's members, whitespace, and how a number or a string is spelled are all gone.
+import json
+
+pub type Value =
+  | scalar(Kind, spelling: Text)
+  | list(Kind, items: List<Value>)
+  | object(members: Map<Text, Value>)
+
+// What sort of thing is at a place. Noise can excuse another value of the same kind, but never
+// another kind.
+pub type Kind =
+  | absent
+  | null
+  | boolean
+  | number
+  | string
+  | array
+  | object
+  | repeated  // the values of a name that's given more than once
+
+pub table Kind.label(self) -> Text {
+  :absent   => "nothing"
+  :null     => "null"
+  :boolean  => "a boolean"
+  :number   => "a number"
+  :string   => "a string"
+  :array    => "a list"
+  :object   => "an object"
+  :repeated => "a repeated name"
+}
+
+pub fn kind_of(value: read Value?) -> Kind {
+  match value {
+    none => :absent
+    some(:scalar(kind, _)) | some(:list(kind, _)) => kind
+    some(:object(_)) => :object
+  }
+}
+
+pub fn string(text: Str) -> Value { :scalar(:string, json.quote(text)) }
+
+// Adds a member. If the name is taken, both values are kept.
+pub fn add_member(edit members: Map<Text, Value>, name: Str, take value: Value) {
+  if edit members.get(name) is some(:list(:repeated, values)) { return values.push(value) }
+  earlier = members.swap_remove(name) else return members.put(name, value)
+  members[name] = :list(:repeated, [earlier, value])
+}
+
+// Every walk over a Value is recursive, so its depth has to fit on the stack.
+const max_json_depth = 1000
+
+// Returns none if `source` isn't JSON, or if reading it would lose something.
+pub fn from_json(source: [u8]) -> Value? {
+  options = json.Options { max_depth: max_json_depth, allow_duplicates: true }
+  document = json.parse_with(source, options) catch _ { return none }
+  from_node(document.root())
+}
+
+// The JSON reader turns every half of a surrogate pair into this, which would make them all equal.
+const replacement = "\u{fffd}"
+
+fn from_node(node: json.Node) -> Value? {
+  match node.value() {
+    :missing | :raw => none
+    :null => :scalar(:null, "null")
+    :bool(truth) => :scalar(:boolean, "{truth}")
+    :number(digits) => :scalar(:number, try normalized(digits))
+    :text(text) if text.contains(replacement) => :scalar(:string, try normalized(node.json()))
+    :text(text) => string(text)
+    :list(nodes) => {
+      var items = List<Value>()
+      for item in nodes { items.push(try from_node(item)) }
+      :list(:array, items)
+    }
+    :object(entries) => {
+      var members = Map<Text, Value>()
+      for entry in entries {
+        if entry.name.contains(replacement) and json.has_lone_surrogate(node.json()) { return none }
+        add_member(edit members, entry.name, try from_node(entry.value))
+      }
+
+      :object(members)
+    }
+  }
+}
+
+fn normalized(source: Str) -> Text? {
+  json.normalize(source) catch _ { none }
+}
+
+// Writes the value on one line, as JSON where it can. Equal values are written alike.
+pub fn Value.show(self) -> Text {
+  var out = ""
+  @write(edit out)
+  out
+}
+
+fn Value.write(self, edit out: Text) {
+  match self {
+    :scalar(_, spelling) => out.add(spelling)
+    :list(kind, items) => {
+      if kind is :repeated { out.add("repeated ") }
+      out.push('[')
+      for index, item in items {
+        if index > 0 { out.push(',') }
+        item.write(edit out)
+      }
+
+      out.push(']')
+    }
+    :object(members) => {
+      out.push('{')
+      for index, name in members.keys().sorted() {
+        if index > 0 { out.push(',') }
+        out.add("{json.quote(name)}:")
+        members[name].write(edit out)
+      }
+
+      out.push('}')
+    }
+  }
+}
