@@ -5,7 +5,9 @@ import json
 pub type Value =
   | scalar(Kind, spelling: Text)
   | list(Kind, items: List<Value>)
-  | object(members: Map<Text, Value>)
+  | object(members: List<Member>)  // sorted by name, as `object` leaves them
+
+pub data Member { name: Text, value: Value }
 
 // What sort of thing is at a place. Noise can excuse another value of the same kind, but never
 // another kind.
@@ -40,11 +42,21 @@ pub fn kind_of(value: read Value?) -> Kind {
 
 pub fn string(text: Str) -> Value { :scalar(:string, json.quote(text)) }
 
-// Adds a member. If the name is taken, both values are kept.
-pub fn add_member(edit members: Map<Text, Value>, name: Str, take value: Value) {
-  if edit members.get(name) is some(:list(:repeated, values)) { return values.push(value) }
-  earlier = members.swap_remove(name) else return members.put(name, value)
-  members[name] = :list(:repeated, [earlier, value])
+// If several members have the same name, all their values are kept.
+pub fn object(take given: List<Member>) -> Value {
+  given.sort_by(it => it.name[..])
+  are_distinct = every at in 1..given.size { given[at - 1].name != given[at].name }
+  if are_distinct { return :object(given) }
+
+  :object(given.chunks_by(it => it.name[..]).map(namesakes => {
+    if namesakes is [only] { return only }
+    Member { name: namesakes[0].name, value: :list(:repeated, namesakes.map(it => it.value)) }
+  }))
+}
+
+pub fn member(members: [Member], name: Str) -> read Value? {
+  found = try members.get(members.partition_point(it => it.name < name))
+  if found.name == name { found.value } else { none }
 }
 
 // Every walk over a Value is recursive, so its depth has to fit on the stack.
@@ -74,13 +86,13 @@ fn from_node(node: json.Node) -> Value? {
       :list(:array, items)
     }
     :object(entries) => {
-      var members = Map<Text, Value>()
+      var members = List<Member>()
       for entry in entries {
         if entry.name.contains(replacement) and json.has_lone_surrogate(node.json()) { return none }
-        add_member(edit members, entry.name, try from_node(entry.value))
+        members.push(Member { name: entry.name, value: try from_node(entry.value) })
       }
 
-      :object(members)
+      object(members)
     }
   }
 }
@@ -111,10 +123,10 @@ fn Value.write(self, edit out: Text) {
     }
     :object(members) => {
       out.push('{')
-      for index, name in members.keys().sorted() {
+      for index, it in members {
         if index > 0 { out.push(',') }
-        out.add("{json.quote(name)}:")
-        members[name].write(edit out)
+        out.add("{json.quote(it.name)}:")
+        it.value.write(edit out)
       }
 
       out.push('}')

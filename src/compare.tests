@@ -1,0 +1,58 @@
+import ./samples { Sample, parsed }
+
+// Returns a line for each difference, and then one for each noisy place.
+fn found(first: Str, new: Str, second: Str) -> List<Text> {
+  findings = compare(parsed(first), parsed(new), parsed(second))
+  findings.differences.map(it => "{it.path} {it.was else "-"} > {it.now else "-"}")
+    + findings.noisy_places.map(place => "noise {place}")
+}
+
+fn found_when_steady(steady: Str, new: Str) -> List<Text> { found(steady, new, steady) }
+
+fn changes(steady: Str, new: Str) -> List<Change> {
+  compare(parsed(steady), parsed(new), parsed(steady)).differences.map(it => it.cause.change)
+}
+
+test "each nested difference is found where it is" {
+  (steady, new) = (`{"a":{"b":[1,2]},"c":null,"d":1}`, `{"a":{"b":[1,3]},"d":"1","e":{}}`)
+  expect found_when_steady(steady, new) == ["a.b[1] 2 > 3", "c null > -", `d 1 > "1"`, `e - > {}`]
+  expect changes(steady, new) == [:other_value, :missing, :other_kind(:number, :string), :added]
+}
+
+test "a value that varies excuses only itself" {
+  expect found(`{"t":1,"n":5}`, `{"t":2,"n":6}`, `{"t":3,"n":5}`) == ["n 5 > 6", "noise t"]
+  expect found(`[{"n":1},{"n":5}]`, `[{"n":2},{"n":6}]`, `[{"n":3},{"n":5}]`)
+    == ["[1].n 5 > 6", "noise [].n"]
+}
+
+test "a value that varies still has to be there, and of the same kind" {
+  expect found(`{"t":1}`, `{}`, `{"t":3}`) == ["t 1 > -"]
+  expect found(`{"t":1}`, `{"t":null}`, `{"t":3}`) == ["t 1 > null"]
+  expect found(`{}`, `{"t":"x"}`, `{"t":3}`) == [`t 3 > "x"`]
+}
+
+test "a field that comes and goes is noise" {
+  expect found(`{"t":1}`, each(`{}`, `{"t":2}`), `{}`) == ["noise t"]
+}
+
+test "duplicates count" {
+  expect found_when_steady("[1,1]", "[1]") == ["[1] 1 > -"]
+  expect found_when_steady("[1]", "[1,1]") == ["[1] - > 1"]
+}
+
+test "the deepest JSON can be compared" {
+  (opening, closing) = ("[".repeat(1000), "]".repeat(1000))
+  expect changes("{opening}1{closing}", "{opening}2{closing}") == [:other_value]
+}
+
+test "if the old server is steady, any change is reported" (steady: Sample, new: Sample) {
+  findings = compare(steady.value(), new.value(), steady.value())
+  expect findings.differences.is_empty() == (new.value() == steady.value())
+  expect findings.noisy_places.is_empty()
+}
+
+test "either of the old server's answers is accepted" (first: Sample, second: Sample) {
+  findings = compare(first.value(), each(first, second).value(), second.value())
+  expect findings.differences.is_empty()
+  expect findings.noisy_places.is_empty() == (first.value() == second.value())
+}
