@@ -1,6 +1,8 @@
 // The parts of an answer, in a form where `==` means "says the same thing". The order of an
 // object's members, whitespace, and how a number or a string is spelled are all gone.
+import codec
 import json
+import sha256
 
 pub type Value =
   | scalar(Kind, spelling: Text)
@@ -20,6 +22,9 @@ pub type Kind =
   | array
   | object
   | repeated  // the values of a name that's given more than once
+  | lines  // a body that's text but not JSON
+  | bytes
+  | status(u16)  // Each status is a kind of its own, so that no third one passes for noise.
 
 pub table Kind.label(self) -> Text {
   :absent   => "nothing"
@@ -30,6 +35,9 @@ pub table Kind.label(self) -> Text {
   :array    => "a list"
   :object   => "an object"
   :repeated => "a repeated name"
+  :lines => "plain text"
+  :bytes => "binary data"
+  :status(code) => "{code}"
 }
 
 pub fn kind_of(value: read Value?) -> Kind {
@@ -41,6 +49,10 @@ pub fn kind_of(value: read Value?) -> Kind {
 }
 
 pub fn string(text: Str) -> Value { :scalar(:string, json.quote(text)) }
+
+pub fn binary(bytes: [u8]) -> Value {
+  :scalar(:bytes, "<{bytes.size.with_noun("byte", "bytes")}, SHA-256 {codec.hex(sha256.sha256(bytes))}>")
+}
 
 // If several members have the same name, all their values are kept.
 pub fn object(take given: List<Member>) -> Value {

@@ -1,0 +1,89 @@
+// Turns the result of a call into an answer to compare, or into the reason why there's none.
+import web
+import ./value { Member, Value }
+
+// `value` is an object with the members status, headers and, unless it's empty, body.
+pub data Answer { status: u16, body_size: Size, value: Value }
+
+pub type Reply = answered(Answer) | failed(reason: Text)
+
+pub fn reply_of(sent: web.SendResult, is_head: Bool) -> Reply {
+  // A call that was refused, lost, late or cut off is no answer, and nor is an error of the
+  // server's.
+  claim if result is :answered(_) {
+    sent is :response(response)
+      and not response.truncated
+      and response.status < 500
+      and response.status != 408
+      and response.status != 429
+  }
+
+  :response(response) = sent else return :failed(sent.describe())
+  if response.truncated { return :failed("the body was cut off") }
+  if response.status >= 500 or response.status is 408 | 429 {
+    return :failed("status {response.status}")
+  }
+
+  var parts: List<Member> = [
+    Member { name: "status", value: :scalar(:status(response.status), "{response.status}") },
+    Member { name: "headers", value: headers_value(response.headers, is_head) },
+  ]
+
+  says_json = (response.header("content-type") else "").lower_ascii().contains("json")
+  has_body = not is_head and response.status is not (204 | 304)
+  parsed = json_value(response.body, says_json)
+
+  // With no length given, a body that broke off looks whole. Broken JSON gives it away.
+  if has_body and says_json and parsed is none and response.maybe_truncated {
+    return :failed("the connection closed, and the body isn't whole JSON")
+  }
+
+  if not response.body.is_empty() {
+    parts.push(Member { name: "body", value: parsed else plain_value(response.body) })
+  }
+
+  :answered(Answer {
+    status: response.status,
+    body_size: response.body.size,
+    value: value.object(parts),
+  })
+}
+
+fn headers_value(headers: web.Headers, is_head: Bool) -> Value {
+  var members = List<Member>()
+  for (spelled, content) in headers.raw() {
+    name = spelled.lower_ascii()
+    if not is_framing(name, is_head) { members.push(Member { name, value: text_value(content) }) }
+  }
+
+  value.object(members)
+}
+
+// These say how an answer is carried, and are no part of it. But a HEAD has no body to compare, so
+// its length stands for that.
+fn is_framing(name: Str, is_head: Bool) -> Bool {
+  match name {
+    "connection" | "keep-alive" | "transfer-encoding" => true
+    "content-length" => not is_head
+    else => false
+  }
+}
+
+// Some servers mislabel their JSON. Even so, plain text such as 1.10 mustn't be read as a number.
+fn json_value(body: [u8], says_json: Bool) -> Value? {
+  if says_json or body.trim_start().first() is some('{' | '[') {
+    value.from_json(body)
+  } else {
+    none
+  }
+}
+
+// Text is compared by lines, so that one line that varies doesn't excuse the rest.
+fn plain_value(body: [u8]) -> Value {
+  if body.has(0) { return value.binary(body) }
+  :list(:lines, body.split('\n').map(line => text_value(line)))
+}
+
+fn text_value(bytes: [u8]) -> Value {
+  if bytes.utf8() is some(text) { value.string(text) } else { value.binary(bytes) }
+}

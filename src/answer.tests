@@ -1,0 +1,59 @@
+const json_type: [(Str, Str)] = [("Content-Type", "application/json")]
+
+fn shown(sent: web.SendResult, is_head: Bool = false) -> Text {
+  match reply_of(sent, is_head) {
+    :answered(answer) => answer.value.show()
+    :failed(reason) => "failed: {reason}"
+  }
+}
+
+fn response(body: [u8], headers: [(Str, Str)] = []) -> web.Response {
+  web.Response { status: 200, body: copy body, headers: web.Headers.of(headers) }
+}
+
+test "an answer has its status, headers and body" {
+  expect shown(web.reply(404, `{"a": 1.0}`, json_type))
+    == `{"body":{"a":1},"headers":{"content-type":"application/json"},"status":404}`
+}
+
+test "repeated headers are kept, and framing isn't" {
+  headers: [(Str, Str)] = [
+    ("Vary", "a"),
+    ("Content-Length", "0"),
+    ("vary", "a"),
+    ("Connection", "close"),
+  ]
+  expect shown(web.reply(200, "", headers))
+    == `{"headers":{"vary":repeated ["a","a"]},"status":200}`
+  expect shown(web.reply(200, "", headers), is_head: true).contains(`"content-length":"0"`)
+}
+
+test "a body that isn't JSON is compared exactly" {
+  expect shown(web.reply(200, "1.10")).contains(`"body":["1.10"]`)
+  expect shown(web.reply(200, "a\r\nb\n")).contains(`"body":["a\r","b",""]`)
+  expect shown(web.reply(200, `{"a":`, json_type)).contains(`"body":["{\"a\":"]`)
+  expect shown(:response(response([0xfe]))) != shown(:response(response([0xff])))
+  expect shown(:response(response([0, 1]))).contains(`"body":<2 bytes, SHA-256 b413f47d`)
+}
+
+test "JSON is recognized without its label" {
+  expect shown(web.reply(200, ` [1.0]`)).contains(`"body":[1]`)
+}
+
+test "an error of the server's is no answer" {
+  status: u16 = each(408, 429, 500, 503)
+  expect shown(web.reply(status)) == "failed: status {status}"
+}
+
+test "a call that broke is no answer" {
+  sent: web.SendResult = each(:timed_out, :lost(:no_response), :truncated(200, :ended_early))
+  expect reply_of(sent, false) is :failed(_)
+}
+
+test "JSON that ends early, with no length to check, is no answer" {
+  cut = web.Response { ..response(each(`{"a":`, ""), json_type), maybe_truncated: true }
+  expect reply_of(:response(cut), false) is :failed(_)
+
+  whole = web.Response { ..response(`{"a":1}`, json_type), maybe_truncated: true }
+  expect reply_of(:response(whole), false) is :answered(_)
+}
