@@ -1,0 +1,45 @@
+// Calls the two servers.
+import system
+import web
+import ./answer { Reply }
+import ./requests { Request }
+
+pub type Servers { old_server: Server, new_server: Server }
+
+// In the order in which they were asked for.
+pub data Replies { first: Reply, new: Reply, second: Reply }
+
+type Server { client: web.Client }
+
+pub fn at(old_url: Url, new_url: Url, timeout: Duration) -> Servers {
+  Servers {
+    old_server: Server { client: web.Client { site: web.site(old_url), timeout } },
+    new_server: Server { client: web.Client { site: web.site(new_url), timeout } },
+  }
+}
+
+// This is false for a path such as /a/../b, which could lead out of a server's address.
+pub fn Servers.can_send(self, request: Request) -> Bool {
+  @old_server.path_of(request) is not none and @new_server.path_of(request) is not none
+}
+
+// The new server is asked between the two calls to the old one, so that anything that changed
+// meanwhile shows as the old server disagreeing with itself.
+pub fn Servers.ask(self, request: Request) -> Replies {
+  first = @old_server.call(request)
+  new = @new_server.call(request)
+  second = @old_server.call(request)
+  Replies { first, new, second }
+}
+
+// A call isn't retried, since that would hide a server that only sometimes answers.
+fn Server.call(self, request: Request) -> Reply {
+  path = @path_of(request) else return :failed("the path can't be sent")
+  sent = @client.send(path, web.Request { method: request.method.word, max_body: system.no_limit })
+  answer.reply_of(sent, request.method is :head)
+}
+
+fn Server.path_of(self, request: Request) -> Url? {
+  base = try @client.site.address_of("/")
+  @client.site.path_to("{base.trim_suffix("/")}{request.target}")
+}

@@ -1,0 +1,24 @@
+fn two_servers() -> Servers { at("http://old.example", "http://new.example/v2/", 1s) }
+
+fn get(target: Str) -> Request { Request { line: 1, method: :get, target } }
+
+test "the old server is asked, then the new, then the old again" {
+  var http = web.FakeHttp { replies: [web.reply(200), web.reply(301), :timed_out] }
+  with Http = edit http {
+    replies = two_servers().ask(get("/a%2Fb?q=x+y"))
+    expect replies.first is :answered(first) and first.status == 200
+    expect replies.new is :answered(new) and new.status == 301
+    expect replies.second is :failed(_)
+  }
+
+  expect http.sent.map(it => "{it.method} {it.url}") == [
+    "GET http://old.example/a%2Fb?q=x+y",
+    "GET http://new.example/v2/a%2Fb?q=x+y",
+    "GET http://old.example/a%2Fb?q=x+y",
+  ]
+}
+
+test "a path can't lead out of a server's address" {
+  expect two_servers().can_send(get(each("/", "/a/", "/a//b?x=[1]")))
+  expect not two_servers().can_send(get(each("/../admin", "/%2e%2e/admin", "//other.example/")))
+}
