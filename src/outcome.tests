@@ -1,0 +1,40 @@
+import web
+import ./answer
+
+fn outcome(first: web.SendResult, new: web.SendResult, second: web.SendResult) -> Outcome {
+  outcome_of(Replies {
+    first: answer.reply_of(first, false),
+    new: answer.reply_of(new, false),
+    second: answer.reply_of(second, false),
+  })
+}
+
+test "the same refusal is a match, but the same breakdown isn't" {
+  expect outcome(web.reply(404), web.reply(404), web.reply(404)) is :matched(_)
+  expect outcome(web.reply(503), web.reply(503), web.reply(503)) == :unanswered([
+    Failure { server: :old_server, reason: "status 503" },
+    Failure { server: :new_server, reason: "status 503" },
+  ])
+}
+
+test "a match needs the old server's second answer too" {
+  expect outcome(web.reply(200), web.reply(200), :timed_out) is :unanswered(_)
+}
+
+test "another status is the one difference" {
+  found = web.reply(200, `{"a":1,"b":2}`)
+  expect outcome(found, web.reply(404, `{"error":1}`), found) is :differed(comparison)
+    and comparison.findings.differences.map(it => it.cause.change)
+      == [:other_kind(:status(200), :status(404))]
+}
+
+test "a status that varies excuses only the two that were seen" {
+  expect outcome(web.reply(200), web.reply(each(200, 404)), web.reply(404)) is :matched(_)
+  expect outcome(web.reply(200), web.reply(403), web.reply(404)) is :differed(_)
+}
+
+test "in plain text, a line that varies excuses only itself" {
+  (first, second) = (web.reply(200, "at 1\nok"), web.reply(200, "at 3\nok"))
+  expect outcome(first, web.reply(200, "at 2\nok"), second) is :matched(_)
+  expect outcome(first, web.reply(200, "at 2\nbad"), second) is :differed(_)
+}

@@ -1,0 +1,98 @@
+// Adds up the outcomes of all the requests. The order in which they're added doesn't matter.
+import ./compare { Cause, Difference }
+import ./outcome { Comparison, Failure, Outcome }
+import ./requests { Request }
+
+pub type Tally {
+  pub readonly matched: Int = 0,
+  pub readonly differed: Int = 0,
+  pub readonly unanswered: Int = 0,
+  pub readonly matched_by_status: Map<u16, Int> = Map(),
+  pub readonly groups: Map<Cause, Group> = Map(),
+  pub readonly failures: Map<Failure, List<Request>> = Map(),
+  // For each general path, the number of requests in which the old server varied there.
+  pub readonly noise: Map<Text, Int> = Map(),
+}
+
+// `count` is of differences, and `lines` are those of the requests that had any.
+pub data Group { count: Int, lines: Set<Int>, smallest: Example }
+
+pub data Example { request: Request, body_sizes: Int, difference: Difference }
+
+pub fn Tally.new() -> Tally { Tally {} }
+
+pub fn Tally.add(edit self, request: Request, outcome: Outcome) {
+  claim @matched == old @matched + if outcome is :matched(_) { 1 } else { 0 }
+  claim @differed == old @differed + if outcome is :differed(_) { 1 } else { 0 }
+  claim @unanswered == old @unanswered + if outcome is :unanswered(_) { 1 } else { 0 }
+
+  match outcome {
+    :matched(comparison) => {
+      @matched += 1
+      @matched_by_status.increment(comparison.status)
+      add_noise(edit @noise, comparison)
+    }
+    :differed(comparison) => {
+      @differed += 1
+      add_noise(edit @noise, comparison)
+      for difference in comparison.findings.differences {
+        add_example(edit @groups, Example {
+          request,
+          body_sizes: comparison.body_sizes,
+          difference,
+        })
+      }
+    }
+    :unanswered(failures) => {
+      @unanswered += 1
+      for failure in failures { @failures.get_or_insert(failure, []).push(request) }
+    }
+  }
+}
+
+fn add_noise(edit noise: Map<Text, Int>, comparison: Comparison) {
+  for place in comparison.findings.noisy_places { noise.increment(place) }
+}
+
+fn add_example(edit groups: Map<Cause, Group>, take example: Example) {
+  spec given = old example
+  spec cause = given.difference.cause
+
+  // The first difference with a cause starts a group.
+  claim if not (old groups).has(cause) {
+    groups.get(cause) is some(group) and group.count == 1 and group.smallest == given
+  }
+
+  // A later one is counted, and the group keeps whichever example is smaller.
+  claim if (old groups).get(cause) is some(before) {
+    groups.get(cause) is some(group)
+      and group.count == before.count + 1
+      and (group.smallest == given or group.smallest == before.smallest)
+      and group.smallest.body_sizes == min(given.body_sizes, before.smallest.body_sizes)
+  }
+
+  claim every other: Cause {
+    other == cause or identical(groups.get(other), (old groups).get(other))
+  }
+
+  line = example.request.line
+  if edit groups.get(example.difference.cause) is some(group) {
+    group.count += 1
+    group.lines.add(line)
+    if example.rank() < group.smallest.rank() { group.smallest = example }
+  } else {
+    key = copy example.difference.cause
+    groups[key] = Group { count: 1, lines: Set.of([line]), smallest: example }
+  }
+}
+
+fn Example.rank(self) -> (Int, Int, Int) {
+  value_sizes = (@difference.was?.size else 0) + (@difference.now?.size else 0)
+  (@body_sizes, value_sizes, @request.line)
+}
+
+pub fn Tally.exit_code(self) -> u8 {
+  claim (result == 0) == (@matched > 0 and @differed == 0 and @unanswered == 0)
+
+  if @differed != 0 { 1 } else if @unanswered != 0 or @matched <= 0 { 3 } else { 0 }
+}
