@@ -1,14 +1,10 @@
-// Decides what three values at one place mean. Here and elsewhere, `first` and `second` are from the
-// old server's two answers, and none means that an answer has nothing at that place.
+// Decides what three values at one place mean. Here and elsewhere, `first` and `second` are from
+// the old server's two answers, and none means that an answer has nothing at that place.
 import ./value { Kind, Value, kind_of }
 
 pub type Verdict = same | noise | real(Change)
 
-pub type Change =
-  | missing
-  | added
-  | other_kind(was: Kind, now: Kind)
-  | other_value
+pub type Change = missing | added | other_kind(was: Kind, now: Kind) | other_value
 
 pub fn judge(first: read Value?, new: read Value?, second: read Value?) -> Verdict {
   claim (result is :same) == (first == second and new == first)

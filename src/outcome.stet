@@ -2,10 +2,7 @@
 import ./compare { Findings, compare }
 import ./servers { Replies }
 
-pub type Outcome =
-  | matched(Comparison)
-  | differed(Comparison)
-  | unanswered(List<Failure>)
+pub type Outcome = matched(Comparison) | differed(Comparison) | unanswered(List<Failure>)
 
 // `status` is the new server's, and `body_sizes` adds up the first old body and the new one.
 pub data Comparison { status: u16, body_sizes: Int, findings: Findings }
@@ -13,8 +10,8 @@ pub data Comparison { status: u16, body_sizes: Int, findings: Findings }
 pub data Failure { server: Role, reason: Text }
 
 pub table Role | label: Str {
-  old_server | "old"
-  new_server | "new"
+  old_server   | "old"
+  new_server   | "new"
 }
 
 pub fn outcome_of(replies: Replies) -> Outcome {
@@ -22,8 +19,8 @@ pub fn outcome_of(replies: Replies) -> Outcome {
   claim (result is :unanswered(_))
     == (replies.first is :failed(_) or replies.new is :failed(_) or replies.second is :failed(_))
 
-  (:answered(first), :answered(new), :answered(second)) = (replies.first, replies.new, replies.second)
-    else return :unanswered(failures(replies))
+  (:answered(first), :answered(new), :answered(second)) =
+    (replies.first, replies.new, replies.second) else return :unanswered(failures(replies))
 
   var findings = compare(first.value, new.value, second.value)
   is_match = findings.differences.is_empty()
@@ -33,7 +30,12 @@ pub fn outcome_of(replies: Replies) -> Outcome {
     findings.differences.retain(it => it.path == "status")
   }
 
-  comparison = Comparison { status: new.status, body_sizes: first.body_size + new.body_size, findings }
+  comparison = Comparison {
+    status: new.status,
+    body_sizes: first.body_size + new.body_size,
+    findings,
+  }
+
   if is_match { :matched(comparison) } else { :differed(comparison) }
 }
 
@@ -41,6 +43,9 @@ fn failures(replies: Replies) -> List<Failure> {
   var found = List<Failure>()
   if replies.first is :failed(reason) { found.push(Failure { server: :old_server, reason }) }
   if replies.new is :failed(reason) { found.push(Failure { server: :new_server, reason }) }
-  if replies.second is :failed(reason) { found.push_unique(Failure { server: :old_server, reason }) }
+  if replies.second is :failed(reason) {
+    found.push_unique(Failure { server: :old_server, reason })
+  }
+
   found
 }

@@ -13,8 +13,9 @@ pub fn Sample.value(self) -> Value {
     :null => parsed("null")
     :number(digit) => parsed("{digit}")
     :list(items) => :list(:array, items.map(item => item.value()))
-    :object(members) => value.object(
-      members.map(((name, item)) => value.Member { name: name.name, value: item.value() })
-    )
+    :object(members) => value.object(members.map(((name, item)) => value.Member {
+      name: name.name,
+      value: item.value(),
+    }))
   }
 }

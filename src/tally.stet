@@ -91,6 +91,20 @@ fn Example.rank(self) -> (Int, Int, Int) {
   (@body_sizes, value_sizes, @request.line)
 }
 
+// The groups that touch the most requests come first.
+pub fn Tally.sorted_groups(self) -> List<Group> {
+  @groups.values().sorted_by(group => {
+    (-group.lines.size, group.smallest.difference.cause.place[..], group.smallest.request.line)
+  })
+}
+
+// Each failure comes with its requests, and both are in the order of the list.
+pub fn Tally.sorted_failures(self) -> List<(Failure, List<Request>)> {
+  @failures
+    .map((failure, failed) => (failure, failed.sorted_by(it => it.line)))
+    .sorted_by(it => (it.1[0].line, Int(it.0.server), it.0.reason[..]))
+}
+
 pub fn Tally.exit_code(self) -> u8 {
   claim (result == 0) == (@matched > 0 and @differed == 0 and @unanswered == 0)
 

@@ -22,21 +22,21 @@ pub type Kind =
   | array
   | object
   | repeated  // the values of a name that's given more than once
-  | lines  // a body that's text but not JSON
+  | lines     // a body that's text but not JSON
   | bytes
   | status(u16)  // Each status is a kind of its own, so that no third one passes for noise.
 
 pub table Kind.label(self) -> Text {
-  :absent   => "nothing"
-  :null     => "null"
-  :boolean  => "a boolean"
-  :number   => "a number"
-  :string   => "a string"
-  :array    => "a list"
-  :object   => "an object"
-  :repeated => "a repeated name"
-  :lines => "plain text"
-  :bytes => "binary data"
+  :absent       => "nothing"
+  :null         => "null"
+  :boolean      => "a boolean"
+  :number       => "a number"
+  :string       => "a string"
+  :array        => "a list"
+  :object       => "an object"
+  :repeated     => "a repeated name"
+  :lines        => "plain text"
+  :bytes        => "binary data"
   :status(code) => "{code}"
 }
 
@@ -51,7 +51,10 @@ pub fn kind_of(value: read Value?) -> Kind {
 pub fn string(text: Str) -> Value { :scalar(:string, json.quote(text)) }
 
 pub fn binary(bytes: [u8]) -> Value {
-  :scalar(:bytes, "<{bytes.size.with_noun("byte", "bytes")}, SHA-256 {codec.hex(sha256.sha256(bytes))}>")
+  :scalar(
+    :bytes,
+    "<{bytes.size.with_noun("byte", "bytes")}, SHA-256 {codec.hex(sha256.sha256(bytes))}>",
+  )
 }
 
 // If several members have the same name, all their values are kept.

@@ -1,0 +1,106 @@
+// Writes a tally for people to read.
+import printf
+import ./judge { Change }
+import ./requests { Request }
+import ./tally { Group, Tally }
+
+pub fn text(tally: Tally) -> Text {
+  var lines = summary(tally)
+  if not tally.groups.is_empty() { lines.append(["", "Differences, by cause"]) }
+  for index, group in tally.sorted_groups() { lines.append(group_lines(index + 1, group, tally)) }
+
+  if not tally.failures.is_empty() { lines.append(["", "Unanswered"]) }
+  for (failure, failed) in tally.sorted_failures() {
+    lines.push("  {failure.server.label} server: {failure.reason}")
+    lines.push("    {count_of_requests(failed.size)}, first {located(failed[0])}")
+  }
+
+  if not tally.noise.is_empty() {
+    lines.append(["", "Noise, where the old server disagreed with itself"])
+  }
+
+  for place in tally.noise.keys().sorted() {
+    lines.push("  {place}, in {count_of_requests(tally.noise[place])}")
+  }
+
+  // Much of this came from the servers, and mustn't be able to steer a terminal.
+  lines.map(line => printf.replace_control_chars(line) + "\n").join("")
+}
+
+fn summary(tally: Tally) -> List<Text> {
+  total = count_of_requests(tally.matched + tally.differed + tally.unanswered)
+  var lines: List<Text> = [
+    "{total}: {tally.matched} matched, {tally.differed} differed, {tally.unanswered} unanswered",
+  ]
+
+  // This gives away a run in which both servers only ever said 401 or 404.
+  statuses = tally.matched_by_status.keys()
+    .sorted()
+    .map(status => "{tally.matched_by_status[status]} with status {status}")
+  if not statuses.is_empty() { lines.push("Matched: {statuses.join(", ")}") }
+  lines
+}
+
+fn group_lines(number: Int, group: Group, tally: Tally) -> List<Text> {
+  difference = group.smallest.difference
+  cause = difference.cause
+  (was, now) = excerpts(difference.was else "(nothing)", difference.now else "(nothing)")
+  var lines: List<Text> = [
+    "",
+    "{number}. {cause.place}: {describe(cause.change)}",
+    "   {group.count.with_noun("time", "times")} in {count_of_requests(group.lines.size)}",
+    "   smallest: {located(group.smallest.request)}",
+    "   at:  {difference.path}",
+    "   old: {was}",
+    "   new: {now}",
+  ]
+
+  if cause.change is :other_value and tally.noise.has(cause.place) {
+    lines.push("   The old server held steady here, though this field varied elsewhere.")
+  }
+
+  lines
+}
+
+table describe(change: Change) -> Text {
+  :missing              => "missing from the new answer"
+  :added                => "only in the new answer"
+  :other_kind(was, now) => "{was.label()} became {now.label()}"
+  :other_value          => "another value"
+}
+
+fn count_of_requests(count: Int) -> Text { count.with_noun("request", "requests") }
+
+fn located(request: Request) -> Text { "{request.show()} (line {request.line})" }
+
+const excerpt_bytes = 120
+const context_bytes = 30
+
+// Shortens two long values to the part where they begin to differ.
+fn excerpts(was: Str, now: Str) -> (Text, Text) {
+  if was.size <= excerpt_bytes and now.size <= excerpt_bytes { return (was, now) }
+  var shared_size = 0
+  while shared_size < min(was.size, now.size) and was[shared_size] == now[shared_size] {
+    shared_size += 1
+  }
+
+  start = was.first_bytes(max(shared_size - context_bytes, 0)).size
+  (excerpt(was, start), excerpt(now, start))
+}
+
+fn excerpt(whole: Str, start: Int) -> Text {
+  part = whole[start..].first_bytes(excerpt_bytes)
+  "{if start > 0 { "…" } else { "" }}{part}{if start + part.size < whole.size { "…" } else { "" }}"
+}
+
+test "long values are cut to where they differ" {
+  (before, after) = ("é".repeat(100), "z".repeat(200))
+  (was, now) = excerpts("{before}à{after}", "{before}è")
+  expect was == "…{"é".repeat(15)}à{"z".repeat(88)}…"
+  expect now == "…{"é".repeat(15)}è"
+}
+
+test "excerpts of different values are different" (start: Text, one: Text, other: Text) {
+  (was, now) = excerpts(start.repeat(40) + one, start.repeat(40) + other)
+  expect (was == now) == (one == other)
+}
