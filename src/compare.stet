@@ -1,5 +1,8 @@
 // Walks the old server's two answers and the new server's side by side, and judges each place.
 import ./judge { Change, judge }
+import ./keys
+import ./order { Positions }
+import ./pairing { Label, Row }
 import ./path { Step }
 import ./value { Member, Value, member }
 
@@ -63,12 +66,66 @@ fn Walk.visit_members(edit self, first: [Member], new: [Member], second: [Member
 }
 
 fn Walk.visit_items(edit self, first: [Value], new: [Value], second: [Value]) {
-  for index in 0..max(new.size, max(first.size, second.size)) {
-    @steps.push(:index(index))
-    @visit(first.get(index), new.get(index), second.get(index))
+  key = keys.choose(first, new, second)
+  labels = Labels { first: key.labels(first), new: key.labels(new), second: key.labels(second) }
+  rows = pairing.pair(labels.first, labels.new, labels.second)
+  shared_keys = if key is :position { Set<Str>() } else { labels.keys_in_all() }
+
+  for row in rows {
+    (index, label) = labels.of(row)
+    @steps.push(if key is :fields(_) { :key(label.key) } else { :index(index) })
+    (a, n, b) = (item_at(first, row.first), item_at(new, row.new), item_at(second, row.second))
+    verdict = judge(a, n, b)
+    if verdict is :real(:missing) and shared_keys.has(label.key) {
+      @record(:fewer_copies, a?.show(), none)
+    } else if verdict is :real(:added) and shared_keys.has(label.key) {
+      @record(:more_copies, none, n?.show())
+    } else {
+      @visit(a, n, b)
+    }
+
     _ = @steps.pop()
   }
+
+  @check_order(rows, labels)
 }
+
+fn item_at(items: [Value], index: Size?) -> read Value? { items[try index] }
+
+type Labels { first: List<Label>, new: List<Label>, second: List<Label> }
+
+// Returns a row's position and label, from an old answer if one has the item.
+fn Labels.of(self, row: Row) -> (Size, read Label) {
+  if row.first is some(index) { return (index, @first[index]) }
+  if row.second is some(index) { return (index, @second[index]) }
+  index = row.new else panic("a row has at least one item")
+  (index, @new[index])
+}
+
+fn Labels.keys_in_all(self) -> Set<Str> {
+  keys_in(@first).intersection(keys_in(@new)).intersection(keys_in(@second))
+}
+
+fn keys_in(labels: [Label]) -> Set<Str> { Set.of(labels.map(label => label.key[..])) }
+
+fn Walk.check_order(edit self, rows: [Row], labels: Labels) {
+  all = rows.filter_map(row => Positions {
+    first: try row.first,
+    new: try row.new,
+    second: try row.second,
+  })
+
+  // When a feed moves on, its oldest item is paired with its newest, which looks like a shuffle of
+  // the whole list. So the items that stayed are checked by themselves too.
+  stayed = all.filter(it => labels.first[it.first].key == labels.second[it.second].key)
+  if order.is_broken(stayed) or order.is_broken(all) {
+    @record(:other_order, listed(labels.first), listed(labels.new))
+  } else if order.varies(stayed) {
+    @record_noise()
+  }
+}
+
+fn listed(labels: [Label]) -> Text { labels.map(label => label.key[..]).join("; ") }
 
 fn Walk.record(edit self, change: Change, take was: Text?, take now: Text?) {
   cause = Cause { place: path.general(@steps), change }

@@ -40,9 +40,57 @@ test "duplicates count" {
   expect found_when_steady("[1]", "[1,1]") == ["[1] - > 1"]
 }
 
+// Writes "1a 2b" as [{"id":1,"v":"a"},{"id":2,"v":"b"}].
+fn items(words: Str) -> Text {
+  "[{words.words().map(it => "\{\"id\":{it[..1]},\"v\":\"{it[1..]}\"\}").join(",")}]"
+}
+
+test "items are paired by their ids" {
+  expect found_when_steady(items("1a 2b 3c"), items("2b 3x"))
+    == [`[id=1] {"id":1,"v":"a"} > -`, `[id=3].v "c" > "x"`]
+  expect found_when_steady(`[{"id":7}]`, `[{"id":"7"}]`) == [`[id=7].id 7 > "7"`]
+}
+
+test "items that share an id are all kept" {
+  expect changes(items("1a 1a"), items("1a")) == [:fewer_copies]
+  expect changes(items("1a"), items("1a 1a")) == [:more_copies]
+  expect found_when_steady(items("1a 1b"), items("1b")) == [`[id=1] {"id":1,"v":"a"} > -`]
+}
+
+test "another order is one difference" {
+  expect found_when_steady(items("1a 2b 3c"), items("3c 2b 1a"))
+    == [" id=1; id=2; id=3 > id=3; id=2; id=1"]
+}
+
+test "an order that varies excuses nothing in the items" {
+  expect found(items("1a 2b 3c"), items("2b 3x 1a"), items("3c 1a 2b"))
+    == [`[id=3].v "c" > "x"`, "noise "]
+}
+
+test "a feed that moves on still has an order and a length" {
+  (first, second) = (items("1a 2a 3a"), items("2a 3a 4a"))
+  expect found(first, second, second) == ["noise [].id"]
+  expect found(first, items("4a 3a 2a"), second).has(" id=1; id=2; id=3 > id=4; id=3; id=2")
+  expect found(first, items("2a 3a"), second) == [`[id=1] {"id":1,"v":"a"} > -`]
+}
+
 test "the deepest JSON can be compared" {
   (opening, closing) = ("[".repeat(1000), "]".repeat(1000))
   expect changes("{opening}1{closing}", "{opening}2{closing}") == [:other_value]
+}
+
+type Item { id: samples.Digit, v: samples.Digit }
+
+fn list_of(list: [Item]) -> value.Value { parsed(items(list.map(it => "{it.id}{it.v}").join(" "))) }
+
+test "steady lists match only if they're the same" (steady: List<Item>, new: List<Item>) {
+  expect compare(list_of(steady), list_of(new), list_of(steady)).differences.is_empty()
+    == (new == steady)
+}
+
+test "either of the old server's lists is accepted" (first: List<Item>, second: List<Item>) {
+  expect compare(list_of(first), list_of(each(first, second)), list_of(second)).differences
+    .is_empty()
 }
 
 test "if the old server is steady, any change is reported" (steady: Sample, new: Sample) {

@@ -4,7 +4,14 @@ import ./value { Kind, Value, kind_of }
 
 pub type Verdict = same | noise | real(Change)
 
-pub type Change = missing | added | other_kind(was: Kind, now: Kind) | other_value
+pub type Change =
+  | missing
+  | added
+  | other_kind(was: Kind, now: Kind)
+  | other_value
+  | fewer_copies
+  | more_copies
+  | other_order
 
 pub fn judge(first: read Value?, new: read Value?, second: read Value?) -> Verdict {
   claim (result is :same) == (first == second and new == first)

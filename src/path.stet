@@ -1,19 +1,20 @@
 // Where a value is in an answer, as the steps that lead to it.
 import json
 
-pub type Step = field(Text) | index(Size)
+pub type Step = field(Text) | index(Size) | key(Text)
 
 // A name that has only these needs no quotes.
 const plain_name =
   ascii_set_where(c => c is 'a'..='z' | 'A'..='Z' | '0'..='9' | '_' | '-' | '$' | '@')
 
-// Names one value, as in body.items[3].price.
+// Names one value, as in body.items[3].price or body.items[id=7].price.
 pub fn exact(steps: [Step]) -> Text {
   var out = ""
   for step in steps {
     match step {
       :field(name) => add_name(edit out, name)
       :index(index) => out.add("[{index}]")
+      :key(key) => out.add("[{key}]")
     }
   }
 
@@ -27,7 +28,7 @@ pub fn general(steps: [Step]) -> Text {
     match step {
       :field(name) if is_id(name) => out.add(".*")
       :field(name) => add_name(edit out, name)
-      :index(_) => out.add("[]")
+      :index(_) | :key(_) => out.add("[]")
     }
   }
 

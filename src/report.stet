@@ -55,7 +55,7 @@ fn group_lines(number: Int, group: Group, tally: Tally) -> List<Text> {
     "   new: {now}",
   ]
 
-  if cause.change is :other_value and tally.noise.has(cause.place) {
+  if cause.change is :other_value | :other_order and tally.noise.has(cause.place) {
     lines.push("   The old server held steady here, though this field varied elsewhere.")
   }
 
@@ -67,6 +67,9 @@ table describe(change: Change) -> Text {
   :added                => "only in the new answer"
   :other_kind(was, now) => "{was.label()} became {now.label()}"
   :other_value          => "another value"
+  :fewer_copies         => "the new answer has fewer copies of an item"
+  :more_copies          => "the new answer has more copies of an item"
+  :other_order          => "another order"
 }
 
 fn count_of_requests(count: Int) -> Text { count.with_noun("request", "requests") }
