@@ -1,3 +1,4 @@
+import random
 import ./samples { Sample, parsed }
 
 // Returns a line for each difference, and then one for each noisy place.
@@ -74,6 +75,28 @@ test "a feed that moves on still has an order and a length" {
   expect found(first, items("2a 3a"), second) == [`[id=1] {"id":1,"v":"a"} > -`]
 }
 
+test "shuffling a list of plain values excuses only its order" {
+  (first, second) = ("[1,2,2,3]", "[3,2,1,2]")
+  expect found(first, "[2,2,3,1]", second) == ["noise "]
+  expect found(first, "[3,1,2]", second).has("[2] 2 > -")
+  expect found(first, "[3,1,2,1]", second).has("[3] - > 1")
+  expect found(first, "[7,8,9,9]", second).size == 8
+}
+
+test "swapping two values excuses no move among the rest" {
+  expect found("[0,1,5,7]", "[0,1,7,5]", "[1,0,5,7]") == [" 0; 1; 5; 7 > 0; 1; 7; 5"]
+  expect found("[0,1,5]", "[1,5,9]", "[1,2,5]").any(line => not line.starts_with("noise"))
+}
+
+test "shuffled items are recognized by the fields that hold steady" {
+  first = `[{"id":1,"name":"a"},{"id":2,"name":"b"}]`
+  second = `[{"id":3,"name":"b"},{"id":4,"name":"a"}]`
+  expect found(first, `[{"id":5,"name":"b"},{"id":6,"name":"a"}]`, second)
+    == ["noise [].id", "noise "]
+  expect found(first, `[{"id":5,"name":"b"},{"id":6,"name":"x"}]`, second)
+    == [`[0] {"id":1,"name":"a"} > -`, `[1] - > {"id":6,"name":"x"}`, "noise [].id"]
+}
+
 test "the deepest JSON can be compared" {
   (opening, closing) = ("[".repeat(1000), "]".repeat(1000))
   expect changes("{opening}1{closing}", "{opening}2{closing}") == [:other_value]
@@ -86,6 +109,19 @@ fn list_of(list: [Item]) -> value.Value { parsed(items(list.map(it => "{it.id}{i
 test "steady lists match only if they're the same" (steady: List<Item>, new: List<Item>) {
   expect compare(list_of(steady), list_of(new), list_of(steady)).differences.is_empty()
     == (new == steady)
+}
+
+fn numbers(list: [samples.Digit]) -> value.Value { parsed("{list}") }
+
+test "a shuffle never hides a lost or an extra copy" (
+  first: List<samples.Digit>,
+  new: List<samples.Digit>,
+  seed: u64,
+) {
+  var second = copy first, rng = random.new(seed)
+  rng.shuffle(edit second)
+  findings = compare(numbers(first), numbers(new), numbers(second))
+  if new.sorted() != first.sorted() { expect not findings.differences.is_empty() }
 }
 
 test "either of the old server's lists is accepted" (first: List<Item>, second: List<Item>) {

@@ -2,21 +2,95 @@
 import ./pairing { Label }
 import ./value { Value }
 
-pub type Key = position | fields(List<Field>)
+pub type Key =
+  | position
+  | content  // the whole item
+  | fields(List<Field>)
+  | steady_fields(List<Field>)  // those that the old server's two answers mostly agree on
 
 // The names that lead to a field from an item, as in owner.id.
 pub type Field = List<Text>
 
 pub fn choose(first: [Value], new: [Value], second: [Value]) -> Key {
-  id: Field = ["id"]
-  have_ids = [first, new, second].all(items => items.all(item => field_of(item, id) is not none))
-  if have_ids { :fields([id]) } else { :position }
+  if have_lasting_ids(first, new, second) { return :fields([["id"]]) }
+  if first == second { return :position }
+
+  // If the old server moves its items about, then by position every value would seem to vary, and
+  // anything at all would pass for noise.
+  learned = learn(first, second)
+  if have_moved(learned.texts(first), learned.texts(second)) { learned } else { :position }
+}
+
+// An id that's made up afresh for each answer identifies nothing.
+fn have_lasting_ids(first: [Value], new: [Value], second: [Value]) -> Bool {
+  if not [first, new, second].all(items => all_have(items, ["id"])) { return false }
+  first.is_empty() or second.is_empty() or shared_values(first, second, ["id"]) > 0
+}
+
+fn learn(first: [Value], second: [Value]) -> Key {
+  some(:object(members)) = first.first() else return :content
+  var steady = List<Field>()
+  for member in members {
+    field: Field = [member.name]
+    if all_have(first, field)
+        and all_have(second, field)
+        and 2 * shared_values(first, second, field) > min(first.size, second.size) {
+      steady.push(field)
+    }
+  }
+
+  if steady.is_empty() { :content } else { :steady_fields(steady) }
+}
+
+fn have_moved(first: [Text], second: [Text]) -> Bool {
+  var in_place = 0
+  for at, key in first {
+    if second.get(at) == key { in_place += 1 }
+  }
+
+  shared_count(first, second) > in_place
+}
+
+fn all_have(items: [Value], field: Field) -> Bool {
+  items.all(item => field_of(item, field) is not none)
+}
+
+fn shared_values(first: [Value], second: [Value], field: Field) -> Int {
+  shared_count(
+    first.map(item => key_part(field_of(item, field))),
+    second.map(item => key_part(field_of(item, field))),
+  )
+}
+
+// Counts the texts that both lists have, with their duplicates.
+fn shared_count(first: [Text], second: [Text]) -> Int {
+  var unused = Map<Str, Int>(), count = 0
+  for text in first { unused.increment(text) }
+  for text in second {
+    if edit unused.get(text) is some(left) and left > 0 {
+      left -= 1
+      count += 1
+    }
+  }
+
+  count
 }
 
 pub fn Key.labels(self, items: [Value]) -> List<Label> {
+  items.map(item => Label {
+    key: @text(item),
+    content: if self is :position { "" } else { item.show() },
+  })
+}
+
+fn Key.texts(self, items: [Value]) -> List<Text> { items.map(item => @text(item)) }
+
+// Items that have the same key are paired in order, so by position they all have the same one.
+fn Key.text(self, item: Value) -> Text {
   match self {
-    :position => items.map(_ => Label { key: "", content: "" })
-    :fields(fields) => items.map(item => Label { key: key_of(item, fields), content: item.show() })
+    :position => ""
+    :content => item.show()
+    :fields(fields) | :steady_fields(fields) => key_of(item, fields)
   }
 }
 
