@@ -11,6 +11,7 @@ import ./lines
 import ./outcome
 import ./report
 import ./requests { Request }
+import ./rules { Rulebook }
 import ./servers { Servers }
 import ./tally { Tally }
 
@@ -23,6 +24,7 @@ data Options {
   requests: cli.FileOrDash,  // a line such as "GET /books" for each request
   old_url: cli.Setting,      // the old server's address
   new_url: cli.Setting,      // the new server's address
+  rules: cli.File?,          // what to ignore, what was renamed and how to pair list items
   timeout: Duration = 10s,   // the time limit for each call
 } where timeout > 0s, "--timeout has to be more than 0"
 
@@ -61,19 +63,29 @@ fn read_requests(file: cli.FileOrDash, both: Servers) -> List<Request> {
   list
 }
 
-fn check_all(list: [Request], both: Servers) -> Tally {
+fn read_rules(given: cli.File?) -> Rulebook {
+  file = given else return Rulebook.empty()
+  text = io.read_text(file.path()) catch e { fail Trouble { message: "{e}" } }
+  rules.parse(text) catch mistake { fail trouble_in(file.text(), mistake) }
+}
+
+fn check_all(list: [Request], both: Servers, book: Rulebook) -> Tally {
   var totals = Tally.new()
-  for request in list { totals.add(request, outcome.outcome_of(both.ask(request))) }
+  for request in list {
+    totals.add(request, outcome.outcome_of(both.ask(request), book.rules_for(request.target)))
+  }
+
   totals
 }
 
 fn run(options: Options) -> u8 {
   both = connect(options)
+  book = read_rules(options.rules)
   list = read_requests(options.requests, both)
 
   // The report says which calls failed, so the client needn't log them.
   with Http = client.new_pool(quiet: true) {
-    totals = check_all(list, both)
+    totals = check_all(list, both, book)
     io.write_stdout(report.text(totals)) catch e {
       fail Trouble { message: "the report is incomplete: {e}" }
     }

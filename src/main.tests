@@ -133,3 +133,21 @@ test "a bad address or time limit is refused" {
     expect oldnew("/a", "--timeout 0s").exit_code == 2
   })
 }
+
+test "the rules are read from a file" {
+  with_servers(() => {
+    Peers.serve("/a", `{"version": 1, "n": 1}`, `{"version": 2, "n": 1}`)
+    expect oldnew("/a").exit_code == 1
+
+    write_file("rules", "ignore body.version\n")
+    expect oldnew("/a", "--rules rules").exit_code == 0
+
+    write_file("rules", "ignore version\n")
+    expect oldnew("/a", "--rules rules") == CommandResult {
+      exit_code: 2,
+      stderr: "oldnew: rules:1: a path has to begin with status, headers or body\n",
+    }
+
+    expect oldnew("/a", "--rules missing").exit_code == 2
+  })
+}

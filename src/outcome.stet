@@ -1,5 +1,6 @@
 // Decides how one request went, from its three replies.
 import ./compare { Findings, compare }
+import ./rules { Rules }
 import ./servers { Replies }
 
 pub type Outcome = matched(Comparison) | differed(Comparison) | unanswered(List<Failure>)
@@ -14,7 +15,7 @@ pub table Role | label: Str {
   new_server   | "new"
 }
 
-pub fn outcome_of(replies: Replies) -> Outcome {
+pub fn outcome_of(replies: Replies, rules: Rules) -> Outcome {
   // Not even the same failure on both sides is a match.
   claim (result is :unanswered(_))
     == (replies.first is :failed(_) or replies.new is :failed(_) or replies.second is :failed(_))
@@ -22,7 +23,8 @@ pub fn outcome_of(replies: Replies) -> Outcome {
   (:answered(first), :answered(new), :answered(second)) =
     (replies.first, replies.new, replies.second) else return :unanswered(failures(replies))
 
-  var findings = compare(first.value, new.value, second.value)
+  var findings =
+    compare(rules.prepare(first.value), rules.prepare(new.value), rules.prepare(second.value))
   is_match = findings.differences.is_empty()
 
   // An error page differs from a real answer all over, but the status is the one cause.

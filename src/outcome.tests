@@ -1,12 +1,19 @@
 import web
 import ./answer
 
-fn outcome(first: web.SendResult, new: web.SendResult, second: web.SendResult) -> Outcome {
-  outcome_of(Replies {
+fn outcome(
+  first: web.SendResult,
+  new: web.SendResult,
+  second: web.SendResult,
+  declared: Str = "",
+) -> Outcome {
+  replies = Replies {
     first: answer.reply_of(first, false),
     new: answer.reply_of(new, false),
     second: answer.reply_of(second, false),
-  })
+  }
+
+  outcome_of(replies, rules.parse(declared).rules_for("/"))
 }
 
 test "the same refusal is a match, but the same breakdown isn't" {
@@ -37,4 +44,9 @@ test "in plain text, a line that varies excuses only itself" {
   (first, second) = (web.reply(200, "at 1\nok"), web.reply(200, "at 3\nok"))
   expect outcome(first, web.reply(200, "at 2\nok"), second) is :matched(_)
   expect outcome(first, web.reply(200, "at 2\nbad"), second) is :differed(_)
+}
+
+test "a status can be ignored, but a failure can't" {
+  expect outcome(web.reply(200), web.reply(203), web.reply(200), "ignore status") is :matched(_)
+  expect outcome(web.reply(200), web.reply(500), web.reply(200), "ignore status") is :unanswered(_)
 }

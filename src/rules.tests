@@ -1,0 +1,28 @@
+import ./samples { parsed }
+
+fn prepared(text: Str, body: Str, target: Str = "/") -> Text {
+  answer = parse(text).rules_for(target).prepare(parsed("\{\"body\":{body}\}"))
+  answer.show().trim_prefix(`{"body":`).trim_suffix("}")
+}
+
+test "only what's named is ignored" {
+  body = `{"at":1,"items":[{"at":2,"n":3}]}`
+  expect prepared("ignore body.at", body) == `{"items":[{"at":2,"n":3}]}`
+  expect prepared("ignore body.items[].at", body) == `{"at":1,"items":[{"n":3}]}`
+  expect prepared("ignore body.**.at", body) == `{"items":[{"n":3}]}`
+  expect prepared("ignore body.items[]", body) == `{"at":1,"items":[]}`
+  expect prepared("ignore body.n", body) == body
+}
+
+test "a rule below `on` is only for those requests" {
+  text = "ignore body.a\non /books/*\nignore body.b\non /users\nignore body.c"
+  body = `{"a":1,"b":2,"c":3}`
+  expect prepared(text, body, "/books/1") == `{"c":3}`
+  expect prepared(text, body, "/users?page=2") == `{"b":2}`
+  expect prepared(text, body, "/books") == `{"b":2,"c":3}`
+}
+
+test "a mistake is reported with its line" {
+  line = each("ignore", "ignore at", "ignore body.a body.b", "skip body.a", "on books", "on /a?b")
+  expect parse("# a comment\n{line}") fails lines.Mistake { line: 2, .. }
+}
