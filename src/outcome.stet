@@ -23,8 +23,11 @@ pub fn outcome_of(replies: Replies, rules: Rules) -> Outcome {
   (:answered(first), :answered(new), :answered(second)) =
     (replies.first, replies.new, replies.second) else return :unanswered(failures(replies))
 
-  var findings =
-    compare(rules.prepare(first.value), rules.prepare(new.value), rules.prepare(second.value))
+  var findings = compare(
+    rules.prepare(first.value, is_old: true),
+    rules.prepare(new.value, is_old: false),
+    rules.prepare(second.value, is_old: true),
+  )
   is_match = findings.differences.is_empty()
 
   // An error page differs from a real answer all over, but the status is the one cause.

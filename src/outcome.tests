@@ -50,3 +50,16 @@ test "a status can be ignored, but a failure can't" {
   expect outcome(web.reply(200), web.reply(203), web.reply(200), "ignore status") is :matched(_)
   expect outcome(web.reply(200), web.reply(500), web.reply(200), "ignore status") is :unanswered(_)
 }
+
+test "a renamed field has to have its new name and its old value" {
+  (was, declared) = (web.reply(200, `{"mail":"m"}`), "rename body.mail to email")
+  expect outcome(was, web.reply(200, `{"email":"m"}`), was, declared) is :matched(_)
+
+  wrong = each(`{"email":"x"}`, `{"mail":"m"}`, `{"mail":"m","email":"m"}`, `{}`)
+  expect outcome(was, web.reply(200, wrong), was, declared) is :differed(_)
+}
+
+test "a header can be renamed" {
+  (was, now) = (web.reply(200, "", [("X-Total", "3")]), web.reply(200, "", [("total", "3")]))
+  expect outcome(was, now, was, "rename headers.X-Total to Total") is :matched(_)
+}

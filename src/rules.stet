@@ -13,7 +13,7 @@ pub type Rules { list: List<Rule> = [] }
 
 data Rule { place: Pattern, action: Action }
 
-type Action = ignore
+type Action = ignore | rename(to: Text)
 
 pub fn parse(text: Str) -> Rulebook {
   var book = Rulebook {}, route = pattern.for_route("/**")
@@ -37,14 +37,29 @@ const letters = ascii_set_where(c => c is 'a'..='z')
 fn parse_rule(text: Str) -> Rule {
   var input = scan.new(text)
   verb = input.eat_word(letters)
-  if verb is not "ignore" { fail input.error("a rule has to begin with ignore or on") }
+  if verb is not ("ignore" | "rename") {
+    fail input.error("a rule has to begin with ignore, rename or on")
+  }
 
   _ = input.skip_to_token()
   place = pattern.parse(edit input)
-  action = Action.ignore
+  action = match verb {
+    "rename" => parse_rename(edit input, place)
+    else => Action.ignore
+  }
 
   if input.skip_to_token() is not none { fail input.error("didn't expect {input.rest}") }
   Rule { place, action }
+}
+
+fn parse_rename(edit input: scan.Scanner, place: Pattern) -> Action {
+  if place.size < 2 or place.last() is not some(:name(_)) or not input.eat_keyword("to", letters) {
+    fail input.error("expected a field and its new name, as in: rename body.user.mail to email")
+  }
+
+  _ = input.skip_to_token()
+  name = pattern.parse_name(edit input)
+  :rename(if place[0] == :name("headers") { name.lower_ascii() } else { name })
 }
 
 pub fn Rulebook.empty() -> Rulebook { Rulebook {} }
@@ -54,25 +69,34 @@ pub fn Rulebook.rules_for(self, target: Str) -> Rules {
 }
 
 fn Rules.ignores(self, steps: [Step]) -> Bool {
-  @list.any(rule => rule.action == :ignore and pattern.matches(rule.place, steps))
+  @list.any(rule => rule.action is :ignore and pattern.matches(rule.place, steps))
 }
 
-// Takes out what's ignored. That's done before the comparison, so that an ignored field has no say
-// in how items are paired.
-pub fn Rules.prepare(self, take answer: Value) -> Value {
+// If several rules apply, the last one wins.
+fn Rules.new_name(self, steps: [Step]) -> Str? {
+  for rule in reverse @list {
+    if rule.action is :rename(name) and pattern.matches(rule.place, steps) { return name }
+  }
+
+  none
+}
+
+// Gives an old answer's fields their new names, and takes out what's ignored. That's done before
+// the comparison, so that an ignored field has no say in how items are paired.
+pub fn Rules.prepare(self, take answer: Value, is_old: Bool) -> Value {
   if @list.is_empty() { return answer }
   var steps = List<Step>()
-  @prepare_at(edit steps, answer)
+  @prepare_at(edit steps, answer, is_old)
 }
 
-fn Rules.prepare_at(self, edit steps: List<Step>, take given: Value) -> Value {
+fn Rules.prepare_at(self, edit steps: List<Step>, take given: Value, is_old: Bool) -> Value {
   match take given {
     :scalar(kind, spelling) => :scalar(kind, spelling)
     :list(kind, items) => {
       var kept = List<Value>()
       for index, item in take items {
         steps.push(:index(index))
-        if not @ignores(steps) { kept.push(@prepare_at(edit steps, item)) }
+        if not @ignores(steps) { kept.push(@prepare_at(edit steps, item, is_old)) }
         _ = steps.pop()
       }
 
@@ -81,15 +105,18 @@ fn Rules.prepare_at(self, edit steps: List<Step>, take given: Value) -> Value {
     :object(members) => {
       var kept = List<Member>()
       for member in take members {
-        Member { name, value: inner } = take member
-        steps.push(:field(name))
+        Member { name: given_name, value: inner } = take member
+        steps.push(:field(given_name))
+        name: Text = (if is_old { @new_name(steps) } else { none }) else given_name
+        steps[steps.size - 1] = :field(name)
         if not @ignores(steps) {
-          kept.push(Member { name, value: @prepare_at(edit steps, inner) })
+          kept.push(Member { name, value: @prepare_at(edit steps, inner, is_old) })
         }
 
         _ = steps.pop()
       }
 
+      // If a rename lands on a name that's taken, this keeps both values, and so they're reported.
       value.object(kept)
     }
   }

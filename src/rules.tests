@@ -1,7 +1,7 @@
 import ./samples { parsed }
 
 fn prepared(text: Str, body: Str, target: Str = "/") -> Text {
-  answer = parse(text).rules_for(target).prepare(parsed("\{\"body\":{body}\}"))
+  answer = parse(text).rules_for(target).prepare(parsed("\{\"body\":{body}\}"), is_old: true)
   answer.show().trim_prefix(`{"body":`).trim_suffix("}")
 }
 
@@ -14,6 +14,18 @@ test "only what's named is ignored" {
   expect prepared("ignore body.n", body) == body
 }
 
+test "a renamed field is known to other rules by its new name" {
+  text = "rename body.users to people\nrename body.people[].mail to email\nignore body.people[].at"
+  expect prepared(text, `{"users":[{"mail":"m","at":1}]}`) == `{"people":[{"email":"m"}]}`
+}
+
+test "renames happen all at once, and lose nothing" {
+  body = `{"a":1,"b":2}`
+  expect prepared("rename body.a to b\nrename body.b to a", body) == `{"a":2,"b":1}`
+  expect prepared("rename body.a to b", body) == `{"b":repeated [1,2]}`
+  expect prepared("rename body.a to x\nrename body.a to \"y z\"", body) == `{"b":2,"y z":1}`
+}
+
 test "a rule below `on` is only for those requests" {
   text = "ignore body.a\non /books/*\nignore body.b\non /users\nignore body.c"
   body = `{"a":1,"b":2,"c":3}`
@@ -23,6 +35,18 @@ test "a rule below `on` is only for those requests" {
 }
 
 test "a mistake is reported with its line" {
-  line = each("ignore", "ignore at", "ignore body.a body.b", "skip body.a", "on books", "on /a?b")
+  line = each(
+    "ignore",
+    "ignore at",
+    "ignore body.a body.b",
+    "skip body.a",
+    "on books",
+    "on /a?b",
+    "rename body to x",
+    "rename body.* to x",
+    "rename body.a x",
+    "rename body.a to",
+    "rename body.a to b.c",
+  )
   expect parse("# a comment\n{line}") fails lines.Mistake { line: 2, .. }
 }
