@@ -1,9 +1,10 @@
 // Walks the old server's two answers and the new server's side by side, and judges each place.
 import ./judge { Change, judge }
-import ./keys
+import ./keys { Key }
 import ./order { Positions }
 import ./pairing { Label, Row }
 import ./path { Step }
+import ./rules { Rules }
 import ./value { Member, Value, member }
 
 // Differences that have the same cause are grouped. `place` is a general path.
@@ -17,13 +18,14 @@ pub data Findings {
   noisy_places: Set<Text> = Set(),
 }
 
-pub fn compare(first: Value, new: Value, second: Value) -> Findings {
-  var walk = Walk {}
+// The answers have been through `Rules.prepare`.
+pub fn compare(first: Value, new: Value, second: Value, rules: Rules) -> Findings {
+  var walk = Walk { rules }
   walk.visit(first, new, second)
   take walk.findings
 }
 
-type Walk { steps: List<Step> = [], findings: Findings = Findings {} }
+type Walk { rules: read Rules, steps: List<Step> = [], findings: Findings = Findings {} }
 
 fn Walk.visit(edit self, first: read Value?, new: read Value?, second: read Value?) {
   verdict = judge(first, new, second)
@@ -66,7 +68,13 @@ fn Walk.visit_members(edit self, first: [Member], new: [Member], second: [Member
 }
 
 fn Walk.visit_items(edit self, first: [Value], new: [Value], second: [Value]) {
-  key = keys.choose(first, new, second)
+  is_unordered = @rules.is_unordered(@steps)
+  key: Key = if @rules.key(@steps) is some(fields) {
+    :fields(fields)
+  } else {
+    keys.choose(first, new, second, is_unordered)
+  }
+
   labels = Labels { first: key.labels(first), new: key.labels(new), second: key.labels(second) }
   rows = pairing.pair(labels.first, labels.new, labels.second)
   shared_keys = if key is :position { Set<Str>() } else { labels.keys_in_all() }
@@ -87,7 +95,7 @@ fn Walk.visit_items(edit self, first: [Value], new: [Value], second: [Value]) {
     _ = @steps.pop()
   }
 
-  @check_order(rows, labels)
+  if not is_unordered { @check_order(rows, labels, key) }
 }
 
 fn item_at(items: [Value], index: Size?) -> read Value? { items[try index] }
@@ -108,7 +116,7 @@ fn Labels.keys_in_all(self) -> Set<Str> {
 
 fn keys_in(labels: [Label]) -> Set<Str> { Set.of(labels.map(label => label.key[..])) }
 
-fn Walk.check_order(edit self, rows: [Row], labels: Labels) {
+fn Walk.check_order(edit self, rows: [Row], labels: Labels, key: Key) {
   all = rows.filter_map(row => Positions {
     first: try row.first,
     new: try row.new,
@@ -119,13 +127,15 @@ fn Walk.check_order(edit self, rows: [Row], labels: Labels) {
   // the whole list. So the items that stayed are checked by themselves too.
   stayed = all.filter(it => labels.first[it.first].key == labels.second[it.second].key)
   if order.is_broken(stayed) or order.is_broken(all) {
-    @record(:other_order, listed(labels.first), listed(labels.new))
+    @record(:other_order, listed(labels.first, key), listed(labels.new, key))
   } else if order.varies(stayed) {
     @record_noise()
   }
 }
 
-fn listed(labels: [Label]) -> Text { labels.map(label => label.key[..]).join("; ") }
+fn listed(labels: [Label], key: Key) -> Text {
+  labels.map(label => if key is :fields(_) { label.key[..] } else { label.content[..] }).join("; ")
+}
 
 fn Walk.record(edit self, change: Change, take was: Text?, take now: Text?) {
   cause = Cause { place: path.general(@steps), change }

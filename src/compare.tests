@@ -1,9 +1,13 @@
 import random
 import ./samples { Sample, parsed }
 
+fn by_default(first: Value, new: Value, second: Value) -> Findings {
+  compare(first, new, second, rules.Rulebook.empty().rules_for("/"))
+}
+
 // Returns a line for each difference, and then one for each noisy place.
 fn found(first: Str, new: Str, second: Str) -> List<Text> {
-  findings = compare(parsed(first), parsed(new), parsed(second))
+  findings = by_default(parsed(first), parsed(new), parsed(second))
   findings.differences.map(it => "{it.path} {it.was else "-"} > {it.now else "-"}")
     + findings.noisy_places.map(place => "noise {place}")
 }
@@ -11,7 +15,7 @@ fn found(first: Str, new: Str, second: Str) -> List<Text> {
 fn found_when_steady(steady: Str, new: Str) -> List<Text> { found(steady, new, steady) }
 
 fn changes(steady: Str, new: Str) -> List<Change> {
-  compare(parsed(steady), parsed(new), parsed(steady)).differences.map(it => it.cause.change)
+  by_default(parsed(steady), parsed(new), parsed(steady)).differences.map(it => it.cause.change)
 }
 
 test "each nested difference is found where it is" {
@@ -97,6 +101,89 @@ test "shuffled items are recognized by the fields that hold steady" {
     == [`[0] {"id":1,"name":"a"} > -`, `[1] - > {"id":6,"name":"x"}`, "noise [].id"]
 }
 
+// Returns the path of each difference, where the old server is steady.
+fn differing_paths(declared: Str, steady: Value, new: Value) -> List<Text> {
+  was = value.object([Member { name: "body", value: steady }])
+  now = value.object([Member { name: "body", value: new }])
+  compare(was, now, was, rules.parse(declared).rules_for("/")).differences.map(it => it.path)
+}
+
+fn paths_by_rules(declared: Str, steady: Str, new: Str) -> List<Text> {
+  differing_paths(declared, parsed(steady), parsed(new))
+}
+
+test "a declared key pairs the items, and their order still counts" {
+  steady = `[{"sku":"a","at":{"shop":1},"n":1},{"sku":"a","at":{"shop":2},"n":2}]`
+  new = `[{"sku":"a","at":{"shop":2},"n":9},{"sku":"a","at":{"shop":1},"n":1}]`
+  expect paths_by_rules("key body by sku, at.shop", steady, new)
+    == ["body[sku=a,at.shop=2].n", "body"]
+  expect paths_by_rules("key body by sku, at.shop\nunordered body", steady, new)
+    == ["body[sku=a,at.shop=2].n"]
+}
+
+test "items that lack the declared key are still compared" {
+  expect paths_by_rules("key body by sku", `[{"n":1},5]`, `[{"n":2}]`)
+    == ["body[sku=(none)].n", "body[sku=(none)]"]
+}
+
+test "unordered lists may be nested" {
+  (steady, new) = (`[{"tags":[1,2]},{"tags":[3]}]`, `[{"tags":[3]},{"tags":[2,1]}]`)
+  expect paths_by_rules("unordered body.**", steady, new).is_empty()
+  expect paths_by_rules("unordered body", steady, new) == ["body[0].tags[0]", "body[0].tags[1]"]
+}
+
+test "an empty list isn't taken for an empty object when items are paired" {
+  expect paths_by_rules("unordered body.**", `[[0,[]],[0,{}]]`, `[[{},0],[[],0]]`).is_empty()
+}
+
+test "an id that's a list isn't taken for a key" {
+  expect paths_by_rules("unordered body.**", `[{"id":[1,2]}]`, `[{"id":[2,1]}]`).is_empty()
+}
+
+test "items that share an id are told apart by their unordered lists" {
+  (steady, new) =
+    (`[{"id":1,"a":[1,2]},{"id":1,"a":[3,4]}]`, `[{"id":1,"a":[4,3]},{"id":1,"a":[2,1]}]`)
+  expect paths_by_rules("unordered body.**", steady, new).is_empty()
+}
+
+// What a value says if the order of every list is left out.
+fn sorted_text(given: Value) -> Text {
+  match given {
+    :scalar(_, spelling) => spelling
+    :list(kind, inner) => "{kind}[{inner.map(it => sorted_text(it)).sorted().join(",")}]"
+    :object(members) => "({members.map(it => "{it.name}:{sorted_text(it.value)}").join(",")})"
+  }
+}
+
+test "unordered lists match if they have the same items, as many times each" (
+  steady: List<Item>,
+  new: List<Item>,
+  seed: u64,
+) {
+  var shuffled = copy steady, rng = random.new(seed)
+  rng.shuffle(edit shuffled)
+  (was, now) = (list_of(steady), list_of(each(new, shuffled)))
+  declared =
+    each("unordered body", "unordered body\nkey body by v", "unordered body\nkey body by absent")
+  expect differing_paths(declared, was, now).is_empty() == (sorted_text(was) == sorted_text(now))
+}
+
+fn backward(given: Value) -> Value {
+  match given {
+    :scalar(_, _) => given
+    :list(kind, inner) => :list(kind, inner.reversed().map(it => backward(it)))
+    :object(members) =>
+      :object(members.map(it => Member { name: it.name, value: backward(it.value) }))
+  }
+}
+
+test "with every list unordered, only order is overlooked" (steady: Sample, new: Sample) {
+  was = steady.value()
+  now = each(new.value(), backward(was))
+  expect differing_paths("unordered body.**", was, now).is_empty()
+    == (sorted_text(was) == sorted_text(now))
+}
+
 test "the deepest JSON can be compared" {
   (opening, closing) = ("[".repeat(1000), "]".repeat(1000))
   expect changes("{opening}1{closing}", "{opening}2{closing}") == [:other_value]
@@ -104,14 +191,14 @@ test "the deepest JSON can be compared" {
 
 type Item { id: samples.Digit, v: samples.Digit }
 
-fn list_of(list: [Item]) -> value.Value { parsed(items(list.map(it => "{it.id}{it.v}").join(" "))) }
+fn list_of(list: [Item]) -> Value { parsed(items(list.map(it => "{it.id}{it.v}").join(" "))) }
 
 test "steady lists match only if they're the same" (steady: List<Item>, new: List<Item>) {
-  expect compare(list_of(steady), list_of(new), list_of(steady)).differences.is_empty()
+  expect by_default(list_of(steady), list_of(new), list_of(steady)).differences.is_empty()
     == (new == steady)
 }
 
-fn numbers(list: [samples.Digit]) -> value.Value { parsed("{list}") }
+fn numbers(list: [samples.Digit]) -> Value { parsed("{list}") }
 
 test "a shuffle never hides a lost or an extra copy" (
   first: List<samples.Digit>,
@@ -120,23 +207,23 @@ test "a shuffle never hides a lost or an extra copy" (
 ) {
   var second = copy first, rng = random.new(seed)
   rng.shuffle(edit second)
-  findings = compare(numbers(first), numbers(new), numbers(second))
+  findings = by_default(numbers(first), numbers(new), numbers(second))
   if new.sorted() != first.sorted() { expect not findings.differences.is_empty() }
 }
 
 test "either of the old server's lists is accepted" (first: List<Item>, second: List<Item>) {
-  expect compare(list_of(first), list_of(each(first, second)), list_of(second)).differences
+  expect by_default(list_of(first), list_of(each(first, second)), list_of(second)).differences
     .is_empty()
 }
 
 test "if the old server is steady, any change is reported" (steady: Sample, new: Sample) {
-  findings = compare(steady.value(), new.value(), steady.value())
+  findings = by_default(steady.value(), new.value(), steady.value())
   expect findings.differences.is_empty() == (new.value() == steady.value())
   expect findings.noisy_places.is_empty()
 }
 
 test "either of the old server's answers is accepted" (first: Sample, second: Sample) {
-  findings = compare(first.value(), each(first, second).value(), second.value())
+  findings = by_default(first.value(), each(first, second).value(), second.value())
   expect findings.differences.is_empty()
   expect findings.noisy_places.is_empty() == (first.value() == second.value())
 }

@@ -1,4 +1,5 @@
 // Chooses what identifies the items of a list.
+import xxh
 import ./pairing { Label }
 import ./value { Value }
 
@@ -11,8 +12,10 @@ pub type Key =
 // The names that lead to a field from an item, as in owner.id.
 pub type Field = List<Text>
 
-pub fn choose(first: [Value], new: [Value], second: [Value]) -> Key {
+// This is for a list that has no declared key.
+pub fn choose(first: [Value], new: [Value], second: [Value], is_unordered: Bool) -> Key {
   if have_lasting_ids(first, new, second) { return :fields([["id"]]) }
+  if is_unordered { return learn(first, second) }
   if first == second { return :position }
 
   // If the old server moves its items about, then by position every value would seem to vary, and
@@ -23,9 +26,11 @@ pub fn choose(first: [Value], new: [Value], second: [Value]) -> Key {
 
 // An id that's made up afresh for each answer identifies nothing.
 fn have_lasting_ids(first: [Value], new: [Value], second: [Value]) -> Bool {
-  if not [first, new, second].all(items => all_have(items, ["id"])) { return false }
+  if not [first, new, second].all(items => items.all(item => has_id(item))) { return false }
   first.is_empty() or second.is_empty() or shared_values(first, second, ["id"]) > 0
 }
+
+fn has_id(item: Value) -> Bool { field_of(item, ["id"]) is some(:scalar(_, _)) }
 
 fn learn(first: [Value], second: [Value]) -> Key {
   some(:object(members)) = first.first() else return :content
@@ -77,10 +82,11 @@ fn shared_count(first: [Text], second: [Text]) -> Int {
 }
 
 pub fn Key.labels(self, items: [Value]) -> List<Label> {
-  items.map(item => Label {
-    key: @text(item),
-    content: if self is :position { "" } else { item.show() },
-  })
+  if self is :position {
+    return items.map(_ => Label { key: "", likeness: "", content: "" })
+  }
+
+  items.map(item => Label { key: @text(item), likeness: "{digest(item)}", content: item.show() })
 }
 
 fn Key.texts(self, items: [Value]) -> List<Text> { items.map(item => @text(item)) }
@@ -89,9 +95,26 @@ fn Key.texts(self, items: [Value]) -> List<Text> { items.map(item => @text(item)
 fn Key.text(self, item: Value) -> Text {
   match self {
     :position => ""
-    :content => item.show()
-    :fields(fields) | :steady_fields(fields) => key_of(item, fields)
+    :content => "{digest(item)}"
+    :fields(fields) => key_of(item, fields)
+    :steady_fields(fields) =>
+      "{fields.map(field => field_of(item, field).map(part => digest(part)) else 0)}"
   }
+}
+
+// A hash that leaves out the order of any list inside, since that mayn't matter, and is checked
+// later if it does. A collision only pairs two items that are then found to differ.
+fn digest(item: Value) -> u64 {
+  var sum = xxh.xxh64(value.kind_of(item).label())
+  match item {
+    :scalar(_, spelling) => return xxh.xxh64(spelling)
+    :list(_, items) => for inner in items { sum +%= digest(inner) }
+    :object(members) => for member in members {
+      sum +%= xxh.xxh64(member.name, digest(member.value))
+    }
+  }
+
+  xxh.xxh64(sum.le_bytes())
 }
 
 // Returns a text such as id=7.

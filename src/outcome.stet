@@ -27,6 +27,7 @@ pub fn outcome_of(replies: Replies, rules: Rules) -> Outcome {
     rules.prepare(first.value, is_old: true),
     rules.prepare(new.value, is_old: false),
     rules.prepare(second.value, is_old: true),
+    rules,
   )
   is_match = findings.differences.is_empty()
 

@@ -1,7 +1,8 @@
 // Lines up the items of three lists. Each item gets a row, which it shares with its counterparts.
 
-// `key` says which thing an item is, and `content` is all of it.
-pub data Label { key: Text, content: Text }
+// `key` says which thing an item is, and `content` is all of it. Items have the same `likeness` if
+// they only differ in the order of lists inside them.
+pub data Label { key: Text, likeness: Text, content: Text }
 
 // An item's position in each list, or none where it has no counterpart.
 pub data Row { first: Size? = none, new: Size? = none, second: Size? = none }
@@ -71,7 +72,7 @@ fn Row.with_item(self, column: Column, index: Size) -> Row {
   }
 }
 
-// Among items with the same key, identical ones are paired first. Then an item that only the first
+// Among items with the same key, the most alike are paired first. Then an item that only the first
 // answer has is paired with one that only the second has: the old server replaced it, and so the
 // new server is expected to have something there too.
 fn choose_for_second(first: [Label], second: [Label]) -> List<Size?> {
@@ -116,6 +117,7 @@ fn Choices.new(items: Size, rows: Size) -> Choices {
 
 fn Choices.pair_alike(edit self, offers: [Offer], items: [Label]) {
   @pair_by(offers, label => label.content, index => items[index].content)
+  @pair_by(offers, label => label.likeness, index => items[index].likeness)
   @pair_by(offers, label => label.key, index => items[index].key)
 }
 

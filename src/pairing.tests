@@ -7,7 +7,7 @@ fn paired(first: Str, new: Str, second: Str) -> Text {
 }
 
 fn labels(words: Str) -> List<Label> {
-  words.words().map(it => Label { key: it[..1], content: it })
+  words.words().map(it => Label { key: it[..1], likeness: it, content: it })
 }
 
 fn word(items: [Label], index: Size?) -> Text { items[index else return "-"].content }

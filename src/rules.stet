@@ -1,5 +1,6 @@
 // What the user has declared about the answers. README.md describes the file.
 import scan
+import ./keys { Field }
 import ./lines
 import ./path { Step }
 import ./pattern { Pattern }
@@ -13,7 +14,7 @@ pub type Rules { list: List<Rule> = [] }
 
 data Rule { place: Pattern, action: Action }
 
-type Action = ignore | rename(to: Text)
+type Action = ignore | rename(to: Text) | key(List<Field>) | unordered
 
 pub fn parse(text: Str) -> Rulebook {
   var book = Rulebook {}, route = pattern.for_route("/**")
@@ -37,14 +38,16 @@ const letters = ascii_set_where(c => c is 'a'..='z')
 fn parse_rule(text: Str) -> Rule {
   var input = scan.new(text)
   verb = input.eat_word(letters)
-  if verb is not ("ignore" | "rename") {
-    fail input.error("a rule has to begin with ignore, rename or on")
+  if verb is not ("ignore" | "rename" | "key" | "unordered") {
+    fail input.error("a rule has to begin with ignore, rename, key, unordered or on")
   }
 
   _ = input.skip_to_token()
   place = pattern.parse(edit input)
   action = match verb {
     "rename" => parse_rename(edit input, place)
+    "key" => parse_key(edit input)
+    "unordered" => Action.unordered
     else => Action.ignore
   }
 
@@ -62,6 +65,22 @@ fn parse_rename(edit input: scan.Scanner, place: Pattern) -> Action {
   :rename(if place[0] == :name("headers") { name.lower_ascii() } else { name })
 }
 
+fn parse_key(edit input: scan.Scanner) -> Action {
+  if not input.eat_keyword("by", letters) {
+    fail input.error("expected a list and its key, as in: key body.items by sku")
+  }
+
+  var fields = List<Field>()
+  while fields.is_empty() or input.eat_token(",") {
+    _ = input.skip_to_token()
+    var field: Field = [pattern.parse_name(edit input)]
+    while input.eat(".") { field.push(pattern.parse_name(edit input)) }
+    fields.push(field)
+  }
+
+  :key(fields)
+}
+
 pub fn Rulebook.empty() -> Rulebook { Rulebook {} }
 
 pub fn Rulebook.rules_for(self, target: Str) -> Rules {
@@ -72,7 +91,19 @@ fn Rules.ignores(self, steps: [Step]) -> Bool {
   @list.any(rule => rule.action is :ignore and pattern.matches(rule.place, steps))
 }
 
-// If several rules apply, the last one wins.
+pub fn Rules.is_unordered(self, steps: [Step]) -> Bool {
+  @list.any(rule => rule.action is :unordered and pattern.matches(rule.place, steps))
+}
+
+// If several rules apply, the last one wins, here and for renames.
+pub fn Rules.key(self, steps: [Step]) -> List<Field>? {
+  for rule in reverse @list {
+    if rule.action is :key(fields) and pattern.matches(rule.place, steps) { return fields }
+  }
+
+  none
+}
+
 fn Rules.new_name(self, steps: [Step]) -> Str? {
   for rule in reverse @list {
     if rule.action is :rename(name) and pattern.matches(rule.place, steps) { return name }

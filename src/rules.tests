@@ -47,6 +47,9 @@ test "a mistake is reported with its line" {
     "rename body.a x",
     "rename body.a to",
     "rename body.a to b.c",
+    "key body.a",
+    "key body.a by x,",
+    "unordered body.a by x",
   )
   expect parse("# a comment\n{line}") fails lines.Mistake { line: 2, .. }
 }
