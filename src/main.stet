@@ -6,6 +6,7 @@ import client
 import io
 import settings
 import system
+import tasks
 import web
 import ./lines
 import ./outcome
@@ -25,11 +26,19 @@ data Options {
   old_url: cli.Setting,      // the old server's address
   new_url: cli.Setting,      // the new server's address
   rules: cli.File?,          // what to ignore, what was renamed and how to pair list items
+  headers: List<Text>,       // a header for every request, as in "Accept: application/json"
+  jobs: Jobs = 1,            // how many requests to work on at once
   timeout: Duration = 10s,   // the time limit for each call
 } where timeout > 0s, "--timeout has to be more than 0"
 
+type Jobs = Int where it >= 1
+
 Options is cli.Cli {
-  requests as "REQUESTS", old_url as "--old URL", new_url as "--new URL"
+  requests as "REQUESTS",
+  old_url as "--old URL",
+  new_url as "--new URL",
+  jobs as "-j --jobs N",
+  headers as "-H --header HEADER"
 }
 
 // Stops the run with no verdict on the servers.
@@ -40,9 +49,24 @@ fn connect(options: Options) -> Servers {
     else fail Trouble { message: "--old isn't an http or https URL" }
   new_url = settings.parse_url(options.new_url.setting())
     else fail Trouble { message: "--new isn't an http or https URL" }
-  servers.at(old_url, new_url, options.timeout) catch e {
+  headers = options.headers.map(given => parse_header(given))
+  servers.at(old_url, new_url, headers, options.timeout) catch e {
     fail Trouble { message: e.operator_message() }
   }
+}
+
+fn parse_header(given: Str) -> (Text, Text) {
+  (name, some(content)) = given.cut(':')
+    else fail Trouble { message: "--header has to be NAME: VALUE" }
+  if name.lower_ascii() is "authorization" | "proxy-authorization" | "cookie" | "dpop" {
+    fail Trouble { message: "--header can't carry a credential. Set OLD_TOKEN and NEW_TOKEN" }
+  }
+
+  web.Request { headers: [(name, content.trim())] }.check() catch reason {
+    fail Trouble { message: "--header: {reason}" }
+  }
+
+  (name, content.trim())
 }
 
 fn trouble_in(file: Str, mistake: lines.Mistake) -> Trouble {
@@ -69,13 +93,18 @@ fn read_rules(given: cli.File?) -> Rulebook {
   rules.parse(text) catch mistake { fail trouble_in(file.text(), mistake) }
 }
 
-fn check_all(list: [Request], both: Servers, book: Rulebook) -> Tally {
-  var totals = Tally.new()
-  for request in list {
-    totals.add(request, outcome.outcome_of(both.ask(request), book.rules_for(request.target)))
-  }
+// Each outcome is added as it comes, so that only the answers in flight are held in memory.
+shared port Totals = Tally { add, snapshot }
 
-  totals
+fn check_all(list: [Request], both: Servers, book: Rulebook, jobs: Jobs) -> Tally {
+  with Totals = Tally.new() {
+    tasks.each_index(list.size, max_tasks: jobs, index => {
+      request = list[index]
+      Totals.add(request, outcome.outcome_of(both.ask(request), book.rules_for(request.target)))
+    })
+
+    Totals.snapshot()
+  }
 }
 
 fn run(options: Options) -> u8 {
@@ -85,7 +114,7 @@ fn run(options: Options) -> u8 {
 
   // The report says which calls failed, so the client needn't log them.
   with Http = client.new_pool(quiet: true) {
-    totals = check_all(list, both, book)
+    totals = check_all(list, both, book, options.jobs)
     io.write_stdout(report.text(totals)) catch e {
       fail Trouble { message: "the report is incomplete: {e}" }
     }

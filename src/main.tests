@@ -1,6 +1,7 @@
 // These tests run the real main against two fake servers, on a simulated network.
 import server/scenarios {
-  CommandResult, FakeResponse, PeerRequest, Peers, peer_address, run_command, set_peer, write_file,
+  CommandResult, FakeResponse, PeerRequest, Peers, peer_address, checkpoint, run_command, set_peer,
+  write_file,
 }
 
 with scenarios
@@ -13,7 +14,9 @@ Services is Peers {
     path = "/{request.route[1..].join("/")}"
     @calls.push("{request.peer} {request.route[0]} {path}")
     body = @bodies.get("{request.peer} {path}") else return FakeResponse { status: 404 }
-    FakeResponse { body: body.replace("NOW", "{@calls.size}") }
+
+    // Short answers take longest, so that with several jobs, requests finish out of order.
+    FakeResponse { body: body.replace("NOW", "{@calls.size}"), delay_ms: 5000 / (body.size + 1) }
   }
 }
 
@@ -149,5 +152,41 @@ test "the rules are read from a file" {
     }
 
     expect oldnew("/a", "--rules missing").exit_code == 2
+  })
+}
+
+test "headers go to both servers, and each token only to its own" {
+  _ = (peer_address("old"), peer_address("new"))
+  scenarios.run(main, autostart: false, settings: ["OLD_TOKEN=elder", "NEW_TOKEN=younger"], () => {
+    since = checkpoint()
+    expect oldnew("/a", "-H Accept-Language:fr").exit_code == 0
+    calls = since.outgoing_calls("GET /a")
+    expect calls.map(call => call.header("accept-language") == "fr") == [true, true, true]
+    expect calls.map(call => call.contains("Bearer elder")) == [true, false, true]
+    expect calls.map(call => call.contains("Bearer younger")) == [false, true, false]
+  })
+}
+
+test "a header that can't be sent is refused at the start" {
+  with_servers(() => {
+    run = oldnew("/a", "-H {each("Accept", "Host:other", "Authorization:secret", ":x")}")
+    expect run.exit_code == 2 and run.stderr.starts_with("oldnew: --header")
+    expect not run.stderr.contains("secret") and Peers.calls.is_empty()
+  })
+}
+
+test "several jobs give the same report as one" {
+  with_servers(() => {
+    var list = ""
+    for n in 0..8 {
+      padding = "x".repeat(n / 2)
+      Peers.serve("/{n}", "[NOW,\"{padding}\",0]", "[NOW,\"{padding}\",{n % 3}]")
+      list.add("/{n}\n")
+    }
+
+    together = oldnew(list, "--jobs 4")
+    expect Peers.calls[..4].all(call => call.starts_with("old")) and Peers.calls.size == 24
+    expect together.stdout.starts_with("8 requests: 3 matched, 5 differed, 0 unanswered\n")
+    expect together == oldnew(list)
   })
 }

@@ -1,4 +1,5 @@
 // Calls the two servers.
+import settings
 import system
 import web
 import ./answer { Reply }
@@ -11,10 +12,27 @@ pub data Replies { first: Reply, new: Reply, second: Reply }
 
 type Server { client: web.Client }
 
-pub fn at(old_url: Url, new_url: Url, timeout: Duration) -> Servers {
+// A server's token goes only to its own address, and no other code can read it.
+pub fn at(old_url: Url, new_url: Url, headers: [(Text, Text)], timeout: Duration) -> Servers {
+  old_auth = if settings.has("OLD_TOKEN") {
+    some(web.bearer_from_env("OLD_TOKEN", old_url))
+  } else {
+    none
+  }
+
+  new_auth = if settings.has("NEW_TOKEN") {
+    some(web.bearer_from_env("NEW_TOKEN", new_url))
+  } else {
+    none
+  }
+
   Servers {
-    old_server: Server { client: web.Client { site: web.site(old_url), timeout } },
-    new_server: Server { client: web.Client { site: web.site(new_url), timeout } },
+    old_server: Server {
+      client: web.Client { site: web.site(old_url), auth: old_auth, headers, timeout },
+    },
+    new_server: Server {
+      client: web.Client { site: web.site(new_url), auth: new_auth, headers, timeout },
+    },
   }
 }
 

@@ -1,4 +1,4 @@
-fn two_servers() -> Servers { at("http://old.example", "http://new.example/v2/", 1s) }
+fn two_servers() -> Servers { at("http://old.example", "http://new.example/v2/", [], 1s) }
 
 fn get(target: Str) -> Request { Request { line: 1, method: :get, target } }
 

@@ -21,6 +21,8 @@ pub data Example { request: Request, body_sizes: Int, difference: Difference }
 
 pub fn Tally.new() -> Tally { Tally {} }
 
+pub fn Tally.snapshot(self) -> Tally { self }
+
 pub fn Tally.add(edit self, request: Request, outcome: Outcome) {
   claim @matched == old @matched + if outcome is :matched(_) { 1 } else { 0 }
   claim @differed == old @differed + if outcome is :differed(_) { 1 } else { 0 }
