@@ -8,6 +8,7 @@ import settings
 import system
 import tasks
 import web
+import ./json_report
 import ./lines
 import ./outcome
 import ./report
@@ -29,6 +30,7 @@ data Options {
   headers: List<Text>,       // a header for every request, as in "Accept: application/json"
   jobs: Jobs = 1,            // how many requests to work on at once
   timeout: Duration = 10s,   // the time limit for each call
+  json: Bool,                // print the report as JSON
 } where timeout > 0s, "--timeout has to be more than 0"
 
 type Jobs = Int where it >= 1
@@ -115,9 +117,8 @@ fn run(options: Options) -> u8 {
   // The report says which calls failed, so the client needn't log them.
   with Http = client.new_pool(quiet: true) {
     totals = check_all(list, both, book, options.jobs)
-    io.write_stdout(report.text(totals)) catch e {
-      fail Trouble { message: "the report is incomplete: {e}" }
-    }
+    output = if options.json { json_report.text(totals) } else { report.text(totals) }
+    io.write_stdout(output) catch e { fail Trouble { message: "the report is incomplete: {e}" } }
 
     totals.exit_code()
   }

@@ -1,4 +1,5 @@
 // These tests run the real main against two fake servers, on a simulated network.
+import json
 import server/scenarios {
   CommandResult, FakeResponse, PeerRequest, Peers, peer_address, checkpoint, run_command, set_peer,
   write_file,
@@ -188,5 +189,26 @@ test "several jobs give the same report as one" {
     expect Peers.calls[..4].all(call => call.starts_with("old")) and Peers.calls.size == 24
     expect together.stdout.starts_with("8 requests: 3 matched, 5 differed, 0 unanswered\n")
     expect together == oldnew(list)
+  })
+}
+
+test "the report can be JSON" {
+  with_servers(() => {
+    Peers.serve("/a", `{"at":NOW,"n":"x"}`, `{"at":NOW}`)
+    scenarios.set_peer_behavior("new", scenarios.Behavior { path: "/down", response: :status(502) })
+    run = oldnew("/a\n/b\n/down\n/a", "--json")
+    expect run.exit_code == 1
+    expect json.normalize(run.stdout) == json.normalize("""
+      \{
+        "matched": 1, "differed": 2, "unanswered": 1, "matched_by_status": \{"404": 1\},
+        "groups": [\{
+          "place": "body.n", "change": "missing", "description": "missing from the new answer",
+          "count": 2, "lines": [1, 4],
+          "smallest": \{"line": 1, "request": "GET /a", "path": "body.n", "old": "\\"x\\"", "new": null\}
+        \}],
+        "failures": [\{"server": "new", "reason": "status 502", "lines": [3]\}],
+        "noise": \{"body.at": 2\}
+      \}
+      """)
   })
 }

@@ -62,7 +62,7 @@ fn group_lines(number: Int, group: Group, tally: Tally) -> List<Text> {
   lines
 }
 
-table describe(change: Change) -> Text {
+pub table describe(change: Change) -> Text {
   :missing              => "missing from the new answer"
   :added                => "only in the new answer"
   :other_kind(was, now) => "{was.label()} became {now.label()}"
