@@ -227,3 +227,38 @@ test "either of the old server's answers is accepted" (first: Sample, second: Sa
   expect findings.differences.is_empty()
   expect findings.noisy_places.is_empty() == (first.value() == second.value())
 }
+
+// One item's price and stock in each of the three answers.
+type Stocked { price: Three, stock: Three }
+type Three { first: samples.Digit, new: samples.Digit, second: samples.Digit }
+
+// The model knows which item is which, and the comparison has to find that out.
+test "however the items are shuffled, just the values that the old server varied are dismissed" (
+  stocked: List<Stocked>,
+  seed: u64,
+) {
+  var rng = random.new(seed), answers = List<Value>(), expected = List<Text>()
+  for answer in 0..3 {
+    var entries = List<Text>()
+    for id, it in stocked {
+      price = [it.price.first, it.price.new, it.price.second][answer]
+      stock = [it.stock.first, it.stock.new, it.stock.second][answer]
+      entries.push("\{\"id\":{id},\"price\":{price},\"shop\":\{\"stock\":{stock}\}\}")
+    }
+
+    rng.shuffle(edit entries)
+    answers.push(parsed("[{entries.join(",")}]"))
+  }
+
+  for id, it in stocked {
+    for (name, three) in [("price", it.price), ("shop.stock", it.stock)] {
+      if three.first == three.second and three.new != three.first {
+        expected.push("[id={id}].{name}")
+      }
+    }
+  }
+
+  differences = by_default(answers[0], answers[1], answers[2]).differences
+  paths = differences.filter(it => it.cause.change is not :other_order).map(it => it.path)
+  expect paths.sorted() == expected.sorted()
+}

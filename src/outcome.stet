@@ -19,6 +19,8 @@ pub fn outcome_of(replies: Replies, rules: Rules) -> Outcome {
   // Not even the same failure on both sides is a match.
   claim (result is :unanswered(_))
     == (replies.first is :failed(_) or replies.new is :failed(_) or replies.second is :failed(_))
+  claim if result is :matched(comparison) { comparison.findings.differences.is_empty() }
+  claim if result is :differed(comparison) { not comparison.findings.differences.is_empty() }
 
   (:answered(first), :answered(new), :answered(second)) =
     (replies.first, replies.new, replies.second) else return :unanswered(failures(replies))
