@@ -1,0 +1,107 @@
+#!/usr/bin/env python3
+"""Runs the built program, $PROGRAM, against two real servers: broken responses and large input."""
+import json
+import os
+import random
+import subprocess
+import threading
+import time
+from http.server import BaseHTTPRequestHandler, ThreadingHTTPServer
+
+ITEMS = 200_000
+REQUESTS = 3_000
+JSON_HEAD = b"HTTP/1.1 200 OK\r\nContent-Type: application/json\r\n"
+
+
+def whole(body):
+    return JSON_HEAD + b"Content-Length: %d\r\n\r\n" % len(body) + body
+
+
+def large_list(is_new, key):
+    items = [{key: n, "at": random.random(), "price": n % 50, "tags": ["a", "a"]} for n in range(ITEMS)]
+    if is_new:
+        items[7]["tags"] = ["a"]
+    random.shuffle(items)
+    return json.dumps(items).encode()
+
+
+def respond(path, is_new):
+    """Returns the raw response, and whether to hang up after it."""
+    if path == "/cut":
+        return JSON_HEAD + b"Content-Length: 99\r\n\r\n{}", True
+    if path == "/cut-chunks":
+        return JSON_HEAD + b"Transfer-Encoding: chunked\r\n\r\n2\r\n{}\r\n", True
+    if path == "/cut-unmarked":
+        return JSON_HEAD + b'\r\n{"a":', True
+    if path == "/garbage":
+        return b"hello\r\n\r\n", True
+    if path == "/chunks" and is_new:
+        return JSON_HEAD + b"Transfer-Encoding: chunked\r\n\r\n2\r\n{}\r\n0\r\n\r\n", False
+    if path == "/deep":
+        return whole(b'{"a":[' * 500 + b"%d" % is_new + b"]}" * 500), False
+    if path == "/too-deep":
+        return whole(b"[" * 100_000 + b"%d" % is_new + b"]" * 100_000), False
+    if path == "/equal-items":
+        return whole(json.dumps([{"id": 1}] * (ITEMS - is_new)).encode()), False
+    if path.startswith("/large/"):
+        return whole(large_list(is_new, path.split("/")[2])), False
+    if path.startswith("/books/"):
+        n = int(path.split("/")[2])
+        return whole(json.dumps({"n": str(n) if is_new else n, "at": time.time_ns()}).encode()), False
+    return whole(b"{}"), False
+
+
+def start_server(is_new):
+    class Handler(BaseHTTPRequestHandler):
+        protocol_version = "HTTP/1.1"
+
+        def do_GET(self):
+            response, self.close_connection = respond(self.path, is_new)
+            self.wfile.write(response)
+
+    server = ThreadingHTTPServer(("127.0.0.1", 0), Handler)
+    threading.Thread(target=server.serve_forever, daemon=True).start()
+    return "http://127.0.0.1:%d" % server.server_port
+
+
+OLD, NEW = start_server(False), start_server(True)
+
+
+def run(paths, exit_code, *options):
+    command = [os.environ["PROGRAM"], "--old", OLD, "--new", NEW, "--timeout", "60s", "--json"]
+    done = subprocess.run(
+        [*command, *options, "-"], input="\n".join(paths), capture_output=True, text=True, timeout=240
+    )
+    assert (done.returncode, done.stderr) == (exit_code, ""), (paths[0], done)
+    return json.loads(done.stdout)
+
+
+def causes(report):
+    return [(group["place"], group["change"], group["count"]) for group in report["groups"]]
+
+
+assert run(["/chunks"], 0)["matched"] == 1
+
+report = run(["/cut", "/cut-chunks", "/cut-unmarked", "/garbage"], 3)
+assert (report["matched"], report["unanswered"]) == (0, 4), report
+
+with open("rules", "w") as rules:
+    rules.write("unordered body.**\nignore body.**.unused\n")
+
+for path in ["/deep", "/too-deep"]:
+    assert run([path], 1, "--rules", "rules")["differed"] == 1
+    assert [cause[1:] for cause in causes(run([path], 1))] == [("other_value", 1)]
+
+assert causes(run(["/equal-items"], 1)) == [("body[]", "fewer_copies", 1)]
+
+report = run(["/large/id"], 1, "--rules", "rules")
+assert causes(report) == [("body[].tags[]", "fewer_copies", 1)], causes(report)
+assert report["groups"][0]["smallest"]["path"] == "body[id=7].tags[1]"
+assert report["noise"] == {"body[].at": 1}
+
+# With no id and no key, the changed item isn't recognized, but every other one is.
+report = run(["/large/sku"], 1, "--rules", "rules")
+assert sorted(causes(report)) == [("body[]", "added", 1), ("body[]", "missing", 1)], causes(report)
+
+report = run(["/books/%d" % n for n in range(REQUESTS)], 1, "--jobs", "4")
+assert causes(report) == [("body.n", "other_kind", REQUESTS)]
