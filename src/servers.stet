@@ -59,5 +59,6 @@ fn Server.call(self, request: Request) -> Reply {
 
 fn Server.path_of(self, request: Request) -> Url? {
   base = try @client.site.address_of("/")
-  @client.site.path_to("{base.trim_suffix("/")}{request.target}")
+  target = try web.escape_reference(request.target)
+  @client.site.path_to("{base.trim_suffix("/")}{target}")
 }

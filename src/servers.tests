@@ -22,3 +22,9 @@ test "a path can't lead out of a server's address" {
   expect two_servers().can_send(get(each("/", "/a/", "/a//b?x=[1]")))
   expect not two_servers().can_send(get(each("/../admin", "/%2e%2e/admin", "//other.example/")))
 }
+
+test "a path is sent as it's written, apart from what isn't ASCII" {
+  var http = web.FakeHttp {}
+  with Http = edit http { _ = two_servers().ask(get("/é?q=é&ids=[1|2]&odd=%zz")) }
+  expect http.sent[0].url == "http://old.example/%C3%A9?q=%C3%A9&ids=[1|2]&odd=%zz"
+}

@@ -80,7 +80,7 @@ def causes(report):
     return [(group["place"], group["change"], group["count"]) for group in report["groups"]]
 
 
-assert run(["/chunks"], 0)["matched"] == 1
+assert run(["/chunks", "/é?q=é&ids=[1|2]&odd=%zz"], 0)["matched"] == 2
 
 report = run(["/cut", "/cut-chunks", "/cut-unmarked", "/garbage"], 3)
 assert (report["matched"], report["unanswered"]) == (0, 4), report
