@@ -34,7 +34,8 @@ pub fn reply_of(sent: web.SendResult, is_head: Bool) -> Reply {
   parsed = json_value(response.body, says_json)
 
   // With no length given, a body that broke off looks whole. Broken JSON gives it away.
-  if has_body and says_json and parsed is none and response.maybe_truncated {
+  was_to_be_json = says_json or response.body.trim_start().starts_with("\{")
+  if has_body and was_to_be_json and parsed is none and response.maybe_truncated {
     return :failed("the connection closed, and the body isn't whole JSON")
   }
 

@@ -54,6 +54,9 @@ test "JSON that ends early, with no length to check, is no answer" {
   cut = web.Response { ..response(each(`{"a":`, ""), json_type), maybe_truncated: true }
   expect reply_of(:response(cut), false) is :failed(_)
 
+  unlabeled = web.Response { ..response(`{"a":`), maybe_truncated: true }
+  expect reply_of(:response(unlabeled), false) is :failed(_)
+
   whole = web.Response { ..response(`{"a":1}`, json_type), maybe_truncated: true }
   expect reply_of(:response(whole), false) is :answered(_)
 }
