@@ -3,6 +3,7 @@
 // Sends the same reads to an old service and its replacement, and reports how they really differ.
 import cli
 import client
+import error
 import io
 import settings
 import system
@@ -53,7 +54,12 @@ fn connect(options: Options) -> Servers {
     else fail Trouble { message: "--new isn't an http or https URL" }
   headers = options.headers.map(given => parse_header(given))
   servers.at(old_url, new_url, headers, options.timeout) catch e {
-    fail Trouble { message: e.operator_message() }
+    message: Text = match e {
+      servers.UnusableToken(token) => "{token.name} has to be a token with no \"Bearer \", for a server that uses https or is on this machine"
+      error.Error(bad_address) => bad_address.operator_message()
+    }
+
+    fail Trouble { message }
   }
 }
 
@@ -62,6 +68,10 @@ fn parse_header(given: Str) -> (Text, Text) {
     else fail Trouble { message: "--header has to be NAME: VALUE" }
   if name.lower_ascii() is "authorization" | "proxy-authorization" | "cookie" | "dpop" {
     fail Trouble { message: "--header can't carry a credential. Set OLD_TOKEN and NEW_TOKEN" }
+  }
+
+  if name.lower_ascii() == "host" {
+    fail Trouble { message: "--header can't set Host, which comes from each server's address" }
   }
 
   web.Request { headers: [(name, content.trim())] }.check() catch reason {

@@ -212,3 +212,10 @@ test "the report can be JSON" {
       """)
   })
 }
+
+test "a token isn't sent to another machine in the clear" {
+  scenarios.run(main, autostart: false, settings: ["NEW_TOKEN=younger"], () => {
+    run = run_command("--old http://old.example --new http://new.example -", input: "/a")
+    expect run.exit_code == 2 and run.stderr.starts_with("oldnew: NEW_TOKEN has to be a token")
+  })
+}

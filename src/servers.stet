@@ -10,20 +10,23 @@ pub type Servers { old_server: Server, new_server: Server }
 // In the order in which they were asked for.
 pub data Replies { first: Reply, new: Reply, second: Reply }
 
+pub data UnusableToken { name: Text }
+
 type Server { client: web.Client }
 
 // A server's token goes only to its own address, and no other code can read it.
 pub fn at(old_url: Url, new_url: Url, headers: [(Text, Text)], timeout: Duration) -> Servers {
-  old_auth = if settings.has("OLD_TOKEN") {
-    some(web.bearer_from_env("OLD_TOKEN", old_url))
-  } else {
-    none
+  var old_auth: web.Auth? = none, new_auth: web.Auth? = none
+  if settings.has("OLD_TOKEN") {
+    old_auth = web.bearer_from_env("OLD_TOKEN", old_url) catch _ {
+      fail UnusableToken { name: "OLD_TOKEN" }
+    }
   }
 
-  new_auth = if settings.has("NEW_TOKEN") {
-    some(web.bearer_from_env("NEW_TOKEN", new_url))
-  } else {
-    none
+  if settings.has("NEW_TOKEN") {
+    new_auth = web.bearer_from_env("NEW_TOKEN", new_url) catch _ {
+      fail UnusableToken { name: "NEW_TOKEN" }
+    }
   }
 
   Servers {
