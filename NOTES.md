@@ -18,3 +18,30 @@
 4. The command only reports success if every request matched.
 5. Only reads are sent, each to the old server, then the new, then the old again.
 6. Every real difference is counted in one group, and the group shows its smallest example.
+
+## Other rules
+- Noise excuses another value, but not another kind: a timestamp that's dropped, or is now a number,
+  is reported. A status that varies excuses only the two statuses that were seen.
+- If the old server's two values are themselves of different kinds, such as an object and null, any
+  value of either kind is noise, with all that's inside it.
+- If the status really differs, that's the only difference reported for the request.
+- A cause is a place and a kind of change. The place leaves out list positions, keys, and names that
+  are numbers or UUIDs. Groups that touch the most requests come first.
+- Numbers are compared by exact value, so 1 is 1.0 and nothing is rounded. The order of an object's
+  members doesn't matter. A repeated name or header keeps all its values, in order.
+- Connection, Keep-Alive and Transfer-Encoding aren't compared, and Content-Length only for a HEAD.
+- A body is JSON if it parses, and is labeled so or begins with `{` or `[`. Any other is compared
+  line by line, so a line that varies is noise as a whole. That includes JSON over 1,000 levels deep
+  or with half a surrogate pair in a name. A body with a zero byte is one value.
+- If a body has no length and is broken JSON, it's taken as cut off, and so as no answer. Other such
+  bodies can't be checked, and are taken as whole.
+- Items that are paired by key still have to be in the same order. If the old server shuffles a
+  stretch of a list, that excuses moves within that stretch only.
+- If the old server replaces an item between its two answers, the new one has to have an item for it.
+- The keys 7 and "7" are paired, so that the change of type is what's reported.
+- An ignored field is taken out first, so it can't serve as a key.
+- A rename stays within one object. If the old object already has the new name, both values are
+  reported as a repeated name. If two renames or two keys apply to one place, the last wins.
+- Redirects are compared and not followed. A failed call isn't retried, except that the HTTP client
+  resends one that was lost on a connection that it had kept open.
+- An empty list of requests is an error, and so is any bad line. Nothing is sent in either case.
