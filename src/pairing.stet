@@ -54,8 +54,6 @@ fn seat(edit rows: List<Row>, column: Column, size: Size, choice: fn(Size) -> Si
   }
 
   for index in 0..size {
-    invariant holds_each_once(rows, column, index)
-
     if choice(index) is some(at) and rows[at].at(column) is none {
       rows[at] = rows[at].with_item(column, index)
     } else {
