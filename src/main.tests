@@ -219,3 +219,102 @@ test "a token isn't sent to another machine in the clear" {
     expect run.exit_code == 2 and run.stderr.starts_with("oldnew: NEW_TOKEN has to be a token")
   })
 }
+
+// Gives its bodies in turn, whichever server is asked.
+shared type InTurn { bodies: List<List<u8>> = [] }
+
+InTurn is Peers {
+  fn respond(edit self, _request: PeerRequest) -> FakeResponse {
+    FakeResponse { binary_body: @bodies.remove(0) }
+  }
+}
+
+fn InTurn.serve(edit self, first: [u8], new: [u8], second: [u8]) {
+  @bodies = [copy first, copy new, copy second]
+}
+
+fn order_xml(at: Str, price: Int, padding: Str = "") -> Text {
+  "<o><at>{at}</at>{padding}<price>{price}</price></o>"
+}
+
+test "a timestamp doesn't hide a changed price in XML" with Peers = InTurn {} {
+  with_servers(() => {
+    (first, second) = (order_xml("10:00:01", 5), order_xml("10:00:03", 5))
+    Peers.serve(first, order_xml("10:00:02", 6), second)
+    expect oldnew("/a") == CommandResult {
+      exit_code: 1,
+      stdout: """
+        1 request: 0 matched, 1 differed, 0 unanswered
+
+        Differences, by cause
+
+        1. body[]: another value
+           1 time in 1 request
+           smallest: GET /a (line 1)
+           at:  body[0]
+           old: "<o><at>10:00:01</at><price>5</price></o>"
+           new: "<o><at>10:00:02</at><price>6</price></o>"
+
+        """,
+    }
+
+    Peers.serve(first, order_xml("10:00:02", 5), second)
+    run = oldnew("/a")
+    expect run.exit_code == 0 and run.stdout.ends_with("itself\n  body[], in 1 request\n")
+
+    Peers.serve(first, order_xml("", 5), second)
+    expect oldnew("/a").exit_code == 1
+  })
+}
+
+fn near_json(at: Int, score: [u8], price: Int) -> List<u8> {
+  concat(["\{\"at\":{at},\"score\":", score, ",\"price\":{price}\}"])
+}
+
+test "a timestamp doesn't hide a changed price in unreadable JSON" with Peers = InTurn {} {
+  with_servers(() => {
+    score = each(concat(["NaN"]), concat(["\"caf", [0xe9], "\""]))
+    (price, exit_code) = each((6, 1), (5, 0))
+    Peers.serve(near_json(1, score, 5), near_json(2, score, price), near_json(3, score, 5))
+    expect oldnew("/a").exit_code == exit_code
+  })
+}
+
+test "a line that varies in more than its words has to be an old one" with Peers = InTurn {} {
+  with_servers(() => {
+    (new, exit_code) = each(("tip: run", 1), ("tip: sleep", 0))
+    Peers.serve("tip: drink water", new, "tip: sleep")
+    expect oldnew("/a").exit_code == exit_code
+  })
+}
+
+test "a binary body that varies has to be an old one" with Peers = InTurn {} {
+  with_servers(() => {
+    Peers.serve([0, 1], [0, 2], [0, 3])
+    run = oldnew("/a")
+    expect run.exit_code == 1
+    expect run.stdout.contains("\n1. body: another value\n") and not run.stdout.contains("\n2. ")
+
+    Peers.serve([0, 1], [0, 3], [0, 3])
+    expect oldnew("/a").exit_code == 0
+
+    write_file("rules", "ignore body\n")
+    Peers.serve([0, 1], [0, 2], [0, 3])
+    expect oldnew("/a", "--rules rules").exit_code == 0
+  })
+}
+
+test "a server that's down is unanswered, whatever is said of the body" {
+  with_servers(() => {
+    for name in ["old", "new"] { set_peer(name, :down) }
+    write_file("rules", each("ignore body\n", "on /tips\nunordered body\nignore body[]\n"))
+    run = oldnew("# packed\nHEAD /export\n/tips\n", "--rules rules -H Accept-Encoding:gzip")
+    expect run.exit_code == 3
+    expect run.stdout.starts_with("2 requests: 0 matched, 0 differed, 2 unanswered\n")
+    expect run.stdout.count("    2 requests, first HEAD /export (line 2)\n") == 2
+
+    write_file("rules", "on /tips\nignore body[0]\n")
+    refused = oldnew("/tips\n", "--rules rules")
+    expect refused.exit_code == 2 and refused.stdout == "" and refused.stderr.contains("rules:2")
+  })
+}
