@@ -63,3 +63,119 @@ test "a header can be renamed" {
   (was, now) = (web.reply(200, "", [("X-Total", "3")]), web.reply(200, "", [("total", "3")]))
   expect outcome(was, now, was, "rename headers.X-Total to Total") is :matched(_)
 }
+
+fn is_match(first: [u8], new: [u8], second: [u8], declared: Str = "") -> Bool {
+  outcome(with_body(first), with_body(new), with_body(second), declared) is :matched(_)
+}
+
+fn with_body(body: [u8]) -> web.SendResult {
+  :response(web.Response { status: 200, body: copy body })
+}
+
+const marks: [u8] = " \t<>\"',;&|\{\}[]()"
+
+type Mark = Int where 0 <= it < 16
+
+table Word | bytes: [u8] {
+  nothing  | ""
+  short    | "5"
+  long     | "5:a=/\\"
+  utf8     | "é"
+  latin1   | [0xe9]
+}
+
+// A word and the mark after it, as each of the three answers has them.
+type Slot { first: Word, new: Variation, second: Variation, mark: Mark }
+type Variation = same | word(Word) | next_mark
+type Slots = List<Slot> where it.size <= 4
+
+fn Slot.word(self, variation: Variation) -> Word {
+  if variation is :word(other) { other } else { @first }
+}
+
+fn Slot.bytes(self, variation: Variation) -> List<u8> {
+  mark = if variation is :next_mark { (@mark + 1) % marks.size } else { @mark }
+  concat([@word(variation).bytes, [marks[mark]]])
+}
+
+fn page(line: [List<u8>], end: Word) -> List<u8> {
+  concat(["head\n", line.flat_map(it => it), end.bytes, "\nfoot"])
+}
+
+// The model knows where the words are, and the comparison has to find that out.
+test "in a line, just the words that the old server varied are dismissed" (
+  slots: Slots,
+  end: Word,
+) {
+  first = page(slots.map(it => it.bytes(:same)), end)
+  new = page(slots.map(it => it.bytes(it.new)), end)
+  second = page(slots.map(it => it.bytes(it.second)), end)
+
+  only_words_vary = slots.all(it => {
+    it.second is not :next_mark and (it.first is :nothing) == (it.word(it.second) is :nothing)
+  })
+
+  keeps_the_rest = slots.all(it => {
+    varies = it.word(it.second) != it.first
+    it.new is not :next_mark
+      and if varies { it.word(it.new) is not :nothing } else { it.word(it.new) == it.first }
+  })
+
+  expect is_match(first, new, second)
+    == (new == first or new == second or (only_words_vary and keeps_the_rest))
+}
+
+test "the marks are just those that were asked for" {
+  for byte in 1..=255 {
+    if byte == '\n' { continue }
+    [first, new, second] =
+      ["1", "2", "3"].map(at => concat([at, [u8(byte)], "5"])) else panic("three lines")
+    changed = concat(["2", [u8(byte)], "6"])
+    expect is_match(first, new, second)
+    expect is_match(first, changed, second) == not marks.has(u8(byte))
+  }
+}
+
+type Format = empty | json | text | latin1 | lines | binary
+
+fn Format.body(self, at: Int, price: Int) -> List<u8> {
+  score: [u8] = match self {
+    :empty => return []
+    :json => "1"
+    :text => "NaN"
+    :latin1 => [0xe9]
+    :lines => "\nNaN\n"
+    :binary => [0]
+  }
+
+  concat(["\{\"at\":{at},\"score\":", score, ",\"price\":{price}\}"])
+}
+
+// A score that's only sometimes NaN is enough to make the old server change formats.
+test "whatever form each body takes, a price that held steady can't change unnoticed" {
+  (first, new, second) = (each(Format.all), each(Format.all[1..]), each(Format.all))
+
+  // JSON that comes and goes is noise as a whole, and its price was only seen once.
+  if (first, second) is (:json, :empty) | (:empty, :json) { return }
+  expect not is_match(first.body(1, 5), new.body(each(1, 2, 3), 6), second.body(3, 5))
+}
+
+type Byte = Int where 0 <= it <= 6
+type Body = List<Byte> where it.size <= 12
+
+fn bytes_of(body: Body) -> List<u8> {
+  alphabet: [u8] = ['a', '\n', 'b', '\n', ' ', 0xe9, 0]
+  body.map(it => alphabet[it])
+}
+
+test "either of the old server's bodies is accepted" (one: Body, other: Body) {
+  (first, second) = (bytes_of(one), bytes_of(other))
+  declared = each("", "unordered body", "key body by id", "ignore body[]")
+  expect is_match(first, each(first, second), second, declared)
+}
+
+test "no third body passes for a binary one" (one: Body, new: Body, other: Body) {
+  (binary, any_form, given) = (concat([bytes_of(one), [0]]), bytes_of(other), bytes_of(new))
+  (first, second) = each((binary, any_form), (any_form, binary))
+  expect is_match(first, given, second) == (given == first or given == second)
+}
