@@ -1,6 +1,10 @@
 # Notes
 
 ## Open questions about the spec
+- **What if only one of the old bodies is JSON?** The other may be JSON with a `NaN` in it, so the rule
+  for a body that isn't JSON applies, and the new body has to equal one of the two, even if it's JSON.
+- **What if a line stops being UTF-8, or starts to be?** It's a line either way, so that's "another
+  value" and not another kind, and it's noise if it's in a word that varies.
 - **Is an error status an answer?** A 5xx, a 408 and a 429 count as failing to answer, so two
   servers that are both down or both throttled never match. Any other status is an answer.
 - **How far does "there" reach?** Only to the same place in the same request. A field that varied in
@@ -18,21 +22,24 @@
 4. The command only reports success if every request matched.
 5. Only reads are sent, each to the old server, then the new, then the old again.
 6. Every real difference is counted in one group, and the group shows its smallest example.
+7. In a body that isn't JSON, a word that varies never excuses a change to a word that held steady.
+8. A new answer that equals either old answer matches.
 
 ## Other rules
 - Noise excuses another value, but not another kind: a timestamp that's dropped, or is now a number,
   is reported. A status that varies excuses only the two statuses that were seen.
 - If the old server's two values are themselves of different kinds, such as an object and null, any
-  value of either kind is noise, with all that's inside it.
+  value of either kind is noise, with all that's inside it. That doesn't go for a body that isn't JSON.
 - If the status really differs, that's the only difference reported for the request.
 - A cause is a place and a kind of change. The place leaves out list positions, keys, and names that
   are numbers or UUIDs. Groups that touch the most requests come first.
 - Numbers are compared by exact value, so 1 is 1.0 and nothing is rounded. The order of an object's
   members doesn't matter. A repeated name or header keeps all its values, in order.
 - Connection, Keep-Alive and Transfer-Encoding aren't compared, and Content-Length only for a HEAD.
-- A body is JSON if it parses, and is labeled so or begins with `{` or `[`. Any other is compared
-  line by line, so a line that varies is noise as a whole. That includes JSON over 1,000 levels deep
-  or with half a surrogate pair in a name. A body with a zero byte is one value.
+- A body is JSON if it parses, and is labeled so or begins with `{` or `[`. JSON over 1,000 levels
+  deep, or with half a surrogate pair in a name, is compared as plain text.
+- Beside plain text, an empty old body counts as having no lines. If the old bodies are of any other
+  two forms, a new one that equals neither is one difference, shown beside the old one of its form.
 - If a body has no length and is broken JSON, it's taken as cut off, and so as no answer. Other such
   bodies can't be checked, and are taken as whole.
 - Items that are paired by key still have to be in the same order. If the old server shuffles a

@@ -80,12 +80,37 @@ With no `key`, items are paired by `id` if they all have one, and otherwise by p
 list is unordered, or the old server moves its items about, they're paired by what holds steady in
 them. That's a guess, so declare a key for such a list if you can.
 
+## Bodies that aren't JSON
+
+XML, HTML, CSV and JSON that can't be read, say for a `NaN`, are all compared line by line, and the
+lines are paired like the items of a list. A line, UTF-8 or not, is made of marks and words. Each
+space, tab and `< > " ' , ; & | { } [ ] ( )` is a mark, and a word is a run of any other bytes.
+
+- If the two old lines differ only in some words, those words alone are noise. The new line needs
+  some word in each of those places, and has to be the same everywhere else.
+- If they differ in any other way, or only one old answer has the line, the new answer has to agree
+  with one of the two on that line.
+- A body with a zero byte is binary. If it varies, the new one has to equal one of the two old ones.
+
+The rule knows no format, so it has limits:
+- A word is noise as a whole. `=`, `:`, `/` and a carriage return aren't marks, so in
+  `at=10:00:01/price=5` the timestamp still hides the price.
+- Only a word that differed between the two old answers is noise. In `Jan 6 10:00:01`, that's the time
+  alone. Text that varies in its number of words, or a binary body with a timestamp inside, is
+  reported even if the new server is right. `ignore body` quiets that, but for the whole body.
+- If the old server moves or adds lines that also vary, they can be paired with the wrong ones. That
+  can report a line that's right, or make a steady word look as if it varied.
+- A line that has changed is one difference, however many of its words did.
+
 ## How sure it is
 
 Proved:
 - Of three values at one place, the new one is dismissed as noise only if the two old ones differ,
   and only if it's of the same kind as one of them. Walking the answers to find those places is only
   tested, and so are the rules file and the check of a list's order.
+- A new value that equals either old one at its place is never reported. Nothing else passes for a
+  binary body, or for a line that only one old answer has. Which words of a line are noise is only
+  tested, and so is telling JSON, text and binary apart.
 - When lists are lined up, every item of each is in exactly one row, so no duplicate is dropped or
   merged. Which items share a row is only tested.
 - A call that's refused, lost, late or reported as cut off is no answer, and nor is a 5xx, a 408 or a

@@ -54,10 +54,15 @@ fn headers_value(headers: web.Headers, is_head: Bool) -> Value {
   var members = List<Member>()
   for (spelled, content) in headers.raw() {
     name = spelled.lower_ascii()
-    if not is_framing(name, is_head) { members.push(Member { name, value: text_value(content) }) }
+    if not is_framing(name, is_head) { members.push(Member { name, value: header_value(content) }) }
   }
 
   value.object(members)
+}
+
+fn header_value(content: [u8]) -> Value {
+  text = content.utf8() else return :scalar(:bytes, value.fingerprint(content))
+  value.string(text)
 }
 
 // These say how an answer is carried, and are no part of it. But a HEAD has no body to compare, so
@@ -79,12 +84,7 @@ fn json_value(body: [u8], says_json: Bool) -> Value? {
   }
 }
 
-// Text is compared by lines, so that one line that varies doesn't excuse the rest.
 fn plain_value(body: [u8]) -> Value {
-  if body.has(0) { return value.binary(body) }
-  :list(:lines, body.split('\n').map(line => text_value(line)))
-}
-
-fn text_value(bytes: [u8]) -> Value {
-  if bytes.utf8() is some(text) { value.string(text) } else { value.binary(bytes) }
+  if body.has(0) { return :scalar(:binary, value.fingerprint(body)) }
+  :list(:lines, body.split('\n').map(line => Value.line(copy line)))
 }

@@ -5,7 +5,7 @@ import ./order { Positions }
 import ./pairing { Label, Row }
 import ./path { Step }
 import ./rules { Rules }
-import ./value { Member, Value, member }
+import ./value { Member, Value, kind_of, member }
 
 // Differences that have the same cause are grouped. `place` is a general path.
 pub data Cause { place: Text, change: Change }
@@ -45,10 +45,19 @@ fn Walk.visit(edit self, first: read Value?, new: read Value?, second: read Valu
     return @visit_items(a, n, b)
   }
 
+  // An empty body has no lines, so each of the other's is one that only one old answer has.
+  if verdict is :real(_) and new is some(:list(:lines, n)) {
+    if first is none and second is some(:list(:lines, b)) { return @visit_items([], n, b) }
+    if second is none and first is some(:list(:lines, a)) { return @visit_items(a, n, []) }
+  }
+
   match verdict {
     :same => {}
     :noise => @record_noise()
-    :real(change) => @record(change, first?.show() else second?.show(), new?.show())
+    :real(change) => {
+      shows_second = first is none or (change is :other_value and kind_of(first) != kind_of(new))
+      @record(change, if shows_second { second?.show() } else { first?.show() }, new?.show())
+    }
   }
 }
 

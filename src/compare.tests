@@ -149,7 +149,7 @@ test "items that share an id are told apart by their unordered lists" {
 // What a value says if the order of every list is left out.
 fn sorted_text(given: Value) -> Text {
   match given {
-    :scalar(_, spelling) => spelling
+    :scalar(_, _) | :line(_) => given.show()
     :list(kind, inner) => "{kind}[{inner.map(it => sorted_text(it)).sorted().join(",")}]"
     :object(members) => "({members.map(it => "{it.name}:{sorted_text(it.value)}").join(",")})"
   }
@@ -170,7 +170,7 @@ test "unordered lists match if they have the same items, as many times each" (
 
 fn backward(given: Value) -> Value {
   match given {
-    :scalar(_, _) => given
+    :scalar(_, _) | :line(_) => given
     :list(kind, inner) => :list(kind, inner.reversed().map(it => backward(it)))
     :object(members) =>
       :object(members.map(it => Member { name: it.name, value: backward(it.value) }))

@@ -1,6 +1,7 @@
 // Decides what three values at one place mean. Here and elsewhere, `first` and `second` are from
 // the old server's two answers, and none means that an answer has nothing at that place.
 import ./value { Kind, Value, kind_of }
+import ./words
 
 pub type Verdict = same | noise | real(Change)
 
@@ -24,14 +25,27 @@ pub fn judge(first: read Value?, new: read Value?, second: read Value?) -> Verdi
   claim if first is not none and second is not none and new is none { result == :real(:missing) }
   claim if kind_of(new) != kind_of(first) and kind_of(new) != kind_of(second) { result is :real(_) }
 
-  // Otherwise, variation isn't reported.
-  claim if first != second and has_kind_of(new, first) { result is :noise }
-  claim if first != second and has_kind_of(new, second) { result is :noise }
+  // What the old server said is never reported.
+  claim if new == first or new == second { result is not :real(_) }
+
+  // Nothing else passes for a body that isn't JSON, or for a line, unless all three have the line.
+  claim if result is :noise and new != first and new != second {
+    kind_of(first) is not (:binary | :lines)
+      and kind_of(second) is not (:binary | :lines)
+      and (kind_of(first) is :line) == (kind_of(second) is :line)
+  }
+
+  // In JSON and in headers, variation isn't reported.
+  claim if first != second and (has_kind_of(new, first) or has_kind_of(new, second)) {
+    result is :noise
+      or kind_of(first) is :binary | :lines | :line
+      or kind_of(second) is :binary | :lines | :line
+  }
 
   if first == second {
     if new == first { return :same }
   } else if has_kind_of(new, first) or has_kind_of(new, second) {
-    return :noise
+    return if is_excused(first, new, second) { :noise } else { :real(:other_value) }
   }
 
   was = if first is none { kind_of(second) } else { kind_of(first) }
@@ -39,6 +53,20 @@ pub fn judge(first: read Value?, new: read Value?, second: read Value?) -> Verdi
   if first is none and second is none { return :real(:added) }
   :real(if was == kind_of(new) { :other_value } else { :other_kind(was, kind_of(new)) })
 }
+
+// The old values differ, and the new one has the kind of one of them. That's enough for a single
+// value, but a plain body or line may hold many, and only some of them varied.
+fn is_excused(first: read Value?, new: read Value?, second: read Value?) -> Bool {
+  if not is_plain(first) and not is_plain(second) { return true }
+  if new == first or new == second { return true }
+  first is some(:line(a))
+    and new is some(:line(n))
+    and second is some(:line(b))
+    and words.fits(a, n, b)
+}
+
+// Returns whether this is a body that isn't JSON, or a line of one.
+fn is_plain(value: read Value?) -> Bool { kind_of(value) is :binary | :lines | :line }
 
 fn has_kind_of(value: read Value?, other: read Value?) -> Bool {
   (value is none) == (other is none) and kind_of(value) == kind_of(other)

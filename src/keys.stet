@@ -108,6 +108,7 @@ fn digest(item: Value) -> u64 {
   var sum = xxh.xxh64(value.kind_of(item).label())
   match item {
     :scalar(_, spelling) => return xxh.xxh64(spelling)
+    :line(bytes) => return xxh.xxh64(bytes)
     :list(_, items) => for inner in items { sum +%= digest(inner) }
     :object(members) => for member in members {
       sum +%= xxh.xxh64(member.name, digest(member.value))

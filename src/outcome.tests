@@ -179,3 +179,50 @@ test "no third body passes for a binary one" (one: Body, new: Body, other: Body)
   (first, second) = each((binary, any_form), (any_form, binary))
   expect is_match(first, given, second) == (given == first or given == second)
 }
+
+// Returns a line for each difference.
+fn reported(first: [u8], new: [u8], second: [u8]) -> List<Text> {
+  :differed(comparison) =
+    outcome(with_body(first), with_body(new), with_body(second)) else return []
+  comparison.findings.differences.map(it => {
+    "{it.path} {it.cause.change} {it.was else "-"} > {it.now else "-"}"
+  })
+}
+
+test "a line that only one old answer has may be there or not, but can't be another" {
+  (first, second) = each(("a", "a\nb"), ("a\nb", "a"))
+  expect is_match(first, each("a", "a\nb"), second)
+  expect reported(first, "a\nc", second) == [`body[1] other_value "b" > "c"`]
+}
+
+test "an empty body has no lines" {
+  (first, second) = each(("", "a\nb"), ("a\nb", ""))
+  expect is_match(first, each("", "a", "a\nb"), second)
+  expect reported(first, "a\nc", second) == [`body[1] other_value "b" > "c"`]
+}
+
+test "if the old body changes its form, the new one is shown beside the one that's like it" {
+  (first, second) = each(("[1]", "[NaN]"), ("[NaN]", "[1]"))
+  expect reported(first, "[2]", second) == ["body other_value [1] > [2]"]
+  expect reported(first, "[Inf]", second) == [`body other_value ["[NaN]"] > ["[Inf]"]`]
+}
+
+test "lines that move are still compared by their words" {
+  (first, second) = ("a\nb\nat 1 price 5", "b\nat 3 price 5\na")
+  expect is_match(first, "a\nb\nat 2 price 5", second)
+  expect reported(first, "a\nb\nat 2 price 6", second)
+    == [`body[2] other_value "at 1 price 5" > "at 2 price 6"`]
+}
+
+test "a header or a JSON string that varies is noise as a whole" {
+  expect is_match(`["at 1 price 5"]`, `["at 2 price 6 or so"]`, `["at 3 price 5"]`)
+
+  end: [u8] = each([0xe9], ['e'])
+  replies = ["1 5", "2 6", "3 5"].map(content => {
+    headers = web.Headers { head: concat(["x-at: ", content, end, "\r\n"]) }
+    web.SendResult.response(web.Response { status: 200, headers })
+  })
+
+  expect outcome(replies[0], replies[1], replies[2]) is :matched(comparison)
+    and comparison.findings.noisy_places.has("headers.x-at")
+}

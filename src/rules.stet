@@ -123,6 +123,7 @@ pub fn Rules.prepare(self, take answer: Value, is_old: Bool) -> Value {
 fn Rules.prepare_at(self, edit steps: List<Step>, take given: Value, is_old: Bool) -> Value {
   match take given {
     :scalar(kind, spelling) => :scalar(kind, spelling)
+    :line(bytes) => :line(bytes)
     :list(kind, items) => {
       var kept = List<Value>()
       for index, item in take items {

@@ -6,6 +6,7 @@ import sha256
 
 pub type Value =
   | scalar(Kind, spelling: Text)
+  | line(List<u8>)  // of a body that isn't JSON, kept as it came so that its words can be compared
   | list(Kind, items: List<Value>)
   | object(members: List<Member>)  // sorted by name, as `object` leaves them
 
@@ -23,38 +24,39 @@ pub type Kind =
   | object
   | repeated  // the values of a name that's given more than once
   | lines     // a body that's text but not JSON
-  | bytes
+  | line
+  | binary       // a body that's neither
+  | bytes        // a header that isn't UTF-8
   | status(u16)  // Each status is a kind of its own, so that no third one passes for noise.
 
 pub table Kind.label(self) -> Text {
-  :absent       => "nothing"
-  :null         => "null"
-  :boolean      => "a boolean"
-  :number       => "a number"
-  :string       => "a string"
-  :array        => "a list"
-  :object       => "an object"
-  :repeated     => "a repeated name"
-  :lines        => "plain text"
-  :bytes        => "binary data"
-  :status(code) => "{code}"
+  :absent           => "nothing"
+  :null             => "null"
+  :boolean          => "a boolean"
+  :number           => "a number"
+  :string           => "a string"
+  :array            => "a list"
+  :object           => "an object"
+  :repeated         => "a repeated name"
+  :lines            => "plain text"
+  :line             => "a line"
+  :binary or :bytes => "binary data"
+  :status(code)     => "{code}"
 }
 
 pub fn kind_of(value: read Value?) -> Kind {
   match value {
     none => :absent
     some(:scalar(kind, _)) | some(:list(kind, _)) => kind
+    some(:line(_)) => :line
     some(:object(_)) => :object
   }
 }
 
 pub fn string(text: Str) -> Value { :scalar(:string, json.quote(text)) }
 
-pub fn binary(bytes: [u8]) -> Value {
-  :scalar(
-    :bytes,
-    "<{bytes.size.with_noun("byte", "bytes")}, SHA-256 {codec.hex(sha256.sha256(bytes))}>",
-  )
+pub fn fingerprint(bytes: [u8]) -> Text {
+  "<{bytes.size.with_noun("byte", "bytes")}, SHA-256 {codec.hex(sha256.sha256(bytes))}>"
 }
 
 // If several members have the same name, all their values are kept.
@@ -126,6 +128,8 @@ pub fn Value.show(self) -> Text {
 fn Value.write(self, edit out: Text) {
   match self {
     :scalar(_, spelling) => out.add(spelling)
+    :line(bytes) =>
+      out.add(if bytes.utf8() is some(text) { json.quote(text) } else { fingerprint(bytes) })
     :list(kind, items) => {
       if kind is :repeated { out.add("repeated ") }
       out.push('[')
