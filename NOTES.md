@@ -38,6 +38,7 @@
 - Connection, Keep-Alive and Transfer-Encoding aren't compared, and Content-Length only for a HEAD.
 - A body is JSON if it parses, and is labeled so or begins with `{` or `[`. JSON over 1,000 levels
   deep, or with half a surrogate pair in a name, is compared as plain text.
+- In both reports, a line's bytes that aren't UTF-8 are written as in `\xe9`.
 - Beside plain text, an empty old body counts as having no lines. If the old bodies are of any other
   two forms, a new one that equals neither is one difference, shown beside the old one of its form.
 - If a body has no length and is broken JSON, it's taken as cut off, and so as no answer. Other such

@@ -125,11 +125,24 @@ pub fn Value.show(self) -> Text {
   out
 }
 
+// Writes a line as a JSON string, except that a byte that isn't UTF-8 is written as in \xe9.
+fn quoted(line: [u8]) -> Text {
+  var out = "\"", start = 0
+  loop {
+    rest = line[start..]
+    valid_size = rest.find_invalid_utf8() else rest.size
+    valid = json.quote(rest[..valid_size].utf8_lossy())
+    out.add(valid[1..valid.size - 1])
+    invalid = rest.get(valid_size) else return out + "\""
+    out.add("\\x{Int(invalid).hex(2)}")
+    start += valid_size + 1
+  }
+}
+
 fn Value.write(self, edit out: Text) {
   match self {
     :scalar(_, spelling) => out.add(spelling)
-    :line(bytes) =>
-      out.add(if bytes.utf8() is some(text) { json.quote(text) } else { fingerprint(bytes) })
+    :line(bytes) => out.add(quoted(bytes))
     :list(kind, items) => {
       if kind is :repeated { out.add("repeated ") }
       out.push('[')

@@ -37,3 +37,17 @@ test "a value reads back from how it's shown" (sample: json.Sample) {
   value = from_json(sample.tree().json())
   expect value is some(readable) and from_json(readable.show()) == value
 }
+
+test "a line that isn't UTF-8 can still be read" {
+  expect Value.line(concat(["\"caf", [0xe9], "\" é \\xe9", [0xc3]])).show()
+    == `"\"caf\xe9\" é \\xe9\xc3"`
+}
+
+test "a line that's UTF-8 is shown as a string is" (text: Text) {
+  expect Value.line(copy text.bytes).show() == string(text).show()
+}
+
+// Lines that move are paired by how they're shown.
+test "different lines are shown differently" (start: List<u8>, one: List<u8>, other: List<u8>) {
+  expect (Value.line(start + one).show() == Value.line(start + other).show()) == (one == other)
+}
