@@ -100,7 +100,8 @@ The rule knows no format, so it has limits:
   reported even if the new server is right. `ignore body` quiets that, but for the whole body.
 - If the old server moves or adds lines that also vary, they can be paired with the wrong ones. That
   can report a line that's right, or make a steady word look as if it varied.
-- A line that has changed is one difference, however many of its words did.
+- A line that has changed is one difference, however many of its words did. If it's long, the text
+  report shows just the part around its first difference that isn't noise. `--json` has all of it.
 
 ## How sure it is
 

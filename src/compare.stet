@@ -6,11 +6,19 @@ import ./pairing { Label, Row }
 import ./path { Step }
 import ./rules { Rules }
 import ./value { Member, Value, kind_of, member }
+import ./words
 
 // Differences that have the same cause are grouped. `place` is a general path.
 pub data Cause { place: Text, change: Change }
 
-pub data Difference { cause: Cause, path: Text, was: Text?, now: Text? }
+pub data Difference {
+  cause: Cause,
+  path: Text,
+  was: Text?,
+  now: Text?,
+  // How many bytes at the start of `was` and of `now` are known to differ only by noise.
+  agreed_sizes: (Size, Size) = (0, 0),
+}
 
 pub data Findings {
   differences: List<Difference> = [],
@@ -56,9 +64,17 @@ fn Walk.visit(edit self, first: read Value?, new: read Value?, second: read Valu
     :noise => @record_noise()
     :real(change) => {
       shows_second = first is none or (change is :other_value and kind_of(first) != kind_of(new))
-      @record(change, if shows_second { second?.show() } else { first?.show() }, new?.show())
+      was = if shows_second { second?.show() } else { first?.show() }
+      @record(change, was, new?.show(), agreed_sizes(first, new, second))
     }
   }
+}
+
+// Only a line can have both noise and a real difference in it.
+fn agreed_sizes(first: read Value?, new: read Value?, second: read Value?) -> (Size, Size) {
+  (some(:line(a)), some(:line(n)), some(:line(b))) = (first, new, second) else return (0, 0)
+  (in_first, in_new) = words.agreed_sizes(a, n, b)
+  (value.shown_offset(a[..in_first]), value.shown_offset(n[..in_new]))
 }
 
 fn Walk.visit_members(edit self, first: [Member], new: [Member], second: [Member]) {
@@ -146,9 +162,21 @@ fn listed(labels: [Label], key: Key) -> Text {
   labels.map(label => if key is :fields(_) { label.key[..] } else { label.content[..] }).join("; ")
 }
 
-fn Walk.record(edit self, change: Change, take was: Text?, take now: Text?) {
+fn Walk.record(
+  edit self,
+  change: Change,
+  take was: Text?,
+  take now: Text?,
+  agreed: (Size, Size) = (0, 0),
+) {
   cause = Cause { place: path.general(@steps), change }
-  @findings.differences.push(Difference { cause, path: path.exact(@steps), was, now })
+  @findings.differences.push(Difference {
+    cause,
+    path: path.exact(@steps),
+    was,
+    now,
+    agreed_sizes: agreed,
+  })
 }
 
 fn Walk.record_noise(edit self) { @findings.noisy_places.add(path.general(@steps)) }

@@ -233,9 +233,7 @@ fn InTurn.serve(edit self, first: [u8], new: [u8], second: [u8]) {
   @bodies = [copy first, copy new, copy second]
 }
 
-fn order_xml(at: Str, price: Int, padding: Str = "") -> Text {
-  "<o><at>{at}</at>{padding}<price>{price}</price></o>"
-}
+fn order_xml(at: Str, price: Int) -> Text { "<o><at>{at}</at><price>{price}</price></o>" }
 
 test "a timestamp doesn't hide a changed price in XML" with Peers = InTurn {} {
   with_servers(() => {
@@ -264,6 +262,43 @@ test "a timestamp doesn't hide a changed price in XML" with Peers = InTurn {} {
 
     Peers.serve(first, order_xml("", 5), second)
     expect oldnew("/a").exit_code == 1
+  })
+}
+
+test "a long line is cut to its first difference that isn't noise" with Peers = InTurn {} {
+  with_servers(() => {
+    // Escapes and noise of another length both move the difference within what's shown.
+    filler: [u8] = each("x", "é", "\" ", "\u{1}", [0xe9])
+    at = each("10:00:02", "2", "2".repeat(300))
+    padding = List.filled(500, filler).flat_map(it => copy it)
+    Peers.serve(
+      concat(["<o><at>10:00:01</at>", padding, "<price>5</price></o>"]),
+      concat(["<o><at>{at}</at>", padding, "<price>6</price></o>"]),
+      concat(["<o><at>10:00:03</at>", padding, "<price>5</price></o>"]),
+    )
+    expect oldnew("/a").stdout.lines().last_items(2) is [was, now]
+      and was.starts_with("   old: …")
+      and was.ends_with("<price>5</price></o>\"")
+      and now == was.replace("old:", "new:").replace("<price>5", "<price>6")
+  })
+}
+
+test "a long line is cut within a long word, or where it ends too soon" with Peers = InTurn {} {
+  with_servers(() => {
+    word = "x".repeat(500)
+    (new, end) = each(("2 {word}6", "x6\"\n"), ("2 {word}", "x\"\n"))
+    Peers.serve("1 {word}5", new, "3 {word}5")
+    report = oldnew("/a").stdout
+    expect report.contains("x5\"\n   new: …") and report.ends_with(end)
+  })
+}
+
+test "a long line that has no noise is cut to its first difference" with Peers = InTurn {} {
+  with_servers(() => {
+    word = "x".repeat(500)
+    Peers.serve("1 {word} a", "2 {word} a", "3 {word} a b")
+    report = oldnew("/a").stdout
+    expect report.contains("old: \"1 x") and report.contains("new: \"2 x")
   })
 }
 

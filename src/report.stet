@@ -44,7 +44,11 @@ fn summary(tally: Tally) -> List<Text> {
 fn group_lines(number: Int, group: Group, tally: Tally) -> List<Text> {
   difference = group.smallest.difference
   cause = difference.cause
-  (was, now) = excerpts(difference.was else "(nothing)", difference.now else "(nothing)")
+  (was, now) = excerpts(
+    difference.was else "(nothing)",
+    difference.now else "(nothing)",
+    difference.agreed_sizes,
+  )
   var lines: List<Text> = [
     "",
     "{number}. {cause.place}: {describe(cause.change)}",
@@ -79,19 +83,20 @@ fn located(request: Request) -> Text { "{request.show()} (line {request.line})" 
 const excerpt_bytes = 120
 const context_bytes = 30
 
-// Shortens two long values to the part where they begin to differ.
-fn excerpts(was: Str, now: Str) -> (Text, Text) {
+// Shortens two long values to the part where they begin to differ by more than noise.
+fn excerpts(was: Str, now: Str, agreed_sizes: (Size, Size) = (0, 0)) -> (Text, Text) {
   if was.size <= excerpt_bytes and now.size <= excerpt_bytes { return (was, now) }
-  var shared_size = 0
-  while shared_size < min(was.size, now.size) and was[shared_size] == now[shared_size] {
-    shared_size += 1
+  var in_was = agreed_sizes.0, in_now = agreed_sizes.1
+  while in_was < was.size and in_now < now.size and was[in_was] == now[in_now] {
+    in_was += 1
+    in_now += 1
   }
 
-  start = was.first_bytes(max(shared_size - context_bytes, 0)).size
-  (excerpt(was, start), excerpt(now, start))
+  (excerpt(was, in_was), excerpt(now, in_now))
 }
 
-fn excerpt(whole: Str, start: Int) -> Text {
+fn excerpt(whole: Str, differs_at: Int) -> Text {
+  start = whole.first_bytes(max(differs_at - context_bytes, 0)).size
   part = whole[start..].first_bytes(excerpt_bytes)
   "{if start > 0 { "…" } else { "" }}{part}{if start + part.size < whole.size { "…" } else { "" }}"
 }

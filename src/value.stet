@@ -125,6 +125,9 @@ pub fn Value.show(self) -> Text {
   out
 }
 
+// Returns where `show` writes what follows `start`, which is the first part of a line.
+pub fn shown_offset(start: [u8]) -> Size { quoted(start).size - 1 }
+
 // Writes a line as a JSON string, except that a byte that isn't UTF-8 is written as in \xe9.
 fn quoted(line: [u8]) -> Text {
   var out = "\"", start = 0
