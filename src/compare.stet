@@ -16,6 +16,7 @@ pub data Difference {
   path: Text,
   was: Text?,
   now: Text?,
+  did_vary: Bool = false,  // whether the old server disagreed with itself here too
   // How many bytes at the start of `was` and of `now` are known to differ only by noise.
   agreed_sizes: (Size, Size) = (0, 0),
 }
@@ -65,7 +66,7 @@ fn Walk.visit(edit self, first: read Value?, new: read Value?, second: read Valu
     :real(change) => {
       shows_second = first is none or (change is :other_value and kind_of(first) != kind_of(new))
       was = if shows_second { second?.show() } else { first?.show() }
-      @record(change, was, new?.show(), agreed_sizes(first, new, second))
+      @record(change, was, new?.show(), first != second, agreed_sizes(first, new, second))
     }
   }
 }
@@ -167,6 +168,7 @@ fn Walk.record(
   change: Change,
   take was: Text?,
   take now: Text?,
+  did_vary: Bool = false,
   agreed: (Size, Size) = (0, 0),
 ) {
   cause = Cause { place: path.general(@steps), change }
@@ -175,6 +177,7 @@ fn Walk.record(
     path: path.exact(@steps),
     was,
     now,
+    did_vary,
     agreed_sizes: agreed,
   })
 }

@@ -302,6 +302,16 @@ test "a long line that has no noise is cut to its first difference" with Peers =
   })
 }
 
+test "a line that varied isn't said to have held steady" with Peers = InTurn {} {
+  with_servers(() => {
+    (second, is_steady) = each(("a", true), ("a b", false))
+    Peers.bodies = ["1", "2", "3", "a", "c", second].map(body => copy body.bytes)
+    report = oldnew("/noisy\n/changed\n").stdout
+    expect report.contains("1. body[]: another value") and report.contains("body[], in 1 request")
+    expect report.contains("held steady here") == is_steady
+  })
+}
+
 fn near_json(at: Int, score: [u8], price: Int) -> List<u8> {
   concat(["\{\"at\":{at},\"score\":", score, ",\"price\":{price}\}"])
 }

@@ -59,7 +59,9 @@ fn group_lines(number: Int, group: Group, tally: Tally) -> List<Text> {
     "   new: {now}",
   ]
 
-  if cause.change is :other_value | :other_order and tally.noise.has(cause.place) {
+  if cause.change is :other_value | :other_order
+      and not difference.did_vary
+      and tally.noise.has(cause.place) {
     lines.push("   The old server held steady here, though this field varied elsewhere.")
   }
 
