@@ -1,3 +1,4 @@
+import codec
 import web
 import ./answer
 
@@ -225,4 +226,30 @@ test "a header or a JSON string that varies is noise as a whole" {
 
   expect outcome(replies[0], replies[1], replies[2]) is :matched(comparison)
     and comparison.findings.noisy_places.has("headers.x-at")
+}
+
+// These are {"at":55,"price":5,"currency":"EUR"}, then 56 and 6, then 57 and 5. They have no zero
+// byte, and as lines they'd only differ in words that vary.
+const deflated: [Str] = [
+  "789cab564a2c51b23235d5512a28ca4c4e05327594924b8b8a52f3922b95ac945c4383946a01c6d30aed",
+  "789cab564a2c51b23235d3512a28ca4c4e55b202b2924b8b8a52f3922b95ac945c4383946a01c7030aef",
+  "789cab564a2c51b23235d7512a28ca4c4e05327594924b8b8a52f3922b95ac945c4383946a01c70d0aef",
+]
+
+test "a compressed body has no words to dismiss" {
+  coding: Str = each("deflate", "GZIP", "x-gzip", "br", "zstd", "compress", "identity, deflate")
+  replies = deflated.map(hex => web.SendResult.response(web.Response {
+    status: 200,
+    headers: web.Headers.of([("Content-Encoding", coding)]),
+    body: codec.from_hex(hex) else panic("not hex"),
+  }))
+
+  expect outcome(replies[0], replies[1], replies[2]) is :differed(_)
+  expect outcome(replies[0], replies[2], replies[2]) is :matched(_)
+}
+
+test "text isn't taken for compressed just because it names an encoding" {
+  headers: [(Str, Str)] = [("Content-Encoding", each("identity", "UTF-8"))]
+  replies = ["at 1", "at 2", "at 3"].map(body => web.reply(200, body, headers))
+  expect outcome(replies[0], replies[1], replies[2]) is :matched(_)
 }
