@@ -90,7 +90,8 @@ space, tab and `< > " ' , ; & | { } [ ] ( )` is a mark, and a word is a run of a
   some word in each of those places, and has to be the same everywhere else.
 - If they differ in any other way, or only one old answer has the line, the new answer has to agree
   with one of the two on that line.
-- A body with a zero byte is binary. If it varies, the new one has to equal one of the two old ones.
+- A body is binary if it has a zero byte, or its Content-Encoding says that it's compressed. It isn't
+  unpacked. If it varies, the new one has to equal one of the two old ones.
 
 The rule knows no format, so it has limits:
 - A word is noise as a whole. `=`, `:`, `/` and a carriage return aren't marks, so in

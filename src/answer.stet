@@ -40,7 +40,7 @@ pub fn reply_of(sent: web.SendResult, is_head: Bool) -> Reply {
   }
 
   if not response.body.is_empty() {
-    parts.push(Member { name: "body", value: parsed else plain_value(response.body) })
+    parts.push(Member { name: "body", value: parsed else plain_value(response) })
   }
 
   :answered(Answer {
@@ -84,7 +84,18 @@ fn json_value(body: [u8], says_json: Bool) -> Value? {
   }
 }
 
-fn plain_value(body: [u8]) -> Value {
-  if body.has(0) { return :scalar(:binary, value.fingerprint(body)) }
+fn plain_value(response: web.Response) -> Value {
+  body = response.body
+  if body.has(0) or is_compressed(response.headers) {
+    return :scalar(:binary, value.fingerprint(body))
+  }
+
   :list(:lines, body.split('\n').map(line => Value.line(copy line)))
+}
+
+// A short compressed body may have no zero byte, but what look like words in it aren't.
+fn is_compressed(headers: web.Headers) -> Bool {
+  codings = headers.all("content-encoding").join(",").lower_ascii()
+  codings.split(',')
+    .any(it => it.trim().trim_prefix("x-") is "gzip" | "deflate" | "br" | "zstd" | "compress")
 }
