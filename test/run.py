@@ -1,5 +1,6 @@
 #!/usr/bin/env python3
 """Runs the built program, $PROGRAM, against two real servers: broken responses and large input."""
+import gzip
 import json
 import os
 import random
@@ -25,6 +26,14 @@ def large_list(is_new, key):
     return json.dumps(items).encode()
 
 
+def large_xml(is_new, separator):
+    """Every item has noise in it, and the new server has changed the last price."""
+    prices = [5] * (ITEMS - 1) + [5 + is_new]
+    at = time.time_ns()
+    item = b"<item><name>caf\xe9</name><at>%d</at><price>%d</price></item>"
+    return separator.join(item % (at, price) for price in prices)
+
+
 def respond(path, is_new):
     """Returns the raw response, and whether to hang up after it."""
     if path == "/cut":
@@ -43,6 +52,12 @@ def respond(path, is_new):
         return whole(b"[" * 100_000 + b"%d" % is_new + b"]" * 100_000), False
     if path == "/equal-items":
         return whole(json.dumps([{"id": 1}] * (ITEMS - is_new)).encode()), False
+    if path == "/one-line":
+        return whole(large_xml(is_new, b"")), False
+    if path == "/many-lines":
+        return whole(large_xml(is_new, b"\n")), False
+    if path == "/packed":
+        return whole(gzip.compress(b'{"at":%d,"price":%d}' % (time.time_ns(), 5 + is_new))), False
     if path.startswith("/large/"):
         return whole(large_list(is_new, path.split("/")[2])), False
     if path.startswith("/books/"):
@@ -102,6 +117,14 @@ assert report["noise"] == {"body[].at": 1}
 # With no id and no key, the changed item isn't recognized, but every other one is.
 report = run(["/large/sku"], 1, "--rules", "rules")
 assert sorted(causes(report)) == [("body[]", "added", 1), ("body[]", "missing", 1)], causes(report)
+
+for path, line in [("/one-line", 0), ("/many-lines", ITEMS - 1)]:
+    report = run([path], 1)
+    assert causes(report) == [("body[]", "other_value", 1)], causes(report)
+    assert report["groups"][0]["smallest"]["path"] == "body[%d]" % line
+    assert report["groups"][0]["smallest"]["new"].endswith('<price>6</price></item>"')
+
+assert causes(run(["/packed"], 1)) == [("body", "other_value", 1)]
 
 report = run(["/books/%d" % n for n in range(REQUESTS)], 1, "--jobs", "4")
 assert causes(report) == [("body.n", "other_kind", REQUESTS)]
