@@ -1,8 +1,8 @@
 # Notes
 
 ## Open questions about the spec
-- **What if only one of the old bodies is JSON?** The other may be JSON with a `NaN` in it, so the rule
-  for a body that isn't JSON applies, and the new body has to equal one of the two, even if it's JSON.
+- **What if one old body is JSON, and the other is text or binary?** The other may be JSON with a
+  `NaN` in it, so the new body has to equal one of the two, even if it's JSON itself.
 - **What if a line stops being UTF-8, or starts to be?** It's a line either way, so that's "another
   value" and not another kind, and it's noise if it's in a word that varies.
 - **Is an error status an answer?** A 5xx, a 408 and a 429 count as failing to answer, so two
@@ -39,8 +39,9 @@
 - A body is JSON if it parses, and is labeled so or begins with `{` or `[`. JSON over 1,000 levels
   deep, or with half a surrogate pair in a name, is compared as plain text.
 - In both reports, a line's bytes that aren't UTF-8 are written as in `\xe9`.
-- Beside plain text, an empty old body counts as having no lines. If the old bodies are of any other
-  two forms, a new one that equals neither is one difference, shown beside the old one of its form.
+- Beside plain text, an empty old body counts as having no lines. If the old bodies are two of
+  JSON, text and binary, a new one that equals neither is one difference, at `body`, and is shown
+  beside the old one of its form.
 - If a body has no length and is broken JSON, it's taken as cut off, and so as no answer. Other such
   bodies can't be checked, and are taken as whole.
 - Items that are paired by key still have to be in the same order. If the old server shuffles a

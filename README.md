@@ -110,9 +110,9 @@ Proved:
 - Of three values at one place, the new one is dismissed as noise only if the two old ones differ,
   and only if it's of the same kind as one of them. Walking the answers to find those places is only
   tested, and so are the rules file and the check of a list's order.
-- A new value that equals either old one at its place is never reported. Nothing else passes for a
-  binary body, or for a line that only one old answer has. Which words of a line are noise is only
-  tested, and so is telling JSON, text and binary apart.
+- Of those three values, a new one that equals either old one isn't a difference. Nothing else passes
+  for a binary body, or for a line that only one old answer has. Which words of a line are noise is
+  only tested, and so is telling JSON, text and binary apart.
 - When lists are lined up, every item of each is in exactly one row, so no duplicate is dropped or
   merged. Which items share a row is only tested.
 - A call that's refused, lost, late or reported as cut off is no answer, and nor is a 5xx, a 408 or a
