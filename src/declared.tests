@@ -1,0 +1,170 @@
+// Draws a service's fields, with renames, ignores, keys and noise all at once. The model writes the
+// rules file and the three answers, so it knows which value is which, and the program has to find
+// that out.
+import random
+import web
+import ./answer
+import ./outcome
+import ./rules
+import ./servers { Replies }
+
+// Fields are named by their positions, so the same names recur at every depth.
+type Field { is_renamed: Bool, is_ignored: Bool, shape: Shape }
+type Fields = List<Field> where it.size <= 3
+type Shape = single | object(Fields) | list(Fields, has_renamed_key: Bool, is_unordered: Bool)
+
+// What each answer has at one place, as JSON.
+type Three { first: List<Text> = [], new: List<Text> = [], second: List<Text> = [] }
+
+// `is_compared` is false inside a field that's ignored.
+type Place { exact: Text, general: Text, is_compared: Bool = true }
+
+fn Place.then(self, exact: Str, general: Str) -> Place {
+  Place { ..self, exact: @exact + exact, general: @general + general }
+}
+
+type Model {
+  rng: random.Rng,
+  declared: Set<Text> = Set(),
+  differing: List<Text> = [],
+  noisy: Set<Text> = Set(),
+}
+
+fn Model.expect_difference(edit self, place: Place) {
+  if place.is_compared { @differing.push(place.exact) }
+}
+
+fn Model.members(edit self, fields: [Field], place: Place) -> Three {
+  var members = Three {}
+  for at, field in fields {
+    (old_name, name) = ("f{at}", if field.is_renamed { "g{at}" } else { "f{at}" })
+    if field.is_renamed { @declared.add("rename {place.general}.{old_name} to {name}") }
+    if field.is_ignored { @declared.add("ignore {place.general}.{name}") }
+
+    var inner = place.then(".{name}", ".{name}")
+    if field.is_ignored { inner.is_compared = false }
+    values = match field.shape {
+      :single => @single(inner)
+      :object(parts) => joined(@members(parts, inner), "\{", "\}")
+      :list(parts, has_renamed_key, is_unordered) =>
+        joined(@items(parts, has_renamed_key, is_unordered, inner), "[", "]")
+    }
+
+    for it in values.first { members.first.push("\"{old_name}\":{it}") }
+    for it in values.new { members.new.push("\"{name}\":{it}") }
+    for it in values.second { members.second.push("\"{old_name}\":{it}") }
+
+    // The rules know a field by its new name, so they don't excuse a leftover with the old one.
+    if field.is_renamed and @rng.below(8) == 0 {
+      members.new.push("\"{old_name}\":0")
+      @expect_difference(place.then(".{old_name}", ".{old_name}"))
+    }
+  }
+
+  members
+}
+
+// Each value comes with its kind. The first is that of a field that's left out.
+const singles: [(Str, Int)] = [("", 0), ("0", 1), ("1", 1), ("2", 1), (`"0"`, 2), ("null", 3)]
+
+fn Model.single(edit self, place: Place) -> Three {
+  first = singles[@rng.below(singles.size)]
+  second = if @rng.below(2) == 0 { first } else { singles[@rng.below(singles.size)] }
+  new = if @rng.below(2) == 0 { first } else { singles[@rng.below(singles.size)] }
+
+  is_excused = if first == second { new == first } else { new.1 == first.1 or new.1 == second.1 }
+  if not is_excused { @expect_difference(place) }
+  if is_excused and first != second and place.is_compared { @noisy.add(place.general) }
+  Three { first: unless_empty(first.0), new: unless_empty(new.0), second: unless_empty(second.0) }
+}
+
+fn unless_empty(text: Str) -> List<Text> {
+  if text.is_empty() { [] } else { [text] }
+}
+
+fn Model.items(
+  edit self,
+  fields: [Field],
+  has_renamed_key: Bool,
+  is_unordered: Bool,
+  place: Place,
+) -> Three {
+  (old_key, key) = if has_renamed_key { ("sku", "code") } else { ("id", "id") }
+  if has_renamed_key {
+    @declared.add("rename {place.general}[].sku to code\nkey {place.general} by code")
+  }
+
+  var items = Three {}
+  for id in 0..@rng.below(4) {
+    item = place.then("[{key}={id}]", "[]")
+    new_copies = [0, 2, 1, 1, 1, 1][@rng.below(6)]
+    if new_copies != 1 { @expect_difference(item) }
+
+    // Nothing inside an item is compared if the new answer lacks it.
+    var members =
+      @members(fields, Place { ..item, is_compared: item.is_compared and new_copies > 0 })
+    members.first.push("\"{old_key}\":{id}")
+    members.new.push("\"{key}\":{id}")
+    members.second.push("\"{old_key}\":{id}")
+
+    whole = joined(members, "\{", "\}")
+    items.first.append(whole.first)
+    for _ in 0..new_copies { items.new.append(whole.new) }
+    items.second.append(whole.second)
+  }
+
+  if is_unordered {
+    @declared.add("unordered {place.general}")
+    @rng.shuffle(edit items.new)
+    @rng.shuffle(edit items.second)
+  }
+
+  items
+}
+
+fn joined(parts: Three, opening: Str, closing: Str) -> Three {
+  Three {
+    first: ["{opening}{parts.first.join(",")}{closing}"],
+    new: ["{opening}{parts.new.join(",")}{closing}"],
+    second: ["{opening}{parts.second.join(",")}{closing}"],
+  }
+}
+
+fn reply(body: Str) -> answer.Reply { answer.reply_of(web.reply(200, body), false) }
+
+fn expect_as_modeled(fields: [Field], seed: u64) {
+  var model = Model { rng: random.new(seed) }
+  bodies = joined(model.members(fields, Place { exact: "body", general: "body" }), "\{", "\}")
+  replies = Replies {
+    first: reply(bodies.first[0]),
+    new: reply(bodies.new[0]),
+    second: reply(bodies.second[0]),
+  }
+
+  // No rule's meaning depends on its line, and the last one is for another request.
+  var lines = model.declared.keys()
+  model.rng.shuffle(edit lines)
+  book = rules.parse("on /books/*\n{lines.join("\n")}\non /books\nignore body")
+
+  found = outcome.outcome_of(replies, book.rules_for("/books/1"))
+  expect (found is :matched(_)) == model.differing.is_empty()
+  expect found is :matched(comparison) | :differed(comparison)
+    and comparison.findings.differences.map(it => it.path).sorted() == model.differing.sorted()
+    and comparison.findings.noisy_places == model.noisy
+}
+
+test "with rules and noise together, just what varied or was ignored is dismissed" (
+  fields: Fields,
+  seed: u64,
+) {
+  expect_as_modeled(fields, seed)
+}
+
+// Drawn fields are seldom this deep.
+test "the same goes for lists within lists" (outer: Fields, inner: Fields, seed: u64) {
+  (is_renamed, has_renamed_key, is_unordered) =
+    (each(false, true), each(false, true), each(false, true))
+  nested = Field { is_renamed, is_ignored: false, shape: :list(inner, true, not is_unordered) }
+  shape = Shape.list(outer.first_items(2) + [nested], has_renamed_key, is_unordered)
+  expect_as_modeled([Field { is_renamed, is_ignored: false, shape }], seed)
+}
