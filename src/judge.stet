@@ -35,6 +35,11 @@ pub fn judge(first: read Value?, new: read Value?, second: read Value?) -> Verdi
       and (kind_of(first) is :line) == (kind_of(second) is :line)
   }
 
+  // If they all do, a word that varies excuses only itself.
+  claim if first is some(:line(a)) and new is some(:line(n)) and second is some(:line(b)) {
+    (result is :noise) == (a != b and (n == a or n == b or words.only_words_vary(a, n, b)))
+  }
+
   // In JSON and in headers, variation isn't reported.
   claim if first != second and (has_kind_of(new, first) or has_kind_of(new, second)) {
     result is :noise
