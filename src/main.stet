@@ -109,6 +109,24 @@ fn read_rules(given: cli.File?) -> Rulebook {
 shared port Totals = Tally { add, snapshot }
 
 fn check_all(list: [Request], both: Servers, book: Rulebook, jobs: Jobs) -> Tally {
+  // Each request is added to the tally once, with the outcome of its own replies and rules.
+  claim Tally.add.calls.size == list.size
+  claim every request in list { Tally.add(_, request) called }
+  claim before Tally.add(_, request, added) {
+    any Servers.ask(asked_of, asked) returned replies {
+      identical(asked_of, both)
+        and asked == request
+        and identical(added, outcome.outcome_of(replies, book.rules_for(request.target)))
+    }
+  }
+
+  // The tally is read after that.
+  claim before Tally.snapshot(_) {
+    every request in list { Tally.add(_, request) returned _ }
+  }
+
+  claim last Tally.snapshot returned totals and identical(totals, result)
+
   with Totals = Tally.new() {
     tasks.each_index(list.size, max_tasks: jobs, index => {
       request = list[index]
@@ -120,6 +138,19 @@ fn check_all(list: [Request], both: Servers, book: Rulebook, jobs: Jobs) -> Tall
 }
 
 fn run(options: Options) -> u8 {
+  // The list and the rules are checked before anything is sent, and then the whole list is run.
+  claim before check_all(list, _, book, _) {
+    read_requests returned list and any read_rules(_) returned given { identical(given, book) }
+  }
+
+  claim never uses web.Client.send except [check_all]
+  claim check_all.calls.size <= 1
+
+  // The exit code is that tally's.
+  claim if succeeds {
+    last check_all returned totals and result == totals.exit_code()
+  }
+
   both = connect(options)
   book = read_rules(options.rules)
   list = read_requests(options.requests, both)
@@ -135,6 +166,9 @@ fn run(options: Options) -> u8 {
 }
 
 fn main() -> u8 {
+  // Only --help can end in success without a run that did.
+  claim if result == 0 { run returned 0 or cli.read<Options> failed _ }
+
   options = cli.read<Options>("oldnew") catch e { return cli.report(e) }
   run(options) catch trouble {
     io.report(2, "oldnew: {system.unquoted_line(trouble.message)}")

@@ -47,6 +47,15 @@ pub fn Servers.can_send(self, request: Request) -> Bool {
 // The new server is asked between the two calls to the old one, so that anything that changed
 // meanwhile shows as the old server disagreeing with itself.
 pub fn Servers.ask(self, request: Request) -> Replies {
+  claim Server.call.calls.size == 3
+  claim before Server.call(server, asked) {
+    asked == request
+      and identical(server, if Server.call.calls.size == 1 { @new_server } else { @old_server })
+  }
+
+  // Each reply is kept under its own name.
+  claim Server.call.calls.map(call => call.result) == [result.first, result.new, result.second]
+
   first = @old_server.call(request)
   new = @new_server.call(request)
   second = @old_server.call(request)
@@ -55,6 +64,15 @@ pub fn Servers.ask(self, request: Request) -> Replies {
 
 // A call isn't retried, since that would hide a server that only sometimes answers.
 fn Server.call(self, request: Request) -> Reply {
+  claim web.Client.send.calls.size <= 1
+  claim before web.Client.send(client, path, _) {
+    identical(client, @client) and identical(@path_of(request), some(path))
+  }
+
+  claim if result is :answered(_) {
+    last web.Client.send returned sent and result == answer.reply_of(sent, request.method is :head)
+  }
+
   path = @path_of(request) else return :failed("the path can't be sent")
   sent = @client.send(path, web.Request { method: request.method.word, max_body: system.no_limit })
   answer.reply_of(sent, request.method is :head)
