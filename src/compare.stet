@@ -143,11 +143,9 @@ fn Labels.keys_in_all(self) -> Set<Str> {
 fn keys_in(labels: [Label]) -> Set<Str> { Set.of(labels.map(label => label.key[..])) }
 
 fn Walk.check_order(edit self, rows: [Row], labels: Labels, key: Key) {
-  all = rows.filter_map(row => Positions {
-    first: try row.first,
-    new: try row.new,
-    second: try row.second,
-  })
+  proved require pairing.follows_first(rows, labels.first.size)
+
+  all = rows.filter_map(row => positions_of(row))
 
   // When a feed moves on, its oldest item is paired with its newest, which looks like a shuffle of
   // the whole list. So the items that stayed are checked by themselves too.
@@ -157,6 +155,10 @@ fn Walk.check_order(edit self, rows: [Row], labels: Labels, key: Key) {
   } else if order.varies(stayed) {
     @record_noise()
   }
+}
+
+fn positions_of(row: Row) -> Positions? {
+  Positions { first: try row.first, new: try row.new, second: try row.second }
 }
 
 fn listed(labels: [Label], key: Key) -> Text {

@@ -15,15 +15,15 @@ table Row.at(self, column: Column) -> Size? {
   _ | :second => @second
 }
 
-// The rows begin in the order of `first`.
 pub fn pair(first: [Label], new: [Label], second: [Label]) -> List<Row> {
   // Every item is in exactly one row, so no duplicate is dropped and none stands in for two.
   claim holds_each_once(result, :first, first.size)
   claim holds_each_once(result, :new, new.size)
   claim holds_each_once(result, :second, second.size)
+  claim follows_first(result, first.size)
 
   var rows = List<Row>()
-  seat(edit rows, :first, first.size, _ => none)
+  for index in 0..first.size { rows.push(Row { first: index }) }
 
   second_choices = choose_for_second(first, second)
   seat(edit rows, :second, second.size, index => second_choices[index])
@@ -31,6 +31,13 @@ pub fn pair(first: [Label], new: [Label], second: [Label]) -> List<Row> {
   new_choices = choose_for_new(rows, first, new, second)
   seat(edit rows, :new, new.size, index => new_choices[index])
   rows
+}
+
+// The rows begin with the items of the first list, in order.
+pub spec fn follows_first(rows: [Row], size: Int) -> Bool {
+  size <= rows.size and every at, row in rows {
+    if at < size { row.first is some(index) and index == at } else { row.first is none }
+  }
 }
 
 spec fn holds_each_once(rows: [Row], column: Column, size: Int) -> Bool {
@@ -51,6 +58,10 @@ fn seat(edit rows: List<Row>, column: Column, size: Size, choice: fn(Size) -> Si
         or rows.count(row => row.at(other) is some(held) and held == index)
           == (old rows).count(row => row.at(other) is some(held) and held == index)
     }
+  }
+
+  claim every count: Size {
+    if column != :first and follows_first(old rows, count) { follows_first(rows, count) }
   }
 
   for index in 0..size {
