@@ -5,7 +5,7 @@ import ./order { Positions }
 import ./pairing { Label, Row }
 import ./path { Step }
 import ./rules { Rules }
-import ./value { Member, Value, kind_of, member }
+import ./value { Member, Members, Value, kind_of, member }
 import ./words
 
 // Differences that have the same cause are grouped. `place` is a general path.
@@ -78,19 +78,22 @@ fn agreed_sizes(first: read Value?, new: read Value?, second: read Value?) -> (S
   (value.shown_offset(a[..in_first]), value.shown_offset(n[..in_new]))
 }
 
-fn Walk.visit_members(edit self, first: [Member], new: [Member], second: [Member]) {
-  var names = List<Str>()
-  for members in [first, new, second] {
-    for it in members { names.push(it.name) }
-  }
-
-  names.sort()
-  names.dedup()
-  for name in names {
+fn Walk.visit_members(edit self, first: Members, new: Members, second: Members) {
+  for name in names_in(first, new, second) {
     @steps.push(:field(name))
     @visit(member(first, name), member(new, name), member(second, name))
     _ = @steps.pop()
   }
+}
+
+fn names_in(first: [Member], new: [Member], second: [Member]) -> List<Str> {
+  var names = List<Str>()
+  for it in first { names.push(it.name) }
+  for it in new { names.push(it.name) }
+  for it in second { names.push(it.name) }
+  names.sort()
+  names.dedup()
+  names
 }
 
 fn Walk.visit_items(edit self, first: [Value], new: [Value], second: [Value]) {

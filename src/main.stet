@@ -113,10 +113,8 @@ fn check_all(list: [Request], both: Servers, book: Rulebook, jobs: Jobs) -> Tall
   claim Tally.add.calls.size == list.size
   claim every request in list { Tally.add(_, request) called }
   claim before Tally.add(_, request, added) {
-    any Servers.ask(asked_of, asked) returned replies {
-      identical(asked_of, both)
-        and asked == request
-        and identical(added, outcome.outcome_of(replies, book.rules_for(request.target)))
+    any check_one(asked, asked_of, under) returned found {
+      asked == request and identical((asked_of, under, found), (both, book, added))
     }
   }
 
@@ -130,11 +128,22 @@ fn check_all(list: [Request], both: Servers, book: Rulebook, jobs: Jobs) -> Tall
   with Totals = Tally.new() {
     tasks.each_index(list.size, max_tasks: jobs, index => {
       request = list[index]
-      Totals.add(request, outcome.outcome_of(both.ask(request), book.rules_for(request.target)))
+      Totals.add(request, check_one(request, both, book))
     })
 
     Totals.snapshot()
   }
+}
+
+fn check_one(request: Request, both: Servers, book: Rulebook) -> outcome.Outcome {
+  claim Servers.ask.calls.size == 1
+  claim any Servers.ask(asked_of, asked) returned replies {
+    identical(asked_of, both)
+      and asked == request
+      and identical(result, outcome.outcome_of(replies, book.rules_for(request.target)))
+  }
+
+  outcome.outcome_of(both.ask(request), book.rules_for(request.target))
 }
 
 fn run(options: Options) -> u8 {

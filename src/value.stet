@@ -4,11 +4,16 @@ import codec
 import json
 import sha256
 
+part proofs/value
+
 pub type Value =
   | scalar(Kind, spelling: Text)
   | line(List<u8>)  // of a body that isn't JSON, kept as it came so that its words can be compared
   | list(Kind, items: List<Value>)
-  | object(members: List<Member>)  // sorted by name, as `object` leaves them
+  | object(members: Members)
+
+// They're sorted by name, and no name comes twice.
+pub type Members = List<Member> where every at in 1..it.size { it[at - 1].name < it[at].name }
 
 pub data Member { name: Text, value: Value }
 
@@ -61,17 +66,75 @@ pub fn fingerprint(bytes: [u8]) -> Text {
 
 // If several members have the same name, all their values are kept.
 pub fn object(take given: List<Member>) -> Value {
-  given.sort_by(it => it.name[..])
-  are_distinct = every at in 1..given.size { given[at - 1].name != given[at].name }
-  if are_distinct { return :object(given) }
+  claim result is :object(members) and gathers(members, old given)
 
-  :object(given.chunks_by(it => it.name[..]).map(namesakes => {
-    if namesakes is [only] { return only }
-    Member { name: namesakes[0].name, value: :list(:repeated, namesakes.map(it => it.value)) }
-  }))
+  given.sort_by(it => it.name[..])
+  prove every at in 1..given.size { given[at - 1].name <= given[at].name }
+  proof neighbors_are_enough(given)
+  are_distinct = every at in 1..given.size { given[at - 1].name != given[at].name }
+  if are_distinct {
+    proof distinct_names_are_gathered(given)
+    proof order_is_ignored(given, given, old given)
+    return :object(given)
+  }
+
+  runs = given.chunks_by(it => it.name)
+  merged = runs.map(namesakes => merge(namesakes))
+  proof runs_are_namesakes(given)
+  prove identical(runs, given.chunks_by(it => it.name))
+  prove every run in runs { run == given.filter(it => it.name == run[0].name) }
+  prove every was in given {
+    any run in runs { run[0].name == was.name }
+  }
+
+  prove every at, run in runs {
+    merged[at].name == run[0].name and stands_for(merged[at].value, run.map(it => it.value))
+  }
+
+  prove every at, it in merged { stands_for(it.value, values_named(given, it.name)) } by {
+    prove runs[at] == given.filter(other => other.name == it.name)
+  }
+
+  prove gathers(merged, given)
+  proof order_is_ignored(merged, given, old given)
+  :object(merged)
 }
 
-pub fn member(members: [Member], name: Str) -> read Value? {
+fn merge(namesakes: [Member]) -> Member {
+  require not namesakes.is_empty()
+  claim result.name == namesakes[0].name
+  claim stands_for(result.value, namesakes.map(it => it.value))
+
+  if namesakes is [only] { return only }
+  Member { name: namesakes[0].name, value: :list(:repeated, namesakes.map(it => it.value)) }
+}
+
+// Each name that was given has a member, which stands for all its values, and there are no others.
+pub spec fn gathers(members: [Member], given: [Member]) -> Bool {
+  has_all = every was in given {
+    any it in members { it.name == was.name }
+  }
+
+  has_all and every it in members { stands_for(it.value, values_named(given, it.name)) }
+}
+
+pub spec fn stands_for(kept: Value, values: [Value]) -> Bool {
+  if values.size == 1 { return kept == values[0] }
+  values.size > 1 and kept is :list(:repeated, items) and is_permutation(items, values)
+}
+
+pub spec fn values_named(given: [Member], name: Str) -> [Value] {
+  given.filter(it => it.name == name).map(it => it.value)
+}
+
+// What `member` finds, by looking at every member.
+pub spec fn field(members: [Member], name: Str) -> Value? {
+  members.first_where(it => it.name == name)?.value
+}
+
+pub fn member(members: Members, name: Str) -> read Value? {
+  claim result == field(members, name)
+
   found = try members.get(members.partition_point(it => it.name < name))
   if found.name == name { found.value } else { none }
 }
