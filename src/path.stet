@@ -3,6 +3,14 @@ import json
 
 pub type Step = field(Text) | index(Size) | key(Text)
 
+// Rules can't tell the items of a list apart. So for them a place is just names, with none for an
+// item.
+pub spec fn place_of(steps: [Step]) -> [Text?] { steps.map(step => name_of(step)) }
+
+pub spec fn name_of(step: Step) -> Text? {
+  if step is :field(name) { name } else { none }
+}
+
 // A name that has only these needs no quotes.
 const plain_name =
   ascii_set_where(c => c is 'a'..='z' | 'A'..='Z' | '0'..='9' | '_' | '-' | '$' | '@')

@@ -11,11 +11,53 @@ pub type Part =
   | any_item   // []
   | any_steps  // **, which may be no steps at all
 
+// The pattern accounts for the whole place, a part for each step, apart from `**`.
+pub spec fn covers(pattern: [Part], place: [Text?]) -> Bool {
+  decreases pattern.size
+
+  last_part = pattern.last() else return place.is_empty()
+  earlier = pattern[..pattern.size - 1]
+  if last_part is :any_steps {
+    return any size in 0..=place.size { covers(earlier, place[..size]) }
+  }
+
+  place.size > 0
+    and stands_for(last_part, place[place.size - 1])
+    and covers(earlier, place[..place.size - 1])
+}
+
+spec fn stands_for(part: Part, name: Text?) -> Bool {
+  match part {
+    :name(wanted) => name == wanted
+    :any_name => name is not none
+    :any_item => name is none
+    :any_steps => true
+  }
+}
+
+// A path with no wildcard reaches nothing above, below or beside the one place that it spells.
+pub proof fn plain_path_names_one_place(pattern: [Part], place: [Text?]) {
+  require every part in pattern { part is :name(_) }
+  claim covers(pattern, place)
+    == (place.size == pattern.size
+      and every at, part in pattern { part is :name(wanted) and place[at] == wanted })
+  decreases pattern.size
+
+  if pattern.size > 0 and place.size > 0 {
+    plain_path_names_one_place(pattern[..pattern.size - 1], place[..place.size - 1])
+  }
+}
+
 pub fn matches(pattern: [Part], steps: [Step]) -> Bool {
+  claim result == covers(pattern, path.place_of(steps))
+
   last_part = pattern.last() else return steps.is_empty()
   earlier = pattern[..pattern.size - 1]
   if last_part is :any_steps {
-    for size in 0..=steps.size {
+    for size in 0..steps.size + 1 {
+      invariant every shorter in 0..size { not covers(earlier, path.place_of(steps)[..shorter]) }
+
+      prove path.place_of(steps[..size]) == path.place_of(steps)[..size]
       if matches(earlier, steps[..size]) { return true }
     }
 
@@ -23,6 +65,7 @@ pub fn matches(pattern: [Part], steps: [Step]) -> Bool {
   }
 
   last_step = steps.last() else return false
+  prove path.place_of(steps[..steps.size - 1]) == path.place_of(steps)[..steps.size - 1]
   fits(last_part, last_step) and matches(earlier, steps[..steps.size - 1])
 }
 

@@ -2,9 +2,11 @@
 import scan
 import ./keys { Field }
 import ./lines
-import ./path { Step }
+import ./path { Step, place_of }
 import ./pattern { Pattern }
 import ./value { Member, Value }
+
+part proofs/rules
 
 // All the rules of a file, each with the route of the requests that it's for.
 pub type Rulebook { entries: List<(Pattern, Rule)> = [] }
@@ -87,11 +89,34 @@ pub fn Rulebook.rules_for(self, target: Str) -> Rules {
   Rules { list: @entries.filter(it => pattern.matches_route(it.0, target)).map(it => it.1) }
 }
 
+pub spec fn Rules.says_ignore(self, place: [Text?]) -> Bool {
+  any rule in @list { rule.action is :ignore and pattern.covers(rule.place, place) }
+}
+
+pub spec fn Rules.says_unordered(self, place: [Text?]) -> Bool {
+  any rule in @list {
+    rule.action is :unordered and pattern.covers(rule.place, place)
+  }
+}
+
+// What the last rule that renames this place says.
+spec fn said_name(list: [Rule], place: [Text?]) -> Text? {
+  decreases list.size
+
+  rule = try list.last()
+  if rule.action is :rename(name) and pattern.covers(rule.place, place) { return name }
+  said_name(list[..list.size - 1], place)
+}
+
 fn Rules.ignores(self, steps: [Step]) -> Bool {
+  claim result == @says_ignore(place_of(steps))
+
   @list.any(rule => rule.action is :ignore and pattern.matches(rule.place, steps))
 }
 
 pub fn Rules.is_unordered(self, steps: [Step]) -> Bool {
+  claim result == @says_unordered(place_of(steps))
+
   @list.any(rule => rule.action is :unordered and pattern.matches(rule.place, steps))
 }
 
@@ -105,29 +130,95 @@ pub fn Rules.key(self, steps: [Step]) -> List<Field>? {
 }
 
 fn Rules.new_name(self, steps: [Step]) -> Str? {
-  for rule in reverse @list {
+  claim result == said_name(@list, place_of(steps))
+
+  for at, rule in reverse @list {
+    invariant said_name(@list, place_of(steps)) == said_name(@list[..at], place_of(steps))
+
     if rule.action is :rename(name) and pattern.matches(rule.place, steps) { return name }
   }
 
   none
 }
 
+// `kept` is all of `given` apart from what's ignored, with each field under its new name.
+pub spec fn Rules.is_prepared(
+  self,
+  given: Value,
+  kept: Value,
+  place: [Text?],
+  is_old: Bool,
+) -> Bool {
+  match given {
+    :scalar(_, _) | :line(_) => kept == given
+    :list(kind, items) => kept is :list(kept_kind, kept_items)
+      and kept_kind == kind
+      and if @says_ignore(place + [none]) {
+        kept_items.is_empty()
+      } else {
+        kept_items.size == items.size
+          and every at, item in items { @is_prepared(item, kept_items[at], place + [none], is_old) }
+      }
+    :object(members) => kept is :object(kept_members)
+      and (every it in kept_members {
+        @claimants(members, it.name, place, is_old) > 0 and not @says_ignore(place + [it.name])
+      })
+      and every was in members {
+        name = @name_for(was.name, place, is_old)
+        @says_ignore(place + [name]) or any it in kept_members {
+          it.name == name
+            and any one in values_in(it.value, @claimants(members, name, place, is_old)) {
+              @is_prepared(was.value, one, place + [name], is_old)
+            }
+        }
+      }
+  }
+}
+
+pub spec fn Rules.name_for(self, name: Text, place: [Text?], is_old: Bool) -> Text {
+  if is_old { said_name(@list, place + [name]) else name } else { name }
+}
+
+// Counts the members that end up with this name.
+spec fn Rules.claimants(self, members: [Member], name: Text, place: [Text?], is_old: Bool) -> Int {
+  members.count(it => @name_for(it.name, place, is_old) == name)
+}
+
+// The values of a name that was given `count` times.
+spec fn values_in(kept: Value, count: Int) -> [Value] {
+  if count == 1 { return [kept] }
+  if kept is :list(:repeated, items) and items.size == count { items } else { [] }
+}
+
 // Gives an old answer's fields their new names, and takes out what's ignored. That's done before
 // the comparison, so that an ignored field has no say in how items are paired.
 pub fn Rules.prepare(self, take answer: Value, is_old: Bool) -> Value {
+  claim @is_prepared(old answer, result, [], is_old)
+
+  proof if @list.is_empty() { no_rules_change_nothing(self, answer, [], is_old) }
   if @list.is_empty() { return answer }
   var steps = List<Step>()
   @prepare_at(edit steps, answer, is_old)
 }
 
 fn Rules.prepare_at(self, edit steps: List<Step>, take given: Value, is_old: Bool) -> Value {
+  claim steps == old steps
+  claim @is_prepared(old given, result, place_of(old steps), is_old)
+
+  spec place = place_of(steps)
   match take given {
     :scalar(kind, spelling) => :scalar(kind, spelling)
     :line(bytes) => :line(bytes)
     :list(kind, items) => {
       var kept = List<Value>()
+      spec all = items
       for index, item in take items {
+        invariant steps == old steps
+        invariant kept.size == if @says_ignore(place + [none]) { 0 } else { index }
+        invariant every at, it in kept { @is_prepared(all[at], it, place + [none], is_old) }
+
         steps.push(:index(index))
+        prove place_of(steps) == place + [none]
         if not @ignores(steps) { kept.push(@prepare_at(edit steps, item, is_old)) }
         _ = steps.pop()
       }
@@ -136,20 +227,36 @@ fn Rules.prepare_at(self, edit steps: List<Step>, take given: Value, is_old: Boo
     }
     :object(members) => {
       var kept = List<Member>()
-      for member in take members {
+      spec all = members
+      for at, member in take members {
+        invariant steps == old steps
+        invariant are_kept(self, all[..at], kept, place, is_old)
+
+        spec before = kept
         Member { name: given_name, value: inner } = take member
         steps.push(:field(given_name))
+        prove place_of(steps) == place + [given_name]
         name: Text = (if is_old { @new_name(steps) } else { none }) else given_name
         steps[steps.size - 1] = :field(name)
+        prove place_of(steps) == place + [name]
+        prove name == @name_for(all[at].name, place, is_old)
         if not @ignores(steps) {
           kept.push(Member { name, value: @prepare_at(edit steps, inner, is_old) })
         }
 
+        proof one_more_is_kept(self, all[..at], all[at], before, kept, place, is_old)
+        prove all[..at + 1] == all[..at] + [all[at]]
         _ = steps.pop()
       }
 
       // If a rename lands on a name that's taken, this keeps both values, and so they're reported.
-      value.object(kept)
+      spec parts = kept
+      whole = value.object(kept)
+      proof if whole is :object(gathered) {
+        gathered_members_are_prepared(self, all, parts, gathered, place, is_old)
+      }
+
+      whole
     }
   }
 }

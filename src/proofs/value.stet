@@ -86,3 +86,18 @@ proof fn runs_are_namesakes(sorted: [Member]) {
     }
   }
 }
+
+pub proof fn names_are_distinct(members: Members) {
+  claim every it in members { members.count(other => other.name == it.name) == 1 }
+  claim every it in members { field(members, it.name) == it.value }
+
+  neighbors_are_enough(members)
+  distinct_names_are_gathered(members)
+  prove every late in 0..members.size {
+    every early in 0..late { members[early].name != members[late].name }
+  }
+
+  prove every at, it in members { values_named(members, it.name) == [it.value] } by {
+    only_namesake(members, at)
+  }
+}
