@@ -7,7 +7,7 @@ pub data Label { key: Text, likeness: Text, content: Text }
 // An item's position in each list, or none where it has no counterpart.
 pub data Row { first: Size? = none, new: Size? = none, second: Size? = none }
 
-type Column = first | new | second
+pub type Column = first | new | second
 
 table Row.at(self, column: Column) -> Size? {
   _ | :first  => @first
@@ -21,16 +21,48 @@ pub fn pair(first: [Label], new: [Label], second: [Label]) -> List<Row> {
   claim holds_each_once(result, :new, new.size)
   claim holds_each_once(result, :second, second.size)
   claim follows_first(result, first.size)
+  claim pairs_all_it_can(result)
+
+  // Equal lists are paired item for item. Any other pairing would make steady values seem to vary.
+  claim if second == first {
+    every row in result { row.second == row.first }
+  }
+
+  claim if new == first {
+    every row in result { row.new == row.first }
+  }
+
+  claim if new == second {
+    every row in result { row.new == row.second }
+  }
 
   var rows = List<Row>()
   for index in 0..first.size { rows.push(Row { first: index }) }
 
-  second_choices = choose_for_second(first, second)
-  seat(edit rows, :second, second.size, index => second_choices[index])
+  if second == first {
+    repeat_column(edit rows, :first, :second)
+  } else {
+    second_choices = choose_for_second(first, second)
+    seat(edit rows, :second, second.size, index => second_choices[index])
+    pair_replaced(edit rows, first.size)
+  }
 
-  new_choices = choose_for_new(rows, first, new, second)
-  seat(edit rows, :new, new.size, index => new_choices[index])
+  if new == first {
+    repeat_column(edit rows, :first, :new)
+  } else if new == second {
+    repeat_column(edit rows, :second, :new)
+  } else {
+    new_choices = choose_for_new(rows, first, new, second)
+    seat(edit rows, :new, new.size, index => new_choices[index])
+  }
+
   rows
+}
+
+// The old lists can't both have an item that's left over.
+pub spec fn pairs_all_it_can(rows: [Row]) -> Bool {
+  (every row in rows { row.first is none or row.second is not none })
+    or every row in rows { row.second is none or row.first is not none }
 }
 
 // The rows begin with the items of the first list, in order.
@@ -40,7 +72,7 @@ pub spec fn follows_first(rows: [Row], size: Int) -> Bool {
   }
 }
 
-spec fn holds_each_once(rows: [Row], column: Column, size: Int) -> Bool {
+pub spec fn holds_each_once(rows: [Row], column: Column, size: Int) -> Bool {
   every index: Int {
     rows.count(row => row.at(column) is some(held) and held == index)
       == if 0 <= index < size { 1 } else { 0 }
@@ -64,6 +96,11 @@ fn seat(edit rows: List<Row>, column: Column, size: Size, choice: fn(Size) -> Si
     if column != :first and follows_first(old rows, count) { follows_first(rows, count) }
   }
 
+  claim if column == :new and pairs_all_it_can(old rows) { pairs_all_it_can(rows) }
+  claim if column == :new and (every row in old rows { row.second == row.first }) {
+    every row in rows { row.second == row.first }
+  }
+
   for index in 0..size {
     if choice(index) is some(at) and rows[at].at(column) is none {
       rows[at] = rows[at].with_item(column, index)
@@ -73,7 +110,49 @@ fn seat(edit rows: List<Row>, column: Column, size: Size, choice: fn(Size) -> Si
   }
 }
 
-fn Row.with_item(self, column: Column, index: Size) -> Row {
+fn repeat_column(edit rows: List<Row>, from: Column, to: Column) {
+  rows = rows.map(row => row.with_item(to, row.at(from)))
+}
+
+// Pairs an item that only the first answer has with one that only the second has. The old server
+// replaced it, and so the new server is expected to have something there too.
+fn pair_replaced(edit rows: List<Row>, first_size: Size) {
+  proved require follows_first(rows, first_size), every row in rows { row.new is none }
+  claim follows_first(rows, first_size),
+    pairs_all_it_can(rows),
+    every row in rows { row.new is none }
+  claim every index: Int {
+    rows.count(row => row.second is some(held) and held == index)
+      == (old rows).count(row => row.second is some(held) and held == index)
+  }
+
+  unpaired = rows.split_off(first_size)
+  var at = 0
+  for done, row in unpaired {
+    invariant 0 <= at <= first_size,
+      follows_first(rows, first_size),
+      every it in rows { it.new is none }
+    invariant every index: Int {
+      rows.count(it => it.second is some(held) and held == index)
+          + unpaired[done..].count(it => it.second is some(held) and held == index)
+        == (old rows).count(it => it.second is some(held) and held == index)
+    }
+
+    invariant every filled in 0..at { rows[filled].second is not none }
+    invariant at == first_size or rows.size == first_size
+
+    while at < first_size and rows[at].second is not none {
+      invariant 0 <= at <= first_size, every filled in 0..at { rows[filled].second is not none }
+      invariant at == first_size or rows.size == first_size
+
+      at += 1
+    }
+
+    if at < first_size { rows[at].second = row.second } else { rows.push(row) }
+  }
+}
+
+fn Row.with_item(self, column: Column, index: Size?) -> Row {
   match column {
     :first => Row { ..self, first: index }
     :new => Row { ..self, new: index }
@@ -81,15 +160,12 @@ fn Row.with_item(self, column: Column, index: Size) -> Row {
   }
 }
 
-// Among items with the same key, the most alike are paired first. Then an item that only the first
-// answer has is paired with one that only the second has: the old server replaced it, and so the
-// new server is expected to have something there too.
+// Among items with the same key, the most alike are paired first.
 fn choose_for_second(first: [Label], second: [Label]) -> List<Size?> {
   var choices = Choices(items: second.size, rows: first.size)
   var offers = List<Offer>()
   for row, label in first { offers.push(Offer { row, label }) }
   choices.pair_alike(offers, second)
-  choices.pair_by(offers, _ => "", _ => "")
   take choices.rows
 }
 
