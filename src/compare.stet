@@ -1,12 +1,15 @@
 // Walks the old server's two answers and the new server's side by side, and judges each place.
+import ./agreement { agrees }
 import ./judge { Change, judge }
 import ./keys { Key }
 import ./order { Positions }
 import ./pairing { Label, Row }
-import ./path { Step }
+import ./path { Step, place_of }
 import ./rules { Rules }
 import ./value { Member, Members, Value, kind_of, member }
 import ./words
+
+part proofs/compare
 
 // Differences that have the same cause are grouped. `place` is a general path.
 pub data Cause { place: Text, change: Change }
@@ -29,6 +32,9 @@ pub data Findings {
 
 // The answers have been through `Rules.prepare`.
 pub fn compare(first: Value, new: Value, second: Value, rules: Rules) -> Findings {
+  claim if result.differences.is_empty() { agrees(first, new, second, rules, []) }
+  claim if new == first or new == second { result.differences.is_empty() }
+
   var walk = Walk { rules }
   walk.visit(first, new, second)
   take walk.findings
@@ -36,7 +42,22 @@ pub fn compare(first: Value, new: Value, second: Value, rules: Rules) -> Finding
 
 type Walk { rules: read Rules, steps: List<Step> = [], findings: Findings = Findings {} }
 
+// The walk is back where it was, and has lost no difference.
+spec fn goes_on(before: Walk, after: Walk) -> Bool {
+  identical(after.rules, before.rules)
+    and after.steps == before.steps
+    and after.findings.differences.size >= before.findings.differences.size
+}
+
+spec fn found_none(before: Walk, after: Walk) -> Bool {
+  after.findings.differences.size == before.findings.differences.size
+}
+
 fn Walk.visit(edit self, first: read Value?, new: read Value?, second: read Value?) {
+  claim goes_on(old self, self)
+  claim if found_none(old self, self) { agrees(first, new, second, @rules, place_of(@steps)) }
+  claim if new == first or new == second { found_none(old self, self) }
+
   verdict = judge(first, new, second)
   if verdict is :same { return }
 
@@ -51,13 +72,33 @@ fn Walk.visit(edit self, first: read Value?, new: read Value?, second: read Valu
       and second is some(:list(second_kind, b))
       and new_kind == kind
       and second_kind == kind {
-    return @visit_items(a, n, b)
+    @visit_items(a, n, b)
+    proof if found_none(old self, self) {
+      items_agree(first, kind, n, second, a, b, @rules, place_of(@steps))
+    }
+
+    return
   }
 
   // An empty body has no lines, so each of the other's is one that only one old answer has.
   if verdict is :real(_) and new is some(:list(:lines, n)) {
-    if first is none and second is some(:list(:lines, b)) { return @visit_items([], n, b) }
-    if second is none and first is some(:list(:lines, a)) { return @visit_items(a, n, []) }
+    if first is none and second is some(:list(:lines, b)) {
+      @visit_items([], n, b)
+      proof if found_none(old self, self) {
+        items_agree(first, :lines, n, second, [], b, @rules, place_of(@steps))
+      }
+
+      return
+    }
+
+    if second is none and first is some(:list(:lines, a)) {
+      @visit_items(a, n, [])
+      proof if found_none(old self, self) {
+        items_agree(first, :lines, n, second, a, [], @rules, place_of(@steps))
+      }
+
+      return
+    }
   }
 
   match verdict {
@@ -79,14 +120,35 @@ fn agreed_sizes(first: read Value?, new: read Value?, second: read Value?) -> (S
 }
 
 fn Walk.visit_members(edit self, first: Members, new: Members, second: Members) {
-  for name in names_in(first, new, second) {
+  claim goes_on(old self, self)
+  claim if found_none(old self, self) {
+    agrees(Value.object(first), Value.object(new), Value.object(second), @rules, place_of(@steps))
+  }
+
+  claim if new == first or new == second { found_none(old self, self) }
+
+  spec place = place_of(@steps)
+  names = names_in(first, new, second)
+  for done, name in names {
+    invariant goes_on(old self, self)
+    invariant if new == first or new == second { found_none(old self, self) }
+    invariant if found_none(old self, self) {
+      every at in 0..done { agrees_at(first, new, second, names[at], @rules, place) }
+    }
+
     @steps.push(:field(name))
+    prove place_of(@steps) == place + [name]
     @visit(member(first, name), member(new, name), member(second, name))
     _ = @steps.pop()
   }
+
+  proof if found_none(old self, self) { members_agree(first, new, second, @rules, place) }
 }
 
 fn names_in(first: [Member], new: [Member], second: [Member]) -> List<Str> {
+  claim every it in first { result.has(it.name) }
+  claim every it in new { result.has(it.name) }
+
   var names = List<Str>()
   for it in first { names.push(it.name) }
   for it in new { names.push(it.name) }
@@ -97,6 +159,16 @@ fn names_in(first: [Member], new: [Member], second: [Member]) -> List<Str> {
 }
 
 fn Walk.visit_items(edit self, first: [Value], new: [Value], second: [Value]) {
+  claim goes_on(old self, self)
+  claim if found_none(old self, self) {
+    any rows: List<Row> {
+      rows_agree(rows, first, new, second, @rules, place_of(@steps))
+    }
+  }
+
+  claim if new == first or new == second { found_none(old self, self) }
+
+  spec place = place_of(@steps)
   is_unordered = @rules.is_unordered(@steps)
   key: Key = if @rules.key(@steps) is some(fields) {
     :fields(fields)
@@ -106,11 +178,27 @@ fn Walk.visit_items(edit self, first: [Value], new: [Value], second: [Value]) {
 
   labels = Labels { first: key.labels(first), new: key.labels(new), second: key.labels(second) }
   rows = pairing.pair(labels.first, labels.new, labels.second)
+  prove agreement.is_fair(rows, first, new, second)
+  prove if new == first {
+    every row in rows { row.new == row.first }
+  }
+
+  prove if new == second {
+    every row in rows { row.new == row.second }
+  }
+
   shared_keys = if key is :position { Set<Str>() } else { labels.keys_in_all() }
 
-  for row in rows {
+  for done, row in rows {
+    invariant goes_on(old self, self)
+    invariant if new == first or new == second { found_none(old self, self) }
+    invariant if found_none(old self, self) {
+      every at in 0..done { row_agrees(rows[at], first, new, second, @rules, place) }
+    }
+
     (index, label) = labels.of(row)
     @steps.push(if key is :fields(_) { :key(label.key) } else { :index(index) })
+    prove place_of(@steps) == place + [none]
     (a, n, b) = (item_at(first, row.first), item_at(new, row.new), item_at(second, row.second))
     verdict = judge(a, n, b)
     if verdict is :real(:missing) and shared_keys.has(label.key) {
@@ -125,6 +213,7 @@ fn Walk.visit_items(edit self, first: [Value], new: [Value], second: [Value]) {
   }
 
   if not is_unordered { @check_order(rows, labels, key) }
+  prove if found_none(old self, self) { rows_agree(rows, first, new, second, @rules, place) }
 }
 
 fn item_at(items: [Value], index: Size?) -> read Value? { items[try index] }
@@ -147,6 +236,15 @@ fn keys_in(labels: [Label]) -> Set<Str> { Set.of(labels.map(label => label.key[.
 
 fn Walk.check_order(edit self, rows: [Row], labels: Labels, key: Key) {
   proved require pairing.follows_first(rows, labels.first.size)
+  claim goes_on(old self, self)
+  claim if found_none(old self, self) {
+    order.is_kept(rows.filter_map(row => agreement.positions(row)))
+  }
+
+  claim if (every row in rows { row.new == row.first })
+      or (every row in rows { row.new == row.second }) {
+    found_none(old self, self)
+  }
 
   all = rows.filter_map(row => positions_of(row))
 

@@ -82,6 +82,8 @@ fn shared_count(first: [Text], second: [Text]) -> Int {
 }
 
 pub fn Key.labels(self, items: [Value]) -> List<Label> {
+  claim result.size == items.size
+
   if self is :position {
     return items.map(_ => Label { key: "", likeness: "", content: "" })
   }

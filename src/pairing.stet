@@ -9,7 +9,7 @@ pub data Row { first: Size? = none, new: Size? = none, second: Size? = none }
 
 pub type Column = first | new | second
 
-table Row.at(self, column: Column) -> Size? {
+pub table Row.at(self, column: Column) -> Size? {
   _ | :first  => @first
   _ | :new    => @new
   _ | :second => @second
@@ -74,9 +74,19 @@ pub spec fn follows_first(rows: [Row], size: Int) -> Bool {
 
 pub spec fn holds_each_once(rows: [Row], column: Column, size: Int) -> Bool {
   every index: Int {
-    rows.count(row => row.at(column) is some(held) and held == index)
-      == if 0 <= index < size { 1 } else { 0 }
+    times_held(rows, column, index) == if 0 <= index < size { 1 } else { 0 }
   }
+}
+
+pub spec fn times_held(rows: [Row], column: Column, index: Int) -> Int {
+  rows.count(row => row.at(column) is some(held) and held == index)
+}
+
+pub proof fn held_is_in_range(rows: [Row], row: Row, column: Column, size: Int) {
+  require holds_each_once(rows, column, size), rows.has(row)
+  claim if row.at(column) is some(index) { index < size }
+
+  if row.at(column) is some(index) { prove times_held(rows, column, index) > 0 }
 }
 
 // Puts each item in the row that was chosen for it, or else in a new one. However the rows were
