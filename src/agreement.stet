@@ -3,8 +3,10 @@
 import ./order { Positions }
 import ./pairing { Row }
 import ./rules { Rules }
-import ./value { Kind, Value, field }
+import ./value { Kind, Member, Members, Value, field }
 import ./words
+
+part proofs/agreement
 
 // The values have been through `Rules.prepare`. None means that an answer has nothing at `place`.
 pub spec fn agrees(

@@ -1,5 +1,5 @@
 // Walks the old server's two answers and the new server's side by side, and judges each place.
-import ./agreement { agrees }
+import ./agreement { agrees, agrees_at, items_agree, members_agree, row_agrees, rows_agree }
 import ./judge { Change, judge }
 import ./keys { Key }
 import ./order { Positions }
@@ -8,8 +8,6 @@ import ./path { Step, place_of }
 import ./rules { Rules }
 import ./value { Member, Members, Value, kind_of, member }
 import ./words
-
-part proofs/compare
 
 // Differences that have the same cause are grouped. `place` is a general path.
 pub data Cause { place: Text, change: Change }

@@ -99,6 +99,10 @@ pub spec fn Rules.says_unordered(self, place: [Text?]) -> Bool {
   }
 }
 
+pub spec fn Rules.keeps_every_order(self) -> Bool {
+  every rule in @list { rule.action is not :unordered }
+}
+
 // What the last rule that renames this place says.
 spec fn said_name(list: [Rule], place: [Text?]) -> Text? {
   decreases list.size

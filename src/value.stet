@@ -7,9 +7,9 @@ import sha256
 part proofs/value
 
 pub type Value =
-  | scalar(Kind, spelling: Text)
+  | scalar(ScalarKind, spelling: Text)
   | line(List<u8>)  // of a body that isn't JSON, kept as it came so that its words can be compared
-  | list(Kind, items: List<Value>)
+  | list(ListKind, items: List<Value>)
   | object(members: Members)
 
 // They're sorted by name, and no name comes twice.
@@ -34,6 +34,9 @@ pub type Kind =
   | bytes        // a header that isn't UTF-8
   | status(u16)  // Each status is a kind of its own, so that no third one passes for noise.
 
+pub type ListKind = Kind where it is :array | :repeated | :lines
+pub type ScalarKind = Kind where it is not (:absent | :array | :repeated | :lines | :line | :object)
+
 pub table Kind.label(self) -> Text {
   :absent           => "nothing"
   :null             => "null"
@@ -52,7 +55,8 @@ pub table Kind.label(self) -> Text {
 pub fn kind_of(value: read Value?) -> Kind {
   match value {
     none => :absent
-    some(:scalar(kind, _)) | some(:list(kind, _)) => kind
+    some(:scalar(kind, _)) => kind
+    some(:list(kind, _)) => kind
     some(:line(_)) => :line
     some(:object(_)) => :object
   }
@@ -130,6 +134,15 @@ pub spec fn values_named(given: [Member], name: Str) -> [Value] {
 // What `member` finds, by looking at every member.
 pub spec fn field(members: [Member], name: Str) -> Value? {
   members.first_where(it => it.name == name)?.value
+}
+
+// Follows names through objects, as in body.user.mail.
+pub spec fn value_at(given: Value, names: [Text]) -> Value? {
+  decreases names.size
+
+  if names.is_empty() { return given }
+  :object(members) = given else return none
+  value_at(try field(members, names[0]), names[1..])
 }
 
 pub fn member(members: Members, name: Str) -> read Value? {

@@ -1,108 +1,0 @@
-// Puts together what the walk has shown of an object's names, or of a list's rows.
-part of compare
-
-spec fn agrees_at(
-  first: [Member],
-  new: [Member],
-  second: [Member],
-  name: Str,
-  rules: Rules,
-  place: [Text?],
-) -> Bool {
-  agrees(
-    value.field(first, name),
-    value.field(new, name),
-    value.field(second, name),
-    rules,
-    place + [name],
-  )
-}
-
-proof fn members_agree(
-  first: Members,
-  new: Members,
-  second: Members,
-  rules: Rules,
-  place: [Text?],
-) {
-  require every it in first { agrees_at(first, new, second, it.name, rules, place) }
-  require every it in new { agrees_at(first, new, second, it.name, rules, place) }
-  claim agrees(Value.object(first), Value.object(new), Value.object(second), rules, place)
-
-  value.names_are_distinct(first)
-  value.names_are_distinct(new)
-}
-
-spec fn row_agrees(
-  row: Row,
-  first: [Value],
-  new: [Value],
-  second: [Value],
-  rules: Rules,
-  place: [Text?],
-) -> Bool {
-  agrees(
-    agreement.item_in(first, row.first),
-    agreement.item_in(new, row.new),
-    agreement.item_in(second, row.second),
-    rules,
-    place + [none],
-  )
-}
-
-spec fn rows_agree(
-  rows: [Row],
-  first: [Value],
-  new: [Value],
-  second: [Value],
-  rules: Rules,
-  place: [Text?],
-) -> Bool {
-  agreement.is_fair(rows, first, new, second)
-    and (rules.says_unordered(place)
-      or order.is_kept(rows.filter_map(row => agreement.positions(row))))
-    and every row in rows { row_agrees(row, first, new, second, rules, place) }
-}
-
-proof fn items_agree(
-  first: Value?,
-  kind: value.Kind,
-  n: List<Value>,
-  second: Value?,
-  a: List<Value>,
-  b: List<Value>,
-  rules: Rules,
-  place: [Text?],
-) {
-  require first is not none or second is not none
-  require agreement.items_of(first, kind) == a, agreement.items_of(second, kind) == b
-  require any rows: List<Row> { rows_agree(rows, a, n, b, rules, place) }
-  claim agrees(first, Value.list(kind, n), second, rules, place)
-
-  prove every rows: List<Row> {
-    if rows_agree(rows, a, n, b, rules, place) {
-      agreement.agrees_with(first, Value.list(kind, n), second, rules, place)
-    }
-  } by {
-    prove every row in rows {
-      row.new is not none or row.first is none or row.second is none
-    } by {
-      pairing.held_is_in_range(rows, row, :new, n.size)
-      pairing.held_is_in_range(rows, row, :first, a.size)
-      pairing.held_is_in_range(rows, row, :second, b.size)
-    }
-
-    prove every at, item in n {
-      every row in rows {
-        not (row.new is some(held) and held == at)
-          or agreement.agrees_with(
-            agreement.item_in(a, row.first),
-            item,
-            agreement.item_in(b, row.second),
-            rules,
-            place + [none],
-          )
-      }
-    }
-  }
-}

@@ -1,0 +1,126 @@
+// What follows from agreement, for someone who's about to switch servers: whatever the old server
+// held steady, the new one has too.
+import ./agreement { agrees, agrees_with, item_in }
+import ./order
+import ./pairing { Column, Row }
+import ./rules { Rules }
+import ./value { Value, field, value_at }
+
+part proofs/steady
+
+// If the old server gave one answer twice, the new one is that answer, unless order doesn't matter.
+pub proof fn whole_is_kept(steady: Value?, new: Value, rules: Rules, place: [Text?]) {
+  require agrees(steady, new, steady, rules, place), rules.keeps_every_order()
+  claim steady == new
+
+  if new is :object(n) and steady is some(:object(a)) and a != n {
+    prove every it in n { field(a, it.name) == it.value } by {
+      whole_is_kept(field(a, it.name), it.value, rules, place + [it.name])
+    }
+
+    value.names_are_distinct(a)
+    same_fields(a, n)
+  }
+
+  if new is :list(kind, n) and steady is some(:list(old_kind, a)) and old_kind == kind and a != n {
+    prove every rows: List<Row> {
+      if agreement.rows_agree(rows, a, n, a, rules, place) { a == n }
+    } by {
+      prove every at, item in n {
+        every row in rows {
+          if row.new is some(held) and held == at { item_in(a, row.first) == item }
+        }
+      } by {
+        prove agreement.row_agrees(row, a, n, a, rules, place)
+        whole_is_kept(item_in(a, row.first), item, rules, place + [none])
+      }
+
+      prove every row in rows { row.new is not none or row.first is none } by {
+        pairing.held_is_in_range(rows, row, :first, a.size)
+      }
+
+      same_items(rows, a, n)
+    }
+
+    agreement.lists_have_rows(steady, kind, n, steady, a, a, rules, place)
+  }
+}
+
+// However much varies around it, a field that held steady is still there, with its value.
+pub proof fn field_is_kept(
+  first: Value,
+  new: Value,
+  second: Value,
+  names: [Text],
+  rules: Rules,
+  place: [Text?],
+) {
+  require agrees(first, new, second, rules, place)
+  claim if value_at(first, names) is some(:scalar(_, _))
+      and value_at(second, names) == value_at(first, names) {
+    value_at(new, names) == value_at(first, names)
+  }
+
+  decreases names.size
+
+  if names.size > 0
+      and first is :object(a)
+      and second is :object(b)
+      and new is :object(n)
+      and a != n
+      and b != n
+      and field(a, names[0]) is some(in_first)
+      and field(b, names[0]) is some(in_second)
+      and field(n, names[0]) is some(in_new) {
+    field_is_kept(in_first, in_new, in_second, names[1..], rules, place + [names[0]])
+  }
+}
+
+// However a list's items vary, it's no shorter than both old ones, and no longer than both.
+pub proof fn length_is_kept(
+  kind: value.ListKind,
+  a: List<Value>,
+  n: List<Value>,
+  b: List<Value>,
+  rules: Rules,
+  place: [Text?],
+) {
+  require agrees(Value.list(kind, a), Value.list(kind, n), Value.list(kind, b), rules, place)
+  claim min(a.size, b.size) <= n.size <= max(a.size, b.size)
+
+  if n != a and n != b {
+    agreement.lists_have_rows(Value.list(kind, a), kind, n, Value.list(kind, b), a, b, rules, place)
+    prove every rows: List<Row> {
+      if agreement.rows_agree(rows, a, n, b, rules, place) {
+        min(a.size, b.size) <= n.size <= max(a.size, b.size)
+      }
+    } by {
+      sizes_of_rows(rows, a, n, b, rules, place)
+    }
+  }
+}
+
+// Even if its order doesn't matter, a steady list keeps every copy of a single value or a line.
+pub proof fn copies_are_kept(
+  kind: value.ListKind,
+  a: List<Value>,
+  n: List<Value>,
+  one: Value,
+  rules: Rules,
+  place: [Text?],
+) {
+  require agrees(Value.list(kind, a), Value.list(kind, n), Value.list(kind, a), rules, place)
+  require one is :scalar(_, _) | :line(_)
+  claim n.count(item => item == one) == a.count(item => item == one)
+
+  if n != a {
+    agreement.lists_have_rows(Value.list(kind, a), kind, n, Value.list(kind, a), a, a, rules, place)
+    prove every rows: List<Row> {
+      if agreement.rows_agree(rows, a, n, a, rules, place) {
+        n.count(item => item == one) == a.count(item => item == one)
+      }
+    } by {
+      copies_in_rows(rows, a, n, one, rules, place)
+    }
+  }
+}
