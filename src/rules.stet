@@ -194,10 +194,28 @@ spec fn values_in(kept: Value, count: Int) -> [Value] {
   if kept is :list(:repeated, items) and items.size == count { items } else { [] }
 }
 
+// The field of an old answer that the new server has to have at `names`. It's none if that's
+// ignored, or if a rename has left two fields with one name.
+pub spec fn Rules.old_value_for(self, given: Value, names: [Text], place: [Text?]) -> Value? {
+  decreases names.size
+
+  if names.is_empty() { return given }
+  :object(members) = given else return none
+  if @says_ignore(place + [names[0]]) or @claimants(members, names[0], place, true) != 1 {
+    return none
+  }
+
+  was = try members.first_where(it => @name_for(it.name, place, true) == names[0])
+  @old_value_for(was.value, names[1..], place + [names[0]])
+}
+
+pub spec fn Rules.is_empty(self) -> Bool { @list.is_empty() }
+
 // Gives an old answer's fields their new names, and takes out what's ignored. That's done before
 // the comparison, so that an ignored field has no say in how items are paired.
 pub fn Rules.prepare(self, take answer: Value, is_old: Bool) -> Value {
   claim @is_prepared(old answer, result, [], is_old)
+  claim if @is_empty() { result == old answer }
 
   proof if @list.is_empty() { no_rules_change_nothing(self, answer, [], is_old) }
   if @list.is_empty() { return answer }

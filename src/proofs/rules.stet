@@ -106,3 +106,69 @@ proof fn no_rules_change_nothing(rules: Rules, given: Value, place: [Text?], is_
     }
   }
 }
+
+// No field that isn't ignored is lost, whether or not it's renamed.
+pub proof fn old_value_is_kept(
+  rules: Rules,
+  given: Value,
+  kept: Value,
+  names: [Text],
+  place: [Text?],
+) {
+  require rules.is_prepared(given, kept, place, true)
+  claim if rules.old_value_for(given, names, place) is some(:scalar(_, _)) {
+    value.value_at(kept, names) == rules.old_value_for(given, names, place)
+  }
+
+  decreases names.size
+
+  if names.size > 0
+      and given is :object(members)
+      and kept is :object(kept_members)
+      and not rules.says_ignore(place + [names[0]])
+      and rules.claimants(members, names[0], place, true) == 1
+      and members.first_where(it => rules.name_for(it.name, place, true) == names[0]) is some(was) {
+    value.names_are_distinct(kept_members)
+    prove value.field(kept_members, names[0]) is some(inner)
+      and rules.is_prepared(was.value, inner, place + [names[0]], true)
+    if value.field(kept_members, names[0]) is some(inner) {
+      old_value_is_kept(rules, was.value, inner, names[1..], place + [names[0]])
+    }
+  }
+}
+
+// Nothing is made up or renamed in the new answer.
+pub proof fn new_value_was_given(
+  rules: Rules,
+  given: Value,
+  kept: Value,
+  names: [Text],
+  place: [Text?],
+) {
+  require rules.is_prepared(given, kept, place, false)
+  claim if value.value_at(kept, names) is some(:scalar(_, _)) {
+    value.value_at(given, names) == value.value_at(kept, names)
+  }
+
+  decreases names.size
+
+  if names.size > 0
+      and given is :object(members)
+      and kept is :object(kept_members)
+      and value.field(kept_members, names[0]) is some(inner) {
+    value.names_are_distinct(members)
+    value.names_are_distinct(kept_members)
+    count_same(
+      members,
+      it => rules.name_for(it.name, place, false) == names[0],
+      it => it.name == names[0],
+    )
+    prove rules.claimants(members, names[0], place, false) > 0
+    prove value.field(members, names[0]) is not none
+    prove rules.claimants(members, names[0], place, false) == 1
+    if value.field(members, names[0]) is some(was) {
+      prove rules.is_prepared(was, inner, place + [names[0]], false)
+      new_value_was_given(rules, was, inner, names[1..], place + [names[0]])
+    }
+  }
+}
