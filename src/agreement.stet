@@ -84,7 +84,12 @@ spec fn is_plain(given: Value?) -> Bool {
 }
 
 spec fn is_like(new: Value, other: Value?) -> Bool {
-  other is some(was) and value.kind_of(new) == value.kind_of(was)
+  match new {
+    :scalar(kind, _) => other is some(:scalar(other_kind, _)) and other_kind == kind
+    :list(kind, _) => other is some(:list(other_kind, _)) and other_kind == kind
+    :object(_) => other is some(:object(_))
+    :line(_) => false
+  }
 }
 
 // An empty body has no lines.

@@ -18,6 +18,22 @@ pub fn reply_of(sent: web.SendResult, is_head: Bool) -> Reply {
       and response.status != 429
   }
 
+  // Any other response is an answer, unless there's no telling whether it was cut off.
+  claim if sent is :response(response) and not response.truncated and not response.maybe_truncated {
+    result is :answered(_) or response.status >= 500 or response.status is 408 | 429
+  }
+
+  // The answer has that response's status, and its body isn't left out.
+  claim if result is :answered(answer) and sent is :response(response) {
+    answer.status == response.status
+      and answer.body_size == response.body.size
+      and answer.value is :object(parts)
+      and value.field(parts, "status") is some(:scalar(:status(code), _))
+      and code == response.status
+      and value.field(parts, "headers") is some(:object(_))
+      and (value.field(parts, "body") is none) == response.body.is_empty()
+  }
+
   :response(response) = sent else return :failed(sent.describe())
   if response.truncated { return :failed("the body was cut off") }
   if response.status >= 500 or response.status is 408 | 429 {
@@ -43,11 +59,12 @@ pub fn reply_of(sent: web.SendResult, is_head: Bool) -> Reply {
     parts.push(Member { name: "body", value: parsed else plain_value(response) })
   }
 
-  :answered(Answer {
-    status: response.status,
-    body_size: response.body.size,
-    value: value.object(parts),
-  })
+  spec given = parts
+  whole = value.object(parts)
+  prove value.values_named(given, "status") == [given[0].value]
+  prove value.values_named(given, "headers") == [given[1].value]
+  proof if whole is :object(members) { value.names_are_distinct(members) }
+  :answered(Answer { status: response.status, body_size: response.body.size, value: whole })
 }
 
 fn headers_value(headers: web.Headers, is_head: Bool) -> Value {

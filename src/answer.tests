@@ -50,6 +50,32 @@ test "a call that broke is no answer" {
   expect reply_of(sent, false) is :failed(_)
 }
 
+test "a body that's known to be cut off is no answer, even if what came is whole JSON" {
+  cut = web.Response { ..response("[1]", json_type), truncated: true }
+  expect shown(:response(cut)) == "failed: the body was cut off"
+}
+
+test "text with no length to check is taken as whole" {
+  text = web.Response { ..response(each("ok", "[INFO] started")), maybe_truncated: true }
+  expect reply_of(:response(text), false) is :answered(_)
+}
+
+test "a HEAD, a 204 and a 304 have no body to be cut off" {
+  (status, is_head) = each((200, true), (204, false), (304, false))
+  empty = web.Response { ..response("", json_type), status: u16(status), maybe_truncated: true }
+  expect reply_of(:response(empty), is_head) is :answered(_)
+}
+
+test "a body that isn't JSON keeps every byte" (body: List<u8>) {
+  match plain_value(response(body)) {
+    :list(_, lines) => expect lines
+        .map(it => if it is :line(bytes) { bytes } else { panic("no line") })
+        .join("\n")
+      == body
+    other => expect body.has(0) and other == :scalar(:binary, value.fingerprint(body))
+  }
+}
+
 test "JSON that ends early, with no length to check, is no answer" {
   cut = web.Response { ..response(each(`{"a":`, ""), json_type), maybe_truncated: true }
   expect reply_of(:response(cut), false) is :failed(_)
