@@ -42,8 +42,9 @@
 - Beside plain text, an empty old body counts as having no lines. If the old bodies are two of
   JSON, text and binary, a new one that equals neither is one difference, at `body`, and is shown
   beside the old one of its form.
-- If a body has no length and is broken JSON, it's taken as cut off, and so as no answer. Other such
-  bodies can't be checked, and are taken as whole.
+- If a body has no length and is broken JSON, it's taken as cut off, and so as no answer. That goes
+  for one that's labeled as JSON, begins with `{`, or is a JSON list that's still open where it ends.
+  Other such bodies can't be checked, and are taken as whole.
 - Items that are paired by key still have to be in the same order. If the old server shuffles a
   stretch of a list, that excuses moves within that stretch only.
 - If the old server replaces an item between its two answers, the new one has to have an item for it.

@@ -1,4 +1,5 @@
 // Turns the result of a call into an answer to compare, or into the reason why there's none.
+import json
 import web
 import ./value { Member, Value }
 
@@ -50,8 +51,8 @@ pub fn reply_of(sent: web.SendResult, is_head: Bool) -> Reply {
   parsed = json_value(response.body, says_json)
 
   // With no length given, a body that broke off looks whole. Broken JSON gives it away.
-  was_to_be_json = says_json or response.body.trim_start().starts_with("\{")
-  if has_body and was_to_be_json and parsed is none and response.maybe_truncated {
+  may_be_cut = has_body and response.maybe_truncated and parsed is none
+  if may_be_cut and (says_json or begins_as_json(response.body)) {
     return :failed("the connection closed, and the body isn't whole JSON")
   }
 
@@ -65,6 +66,14 @@ pub fn reply_of(sent: web.SendResult, is_head: Bool) -> Reply {
   prove value.values_named(given, "headers") == [given[1].value]
   proof if whole is :object(members) { value.names_are_distinct(members) }
   :answered(Answer { status: response.status, body_size: response.body.size, value: whole })
+}
+
+// Plain text may begin with a bracket too, as in "[INFO] started", so a list only counts if it's
+// JSON as far as it goes, and is still open.
+fn begins_as_json(body: [u8]) -> Bool {
+  start = body.trim_start()
+  if not start.starts_with("[") { return start.starts_with("\{") }
+  json.complete_partial(start.utf8_lossy()) is some(closed) and not start.starts_with(closed)
 }
 
 fn headers_value(headers: web.Headers, is_head: Bool) -> Value {

@@ -56,7 +56,11 @@ test "a body that's known to be cut off is no answer, even if what came is whole
 }
 
 test "text with no length to check is taken as whole" {
-  text = web.Response { ..response(each("ok", "[INFO] started")), maybe_truncated: true }
+  text = web.Response {
+    ..response(each("ok", "[INFO] started", "[2027-01-06] started", "[1] started")),
+    maybe_truncated: true,
+  }
+
   expect reply_of(:response(text), false) is :answered(_)
 }
 
@@ -85,4 +89,10 @@ test "JSON that ends early, with no length to check, is no answer" {
 
   whole = web.Response { ..response(`{"a":1}`, json_type), maybe_truncated: true }
   expect reply_of(:response(whole), false) is :answered(_)
+}
+
+test "nor is a list that isn't labeled as JSON, wherever it ends" {
+  whole: [u8] = ` [{"a": [true, null]}, -1.5e3, "é\u00e9"]`
+  cut = web.Response { ..response(whole[..each(2..whole.size)]), maybe_truncated: true }
+  expect reply_of(:response(cut), false) is :failed(_)
 }

@@ -42,6 +42,8 @@ def respond(path, is_new):
         return JSON_HEAD + b"Transfer-Encoding: chunked\r\n\r\n2\r\n{}\r\n", True
     if path == "/cut-unmarked":
         return JSON_HEAD + b'\r\n{"a":', True
+    if path == "/cut-unlabeled":
+        return b"HTTP/1.1 200 OK\r\n\r\n[1,2,", True
     if path == "/garbage":
         return b"hello\r\n\r\n", True
     if path == "/chunks" and is_new:
@@ -97,8 +99,8 @@ def causes(report):
 
 assert run(["/chunks", "/é?q=é&ids=[1|2]&odd=%zz"], 0)["matched"] == 2
 
-report = run(["/cut", "/cut-chunks", "/cut-unmarked", "/garbage"], 3)
-assert (report["matched"], report["unanswered"]) == (0, 4), report
+report = run(["/cut", "/cut-chunks", "/cut-unmarked", "/cut-unlabeled", "/garbage"], 3)
+assert (report["matched"], report["unanswered"]) == (0, 5), report
 
 with open("rules", "w") as rules:
     rules.write("unordered body.**\nignore body.**.unused\n")
