@@ -363,3 +363,154 @@ test "a server that's down is unanswered, whatever is said of the body" {
     expect refused.exit_code == 2 and refused.stdout == "" and refused.stderr.contains("rules:2")
   })
 }
+
+// The proofs end at the tally, and don't follow it from one job to the next. The tests from here on
+// follow each request all the way to the reports and the exit code.
+data Printed is json.Json {
+  matched: Int,
+  differed: Int,
+  unanswered: Int,
+  groups: List<PrintedGroup>,
+  failures: List<PrintedFailure>,
+}
+
+data PrintedGroup { place: Text, change: Text, count: Int, lines: List<Int>, smallest: PrintedLine }
+data PrintedLine { line: Int }
+data PrintedFailure { server: Text, lines: List<Int> }
+
+fn printed(run: CommandResult) -> Printed { json.decode<Printed>(run.stdout) }
+
+type Few = Int where 0 <= it <= 2
+type Fate = same | differs(items: Few, padding: Few) | old_fails | new_fails
+type Fates = List<Fate> where 1 <= it.size <= 6
+
+// Returns the list of requests. Where the answers differ, each of their items does.
+fn serve_fates(fates: [Fate]) -> Text {
+  var list = ""
+  for at, fate in fates {
+    path = "/{at + 1}"
+    list.add("{path}\n")
+    Peers.serve(path, "[NOW]", "[NOW]")
+    broken = scenarios.Behavior { path, response: :status(500) }
+    match fate {
+      :same => {}
+      :differs(items, padding) => {
+        start = "[\"{"x".repeat(padding)}\""
+        Peers.serve(path, "{start}{",1".repeat(items + 1)}]", "{start}{",2".repeat(items + 1)}]")
+      }
+      :old_fails => scenarios.set_peer_behavior("old", broken)
+      :new_fails => scenarios.set_peer_behavior("new", broken)
+    }
+  }
+
+  list
+}
+
+fn lines_of(fates: [Fate], wanted: fn(Fate) -> Bool) -> List<Int> {
+  List.filled_by(fates.size, at => at + 1).filter(line => wanted(fates[line - 1]))
+}
+
+test "with any number of jobs, each request is in both reports once" (fates: Fates, jobs: Few) {
+  with_servers(() => {
+    list = serve_fates(fates)
+    (run, text_run) = (oldnew(list, "-j {jobs + 1} --json"), oldnew(list, "-j {jobs + 1}"))
+    report = printed(run)
+
+    matched = fates.count(fate => fate is :same)
+    differing = lines_of(fates, fate => fate is :differs(_, _))
+    unanswered = fates.size - matched - differing.size
+    expect (report.matched, report.differed, report.unanswered)
+      == (matched, differing.size, unanswered)
+    expect text_run.stdout.contains(
+      ": {matched} matched, {differing.size} differed, {unanswered} unanswered\n"
+    )
+
+    expect run.exit_code
+      == if not differing.is_empty() { 1 } else if unanswered > 0 { 3 } else { 0 }
+    expect text_run.exit_code == run.exit_code
+
+    for (server, failing) in [("old", Fate.old_fails), ("new", Fate.new_fails)] {
+      expect report.failures.filter(it => it.server == server).flat_map(it => it.lines)
+        == lines_of(fates, fate => fate == failing)
+    }
+
+    count = fates.sum(fate => if fate is :differs(items, _) { items + 1 } else { 0 })
+    smallest = differing.min_by(line => Peers.bodies["old /{line}"].size)
+    if smallest is some(line) {
+      expect report.groups == [
+        PrintedGroup {
+          place: "body[]",
+          change: "other_value",
+          count,
+          lines: differing,
+          smallest: PrintedLine { line },
+        },
+      ]
+      expect text_run.stdout.contains("smallest: GET /{line} (line {line})\n")
+    } else {
+      expect report.groups.is_empty()
+    }
+  })
+}
+
+test "whatever fails among several jobs, no request is lost or taken for a match" {
+  with_servers(() => {
+    list = serve_fates([:differs(1, 0), :same, :differs(0, 0), :same])
+    run = simulate(() => oldnew(list, "--jobs 3 --json"))
+
+    // The faults include SIGKILL and SIGTERM, a list that can't be read, and a report that can't be
+    // written. None of them may leave a report on just some of the requests.
+    if run.exit_code is 137 | 143 and run.stdout == "" { return }
+    if run.stderr.starts_with(`oldnew: "standard input": `) {
+      expect run.exit_code == 2 and run.stdout == "" and Peers.calls.is_empty()
+      return
+    }
+
+    if run.stderr.starts_with("oldnew: the report is incomplete: ") {
+      expect run.exit_code == 2
+      return
+    }
+
+    report = printed(run)
+    failed = Set.of(report.failures.flat_map(it => it.lines))
+    differing = [1, 3].filter(line => not failed.has(line))
+    expect report.groups.flat_map(it => it.lines) == differing
+    expect (report.matched, report.differed, report.unanswered)
+      == ([2, 4].count(line => not failed.has(line)), differing.size, failed.size)
+    expect run.exit_code == if differing.is_empty() { 3 } else { 1 }
+  })
+}
+
+test "each kind of change has its own name in both reports" {
+  with_servers(() => {
+    (one, two) = (`{"id":1}`, `{"id":2}`)
+    (was, now, change, heading) = each(
+      (`{"a":1}`, `{}`, "missing", "body.a: missing from the new answer"),
+      (`{}`, `{"a":1}`, "added", "body.a: only in the new answer"),
+      ("[true]", "[null]", "other_kind", "body[]: a boolean became null"),
+      ("[]", `{}`, "other_kind", "body: a list became an object"),
+      ("a", "\u{0}", "other_kind", "body: plain text became binary data"),
+      ("[1]", "[2]", "other_value", "body[]: another value"),
+      (
+        "[{one},{one}]",
+        "[{one}]",
+        "fewer_copies",
+        "body[]: the new answer has fewer copies of an item",
+      ),
+      (
+        "[{one}]",
+        "[{one},{one}]",
+        "more_copies",
+        "body[]: the new answer has more copies of an item",
+      ),
+      ("[{one},{two}]", "[{two},{one}]", "other_order", "body: another order"),
+    )
+
+    Peers.serve("/a", was, now)
+    expect printed(oldnew("/a", "--json")).groups.map(it => it.change) == [change]
+    text = oldnew("/a").stdout
+    expect text.contains("\n1. {heading}\n   1 time in 1 request\n")
+    expect text.contains("old: (nothing)") == (change is "added" | "more_copies")
+    expect text.contains("new: (nothing)") == (change is "missing" | "fewer_copies")
+  })
+}
