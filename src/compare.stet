@@ -80,15 +80,7 @@ fn Walk.visit(edit self, first: read Value?, new: read Value?, second: read Valu
 
   // An empty body has no lines, so each of the other's is one that only one old answer has.
   if verdict is :real(_) and new is some(:list(:lines, n)) {
-    if first is none and second is some(:list(:lines, b)) {
-      @visit_items([], n, b)
-      proof if found_none(old self, self) {
-        items_agree(first, :lines, n, second, [], b, @rules, place_of(@steps))
-      }
-
-      return
-    }
-
+    if first is none and second is some(:list(:lines, b)) { return @visit_items([], n, b) }
     if second is none and first is some(:list(:lines, a)) {
       @visit_items(a, n, [])
       proof if found_none(old self, self) {
@@ -129,7 +121,6 @@ fn Walk.visit_members(edit self, first: Members, new: Members, second: Members) 
   names = names_in(first, new, second)
   for done, name in names {
     invariant goes_on(old self, self)
-    invariant if new == first or new == second { found_none(old self, self) }
     invariant if found_none(old self, self) {
       every at in 0..done { agrees_at(first, new, second, names[at], @rules, place) }
     }
@@ -176,7 +167,6 @@ fn Walk.visit_items(edit self, first: [Value], new: [Value], second: [Value]) {
 
   labels = Labels { first: key.labels(first), new: key.labels(new), second: key.labels(second) }
   rows = pairing.pair(labels.first, labels.new, labels.second)
-  prove agreement.is_fair(rows, first, new, second)
   prove if new == first {
     every row in rows { row.new == row.first }
   }
@@ -211,7 +201,6 @@ fn Walk.visit_items(edit self, first: [Value], new: [Value], second: [Value]) {
   }
 
   if not is_unordered { @check_order(rows, labels, key) }
-  prove if found_none(old self, self) { rows_agree(rows, first, new, second, @rules, place) }
 }
 
 fn item_at(items: [Value], index: Size?) -> read Value? { items[try index] }

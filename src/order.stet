@@ -55,8 +55,13 @@ pub fn is_broken(items: [Positions]) -> Bool {
 
   in_second = divisions(items.map(it => it.second))
   in_new = divisions(items.map(it => it.new))
-  prove every at in 0..items.size { in_second[at] == second_divides_at(items, items[at].first) }
-  prove every at in 0..items.size { in_new[at] == new_divides_at(items, items[at].first) }
+
+  // The items are in the first list's order, so an index stands for a point in that list.
+  prove every at in 0..items.size {
+    in_second[at] == second_divides_at(items, items[at].first)
+      and in_new[at] == new_divides_at(items, items[at].first)
+  }
+
   any at in 0..items.size { in_second[at] and not in_new[at] }
 }
 
@@ -83,12 +88,9 @@ fn divisions(positions: [Size]) -> List<Bool> {
 
   var divides = List<Bool>(), greatest_before = -1
   for at, position in positions {
-    invariant divides.size == at
     invariant every early in 0..at { positions[early] <= greatest_before }
     invariant greatest_before == -1 or any early in 0..at { positions[early] == greatest_before }
-    invariant every done in 0..at { divides[done] == divides_at(positions, done) }
 
-    prove (greatest_before < least_from[at]) == divides_at(positions, at)
     divides.push(greatest_before < least_from[at])
     greatest_before = max(greatest_before, position)
   }

@@ -86,6 +86,8 @@ pub fn outcome_of(replies: Replies, rules: Rules) -> Outcome {
   b = rules.prepare(second.value, is_old: true)
   var findings = compare(a, n, b, rules)
   is_match = findings.differences.is_empty()
+
+  // The steady fields come through the rules, then through the comparison, and were in `new`.
   proof if is_match {
     if rules.is_empty() and a == b { steady.whole_is_kept(a, n, rules, []) }
     prove every names: List<Text> {

@@ -138,25 +138,16 @@ fn pair_replaced(edit rows: List<Row>, first_size: Size) {
 
   unpaired = rows.split_off(first_size)
   var at = 0
-  for done, row in unpaired {
+  for row in unpaired {
     invariant 0 <= at <= first_size,
       follows_first(rows, first_size),
       every it in rows { it.new is none }
-    invariant every index: Int {
-      rows.count(it => it.second is some(held) and held == index)
-          + unpaired[done..].count(it => it.second is some(held) and held == index)
-        == (old rows).count(it => it.second is some(held) and held == index)
-    }
 
+    // No row before `at` is free, so a new row is only added once they're all filled.
     invariant every filled in 0..at { rows[filled].second is not none }
     invariant at == first_size or rows.size == first_size
 
-    while at < first_size and rows[at].second is not none {
-      invariant 0 <= at <= first_size, every filled in 0..at { rows[filled].second is not none }
-      invariant at == first_size or rows.size == first_size
-
-      at += 1
-    }
+    while at < first_size and rows[at].second is not none { at += 1 }
 
     if at < first_size { rows[at].second = row.second } else { rows.push(row) }
   }

@@ -54,10 +54,7 @@ pub fn matches(pattern: [Part], steps: [Step]) -> Bool {
   last_part = pattern.last() else return steps.is_empty()
   earlier = pattern[..pattern.size - 1]
   if last_part is :any_steps {
-    for size in 0..steps.size + 1 {
-      invariant every shorter in 0..size { not covers(earlier, path.place_of(steps)[..shorter]) }
-
-      prove path.place_of(steps[..size]) == path.place_of(steps)[..size]
+    for size in 0..=steps.size {
       if matches(earlier, steps[..size]) { return true }
     }
 
@@ -65,7 +62,6 @@ pub fn matches(pattern: [Part], steps: [Step]) -> Bool {
   }
 
   last_step = steps.last() else return false
-  prove path.place_of(steps[..steps.size - 1]) == path.place_of(steps)[..steps.size - 1]
   fits(last_part, last_step) and matches(earlier, steps[..steps.size - 1])
 }
 

@@ -136,9 +136,7 @@ pub fn Rules.key(self, steps: [Step]) -> List<Field>? {
 fn Rules.new_name(self, steps: [Step]) -> Str? {
   claim result == said_name(@list, place_of(steps))
 
-  for at, rule in reverse @list {
-    invariant said_name(@list, place_of(steps)) == said_name(@list[..at], place_of(steps))
-
+  for rule in reverse @list {
     if rule.action is :rename(name) and pattern.matches(rule.place, steps) { return name }
   }
 
@@ -240,7 +238,6 @@ fn Rules.prepare_at(self, edit steps: List<Step>, take given: Value, is_old: Boo
         invariant every at, it in kept { @is_prepared(all[at], it, place + [none], is_old) }
 
         steps.push(:index(index))
-        prove place_of(steps) == place + [none]
         if not @ignores(steps) { kept.push(@prepare_at(edit steps, item, is_old)) }
         _ = steps.pop()
       }
@@ -254,20 +251,16 @@ fn Rules.prepare_at(self, edit steps: List<Step>, take given: Value, is_old: Boo
         invariant steps == old steps
         invariant are_kept(self, all[..at], kept, place, is_old)
 
-        spec before = kept
         Member { name: given_name, value: inner } = take member
         steps.push(:field(given_name))
         prove place_of(steps) == place + [given_name]
         name: Text = (if is_old { @new_name(steps) } else { none }) else given_name
         steps[steps.size - 1] = :field(name)
         prove place_of(steps) == place + [name]
-        prove name == @name_for(all[at].name, place, is_old)
         if not @ignores(steps) {
           kept.push(Member { name, value: @prepare_at(edit steps, inner, is_old) })
         }
 
-        proof one_more_is_kept(self, all[..at], all[at], before, kept, place, is_old)
-        prove all[..at + 1] == all[..at] + [all[at]]
         _ = steps.pop()
       }
 

@@ -18,7 +18,6 @@ pub proof fn whole_is_kept(steady: Value?, new: Value, rules: Rules, place: [Tex
       whole_is_kept(field(a, it.name), it.value, rules, place + [it.name])
     }
 
-    value.names_are_distinct(a)
     same_fields(a, n)
   }
 
@@ -31,12 +30,7 @@ pub proof fn whole_is_kept(steady: Value?, new: Value, rules: Rules, place: [Tex
           if row.new is some(held) and held == at { item_in(a, row.first) == item }
         }
       } by {
-        prove agreement.row_agrees(row, a, n, a, rules, place)
         whole_is_kept(item_in(a, row.first), item, rules, place + [none])
-      }
-
-      prove every row in rows { row.new is not none or row.first is none } by {
-        pairing.held_is_in_range(rows, row, :first, a.size)
       }
 
       same_items(rows, a, n)

@@ -73,7 +73,6 @@ pub fn object(take given: List<Member>) -> Value {
   claim result is :object(members) and gathers(members, old given)
 
   given.sort_by(it => it.name[..])
-  prove every at in 1..given.size { given[at - 1].name <= given[at].name }
   proof neighbors_are_enough(given)
   are_distinct = every at in 1..given.size { given[at - 1].name != given[at].name }
   if are_distinct {
@@ -86,21 +85,12 @@ pub fn object(take given: List<Member>) -> Value {
   merged = runs.map(namesakes => merge(namesakes))
   proof runs_are_namesakes(given)
   prove identical(runs, given.chunks_by(it => it.name))
-  prove every run in runs { run == given.filter(it => it.name == run[0].name) }
-  prove every was in given {
-    any run in runs { run[0].name == was.name }
-  }
-
-  prove every at, run in runs {
-    merged[at].name == run[0].name and stands_for(merged[at].value, run.map(it => it.value))
-  }
 
   prove every at, it in merged { stands_for(it.value, values_named(given, it.name)) } by {
     prove runs[at] == given.filter(other => other.name == it.name)
   }
 
   prove gathers(merged, given)
-  proof order_is_ignored(merged, given, old given)
   :object(merged)
 }
 

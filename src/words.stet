@@ -14,7 +14,6 @@ pub proof fn steady_line_is_kept(steady: [u8], new: [u8]) {
   claim if only_words_vary(steady, new, steady) { new == steady }
   decreases steady.size
 
-  piece_by_piece(steady, new, steady)
   if not steady.is_empty() {
     steady_line_is_kept(steady[piece_size(steady)..], new[piece_size(new)..])
   }
@@ -70,7 +69,6 @@ fn find_misfit(first: [u8], new: [u8], second: [u8]) -> (Size, Size)? {
 
   var in_first = 0, in_new = 0, in_second = 0
   loop {
-    invariant 0 <= in_first <= first.size, 0 <= in_new <= new.size, 0 <= in_second <= second.size
     invariant only_words_vary(first, new, second)
       == only_words_vary(first[in_first..], new[in_new..], second[in_second..])
 

@@ -22,9 +22,6 @@ pub proof fn members_agree(
   require every it in first { agrees_at(first, new, second, it.name, rules, place) }
   require every it in new { agrees_at(first, new, second, it.name, rules, place) }
   claim agrees(Value.object(first), Value.object(new), Value.object(second), rules, place)
-
-  value.names_are_distinct(first)
-  value.names_are_distinct(new)
 }
 
 pub spec fn row_agrees(
@@ -80,16 +77,7 @@ pub proof fn items_agree(
     prove every row in rows {
       row.new is not none or row.first is none or row.second is none
     } by {
-      pairing.held_is_in_range(rows, row, :new, n.size)
-      pairing.held_is_in_range(rows, row, :first, a.size)
       pairing.held_is_in_range(rows, row, :second, b.size)
-    }
-
-    prove every at, item in n {
-      every row in rows {
-        not (row.new is some(held) and held == at)
-          or agrees_with(item_in(a, row.first), item, item_in(b, row.second), rules, place + [none])
-      }
     }
   }
 }

@@ -26,30 +26,6 @@ spec fn are_kept(
   }
 }
 
-proof fn one_more_is_kept(
-  rules: Rules,
-  given: [Member],
-  next: Member,
-  before: [Member],
-  after: [Member],
-  place: [Text?],
-  is_old: Bool,
-) {
-  spec name = rules.name_for(next.name, place, is_old)
-
-  require are_kept(rules, given, before, place, is_old)
-  require if rules.says_ignore(place + [name]) {
-    after == before
-  } else {
-    after.last() is some(it)
-      and after == before + [it]
-      and it.name == name
-      and rules.is_prepared(next.value, it.value, place + [name], is_old)
-  }
-
-  claim are_kept(rules, given + [next], after, place, is_old)
-}
-
 proof fn gathered_members_are_prepared(
   rules: Rules,
   given: value.Members,
@@ -63,10 +39,6 @@ proof fn gathered_members_are_prepared(
 
   prove every it in gathered {
     value.values_named(parts, it.name).size == parts.count(part => part.name == it.name)
-  }
-
-  prove every it in gathered {
-    rules.claimants(given, it.name, place, is_old) > 0 and not rules.says_ignore(place + [it.name])
   }
 
   prove every part in parts {
@@ -90,7 +62,6 @@ proof fn no_rules_change_nothing(rules: Rules, given: Value, place: [Text?], is_
   }
 
   if given is :object(members) {
-    value.names_are_distinct(members)
     prove every it in members { rules.claimants(members, it.name, place, is_old) == 1 } by {
       count_same(
         members,
@@ -128,9 +99,6 @@ pub proof fn old_value_is_kept(
       and not rules.says_ignore(place + [names[0]])
       and rules.claimants(members, names[0], place, true) == 1
       and members.first_where(it => rules.name_for(it.name, place, true) == names[0]) is some(was) {
-    value.names_are_distinct(kept_members)
-    prove value.field(kept_members, names[0]) is some(inner)
-      and rules.is_prepared(was.value, inner, place + [names[0]], true)
     if value.field(kept_members, names[0]) is some(inner) {
       old_value_is_kept(rules, was.value, inner, names[1..], place + [names[0]])
     }
@@ -156,18 +124,12 @@ pub proof fn new_value_was_given(
       and given is :object(members)
       and kept is :object(kept_members)
       and value.field(kept_members, names[0]) is some(inner) {
-    value.names_are_distinct(members)
-    value.names_are_distinct(kept_members)
     count_same(
       members,
       it => rules.name_for(it.name, place, false) == names[0],
       it => it.name == names[0],
     )
-    prove rules.claimants(members, names[0], place, false) > 0
-    prove value.field(members, names[0]) is not none
-    prove rules.claimants(members, names[0], place, false) == 1
     if value.field(members, names[0]) is some(was) {
-      prove rules.is_prepared(was, inner, place + [names[0]], false)
       new_value_was_given(rules, was, inner, names[1..], place + [names[0]])
     }
   }

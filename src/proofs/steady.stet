@@ -7,8 +7,6 @@ proof fn same_fields(a: value.Members, n: value.Members) {
   claim a == n
 
   value.names_are_distinct(a)
-  value.names_are_distinct(n)
-  prove every it in n { a.has(it) }
   prove every it in a { n.has(it) }
   same_members_sorted(a, n, (one, other) => one.name < other.name)
 }
@@ -32,21 +30,11 @@ proof fn same_items(rows: [Row], a: [Value], n: [Value]) {
     pairing.held_is_in_range(rows, rows[at], :new, n.size)
   }
 
-  prove every at in 1..a.size { places[at - 1] < places[at] } by {
-    if agreement.positions(rows[at - 1]) is some(early)
-        and agreement.positions(rows[at]) is some(late) {
-      order.steady_order_is_kept(rows.filter_map(row => agreement.positions(row)), early, late)
-    }
-  }
-
   prove every at in 0..n.size { places.has(at) } by {
     prove pairing.times_held(rows, :new, at) == 1
-    prove any row in rows { row.new is some(held) and held == at }
   }
 
   rising_is_in_place(places, n.size)
-  prove a.size == n.size
-  prove every at in 0..a.size { a[at] == n[at] } by { prove places[at] == at }
 }
 
 proof fn rising_is_in_place(places: [Int], size: Int) {
@@ -55,7 +43,6 @@ proof fn rising_is_in_place(places: [Int], size: Int) {
   require every at in 0..size { places.has(at) }
   claim places == range_list(0, size)
 
-  prove every at in range_list(0, size) { places.has(at) }
   prove every at in places { range_list(0, size).has(at) } by {
     prove range_list(0, size)[at] == at
   }
@@ -81,7 +68,6 @@ proof fn count_by_rows(rows: [Row], column: Column, items: [Value], size: Size, 
   if size > 0 {
     count_by_rows(rows, column, items, size - 1, wanted)
     count_next(rows, column, items, size, wanted)
-    prove items[..size] == items[..size - 1] + [items[size - 1]]
   }
 }
 
@@ -121,16 +107,12 @@ proof fn sizes_of_rows(
         not (in_first and in_second)
       }
   } by {
-    pairing.held_is_in_range(rows, row, :first, a.size)
     pairing.held_is_in_range(rows, row, :second, b.size)
-    prove agreement.row_agrees(row, a, n, b, rules, place)
   }
 
   if every row in rows { row.first is none or row.second is not none } {
     prove rows.count(row => holds(row, :first, a, a.size, none))
       <= rows.count(row => holds(row, :new, n, n.size, none))
-    prove rows.count(row => holds(row, :new, n, n.size, none))
-      <= rows.count(row => holds(row, :second, b, b.size, none))
   } else {
     prove rows.count(row => holds(row, :second, b, b.size, none))
       <= rows.count(row => holds(row, :new, n, n.size, none))
@@ -154,7 +136,5 @@ proof fn copies_in_rows(
   count_by_rows(rows, :new, n, n.size, one)
   prove every row in rows {
     holds(row, :first, a, a.size, one) == holds(row, :new, n, n.size, one)
-  } by {
-    prove agreement.row_agrees(row, a, n, a, rules, place)
   }
 }

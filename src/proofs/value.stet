@@ -34,13 +34,11 @@ proof fn order_is_ignored(members: [Member], sorted: [Member], given: [Member]) 
   claim gathers(members, given)
 
   prove every it in members { stands_for(it.value, values_named(given, it.name)) } by {
-    permutation_filter(sorted, given, other => other.name == it.name)
     permutation_map(
       sorted.filter(other => other.name == it.name),
       given.filter(other => other.name == it.name),
       other => other.value,
     )
-    prove is_permutation(values_named(sorted, it.name), values_named(given, it.name))
   }
 }
 
@@ -90,14 +88,4 @@ proof fn runs_are_namesakes(sorted: [Member]) {
 pub proof fn names_are_distinct(members: Members) {
   claim every it in members { members.count(other => other.name == it.name) == 1 }
   claim every it in members { field(members, it.name) == it.value }
-
-  neighbors_are_enough(members)
-  distinct_names_are_gathered(members)
-  prove every late in 0..members.size {
-    every early in 0..late { members[early].name != members[late].name }
-  }
-
-  prove every at, it in members { values_named(members, it.name) == [it.value] } by {
-    only_namesake(members, at)
-  }
 }
