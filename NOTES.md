@@ -23,7 +23,7 @@
 5. Only reads are sent, each to the old server, then the new, then the old again.
 6. Every real difference is counted in one group, and the group shows its smallest example.
 7. In a body that isn't JSON, a word that varies never excuses a change to a word that held steady.
-8. A new answer that equals either old answer matches.
+8. A new answer that equals either old answer, with its declared renames, matches.
 
 ## Other rules
 - Noise excuses another value, but not another kind: a timestamp that's dropped, or is now a number,

@@ -106,24 +106,57 @@ The rule knows no format, so it has limits:
 
 ## How sure it is
 
-Proved:
-- Of three values at one place, the new one is dismissed as noise only if the two old ones differ,
-  and only if it's of the same kind as one of them. Walking the answers to find those places is only
-  tested, and so are the rules file and the check of a list's order.
-- Of those three values, a new one that equals either old one isn't a difference. Nothing else passes
-  for a binary body, or for a line that only one old answer has. Which words of a line are noise is
-  only tested, and so is telling JSON, text and binary apart.
-- When lists are lined up, every item of each is in exactly one row, so no duplicate is dropped or
-  merged. Which items share a row is only tested.
+The proofs start from the list of requests, the rules for each, and the answers as they've been read.
+They end at the tally and the exit code. src/agreement.stet says exactly what "agree" means, and
+src/steady.stet has what follows from it.
+
+Proved of a match:
+- A request only matches if its three answers agree, all the way down. Wherever the new one equals
+  neither old one, either their parts agree, or the old ones differ there and the new one is of the
+  same kind as one of them. Nothing is missing from a place where both old ones have it.
+- So a single value that held steady and isn't ignored is in the new answer too, under its new name,
+  however much varies around it. That's for a value that's reached by names alone. Inside a list, it
+  depends on the pairing, as below.
+- With no rules and a steady old server, the very same answer matches, and no other does.
+- A new answer that equals either old one matches, once the rules have been applied to all three.
+  That any other noise is let through is proved for one place, and only tested for whole answers.
+- An `ignore` takes out just what its path covers. A `rename` changes just that name, in the old
+  answers alone, and loses no value if the name is taken. Reading the rules file, and picking a
+  request's rules by `on`, are only tested.
+
+Proved of lists and lines:
+- Every item of the three lists is in exactly one row, and is compared with the others there. Equal
+  lists are paired item for item. If the old lists differ, which items belong together is only
+  tested, and so are `key` and pairing by `id`.
+- A list that agrees is no shorter than both old ones, and no longer than both. If it held steady, it
+  has as many copies of each single value or line, even if it's `unordered`.
+- Unless it's `unordered`, no item crosses a point at which both old lists divide their items alike.
+  The further check for a feed that has moved on is only tested.
+- Of three lines that are paired, a new one that equals neither old one passes only if the old ones
+  differ in words alone, and it keeps every mark and every word that held steady. Nothing but an old
+  one passes for a binary body, or for a line that only one old answer has. Telling JSON, text and
+  binary apart is only tested.
+
+Proved of a run:
+- Only GET and HEAD are ever sent. Each request goes to the old server, the new one and the old one
+  again, and each reply is used as that call's. The addresses themselves are only tested.
 - A call that's refused, lost, late or reported as cut off is no answer, and nor is a 5xx, a 408 or a
   429. A request with such a call among its three is counted as unanswered, and never as matched.
-- The exit code for a tally is 0 only if some request matched, and none differed or went unanswered.
-  That every request gets into the tally is only tested.
-- Adding a difference to its group counts it once, keeps whichever example came from the smaller
-  bodies, and leaves the other groups alone. That each one is added, and how ties go, is only tested.
-- Only GET and HEAD are ever sent.
+  Any other response that's known to be whole is an answer. Noticing that a body with no length was
+  cut off is only tested.
+- Each request is added to the tally once, with the outcome of its own replies, before the tally is
+  read. The exit code is that tally's, and is 0 only if some request matched, and none differed or
+  went unanswered. The proof doesn't follow the shared tally from one job's call to the next, so that
+  it keeps what each added is only tested. So are `--help`, and the exit code for a bad option.
+- Each difference that's found is counted once, in the group for its cause, unless the status differs
+  and stands for them all. The group names the request, and shows the smallest example that it was
+  given. That every difference is found, and not just one of them, is only tested, and so are its
+  cause, its path and the values that are shown.
 
-Everything else is only tested: the order of the three calls, reading JSON, the reports, and whole
-runs against simulated servers that fail and against real ones. The largest test has lists of 200,000
-items, about 14 MB an answer, and takes several seconds and about 800 MB. The old server's two
-answers are only two samples, so a value that varies seldom can still be reported as a difference.
+That an object's members are sorted, with no name twice, is checked whenever one is made.
+
+Everything else is only tested: reading the list of requests, the headers and JSON, the list of noisy
+places, both reports, and whole runs against simulated servers that fail and against real ones. Slow
+models check the pairing, and renames, ignores, keys and noise together. The largest test has lists
+of 200,000 items, about 14 MB an answer, and takes several seconds and about 800 MB. The old server's
+two answers are only two samples, so a value that varies seldom can still be reported as a difference.
