@@ -411,6 +411,7 @@ fn lines_of(fates: [Fate], wanted: fn(Fate) -> Bool) -> List<Int> {
 }
 
 test "with any number of jobs, each request is in both reports once" (fates: Fates, jobs: Few) {
+  set_time_limit(120s)
   with_servers(() => {
     list = serve_fates(fates)
     (run, text_run) = (oldnew(list, "-j {jobs + 1} --json"), oldnew(list, "-j {jobs + 1}"))

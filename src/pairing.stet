@@ -47,6 +47,10 @@ pub fn pair(first: [Label], new: [Label], second: [Label]) -> List<Row> {
     pair_replaced(edit rows, first.size)
   }
 
+  // The old lists are lined up, and what follows only fills in the new one's column.
+  prove holds_each_once(rows, :first, first.size), holds_each_once(rows, :second, second.size)
+  prove holds_each_once(rows, :new, 0)
+
   if new == first {
     repeat_column(edit rows, :first, :new)
   } else if new == second {
@@ -121,6 +125,16 @@ fn seat(edit rows: List<Row>, column: Column, size: Size, choice: fn(Size) -> Si
 }
 
 fn repeat_column(edit rows: List<Row>, from: Column, to: Column) {
+  claim every index: Int {
+    times_held(rows, to, index) == times_held(old rows, from, index)
+  }
+
+  claim every other: Column {
+    every index: Int {
+      other == to or times_held(rows, other, index) == times_held(old rows, other, index)
+    }
+  }
+
   rows = rows.map(row => row.with_item(to, row.at(from)))
 }
 
@@ -131,6 +145,7 @@ fn pair_replaced(edit rows: List<Row>, first_size: Size) {
   claim follows_first(rows, first_size),
     pairs_all_it_can(rows),
     every row in rows { row.new is none }
+  claim holds_each_once(rows, :first, first_size)
   claim every index: Int {
     rows.count(row => row.second is some(held) and held == index)
       == (old rows).count(row => row.second is some(held) and held == index)
