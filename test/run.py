@@ -60,6 +60,8 @@ def respond(path, is_new):
         return whole(large_xml(is_new, b"\n")), False
     if path == "/packed":
         return whole(gzip.compress(b'{"at":%d,"price":%d}' % (time.time_ns(), 5 + is_new))), False
+    if path == "/garbled-names":
+        return whole(json.dumps({"caf\ufffd %d" % n: {"n": n} for n in range(20_000)}).encode()), False
     if path.startswith("/large/"):
         return whole(large_list(is_new, path.split("/")[2])), False
     if path.startswith("/books/"):
@@ -127,6 +129,10 @@ for path, line in [("/one-line", 0), ("/many-lines", ITEMS - 1)]:
     assert report["groups"][0]["smallest"]["new"].endswith('<price>6</price></item>"')
 
 assert causes(run(["/packed"], 1)) == [("body", "other_value", 1)]
+
+start = time.monotonic()
+assert run(["/garbled-names"], 0)["matched"] == 1
+assert time.monotonic() - start < 20, "garbled names are slow"
 
 report = run(["/books/%d" % n for n in range(REQUESTS)], 1, "--jobs", "4")
 assert causes(report) == [("body.n", "other_kind", REQUESTS)]
