@@ -171,10 +171,11 @@ fn from_node(node: json.Node) -> Value? {
     :object(entries) => {
       var members = List<Member>()
       for entry in entries {
-        if entry.name.contains(replacement) and json.has_lone_surrogate(node.json()) { return none }
         members.push(Member { name: entry.name, value: try from_node(entry.value) })
       }
 
+      has_odd_name = members.any(it => it.name.contains(replacement))
+      if has_odd_name and json.has_lone_surrogate(node.json()) { return none }
       object(members)
     }
   }
