@@ -3,12 +3,14 @@
 // Sends the same reads to an old service and its replacement, and reports how they really differ.
 import cli
 import client
+import cores
 import error
 import io
 import settings
 import system
 import tasks
 import web
+import ./answer
 import ./json_report
 import ./lines
 import ./outcome
@@ -21,6 +23,11 @@ import ./tally { Tally }
 // Whatever the input says, nothing but a read is sent.
 claim before web.Client.send(_, _, call) { call.method == "GET" or call.method == "HEAD" }
 claim never uses network except [web.Client.send]
+
+// The jobs share one thread, and a call's time runs on while that's busy. So answers are only read
+// and compared on other threads.
+claim before answer.reply_of(_, _) inside on_another_thread { true }
+claim before outcome.outcome_of(_, _) inside on_another_thread { true }
 
 // Asks the old server, the new one and the old one again, and groups the real differences.
 data Options {
@@ -144,6 +151,11 @@ fn check_one(request: Request, both: Servers, book: Rulebook) -> outcome.Outcome
   }
 
   outcome.outcome_of(both.ask(request), book.rules_for(request.target))
+}
+
+// The other jobs' calls go on while this waits.
+fn on_another_thread<R: Copy + Owned>(work: pure fn() -> R) -> R {
+  cores.compute(work) else panic("a job has no deadline, and is never canceled")
 }
 
 fn run(options: Options) -> u8 {
