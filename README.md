@@ -51,7 +51,7 @@ The list of requests is a file, or `-` for standard input. Each line is `GET /pa
 | `--old URL`, `--new URL` | The two servers. A request's path is added to any path that's here |
 | `--rules FILE` | The rules, as below |
 | `-H "Name: value"` | A header for every request, which can't be Host, Cookie or Authorization |
-| `--jobs N` | How many requests to work on at once, 1 by default |
+| `--jobs N` | How many requests to work on at once, 1 by default. Each needs memory for its answers |
 | `--timeout 30s` | The time limit for each call, 10s by default |
 | `--json` | The report as JSON, with whole values and the lines of all the requests in each group |
 

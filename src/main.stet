@@ -144,17 +144,25 @@ fn check_all(list: [Request], both: Servers, book: Rulebook, jobs: Jobs) -> Tall
 
 fn check_one(request: Request, both: Servers, book: Rulebook) -> outcome.Outcome {
   claim Servers.ask.calls.size == 1
-  claim any Servers.ask(asked_of, asked) returned replies {
+  claim any Servers.ask(asked_of, asked) returned calls {
     identical(asked_of, both)
       and asked == request
-      and identical(result, outcome.outcome_of(replies, book.rules_for(request.target)))
+      and identical(
+        result,
+        outcome.outcome_of(calls.replies(request), book.rules_for(request.target)),
+      )
   }
 
-  outcome.outcome_of(both.ask(request), book.rules_for(request.target))
+  calls = both.ask(request)
+  on_another_thread(
+    () => outcome.outcome_of(calls.replies(request), book.rules_for(request.target))
+  )
 }
 
 // The other jobs' calls go on while this waits.
 fn on_another_thread<R: Copy + Owned>(work: pure fn() -> R) -> R {
+  claim identical(result, work())
+
   cores.compute(work) else panic("a job has no deadline, and is never canceled")
 }
 

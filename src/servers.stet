@@ -8,7 +8,21 @@ import ./requests { Request }
 pub type Servers { old_server: Server, new_server: Server }
 
 // In the order in which they were asked for.
+pub data Calls { first: web.SendResult, new: web.SendResult, second: web.SendResult }
 pub data Replies { first: Reply, new: Reply, second: Reply }
+
+pub fn Calls.replies(self, request: Request) -> Replies {
+  claim result.first == answer.reply_of(@first, request.method is :head)
+  claim result.new == answer.reply_of(@new, request.method is :head)
+  claim result.second == answer.reply_of(@second, request.method is :head)
+
+  is_head = request.method is :head
+  Replies {
+    first: answer.reply_of(@first, is_head),
+    new: answer.reply_of(@new, is_head),
+    second: answer.reply_of(@second, is_head),
+  }
+}
 
 pub data UnusableToken { name: Text }
 
@@ -46,36 +60,37 @@ pub fn Servers.can_send(self, request: Request) -> Bool {
 
 // The new server is asked between the two calls to the old one, so that anything that changed
 // meanwhile shows as the old server disagreeing with itself.
-pub fn Servers.ask(self, request: Request) -> Replies {
+pub fn Servers.ask(self, request: Request) -> Calls {
   claim Server.call.calls.size == 3
   claim before Server.call(server, asked) {
     asked == request
       and identical(server, if Server.call.calls.size == 1 { @new_server } else { @old_server })
   }
 
-  // Each reply is kept under its own name.
-  claim Server.call.calls.map(call => call.result) == [result.first, result.new, result.second]
+  // Each result is kept under its own name.
+  claim identical(Server.call.calls.map(call => call.result), [
+    result.first,
+    result.new,
+    result.second,
+  ])
 
   first = @old_server.call(request)
   new = @new_server.call(request)
   second = @old_server.call(request)
-  Replies { first, new, second }
+  Calls { first, new, second }
 }
 
 // A call isn't retried, since that would hide a server that only sometimes answers.
-fn Server.call(self, request: Request) -> Reply {
+fn Server.call(self, request: Request) -> web.SendResult {
   claim web.Client.send.calls.size <= 1
   claim before web.Client.send(client, path, _) {
     identical(client, @client) and identical(@path_of(request), some(path))
   }
 
-  claim if result is :answered(_) {
-    last web.Client.send returned sent and result == answer.reply_of(sent, request.method is :head)
-  }
+  claim last web.Client.send returned sent and identical(result, sent)
 
-  path = @path_of(request) else return :failed("the path can't be sent")
-  sent = @client.send(path, web.Request { method: request.method.word, max_body: system.no_limit })
-  answer.reply_of(sent, request.method is :head)
+  path = @path_of(request) else panic("the list was checked by `can_send`")
+  @client.send(path, web.Request { method: request.method.word, max_body: system.no_limit })
 }
 
 fn Server.path_of(self, request: Request) -> Url? {

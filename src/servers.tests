@@ -4,8 +4,9 @@ fn get(target: Str) -> Request { Request { line: 1, method: :get, target } }
 
 test "the old server is asked, then the new, then the old again" {
   var http = web.FakeHttp { replies: [web.reply(200), web.reply(301), :timed_out] }
+  request = get("/a%2Fb?q=x+y")
   with Http = edit http {
-    replies = two_servers().ask(get("/a%2Fb?q=x+y"))
+    replies = two_servers().ask(request).replies(request)
     expect replies.first is :answered(first) and first.status == 200
     expect replies.new is :answered(new) and new.status == 301
     expect replies.second is :failed(_)
