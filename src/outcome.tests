@@ -253,3 +253,27 @@ test "text isn't taken for compressed just because it names an encoding" {
   replies = ["at 1", "at 2", "at 3"].map(body => web.reply(200, body, headers))
   expect outcome(replies[0], replies[1], replies[2]) is :matched(_)
 }
+
+// Each word is a product, as in "a5". The old server's second answer has them in another order.
+fn matches_when_shuffled(template: Str, new: Str, declared: Str = "") -> Bool {
+  [first, given, second] = [("a5 b7 c9", 101), (new, 102), ("b7 c9 a5", 103)].map(((words, at)) => {
+    items = words.words()
+      .map(it => template.replace("SKU", it[..1]).replace("PRICE", it[1..]).replace("AT", "{at}"))
+    if template.contains("\"") { "[{items.join(",")}]" } else { items.join("\n") }
+  }) else panic("three answers")
+
+  is_match(first, given, second, declared)
+}
+
+test "a shuffle and a timestamp don't hide a changed price, or a lost item" {
+  template = each(
+    `{"node":{"id":"SKU","price":PRICE,"at":AT}}`,
+    `["SKU",PRICE,AT]`,
+    `{"sku":"SKU","price":PRICE,"at":AT},null`,
+    "SKU,PRICE,AT",
+  )
+
+  declared = each("", "unordered body")
+  expect matches_when_shuffled(template, "a5 b7 c9", declared)
+  expect not matches_when_shuffled(template, each("a6 b7 c9", "a5 a5 a5"), declared)
+}
