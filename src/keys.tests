@@ -1,0 +1,77 @@
+// The model knows which product is which, and the program has to find that out with no key to go
+// by.
+import random
+import web
+import ./answer
+import ./outcome
+import ./rules
+import ./samples { Digit }
+import ./servers { Replies }
+
+// AT is another value in each answer, and CACHED is in some.
+table Layout | item: Str {
+  flat       | `{"sku":"SKU","price":PRICE,"cached":CACHED,"at":AT}`
+  nested     | `{"type":"book","node":{"sku":"SKU","offer":{"price":PRICE,"cached":CACHED,"at":AT}}}`
+  row        | `[AT,"SKU",PRICE,CACHED]`
+  inner_row  | `{"cells":[{"v":"SKU"},{"v":PRICE},{"v":CACHED},{"v":AT}]}`
+  csv        | "AT,SKU,PRICE,CACHED"
+  xml        | "<book><sku>SKU</sku><price>PRICE</price><cached>CACHED</cached><at>AT</at></book>"
+}
+
+fn Layout.body(self, items: [Text], has_odd_item: Bool) -> Text {
+  if self is :csv | :xml {
+    return (if has_odd_item { "All books\n" } else { "" }) + items.join("\n")
+  }
+
+  "[{if has_odd_item { "null," } else { "" }}{items.join(",")}]"
+}
+
+type Product { price: Digit, is_cached: (Bool, Bool) }
+
+// With only two, a flag that's flipped in both can't be told from a swap.
+type Products = List<Product> where 3 <= it.size <= 8
+
+// What the new server does to the first product.
+type Slip = nothing | other_price | other_sku | lost | copy_of_another | extra_copy
+
+fn listed(layout: Layout, products: [Product], at: Int, is_second: Bool = false) -> List<Text> {
+  List.filled_by(products.size, index => {
+    it = products[index]
+    layout.item
+      .replace("SKU", "b{index}")
+      .replace("PRICE", "1{it.price}")
+      .replace("CACHED", "{if is_second { it.is_cached.1 } else { it.is_cached.0 }}")
+      .replace("AT", "{at * 100 + index}")
+  })
+}
+
+test "however a list is laid out and shuffled, it matches just if its steady values are kept" (
+  products: Products,
+  layout: Layout,
+  has_odd_item: Bool,
+  is_unordered: Bool,
+  seed: u64,
+) {
+  slip = each(Slip.all)
+  var rng = random.new(seed)
+  var new = listed(layout, products, 2), second = listed(layout, products, 3, is_second: true)
+  match slip {
+    :nothing => {}
+    :other_price =>
+      new[0] = listed(layout, [Product { ..products[0], price: (products[0].price + 1) % 3 }], 2)[0]
+    :other_sku => new[0] = new[0].replace("b0", "c0")
+    :lost => _ = new.remove(0)
+    :copy_of_another => new[0] = new[1]
+    :extra_copy => new.push(new[0])
+  }
+
+  rng.shuffle(edit second)
+  if is_unordered { rng.shuffle(edit new) }
+  [a, n, b] = [listed(layout, products, 1), new, second].map(items => {
+    answer.reply_of(web.reply(200, layout.body(items, has_odd_item)), false)
+  }) else panic("three answers")
+
+  declared = rules.parse(if is_unordered { "unordered body" } else { "" }).rules_for("/")
+  found = outcome.outcome_of(Replies { first: a, new: n, second: b }, declared)
+  expect (found is :matched(_)) == (slip is :nothing)
+}
