@@ -78,7 +78,9 @@ group's heading into a rule. The one exception is the last name of the field tha
 
 With no `key`, items are paired by `id` if they all have one, and otherwise by position. But if the
 list is unordered, or the old server moves its items about, they're paired by what holds steady in
-them. That's a guess, so declare a key for such a list if you can.
+them: fields at any depth, the cells of a row, or the words of a line. That's a guess, and a wrong
+pair can report an item that's right, or make a steady value look as if it varied. So declare a key
+for such a list if you can, above all if its items are numbered by their rank.
 
 ## Bodies that aren't JSON
 
@@ -99,8 +101,8 @@ The rule knows no format, so it has limits:
 - Only a word that differed between the two old answers is noise. In `Jan 6 10:00:01`, that's the time
   alone. Text that varies in its number of words, or a binary body with a timestamp inside, is
   reported even if the new server is right. `ignore body` quiets that, but for the whole body.
-- If the old server moves or adds lines that also vary, they can be paired with the wrong ones. That
-  can report a line that's right, or make a steady word look as if it varied.
+- Lines have no key, so those that move and also vary are paired by the guess above. It needs a steady
+  word near the start of each line that says which line it is.
 - A line that has changed is one difference, however many of its words did. If it's long, the text
   report shows just the part around its first difference that isn't noise. `--json` has all of it.
 

@@ -1,13 +1,13 @@
 // Chooses what identifies the items of a list.
-import xxh
 import ./pairing { Label }
+import ./steady_parts { SteadyParts, digest }
 import ./value { Value }
 
 pub type Key =
   | position
   | content  // the whole item
   | fields(List<Field>)
-  | steady_fields(List<Field>)  // those that the old server's two answers mostly agree on
+  | steady(SteadyParts)
 
 // The names that lead to a field from an item, as in owner.id.
 pub type Field = List<Text>
@@ -15,13 +15,14 @@ pub type Field = List<Text>
 // This is for a list that has no declared key.
 pub fn choose(first: [Value], new: [Value], second: [Value], is_unordered: Bool) -> Key {
   if have_lasting_ids(first, new, second) { return :fields([["id"]]) }
-  if is_unordered { return learn(first, second) }
+  if is_unordered { return :steady(steady_parts.learn(first, second)) }
   if first == second { return :position }
 
   // If the old server moves its items about, then by position every value would seem to vary, and
   // anything at all would pass for noise.
-  learned = learn(first, second)
-  if have_moved(learned.texts(first), learned.texts(second)) { learned } else { :position }
+  learned = Key.steady(steady_parts.learn(first, second))
+  if learned.sees_moves(first, second) or Key.content.sees_moves(first, second) { return learned }
+  :position
 }
 
 // An id that's made up afresh for each answer identifies nothing.
@@ -32,32 +33,14 @@ fn have_lasting_ids(first: [Value], new: [Value], second: [Value]) -> Bool {
 
 fn has_id(item: Value) -> Bool { field_of(item, ["id"]) is some(:scalar(_, _)) }
 
-fn learn(first: [Value], second: [Value]) -> Key {
-  some(:object(members)) = first.first() else return :content
-  var steady = List<Field>()
-  for member in members {
-    field: Field = [member.name]
-    if all_have(first, field)
-        and all_have(second, field)
-        and 2 * shared_values(first, second, field) > min(first.size, second.size) {
-      steady.push(field)
-    }
-  }
-
-  if steady.is_empty() { :content } else { :steady_fields(steady) }
-}
-
-fn have_moved(first: [Text], second: [Text]) -> Bool {
+fn Key.sees_moves(self, first: [Value], second: [Value]) -> Bool {
+  (in_first, in_second) = (@texts(first), @texts(second))
   var in_place = 0
-  for at, key in first {
-    if second.get(at) == key { in_place += 1 }
+  for at, key in in_first {
+    if in_second.get(at) == key { in_place += 1 }
   }
 
-  shared_count(first, second) > in_place
-}
-
-fn all_have(items: [Value], field: Field) -> Bool {
-  items.all(item => field_of(item, field) is not none)
+  shared_count(in_first, in_second) > in_place
 }
 
 fn shared_values(first: [Value], second: [Value], field: Field) -> Int {
@@ -99,25 +82,8 @@ fn Key.text(self, item: Value) -> Text {
     :position => ""
     :content => "{digest(item)}"
     :fields(fields) => key_of(item, fields)
-    :steady_fields(fields) =>
-      "{fields.map(field => field_of(item, field).map(part => digest(part)) else 0)}"
+    :steady(parts) => "{parts.digest_of(item)}"
   }
-}
-
-// A hash that leaves out the order of any list inside, since that mayn't matter, and is checked
-// later if it does. A collision only pairs two items that are then found to differ.
-fn digest(item: Value) -> u64 {
-  var sum = xxh.xxh64(value.kind_of(item).label())
-  match item {
-    :scalar(_, spelling) => return xxh.xxh64(spelling)
-    :line(bytes) => return xxh.xxh64(bytes)
-    :list(_, items) => for inner in items { sum +%= digest(inner) }
-    :object(members) => for member in members {
-      sum +%= xxh.xxh64(member.name, digest(member.value))
-    }
-  }
-
-  xxh.xxh64(sum.le_bytes())
 }
 
 // Returns a text such as id=7.

@@ -75,3 +75,14 @@ test "however a list is laid out and shuffled, it matches just if its steady val
   found = outcome.outcome_of(Replies { first: a, new: n, second: b }, declared)
   expect (found is :matched(_)) == (slip is :nothing)
 }
+
+// Each word is an item's shop, sku and load.
+fn stock(words: Str) -> List<Value> {
+  words.words()
+    .map(it => samples.parsed("\{\"shop\":{it[..1]},\"sku\":{it[1..2]},\"load\":{it[2..]}\}"))
+}
+
+test "noise that happens to tell more items apart than their fields do isn't taken for a move" {
+  (first, second) = (stock("111 122 213 224"), stock("112 123 215 221"))
+  expect choose(first, first, second, is_unordered: false) is :position
+}

@@ -83,6 +83,17 @@ fn find_misfit(first: [u8], new: [u8], second: [u8]) -> (Size, Size)? {
   }
 }
 
+pub fn first_pieces(line: [u8], count: Size) -> List<[u8]> {
+  var found = List<[u8]>(), start = 0
+  while start < line.size and found.size < count {
+    piece = piece_at(line, start)
+    found.push(piece)
+    start += piece.size
+  }
+
+  found
+}
+
 // This is empty at the end of the line.
 fn piece_at(line: [u8], start: Int) -> [u8] {
   claim result == line[start..][..piece_size(line[start..])]
@@ -96,7 +107,7 @@ fn piece_at(line: [u8], start: Int) -> [u8] {
   }
 }
 
-fn is_word(piece: [u8]) -> Bool { piece.first() is some(byte) and not marks.has(byte) }
+pub fn is_word(piece: [u8]) -> Bool { piece.first() is some(byte) and not marks.has(byte) }
 
 proof fn piece_by_piece(first: [u8], new: [u8], second: [u8]) {
   spec a = first[..piece_size(first)]

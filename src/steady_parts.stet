@@ -1,0 +1,197 @@
+// Learns which parts of a list's items say which item is which, from the old server's two answers.
+// Places and values are both hashed. A collision can only spoil the guess.
+import xxh
+import ./value { Value }
+import ./words
+
+// A column is one place within an item, across all the items that have it.
+pub type SteadyParts { columns: Set<u64> }
+
+// Looks for the columns by which the most items can be told apart and found in both answers. One
+// that varies in some items, such as a flag or a stock level, parts those from their counterparts.
+pub fn learn(first: [Value], second: [Value]) -> SteadyParts {
+  columns = ranked(columns_of(first, second))
+  var keys = Keys.new(first.size, second.size)
+  for column in columns {
+    is_essential = column.is_essential(first.size + second.size)
+    if keys.are_unique() and not is_essential { continue }
+    gain = keys.toggle(column)
+    if gain < 0 or (gain == 0 and not is_essential) { _ = keys.toggle(column) }
+  }
+
+  // Noise may have helped at first, and be in the way now that better columns have been added.
+  for _ in 0..max_second_looks {
+    if keys.are_unique() { break }
+    before = keys.census.in_both
+    for column in columns {
+      if keys.toggle(column) <= 0 { _ = keys.toggle(column) }
+    }
+
+    if keys.census.in_both == before { break }
+  }
+
+  SteadyParts { columns: take keys.columns }
+}
+
+const max_second_looks = 3
+
+// An item that has no steady part is known by all of it.
+pub fn SteadyParts.digest_of(self, item: Value) -> u64 {
+  var sum: u64? = none
+  for part in parts_of(item) {
+    if @columns.has(part.column) { sum = (sum else 0) +% part.digest }
+  }
+
+  sum else digest(item)
+}
+
+// A hash that leaves out the order of any list inside, since that mayn't matter, and is checked
+// later if it does.
+pub fn digest(item: Value) -> u64 {
+  var sum = xxh.xxh64(value.kind_of(item).label())
+  match item {
+    :scalar(_, spelling) => return xxh.xxh64(spelling)
+    :line(bytes) => return xxh.xxh64(bytes)
+    :list(_, items) => for inner in items { sum +%= digest(inner) }
+    :object(members) => for member in members {
+      sum +%= xxh.xxh64(member.name, digest(member.value))
+    }
+  }
+
+  xxh.xxh64(sum.le_bytes())
+}
+
+// A field is reached by names alone, unlike a cell of a row or a word of a line.
+type Part { column: u64, is_field: Bool, digest: u64 }
+
+// A row or a line is told by how it begins, so a huge one needn't have a column for each part.
+const max_positions = 200
+
+fn parts_of(item: Value) -> List<Part> {
+  var parts = List<Part>()
+  add_parts(edit parts, item, 0, is_field: true)
+  parts
+}
+
+fn add_parts(edit parts: List<Part>, given: Value, column: u64, is_field: Bool) {
+  match given {
+    :object(members) => for member in members {
+      add_parts(edit parts, member.value, xxh.xxh64(member.name, column), is_field)
+    }
+    :line(bytes) => add_words(edit parts, bytes)
+    :scalar(_, _) | :list(_, _) =>
+      parts.push(Part { column, is_field, digest: xxh.xxh64(digest(given).le_bytes(), column) })
+  }
+
+  if is_field and given is :list(_, items) {
+    for at, item in items.first_items(max_positions) {
+      add_parts(edit parts, item, xxh.xxh64("[{at}]", column), is_field: false)
+    }
+  }
+}
+
+// A word's column is the marks that come before it.
+fn add_words(edit parts: List<Part>, line: [u8]) {
+  var column: u64 = 0
+  for piece in words.first_pieces(line, max_positions) {
+    hash = xxh.xxh64(piece, column)
+    if words.is_word(piece) {
+      parts.push(Part { column, is_field: false, digest: hash })
+    } else {
+      column = hash
+    }
+  }
+}
+
+// Here and below, a pair has the first answer's and then the second's.
+type Column { id: u64, is_field: Bool, entries: [List<Entry>; 2] = [[], []] }
+type Entry { item: Size, digest: u64 }
+
+// A steady field that every item has is part of what an item is. Any other column only counts if
+// it's needed, since a cell may be in a list whose order doesn't matter.
+fn Column.is_essential(self, item_count: Int) -> Bool {
+  @is_field and @entries[0].size + @entries[1].size == item_count
+}
+
+fn columns_of(first: [Value], second: [Value]) -> Map<u64, Column> {
+  var columns = Map<u64, Column>()
+  for side, items in [first, second] {
+    for item, given in items {
+      for part in parts_of(given) {
+        edit column =
+          columns.get_or_insert(part.column, Column { id: part.column, is_field: part.is_field })
+        column.entries[side].push(Entry { item, digest: part.digest })
+      }
+    }
+  }
+
+  columns
+}
+
+// Keeps the columns that have mostly the same values in both answers. The steadiest come first,
+// then those that tell the most items apart, and then those that stayed in place, so that no move
+// is made up.
+fn ranked(take columns: Map<u64, Column>) -> List<Column> {
+  var scored = List<((Int, Int, Int), Column)>()
+  for _, column in take columns {
+    var census = Census {}, in_place = 0
+    for side, entries in column.entries {
+      for entry in entries { census.add(side, entry.digest, 1) }
+    }
+
+    for at, entry in column.entries[0] {
+      if column.entries[1].get(at) == entry { in_place += 1 }
+    }
+
+    pairs = census.pairs()
+    unpaired = min(column.entries[0].size, column.entries[1].size) - pairs
+    if unpaired < pairs {
+      scored.push(((unpaired, -census.in_both, -in_place), column))
+    }
+  }
+
+  scored.sort_by(it => it.0)
+  scored.map(it => it.1)
+}
+
+// How often each answer has each hash, and how many different hashes they both have.
+type Census { counts: Map<u64, [Int; 2]> = Map(), in_both: Int = 0 }
+
+fn Census.add(edit self, side: Size, hash: u64, change: Int) {
+  edit counts = @counts.get_or_insert(hash, [0, 0])
+  if min(counts[0], counts[1]) > 0 { @in_both -= 1 }
+  counts[side] += change
+  if min(counts[0], counts[1]) > 0 { @in_both += 1 }
+  if counts == [0, 0] { _ = @counts.swap_remove(hash) }
+}
+
+fn Census.pairs(self) -> Int { @counts.values().sum(counts => min(counts[0], counts[1])) }
+
+// Each item's key, which is the sum of its parts in `columns`.
+type Keys { columns: Set<u64> = Set(), sums: [List<u64>; 2], census: Census }
+
+fn Keys.new(first_size: Size, second_size: Size) -> Keys {
+  var census = Census {}
+  census.add(0, 0, first_size)
+  census.add(1, 0, second_size)
+  Keys { sums: [List.filled(first_size, 0), List.filled(second_size, 0)], census }
+}
+
+// Every item of the shorter list has a key of its own, which the other list has too.
+fn Keys.are_unique(self) -> Bool { @census.in_both == min(@sums[0].size, @sums[1].size) }
+
+// Adds the column, or takes it out if it's there. Returns how many more keys both answers now have.
+fn Keys.toggle(edit self, column: Column) -> Int {
+  (before, was_there) = (@census.in_both, @columns.has(column.id))
+  if was_there { _ = @columns.swap_remove(column.id) } else { _ = @columns.add(column.id) }
+  for side, entries in column.entries {
+    for entry in entries {
+      edit sum = @sums[side][entry.item]
+      @census.add(side, sum, -1)
+      sum = if was_there { sum -% entry.digest } else { sum +% entry.digest }
+      @census.add(side, sum, 1)
+    }
+  }
+
+  @census.in_both - before
+}
