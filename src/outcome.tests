@@ -277,3 +277,14 @@ test "a shuffle and a timestamp don't hide a changed price, or a lost item" {
   expect matches_when_shuffled(template, "a5 b7 c9", declared)
   expect not matches_when_shuffled(template, each("a6 b7 c9", "a5 a5 a5"), declared)
 }
+
+test "nor do they if the items share an id, or lack the declared key" {
+  (template, declared) = each(
+    (`{"id":null,"sku":"SKU","price":PRICE,"at":AT}`, ""),
+    (`{"shop":1,"sku":"SKU","price":PRICE,"at":AT}`, "key body by shop"),
+    (`{"sku":"SKU","price":PRICE,"at":AT}`, "key body by code"),
+  )
+
+  expect matches_when_shuffled(template, "a5 b7 c9", declared)
+  expect not matches_when_shuffled(template, each("a6 b7 c9", "a5 a5 a5"), declared)
+}
