@@ -1,5 +1,5 @@
-// The model knows which product is which, and the program has to find that out with no key to go
-// by.
+// The model knows which product is which, and the program has to find that out, though no key tells
+// them apart.
 import random
 import web
 import ./answer
@@ -12,6 +12,7 @@ import ./servers { Replies }
 table Layout | item: Str {
   flat       | `{"sku":"SKU","price":PRICE,"cached":CACHED,"at":AT}`
   nested     | `{"type":"book","node":{"sku":"SKU","offer":{"price":PRICE,"cached":CACHED,"at":AT}}}`
+  same_id    | `{"id":7,"sku":"SKU","price":PRICE,"cached":CACHED,"at":AT}`
   row        | `[AT,"SKU",PRICE,CACHED]`
   inner_row  | `{"cells":[{"v":"SKU"},{"v":PRICE},{"v":CACHED},{"v":AT}]}`
   csv        | "AT,SKU,PRICE,CACHED"
@@ -50,6 +51,7 @@ test "however a list is laid out and shuffled, it matches just if its steady val
   layout: Layout,
   has_odd_item: Bool,
   is_unordered: Bool,
+  has_shared_key: Bool,
   seed: u64,
 ) {
   slip = each(Slip.all)
@@ -71,7 +73,9 @@ test "however a list is laid out and shuffled, it matches just if its steady val
     answer.reply_of(web.reply(200, layout.body(items, has_odd_item)), false)
   }) else panic("three answers")
 
-  declared = rules.parse(if is_unordered { "unordered body" } else { "" }).rules_for("/")
+  order_rule = if is_unordered { "unordered body" } else { "" }
+  key_rule = if has_shared_key { "key body by type" } else { "" }
+  declared = rules.parse("{order_rule}\n{key_rule}").rules_for("/")
   found = outcome.outcome_of(Replies { first: a, new: n, second: b }, declared)
   expect (found is :matched(_)) == (slip is :nothing)
 }
