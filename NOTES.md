@@ -49,6 +49,7 @@
   stretch of a list, that excuses moves within that stretch only.
 - If the old server replaces an item between its two answers, the new one has to have an item for it.
 - The keys 7 and "7" are paired, so that the change of type is what's reported.
+- Items that share a key, or lack the declared one, are paired by what holds steady in them.
 - An ignored field is taken out first, so it can't serve as a key.
 - A rename stays within one object. If the old object already has the new name, both values are
   reported as a repeated name. If two renames or two keys apply to one place, the last wins.

@@ -165,7 +165,13 @@ fn Walk.visit_items(edit self, first: [Value], new: [Value], second: [Value]) {
     keys.choose(first, new, second, is_unordered)
   }
 
-  labels = Labels { first: key.labels(first), new: key.labels(new), second: key.labels(second) }
+  tiebreak = key.tiebreak(first, second)
+  labels = Labels {
+    first: key.labels(first, tiebreak),
+    new: key.labels(new, tiebreak),
+    second: key.labels(second, tiebreak),
+  }
+
   rows = pairing.pair(labels.first, labels.new, labels.second)
   prove if new == first {
     every row in rows { row.new == row.first }

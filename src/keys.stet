@@ -64,14 +64,33 @@ fn shared_count(first: [Text], second: [Text]) -> Int {
   count
 }
 
-pub fn Key.labels(self, items: [Value]) -> List<Label> {
+// Items that share a key, and have noise in them, are told apart by what holds steady.
+pub fn Key.tiebreak(self, first: [Value], second: [Value]) -> SteadyParts? {
+  if self is not :fields(_) or first == second { return none }
+  if Set.of(@texts(first)).size == first.size and Set.of(@texts(second)).size == second.size {
+    return none
+  }
+
+  steady_parts.learn(first, second)
+}
+
+pub fn Key.labels(self, items: [Value], tiebreak: SteadyParts?) -> List<Label> {
   claim result.size == items.size
 
   if self is :position {
     return items.map(_ => Label { key: "", likeness: "", content: "" })
   }
 
-  items.map(item => Label { key: @text(item), likeness: "{digest(item)}", content: item.show() })
+  items.map(item => {
+    key = @text(item)
+    likeness = if tiebreak is some(parts) {
+      "{key} {parts.digest_of(item)}"
+    } else {
+      "{digest(item)}"
+    }
+
+    Label { key, likeness, content: item.show() }
+  })
 }
 
 fn Key.texts(self, items: [Value]) -> List<Text> { items.map(item => @text(item)) }

@@ -1,7 +1,7 @@
 // Lines up the items of three lists. Each item gets a row, which it shares with its counterparts.
 
 // `key` says which thing an item is, and `content` is all of it. Items have the same `likeness` if
-// they only differ in the order of lists inside them.
+// they only differ in the order of lists inside them, or share a key and what holds steady.
 pub data Label { key: Text, likeness: Text, content: Text }
 
 // An item's position in each list, or none where it has no counterpart.
