@@ -79,6 +79,14 @@ test "a feed that moves on still has an order and a length" {
   expect found(first, items("2a 3a"), second) == [`[id=1] {"id":1,"v":"a"} > -`]
 }
 
+test "an item that only one old answer has still has its place" {
+  feed = items("1a 2a 3a")
+  expect found(feed, items(each("4a 2a 3a", "2a 4a 3a")), items("2a 3a 4a"))
+    .any(it => it.starts_with(" id=1; "))
+  expect found(feed, items("4a 1a 2a 3a"), items("1a 2a 3a 4a"))
+    .has(" id=1; id=2; id=3 > id=4; id=1; id=2; id=3")
+}
+
 test "shuffling a list of plain values excuses only its order" {
   (first, second) = ("[1,2,2,3]", "[3,2,1,2]")
   expect found(first, "[2,2,3,1]", second) == ["noise "]
