@@ -270,3 +270,27 @@ test "however the items are shuffled, just the values that the old server varied
   paths = differences.filter(it => it.cause.change is not :other_order).map(it => it.path)
   expect paths.sorted() == expected.sorted()
 }
+
+type Presence = in_first | in_second | in_both
+type Presences = List<Presence> where it.size <= 6
+
+test "if the old server adds and drops items but keeps their order, any other order is reported" (
+  presences: Presences,
+  seed: u64,
+) {
+  all = presences + [Presence.in_both]
+  var ids = List.filled_by(all.size, id => id), rng = random.new(seed)
+  rng.shuffle(edit ids)
+  first = ids.filter(id => all[id] is not :in_second)
+  second = ids.filter(id => all[id] is not :in_first)
+
+  given = each(first, second)
+  var new = copy given
+  if each(false, true) { rng.shuffle(edit new) }
+  [a, n, b] = [(first, "x"), (new, "y"), (second, "z")].map(((list, at)) => {
+    parsed(items(list.map(id => "{id}{at}").join(" ")))
+  }) else panic("three answers")
+
+  expect by_default(a, n, b).differences.map(it => it.cause.change)
+    == if new == given { [] } else { [Change.other_order] }
+}
