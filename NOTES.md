@@ -46,7 +46,8 @@
   for one that's labeled as JSON, begins with `{`, or is a JSON list that's still open where it ends.
   Other such bodies can't be checked, and are taken as whole.
 - Items that are paired by key still have to be in the same order. If the old server shuffles a
-  stretch of a list, that excuses moves within that stretch only.
+  stretch of a list, that excuses moves within that stretch only. An item that only one old answer
+  has keeps its place in that one.
 - If the old server replaces an item between its two answers, the new one has to have an item for it.
 - The keys 7 and "7" are paired, so that the change of type is what's reported.
 - Items that share a key, or lack the declared one, are paired by what holds steady in them.

@@ -2,8 +2,8 @@
 import ./agreement { agrees, agrees_at, items_agree, members_agree, row_agrees, rows_agree }
 import ./judge { Change, judge }
 import ./keys { Key }
-import ./order { Positions }
-import ./pairing { Label, Row }
+import ./order { Positions, Sighting }
+import ./pairing { Column, Label, Row }
 import ./path { Step, place_of }
 import ./rules { Rules }
 import ./value { Member, Members, Value, kind_of, member }
@@ -206,7 +206,9 @@ fn Walk.visit_items(edit self, first: [Value], new: [Value], second: [Value]) {
     _ = @steps.pop()
   }
 
-  if not is_unordered { @check_order(rows, labels, key) }
+  if not is_unordered {
+    @check_order(rows, labels, key, is_old_list: new == first or new == second)
+  }
 }
 
 fn item_at(items: [Value], index: Size?) -> read Value? { items[try index] }
@@ -221,21 +223,46 @@ fn Labels.of(self, row: Row) -> (Size, read Label) {
   (index, @new[index])
 }
 
+// Returns the items that one old list shares with the new one, in the old one's order.
+fn Labels.sightings(self, rows: [Row], own: Column, other: Column) -> List<Sighting> {
+  var found = List<(Size, Sighting)>()
+  for row in rows {
+    new = row.new else continue
+    key = @new[new].key
+    at = @position_if_keyed(row, own, key) else continue
+    found.push((at, Sighting { new, other: @position_if_keyed(row, other, key) }))
+  }
+
+  found.sorted_by(it => it.0).map(it => it.1)
+}
+
+fn Labels.position_if_keyed(self, row: Row, column: Column, key: Str) -> Size? {
+  at = try row.at(column)
+  label = match column {
+    :first => @first[at]
+    :new => @new[at]
+    :second => @second[at]
+  }
+
+  if label.key == key { at } else { none }
+}
+
 fn Labels.keys_in_all(self) -> Set<Str> {
   keys_in(@first).intersection(keys_in(@new)).intersection(keys_in(@second))
 }
 
 fn keys_in(labels: [Label]) -> Set<Str> { Set.of(labels.map(label => label.key[..])) }
 
-fn Walk.check_order(edit self, rows: [Row], labels: Labels, key: Key) {
+fn Walk.check_order(edit self, rows: [Row], labels: Labels, key: Key, is_old_list: Bool) {
   proved require pairing.follows_first(rows, labels.first.size)
   claim goes_on(old self, self)
   claim if found_none(old self, self) {
     order.is_kept(rows.filter_map(row => agreement.positions(row)))
   }
 
-  claim if (every row in rows { row.new == row.first })
-      or (every row in rows { row.new == row.second }) {
+  claim if is_old_list
+      and ((every row in rows { row.new == row.first })
+        or (every row in rows { row.new == row.second })) {
     found_none(old self, self)
   }
 
@@ -244,7 +271,13 @@ fn Walk.check_order(edit self, rows: [Row], labels: Labels, key: Key) {
   // When a feed moves on, its oldest item is paired with its newest, which looks like a shuffle of
   // the whole list. So the items that stayed are checked by themselves too.
   stayed = all.filter(it => labels.first[it.first].key == labels.second[it.second].key)
-  if order.is_broken(stayed) or order.is_broken(all) {
+
+  // Those that came or went have their places too, in the one old list that has them.
+  is_misplaced = not is_old_list
+    and stayed.size < rows.size
+    and (order.is_broken_beside(labels.sightings(rows, :first, :second))
+      or order.is_broken_beside(labels.sightings(rows, :second, :first)))
+  if order.is_broken(stayed) or order.is_broken(all) or is_misplaced {
     @record(:other_order, listed(labels.first, key), listed(labels.new, key))
   } else if order.varies(stayed) {
     @record_noise()

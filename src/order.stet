@@ -65,6 +65,25 @@ pub fn is_broken(items: [Positions]) -> Bool {
   any at in 0..items.size { in_second[at] and not in_new[at] }
 }
 
+// Where an item of one old list is in the new list, and in the other old list if that has it.
+pub data Sighting { new: Size, other: Size? }
+
+// Like `is_broken`, for the items that the new list shares with one old list, in that one's order.
+// An item that the other lacks counts as having stayed put, while the rest moved around it.
+pub fn is_broken_beside(items: [Sighting]) -> Bool {
+  var second = List.filled_by(items.size, at => Size(at))
+  slots = second.filter(at => items[at].other is not none)
+  for rank, at in slots.sorted_by(at => items[at].other else panic("it's in both")) {
+    second[at] = slots[rank]
+  }
+
+  is_broken(List.filled_by(items.size, at => Positions {
+    first: at,
+    new: items[at].new,
+    second: second[at],
+  }))
+}
+
 spec fn divides_at(positions: [Size], at: Int) -> Bool {
   every early in 0..positions.size {
     every late in 0..positions.size {
