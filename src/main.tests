@@ -123,6 +123,7 @@ test "nothing is sent if the list has a mistake" {
     (list, message) = each(
       ("/a\nPOST /b", "-:2: only GET and HEAD are sent, since each request is made three times"),
       ("/a\n/../b", "-:2: this path can't be added to a server's address"),
+      ("/a\n/b%00", "-:2: this path can't be added to a server's address"),
       ("# nothing", "- has no requests"),
     )
     expect oldnew(list) == CommandResult { exit_code: 2, stderr: "oldnew: {message}\n" }
