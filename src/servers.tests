@@ -29,3 +29,12 @@ test "a path is sent as it's written, apart from what isn't ASCII" {
   with Http = edit http { _ = two_servers().ask(get("/é?q=é&ids=[1|2]&odd=%zz")) }
   expect http.sent[0].url == "http://old.example/%C3%A9?q=%C3%A9&ids=[1|2]&odd=%zz"
 }
+
+test "the client sends any path that passed the check at the start" {
+  escape = "%{Int(each(0..256)).hex(2)}"
+  request = get(each("/a{escape}", "/{escape.upper_ascii()}/", "/a?q={escape}"))
+  if not two_servers().can_send(request) { return }
+
+  var http = web.FakeHttp {}
+  with Http = edit http { expect two_servers().ask(request).new is not :invalid(_) }
+}
