@@ -56,4 +56,5 @@
   reported as a repeated name. If two renames or two keys apply to one place, the last wins.
 - Redirects are compared and not followed. A failed call isn't retried, except that the HTTP client
   resends one that was lost on a connection that it had kept open.
-- An empty list of requests is an error, and so is any bad line. Nothing is sent in either case.
+- An empty list of requests is an error, and so is any bad line. Nothing is sent in either case. A line
+  is bad if the HTTP client won't send it, as with `..` or `%00` in its path, or a `"` or `<` anywhere.

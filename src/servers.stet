@@ -94,6 +94,10 @@ fn Server.call(self, request: Request) -> web.SendResult {
 }
 
 fn Server.path_of(self, request: Request) -> Url? {
+  // The client refuses these in a path, though `path_to` doesn't.
+  route = request.target.cut('?').0.lower_ascii()
+  if ["%00", "%c0", "%c1"].any(escape => route.contains(escape)) { return none }
+
   base = try @client.site.address_of("/")
   target = try web.escape_reference(request.target)
   @client.site.path_to("{base.trim_suffix("/")}{target}")
