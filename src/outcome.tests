@@ -288,3 +288,9 @@ test "nor do they if the items share an id, or lack the declared key" {
   expect matches_when_shuffled(template, "a5 b7 c9", declared)
   expect not matches_when_shuffled(template, each("a6 b7 c9", "a5 a5 a5"), declared)
 }
+
+test "a lone row is recognized once others have come before it" {
+  (first, second) = (`[["a",5,101]]`, `[["b",7,103],["a",5,103]]`)
+  expect is_match(first, `[["b",7,102],["a",5,102]]`, second)
+  expect not is_match(first, `[["b",7,102],["a",6,102]]`, second)
+}

@@ -12,8 +12,11 @@ pub type SteadyParts { columns: Set<u64> }
 pub fn learn(first: [Value], second: [Value]) -> SteadyParts {
   columns = ranked(columns_of(first, second))
   var keys = Keys.new(first.size, second.size)
+
+  // A lone item needs no column to tell it from the rest of its list, but the other list does.
+  has_lone_item = min(first.size, second.size) == 1 and first.size != second.size
   for column in columns {
-    is_essential = column.is_essential(first.size + second.size)
+    is_essential = has_lone_item or column.is_essential(first.size + second.size)
     if keys.are_unique() and not is_essential { continue }
     gain = keys.toggle(column)
     if gain < 0 or (gain == 0 and not is_essential) { _ = keys.toggle(column) }
