@@ -83,8 +83,10 @@ pub fn Servers.ask(self, request: Request) -> Calls {
 // A call isn't retried, since that would hide a server that only sometimes answers.
 fn Server.call(self, request: Request) -> web.SendResult {
   claim web.Client.send.calls.size <= 1
-  claim before web.Client.send(client, path, _) {
-    identical(client, @client) and identical(@path_of(request), some(path))
+  claim before web.Client.send(client, path, call) {
+    identical(client, @client)
+      and identical(@path_of(request), some(path))
+      and call.method == request.method.word
   }
 
   claim last web.Client.send returned sent and identical(result, sent)
