@@ -1,6 +1,25 @@
 # Notes
 
 ## Open questions about the spec
+- **Should a list match at all if its pairing was a guess?** Today it can. If each item has its `rank`
+  and the old server reorders them, they're paired by rank, so a changed price passes as noise until
+  a `key` is declared. The guess also reports some right answers: where items or lines have nothing
+  that tells them apart, noise with few values looks like a move. The alternative is to ask for a key.
+- **How much should a value that was seen only once excuse?** Today, all of its kind. That goes for an
+  object that's null the other time, a field beside a 404, and an item that a feed has dropped. The
+  alternative is to require the value that was seen, which would report any timestamp inside it.
+- **Should one item that moves excuse every move that it passes over?** Today it does, so if the first
+  item goes to the end, any order matches. The alternative is to check each pair of items, which
+  would report lists that are shuffled at random.
+- **Should a body with no length be trusted?** Today, XML, gzip or JSON after a byte-order mark that's
+  cut off alike by both servers can match, unless it's labeled as JSON. And whole NDJSON, gzipped JSON
+  or an empty body that's labeled as JSON is unanswered. The alternative is a check for each format.
+- **Do trailers, and a byte-order mark before labeled JSON, count?** Today neither is compared, though
+  some clients would notice them.
+- **Should `Date` be left out?** Today it's compared like any header, so servers whose clocks differ
+  need `ignore headers.date`.
+- **Should `=`, `:` and `/` end a word?** Today they don't, so a time stays one word, and in
+  `at=1/price=5` it hides the price.
 - **What if one old body is JSON, and the other is text or binary?** The other may be JSON with a
   `NaN` in it, so the new body has to equal one of the two, even if it's JSON itself.
 - **What if a line stops being UTF-8, or starts to be?** It's a line either way, so that's "another

@@ -118,7 +118,7 @@ Proved of a match:
   same kind as one of them. Nothing is missing from a place where both old ones have it.
 - So a single value that held steady and isn't ignored is in the new answer too, under its new name,
   however much varies around it. That's for a value that's reached by names alone. Inside a list, it
-  depends on the pairing, as below.
+  depends on the pairing, which isn't proved once anything in that list varies.
 - With no rules and a steady old server, the very same answer matches, and no other does.
 - A new answer that equals either old one matches, once the rules have been applied to all three.
   That any other noise is let through is proved for one place, and only tested for whole answers.
@@ -130,18 +130,19 @@ Proved of lists and lines:
 - Every item of the three lists is in exactly one row, and is compared with the others there. Equal
   lists are paired item for item. If the old lists differ, which items belong together is only
   tested, and so are `key` and pairing by `id`.
-- A list that agrees is no shorter than both old ones, and no longer than both. If it held steady, it
-  has as many copies of each single value or line, even if it's `unordered`.
-- Unless it's `unordered`, no item crosses a point at which both old lists divide their items alike.
-  The further check for a feed that has moved on is only tested.
+- A new list's length is within the two old lengths. If the list held steady, it has as many copies
+  of each single value or line, even if it's `unordered`.
+- Unless it's `unordered`, no item that's in all three lists crosses a point at which both old lists
+  divide their items alike. Order in a list that gains or loses items is only tested.
 - Of three lines that are paired, a new one that equals neither old one passes only if the old ones
   differ in words alone, and it keeps every mark and every word that held steady. Nothing but an old
   one passes for a binary body, or for a line that only one old answer has. Telling JSON, text and
   binary apart is only tested.
 
 Proved of a run:
-- Only GET and HEAD are ever sent. Each request goes to the old server, the new one and the old one
-  again, and each reply is used as that call's. The addresses themselves are only tested.
+- Only GET and HEAD are ever sent. Each request goes, with its own method, to the old server, the new
+  one and the old one again, and each reply is used as that call's. The addresses are only tested, and
+  so is that one job's work doesn't hold up another's calls.
 - A call that's refused, lost, late or reported as cut off is no answer, and nor is a 5xx, a 408 or a
   429. A request with such a call among its three is counted as unanswered, and never as matched.
   Any other response that's known to be whole is an answer. Noticing that a body with no length was
@@ -160,5 +161,5 @@ That an object's members are sorted, with no name twice, is checked whenever one
 Everything else is only tested: reading the list of requests, the headers and JSON, the list of noisy
 places, both reports, and whole runs against simulated servers that fail and against real ones. Slow
 models check the pairing, and renames, ignores, keys and noise together. The largest test has lists
-of 200,000 items, about 14 MB an answer, and takes several seconds and about 800 MB. The old server's
+of 200,000 items, about 14 MB an answer, and takes several seconds and about 900 MB. The old server's
 two answers are only two samples, so a value that varies seldom can still be reported as a difference.
