@@ -44,6 +44,8 @@ def respond(path, is_new):
         return JSON_HEAD + b'\r\n{"a":', True
     if path == "/cut-unlabeled":
         return b"HTTP/1.1 200 OK\r\n\r\n[1,2,", True
+    if path == "/huge":
+        return JSON_HEAD + b"Content-Length: %d\r\n\r\n{" % 10**15, True
     if path == "/garbage":
         return b"hello\r\n\r\n", True
     if path == "/chunks" and is_new:
@@ -103,6 +105,9 @@ assert run(["/chunks", "/é?q=é&ids=[1|2]&odd=%zz"], 0)["matched"] == 2
 
 report = run(["/cut", "/cut-chunks", "/cut-unmarked", "/cut-unlabeled", "/garbage"], 3)
 assert (report["matched"], report["unanswered"]) == (0, 5), report
+
+report = run(["/fine", "/huge"], 3)
+assert (report["matched"], report["unanswered"]) == (1, 1), report
 
 with open("rules", "w") as rules:
     rules.write("unordered body.**\nignore body.**.unused\n")
