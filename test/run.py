@@ -1,6 +1,7 @@
 #!/usr/bin/env python3
 """Runs the built program, $PROGRAM, against two real servers: broken responses and large input."""
 import gzip
+import itertools
 import json
 import os
 import random
@@ -46,6 +47,10 @@ def respond(path, is_new):
         return b"HTTP/1.1 200 OK\r\n\r\n[1,2,", True
     if path == "/huge":
         return JSON_HEAD + b"Content-Length: %d\r\n\r\n{" % 10**15, True
+    if path.startswith("/promised/"):
+        status, framing, bits = path.split("/")[2:]
+        length = b"Content-Length: %d\r\n\r\n" if framing == "length" else b"Transfer-Encoding: chunked\r\n\r\n%x\r\n"
+        return b"HTTP/1.1 %s X\r\n" % status.encode() + length % (2 ** int(bits) - 1) + b"x", True
     if path == "/garbage":
         return b"hello\r\n\r\n", True
     if path == "/chunks" and is_new:
@@ -108,6 +113,12 @@ assert (report["matched"], report["unanswered"]) == (0, 5), report
 
 report = run(["/fine", "/huge"], 3)
 assert (report["matched"], report["unanswered"]) == (1, 1), report
+
+# Whatever size a server promises and doesn't send, only that request is lost.
+promises = itertools.product([200, 404, 500], ["length", "chunk"], range(2, 70))
+paths = ["/promised/%d/%s/%d" % promise for promise in promises]
+report = run(["/fine", *paths], 3)
+assert (report["matched"], report["unanswered"]) == (1, len(paths)), report
 
 with open("rules", "w") as rules:
     rules.write("unordered body.**\nignore body.**.unused\n")
