@@ -14,6 +14,8 @@
 - **Should a body with no length be trusted?** Today, XML, gzip or JSON after a byte-order mark that's
   cut off alike by both servers can match, unless it's labeled as JSON. And whole NDJSON, gzipped JSON
   or an empty body that's labeled as JSON is unanswered. The alternative is a check for each format.
+- **How large may an answer be?** A body over 1 GiB is unanswered, so that one can't take all the
+  memory just by claiming to be large. The alternative is an option for the limit.
 - **Do trailers, and a byte-order mark before labeled JSON, count?** Today neither is compared, though
   some clients would notice them.
 - **Should `Date` be left out?** Today it's compared like any header, so servers whose clocks differ

@@ -1,6 +1,5 @@
 // Calls the two servers.
 import settings
-import system
 import web
 import ./answer { Reply }
 import ./requests { Request }
@@ -80,6 +79,9 @@ pub fn Servers.ask(self, request: Request) -> Calls {
   Calls { first, new, second }
 }
 
+// The client sets aside as much memory as a response says that it needs, up to this.
+const max_body_bytes = 1 << 30
+
 // A call isn't retried, since that would hide a server that only sometimes answers.
 fn Server.call(self, request: Request) -> web.SendResult {
   claim web.Client.send.calls.size <= 1
@@ -92,7 +94,7 @@ fn Server.call(self, request: Request) -> web.SendResult {
   claim last web.Client.send returned sent and identical(result, sent)
 
   path = @path_of(request) else panic("the list was checked by `can_send`")
-  @client.send(path, web.Request { method: request.method.word, max_body: system.no_limit })
+  @client.send(path, web.Request { method: request.method.word, max_body: max_body_bytes })
 }
 
 fn Server.path_of(self, request: Request) -> Url? {
