@@ -96,3 +96,24 @@ test "nor is a list that isn't labeled as JSON, wherever it ends" {
   cut = web.Response { ..response(whole[..each(2..whole.size)]), maybe_truncated: true }
   expect reply_of(:response(cut), false) is :failed(_)
 }
+
+fn with_no_length(body: [u8], headers: [(Str, Str)] = []) -> web.SendResult {
+  :response(web.Response { ..response(body, headers), maybe_truncated: true })
+}
+
+const cut_off = "failed: the connection closed, and the body isn't whole JSON"
+const unchecked = "failed: a compressed body with no length can't be checked"
+
+test "a byte-order mark doesn't hide that a list was cut off" {
+  expect shown(with_no_length("\u{feff}[1,2,")) == cut_off
+}
+
+test "NDJSON with no length is an answer if its lines are whole" {
+  label: [(Str, Str)] = [("Content-Type", "application/x-ndjson")]
+  expect reply_of(with_no_length("\{\"a\":1\}\n\{\"a\":2\}", label), false) is :answered(_)
+  expect shown(with_no_length("\{\"a\":1\}\n\{\"a\":", label)) == cut_off
+}
+
+test "half a compressed body is no answer" {
+  expect shown(with_no_length([0x1f, 0x8b, 8, 0], [("Content-Encoding", "gzip")])) == unchecked
+}

@@ -13,6 +13,9 @@ from http.server import BaseHTTPRequestHandler, ThreadingHTTPServer
 ITEMS = 200_000
 REQUESTS = 3_000
 JSON_HEAD = b"HTTP/1.1 200 OK\r\nContent-Type: application/json\r\n"
+NDJSON_HEAD = b"HTTP/1.1 200 OK\r\nContent-Type: application/x-ndjson\r\n"
+GZIP_HEAD = b"HTTP/1.1 200 OK\r\nContent-Type: application/xml\r\nContent-Encoding: gzip\r\n"
+GZIPPED = gzip.compress(b"<order><price>5</price></order>")
 
 
 def whole(body):
@@ -45,6 +48,18 @@ def respond(path, is_new):
         return JSON_HEAD + b'\r\n{"a":', True
     if path == "/cut-unlabeled":
         return b"HTTP/1.1 200 OK\r\n\r\n[1,2,", True
+    if path == "/cut-after-mark":
+        return b"HTTP/1.1 200 OK\r\n\r\n\xef\xbb\xbf[1,2,", True
+    if path == "/ndjson":
+        return NDJSON_HEAD + b'\r\n{"a":1}\n{"a":2}\n', True
+    if path == "/cut-ndjson":
+        return NDJSON_HEAD + b'\r\n{"a":1}\n{"a":', True
+    if path == "/gzip":
+        return GZIP_HEAD + b"Content-Length: %d\r\n\r\n" % len(GZIPPED) + GZIPPED, False
+    if path == "/gzip-no-length":
+        return GZIP_HEAD + b"\r\n" + GZIPPED, True
+    if path == "/cut-gzip":
+        return GZIP_HEAD + b"\r\n" + GZIPPED[: len(GZIPPED) // 2], True
     if path == "/huge":
         return JSON_HEAD + b"Content-Length: %d\r\n\r\n{" % 10**15, True
     if path.startswith("/promised/"):
@@ -110,6 +125,9 @@ assert run(["/chunks", "/é?q=é&ids=[1|2]&odd=%zz"], 0)["matched"] == 2
 
 report = run(["/cut", "/cut-chunks", "/cut-unmarked", "/cut-unlabeled", "/garbage"], 3)
 assert (report["matched"], report["unanswered"]) == (0, 5), report
+
+assert run(["/ndjson", "/gzip"], 0)["matched"] == 2
+assert run(["/cut-after-mark", "/cut-ndjson", "/gzip-no-length", "/cut-gzip"], 3)["unanswered"] == 4
 
 report = run(["/fine", "/huge"], 3)
 assert (report["matched"], report["unanswered"]) == (1, 1), report
