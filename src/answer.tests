@@ -1,3 +1,5 @@
+import ./samples { Sample }
+
 const json_type: [(Str, Str)] = [("Content-Type", "application/json")]
 
 fn shown(sent: web.SendResult, is_head: Bool = false) -> Text {
@@ -116,4 +118,59 @@ test "NDJSON with no length is an answer if its lines are whole" {
 
 test "half a compressed body is no answer" {
   expect shown(with_no_length([0x1f, 0x8b, 8, 0], [("Content-Encoding", "gzip")])) == unchecked
+}
+
+table Label | headers: [(Str, Str)] {
+  unlabeled | []
+  text      | [("Content-Type", "text/plain")]
+  json      | [("Content-Type", "application/json")]
+  ndjson    | [("Content-Type", "application/x-ndjson")]
+}
+
+type Line = blank | whole(Sample) | cut(Sample) | words
+type Lines = List<Line> where it.size <= 4
+
+fn Line.text(self) -> Text {
+  match self {
+    :blank => " \t"
+    :whole(sample) => sample.value().show().replace("repeated ", "")
+    :cut(sample) => "[{Line.whole(sample).text()},"
+    :words => "not JSON"
+  }
+}
+
+fn body_of(lines: [Line], line_end: Str) -> Text { lines.map(it => it.text()).join(line_end) }
+
+fn is_answer(body: [u8], label: Label) -> Bool {
+  reply_of(with_no_length(body, label.headers), false) is :answered(_)
+}
+
+test "with no length, lines of whole JSON are an answer, and other lines can't pass for JSON" (
+  lines: Lines,
+  label: Label,
+) {
+  body = each("", "\u{feff}") + body_of(lines, each("\n", "\r\n"))
+  filled = lines.filter(it => it is not :blank)
+  if not filled.is_empty() and filled.all(it => it is :whole(_)) {
+    expect is_answer(body, label)
+  } else if label is :json | :ndjson {
+    expect not is_answer(body, label)
+  }
+}
+
+test "wherever a body ends, a byte-order mark has no say in whether it's an answer" (
+  lines: Lines,
+  label: Label,
+) {
+  whole = body_of(lines, "\n")
+  for size in 0..=whole.size {
+    expect is_answer("\u{feff}{whole[..size]}", label) == is_answer(whole[..size], label)
+  }
+}
+
+test "a compressed body is an answer just if it has a length" (lines: Lines, label: Label) {
+  coding: Str = each("gzip", "X-GZIP", "deflate", "br", "zstd", "compress", "identity, gzip")
+  (body, headers) = (body_of(lines, "\n"), label.headers + [("Content-Encoding", coding)])
+  expect shown(with_no_length(body, headers)) == unchecked
+  expect reply_of(:response(response(body, headers)), false) is :answered(_)
 }
