@@ -11,9 +11,6 @@
 - **Should one item that moves excuse every move that it passes over?** Today it does, so if the first
   item goes to the end, any order matches. The alternative is to check each pair of items, which
   would report lists that are shuffled at random.
-- **Should a body with no length be trusted?** Today, XML, gzip or JSON after a byte-order mark that's
-  cut off alike by both servers can match, unless it's labeled as JSON. And whole NDJSON, gzipped JSON
-  or an empty body that's labeled as JSON is unanswered. The alternative is a check for each format.
 - **How large may an answer be?** A body over 1 GiB is unanswered, so that one can't take all the
   memory just by claiming to be large. The alternative is an option for the limit.
 - **Do trailers, and a byte-order mark before labeled JSON, count?** Today neither is compared, though
@@ -39,7 +36,8 @@
 1. A difference is only dismissed if the old server disagreed with itself at that place, or I said
    to ignore it.
 2. No item of a list is dropped or merged: two copies never pass for one.
-3. A request that either server failed to answer never counts as a match.
+3. A request that either server failed to answer never counts as a match, and nor does a body that's
+   known to be cut off.
 4. The command only reports success if every request matched.
 5. Only reads are sent, each to the old server, then the new, then the old again.
 6. Every real difference is counted in one group, and the group shows its smallest example.
@@ -63,9 +61,6 @@
 - Beside plain text, an empty old body counts as having no lines. If the old bodies are two of
   JSON, text and binary, a new one that equals neither is one difference, at `body`, and is shown
   beside the old one of its form.
-- If a body has no length and is broken JSON, it's taken as cut off, and so as no answer. That goes
-  for one that's labeled as JSON, begins with `{`, or is a JSON list that's still open where it ends.
-  Other such bodies can't be checked, and are taken as whole.
 - Items that are paired by key still have to be in the same order. If the old server shuffles a
   stretch of a list, that excuses moves within that stretch only. An item that only one old answer
   has keeps its place in that one.

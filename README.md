@@ -106,6 +106,22 @@ The rule knows no format, so it has limits:
 - A line that has changed is one difference, however many of its words did. If it's long, the text
   report shows just the part around its first difference that isn't noise. `--json` has all of it.
 
+## Bodies with no length
+
+If a body has no Content-Length and doesn't come in chunks, it ends when the connection closes, and
+may have been cut off. The first of these that applies decides, and a UTF-8 byte-order mark makes no
+difference:
+
+1. If its Content-Encoding says that it's compressed, it can't be checked, and is no answer.
+2. If it's whole JSON, it's an answer. So is one that has lines that aren't blank, each of them whole
+   JSON, whatever its Content-Type.
+3. If it's labeled as JSON, begins with `{`, or is a JSON list that's still open where it ends, it's
+   taken as cut off, and is no answer.
+4. Any other is taken as whole.
+
+So XML or text that's cut off alike by both servers can match, and so can NDJSON that's cut off at
+the end of a line.
+
 ## How sure it is
 
 The proofs start from the list of requests, the rules for each, and the answers as they've been read.

@@ -51,8 +51,12 @@ pub fn reply_of(sent: web.SendResult, is_head: Bool) -> Reply {
   parsed = json_value(response.body, says_json)
 
   // With no length given, a body that broke off looks whole. Broken JSON gives it away.
-  may_be_cut = has_body and response.maybe_truncated and parsed is none
-  if may_be_cut and (says_json or begins_as_json(response.body)) {
+  may_be_cut = has_body and response.maybe_truncated
+  if may_be_cut and is_compressed(response.headers) {
+    return :failed("a compressed body with no length can't be checked")
+  }
+
+  if may_be_cut and parsed is none and is_broken_json(response.body, says_json) {
     return :failed("the connection closed, and the body isn't whole JSON")
   }
 
@@ -66,6 +70,29 @@ pub fn reply_of(sent: web.SendResult, is_head: Bool) -> Reply {
   prove value.values_named(given, "headers") == [given[1].value]
   proof if whole is :object(members) { value.names_are_distinct(members) }
   :answered(Answer { status: response.status, body_size: response.body.size, value: whole })
+}
+
+const byte_order_mark = "\u{feff}"
+
+fn is_broken_json(body: [u8], says_json: Bool) -> Bool {
+  var content = body
+  while content.strip_prefix(byte_order_mark) is some(rest) { content = rest }
+
+  (says_json or begins_as_json(content))
+    and value.from_json(content) is none
+    and not has_only_json_lines(content)
+}
+
+fn has_only_json_lines(body: [u8]) -> Bool {
+  not body.trim().is_empty()
+    and body.split('\n').all(line => line.trim().is_empty() or is_whole_json(line))
+}
+
+// JSON can be whole, and still be too deep or too odd for `value.from_json`.
+fn is_whole_json(source: [u8]) -> Bool {
+  options = json.Options { allow_duplicates: true, keep_deeper_raw: true }
+  _ = json.parse_with(source, options) catch _ { return false }
+  true
 }
 
 // Plain text may begin with a bracket too, as in "[INFO] started", so a list only counts if it's

@@ -68,7 +68,8 @@ test "text with no length to check is taken as whole" {
 
 test "a HEAD, a 204 and a 304 have no body to be cut off" {
   (status, is_head) = each((200, true), (204, false), (304, false))
-  empty = web.Response { ..response("", json_type), status: u16(status), maybe_truncated: true }
+  headers = json_type + [("Content-Encoding", each("identity", "gzip"))]
+  empty = web.Response { ..response("", headers), status: u16(status), maybe_truncated: true }
   expect reply_of(:response(empty), is_head) is :answered(_)
 }
 
@@ -114,6 +115,16 @@ test "NDJSON with no length is an answer if its lines are whole" {
   label: [(Str, Str)] = [("Content-Type", "application/x-ndjson")]
   expect reply_of(with_no_length("\{\"a\":1\}\n\{\"a\":2\}", label), false) is :answered(_)
   expect shown(with_no_length("\{\"a\":1\}\n\{\"a\":", label)) == cut_off
+}
+
+test "JSON on several lines is whole after a byte-order mark too" {
+  expect is_answer("\u{feff}\{\n\"a\": 1\n\}", each(Label.all))
+}
+
+test "a line can be whole JSON though it's too deep to be read" {
+  (opening, closing) = ("[".repeat(20_000), "]".repeat(20_000))
+  expect is_answer("{opening}{closing}\n1", :ndjson)
+  expect not is_answer("{opening}{each(closing[1..], "x{closing}")}\n1", :ndjson)
 }
 
 test "half a compressed body is no answer" {
