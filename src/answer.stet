@@ -50,14 +50,10 @@ pub fn reply_of(sent: web.SendResult, is_head: Bool) -> Reply {
   has_body = not is_head and response.status is not (204 | 304)
   parsed = json_value(response.body, says_json)
 
-  // With no length given, a body that broke off looks whole. Broken JSON gives it away.
-  may_be_cut = has_body and response.maybe_truncated
-  if may_be_cut and is_compressed(response.headers) {
-    return :failed("a compressed body with no length can't be checked")
-  }
-
-  if may_be_cut and parsed is none and is_broken_json(response.body, says_json) {
-    return :failed("the connection closed, and the body isn't whole JSON")
+  if has_body and response.maybe_truncated {
+    if reason_to_doubt(response, says_json, was_read: parsed is not none) is some(reason) {
+      return :failed(reason)
+    }
   }
 
   if not response.body.is_empty() {
@@ -70,6 +66,13 @@ pub fn reply_of(sent: web.SendResult, is_head: Bool) -> Reply {
   prove value.values_named(given, "headers") == [given[1].value]
   proof if whole is :object(members) { value.names_are_distinct(members) }
   :answered(Answer { status: response.status, body_size: response.body.size, value: whole })
+}
+
+// With no length given, a body that broke off looks whole. Broken JSON gives it away.
+fn reason_to_doubt(response: web.Response, says_json: Bool, was_read: Bool) -> Str? {
+  if is_compressed(response.headers) { return "a compressed body with no length can't be checked" }
+  if was_read or not is_broken_json(response.body, says_json) { return none }
+  "the connection closed, and the body isn't whole JSON"
 }
 
 const byte_order_mark = "\u{feff}"
