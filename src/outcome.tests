@@ -294,3 +294,25 @@ test "a lone row is recognized once others have come before it" {
   expect is_match(first, `[["b",7,102],["a",5,102]]`, second)
   expect not is_match(first, `[["b",7,102],["a",6,102]]`, second)
 }
+
+test "an object that's null the other time excuses only itself" {
+  (first, second) = (`{"at":1,"deal":null}`, `{"at":3,"deal":{"off":10}}`)
+  expect reported(first, `{"at":2,"deal":{"off":90}}`, second)
+    == ["body.deal.off other_value 10 > 90"]
+  expect is_match(first, each(`{"at":2,"deal":{"off":10}}`, `{"at":2,"deal":null}`), second)
+}
+
+test "a value that was seen only once is compared by the rules, like a steady one" {
+  (first, second) = (`{"tags":[1,2]}`, `{}`)
+  expect is_match(first, `{"tags":[2,1]}`, second, "unordered body.tags")
+  expect reported(first, `{"tags":[1]}`, second) == ["body.tags[1] missing 2 > -"]
+}
+
+fn with_headers(headers: [(Str, Str)]) -> web.SendResult { web.reply(200, "", headers) }
+
+test "a header that was seen only once may be left out, but can't be another" {
+  (first, second) = (with_headers([("Age", "5")]), with_headers([]))
+  expect outcome(first, each(first, second), second) is :matched(_)
+  expect outcome(first, with_headers([("Age", "9")]), second) is :differed(comparison)
+    and comparison.findings.differences.map(it => it.path) == ["headers.age"]
+}
