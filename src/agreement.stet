@@ -31,9 +31,10 @@ pub spec fn agrees_with(
   place: [Text?],
 ) -> Bool {
   if first == new or second == new { return true }
+  (one, other) = (counterpart(first, new, second), counterpart(second, new, first))
 
   // Objects agree name by name, and nothing that both old ones have is missing.
-  if new is :object(n) and first is some(:object(a)) and second is some(:object(b)) {
+  if new is :object(n) and one is some(:object(a)) and other is some(:object(b)) {
     return (every it in a { field(n, it.name) is not none or field(b, it.name) is none })
       and every it in n {
         agrees_with(field(a, it.name), it.value, field(b, it.name), rules, place + [it.name])
@@ -42,9 +43,8 @@ pub spec fn agrees_with(
 
   // Lists agree row by row.
   if new is :list(kind, n)
-      and (first is not none or second is not none)
-      and items_of(first, kind) is some(a)
-      and items_of(second, kind) is some(b) {
+      and items_of(one, kind) is some(a)
+      and items_of(other, kind) is some(b) {
     return any rows: List<Row> {
       is_fair(rows, a, n, b)
         and (rules.says_unordered(place) or order.is_kept(rows.filter_map(row => positions(row))))
@@ -69,21 +69,28 @@ pub spec fn agrees_with(
   is_noise(first, new, second)
 }
 
-// The old server disagreed with itself here, and the new value is like one of its two.
+// If only the other old value is of the new one's kind, it counts for both, as if it had held
+// steady. But bodies of two forms may be the same thing, which only one of them could be read as.
+pub spec fn counterpart(own: Value?, new: Value, other: Value?) -> Value? {
+  forms_differ = own is not none and (is_plain(own) or is_plain(other))
+  if is_like(new, other) and not is_like(new, own) and not forms_differ { other } else { own }
+}
+
+// The old server disagreed with itself here, and the new value is like both of its own.
 pub spec fn is_noise(first: Value?, new: Value, second: Value?) -> Bool {
   if first == second { return false }
   if first is some(:line(a)) and new is :line(n) and second is some(:line(b)) {
     return words.only_words_vary(a, n, b)
   }
 
-  not is_plain(first) and not is_plain(second) and (is_like(new, first) or is_like(new, second))
+  not is_plain(new) and is_like(new, first) and is_like(new, second)
 }
 
 spec fn is_plain(given: Value?) -> Bool {
   given is some(:line(_) | :list(:lines, _) | :scalar(:binary, _))
 }
 
-spec fn is_like(new: Value, other: Value?) -> Bool {
+pub spec fn is_like(new: Value, other: Value?) -> Bool {
   match new {
     :scalar(kind, _) => other is some(:scalar(other_kind, _)) and other_kind == kind
     :list(kind, _) => other is some(:list(other_kind, _)) and other_kind == kind
@@ -92,13 +99,8 @@ spec fn is_like(new: Value, other: Value?) -> Bool {
   }
 }
 
-// An empty body has no lines.
 pub spec fn items_of(given: Value?, kind: Kind) -> List<Value>? {
-  match given {
-    some(:list(own_kind, items)) if own_kind == kind => items
-    none if kind is :lines => []
-    else => none
-  }
+  if given is some(:list(own_kind, items)) and own_kind == kind { items } else { none }
 }
 
 // Each item has one row, the old lists share as many rows as they can, and if they're equal, each

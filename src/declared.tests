@@ -72,7 +72,8 @@ fn Model.single(edit self, place: Place) -> Three {
   second = if @rng.below(2) == 0 { first } else { singles[@rng.below(singles.size)] }
   new = if @rng.below(2) == 0 { first } else { singles[@rng.below(singles.size)] }
 
-  is_excused = if first == second { new == first } else { new.1 == first.1 or new.1 == second.1 }
+  varies_in_its_kind = first != second and first.1 == second.1 and new.1 == first.1
+  is_excused = new == first or new == second or varies_in_its_kind
   if not is_excused { @expect_difference(place) }
   if is_excused and first != second and place.is_compared { @noisy.add(place.general) }
   Three { first: unless_empty(first.0), new: unless_empty(new.0), second: unless_empty(second.0) }

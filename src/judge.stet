@@ -28,6 +28,9 @@ pub fn judge(first: read Value?, new: read Value?, second: read Value?) -> Verdi
   // What the old server said is never reported.
   claim if new == first or new == second { result is not :real(_) }
 
+  // A value that was seen only once excuses only itself.
+  claim if result is :noise and kind_of(first) != kind_of(second) { new == first or new == second }
+
   // Nothing else passes for a body that isn't JSON, or for a line, unless all three have the line.
   claim if result is :noise and new != first and new != second {
     kind_of(first) is not (:binary | :lines)
@@ -41,10 +44,8 @@ pub fn judge(first: read Value?, new: read Value?, second: read Value?) -> Verdi
   }
 
   // In JSON and in headers, variation isn't reported.
-  claim if first != second and (has_kind_of(new, first) or has_kind_of(new, second)) {
-    result is :noise
-      or kind_of(first) is :binary | :lines | :line
-      or kind_of(second) is :binary | :lines | :line
+  claim if first != second and has_kind_of(new, first) and has_kind_of(new, second) {
+    result is :noise or kind_of(new) is :binary | :lines | :line
   }
 
   if first == second {

@@ -155,9 +155,6 @@ fn Format.body(self, at: Int, price: Int) -> List<u8> {
 // A score that's only sometimes NaN is enough to make the old server change formats.
 test "whatever form each body takes, a price that held steady can't change unnoticed" {
   (first, new, second) = (each(Format.all), each(Format.all[1..]), each(Format.all))
-
-  // JSON that comes and goes is noise as a whole, and its price was only seen once.
-  if (first, second) is (:json, :empty) | (:empty, :json) { return }
   expect not is_match(first.body(1, 5), new.body(each(1, 2, 3), 6), second.body(3, 5))
 }
 

@@ -1,6 +1,6 @@
 // What follows from agreement, for someone who's about to switch servers: whatever the old server
 // held steady, the new one has too.
-import ./agreement { agrees, agrees_with, item_in }
+import ./agreement { agrees, agrees_with, counterpart, is_like, item_in }
 import ./order
 import ./pairing { Column, Row }
 import ./rules { Rules }
@@ -67,6 +67,41 @@ pub proof fn field_is_kept(
       and field(b, names[0]) is some(in_second)
       and field(n, names[0]) is some(in_new) {
     field_is_kept(in_first, in_new, in_second, names[1..], rules, place + [names[0]])
+  }
+}
+
+// A single value that the old server never gave only passes where it gave two others of that kind.
+pub proof fn field_is_not_made_up(
+  first: Value,
+  new: Value,
+  second: Value,
+  names: [Text],
+  rules: Rules,
+  place: [Text?],
+) {
+  require agrees(first, new, second, rules, place)
+  spec was = value_at(first, names)
+  spec was_later = value_at(second, names)
+  claim if value_at(new, names) is some(now) and now is :scalar(_, _) {
+    now == was
+      or now == was_later
+      or (was != was_later and is_like(now, was) and is_like(now, was_later))
+  }
+
+  decreases names.size
+
+  if names.size > 0
+      and first != new
+      and second != new
+      and new is :object(n)
+      and counterpart(first, new, second) is some(:object(a))
+      and counterpart(second, new, first) is some(:object(b))
+      and field(n, names[0]) is some(in_new) {
+    (in_first, in_second) = (field(a, names[0]), field(b, names[0]))
+    if counterpart(in_first, in_new, in_second) is some(one)
+        and counterpart(in_second, in_new, in_first) is some(other) {
+      field_is_not_made_up(one, in_new, other, names[1..], rules, place + [names[0]])
+    }
   }
 }
 

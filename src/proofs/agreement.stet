@@ -64,7 +64,6 @@ pub proof fn items_agree(
   rules: Rules,
   place: [Text?],
 ) {
-  require first is not none or second is not none
   require items_of(first, kind) == a, items_of(second, kind) == b
   require any rows: List<Row> { rows_agree(rows, a, n, b, rules, place) }
   claim agrees(first, Value.list(kind, n), second, rules, place)
