@@ -47,8 +47,6 @@
 ## Other rules
 - Noise excuses another value, but not another kind: a timestamp that's dropped, or is now a number,
   is reported. A status that varies excuses only the two statuses that were seen.
-- If the old server's two values are themselves of different kinds, such as an object and null, any
-  value of either kind is noise, with all that's inside it. That doesn't go for a body that isn't JSON.
 - If the status really differs, that's the only difference reported for the request.
 - A cause is a place and a kind of change. The place leaves out list positions, keys, and names that
   are numbers or UUIDs. Groups that touch the most requests come first.
@@ -58,9 +56,8 @@
 - A body is JSON if it parses, and is labeled so or begins with `{` or `[`. JSON over 1,000 levels
   deep, or with half a surrogate pair in a name, is compared as plain text.
 - In both reports, a line's bytes that aren't UTF-8 are written as in `\xe9`.
-- Beside plain text, an empty old body counts as having no lines. If the old bodies are two of
-  JSON, text and binary, a new one that equals neither is one difference, at `body`, and is shown
-  beside the old one of its form.
+- An empty body is one that's left out. If the old bodies are two of JSON, text and binary, a new one
+  that equals neither is one difference, at `body`, and is shown beside the old one of its form.
 - Items that are paired by key still have to be in the same order. If the old server shuffles a
   stretch of a list, that excuses moves within that stretch only. An item that only one old answer
   has keeps its place in that one.

@@ -82,6 +82,15 @@ them: fields at any depth, the cells of a row, or the words of a line. That's a 
 pair can report an item that's right, or make a steady value look as if it varied. So declare a key
 for such a list if you can, above all if its items are numbered by their rank.
 
+## What was seen only once
+
+A value that only one old answer has can't show whether it varies, so it excuses only itself. A
+timestamp inside it is reported until you `ignore` it.
+
+- If one old answer has nothing at a place, or the two have different kinds there, such as an object
+  and null, the new value is compared with the old one of its own kind, as if that had held steady.
+  It may be left out if an old answer left it out. This goes for headers and whole bodies too.
+
 ## Bodies that aren't JSON
 
 XML, HTML, CSV and JSON that can't be read, say for a `NaN`, are all compared line by line, and the

@@ -42,9 +42,7 @@ pub spec fn agrees_with(
   }
 
   // Lists agree row by row.
-  if new is :list(kind, n)
-      and items_of(one, kind) is some(a)
-      and items_of(other, kind) is some(b) {
+  if new is :list(kind, n) and items_of(one, kind) is some(a) and items_of(other, kind) is some(b) {
     return any rows: List<Row> {
       is_fair(rows, a, n, b)
         and (rules.says_unordered(place) or order.is_kept(rows.filter_map(row => positions(row))))

@@ -1,6 +1,6 @@
 // Walks the old server's two answers and the new server's side by side, and judges each place.
 import ./agreement { agrees, agrees_at, items_agree, members_agree, row_agrees, rows_agree }
-import ./judge { Change, judge }
+import ./judge { Change, judge, seen_once }
 import ./keys { Key }
 import ./order { Positions, Sighting }
 import ./pairing { Column, Label, Row }
@@ -78,17 +78,9 @@ fn Walk.visit(edit self, first: read Value?, new: read Value?, second: read Valu
     return
   }
 
-  // An empty body has no lines, so each of the other's is one that only one old answer has.
-  if verdict is :real(_) and new is some(:list(:lines, n)) {
-    if first is none and second is some(:list(:lines, b)) { return @visit_items([], n, b) }
-    if second is none and first is some(:list(:lines, a)) {
-      @visit_items(a, n, [])
-      proof if found_none(old self, self) {
-        items_agree(first, :lines, n, second, a, [], @rules, place_of(@steps))
-      }
-
-      return
-    }
+  if verdict is :real(_) and seen_once(first, new, second) is some(seen) {
+    if @visit_alone(seen, new) { @record_noise() }
+    return
   }
 
   match verdict {
@@ -100,6 +92,20 @@ fn Walk.visit(edit self, first: read Value?, new: read Value?, second: read Valu
       @record(change, was, new?.show(), first != second, agreed_sizes(first, new, second))
     }
   }
+}
+
+// Compares `new` with a value that only one old answer has, as if that had held steady. Returns
+// whether they agree.
+fn Walk.visit_alone(edit self, seen: read Value?, new: read Value?) -> Bool {
+  claim goes_on(old self, self)
+  claim result == found_none(old self, self)
+  claim if result { agrees(seen, new, seen, @rules, place_of(@steps)) }
+  claim if new == seen { result }
+
+  start = @findings.differences.size
+  @visit(seen, new, seen)
+  for edit difference in @findings.differences[start..] { difference.did_vary = true }
+  @findings.differences.size == start
 }
 
 // Only a line can have both noise and a real difference in it.

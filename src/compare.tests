@@ -36,8 +36,10 @@ test "a value that varies still has to be there, and of the same kind" {
   expect found(`{}`, `{"t":"x"}`, `{"t":3}`) == [`t 3 > "x"`]
 }
 
-test "a field that comes and goes is noise" {
-  expect found(`{"t":1}`, each(`{}`, `{"t":2}`), `{}`) == ["noise t"]
+test "a field that comes and goes is noise, but its value isn't" {
+  expect found(`{"t":1}`, each(`{}`, `{"t":1}`), `{}`) == ["noise t"]
+  expect found(`{"t":1}`, `{"t":2}`, `{}`) == ["t 1 > 2"]
+  expect found("[1]", "[1,3]", "[1,2]") == ["[1] 2 > 3"]
 }
 
 test "duplicates count" {
@@ -288,7 +290,7 @@ test "if the old server adds and drops items but keeps their order, any other or
   var new = copy given
   if each(false, true) { rng.shuffle(edit new) }
   [a, n, b] = [(first, "x"), (new, "y"), (second, "z")].map(((list, at)) => {
-    parsed(items(list.map(id => "{id}{at}").join(" ")))
+    parsed(items(list.map(id => if all[id] is :in_both { "{id}{at}" } else { "{id}" }).join(" ")))
   }) else panic("three answers")
 
   expect by_default(a, n, b).differences.map(it => it.cause.change)

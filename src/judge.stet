@@ -60,10 +60,18 @@ pub fn judge(first: read Value?, new: read Value?, second: read Value?) -> Verdi
   :real(if was == kind_of(new) { :other_value } else { :other_kind(was, kind_of(new)) })
 }
 
-// The old values differ, and the new one has the kind of one of them. That's enough for a single
-// value, but a plain body or line may hold many, and only some of them varied.
+// If just one old value is of the new one's kind, returns that one. Bodies of two forms are left
+// out, since one may be the other with a NaN in it, and so the new one has to equal one of them.
+pub fn seen_once(first: read Value?, new: read Value?, second: read Value?) -> read Value? {
+  forms_differ = first is not none and second is not none and (is_plain(first) or is_plain(second))
+  if forms_differ or kind_of(first) == kind_of(second) { return none }
+  if has_kind_of(new, first) { first } else if has_kind_of(new, second) { second } else { none }
+}
+
+// The old values differ, and the new one has the kind of one of them. Two single values of that
+// kind excuse a third, but a plain body or line may hold many, and only some of them varied.
 fn is_excused(first: read Value?, new: read Value?, second: read Value?) -> Bool {
-  if not is_plain(first) and not is_plain(second) { return true }
+  if kind_of(first) == kind_of(second) and not is_plain(first) { return true }
   if new == first or new == second { return true }
   first is some(:line(a))
     and new is some(:line(n))

@@ -313,6 +313,16 @@ test "a line that varied isn't said to have held steady" with Peers = InTurn {} 
   })
 }
 
+test "nor is a value that was seen only once" with Peers = InTurn {} {
+  with_servers(() => {
+    Peers.bodies = ["[[1]]", "[[2]]", "[[3]]", "[[4]]", "[[5]]", "[]"].map(body => copy body.bytes)
+    report = oldnew("/noisy\n/changed\n").stdout
+    expect report.contains("1. body[][]: another value")
+      and report.contains("body[][], in 1 request")
+    expect not report.contains("held steady here")
+  })
+}
+
 fn near_json(at: Int, score: [u8], price: Int) -> List<u8> {
   concat(["\{\"at\":{at},\"score\":", score, ",\"price\":{price}\}"])
 }

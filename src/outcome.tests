@@ -193,9 +193,10 @@ test "a line that only one old answer has may be there or not, but can't be anot
   expect reported(first, "a\nc", second) == [`body[1] other_value "b" > "c"`]
 }
 
-test "an empty body has no lines" {
+test "text that's empty the other time may be left out, but not in part" {
   (first, second) = each(("", "a\nb"), ("a\nb", ""))
-  expect is_match(first, each("", "a", "a\nb"), second)
+  expect is_match(first, each("", "a\nb"), second)
+  expect reported(first, "a", second) == [`body[1] missing "b" > -`]
   expect reported(first, "a\nc", second) == [`body[1] other_value "b" > "c"`]
 }
 
@@ -288,8 +289,12 @@ test "nor do they if the items share an id, or lack the declared key" {
 
 test "a lone row is recognized once others have come before it" {
   (first, second) = (`[["a",5,101]]`, `[["b",7,103],["a",5,103]]`)
-  expect is_match(first, `[["b",7,102],["a",5,102]]`, second)
-  expect not is_match(first, `[["b",7,102],["a",6,102]]`, second)
+  expect is_match(first, `[["b",7,103],["a",5,102]]`, second)
+  expect not is_match(first, `[["b",7,103],["a",6,102]]`, second)
+
+  // The other row was seen only once, so its timestamp counts.
+  expect reported(first, `[["b",7,102],["a",5,102]]`, second)
+    == ["body[0][2] other_value 103 > 102"]
 }
 
 test "an object that's null the other time excuses only itself" {

@@ -80,6 +80,7 @@ pub proof fn field_is_not_made_up(
   place: [Text?],
 ) {
   require agrees(first, new, second, rules, place)
+
   spec was = value_at(first, names)
   spec was_later = value_at(second, names)
   claim if value_at(new, names) is some(now) and now is :scalar(_, _) {
