@@ -318,3 +318,13 @@ test "a header that was seen only once may be left out, but can't be another" {
   expect outcome(first, with_headers([("Age", "9")]), second) is :differed(comparison)
     and comparison.findings.differences.map(it => it.path) == ["headers.age"]
 }
+
+test "an item that a feed drops or adds is compared with itself" {
+  first = `[{"id":1,"price":5},{"id":2,"price":6}]`
+  second = `[{"id":2,"price":6},{"id":3,"price":7}]`
+  expect reported(first, `[{"id":1,"price":99},{"id":2,"price":6}]`, second)
+    == ["body[id=1].price other_value 5 > 99"]
+  expect reported(first, `[{"id":2,"price":6},{"id":3,"price":99}]`, second)
+    == ["body[id=3].price other_value 7 > 99"]
+  expect is_match(first, `[{"id":2,"price":6},{"id":9,"price":8}]`, second)
+}
