@@ -296,3 +296,45 @@ test "if the old server adds and drops items but keeps their order, any other or
   expect by_default(a, n, b).differences.map(it => it.cause.change)
     == if new == given { [] } else { [Change.other_order] }
 }
+
+// What the new list has of an item that the old ones may or may not both have.
+type Fate = kept | left_out | other_price
+type Feed = List<(Presence, Fate)> where it.size <= 6
+
+test "whichever items come and go, each that has a key is compared with itself" (
+  drawn: Feed,
+  seed: u64,
+) {
+  feed = drawn + [(Presence.in_both, Fate.kept)]
+  (name, declared) = each(("id", ""), ("sku", "key body by sku"))
+  var rng = random.new(seed), lists: [List<Text>; 3] = [[], [], []], expected = List<Text>()
+  for id, (presence, fate) in feed {
+    item = "\{\"{name}\":{id},\"price\":{id}\}"
+    if presence is not :in_second { lists[0].push(item) }
+    if presence is not :in_first { lists[2].push(item) }
+    if fate is :kept { lists[1].push(item) }
+    if fate is :other_price {
+      lists[1].push("\{\"{name}\":{id},\"price\":99\}")
+      expected.push("body[{name}={id}].price {id} > 99")
+    }
+  }
+
+  for edit list in lists { rng.shuffle(edit list) }
+  [a, n, b] = lists.map(it => parsed("\{\"body\":[{it.join(",")}]\}")) else panic("three answers")
+  differences =
+    compare(a, n, b, rules.parse("unordered body\n{declared}").rules_for("/")).differences
+
+  // The items that come and go have only so many places between them.
+  sizes = lists.map(it => it.size)
+  if sizes[1] + feed.count(it => it == (:in_both, :left_out)) > max(sizes[0], sizes[2]) {
+    expect differences.any(it => it.cause.change is :added)
+    return
+  }
+
+  changed = differences.filter(it => it.cause.change is not :missing)
+  expect changed.map(it => "{it.path} {it.was else "-"} > {it.now else "-"}").sorted() == expected
+  if sizes[0] == sizes[2] {
+    is_complete = sizes[1] == sizes[0] and not feed.has((:in_both, :left_out))
+    expect (changed.size == differences.size) == is_complete
+  }
+}
