@@ -62,6 +62,7 @@
   stretch of a list, that excuses moves within that stretch only. An item that only one old answer
   has keeps its place in that one.
 - If the old server replaces an item between its two answers, the new one has to have an item for it.
+  It may have both the dropped item and the added one, if that makes it no longer than an old list.
 - The keys 7 and "7" are paired, so that the change of type is what's reported.
 - Items that share a key, or lack the declared one, are paired by what holds steady in them.
 - An ignored field is taken out first, so it can't serve as a key.

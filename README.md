@@ -90,6 +90,11 @@ timestamp inside it is reported until you `ignore` it.
 - If one old answer has nothing at a place, or the two have different kinds there, such as an object
   and null, the new value is compared with the old one of its own kind, as if that had held steady.
   It may be left out if an old answer left it out. This goes for headers and whole bodies too.
+- Where items are paired by `id` or a declared key, a new item whose key only one old list has is
+  compared with that item alone, and reported under its own key. An item whose key neither has may
+  stand for one that the old server replaced, and then whatever differs between those two is noise.
+  If the old lists share no `id` at all, the ids are taken as made up afresh, and pair nothing until
+  you declare `key … by id`.
 
 ## Bodies that aren't JSON
 

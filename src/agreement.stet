@@ -41,7 +41,8 @@ pub spec fn agrees_with(
       }
   }
 
-  // Lists agree row by row.
+  // Lists agree row by row. An item may agree with just one of the old ones in its row, as if that
+  // had held steady.
   if new is :list(kind, n) and items_of(one, kind) is some(a) and items_of(other, kind) is some(b) {
     return any rows: List<Row> {
       is_fair(rows, a, n, b)
@@ -51,14 +52,11 @@ pub spec fn agrees_with(
         })
         and every at, item in n {
           every row in rows {
+            (was, was_later) = (item_in(a, row.first), item_in(b, row.second))
             not (row.new is some(held) and held == at)
-              or agrees_with(
-                item_in(a, row.first),
-                item,
-                item_in(b, row.second),
-                rules,
-                place + [none],
-              )
+              or agrees_with(was, item, was_later, rules, place + [none])
+              or agrees_with(was, item, was, rules, place + [none])
+              or agrees_with(was_later, item, was_later, rules, place + [none])
           }
         }
     }

@@ -178,7 +178,7 @@ fn Walk.visit_items(edit self, first: [Value], new: [Value], second: [Value]) {
     second: key.labels(second, tiebreak),
   }
 
-  rows = pairing.pair(labels.first, labels.new, labels.second)
+  rows = pairing.pair(labels.first, labels.new, labels.second, has_keys: key is :fields(_))
   prove if new == first {
     every row in rows { row.new == row.first }
   }
@@ -196,7 +196,9 @@ fn Walk.visit_items(edit self, first: [Value], new: [Value], second: [Value]) {
       every at in 0..done { row_agrees(rows[at], first, new, second, @rules, place) }
     }
 
-    (index, label) = labels.of(row)
+    namesake = if key is :fields(_) { labels.namesake_in(row) } else { none }
+    (index, label) =
+      labels.of(if namesake is some(:second) { Row { second: row.second } } else { row })
     @steps.push(if key is :fields(_) { :key(label.key) } else { :index(index) })
     prove place_of(@steps) == place + [none]
     (a, n, b) = (item_at(first, row.first), item_at(new, row.new), item_at(second, row.second))
@@ -205,6 +207,10 @@ fn Walk.visit_items(edit self, first: [Value], new: [Value], second: [Value]) {
       @record(:fewer_copies, a?.show(), none)
     } else if verdict is :real(:added) and shared_keys.has(label.key) {
       @record(:more_copies, none, n?.show())
+    } else if namesake is some(column) {
+      // The second visit only lists the places where the two old items differ.
+      seen = if column is :first { a } else { b }
+      if @visit_alone(seen, n) { @visit(a, seen, b) }
     } else {
       @visit(a, n, b)
     }
@@ -227,6 +233,14 @@ fn Labels.of(self, row: Row) -> (Size, read Label) {
   if row.second is some(index) { return (index, @second[index]) }
   index = row.new else panic("a row has at least one item")
   (index, @new[index])
+}
+
+// If the old server replaced a row's item, returns the answer whose item has the new one's key.
+fn Labels.namesake_in(self, row: Row) -> Column? {
+  (some(a), some(n), some(b)) = (row.first, row.new, row.second) else return none
+  if @first[a].key == @second[b].key { return none }
+  if @new[n].key == @first[a].key { return :first }
+  if @new[n].key == @second[b].key { :second } else { none }
 }
 
 // Returns the items that one old list shares with the new one, in the old one's order.

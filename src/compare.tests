@@ -81,6 +81,13 @@ test "a feed that moves on still has an order and a length" {
   expect found(first, items("2a 3a"), second) == [`[id=1] {"id":1,"v":"a"} > -`]
 }
 
+test "the new list may have both an item that was dropped and one that was added, if they fit" {
+  (first, second) = (items("1a 2b 3c"), items("4d 5e 3c"))
+  expect found(first, items("1a 4d 3c"), second) == ["noise [].id", "noise [].v"]
+  expect found(first, items("1a 4x 3c"), second).has(`[id=4].v "d" > "x"`)
+  expect found(first, items("1a 2b 4d 3c"), second).has(`[id=4] - > {"id":4,"v":"d"}`)
+}
+
 test "an item that only one old answer has still has its place" {
   feed = items("1a 2a 3a")
   expect found(feed, items(each("4a 2a 3a", "2a 4a 3a")), items("2a 3a 4a"))

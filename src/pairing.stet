@@ -15,7 +15,8 @@ pub table Row.at(self, column: Column) -> Size? {
   _ | :second => @second
 }
 
-pub fn pair(first: [Label], new: [Label], second: [Label]) -> List<Row> {
+// `has_keys` says that the keys are ids or were declared, and aren't a guess.
+pub fn pair(first: [Label], new: [Label], second: [Label], has_keys: Bool = false) -> List<Row> {
   // Every item is in exactly one row, so no duplicate is dropped and none stands in for two.
   claim holds_each_once(result, :first, first.size)
   claim holds_each_once(result, :new, new.size)
@@ -42,7 +43,7 @@ pub fn pair(first: [Label], new: [Label], second: [Label]) -> List<Row> {
   if second == first {
     repeat_column(edit rows, :first, :second)
   } else {
-    second_choices = choose_for_second(first, second)
+    second_choices = choose_for_second(first, new, second, has_keys)
     seat(edit rows, :second, second.size, index => second_choices[index])
     pair_replaced(edit rows, first.size)
   }
@@ -177,11 +178,12 @@ fn Row.with_item(self, column: Column, index: Size?) -> Row {
 }
 
 // Among items with the same key, the most alike are paired first.
-fn choose_for_second(first: [Label], second: [Label]) -> List<Size?> {
+fn choose_for_second(first: [Label], new: [Label], second: [Label], has_keys: Bool) -> List<Size?> {
   var choices = Choices(items: second.size, rows: first.size)
   var offers = List<Offer>()
   for row, label in first { offers.push(Offer { row, label }) }
   choices.pair_alike(offers, second)
+  if has_keys { choices.make_room(offers, second, new) }
   take choices.rows
 }
 
@@ -220,6 +222,27 @@ fn Choices.pair_alike(edit self, offers: [Offer], items: [Label]) {
   @pair_by(offers, label => label.content, index => items[index].content)
   @pair_by(offers, label => label.likeness, index => items[index].likeness)
   @pair_by(offers, label => label.key, index => items[index].key)
+}
+
+// The old items that are left over will be paired in order, and each pair has room for one new
+// item. If the new list has both of a pair, this pairs those that it has with those that it lacks.
+fn Choices.make_room(edit self, offers: [Offer], items: [Label], new: [Label]) {
+  dropped = offers.filter(offer => not @is_taken[offer.row])
+  added = List.filled_by(items.size, index => index).filter(index => @rows[index] is none)
+  if dropped.is_empty() or added.is_empty() { return }
+
+  in_new = Set.of(new.map(label => label.key[..]))
+  is_crowded = any at in 0..min(dropped.size, added.size) {
+    in_new.has(dropped[at].label.key) and in_new.has(items[added[at]].key)
+  }
+
+  if is_crowded {
+    @pair_by(
+      dropped,
+      label => if in_new.has(label.key) { "full" } else { "free" },
+      index => if in_new.has(items[index].key) { "free" } else { "full" },
+    )
+  }
 }
 
 // Gives each item that has no row yet the first free one that offers what it wants.

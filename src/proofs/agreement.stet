@@ -32,13 +32,10 @@ pub spec fn row_agrees(
   rules: Rules,
   place: [Text?],
 ) -> Bool {
-  agrees(
-    item_in(first, row.first),
-    item_in(new, row.new),
-    item_in(second, row.second),
-    rules,
-    place + [none],
-  )
+  (a, n, b) = (item_in(first, row.first), item_in(new, row.new), item_in(second, row.second))
+  agrees(a, n, b, rules, place + [none])
+    or agrees(a, n, a, rules, place + [none])
+    or agrees(b, n, b, rules, place + [none])
 }
 
 pub spec fn rows_agree(
@@ -103,14 +100,11 @@ pub proof fn lists_have_rows(
         })
         and every at, item in n {
           every row in rows {
+            (was, was_later) = (item_in(a, row.first), item_in(b, row.second))
             not (row.new is some(held) and held == at)
-              or agrees_with(
-                item_in(a, row.first),
-                item,
-                item_in(b, row.second),
-                rules,
-                place + [none],
-              )
+              or agrees_with(was, item, was_later, rules, place + [none])
+              or agrees_with(was, item, was, rules, place + [none])
+              or agrees_with(was_later, item, was_later, rules, place + [none])
           }
         } {
       rows_agree(rows, a, n, b, rules, place)
