@@ -328,3 +328,12 @@ test "an item that a feed drops or adds is compared with itself" {
     == ["body[id=3].price other_value 7 > 99"]
   expect is_match(first, `[{"id":2,"price":6},{"id":9,"price":8}]`, second)
 }
+
+test "an error page excuses nothing in a body that came with another status" {
+  (found, gone) = (web.reply(200, `{"price":5}`), web.reply(404, `{"error":"gone"}`))
+  expect outcome(found, web.reply(200, `{}`), gone) is :differed(comparison)
+    and comparison.findings.differences.map(it => (it.path, it.cause.change))
+      == [("body.price", :missing)]
+
+  expect outcome(found, web.reply(200, `{}`), gone, "ignore status") is :matched(_)
+}
