@@ -35,10 +35,16 @@ pub spec fn agrees_with(
 
   // Objects agree name by name, and nothing that both old ones have is missing.
   if new is :object(n) and one is some(:object(a)) and other is some(:object(b)) {
-    return (every it in a { field(n, it.name) is not none or field(b, it.name) is none })
-      and every it in n {
-        agrees_with(field(a, it.name), it.value, field(b, it.name), rules, place + [it.name])
-      }
+    has_all = every it in a + b {
+      field(n, it.name) is not none
+        or old_field(a, n, b, it.name) is none
+        or old_field(b, n, a, it.name) is none
+    }
+
+    return has_all and every it in n {
+      (was, was_later) = (old_field(a, n, b, it.name), old_field(b, n, a, it.name))
+      agrees_with(was, it.value, was_later, rules, place + [it.name])
+    }
   }
 
   // Lists agree row by row. An item may agree with just one of the old ones in its row, as if that
@@ -63,6 +69,17 @@ pub spec fn agrees_with(
   }
 
   is_noise(first, new, second)
+}
+
+// If only the other old answer has the new one's status, its body counts for both.
+pub spec fn old_field(own: [Member], new: [Member], other: [Member], name: Str) -> Value? {
+  is_others = status_of(other) == status_of(new) and status_of(own) != status_of(new)
+  if name == "body" and is_others { field(other, name) } else { field(own, name) }
+}
+
+// This is none if the status is ignored, and for any object within an answer.
+spec fn status_of(parts: [Member]) -> u16? {
+  if field(parts, "status") is some(:scalar(:status(code), _)) { code } else { none }
 }
 
 // If only the other old value is of the new one's kind, it counts for both, as if it had held

@@ -144,8 +144,8 @@ type Lines = List<Line> where it.size <= 4
 fn Line.text(self) -> Text {
   match self {
     :blank => " \t"
-    :whole(sample) => sample.value().show().replace("repeated ", "")
-    :cut(sample) => "[{Line.whole(sample).text()},"
+    :whole(sample) => sample.text()
+    :cut(sample) => "[{sample.text()},"
     :words => "not JSON"
   }
 }

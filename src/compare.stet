@@ -143,6 +143,7 @@ fn Walk.visit_members(edit self, first: Members, new: Members, second: Members) 
 fn names_in(first: [Member], new: [Member], second: [Member]) -> List<Str> {
   claim every it in first { result.has(it.name) }
   claim every it in new { result.has(it.name) }
+  claim every it in second { result.has(it.name) }
 
   var names = List<Str>()
   for it in first { names.push(it.name) }

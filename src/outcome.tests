@@ -1,6 +1,8 @@
 import codec
 import web
 import ./answer
+import ./compare { Cause }
+import ./samples { Sample }
 
 fn outcome(
   first: web.SendResult,
@@ -336,4 +338,36 @@ test "an error page excuses nothing in a body that came with another status" {
       == [("body.price", :missing)]
 
   expect outcome(found, web.reply(200, `{}`), gone, "ignore status") is :matched(_)
+}
+
+type Content = empty | json(Sample) | plain(Body)
+
+fn Content.sent_with(self, status: u16) -> web.SendResult {
+  body: List<u8> = match self {
+    :empty => []
+    :json(sample) => concat(["[", sample.text(), "]"])
+    :plain(bytes) => bytes_of(bytes)
+  }
+
+  :response(web.Response { status, body })
+}
+
+// Returns the cause, the path and the values of each difference.
+fn differences_in(found: Outcome) -> List<(Cause, Text, Text?, Text?)> {
+  :differed(comparison) = found else return []
+  comparison.findings.differences.map(it => (it.cause, it.path, it.was, it.now))
+}
+
+test "a body that came with another status has no say" (
+  own: Content,
+  other: Content,
+  third: Content,
+) {
+  (status, other_status) = each((200, 404), (404, 200))
+  (same, odd) = (own.sent_with(u16(status)), other.sent_with(u16(other_status)))
+  new = each(own, other, third).sent_with(u16(status))
+  (first, second) = each((same, odd), (odd, same))
+  declared = each("", "unordered body.**")
+  expect differences_in(outcome(first, new, second, declared))
+    == differences_in(outcome(same, new, same, declared))
 }

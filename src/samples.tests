@@ -19,3 +19,5 @@ pub fn Sample.value(self) -> Value {
     }))
   }
 }
+
+pub fn Sample.text(self) -> Text { @value().show().replace("repeated ", "") }

@@ -1,6 +1,6 @@
 // What follows from agreement, for someone who's about to switch servers: whatever the old server
 // held steady, the new one has too.
-import ./agreement { agrees, agrees_with, counterpart, is_like, item_in }
+import ./agreement { agrees, agrees_with, counterpart, is_like, item_in, old_field }
 import ./order
 import ./pairing { Column, Row }
 import ./rules { Rules }
@@ -63,8 +63,8 @@ pub proof fn field_is_kept(
       and new is :object(n)
       and a != n
       and b != n
-      and field(a, names[0]) is some(in_first)
-      and field(b, names[0]) is some(in_second)
+      and old_field(a, n, b, names[0]) is some(in_first)
+      and old_field(b, n, a, names[0]) is some(in_second)
       and field(n, names[0]) is some(in_new) {
     field_is_kept(in_first, in_new, in_second, names[1..], rules, place + [names[0]])
   }
@@ -98,7 +98,7 @@ pub proof fn field_is_not_made_up(
       and counterpart(first, new, second) is some(:object(a))
       and counterpart(second, new, first) is some(:object(b))
       and field(n, names[0]) is some(in_new) {
-    (in_first, in_second) = (field(a, names[0]), field(b, names[0]))
+    (in_first, in_second) = (old_field(a, n, b, names[0]), old_field(b, n, a, names[0]))
     if counterpart(in_first, in_new, in_second) is some(one)
         and counterpart(in_second, in_new, in_first) is some(other) {
       field_is_not_made_up(one, in_new, other, names[1..], rules, place + [names[0]])

@@ -9,7 +9,8 @@ pub spec fn agrees_at(
   rules: Rules,
   place: [Text?],
 ) -> Bool {
-  agrees(field(first, name), field(new, name), field(second, name), rules, place + [name])
+  (was, was_later) = (old_field(first, new, second, name), old_field(second, new, first, name))
+  agrees(was, field(new, name), was_later, rules, place + [name])
 }
 
 pub proof fn members_agree(
@@ -21,6 +22,7 @@ pub proof fn members_agree(
 ) {
   require every it in first { agrees_at(first, new, second, it.name, rules, place) }
   require every it in new { agrees_at(first, new, second, it.name, rules, place) }
+  require every it in second { agrees_at(first, new, second, it.name, rules, place) }
   claim agrees(Value.object(first), Value.object(new), Value.object(second), rules, place)
 }
 
