@@ -5,9 +5,6 @@
   and the old server reorders them, they're paired by rank, so a changed price passes as noise until
   a `key` is declared. The guess also reports some right answers: where items or lines have nothing
   that tells them apart, noise with few values looks like a move. The alternative is to ask for a key.
-- **How much should a value that was seen only once excuse?** Today, all of its kind. That goes for an
-  object that's null the other time, a field beside a 404, and an item that a feed has dropped. The
-  alternative is to require the value that was seen, which would report any timestamp inside it.
 - **Should one item that moves excuse every move that it passes over?** Today it does, so if the first
   item goes to the end, any order matches. The alternative is to check each pair of items, which
   would report lists that are shuffled at random.
@@ -43,6 +40,7 @@
 6. Every real difference is counted in one group, and the group shows its smallest example.
 7. In a body that isn't JSON, a word that varies never excuses a change to a word that held steady.
 8. A new answer that equals either old answer, with its declared renames, matches.
+9. Outside a replaced item, a value that was seen only once excuses only itself.
 
 ## Other rules
 - Noise excuses another value, but not another kind: a timestamp that's dropped, or is now a number,

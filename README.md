@@ -95,6 +95,8 @@ timestamp inside it is reported until you `ignore` it.
   stand for one that the old server replaced, and then whatever differs between those two is noise.
   If the old lists share no `id` at all, the ids are taken as made up afresh, and pair nothing until
   you declare `key … by id`.
+- If the old statuses differ and aren't ignored, the new body is compared only with the body that
+  came with its own status.
 
 ## Bodies that aren't JSON
 

@@ -133,11 +133,28 @@ fn Walk.visit_members(edit self, first: Members, new: Members, second: Members) 
 
     @steps.push(:field(name))
     prove place_of(@steps) == place + [name]
-    @visit(member(first, name), member(new, name), member(second, name))
+    if name == "body" and alone_in_status(first, new, second) is some(own) {
+      _ = @visit_alone(member(own, name), member(new, name))
+    } else {
+      @visit(member(first, name), member(new, name), member(second, name))
+    }
+
     _ = @steps.pop()
   }
 
   proof if found_none(old self, self) { members_agree(first, new, second, @rules, place) }
+}
+
+// If the old statuses differ, returns the old answer that has the new one's.
+fn alone_in_status(first: Members, new: Members, second: Members) -> read Members? {
+  (a, n, b) = (status_in(first), status_in(new), status_in(second))
+  if a == b { return none }
+  if n == a { first } else if n == b { second } else { none }
+}
+
+// Only a whole answer has a value of this kind, and only if its status isn't ignored.
+fn status_in(parts: Members) -> u16? {
+  if kind_of(member(parts, "status")) is :status(code) { code } else { none }
 }
 
 fn names_in(first: [Member], new: [Member], second: [Member]) -> List<Str> {

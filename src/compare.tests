@@ -42,6 +42,11 @@ test "a field that comes and goes is noise, but its value isn't" {
   expect found("[1]", "[1,3]", "[1,2]") == ["[1] 2 > 3"]
 }
 
+test "fields that are named status and body are like any others" {
+  expect found(`{"status":200,"body":1}`, `{"status":200,"body":2}`, `{"status":404,"body":3}`)
+    == ["noise body", "noise status"]
+}
+
 test "duplicates count" {
   expect found_when_steady("[1,1]", "[1]") == ["[1] 1 > -"]
   expect found_when_steady("[1]", "[1,1]") == ["[1] - > 1"]
