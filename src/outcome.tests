@@ -181,9 +181,9 @@ test "no third body passes for a binary one" (one: Body, new: Body, other: Body)
 }
 
 // Returns a line for each difference.
-fn reported(first: [u8], new: [u8], second: [u8]) -> List<Text> {
+fn reported(first: [u8], new: [u8], second: [u8], declared: Str = "") -> List<Text> {
   :differed(comparison) =
-    outcome(with_body(first), with_body(new), with_body(second)) else return []
+    outcome(with_body(first), with_body(new), with_body(second), declared) else return []
   comparison.findings.differences.map(it => {
     "{it.path} {it.cause.change} {it.was else "-"} > {it.now else "-"}"
   })
@@ -370,4 +370,22 @@ test "a body that came with another status has no say" (
   declared = each("", "unordered body.**")
   expect differences_in(outcome(first, new, second, declared))
     == differences_in(outcome(same, new, same, declared))
+}
+
+const ranked = `[{"rank":1,"sku":"a","price":5},{"rank":2,"sku":"b","price":6}]`
+const reranked = `[{"rank":1,"sku":"b","price":6},{"rank":2,"sku":"a","price":5}]`
+
+test "a ranking doesn't hide a changed price" {
+  new = ranked.replace("5", "99")
+  expect reported(ranked, new, reranked) == ["body[].price other_value 5 > 99"]
+  expect reported(ranked, new, reranked, "key body by sku")
+    == ["body[sku=a].price other_value 5 > 99"]
+}
+
+test "a ranking may have a timestamp in each item" {
+  expect is_match(
+    `[{"rank":1,"sku":"a","price":5,"at":11},{"rank":2,"sku":"b","price":6,"at":12}]`,
+    `[{"rank":1,"sku":"a","price":5,"at":21},{"rank":2,"sku":"b","price":6,"at":22}]`,
+    `[{"rank":1,"sku":"b","price":6,"at":31},{"rank":2,"sku":"a","price":5,"at":32}]`,
+  )
 }
