@@ -3,6 +3,7 @@
 import random
 import web
 import ./answer
+import ./compare { Cause, Difference }
 import ./outcome
 import ./rules
 import ./samples { Digit }
@@ -89,4 +90,65 @@ fn stock(words: Str) -> List<Value> {
 test "noise that happens to tell more items apart than their fields do isn't taken for a move" {
   (first, second) = (stock("111 122 213 224"), stock("112 123 215 221"))
   expect choose(first, first, second, is_unordered: false) is :position
+}
+
+// The rank stays put while the items move, so it's what they're paired by.
+table Ranking | item: Str                                    | field: Str {
+  flat        | `{"rank":RANK,"price":PRICE,"at":AT}`        | "price"
+  nested      | `{"rank":RANK,"node":{"at":AT,"offer":{"price":PRICE}}}` | "node.offer.price"
+  same_id     | `{"id":7,"rank":RANK,"price":PRICE,"at":AT}` | "price"
+  fresh_id    | `{"id":AT,"rank":RANK,"price":PRICE}`        | "price"
+}
+
+type Price = Int where 0 <= it <= 4
+type Prices = List<(Price, Price)> where 2 <= it.size <= 5
+
+fn Ranking.reply(self, prices: [Price], at: Int) -> answer.Reply {
+  items = List.filled_by(prices.size, rank => {
+    @item.replace("RANK", "{rank}").replace("PRICE", "{prices[rank]}").replace("AT", "{at}{rank}")
+  })
+
+  answer.reply_of(web.reply(200, "[{items.join(",")}]"), false)
+}
+
+fn Ranking.differences(self, first: [Price], new: [Price], second: [Price]) -> List<Difference> {
+  replies = Replies { first: @reply(first, 1), new: @reply(new, 2), second: @reply(second, 3) }
+  declared = rules.parse(each("", "unordered body", "key body by code")).rules_for("/")
+  :differed(comparison) = outcome.outcome_of(replies, declared) else return []
+  comparison.findings.differences
+}
+
+test "if prices only move between items that have no key, no other price passes" (
+  ranking: Ranking,
+  prices: Prices,
+  seed: u64,
+) {
+  (first, new) = (prices.map(it => it.0), prices.map(it => it.1))
+  var second = copy first, rng = random.new(seed)
+  rng.shuffle(edit second)
+  if new.sorted() != first.sorted() {
+    expect not ranking.differences(first, new, second).is_empty()
+  }
+
+  expect ranking.differences(first, first, second).is_empty()
+}
+
+test "if they all move, that's one difference, with a price that was lost and one that was gained" (
+  ranking: Ranking,
+  prices: Prices,
+) {
+  first = List.filled_by(prices.size, rank => Price(rank))
+  new = each(prices.map(it => it.0), first.reversed())
+  found = ranking.differences(first, new, first[1..] + first[..1])
+  if new.sorted() == first {
+    expect found.is_empty()
+  } else {
+    expect found is [only]
+      and only.cause == Cause { place: "body[].{ranking.field}", change: :other_value }
+      and first.any(price => only.was == "{price}" and not new.has(price))
+      and new.any(
+        price => only.now == "{price}"
+          and (new.count(it => it == price) > 1 or not first.has(price))
+      )
+  }
 }
