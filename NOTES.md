@@ -1,10 +1,6 @@
 # Notes
 
 ## Open questions about the spec
-- **Should a list match at all if its pairing was a guess?** Today it can. If each item has its `rank`
-  and the old server reorders them, they're paired by rank, so a changed price passes as noise until
-  a `key` is declared. The guess also reports some right answers: where items or lines have nothing
-  that tells them apart, noise with few values looks like a move. The alternative is to ask for a key.
 - **Should one item that moves excuse every move that it passes over?** Today it does, so if the first
   item goes to the end, any order matches. The alternative is to check each pair of items, which
   would report lists that are shuffled at random.
@@ -41,6 +37,7 @@
 7. In a body that isn't JSON, a word that varies never excuses a change to a word that held steady.
 8. A new answer that equals either old answer, with its declared renames, matches.
 9. Outside a replaced item, a value that was seen only once excuses only itself.
+10. If a field's values only move between items with no key, no other value passes there.
 
 ## Other rules
 - Noise excuses another value, but not another kind: a timestamp that's dropped, or is now a number,
@@ -62,7 +59,8 @@
 - If the old server replaces an item between its two answers, the new one has to have an item for it.
   It may have both the dropped item and the added one, if that makes it no longer than an old list.
 - The keys 7 and "7" are paired, so that the change of type is what's reported.
-- Items that share a key, or lack the declared one, are paired by what holds steady in them.
+- Items that share a key, or lack the declared one, are paired by what holds steady in them. If any two
+  in an old list share one, the whole list counts as having no key when values that move are checked.
 - An ignored field is taken out first, so it can't serve as a key.
 - A rename stays within one object. If the old object already has the new name, both values are
   reported as a repeated name. If two renames or two keys apply to one place, the last wins.

@@ -82,6 +82,15 @@ them: fields at any depth, the cells of a row, or the words of a line. That's a 
 pair can report an item that's right, or make a steady value look as if it varied. So declare a key
 for such a list if you can, above all if its items are numbered by their rank.
 
+One check needs no pairing. It's for a JSON list whose items aren't told apart by `id` or a declared
+key, and for each field of those items, at any depth that names alone reach. If both old lists have
+the same single values in that field, each as many times, in whichever items, the new list has to
+have just those too. If it doesn't, and nothing else in the list is reported, the field is one
+difference, at a path such as `body[].price`, which shows a value that was lost and one that was
+gained, where there is one. It has limits: the new server can still give those values to the wrong
+items, one value that really varies turns the check off for its field, and it doesn't look into a
+row or a list inside an item.
+
 ## What was seen only once
 
 A value that only one old answer has can't show whether it varies, so it excuses only itself. A

@@ -2,6 +2,7 @@
 import ./agreement { agrees, agrees_at, items_agree, members_agree, row_agrees, rows_agree }
 import ./judge { Change, judge, seen_once }
 import ./keys { Key }
+import ./moved
 import ./order { Positions, Sighting }
 import ./pairing { Column, Label, Row }
 import ./path { Step, place_of }
@@ -182,6 +183,7 @@ fn Walk.visit_items(edit self, first: [Value], new: [Value], second: [Value]) {
   claim if new == first or new == second { found_none(old self, self) }
 
   spec place = place_of(@steps)
+  found_before = @findings.differences.size
   is_unordered = @rules.is_unordered(@steps)
   key: Key = if @rules.key(@steps) is some(fields) {
     :fields(fields)
@@ -236,8 +238,26 @@ fn Walk.visit_items(edit self, first: [Value], new: [Value], second: [Value]) {
     _ = @steps.pop()
   }
 
-  if not is_unordered {
-    @check_order(rows, labels, key, is_old_list: new == first or new == second)
+  is_old_list = new == first or new == second
+  if not is_unordered { @check_order(rows, labels, key, is_old_list) }
+
+  // Unless each item has a key of its own, the pairing was a guess, and may have hidden a change.
+  is_guess = first != second and (key is not :fields(_) or tiebreak is not none)
+  if is_guess and not is_old_list and @findings.differences.size == found_before {
+    @check_moved_values(first, new, second)
+  }
+}
+
+fn Walk.check_moved_values(edit self, first: [Value], new: [Value], second: [Value]) {
+  claim goes_on(old self, self)
+
+  depth = @steps.size
+  for mismatch in moved.mismatches(first, new, second) {
+    // There's no telling which item it is, so the path has empty brackets.
+    @steps.push(:key(""))
+    @steps.extend(mismatch.steps)
+    @record(:other_value, mismatch.lost, mismatch.gained, did_vary: true)
+    @steps.truncate(depth)
   }
 }
 

@@ -382,6 +382,27 @@ test "a ranking doesn't hide a changed price" {
     == ["body[sku=a].price other_value 5 > 99"]
 }
 
+test "each field of a ranking is one difference, unless something else in the list is reported" {
+  new = `[{"rank":1,"sku":"c","price":98},{"rank":2,"sku":"b","price":99}]`
+  expect reported(ranked, new, reranked)
+    == ["body[].price other_value 5 > 98", `body[].sku other_value "a" > "c"`]
+  expect reported(ranked, new.replace("99", "null"), reranked).size == 1
+
+  // A difference outside the list has no say.
+  [first, given, second] = [(1, ranked), (2, new), (1, reranked)].map(((page, list)) => {
+    "\{\"page\":{page},\"top\":{list}\}"
+  }) else panic("three answers")
+
+  expect reported(first, given, second).size == 3
+}
+
+test "values that move between items that have their own ids are noise" {
+  [first, new, second] = [ranked, ranked.replace("5", "99"), reranked].map(
+    it => it.replace("rank", "id")
+  ) else panic("three answers")
+  expect is_match(first, new, second)
+}
+
 test "a ranking may have a timestamp in each item" {
   expect is_match(
     `[{"rank":1,"sku":"a","price":5,"at":11},{"rank":2,"sku":"b","price":6,"at":12}]`,
