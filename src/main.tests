@@ -375,6 +375,25 @@ test "a server that's down is unanswered, whatever is said of the body" {
   })
 }
 
+test "nor do keys or ignoring everything make it an answer" {
+  with_servers(() => {
+    for name in ["old", "new"] { set_peer(name, :down) }
+    declared = each(
+      "on /top\nkey body by sku\nignore body[].rank\n",
+      "ignore status\nignore headers\nignore body\n",
+    )
+    write_file("rules", declared)
+    run = oldnew("# rankings\n/top\n/top?page=2\n", "--rules rules")
+    expect run.exit_code == 3
+    expect run.stdout.starts_with("2 requests: 0 matched, 0 differed, 2 unanswered\n")
+    expect run.stdout.count("    2 requests, first GET /top (line 2)\n") == 2
+
+    write_file("rules", "on /top\nkey body by\n")
+    refused = oldnew("/top\n", "--rules rules")
+    expect refused.exit_code == 2 and refused.stdout == "" and refused.stderr.contains("rules:2")
+  })
+}
+
 // The proofs end at the tally, and don't follow it from one job to the next. The tests from here on
 // follow each request all the way to the reports and the exit code.
 data Printed is json.Json {

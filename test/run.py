@@ -16,6 +16,7 @@ JSON_HEAD = b"HTTP/1.1 200 OK\r\nContent-Type: application/json\r\n"
 NDJSON_HEAD = b"HTTP/1.1 200 OK\r\nContent-Type: application/x-ndjson\r\n"
 GZIP_HEAD = b"HTTP/1.1 200 OK\r\nContent-Type: application/xml\r\nContent-Encoding: gzip\r\n"
 GZIPPED = gzip.compress(b"<order><price>5</price></order>")
+TURNS = itertools.cycle(range(3))  # which of a request's three calls this is
 
 
 def whole(body):
@@ -36,6 +37,21 @@ def large_xml(is_new, separator):
     at = time.time_ns()
     item = b"<item><name>caf\xe9</name><at>%d</at><price>%d</price></item>"
     return separator.join(item % (at, price) for price in prices)
+
+
+def large_ranking(is_new):
+    """The items move in each answer, and the new server has changed one price."""
+    prices = [-1 if is_new else 0, *range(1, ITEMS)]
+    turn = next(TURNS)
+    prices = prices[turn:] + prices[:turn]
+    return json.dumps([{"rank": n, "offer": {"price": price}} for n, price in enumerate(prices)]).encode()
+
+
+def large_feed(is_new):
+    """Half of the items are replaced between the old answers, and the new server has changed a price."""
+    start = next(TURNS) * ITEMS // 4
+    ids = range(start, start + ITEMS)
+    return json.dumps([{"id": n, "price": -1 if is_new and n == start else n} for n in ids]).encode()
 
 
 def respond(path, is_new):
@@ -84,6 +100,16 @@ def respond(path, is_new):
         return whole(gzip.compress(b'{"at":%d,"price":%d}' % (time.time_ns(), 5 + is_new))), False
     if path == "/garbled-names":
         return whole(json.dumps({"caf\ufffd %d" % n: {"n": n} for n in range(20_000)}).encode()), False
+    if path == "/ranking":
+        return whole(large_ranking(is_new)), False
+    if path == "/feed":
+        return whole(large_feed(is_new)), False
+    if path == "/large-ndjson":
+        return NDJSON_HEAD + b"\r\n" + b"".join(b'{"n":%d}\n' % n for n in range(ITEMS)), True
+    if path == "/deep-ranking":
+        prices = [(5, 6), (99, 6), (6, 5)][next(TURNS)]
+        items = (b'{"rank":%d,"a":' % n + b'{"a":' * 990 + b"%d" % prices[n] + b"}" * 991 for n in [0, 1])
+        return whole(b"[%s]" % b",".join(items)), False
     if path.startswith("/large/"):
         return whole(large_list(is_new, path.split("/")[2])), False
     if path.startswith("/books/"):
@@ -155,6 +181,17 @@ assert report["noise"] == {"body[].at": 1}
 # With no id and no key, the changed item isn't recognized, but every other one is.
 report = run(["/large/sku"], 1, "--rules", "rules")
 assert sorted(causes(report)) == [("body[]", "added", 1), ("body[]", "missing", 1)], causes(report)
+
+for path, place, was, now in [
+    ("/ranking", "body[].offer.price", "0", "-1"),
+    ("/deep-ranking", "body[]" + ".a" * 991, "5", "99"),
+    ("/feed", "body[].price", str(ITEMS // 4), "-1"),
+]:
+    report = run([path], 1)
+    assert causes(report) == [(place, "other_value", 1)], causes(report)
+    assert [report["groups"][0]["smallest"][side] for side in ["old", "new"]] == [was, now]
+
+assert run(["/large-ndjson"], 0)["matched"] == 1
 
 for path, line in [("/one-line", 0), ("/many-lines", ITEMS - 1)]:
     report = run([path], 1)
