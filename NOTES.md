@@ -1,29 +1,12 @@
 # Notes
 
 ## Open questions about the spec
-- **Should one item that moves excuse every move that it passes over?** Today it does, so if the first
-  item goes to the end, any order matches. The alternative is to check each pair of items, which
-  would report lists that are shuffled at random.
-- **How large may an answer be?** A body over 1 GiB is unanswered, so that one can't take all the
-  memory just by claiming to be large. The alternative is an option for the limit.
-- **Do trailers, and a byte-order mark before labeled JSON, count?** Today neither is compared, though
-  some clients would notice them.
-- **Should `Date` be left out?** Today it's compared like any header, so servers whose clocks differ
-  need `ignore headers.date`.
-- **Should `=`, `:` and `/` end a word?** Today they don't, so a time stays one word, and in
-  `at=1/price=5` it hides the price.
-- **What if one old body is JSON, and the other is text or binary?** The other may be JSON with a
-  `NaN` in it, so the new body has to equal one of the two, even if it's JSON itself.
-- **What if a line stops being UTF-8, or starts to be?** It's a line either way, so that's "another
-  value" and not another kind, and it's noise if it's in a word that varies.
-- **Is an error status an answer?** A 5xx, a 408 and a 429 count as failing to answer, so two
-  servers that are both down or both throttled never match. Any other status is an answer.
-- **How far does "there" reach?** Only to the same place in the same request. A field that varied in
-  one request, or in one item of a list, excuses nothing in another.
-- **What is "smallest"?** The example from the request whose two bodies, old and new, have the fewest
-  bytes, since that's the easiest to rerun and read. Then the shortest values, then the earliest line.
-- **What is a read?** GET and HEAD. A search sent by POST is refused, since nothing shows that it's
-  safe to send three times.
+- **May a new list have every item that either old list has?** Today it can't be longer than both. So
+  if a feed drops item 1 and adds item 3, and the new list has both, one is reported as only in the
+  new answer. The alternative is to let any item pass that an old list had.
+- **Should an `id` that only the new list shares with an old one pair them?** Today the old lists have
+  to share one, since ids may be made up for each answer. So a feed that has moved on entirely needs a
+  declared key, or its items count as replaced and their values as noise.
 
 ## Rules that must always hold
 1. A difference is only dismissed if the old server disagreed with itself at that place, or I said
@@ -40,17 +23,23 @@
 10. If a field's values only move between items with no key, no other value passes there.
 
 ## Other rules
+- Noise reaches only the same place in the same request. A field that varied in one request, or in one
+  item of a list, excuses nothing in another.
 - Noise excuses another value, but not another kind: a timestamp that's dropped, or is now a number,
   is reported. A status that varies excuses only the two statuses that were seen.
 - If the status really differs, that's the only difference reported for the request.
 - A cause is a place and a kind of change. The place leaves out list positions, keys, and names that
   are numbers or UUIDs. Groups that touch the most requests come first.
+- The smallest example is from the request whose two bodies, old and new, have the fewest bytes. Then
+  it's the one with the shortest values, and then the earliest line.
 - Numbers are compared by exact value, so 1 is 1.0 and nothing is rounded. The order of an object's
   members doesn't matter. A repeated name or header keeps all its values, in order.
 - Connection, Keep-Alive and Transfer-Encoding aren't compared, and Content-Length only for a HEAD.
+  Nor are trailers, or a byte-order mark before labeled JSON. `Date` is compared like any header.
+- A body over 1 GiB is no answer.
 - A body is JSON if it parses, and is labeled so or begins with `{` or `[`. JSON over 1,000 levels
   deep, or with half a surrogate pair in a name, is compared as plain text.
-- In both reports, a line's bytes that aren't UTF-8 are written as in `\xe9`.
+- A line is of one kind, UTF-8 or not. In both reports, bytes that aren't are written as in `\xe9`.
 - An empty body is one that's left out. If the old bodies are two of JSON, text and binary, a new one
   that equals neither is one difference, at `body`, and is shown beside the old one of its form.
 - Items that are paired by key still have to be in the same order. If the old server shuffles a
@@ -64,6 +53,7 @@
 - An ignored field is taken out first, so it can't serve as a key.
 - A rename stays within one object. If the old object already has the new name, both values are
   reported as a repeated name. If two renames or two keys apply to one place, the last wins.
+- A read is a GET or a HEAD. A search that's sent by POST is refused.
 - Redirects are compared and not followed. A failed call isn't retried, except that the HTTP client
   resends one that was lost on a connection that it had kept open.
 - An empty list of requests is an error, and so is any bad line. Nothing is sent in either case. A line

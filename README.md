@@ -91,6 +91,9 @@ gained, where there is one. It has limits: the new server can still give those v
 items, one value that really varies turns the check off for its field, and it doesn't look into a
 row or a list inside an item.
 
+A list's order counts, except within a stretch that the old server shuffles. An item that moves
+excuses every move that it passes over, so **one item that moves from end to end excuses any order**.
+
 ## What was seen only once
 
 A value that only one old answer has can't show whether it varies, so it excuses only itself. A
@@ -155,9 +158,12 @@ src/steady.stet has what follows from it.
 
 Proved of a match:
 - A request only matches if its three answers agree, all the way down. Wherever the new one equals
-  neither old one, either their parts agree, or the old ones differ there and the new one is of the
-  same kind as one of them. Nothing is missing from a place where both old ones have it.
-- So a single value that held steady and isn't ignored is in the new answer too, under its new name,
+  neither old one, either their parts agree, or the old ones differ there and all three are of one
+  kind. Nothing is missing from a place where both old ones have it.
+- If only one old value is of the new one's kind, or only one old body came with its status, the new
+  one agrees with that one as if it had held steady. So a single value that's reached by names alone
+  is one that the old server gave there, unless it gave two others of that kind.
+- A single value that held steady and isn't ignored is in the new answer too, under its new name,
   however much varies around it. That's for a value that's reached by names alone. Inside a list, it
   depends on the pairing, which isn't proved once anything in that list varies.
 - With no rules and a steady old server, the very same answer matches, and no other does.
@@ -168,9 +174,10 @@ Proved of a match:
   request's rules by `on`, are only tested.
 
 Proved of lists and lines:
-- Every item of the three lists is in exactly one row, and is compared with the others there. Equal
-  lists are paired item for item. If the old lists differ, which items belong together is only
-  tested, and so are `key` and pairing by `id`.
+- Every item of the three lists is in exactly one row, and a new item agrees with the old ones there,
+  or with one of them taken as steady. Equal lists are paired item for item. If the old lists differ,
+  which items belong together is only tested. So are `key`, pairing by `id`, comparing an item with
+  the one old item that has its key, and the check of values that only move between items.
 - A new list's length is within the two old lengths. If the list held steady, it has as many copies
   of each single value or line, even if it's `unordered`.
 - Unless it's `unordered`, no item that's in all three lists crosses a point at which both old lists
@@ -201,6 +208,7 @@ That an object's members are sorted, with no name twice, is checked whenever one
 
 Everything else is only tested: reading the list of requests, the headers and JSON, the list of noisy
 places, both reports, and whole runs against simulated servers that fail and against real ones. Slow
-models check the pairing, and renames, ignores, keys and noise together. The largest test has lists
-of 200,000 items, about 14 MB an answer, and takes several seconds and about 900 MB. The old server's
-two answers are only two samples, so a value that varies seldom can still be reported as a difference.
+models check the pairing, values that move, and renames, ignores, keys and noise together. The largest
+test has lists of 200,000 items, about 14 MB an answer, and takes several seconds and about 900 MB.
+The old server's two answers are only two samples, so a value that varies seldom can still be
+reported as a difference.
