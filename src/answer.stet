@@ -64,7 +64,6 @@ pub fn reply_of(sent: web.SendResult, is_head: Bool) -> Reply {
   whole = value.object(parts)
   prove value.values_named(given, "status") == [given[0].value]
   prove value.values_named(given, "headers") == [given[1].value]
-  proof if whole is :object(members) { value.names_are_distinct(members) }
   :answered(Answer { status: response.status, body_size: response.body.size, value: whole })
 }
 

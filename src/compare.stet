@@ -199,6 +199,8 @@ fn Walk.visit_items(edit self, first: [Value], new: [Value], second: [Value]) {
   }
 
   rows = pairing.pair(labels.first, labels.new, labels.second, has_keys: key is :fields(_))
+
+  // A new list that equals an old one is paired with it item for item, and so no row is reported.
   prove if new == first {
     every row in rows { row.new == row.first }
   }

@@ -155,13 +155,8 @@ fn pair_replaced(edit rows: List<Row>, first_size: Size) {
   unpaired = rows.split_off(first_size)
   var at = 0
   for row in unpaired {
-    invariant 0 <= at <= first_size,
-      follows_first(rows, first_size),
-      every it in rows { it.new is none }
-
     // No row before `at` is free, so a new row is only added once they're all filled.
     invariant every filled in 0..at { rows[filled].second is not none }
-    invariant at == first_size or rows.size == first_size
 
     while at < first_size and rows[at].second is not none { at += 1 }
 

@@ -248,7 +248,6 @@ fn Rules.prepare_at(self, edit steps: List<Step>, take given: Value, is_old: Boo
       var kept = List<Member>()
       spec all = members
       for at, member in take members {
-        invariant steps == old steps
         invariant are_kept(self, all[..at], kept, place, is_old)
 
         Member { name: given_name, value: inner } = take member

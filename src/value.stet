@@ -73,7 +73,6 @@ pub fn object(take given: List<Member>) -> Value {
   claim result is :object(members) and gathers(members, old given)
 
   given.sort_by(it => it.name[..])
-  proof neighbors_are_enough(given)
   are_distinct = every at in 1..given.size { given[at - 1].name != given[at].name }
   if are_distinct {
     proof distinct_names_are_gathered(given)

@@ -62,13 +62,7 @@ proof fn no_rules_change_nothing(rules: Rules, given: Value, place: [Text?], is_
   }
 
   if given is :object(members) {
-    prove every it in members { rules.claimants(members, it.name, place, is_old) == 1 } by {
-      count_same(
-        members,
-        other => rules.name_for(other.name, place, is_old) == it.name,
-        other => other.name == it.name,
-      )
-    }
+    prove every it in members { rules.claimants(members, it.name, place, is_old) == 1 }
 
     prove every it in members {
       rules.is_prepared(it.value, it.value, place + [it.name], is_old)

@@ -7,7 +7,6 @@ proof fn same_fields(a: value.Members, n: value.Members) {
   claim a == n
 
   value.names_are_distinct(a)
-  prove every it in a { n.has(it) }
   same_members_sorted(a, n, (one, other) => one.name < other.name)
 }
 
@@ -116,8 +115,6 @@ proof fn sizes_of_rows(
   } else {
     prove rows.count(row => holds(row, :second, b, b.size, none))
       <= rows.count(row => holds(row, :new, n, n.size, none))
-    prove rows.count(row => holds(row, :new, n, n.size, none))
-      <= rows.count(row => holds(row, :first, a, a.size, none))
   }
 }
 

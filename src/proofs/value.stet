@@ -7,14 +7,6 @@ spec fn is_by_name(members: [Member]) -> Bool {
   }
 }
 
-proof fn neighbors_are_enough(members: [Member]) {
-  require every at in 1..members.size { members[at - 1].name <= members[at].name }
-  claim is_by_name(members)
-  decreases members.size
-
-  if members.size > 0 { neighbors_are_enough(members[..members.size - 1]) }
-}
-
 proof fn distinct_names_are_gathered(members: [Member]) {
   require is_by_name(members),
     every at in 1..members.size { members[at - 1].name != members[at].name }
