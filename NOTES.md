@@ -1,16 +1,11 @@
 # Notes
 
 ## Open questions about the spec
-- **May a new list have every item that either old list has?** Today it can't be longer than both. So
-  if a feed drops item 1 and adds item 3, and the new list has both, one is reported as only in the
-  new answer. The alternative is to let any item pass that an old list had.
-- **Should an `id` that only the new list shares with an old one pair them?** Today the old lists have
-  to share one, since ids may be made up for each answer. So a feed that has moved on entirely needs a
-  declared key, or its items count as replaced and their values as noise.
+None.
 
 ## Rules that must always hold
 1. A difference is only dismissed if the old server disagreed with itself at that place, or I said
-   to ignore it.
+   to ignore it or to allow it.
 2. No item of a list is dropped or merged: two copies never pass for one.
 3. A request that either server failed to answer never counts as a match, and nor does a body that's
    known to be cut off.
@@ -20,7 +15,11 @@
 7. In a body that isn't JSON, a word that varies never excuses a change to a word that held steady.
 8. A new answer that equals either old answer, with its declared renames, matches.
 9. Outside a replaced item, a value that was seen only once excuses only itself.
-10. If a field's values only move between items with no key, no other value passes there.
+10. If a field's values only move between items with no key, no other value passes there, apart
+    from one that an `allow` lets through.
+11. An `allow` lets through only the change that it names, where it says. Any other change to a value
+    that held steady is still reported.
+12. No `allow` lets one item of a list stand for two, or makes an unanswered request match.
 
 ## Other rules
 - Noise reaches only the same place in the same request. A field that varied in one request, or in one
@@ -47,12 +46,20 @@
   has keeps its place in that one.
 - If the old server replaces an item between its two answers, the new one has to have an item for it.
   It may have both the dropped item and the added one, if that makes it no longer than an old list.
+- A new list can't be longer than both old ones, even if an old list had each of its items.
+- An `id` only pairs items if the old lists share one. So a feed that has moved on entirely needs a
+  declared key, or its items count as replaced and their values as noise.
 - The keys 7 and "7" are paired, so that the change of type is what's reported.
 - Items that share a key, or lack the declared one, are paired by what holds steady in them. If any two
   in an old list share one, the whole list counts as having no key when values that move are checked.
 - An ignored field is taken out first, so it can't serve as a key.
 - A rename stays within one object. If the old object already has the new name, both values are
   reported as a repeated name. If two renames or two keys apply to one place, the last wins.
+- `allow PATH CHANGE` lets through numbers `within` an amount, the `same time`, a `null left out` or
+  the server's `own address`, wherever two values are compared. The report counts what it let through.
+- Two old values that differ only as allowed held steady, and the new one has to pass against one.
+- Keys that pass by an `allow` are paired, but never by `within`. Values that are counted pass if each
+  can be given its own partner.
 - A read is a GET or a HEAD. A search that's sent by POST is refused.
 - Redirects are compared and not followed. A failed call isn't retried, except that the HTTP client
   resends one that was lost on a connection that it had kept open.
