@@ -27,6 +27,8 @@ pub data Findings {
   differences: List<Difference> = [],
   // The general paths at which the old server disagreed with itself.
   noisy_places: Set<Text> = Set(),
+  // Those at which a new value passed only because of an `allow`.
+  allowed_places: Set<Text> = Set(),
 }
 
 // The answers have been through `Rules.prepare`.
@@ -79,6 +81,16 @@ fn Walk.visit(edit self, first: read Value?, new: read Value?, second: read Valu
     return
   }
 
+  leeway = @rules.leeway(@steps)
+  held_steady = first == second or leeway.joins(first, second)
+  if held_steady and (new == first or new == second) { return }
+  if (held_steady or verdict is :real(_))
+      and (leeway.lets(first, new) or leeway.lets(second, new)) {
+    @record_allowed()
+    if not held_steady { @record_noise() }
+    return
+  }
+
   if verdict is :real(_) and seen_once(first, new, second) is some(seen) {
     if @visit_alone(seen, new) { @record_noise() }
     return
@@ -86,11 +98,12 @@ fn Walk.visit(edit self, first: read Value?, new: read Value?, second: read Valu
 
   match verdict {
     :same => {}
+    :noise if held_steady => @record(:other_value, first?.show(), new?.show())
     :noise => @record_noise()
     :real(change) => {
       shows_second = first is none or (change is :other_value and kind_of(first) != kind_of(new))
       was = if shows_second { second?.show() } else { first?.show() }
-      @record(change, was, new?.show(), first != second, agreed_sizes(first, new, second))
+      @record(change, was, new?.show(), not held_steady, agreed_sizes(first, new, second))
     }
   }
 }
@@ -372,3 +385,5 @@ fn Walk.record(
 }
 
 fn Walk.record_noise(edit self) { @findings.noisy_places.add(path.general(@steps)) }
+
+fn Walk.record_allowed(edit self) { @findings.allowed_places.add(path.general(@steps)) }

@@ -12,6 +12,7 @@ data Report is Json {
   groups: List<GroupEntry>,
   failures: List<FailureEntry>,
   noise: Map<Text, Int>,
+  allowed: Map<Text, Int>,
 }
 
 data GroupEntry {
@@ -49,10 +50,15 @@ pub fn text(tally: Tally) -> Text {
       reason: failure.reason,
       lines: failed.map(request => request.line),
     }),
-    noise: Map.of(tally.noise.keys().sorted(), place => (place, tally.noise[place])),
+    noise: by_place(tally.noise),
+    allowed: by_place(tally.allowed),
   }
 
   json.pretty(json.encode(entries)) + "\n"
+}
+
+fn by_place(counts: Map<Text, Int>) -> Map<Text, Int> {
+  Map.of(counts.keys().sorted(), place => (place, counts[place]))
 }
 
 fn group_entry(group: Group) -> GroupEntry {

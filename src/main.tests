@@ -208,7 +208,8 @@ test "the report can be JSON" {
           "smallest": \{"line": 1, "request": "GET /a", "path": "body.n", "old": "\\"x\\"", "new": null\}
         \}],
         "failures": [\{"server": "new", "reason": "status 502", "lines": [3]\}],
-        "noise": \{"body.at": 2\}
+        "noise": \{"body.at": 2\},
+        "allowed": \{\}
       \}
       """)
   })
@@ -391,6 +392,46 @@ test "nor do keys or ignoring everything make it an answer" {
     write_file("rules", "on /top\nkey body by\n")
     refused = oldnew("/top\n", "--rules rules")
     expect refused.exit_code == 2 and refused.stdout == "" and refused.stderr.contains("rules:2")
+  })
+}
+
+test "both reports say what a rule let through" {
+  with_servers(() => {
+    write_file("rules", "allow body.total within 0.005\non /b\nallow body.rates[] within 1\n")
+    Peers.serve("/a", `{"total":26.400000000000002}`, `{"total":26.4}`)
+    expect oldnew("/a", "--rules rules") == CommandResult {
+      stdout: """
+        1 request: 1 matched, 0 differed, 0 unanswered
+        Matched: 1 with status 200
+
+        Allowed, where a rule let a change through
+          body.total, in 1 request
+
+        """,
+    }
+
+    // A request is counted once for each place, even if it differs elsewhere.
+    Peers.serve(
+      "/b",
+      `{"total":1,"rates":[1,5],"at":NOW,"n":1}`,
+      `{"total":1.001,"rates":[2,6],"at":NOW,"n":2}`,
+    )
+    run = oldnew("/a\n/b", "--rules rules")
+    expect run.exit_code == 1 and run.stdout.ends_with("""
+      Noise, where the old server disagreed with itself
+        body.at, in 1 request
+
+      Allowed, where a rule let a change through
+        body.rates[], in 1 request
+        body.total, in 2 requests
+
+      """)
+
+    expect oldnew("/a\n/b", "--rules rules --json").stdout
+      .words()
+      .list()
+      .join("")
+      .ends_with(`"noise":{"body.at":1},"allowed":{"body.rates[]":1,"body.total":2}}`)
   })
 }
 

@@ -15,13 +15,8 @@ pub fn text(tally: Tally) -> Text {
     lines.push("    {count_of_requests(failed.size)}, first {located(failed[0])}")
   }
 
-  if not tally.noise.is_empty() {
-    lines.append(["", "Noise, where the old server disagreed with itself"])
-  }
-
-  for place in tally.noise.keys().sorted() {
-    lines.push("  {place}, in {count_of_requests(tally.noise[place])}")
-  }
+  lines.append(place_lines("Noise, where the old server disagreed with itself", tally.noise))
+  lines.append(place_lines("Allowed, where a rule let a change through", tally.allowed))
 
   // Much of this came from the servers, and mustn't be able to steer a terminal.
   lines.map(line => printf.replace_control_chars(line) + "\n").join("")
@@ -63,6 +58,16 @@ fn group_lines(number: Int, group: Group, tally: Tally) -> List<Text> {
       and not difference.did_vary
       and tally.noise.has(cause.place) {
     lines.push("   The old server held steady here, though this field varied elsewhere.")
+  }
+
+  lines
+}
+
+fn place_lines(heading: Str, counts: Map<Text, Int>) -> List<Text> {
+  if counts.is_empty() { return [] }
+  var lines: List<Text> = ["", heading]
+  for place in counts.keys().sorted() {
+    lines.push("  {place}, in {count_of_requests(counts[place])}")
   }
 
   lines

@@ -1,7 +1,9 @@
 // What the user has declared about the answers. README.md describes the file.
 import scan
 import ./keys { Field }
+import ./leeway { Leeway }
 import ./lines
+import ./number { Number }
 import ./path { Step, place_of }
 import ./pattern { Pattern }
 import ./value { Member, Value }
@@ -11,12 +13,15 @@ part proofs/rules
 // All the rules of a file, each with the route of the requests that it's for.
 pub type Rulebook { entries: List<(Pattern, Rule)> = [] }
 
-// The rules for one request.
-pub type Rules { list: List<Rule> = [] }
+// The rules for one request. Each `allow` is kept apart from the rest, since those are looked up
+// wherever two values differ.
+pub type Rules { list: List<Rule> = [], allows: List<Rule> = [] }
 
 data Rule { place: Pattern, action: Action }
 
-type Action = ignore | rename(to: Text) | key(List<Field>) | unordered
+type Action = ignore | rename(to: Text) | key(List<Field>) | unordered | allow(Allowance)
+
+type Allowance = within(Number)
 
 pub fn parse(text: Str) -> Rulebook {
   var book = Rulebook {}, route = pattern.for_route("/**")
@@ -40,8 +45,8 @@ const letters = ascii_set_where(c => c is 'a'..='z')
 fn parse_rule(text: Str) -> Rule {
   var input = scan.new(text)
   verb = input.eat_word(letters)
-  if verb is not ("ignore" | "rename" | "key" | "unordered") {
-    fail input.error("a rule has to begin with ignore, rename, key, unordered or on")
+  if verb is not ("ignore" | "rename" | "key" | "unordered" | "allow") {
+    fail input.error("a rule has to begin with ignore, rename, key, unordered, allow or on")
   }
 
   _ = input.skip_to_token()
@@ -50,6 +55,7 @@ fn parse_rule(text: Str) -> Rule {
     "rename" => parse_rename(edit input, place)
     "key" => parse_key(edit input)
     "unordered" => Action.unordered
+    "allow" => Action.allow(parse_allowance(edit input, place))
     else => Action.ignore
   }
 
@@ -83,10 +89,27 @@ fn parse_key(edit input: scan.Scanner) -> Action {
   :key(fields)
 }
 
+fn parse_allowance(edit input: scan.Scanner, place: Pattern) -> Allowance {
+  if place[0] == :name("status") { fail input.error("no change to the status can be allowed") }
+  is_apart = input.peek_byte() is some(' ' | '\t')
+  match input.eat_chars_while(_ => is_apart).words().list() {
+    ["within", amount] if is_amount(amount) => :within(number.of(amount))
+    else => fail input.error("expected a path and a change, as in: allow body.total within 0.005")
+  }
+}
+
+fn is_amount(word: Str) -> Bool {
+  word.split_n('.', 2).all(part => not part.is_empty() and part.bytes.all(byte => byte.is_digit()))
+}
+
 pub fn Rulebook.empty() -> Rulebook { Rulebook {} }
 
 pub fn Rulebook.rules_for(self, target: Str) -> Rules {
-  Rules { list: @entries.filter(it => pattern.matches_route(it.0, target)).map(it => it.1) }
+  all = @entries.filter(it => pattern.matches_route(it.0, target)).map(it => it.1)
+  Rules {
+    list: all.filter(rule => rule.action is not :allow(_)),
+    allows: all.filter(rule => rule.action is :allow(_)),
+  }
 }
 
 pub spec fn Rules.says_ignore(self, place: [Text?]) -> Bool {
@@ -131,6 +154,20 @@ pub fn Rules.key(self, steps: [Step]) -> List<Field>? {
   }
 
   none
+}
+
+// Several may apply to one place. Of two amounts, the last one wins.
+pub fn Rules.leeway(self, steps: [Step]) -> Leeway {
+  var found = Leeway {}
+  for rule in @allows {
+    :allow(allowance) = rule.action else continue
+    if not pattern.matches(rule.place, steps) { continue }
+    match allowance {
+      :within(amount) => found.amount = amount
+    }
+  }
+
+  found
 }
 
 fn Rules.new_name(self, steps: [Step]) -> Str? {

@@ -50,6 +50,18 @@ test "a mistake is reported with its line" {
     "key body.a",
     "key body.a by x,",
     "unordered body.a by x",
+    "allow body.total",
+    "allow body.total within",
+    "allow body.total within -1",
+    "allow body.total within 1%",
+    "allow body.total within 1e3",
+    "allow body.total within .5",
+    "allow body.total within 5.",
+    "allow body.total within 1.2.3",
+    "allow body.total within 1 2",
+    "allow body[]within 1",
+    "allow status within 4",
+    "allow status.** within 4",
   )
   expect parse("# a comment\n{line}") fails lines.Mistake { line: 2, .. }
 }

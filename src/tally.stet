@@ -12,6 +12,8 @@ pub type Tally {
   pub readonly failures: Map<Failure, List<Request>> = Map(),
   // For each general path, the number of requests in which the old server varied there.
   pub readonly noise: Map<Text, Int> = Map(),
+  // And the number in which a new value passed there only because of an `allow`.
+  pub readonly allowed: Map<Text, Int> = Map(),
 }
 
 // `count` is of differences, and `lines` are those of the requests that had any.
@@ -41,11 +43,13 @@ pub fn Tally.add(edit self, request: Request, outcome: Outcome) {
     :matched(comparison) => {
       @matched += 1
       @matched_by_status.increment(comparison.status)
-      add_noise(edit @noise, comparison)
+      count_places(edit @noise, comparison.findings.noisy_places)
+      count_places(edit @allowed, comparison.findings.allowed_places)
     }
     :differed(comparison) => {
       @differed += 1
-      add_noise(edit @noise, comparison)
+      count_places(edit @noise, comparison.findings.noisy_places)
+      count_places(edit @allowed, comparison.findings.allowed_places)
       spec before = @groups
       for at, difference in comparison.findings.differences {
         invariant are_added(
@@ -121,8 +125,8 @@ spec fn value_sizes(example: Example) -> Int {
   (example.difference.was else "").size + (example.difference.now else "").size
 }
 
-fn add_noise(edit noise: Map<Text, Int>, comparison: Comparison) {
-  for place in comparison.findings.noisy_places { noise.increment(place) }
+fn count_places(edit counts: Map<Text, Int>, places: Set<Text>) {
+  for place in places { counts.increment(place) }
 }
 
 fn add_example(edit groups: Map<Cause, Group>, take example: Example) {

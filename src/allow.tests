@@ -1,0 +1,107 @@
+// What `allow` rules let through, and what they don't.
+import web
+import ./answer
+import ./outcome
+import ./report
+import ./rules
+import ./servers { Replies }
+
+fn json(body: Str) -> web.SendResult {
+  web.reply(200, body, [("Content-Type", "application/json")])
+}
+
+// Returns a line for each difference, then for each noisy place, and then for each allowed one.
+fn found_in(declared: Str, sent: [web.SendResult]) -> List<Text> {
+  [first, new, second] = sent.map(it => answer.reply_of(it, false)) else panic("three answers")
+  :matched(comparison) | :differed(comparison) = outcome.outcome_of(
+    Replies { first, new, second },
+    rules.parse(declared).rules_for("/"),
+  ) else return ["unanswered"]
+
+  findings = comparison.findings
+  findings.differences.map(it => {
+    "{it.path}: {report.describe(it.cause.change)}, {it.was else "-"} > {it.now else "-"}"
+  })
+    + findings.noisy_places.map(place => "noise {place}").sorted()
+    + findings.allowed_places.map(place => "allowed {place}").sorted()
+}
+
+fn found(declared: Str, first: Str, new: Str, second: Str) -> List<Text> {
+  found_in(declared, [json(first), json(new), json(second)])
+}
+
+fn found_when_steady(declared: Str, steady: Str, new: Str) -> List<Text> {
+  found(declared, steady, new, steady)
+}
+
+// An empty value is one that's left out.
+fn with_field(name: Str, given: Str) -> Text {
+  if given.is_empty() { `{}` } else { "\{\"{name}\":{given}\}" }
+}
+
+fn totals(first: Str, new: Str, second: Str) -> List<Text> {
+  [a, n, b] = [first, new, second].map(it => with_field("total", it)) else panic("three answers")
+  found("allow body.total within 0.005", a, n, b)
+}
+
+test totals {
+  "26.400000000000002", "26.4", "26.400000000000002" => ["allowed body.total"]
+  "1", "1.005", "1"                                  => ["allowed body.total"]
+  "1", "0.995", "1"                                  => ["allowed body.total"]
+  "1", "1.0", "1"                                    => []
+  "1", "1.0051", "1"                                 => ["body.total: another value, 1 > 1.0051"]
+  "1", `"1"`, "1"                                    => [`body.total: a number became a string, 1 > "1"`]
+  `"1"`, `"1.001"`, `"1"`                            => [`body.total: another value, "1" > "1.001"`]
+  "0", "", "0"                                       => ["body.total: missing from the new answer, 0 > -"]
+}
+
+test "numbers aren't rounded to floats" {
+  expect totals("9007199254740993", "9007199254740992", "9007199254740993")
+    == ["body.total: another value, 9007199254740993 > 9007199254740992"]
+}
+
+test "old values that differ only as allowed held steady" {
+  expect totals("10.001", "99", "10.002") == ["body.total: another value, 10.001 > 99"]
+  expect totals("10.001", each("10.007", "9.996"), "10.002") == ["allowed body.total"]
+  expect totals("10.001", each("10.001", "10.002"), "10.002") == []
+  expect totals("10", each("99", "10.001"), "20") == ["noise body.total"]
+}
+
+test "an allow holds for a value that was seen only once" {
+  other = each("", "null", `"10"`)
+  (first, second) = each((other, "10"), ("10", other))
+  expect totals(first, "10.001", second) == ["noise body.total", "allowed body.total"]
+  expect totals(first, "10.006", second) == ["body.total: another value, 10 > 10.006"]
+}
+
+test "an allow reaches just the places that its path names" {
+  expect found_when_steady("allow body.total within 0.005", `{"tax":1}`, `{"tax":1.001}`)
+    == ["body.tax: another value, 1 > 1.001"]
+  expect found_when_steady("allow body.a within 1", `{"a":[1]}`, `{"a":[2]}`)
+    == ["body.a[0]: another value, 1 > 2"]
+  expect found_when_steady("on /other\nallow body within 1", "1", "2")
+    == ["body: another value, 1 > 2"]
+  expect found_when_steady("allow body within 1", "1", "2") == ["allowed body"]
+}
+
+test "an allow uses the new names, the last amount wins, and an ignore comes first" {
+  (was, now) = (`{"a":1}`, `{"a":3}`)
+  expect found_when_steady("allow body.b within 2\nrename body.a to b", was, `{"b":3}`)
+    == ["allowed body.b"]
+  expect found_when_steady("allow body.a within 1\nallow body.* within 2", was, now)
+    == ["allowed body.a"]
+  expect found_when_steady("allow body.* within 2\nallow body.a within 1", was, now)
+    == ["body.a: another value, 1 > 3"]
+  expect found_when_steady("ignore body.a\nallow body.a within 2", was, now) == []
+}
+
+test "a number in a header or in plain text isn't a JSON number" {
+  (was, now) = (web.reply(200, "1", [("Age", "1")]), web.reply(200, "2", [("Age", "2")]))
+  expect found_in("allow body.** within 5\nallow headers.age within 5", [was, now, was])
+    == [`body[0]: another value, "1" > "2"`, `headers.age: another value, "1" > "2"`]
+}
+
+test "no allow makes an answer of a failure" {
+  expect found_in("allow body.** within 5", [json("1"), web.reply(500), json("1")])
+    == ["unanswered"]
+}
