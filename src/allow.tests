@@ -105,3 +105,35 @@ test "no allow makes an answer of a failure" {
   expect found_in("allow body.** within 5", [json("1"), web.reply(500), json("1")])
     == ["unanswered"]
 }
+
+fn placed(first: Str, new: Str, second: Str) -> List<Text> {
+  [a, n, b] =
+    [first, new, second].map(it => with_field("placed", "\"{it}\"")) else panic("three answers")
+  found("allow body.placed same time", a, n, b)
+}
+
+test "a time may be spelled another way, but has to be the very same instant" {
+  was = "2026-03-01T00:30:00Z"
+  second = each(was, "2026-03-01T01:30:00+01:00")
+  expect placed(was, "2026-02-28 23:30:00.000-01:00", second) == ["allowed body.placed"]
+
+  other = each(
+    "2026-03-01T00:30:00+01:00",
+    "2026-03-01T00:30:00.0000000001Z",
+    "2026-03-01T00:30:00",
+    "2026-02-29T00:30:00Z",
+  )
+  expect placed(was, other, second) == ["body.placed: another value, \"{was}\" > \"{other}\""]
+}
+
+test "two strings that aren't times aren't the same time" {
+  expect placed("soon", "later", "soon") == [`body.placed: another value, "soon" > "later"`]
+}
+
+test "a header may have a time" {
+  [was, now] = ["2026-03-01T00:30:00Z", "2026-03-01 00:30:00+00:00"].map(at => {
+    web.reply(200, "", [("X-At", at[..])])
+  }) else panic("two answers")
+
+  expect found_in("allow headers.X-At same time", [was, now, was]) == ["allowed headers.x-at"]
+}

@@ -1,16 +1,24 @@
 // The changes that `allow` rules let through at one place.
+import ./instant { Instant }
 import ./number { Number }
 import ./value { Value }
 
-pub data Leeway { amount: read Number? = none }
+pub data Leeway { amount: read Number? = none, same_time: Bool = false }
 
 // Returns whether `now` is another value than `was`, and differs from it only as allowed.
 pub fn Leeway.lets(self, was: read Value?, now: read Value?) -> Bool {
   match (was, now) {
     (some(:scalar(:number, a)), some(:scalar(:number, n))) =>
       a != n and @amount is some(amount) and number.of(a).is_within(number.of(n), amount)
+    (some(:scalar(:string, a)), some(:scalar(:string, n))) =>
+      a != n and @instant_in(a) is some(moment) and @instant_in(n) == moment
     else => false
   }
+}
+
+// `quoted` is a string as it's spelled in JSON, where nothing in a time needs an escape.
+fn Leeway.instant_in(self, quoted: Str) -> Instant? {
+  if @same_time { instant.parse(quoted[1..quoted.size - 1]) } else { none }
 }
 
 // Returns whether two old values differ, but only as allowed, so that they count as steady.

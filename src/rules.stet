@@ -21,7 +21,7 @@ data Rule { place: Pattern, action: Action }
 
 type Action = ignore | rename(to: Text) | key(List<Field>) | unordered | allow(Allowance)
 
-type Allowance = within(Number)
+type Allowance = within(Number) | same_time
 
 pub fn parse(text: Str) -> Rulebook {
   var book = Rulebook {}, route = pattern.for_route("/**")
@@ -94,6 +94,7 @@ fn parse_allowance(edit input: scan.Scanner, place: Pattern) -> Allowance {
   is_apart = input.peek_byte() is some(' ' | '\t')
   match input.eat_chars_while(_ => is_apart).words().list() {
     ["within", amount] if is_amount(amount) => :within(number.of(amount))
+    ["same", "time"] => :same_time
     else => fail input.error("expected a path and a change, as in: allow body.total within 0.005")
   }
 }
@@ -164,6 +165,7 @@ pub fn Rules.leeway(self, steps: [Step]) -> Leeway {
     if not pattern.matches(rule.place, steps) { continue }
     match allowance {
       :within(amount) => found.amount = amount
+      :same_time => found.same_time = true
     }
   }
 
