@@ -137,3 +137,34 @@ test "a header may have a time" {
 
   expect found_in("allow headers.X-At same time", [was, now, was]) == ["allowed headers.x-at"]
 }
+
+fn nulls(first: Str, new: Str, second: Str) -> List<Text> {
+  found("allow body.** null left out", first, new, second)
+}
+
+test "a field may be null on one side and absent on the other, and nothing else" {
+  (was, now, expected) = each(
+    (`{"a":null}`, `{"a":5}`, "body.a: null became a number, null > 5"),
+    (`{"a":5}`, `{}`, "body.a: missing from the new answer, 5 > -"),
+    (`{"a":{"b":null}}`, `{}`, `body.a: missing from the new answer, {"b":null} > -`),
+    (`{"l":[1,null]}`, `{"l":[1]}`, "body.l[1]: missing from the new answer, null > -"),
+    ("[]", "[null]", "body[0]: only in the new answer, - > null"),
+    ("null", "", "body: missing from the new answer, null > -"),
+  )
+  expect nulls(was, now, was) == [expected]
+  expect nulls(`{"a":null,"b":1}`, `{"b":1,"c":null}`, `{"a":null,"b":1}`)
+    == ["allowed body.a", "allowed body.c"]
+  expect nulls(`[{"a":null}]`, `[{}]`, `[{"a":null}]`) == ["allowed body[].a"]
+}
+
+test "a null that the old server only sometimes leaves out held steady" {
+  (first, second) = each((`{"a":null}`, `{}`), (`{}`, `{"a":null}`))
+  expect nulls(first, each(first, second), second) == []
+  expect nulls(first, `{"a":5}`, second) == ["body.a: null became a number, null > 5"]
+}
+
+test "a null that was seen only once may be left out, and the other way round" {
+  (was, now) = each((`{"a":null}`, `{}`), (`{}`, `{"a":null}`))
+  (first, second) = each((was, `{"a":5}`), (`{"a":5}`, was))
+  expect nulls(first, now, second) == ["noise body.a", "allowed body.a"]
+}

@@ -3,7 +3,11 @@ import ./instant { Instant }
 import ./number { Number }
 import ./value { Value }
 
-pub data Leeway { amount: read Number? = none, same_time: Bool = false }
+pub data Leeway {
+  amount: read Number? = none,
+  same_time: Bool = false,
+  null_left_out: Bool = false,
+}
 
 // Returns whether `now` is another value than `was`, and differs from it only as allowed.
 pub fn Leeway.lets(self, was: read Value?, now: read Value?) -> Bool {
@@ -12,6 +16,7 @@ pub fn Leeway.lets(self, was: read Value?, now: read Value?) -> Bool {
       a != n and @amount is some(amount) and number.of(a).is_within(number.of(n), amount)
     (some(:scalar(:string, a)), some(:scalar(:string, n))) =>
       a != n and @instant_in(a) is some(moment) and @instant_in(n) == moment
+    (some(:scalar(:null, _)), none) | (none, some(:scalar(:null, _))) => @null_left_out
     else => false
   }
 }

@@ -21,7 +21,7 @@ data Rule { place: Pattern, action: Action }
 
 type Action = ignore | rename(to: Text) | key(List<Field>) | unordered | allow(Allowance)
 
-type Allowance = within(Number) | same_time
+type Allowance = within(Number) | same_time | null_left_out
 
 pub fn parse(text: Str) -> Rulebook {
   var book = Rulebook {}, route = pattern.for_route("/**")
@@ -95,6 +95,7 @@ fn parse_allowance(edit input: scan.Scanner, place: Pattern) -> Allowance {
   match input.eat_chars_while(_ => is_apart).words().list() {
     ["within", amount] if is_amount(amount) => :within(number.of(amount))
     ["same", "time"] => :same_time
+    ["null", "left", "out"] => :null_left_out
     else => fail input.error("expected a path and a change, as in: allow body.total within 0.005")
   }
 }
@@ -166,6 +167,8 @@ pub fn Rules.leeway(self, steps: [Step]) -> Leeway {
     match allowance {
       :within(amount) => found.amount = amount
       :same_time => found.same_time = true
+      // Neither an item of a list nor the body itself is a field within the body.
+      :null_left_out => found.null_left_out = steps is [:field("body"), .., :field(_)]
     }
   }
 

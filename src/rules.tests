@@ -61,6 +61,7 @@ test "a mistake is reported with its line" {
     "allow body.total within 1 2",
     "allow body[]within 1",
     "allow body.at same time 5s",
+    "allow body.coupon null",
     "allow status within 4",
     "allow status.** within 4",
   )
