@@ -3,7 +3,7 @@ import web
 import ./answer
 import ./outcome
 import ./report
-import ./rules
+import ./samples
 import ./servers { Replies }
 
 fn json(body: Str) -> web.SendResult {
@@ -15,7 +15,7 @@ fn found_in(declared: Str, sent: [web.SendResult]) -> List<Text> {
   [first, new, second] = sent.map(it => answer.reply_of(it, false)) else panic("three answers")
   :matched(comparison) | :differed(comparison) = outcome.outcome_of(
     Replies { first, new, second },
-    rules.parse(declared).rules_for("/"),
+    samples.rulebook(declared).rules_for("/"),
   ) else return ["unanswered"]
 
   findings = comparison.findings
@@ -167,4 +167,32 @@ test "a null that was seen only once may be left out, and the other way round" {
   (was, now) = each((`{"a":null}`, `{}`), (`{}`, `{"a":null}`))
   (first, second) = each((was, `{"a":5}`), (`{"a":5}`, was))
   expect nulls(first, now, second) == ["noise body.a", "allowed body.a"]
+}
+
+fn addressed(text: Str) -> Text {
+  text.replace("OLD", "http://old:1").replace("NEW", "http://new:2")
+}
+
+fn links(first: Str, new: Str, second: Str) -> List<Text> {
+  [a, n, b] = [first, new, second].map(it => with_field("links", "\"{addressed(it)}\""))
+    else panic("three answers")
+  found("allow body.** own address\nallow body.links same time", a, n, b).map(it => it.cut(',').0)
+}
+
+test links {
+  "<OLD/a>, <OLD/b>", "<NEW/a>, <NEW/b>", "<OLD/a>, <OLD/b>" => ["allowed body.links"]
+  "<OLD/a>, <OLD/b>", "<NEW/a>, <NEW/c>", "<OLD/a>, <OLD/b>" => ["body.links: another value"]
+  "<OLD/a>, <OLD/b>", "<NEW/a>, <OLD/b>", "<OLD/a>, <OLD/b>" => ["body.links: another value"]
+  "OLD0/b", "NEW0/b", "OLD0/b"                               => ["body.links: another value"]
+  "OLD/b", "OLD/b", "OLD/b"                                  => []
+  "NEW/b", "OLD/b", "NEW/b"                                  => ["body.links: another value"]
+  "NEW/b", "NEW/c", "OLD/b"                                  => ["body.links: another value"]
+  `OLD \ud800`, `NEW \ud800`, `OLD \ud800`                   => ["allowed body.links"]
+  `OLD \ud800`, `NEW \ud801`, `OLD \ud800`                   => ["body.links: another value"]
+}
+
+test "an address in plain text isn't changed" {
+  (was, now) = (addressed("OLD/b"), addressed("NEW/b"))
+  expect found_when_steady("allow body.** own address", was, now)
+    == ["body[0]: another value, \"{was}\" > \"{now}\""]
 }

@@ -127,7 +127,7 @@ test "shuffled items are recognized by the fields that hold steady" {
 fn differing_paths(declared: Str, steady: Value, new: Value) -> List<Text> {
   was = value.object([Member { name: "body", value: steady }])
   now = value.object([Member { name: "body", value: new }])
-  compare(was, now, was, rules.parse(declared).rules_for("/")).differences.map(it => it.path)
+  compare(was, now, was, samples.rulebook(declared).rules_for("/")).differences.map(it => it.path)
 }
 
 fn paths_by_rules(declared: Str, steady: Str, new: Str) -> List<Text> {
@@ -334,7 +334,7 @@ test "whichever items come and go, each that has a key is compared with itself" 
   for edit list in lists { rng.shuffle(edit list) }
   [a, n, b] = lists.map(it => parsed("\{\"body\":[{it.join(",")}]\}")) else panic("three answers")
   differences =
-    compare(a, n, b, rules.parse("unordered body\n{declared}").rules_for("/")).differences
+    compare(a, n, b, samples.rulebook("unordered body\n{declared}").rules_for("/")).differences
 
   // The items that come and go have only so many places between them.
   sizes = lists.map(it => it.size)

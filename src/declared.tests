@@ -5,7 +5,7 @@ import random
 import web
 import ./answer
 import ./outcome
-import ./rules
+import ./samples
 import ./servers { Replies }
 
 // Fields are named by their positions, so the same names recur at every depth.
@@ -145,7 +145,7 @@ fn expect_as_modeled(fields: [Field], seed: u64) {
   // No rule's meaning depends on its line, and the last one is for another request.
   var lines = model.declared.keys()
   model.rng.shuffle(edit lines)
-  book = rules.parse("on /books/*\n{lines.join("\n")}\non /books\nignore body")
+  book = samples.rulebook("on /books/*\n{lines.join("\n")}\non /books\nignore body")
 
   found = outcome.outcome_of(replies, book.rules_for("/books/1"))
   expect (found is :matched(_)) == model.differing.is_empty()

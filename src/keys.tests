@@ -5,7 +5,6 @@ import web
 import ./answer
 import ./compare { Cause, Difference }
 import ./outcome
-import ./rules
 import ./samples { Digit }
 import ./servers { Replies }
 
@@ -76,7 +75,7 @@ test "however a list is laid out and shuffled, it matches just if its steady val
 
   order_rule = if is_unordered { "unordered body" } else { "" }
   key_rule = if has_shared_key { "key body by type" } else { "" }
-  declared = rules.parse("{order_rule}\n{key_rule}").rules_for("/")
+  declared = samples.rulebook("{order_rule}\n{key_rule}").rules_for("/")
   found = outcome.outcome_of(Replies { first: a, new: n, second: b }, declared)
   expect (found is :matched(_)) == (slip is :nothing)
 }
@@ -113,7 +112,7 @@ fn Ranking.reply(self, prices: [Price], at: Int) -> answer.Reply {
 
 fn Ranking.differences(self, first: [Price], new: [Price], second: [Price]) -> List<Difference> {
   replies = Replies { first: @reply(first, 1), new: @reply(new, 2), second: @reply(second, 3) }
-  declared = rules.parse(each("", "unordered body", "key body by code")).rules_for("/")
+  declared = samples.rulebook(each("", "unordered body", "key body by code")).rules_for("/")
   :differed(comparison) = outcome.outcome_of(replies, declared) else return []
   comparison.findings.differences
 }

@@ -1,4 +1,5 @@
 // The changes that `allow` rules let through at one place.
+import ./addresses { Addresses }
 import ./instant { Instant }
 import ./number { Number }
 import ./value { Value }
@@ -7,6 +8,7 @@ pub data Leeway {
   amount: read Number? = none,
   same_time: Bool = false,
   null_left_out: Bool = false,
+  addresses: read Addresses? = none,
 }
 
 // Returns whether `now` is another value than `was`, and differs from it only as allowed.
@@ -15,10 +17,14 @@ pub fn Leeway.lets(self, was: read Value?, now: read Value?) -> Bool {
     (some(:scalar(:number, a)), some(:scalar(:number, n))) =>
       a != n and @amount is some(amount) and number.of(a).is_within(number.of(n), amount)
     (some(:scalar(:string, a)), some(:scalar(:string, n))) =>
-      a != n and @instant_in(a) is some(moment) and @instant_in(n) == moment
+      a != n and (@is_same_time(a, n) or (@addresses is some(both) and both.change(a) == n))
     (some(:scalar(:null, _)), none) | (none, some(:scalar(:null, _))) => @null_left_out
     else => false
   }
+}
+
+fn Leeway.is_same_time(self, was: Str, now: Str) -> Bool {
+  @instant_in(was) is some(moment) and @instant_in(now) == moment
 }
 
 // `quoted` is a string as it's spelled in JSON, where nothing in a time needs an escape.

@@ -10,6 +10,7 @@ import settings
 import system
 import tasks
 import web
+import ./addresses { Addresses }
 import ./answer
 import ./json_report
 import ./lines
@@ -34,7 +35,7 @@ data Options {
   requests: cli.FileOrDash,  // a line such as "GET /books" for each request
   old_url: cli.Setting,      // the old server's address
   new_url: cli.Setting,      // the new server's address
-  rules: cli.File?,          // what to ignore, what was renamed and how to pair list items
+  rules: cli.File?,          // what to ignore or allow, what was renamed and how to pair items
   headers: List<Text>,       // a header for every request, as in "Accept: application/json"
   jobs: Jobs = 1,            // how many requests to work on at once
   timeout: Duration = 10s,   // the time limit for each call
@@ -106,10 +107,10 @@ fn read_requests(file: cli.FileOrDash, both: Servers) -> List<Request> {
   list
 }
 
-fn read_rules(given: cli.File?) -> Rulebook {
+fn read_rules(given: cli.File?, own: Addresses) -> Rulebook {
   file = given else return Rulebook.empty()
   text = io.read_text(file.path()) catch e { fail Trouble { message: "{e}" } }
-  rules.parse(text) catch mistake { fail trouble_in(file.text(), mistake) }
+  rules.parse(text, own) catch mistake { fail trouble_in(file.text(), mistake) }
 }
 
 // Each outcome is added as it comes, so that only the answers in flight are held in memory.
@@ -169,7 +170,7 @@ fn on_another_thread<R: Copy + Owned>(work: pure fn() -> R) -> R {
 fn run(options: Options) -> u8 {
   // The list and the rules are checked before anything is sent, and then the whole list is run.
   claim before check_all(list, _, book, _) {
-    read_requests returned list and any read_rules(_) returned given { identical(given, book) }
+    read_requests returned list and any read_rules(_, _) returned given { identical(given, book) }
   }
 
   claim never uses web.Client.send except [check_all]
@@ -181,7 +182,7 @@ fn run(options: Options) -> u8 {
   }
 
   both = connect(options)
-  book = read_rules(options.rules)
+  book = read_rules(options.rules, addresses.of(options.old_url.text(), options.new_url.text()))
   list = read_requests(options.requests, both)
 
   // The report says which calls failed, so the client needn't log them.

@@ -435,6 +435,59 @@ test "both reports say what a rule let through" {
   })
 }
 
+// Each server redirects to a page of its own.
+shared type Redirects { addresses: Map<Text, Text> = Map() }
+
+Redirects is Peers {
+  fn respond(edit self, request: PeerRequest) -> FakeResponse {
+    FakeResponse { status: 302, headers: [("Location", "{@addresses[request.peer]}/b")] }
+  }
+}
+
+fn Redirects.serve(edit self, name: Str, address: Str) { @addresses[name] = address }
+
+test "a server's own address is the one that was given for it" with Peers = Redirects {} {
+  with_servers(() => {
+    for name in ["old", "new"] { Peers.serve(name, peer_address(name)) }
+    expect oldnew("/a").exit_code == 1
+
+    write_file("rules", "allow headers.location own address\n")
+    servers =
+      "--old {peer_address("old")}{each("", "/")} --new {peer_address("new")}{each("", "/")}"
+    run = run_command("{servers} --rules rules -", input: "/a")
+    expect run.exit_code == 0
+      and run.stdout.ends_with("through\n  headers.location, in 1 request\n")
+  })
+}
+
+test "a server that's down is unanswered, whatever is allowed" {
+  with_servers(() => {
+    for name in ["old", "new"] { set_peer(name, :down) }
+    write_file(
+      "rules",
+      """
+        allow body.total within 0.005
+        allow body.**.at same time
+        allow body.** null left out
+        on /orders/*
+        allow headers.Location own address
+        allow body."a b"[] within 2
+        """,
+    )
+    run = oldnew("/orders/1\n", "--rules rules")
+    expect run.exit_code == 3 and not run.stdout.contains("Allowed")
+    expect run.stdout.starts_with("1 request: 0 matched, 0 differed, 1 unanswered\n\nUnanswered\n")
+
+    write_file("rules", "allow body.** within 0\n")
+    expect oldnew("/orders/1\n", "--rules rules --json").stdout
+      .ends_with("  \"noise\": \{\},\n  \"allowed\": \{\}\n\}\n")
+
+    write_file("rules", "allow body.coupon null left out\nallow body.total within -1\n")
+    refused = oldnew("/orders/1\n", "--rules rules")
+    expect refused.exit_code == 2 and refused.stdout == "" and refused.stderr.contains("rules:2")
+  })
+}
+
 // The proofs end at the tally, and don't follow it from one job to the next. The tests from here on
 // follow each request all the way to the reports and the exit code.
 data Printed is json.Json {

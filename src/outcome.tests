@@ -16,7 +16,7 @@ fn outcome(
     second: answer.reply_of(second, false),
   }
 
-  outcome_of(replies, rules.parse(declared).rules_for("/"))
+  outcome_of(replies, samples.rulebook(declared).rules_for("/"))
 }
 
 test "the same refusal is a match, but the same breakdown isn't" {

@@ -1,5 +1,6 @@
 // What the user has declared about the answers. README.md describes the file.
 import scan
+import ./addresses { Addresses }
 import ./keys { Field }
 import ./leeway { Leeway }
 import ./lines
@@ -21,9 +22,9 @@ data Rule { place: Pattern, action: Action }
 
 type Action = ignore | rename(to: Text) | key(List<Field>) | unordered | allow(Allowance)
 
-type Allowance = within(Number) | same_time | null_left_out
+type Allowance = within(Number) | same_time | null_left_out | own_address(Addresses)
 
-pub fn parse(text: Str) -> Rulebook {
+pub fn parse(text: Str, servers: Addresses) -> Rulebook {
   var book = Rulebook {}, route = pattern.for_route("/**")
   for line in lines.entries(text) {
     match line.text.words().list() {
@@ -31,7 +32,7 @@ pub fn parse(text: Str) -> Rulebook {
         route = pattern.for_route(given)
       ["on", ..] => fail line.mistake("expected a path with no query, as in: on /books/*")
       else => {
-        rule = parse_rule(line.text) catch e { fail line.mistake(e.message) }
+        rule = parse_rule(line.text, servers) catch e { fail line.mistake(e.message) }
         book.entries.push((route, rule))
       }
     }
@@ -42,7 +43,7 @@ pub fn parse(text: Str) -> Rulebook {
 
 const letters = ascii_set_where(c => c is 'a'..='z')
 
-fn parse_rule(text: Str) -> Rule {
+fn parse_rule(text: Str, servers: Addresses) -> Rule {
   var input = scan.new(text)
   verb = input.eat_word(letters)
   if verb is not ("ignore" | "rename" | "key" | "unordered" | "allow") {
@@ -55,7 +56,7 @@ fn parse_rule(text: Str) -> Rule {
     "rename" => parse_rename(edit input, place)
     "key" => parse_key(edit input)
     "unordered" => Action.unordered
-    "allow" => Action.allow(parse_allowance(edit input, place))
+    "allow" => Action.allow(parse_allowance(edit input, place, servers))
     else => Action.ignore
   }
 
@@ -89,13 +90,14 @@ fn parse_key(edit input: scan.Scanner) -> Action {
   :key(fields)
 }
 
-fn parse_allowance(edit input: scan.Scanner, place: Pattern) -> Allowance {
+fn parse_allowance(edit input: scan.Scanner, place: Pattern, servers: Addresses) -> Allowance {
   if place[0] == :name("status") { fail input.error("no change to the status can be allowed") }
   is_apart = input.peek_byte() is some(' ' | '\t')
   match input.eat_chars_while(_ => is_apart).words().list() {
     ["within", amount] if is_amount(amount) => :within(number.of(amount))
     ["same", "time"] => :same_time
     ["null", "left", "out"] => :null_left_out
+    ["own", "address"] => :own_address(servers)
     else => fail input.error("expected a path and a change, as in: allow body.total within 0.005")
   }
 }
@@ -167,6 +169,7 @@ pub fn Rules.leeway(self, steps: [Step]) -> Leeway {
     match allowance {
       :within(amount) => found.amount = amount
       :same_time => found.same_time = true
+      :own_address(servers) => found.addresses = servers
       // Neither an item of a list nor the body itself is a field within the body.
       :null_left_out => found.null_left_out = steps is [:field("body"), .., :field(_)]
     }

@@ -1,7 +1,8 @@
 import ./samples { parsed }
 
 fn prepared(text: Str, body: Str, target: Str = "/") -> Text {
-  answer = parse(text).rules_for(target).prepare(parsed("\{\"body\":{body}\}"), is_old: true)
+  answer =
+    samples.rulebook(text).rules_for(target).prepare(parsed("\{\"body\":{body}\}"), is_old: true)
   answer.show().trim_prefix(`{"body":`).trim_suffix("}")
 }
 
@@ -62,8 +63,9 @@ test "a mistake is reported with its line" {
     "allow body[]within 1",
     "allow body.at same time 5s",
     "allow body.coupon null",
+    "allow body.link own addresses",
     "allow status within 4",
     "allow status.** within 4",
   )
-  expect parse("# a comment\n{line}") fails lines.Mistake { line: 2, .. }
+  expect samples.rulebook("# a comment\n{line}") fails lines.Mistake { line: 2, .. }
 }

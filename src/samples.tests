@@ -1,7 +1,13 @@
 // Values for the tests of several modules.
+import ./addresses
+import ./rules { Rulebook }
 import ./value { Value }
 
 pub fn parsed(source: Str) -> Value { value.from_json(source) else panic("not JSON: {source}") }
+
+pub fn rulebook(text: Str) -> Rulebook {
+  rules.parse(text, addresses.of("http://old:1", "http://new:2"))
+}
 
 // Generated JSON. It has few names and numbers, so that two samples often overlap.
 pub type Sample = null | number(Digit) | list(List<Sample>) | object(List<(Name, Sample)>)
