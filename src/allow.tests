@@ -196,3 +196,79 @@ test "an address in plain text isn't changed" {
   expect found_when_steady("allow body.** own address", was, now)
     == ["body[0]: another value, \"{was}\" > \"{now}\""]
 }
+
+test "within never pairs two different keys" {
+  declared = "allow body.** within 1\n{each("", "unordered body", "key body by id")}"
+  expect found_when_steady(declared, `[{"id":1,"v":1}]`, `[{"id":2,"v":1}]`) == [
+    `body[id=1]: missing from the new answer, {"id":1,"v":1} > -`,
+    `body[id=2]: only in the new answer, - > {"id":2,"v":1}`,
+  ]
+}
+
+// Each word is an item's key and its value, as in "a=1". An empty key is one that's left out.
+fn keyed(name: Str, words: Str) -> Text {
+  items = words.words().map(word => {
+    (key, given) = word.cut('=')
+    spelled = addressed(key)
+      .replace("ZULU", "2026-03-01T10:00:00Z")
+      .replace("PARIS", "2026-03-01T11:00:00+01:00")
+      .replace("OTHER", "2026-03-01T11:00:00Z")
+    member = match key {
+      "" => ""
+      "null" => "\"{name}\":null,"
+      else => "\"{name}\":\"{spelled}\","
+    }
+
+    "\{{member}\"v\":{given else "0"}\}"
+  })
+
+  "[{items.join(",")}]"
+}
+
+const all_but_numbers =
+  "allow body.** same time\nallow body.** own address\nallow body.** null left out\n"
+
+fn by_key(first: Str, new: Str, second: Str, declared: Str = "") -> List<Text> {
+  [a, n, b] = [first, new, second].map(it => keyed("at", it)) else panic("three answers")
+  found("{all_but_numbers}key body by at\n{declared}", a, n, b)
+}
+
+test "keys that pass are paired, and shown as the old server gave them" {
+  (was, now, shown) = each(
+    ("ZULU", "PARIS", "2026-03-01T10:00:00Z"),
+    ("OLD/a", "NEW/a", "http://old:1/a"),
+    ("null", "", "null"),
+  )
+  expect by_key("{was}=1", "{now}=2", "{was}=1")
+    == ["body[at={shown}].v: another value, 1 > 2", "allowed body[].at"]
+}
+
+test "so are ids, even if the old server spells them in two ways" {
+  [a, n, b] = ["ZULU=1 OTHER=2", "OTHER=2 ZULU=9", "OTHER=2 PARIS=1"].map(it => keyed("id", it))
+    else panic("three answers")
+  expect found(all_but_numbers, a, n, b)
+    == ["body[id=2026-03-01T10:00:00Z].v: another value, 1 > 9", "noise body"]
+}
+
+test "a key that has its old address still pairs, and so do two that become one" {
+  steady = "OLD/a=1 OLD/b=2 NEW/b=3"
+  expect by_key(steady, "NEW/b=3 NEW/b=2 OLD/a=1", steady, "unordered body")
+    == ["allowed body[].at"]
+  expect by_key("NEW/a", "OLD/a", "NEW/a").size == 2
+}
+
+test "keys that pass keep their order and their number" {
+  steady = "ZULU OLD/a"
+  expect by_key(steady, "NEW/a PARIS", steady) == [
+    "body: another order, at=2026-03-01T10:00:00Z; at=http://old:1/a > at=http://new:2/a; at=2026-03-01T11:00:00+01:00",
+    "allowed body[].at",
+  ]
+  expect by_key(steady, "PARIS ZULU OLD/a", steady) is [extra]
+    and extra.starts_with("body[at=2026-03-01T11:00:00+01:00]: the new answer has more copies")
+}
+
+test "items with no key are recognized despite a time, an address or a null" {
+  steady = keyed("at", "ZULU=1 OLD/a=1 null=1 OLD/b=1")
+  new = keyed("at", "OLD/b=1 =1 NEW/a=1 PARIS=1")
+  expect found_when_steady("{all_but_numbers}unordered body", steady, new) == ["allowed body[].at"]
+}

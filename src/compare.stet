@@ -7,6 +7,7 @@ import ./order { Positions, Sighting }
 import ./pairing { Column, Label, Row }
 import ./path { Step, place_of }
 import ./rules { Rules }
+import ./stand_ins { StandIns }
 import ./value { Member, Members, Value, kind_of, member }
 import ./words
 
@@ -198,19 +199,8 @@ fn Walk.visit_items(edit self, first: [Value], new: [Value], second: [Value]) {
   spec place = place_of(@steps)
   found_before = @findings.differences.size
   is_unordered = @rules.is_unordered(@steps)
-  key: Key = if @rules.key(@steps) is some(fields) {
-    :fields(fields)
-  } else {
-    keys.choose(first, new, second, is_unordered)
-  }
-
-  tiebreak = key.tiebreak(first, second)
-  labels = Labels {
-    first: key.labels(first, tiebreak),
-    new: key.labels(new, tiebreak),
-    second: key.labels(second, tiebreak),
-  }
-
+  Labeling { key, has_own_keys, shown, adjusted } = @label(first, new, second, is_unordered)
+  labels = adjusted else shown
   rows = pairing.pair(labels.first, labels.new, labels.second, has_keys: key is :fields(_))
 
   // A new list that equals an old one is paired with it item for item, and so no row is reported.
@@ -232,9 +222,9 @@ fn Walk.visit_items(edit self, first: [Value], new: [Value], second: [Value]) {
     }
 
     namesake = if key is :fields(_) { labels.namesake_in(row) } else { none }
-    (index, label) =
-      labels.of(if namesake is some(:second) { Row { second: row.second } } else { row })
-    @steps.push(if key is :fields(_) { :key(label.key) } else { :index(index) })
+    named = if namesake is some(:second) { Row { second: row.second } } else { row }
+    (index, label) = labels.of(named)
+    @steps.push(if key is :fields(_) { :key(shown.of(named).1.key) } else { :index(index) })
     prove place_of(@steps) == place + [none]
     (a, n, b) = (item_at(first, row.first), item_at(new, row.new), item_at(second, row.second))
     verdict = judge(a, n, b)
@@ -254,13 +244,56 @@ fn Walk.visit_items(edit self, first: [Value], new: [Value], second: [Value]) {
   }
 
   is_old_list = new == first or new == second
-  if not is_unordered { @check_order(rows, labels, key, is_old_list) }
+  if not is_unordered { @check_order(rows, labels, shown, key, is_old_list) }
 
   // Unless each item has a key of its own, the pairing was a guess, and may have hidden a change.
-  is_guess = first != second and (key is not :fields(_) or tiebreak is not none)
+  is_guess = first != second and not has_own_keys
   if is_guess and not is_old_list and @findings.differences.size == found_before {
     @check_moved_values(first, new, second)
   }
+}
+
+// `shown` has the labels of the items as they are. If an `allow` may apply inside them, they're
+// paired by those in `adjusted`.
+type Labeling { key: Key, has_own_keys: Bool, shown: Labels, adjusted: Labels? }
+
+fn Walk.label(self, first: [Value], new: [Value], second: [Value], is_unordered: Bool) -> Labeling {
+  alike: StandIns? = if @rules.may_allow_inside(@steps) {
+    stand_ins.of(first, new, second, @rules, @steps)
+  } else {
+    none
+  }
+
+  (a, b) = if alike is some(made) { (made.first[..], made.second[..]) } else { (first, second) }
+  key: Key = if @rules.key(@steps) is some(fields) {
+    :fields(fields)
+  } else {
+    keys.choose(a, b, keys.all_have_ids(first, new, second), is_unordered)
+  }
+
+  tiebreak = key.tiebreak(a, b)
+  shown = Labels {
+    first: key.labels(first, tiebreak),
+    new: key.labels(new, tiebreak),
+    second: key.labels(second, tiebreak),
+  }
+
+  var adjusted: Labels? = none
+  if alike is some(made) and key is not :position {
+    adjusted = Labels {
+      first: with_contents(key.labels(made.first, tiebreak), shown.first),
+      new: with_contents(key.labels(made.new, tiebreak), shown.new),
+      second: with_contents(key.labels(made.second, tiebreak), shown.second),
+    }
+  }
+
+  Labeling { key, has_own_keys: key is :fields(_) and tiebreak is none, shown, adjusted }
+}
+
+// Items that really are equal are still paired first.
+fn with_contents(take labels: List<Label>, shown: [Label]) -> List<Label> {
+  for at, edit label in labels { label.content = shown[at].content }
+  labels
 }
 
 fn Walk.check_moved_values(edit self, first: [Value], new: [Value], second: [Value]) {
@@ -326,7 +359,14 @@ fn Labels.keys_in_all(self) -> Set<Str> {
 
 fn keys_in(labels: [Label]) -> Set<Str> { Set.of(labels.map(label => label.key[..])) }
 
-fn Walk.check_order(edit self, rows: [Row], labels: Labels, key: Key, is_old_list: Bool) {
+fn Walk.check_order(
+  edit self,
+  rows: [Row],
+  labels: Labels,
+  shown: Labels,
+  key: Key,
+  is_old_list: Bool,
+) {
   proved require pairing.follows_first(rows, labels.first.size)
   claim goes_on(old self, self)
   claim if found_none(old self, self) {
@@ -351,7 +391,7 @@ fn Walk.check_order(edit self, rows: [Row], labels: Labels, key: Key, is_old_lis
     and (order.is_broken_beside(labels.sightings(rows, :first, :second))
       or order.is_broken_beside(labels.sightings(rows, :second, :first)))
   if order.is_broken(stayed) or order.is_broken(all) or is_misplaced {
-    @record(:other_order, listed(labels.first, key), listed(labels.new, key))
+    @record(:other_order, listed(shown.first, key), listed(shown.new, key))
   } else if order.varies(stayed) {
     @record_noise()
   }

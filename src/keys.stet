@@ -13,8 +13,8 @@ pub type Key =
 pub type Field = List<Text>
 
 // This is for a list that has no declared key.
-pub fn choose(first: [Value], new: [Value], second: [Value], is_unordered: Bool) -> Key {
-  if have_lasting_ids(first, new, second) { return :fields([["id"]]) }
+pub fn choose(first: [Value], second: [Value], have_ids: Bool, is_unordered: Bool) -> Key {
+  if have_ids and ids_last(first, second) { return :fields([["id"]]) }
   if is_unordered { return :steady(steady_parts.learn(first, second)) }
   if first == second { return :position }
 
@@ -25,9 +25,12 @@ pub fn choose(first: [Value], new: [Value], second: [Value], is_unordered: Bool)
   :position
 }
 
+pub fn all_have_ids(first: [Value], new: [Value], second: [Value]) -> Bool {
+  [first, new, second].all(items => items.all(item => has_id(item)))
+}
+
 // An id that's made up afresh for each answer identifies nothing.
-fn have_lasting_ids(first: [Value], new: [Value], second: [Value]) -> Bool {
-  if not [first, new, second].all(items => items.all(item => has_id(item))) { return false }
+fn ids_last(first: [Value], second: [Value]) -> Bool {
   first.is_empty() or second.is_empty() or shared_values(first, second, ["id"]) > 0
 }
 

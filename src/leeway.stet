@@ -23,6 +23,12 @@ pub fn Leeway.lets(self, was: read Value?, now: read Value?) -> Bool {
   }
 }
 
+// Spells alike all the strings that name one instant, if that's allowed. No string has this escape.
+pub fn Leeway.plain_spelling(self, quoted: Str) -> Text {
+  moment = @instant_in(quoted) else return quoted
+  "\"\\T{moment.seconds}.{moment.fraction}\""
+}
+
 fn Leeway.is_same_time(self, was: Str, now: Str) -> Bool {
   @instant_in(was) is some(moment) and @instant_in(now) == moment
 }

@@ -178,6 +178,13 @@ pub fn Rules.leeway(self, steps: [Step]) -> Leeway {
   found
 }
 
+// If this is false, no `allow` applies to anything inside the value that `steps` lead to.
+pub fn Rules.may_allow_inside(self, steps: [Step]) -> Bool {
+  @allows.any(rule => {
+    any size in 1..=rule.place.size { pattern.matches(rule.place[..size], steps) }
+  })
+}
+
 fn Rules.new_name(self, steps: [Step]) -> Str? {
   claim result == said_name(@list, place_of(steps))
 
