@@ -16,6 +16,9 @@ fn spelled(url: Str) -> Text {
   quoted[1..quoted.size - 1]
 }
 
+// Returns how many bytes longer each change makes a string.
+pub fn Addresses.growth(self) -> Int { @of_new.size - @of_old.size }
+
 pub fn Addresses.change(self, quoted: Str) -> Text {
   var out = "", copied = 0, from = 0
   while quoted.bytes[from..].find_bytes(@of_old) is some(offset) {

@@ -17,15 +17,15 @@ pub fn Leeway.lets(self, was: read Value?, now: read Value?) -> Bool {
     (some(:scalar(:number, a)), some(:scalar(:number, n))) =>
       a != n and @amount is some(amount) and number.of(a).is_within(number.of(n), amount)
     (some(:scalar(:string, a)), some(:scalar(:string, n))) =>
-      a != n and (@is_same_time(a, n) or (@addresses is some(both) and both.change(a) == n))
+      a != n and (@is_same_time(a, n) or @readdressed(a) == n)
     (some(:scalar(:null, _)), none) | (none, some(:scalar(:null, _))) => @null_left_out
     else => false
   }
 }
 
 // Spells alike all the strings that name one instant, if that's allowed. No string has this escape.
-pub fn Leeway.plain_spelling(self, quoted: Str) -> Text {
-  moment = @instant_in(quoted) else return quoted
+pub fn Leeway.plain_spelling(self, spelling: Str) -> Text {
+  moment = @instant_in(spelling) else return spelling
   "\"\\T{moment.seconds}.{moment.fraction}\""
 }
 
@@ -33,9 +33,14 @@ fn Leeway.is_same_time(self, was: Str, now: Str) -> Bool {
   @instant_in(was) is some(moment) and @instant_in(now) == moment
 }
 
-// `quoted` is a string as it's spelled in JSON, where nothing in a time needs an escape.
-fn Leeway.instant_in(self, quoted: Str) -> Instant? {
-  if @same_time { instant.parse(quoted[1..quoted.size - 1]) } else { none }
+// Nothing in a time needs an escape in JSON.
+fn Leeway.instant_in(self, spelling: Str) -> Instant? {
+  if not @same_time { return none }
+  instant.parse(try spelling.strip_prefix("\"")?.strip_suffix("\""))
+}
+
+pub fn Leeway.readdressed(self, spelling: Str) -> Text {
+  if @addresses is some(both) { both.change(spelling) } else { spelling }
 }
 
 // Returns whether two old values differ, but only as allowed, so that they count as steady.

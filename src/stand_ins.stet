@@ -64,8 +64,8 @@ fn Maker.string(self, quoted: Str) -> Text {
   // The new server may give an old string as it was, or changed. And if the new address begins with
   // the old one, the changed string may be another of the old ones.
   var spelling = leeway.plain_spelling(quoted)
-  while leeway.addresses is some(both) and @links.has(spelling) {
-    changed = both.change(spelling)
+  while @links.has(spelling) {
+    changed = leeway.readdressed(spelling)
     if changed == spelling { break }
     spelling = changed
   }
