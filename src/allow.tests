@@ -272,3 +272,93 @@ test "items with no key are recognized despite a time, an address or a null" {
   new = keyed("at", "OLD/b=1 =1 NEW/a=1 PARIS=1")
   expect found_when_steady("{all_but_numbers}unordered body", steady, new) == ["allowed body[].at"]
 }
+
+fn counted(first: Str, new: Str, second: Str) -> List<Text> {
+  found("unordered body\nallow body[] within 0.01", first, new, second)
+}
+
+test "each value of an unordered list needs a partner of its own" {
+  expect counted("[1,1,2]", "[2.001,1.001,0.999]", "[1,1,2]") == ["allowed body[]"]
+  expect counted("[1,1.01]", "[1.01,1.02]", "[1,1.01]") == ["allowed body[]"]
+  expect counted("[1,1.01]", "[1.01,1]", "[1,1.01]") == []
+  expect counted("[1,2,3]", "[3.001,2.001]", "[1,2,3]")
+    == ["body[0]: missing from the new answer, 1 > -", "allowed body[]"]
+  expect counted("[1,1,2]", "[2.001,1.001,2.002]", "[1,1,2]") == [
+    "body[1]: the new answer has fewer copies of an item, 1 > -",
+    "body[2]: the new answer has more copies of an item, - > 2.002",
+    "allowed body[]",
+  ]
+}
+
+test "values that the old server shuffles and only changes as allowed held steady" {
+  (first, second) = ("[10.001,20.001]", "[20.002,10.002]")
+  expect counted(first, "[20.012,9.991]", second) == ["allowed body[]"]
+  expect counted(first, "[20.001,10.002]", second) == []
+
+  declared = "allow body[] within 0.01\n{each("", "unordered body")}"
+  expect found(declared, first, "[20.001,99]", second).first_items(2) == [
+    "body[0]: missing from the new answer, 10.001 > -",
+    "body[1]: only in the new answer, - > 99",
+  ]
+}
+
+test "a shuffle is seen even if each value is close to the next" {
+  (first, second) = ("[1,2,3,4]", "[4,3,2,1]")
+  expect found("allow body[] within 1", first, "[3.5,1.5,2.5,0.5]", second)
+    == ["noise body", "allowed body[]"]
+  expect found("allow body[] within 1", first, "[99,2,3,4]", second)
+    .has("body[0]: only in the new answer, - > 99")
+}
+
+test "two noisy numbers that happen to be close aren't taken for a move" {
+  expect found("allow body[] within 0.01", "[1,5,9]", "[2,3,4]", "[7,8,1.001]") == ["noise body[]"]
+}
+
+test "an extra copy can't stand for a replaced value, though it's rounded" {
+  expect counted("[1,5]", "[1.001,7]", "[1,6]") == ["noise body[]", "allowed body[]"]
+  expect counted("[1,5]", "[1.001,1.001]", "[1,6]")
+    .has("body[1]: the new answer has more copies of an item, - > 1.001")
+}
+
+test "a list that moves on keeps its order when it's rounded" {
+  (declared, first, second) = ("allow body[] within 0.005", "[0,1.004,1,3]", "[1.004,1,3,4]")
+  expect found(declared, first, "[1,1,3,4]", second) == ["noise body[]", "allowed body[]"]
+  expect found(declared, first, "[1,3.001,1,4]", second)[0]
+    == "body: another order, 0; 1.004; 1; 3 > 1; 3.001; 1; 4"
+}
+
+test "times and links are counted too" {
+  was = addressed(`["2026-03-01T10:00:00Z","OLD/a","NEW/a",{"n":1},null]`)
+  now = addressed(`[null,{"n":1},"NEW/a","NEW/a","2026-03-01 10:00:00Z"]`)
+  declared = "{all_but_numbers}unordered body"
+  expect found_when_steady(declared, was, now) == ["allowed body[]"]
+  expect found_when_steady(declared, was, now.replace("null,", ""))
+    == ["body[4]: missing from the new answer, null > -", "allowed body[]"]
+  expect found_when_steady(declared, now, was).first_items(2) == [
+    addressed(`body[3]: the new answer has fewer copies of an item, "NEW/a" > -`),
+    addressed(`body[1]: only in the new answer, - > "OLD/a"`),
+  ]
+}
+
+type Small = Int where 0 <= it <= 6
+type Smalls = List<(Small, Small)> where it.size <= 6
+
+test "an unordered list of numbers matches just if it does when both are sorted" (
+  pairs: Smalls,
+  amount: samples.Digit,
+) {
+  (was, now) = (pairs.map(it => it.0), pairs.map(it => it.1))
+  (old_sorted, new_sorted) = (was.sorted(), now.sorted())
+  lines = found(
+    "unordered body\nallow body[] within {amount}",
+    "{was}",
+    "{now}",
+    "{each(was, old_sorted)}",
+  )
+
+  if every at in 0..pairs.size { (old_sorted[at] - new_sorted[at]).abs() <= amount } {
+    expect lines == if old_sorted == new_sorted { [] } else { ["allowed body[]"] }
+  } else {
+    expect lines.any(it => it.starts_with("body["))
+  }
+}

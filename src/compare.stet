@@ -258,17 +258,21 @@ fn Walk.visit_items(edit self, first: [Value], new: [Value], second: [Value]) {
 type Labeling { key: Key, has_own_keys: Bool, shown: Labels, adjusted: Labels? }
 
 fn Walk.label(self, first: [Value], new: [Value], second: [Value], is_unordered: Bool) -> Labeling {
-  alike: StandIns? = if @rules.may_allow_inside(@steps) {
+  declared = @rules.key(@steps)
+  have_ids = declared is none and keys.all_have_ids(first, new, second)
+  needs_stand_ins = @rules.may_allow_inside(@steps)
+    and (declared is not none or have_ids or is_unordered or first != second)
+  alike: StandIns? = if needs_stand_ins {
     stand_ins.of(first, new, second, @rules, @steps)
   } else {
     none
   }
 
   (a, b) = if alike is some(made) { (made.first[..], made.second[..]) } else { (first, second) }
-  key: Key = if @rules.key(@steps) is some(fields) {
+  key: Key = if declared is some(fields) {
     :fields(fields)
   } else {
-    keys.choose(a, b, keys.all_have_ids(first, new, second), is_unordered)
+    keys.choose(a, b, have_ids, is_unordered or alike?.is_shuffled == true)
   }
 
   tiebreak = key.tiebreak(a, b)
@@ -280,20 +284,20 @@ fn Walk.label(self, first: [Value], new: [Value], second: [Value], is_unordered:
 
   var adjusted: Labels? = none
   if alike is some(made) and key is not :position {
-    adjusted = Labels {
-      first: with_contents(key.labels(made.first, tiebreak), shown.first),
-      new: with_contents(key.labels(made.new, tiebreak), shown.new),
-      second: with_contents(key.labels(made.second, tiebreak), shown.second),
+    var labels = Labels {
+      first: made.labels(:first, shown.first, key, tiebreak),
+      new: made.labels(:new, shown.new, key, tiebreak),
+      second: made.labels(:second, shown.second, key, tiebreak),
     }
+
+    // However the partners were found, equal lists are paired item for item.
+    if second == first { labels.second = labels.first }
+    if new == second { labels.new = labels.second }
+    if new == first { labels.new = labels.first }
+    adjusted = labels
   }
 
   Labeling { key, has_own_keys: key is :fields(_) and tiebreak is none, shown, adjusted }
-}
-
-// Items that really are equal are still paired first.
-fn with_contents(take labels: List<Label>, shown: [Label]) -> List<Label> {
-  for at, edit label in labels { label.content = shown[at].content }
-  labels
 }
 
 fn Walk.check_moved_values(edit self, first: [Value], new: [Value], second: [Value]) {

@@ -84,16 +84,18 @@ pub fn Key.labels(self, items: [Value], tiebreak: SteadyParts?) -> List<Label> {
     return items.map(_ => Label { key: "", likeness: "", content: "" })
   }
 
-  items.map(item => {
-    key = @text(item)
-    likeness = if tiebreak is some(parts) {
-      "{key} {parts.digest_of(item)}"
-    } else {
-      "{digest(item)}"
-    }
+  items.map(item => @label(item, tiebreak))
+}
 
-    Label { key, likeness, content: item.show() }
-  })
+pub fn Key.label(self, item: Value, tiebreak: SteadyParts?) -> Label {
+  key = @text(item)
+  likeness = if tiebreak is some(parts) {
+    "{key} {parts.digest_of(item)}"
+  } else {
+    "{digest(item)}"
+  }
+
+  Label { key, likeness, content: item.show() }
 }
 
 fn Key.texts(self, items: [Value]) -> List<Text> { items.map(item => @text(item)) }

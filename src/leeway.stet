@@ -11,6 +11,10 @@ pub data Leeway {
   addresses: read Addresses? = none,
 }
 
+pub fn Leeway.is_empty(self) -> Bool {
+  @amount is none and not @same_time and not @null_left_out and @addresses is none
+}
+
 // Returns whether `now` is another value than `was`, and differs from it only as allowed.
 pub fn Leeway.lets(self, was: read Value?, now: read Value?) -> Bool {
   match (was, now) {

@@ -1,17 +1,131 @@
 // Makes copies of a list's items in which what differs only as allowed is the same, so that it has
 // no say in how they're paired. It's still the items themselves that are compared and shown.
+import ./keys { Key }
+import ./leeway { Leeway }
+import ./number { Number }
+import ./pairing { Column, Label, Row }
+import ./partners { Single }
 import ./path { Step }
 import ./rules { Rules }
+import ./steady_parts { SteadyParts }
 import ./value { Member, Value }
 
-pub data StandIns { first: List<Value>, new: List<Value>, second: List<Value> }
+pub type StandIns {
+  pub readonly first: List<Value>,
+  pub readonly new: List<Value>,
+  pub readonly second: List<Value>,
+  // The rest is only filled in if an `allow` applies to the items themselves. These are the rows of
+  // those that are single values.
+  singles: List<Row> = [],
+  // For each item that's a number, the least of a run of them with no gap wider than is allowed.
+  least_near: Map<Text, Text> = Map(),
+  pub readonly is_shuffled: Bool = false,
+}
 
 // `steps` lead to the list. Numbers are left as they are, so `within` never pairs two keys.
 pub fn of(first: [Value], new: [Value], second: [Value], rules: Rules, steps: [Step]) -> StandIns {
   var maker = Maker { rules, steps: copy steps }
   for item in first { maker.add_links(item) }
   for item in second { maker.add_links(item) }
-  StandIns { first: maker.items(first), new: maker.items(new), second: maker.items(second) }
+  var made = StandIns {
+    first: maker.items(first),
+    new: maker.items(new),
+    second: maker.items(second),
+  }
+
+  leeway = rules.leeway(steps + [Step.index(0)])
+  if leeway.is_empty() { return made }
+  if leeway.amount is some(amount) { made.least_near = runs_in([first, new, second], amount) }
+  is_ordered = not rules.is_unordered(steps)
+  singles = partners.find(
+    made.singles_in(first, made.first, is_ordered),
+    made.singles_in(new, made.new, is_ordered),
+    made.singles_in(second, made.second, is_ordered),
+    leeway,
+  )
+
+  // Some numbers that are only noise will be close by chance, so it takes all of a list to show a
+  // shuffle.
+  steady = singles.count(row => row.first is not none and row.second is not none)
+  made.is_shuffled = steady > steady_in_place(first, second, leeway)
+    and (steady == singles.count(row => row.first is not none)
+      or steady == singles.count(row => row.second is not none))
+  made.singles = singles
+  made
+}
+
+fn StandIns.singles_in(self, items: [Value], stand_ins: [Value], is_ordered: Bool) -> List<Single> {
+  var singles = List<Single>()
+  for at, item in items {
+    :scalar(_, spelling) = stand_ins[at] else continue
+    group: Str = @least_near.get(spelling) else spelling
+    singles.push(partners.single(at, item, if is_ordered { group } else { none }) else continue)
+  }
+
+  singles
+}
+
+fn steady_in_place(first: [Value], second: [Value], leeway: Leeway) -> Int {
+  var count = 0
+  for at, was in first {
+    later = second.get(at)
+    if was is :scalar(_, _) and (later == was or leeway.joins(was, later)) { count += 1 }
+  }
+
+  count
+}
+
+fn runs_in(lists: [[Value]], amount: Number) -> Map<Text, Text> {
+  var numbers = Map<Str, Number>()
+  for items in lists {
+    for item in items {
+      if item is :scalar(:number, spelling) {
+        _ = numbers.get_or_insert_by(spelling, () => number.of(spelling))
+      }
+    }
+  }
+
+  var sorted = numbers.entry_list(), least = Map<Text, Text>(), start = 0
+  sorted.sort_with((one, other) => one.value.is_below(other.value))
+  for at, it in sorted {
+    if at > 0 and it.value.exceeds(sorted[at - 1].value, amount) { start = at }
+    least[it.key] = sorted[start].key
+  }
+
+  least
+}
+
+// `shown` has the labels of one column's items, and this returns those to pair them by.
+pub fn StandIns.labels(
+  self,
+  column: Column,
+  shown: [Label],
+  key: Key,
+  tiebreak: SteadyParts?,
+) -> List<Label> {
+  items = match column {
+    :first => @first[..]
+    :new => @new[..]
+    :second => @second[..]
+  }
+
+  var labels = List.filled_by(shown.size, at => {
+    made = if items[at] is :scalar(:number, spelling) and @least_near.get(spelling) is some(least) {
+      key.label(:scalar(:number, least), tiebreak)
+    } else {
+      key.label(items[at], tiebreak)
+    }
+
+    // Items with the same content are paired first, so that's for those that really are equal.
+    Label { ..made, content: shown[at].content }
+  })
+
+  // But single values have been given their rows already.
+  for index, row in @singles {
+    if row.at(column) is some(at) { labels[at].content = "#{index}" }
+  }
+
+  labels
 }
 
 // `links` are the strings in the old lists that may have an address in them.
