@@ -362,3 +362,41 @@ test "an unordered list of numbers matches just if it does when both are sorted"
     expect lines.any(it => it.starts_with("body["))
   }
 }
+
+// Each word is a price, and "-" is one that's left out.
+fn ranking(prices: Str) -> Text {
+  var items = List<Text>()
+  for price in prices.words() {
+    items.push("\{\"rank\":{items.size}{if price == "-" { "" } else { ",\"price\":{price}" }}\}")
+  }
+
+  "[{items.join(",")}]"
+}
+
+fn ranked(first: Str, new: Str, second: Str) -> List<Text> {
+  declared = "allow body[].price within 0.01\nallow body[].price null left out"
+  found(declared, ranking(first), ranking(new), ranking(second))
+    .filter(it => it != "noise body[].price")
+}
+
+test "each value of a field whose values only move needs a partner of its own" {
+  second = each("6 5", "6.002 5.002")
+  expect ranked("5 6", "5.001 6.001", second) == ["allowed body[].price"]
+  expect ranked("5 6", "5.001 5.002", second)
+    == ["body[].price: another value, 6 > 5.002", "allowed body[].price"]
+  expect ranked("5 6", "99 6", second) == ["body[].price: another value, 5 > 99"]
+  expect ranked("5 6 7", "5 7 6", "6 7 5") == []
+  expect ranked("5 6", "98 99", "6 7") == []
+}
+
+test "values that pass where they are aren't taken to have moved" {
+  expect ranked("1 1.004", "0.99 0.991", "1.008 1.001") == ["allowed body[].price"]
+}
+
+test "a null that moves may be left out, but can't take the place of a value" {
+  expect ranked("null 5 6", "- 5 6", "6 null 5") == ["allowed body[].price"]
+  expect ranked("null -", "- -", "- null") == ["allowed body[].price"]
+  expect ranked("null 5 6", "null null 5", "6 - 5")
+    == ["body[].price: another value, 6 > -", "allowed body[].price"]
+  expect ranked("null [1]", "[1] [1]", "[1] null") == ["body[].price: another value, null > -"]
+}

@@ -303,11 +303,13 @@ fn Walk.label(self, first: [Value], new: [Value], second: [Value], is_unordered:
 fn Walk.check_moved_values(edit self, first: [Value], new: [Value], second: [Value]) {
   claim goes_on(old self, self)
 
+  // There's no telling which item it is, so the path has empty brackets.
+  checked = moved.check(first, new, second, @rules, @steps + [Step.key("")])
+  for steps in checked.allowed { @findings.allowed_places.add(path.general(steps)) }
+
   depth = @steps.size
-  for mismatch in moved.mismatches(first, new, second) {
-    // There's no telling which item it is, so the path has empty brackets.
-    @steps.push(:key(""))
-    @steps.extend(mismatch.steps)
+  for mismatch in checked.mismatches {
+    @steps.extend(mismatch.steps[depth..])
     @record(:other_value, mismatch.lost, mismatch.gained, did_vary: true)
     @steps.truncate(depth)
   }

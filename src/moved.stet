@@ -1,20 +1,32 @@
 // Checks the fields whose values the old server only moves between the items of a list. If the
 // items are paired wrongly, such a field looks like noise, so this doesn't pair them at all.
+import ./leeway { Leeway }
+import ./partners { Single }
 import ./path { Step }
+import ./rules { Rules }
 import ./value { Value }
 
-// `steps` lead from an item to the field. The values are as they're shown.
+// `steps` lead to the field. The values are as they're shown.
 pub data Mismatch { steps: List<Step>, lost: Text?, gained: Text? }
 
-// Returns each field that has the same single values in both old lists, each as many times, and
-// others in the new one.
-pub fn mismatches(first: [Value], new: [Value], second: [Value]) -> List<Mismatch> {
-  var items = Column(), steps = List<Step>(), found = List<Mismatch>()
+// `allowed` has the fields in which a value passed only because of an `allow`.
+pub data Checked { mismatches: List<Mismatch> = [], allowed: List<List<Step>> = [] }
+
+// Finds each field that has the same single values in both old lists, each as many times, and
+// others in the new one. `steps` lead to an item.
+pub fn check(
+  first: [Value],
+  new: [Value],
+  second: [Value],
+  rules: Rules,
+  take steps: List<Step>,
+) -> Checked {
+  var items = Column(), found = Checked {}
   for answer, list in [first, new, second] {
     for item in list { items.values[answer].push(item) }
   }
 
-  items.check_fields(edit steps, edit found)
+  items.check_fields(rules, edit steps, edit found)
   found
 }
 
@@ -23,18 +35,88 @@ type Column { values: [List<read Value>; 3] }
 
 fn Column.new() -> Column { Column { values: [[], [], []] } }
 
-fn Column.check_fields(self, edit steps: List<Step>, edit found: List<Mismatch>) {
+fn Column.check_fields(self, rules: Rules, edit steps: List<Step>, edit found: Checked) {
   for name, field in @fields() {
     steps.push(:field(name))
-    (first, new, second) = (field.singles(0), field.singles(1), field.singles(2))
-    if new != first and first.size == second.size and surplus(first, second) is none {
-      (lost, gained) = (surplus(first, new), surplus(new, first))
-      if lost is not none or gained is not none { found.push(Mismatch { steps, lost, gained }) }
+    leeway = rules.leeway(steps)
+    (lost, gained, was_allowed) = if leeway.is_empty() {
+      field.count_equals()
+    } else {
+      field.count_partners(leeway, self)
     }
 
-    field.check_fields(edit steps, edit found)
+    if lost is not none or gained is not none {
+      found.mismatches.push(Mismatch { steps, lost, gained })
+    }
+
+    if was_allowed { found.allowed.push(steps) }
+    field.check_fields(rules, edit steps, edit found)
     _ = steps.pop()
   }
+}
+
+// A value that was lost, one that was gained, and whether any passed only because of an `allow`.
+type Count = (Text?, Text?, Bool)
+
+fn Column.count_equals(self) -> Count {
+  (first, new, second) = (@singles(0), @singles(1), @singles(2))
+  if new == first or first.size != second.size or surplus(first, second) is not none {
+    return (none, none, false)
+  }
+
+  (surplus(first, new), surplus(new, first), false)
+}
+
+fn Column.count_partners(self, leeway: Leeway, parent: Column) -> Count {
+  rows = partners.find(@to_pair(0, leeway), @to_pair(1, leeway), @to_pair(2, leeway), leeway)
+  if rows.any(row => (row.first is none) != (row.second is none)) { return (none, none, false) }
+
+  var lost: Text? = none, gained: Text? = none, was_allowed = false
+  for row in reverse rows {
+    (was, now) = (@value_at(0, row.first), @value_at(1, row.new))
+    if now is none {
+      lost = was?.show()
+    } else if was is none {
+      gained = now?.show()
+    } else if now != was and now != @value_at(2, row.second) {
+      was_allowed = true
+    }
+  }
+
+  // A null may only be lost where the field is left out in its place, and the other way round.
+  (a, n, b) = (@nulls(0), @nulls(1), @nulls(2))
+  if leeway.null_left_out and a == b and n != a {
+    blanks = [0, 1, 2].map(answer => @blanks(Size(answer), parent))
+    if min(blanks[0], blanks[2]) <= blanks[1] <= max(blanks[0], blanks[2]) {
+      was_allowed = true
+    } else if n < a {
+      lost = lost else "null"
+    } else {
+      gained = gained else "null"
+    }
+  }
+
+  (lost, gained, was_allowed)
+}
+
+// They're all in one group, so that values that pass where they are stay there.
+fn Column.to_pair(self, answer: Size, leeway: Leeway) -> List<Single> {
+  var singles = List<Single>()
+  for at, given in @values[answer] {
+    if leeway.null_left_out and given is :scalar(:null, _) { continue }
+    singles.push(partners.single(at, given, group: "") else continue)
+  }
+
+  singles
+}
+
+fn Column.value_at(self, answer: Size, at: Size?) -> read Value? { @values[answer][try at] }
+
+fn Column.nulls(self, answer: Size) -> Int { @values[answer].count(it => it is :scalar(:null, _)) }
+
+// Counts the objects in which this field is null or left out.
+fn Column.blanks(self, answer: Size, parent: Column) -> Int {
+  parent.values[answer].count(it => it is :object(_)) - @values[answer].size + @nulls(answer)
 }
 
 fn Column.fields(self) -> Map<Str, Column> {

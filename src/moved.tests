@@ -10,6 +10,10 @@ fn items(source: Str) -> List<Value> {
   all
 }
 
+fn mismatches(first: [Value], new: [Value], second: [Value]) -> List<Mismatch> {
+  check(first, new, second, rules.Rulebook.empty().rules_for("/"), []).mismatches
+}
+
 fn changed(first: Str, new: Str, second: Str) -> List<Text> {
   shown(mismatches(items(first), items(new), items(second)))
 }
