@@ -3,8 +3,9 @@ import web
 import ./answer
 import ./outcome
 import ./report
-import ./samples
+import ./samples { Sample }
 import ./servers { Replies }
+import ./value { Value }
 
 fn json(body: Str) -> web.SendResult {
   web.reply(200, body, [("Content-Type", "application/json")])
@@ -399,4 +400,50 @@ test "a null that moves may be left out, but can't take the place of a value" {
   expect ranked("null 5 6", "null null 5", "6 - 5")
     == ["body[].price: another value, 6 > -", "allowed body[].price"]
   expect ranked("null [1]", "[1] [1]", "[1] null") == ["body[].price: another value, null > -"]
+}
+
+fn is_match(lines: [Text]) -> Bool {
+  lines.all(it => it.starts_with("noise ") or it.starts_with("allowed "))
+}
+
+fn list_rules() -> Str { each("", "unordered body.**\n", "key body.** by a\n") }
+
+test "either old answer still matches, and needs no allow" (first: Sample, second: Sample) {
+  declared = "{list_rules()}{all_but_numbers}allow body.** within 1"
+  lines = found(declared, first.text(), each(first, second).text(), second.text())
+  expect lines.all(it => it.starts_with("noise "))
+}
+
+test "an allow that lets nothing through changes no verdict" (
+  first: Sample,
+  new: Sample,
+  second: Sample,
+) {
+  (a, n, b) = (first.text(), new.text(), each(first, second).text())
+  declared = list_rules()
+  idle = "allow body.** within 0.5\nallow body.** same time\nallow body.** own address"
+  expect is_match(found(declared + idle, a, n, b)) == is_match(found(declared, a, n, b))
+}
+
+// What a value says if its fields that are null, and the order of its lists, are left out.
+fn without_nulls(given: Value) -> Text {
+  match given {
+    :scalar(_, _) | :line(_) => given.show()
+    :list(_, items) => "[{items.map(it => without_nulls(it)).sorted().join(",")}]"
+    :object(members) => {
+      kept = members.filter(it => it.value is not :scalar(:null, _))
+      "\{{kept.map(it => "\"{it.name}\":{without_nulls(it.value)}").join(",")}\}"
+    }
+  }
+}
+
+test "with nulls left out everywhere, any other change is still reported" (
+  steady: Sample,
+  other: Sample,
+) {
+  was = steady.text()
+  bare = without_nulls(samples.parsed(was))
+  now = each(other.text(), bare)
+  expect is_match(found_when_steady("unordered body.**\nallow body.** null left out", was, now))
+    == (without_nulls(samples.parsed(now)) == bare)
 }

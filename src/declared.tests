@@ -1,6 +1,6 @@
-// Draws a service's fields, with renames, ignores, keys and noise all at once. The model writes the
-// rules file and the three answers, so it knows which value is which, and the program has to find
-// that out.
+// Draws a service's fields, with renames, ignores, allows, keys and noise all at once. The model
+// writes the rules file and the three answers, so it knows which value is which, and the program
+// has to find that out.
 import random
 import web
 import ./answer
@@ -23,11 +23,22 @@ fn Place.then(self, exact: Str, general: Str) -> Place {
   Place { ..self, exact: @exact + exact, general: @general + general }
 }
 
+type Allows { within_one: Bool, null_left_out: Bool }
+
+fn Allows.lets(self, one: Str, other: Str) -> Bool {
+  pair = [one, other].sorted()
+  (@within_one and pair is ["0", "1"] | ["1", "2"]) or (@null_left_out and pair is ["", "null"])
+}
+
 type Model {
   rng: random.Rng,
   declared: Set<Text> = Set(),
   differing: List<Text> = [],
   noisy: Set<Text> = Set(),
+  allowed: Set<Text> = Set(),
+  // Whether to allow changes at all, and if so, which at each general path.
+  has_allows: Bool,
+  allows: Map<Text, Allows> = Map(),
 }
 
 fn Model.expect_difference(edit self, place: Place) {
@@ -72,11 +83,24 @@ fn Model.single(edit self, place: Place) -> Three {
   second = if @rng.below(2) == 0 { first } else { singles[@rng.below(singles.size)] }
   new = if @rng.below(2) == 0 { first } else { singles[@rng.below(singles.size)] }
 
-  varies_in_its_kind = first != second and first.1 == second.1 and new.1 == first.1
+  allows = @allows_at(place)
+  varies = first != second and not allows.lets(first.0, second.0)
+  varies_in_its_kind = varies and first.1 == second.1 and new.1 == first.1
   is_excused = new == first or new == second or varies_in_its_kind
-  if not is_excused { @expect_difference(place) }
-  if is_excused and first != second and place.is_compared { @noisy.add(place.general) }
+  is_allowed = not is_excused and (allows.lets(first.0, new.0) or allows.lets(second.0, new.0))
+  if not is_excused and not is_allowed { @expect_difference(place) }
+  if (is_excused or is_allowed) and varies and place.is_compared { @noisy.add(place.general) }
+  if is_allowed and place.is_compared { @allowed.add(place.general) }
   Three { first: unless_empty(first.0), new: unless_empty(new.0), second: unless_empty(second.0) }
+}
+
+fn Model.allows_at(edit self, place: Place) -> Allows {
+  if not @has_allows { return Allows { within_one: false, null_left_out: false } }
+  drawn = Allows { within_one: @rng.below(2) == 0, null_left_out: @rng.below(2) == 0 }
+  allows = copy @allows.get_or_insert(place.general, drawn)
+  if allows.within_one { @declared.add("allow {place.general} within 1") }
+  if allows.null_left_out { @declared.add("allow {place.general} null left out") }
+  allows
 }
 
 fn unless_empty(text: Str) -> List<Text> {
@@ -134,7 +158,7 @@ fn joined(parts: Three, opening: Str, closing: Str) -> Three {
 fn reply(body: Str) -> answer.Reply { answer.reply_of(web.reply(200, body), false) }
 
 fn expect_as_modeled(fields: [Field], seed: u64) {
-  var model = Model { rng: random.new(seed) }
+  var model = Model { rng: random.new(seed), has_allows: each(false, true) }
   bodies = joined(model.members(fields, Place { exact: "body", general: "body" }), "\{", "\}")
   replies = Replies {
     first: reply(bodies.first[0]),
@@ -152,9 +176,10 @@ fn expect_as_modeled(fields: [Field], seed: u64) {
   expect found is :matched(comparison) | :differed(comparison)
     and comparison.findings.differences.map(it => it.path).sorted() == model.differing.sorted()
     and comparison.findings.noisy_places == model.noisy
+    and comparison.findings.allowed_places == model.allowed
 }
 
-test "with rules and noise together, just what varied or was ignored is dismissed" (
+test "with rules and noise together, just what varied, or was ignored or allowed, is dismissed" (
   fields: Fields,
   seed: u64,
 ) {
