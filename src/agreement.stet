@@ -19,8 +19,29 @@ pub spec fn agrees(
   if new is some(given) {
     agrees_with(first, given, second, rules, place)
   } else {
-    first is none or second is none
+    may_be_absent(first, second, rules, place)
   }
+}
+
+spec fn may_be_absent(first: Value?, second: Value?, rules: Rules, place: [Text?]) -> Bool {
+  first is none or second is none or is_allowed(first, none, second, rules, place)
+}
+
+// An `allow` lets the new value pass against one of the old ones.
+pub spec fn is_allowed(
+  first: Value?,
+  new: Value?,
+  second: Value?,
+  rules: Rules,
+  place: [Text?],
+) -> Bool {
+  rules.says_allow(place, first, new) or rules.says_allow(place, second, new)
+}
+
+pub spec fn held_steady(first: Value?, second: Value?, rules: Rules, place: [Text?]) -> Bool {
+  first == second
+    or rules.says_allow(place, first, second)
+    or rules.says_allow(place, second, first)
 }
 
 pub spec fn agrees_with(
@@ -30,15 +51,15 @@ pub spec fn agrees_with(
   rules: Rules,
   place: [Text?],
 ) -> Bool {
-  if first == new or second == new { return true }
+  if first == new or second == new or is_allowed(first, new, second, rules, place) { return true }
   (one, other) = (counterpart(first, new, second), counterpart(second, new, first))
 
-  // Objects agree name by name, and nothing that both old ones have is missing.
+  // Objects agree name by name, and nothing that both old ones have is missing, unless that's
+  // allowed.
   if new is :object(n) and one is some(:object(a)) and other is some(:object(b)) {
     has_all = every it in a + b {
-      field(n, it.name) is not none
-        or old_field(a, n, b, it.name) is none
-        or old_field(b, n, a, it.name) is none
+      (was, was_later) = (old_field(a, n, b, it.name), old_field(b, n, a, it.name))
+      field(n, it.name) is not none or may_be_absent(was, was_later, rules, place + [it.name])
     }
 
     return has_all and every it in n {
@@ -68,7 +89,7 @@ pub spec fn agrees_with(
     }
   }
 
-  is_noise(first, new, second)
+  not held_steady(first, second, rules, place) and is_noise(first, new, second)
 }
 
 // If only the other old answer has the new one's status, its body counts for both.

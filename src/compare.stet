@@ -82,11 +82,10 @@ fn Walk.visit(edit self, first: read Value?, new: read Value?, second: read Valu
     return
   }
 
-  leeway = @rules.leeway(@steps)
-  held_steady = first == second or leeway.joins(first, second)
+  held_steady = @held_steady(first, second)
   if held_steady and (new == first or new == second) { return }
-  if (held_steady or verdict is :real(_))
-      and (leeway.lets(first, new) or leeway.lets(second, new)) {
+  if (held_steady or verdict is :real(_)) and @is_allowed(first, new, second) {
+    prove agrees(first, new, second, @rules, place_of(@steps))
     @record_allowed()
     if not held_steady { @record_noise() }
     return
@@ -100,13 +99,32 @@ fn Walk.visit(edit self, first: read Value?, new: read Value?, second: read Valu
   match verdict {
     :same => {}
     :noise if held_steady => @record(:other_value, first?.show(), new?.show())
-    :noise => @record_noise()
+    :noise => {
+      proof if new is some(given) and new != first and new != second {
+        agreement.noise_agrees(first, given, second, @rules, place_of(@steps))
+      }
+
+      @record_noise()
+    }
     :real(change) => {
       shows_second = first is none or (change is :other_value and kind_of(first) != kind_of(new))
       was = if shows_second { second?.show() } else { first?.show() }
       @record(change, was, new?.show(), not held_steady, agreed_sizes(first, new, second))
     }
   }
+}
+
+// Two old values that differ only as allowed aren't noise.
+fn Walk.held_steady(self, first: read Value?, second: read Value?) -> Bool {
+  claim result == agreement.held_steady(first, second, @rules, place_of(@steps))
+
+  first == second or @rules.lets(@steps, first, second) or @rules.lets(@steps, second, first)
+}
+
+fn Walk.is_allowed(self, first: read Value?, new: read Value?, second: read Value?) -> Bool {
+  claim result == agreement.is_allowed(first, new, second, @rules, place_of(@steps))
+
+  @rules.lets(@steps, first, new) or @rules.lets(@steps, second, new)
 }
 
 // Compares `new` with a value that only one old answer has, as if that had held steady. Returns
@@ -258,6 +276,14 @@ fn Walk.visit_items(edit self, first: [Value], new: [Value], second: [Value]) {
 type Labeling { key: Key, has_own_keys: Bool, shown: Labels, adjusted: Labels? }
 
 fn Walk.label(self, first: [Value], new: [Value], second: [Value], is_unordered: Bool) -> Labeling {
+  spec labels = result.adjusted else result.shown
+  claim labels.first.size == first.size,
+    labels.new.size == new.size,
+    labels.second.size == second.size
+  claim if new == first { labels.new == labels.first }
+  claim if new == second { labels.new == labels.second }
+  claim if second == first { labels.second == labels.first }
+
   declared = @rules.key(@steps)
   have_ids = declared is none and keys.all_have_ids(first, new, second)
   needs_stand_ins = @rules.may_allow_inside(@steps)
@@ -284,17 +310,17 @@ fn Walk.label(self, first: [Value], new: [Value], second: [Value], is_unordered:
 
   var adjusted: Labels? = none
   if alike is some(made) and key is not :position {
-    var labels = Labels {
+    var paired = Labels {
       first: made.labels(:first, shown.first, key, tiebreak),
       new: made.labels(:new, shown.new, key, tiebreak),
       second: made.labels(:second, shown.second, key, tiebreak),
     }
 
     // However the partners were found, equal lists are paired item for item.
-    if second == first { labels.second = labels.first }
-    if new == second { labels.new = labels.second }
-    if new == first { labels.new = labels.first }
-    adjusted = labels
+    if second == first { paired.second = paired.first }
+    if new == second { paired.new = paired.second }
+    if new == first { paired.new = paired.first }
+    adjusted = paired
   }
 
   Labeling { key, has_own_keys: key is :fields(_) and tiebreak is none, shown, adjusted }

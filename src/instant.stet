@@ -4,8 +4,21 @@ import time
 // `seconds` are since 1970, and `fraction` is the digits after the point, less any final zeros.
 pub data Instant { seconds: Int, fraction: Str }
 
+// Both are values as they're spelled in JSON.
+pub fn are_same(one: Str, other: Str) -> Bool {
+  in_json(one) is some(moment) and in_json(other) == moment
+}
+
+// Nothing in a time needs an escape.
+pub fn in_json(spelling: Str) -> Instant? {
+  claim never panics
+  claim terminates
+
+  parse(try spelling.strip_prefix("\"")?.strip_suffix("\""))
+}
+
 // Reads a time such as 2026-03-01T00:30:00Z or 2026-02-28 23:30:00.5-01:00.
-pub fn parse(text: Str) -> Instant? {
+fn parse(text: Str) -> Instant? {
   if not has_form(try text.slice(0, 10), "0000-00-00") or text.get(10) is not some('T' | ' ') {
     return none
   }

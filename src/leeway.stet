@@ -1,6 +1,6 @@
 // The changes that `allow` rules let through at one place.
 import ./addresses { Addresses }
-import ./instant { Instant }
+import ./instant
 import ./number { Number }
 import ./value { Value }
 
@@ -17,37 +17,48 @@ pub fn Leeway.is_empty(self) -> Bool {
 
 // Returns whether `now` is another value than `was`, and differs from it only as allowed.
 pub fn Leeway.lets(self, was: read Value?, now: read Value?) -> Bool {
+  claim result
+    == (was != now and match (was, now) {
+      (some(:scalar(:number, a)), some(:scalar(:number, n))) =>
+        @amount is some(amount) and is_within(a, n, amount)
+      (some(:scalar(:string, a)), some(:scalar(:string, n))) => (@same_time and is_same_time(a, n))
+        or (@addresses is some(both) and is_readdressed(a, n, both))
+      (some(:scalar(:null, _)), none) | (none, some(:scalar(:null, _))) => @null_left_out
+      else => false
+    })
+
   match (was, now) {
     (some(:scalar(:number, a)), some(:scalar(:number, n))) =>
-      a != n and @amount is some(amount) and number.of(a).is_within(number.of(n), amount)
-    (some(:scalar(:string, a)), some(:scalar(:string, n))) =>
-      a != n and (@is_same_time(a, n) or @readdressed(a) == n)
+      a != n and @amount is some(amount) and number.are_within(a, n, amount)
+    (some(:scalar(:string, a)), some(:scalar(:string, n))) => a != n
+      and ((@same_time and instant.are_same(a, n))
+        or (@addresses is some(both) and both.is_changed(a, n)))
     (some(:scalar(:null, _)), none) | (none, some(:scalar(:null, _))) => @null_left_out
     else => false
   }
 }
 
+// The proofs take these three as given, and only tests check them. No real string is too long.
+pub spec fn is_within(was: Str, now: Str, amount: Number) -> Bool {
+  max(was.size, now.size) <= Size.max_items() and number.are_within(was, now, amount)
+}
+
+pub spec fn is_same_time(was: Str, now: Str) -> Bool {
+  max(was.size, now.size) <= Size.max_items()
+    and instant.in_json(was) is some(moment)
+    and instant.in_json(now) == moment
+}
+
+pub spec fn is_readdressed(was: Str, now: Str, servers: Addresses) -> Bool {
+  max(was.size, now.size) <= Size.max_items() and servers.is_changed(was, now)
+}
+
 // Spells alike all the strings that name one instant, if that's allowed. No string has this escape.
 pub fn Leeway.plain_spelling(self, spelling: Str) -> Text {
-  moment = @instant_in(spelling) else return spelling
+  moment = (if @same_time { instant.in_json(spelling) } else { none }) else return spelling
   "\"\\T{moment.seconds}.{moment.fraction}\""
-}
-
-fn Leeway.is_same_time(self, was: Str, now: Str) -> Bool {
-  @instant_in(was) is some(moment) and @instant_in(now) == moment
-}
-
-// Nothing in a time needs an escape in JSON.
-fn Leeway.instant_in(self, spelling: Str) -> Instant? {
-  if not @same_time { return none }
-  instant.parse(try spelling.strip_prefix("\"")?.strip_suffix("\""))
 }
 
 pub fn Leeway.readdressed(self, spelling: Str) -> Text {
   if @addresses is some(both) { both.change(spelling) } else { spelling }
-}
-
-// Returns whether two old values differ, but only as allowed, so that they count as steady.
-pub fn Leeway.joins(self, first: read Value?, second: read Value?) -> Bool {
-  @lets(first, second) or @lets(second, first)
 }

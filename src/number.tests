@@ -1,7 +1,8 @@
+import big
 import json
 
 fn within(one: Str, other: Str, amount: Str) -> Bool {
-  of(json.normalize(one)).is_within(of(json.normalize(other)), of(amount))
+  are_within(json.normalize(one), json.normalize(other), of(amount))
 }
 
 test within {
@@ -43,6 +44,5 @@ test "numbers compare as they would if they were written out" (
   b = each(other.scaled(), a.add(most), a.sub(most), a.add(most).add(nudge.scaled()))
   expect from_scaled(a).is_below(from_scaled(b)) == (a.compare(b) < 0)
   expect from_scaled(b).exceeds(from_scaled(a), from_scaled(most)) == (b.sub(a).compare(most) > 0)
-  expect from_scaled(a).is_within(from_scaled(b), from_scaled(most))
-    == (a.sub(b).abs().compare(most) <= 0)
+  expect are_within("{a}e-25", "{b}e-25", from_scaled(most)) == (a.sub(b).abs().compare(most) <= 0)
 }

@@ -1,7 +1,8 @@
 // Decides how one request went, from its three replies.
 import ./agreement
 import ./compare { Findings, compare }
-import ./rules { Rules, new_value_was_given, old_value_is_kept }
+import ./path
+import ./rules { Rules, missing_value_was_not_given, new_value_was_given, old_value_is_kept }
 import ./servers { Replies }
 import ./steady
 import ./value { Value }
@@ -36,7 +37,8 @@ pub fn outcome_of(replies: Replies, rules: Rules) -> Outcome {
     )
   }
 
-  // So a field that held steady and isn't ignored has the same value, under its new name.
+  // So a field that held steady and isn't ignored has the same value, under its new name, or one
+  // that an `allow` for that field lets through.
   claim if result is :matched(_) and answers_in(replies) is some((first, new, second)) {
     every names: List<Text> { keeps_field(first, new, second, names, rules) }
   }
@@ -97,6 +99,7 @@ pub fn outcome_of(replies: Replies, rules: Rules) -> Outcome {
       old_value_is_kept(rules, second.value, b, names, [])
       steady.field_is_kept(a, n, b, names, rules, [])
       new_value_was_given(rules, new.value, n, names, [])
+      missing_value_was_not_given(rules, first.value, new.value, n, names, [])
     }
   }
 
@@ -122,8 +125,15 @@ spec fn answers_in(replies: Replies) -> (Value, Value, Value)? {
 
 spec fn keeps_field(first: Value, new: Value, second: Value, names: [Text], rules: Rules) -> Bool {
   was = rules.old_value_for(first, names, [])
-  is_steady = was is some(:scalar(_, _)) and rules.old_value_for(second, names, []) == was
-  not is_steady or value.value_at(new, names) == was
+  was_later = rules.old_value_for(second, names, [])
+  (now, place) = (value.value_at(new, names), path.below([], names))
+  is_steady = was is some(:scalar(_, _))
+    and was_later is some(:scalar(_, _))
+    and agreement.held_steady(was, was_later, rules, place)
+  not is_steady
+    or now == was
+    or now == was_later
+    or agreement.is_allowed(was, now, was_later, rules, place)
 }
 
 fn failures(replies: Replies) -> List<Failure> {

@@ -11,6 +11,13 @@ pub spec fn name_of(step: Step) -> Text? {
   if step is :field(name) { name } else { none }
 }
 
+// The place that `names` lead to from `place`.
+pub spec fn below(place: [Text?], names: [Text]) -> [Text?] {
+  decreases names.size
+
+  if names.is_empty() { place } else { below(place + [names[0]], names[1..]) }
+}
+
 // A name that has only these needs no quotes.
 const plain_name =
   ascii_set_where(c => c is 'a'..='z' | 'A'..='Z' | '0'..='9' | '_' | '-' | '$' | '@')

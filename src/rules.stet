@@ -139,6 +139,67 @@ spec fn said_name(list: [Rule], place: [Text?]) -> Text? {
   said_name(list[..list.size - 1], place)
 }
 
+// An `allow` for this very place names the change from `was` to `now`.
+pub spec fn Rules.says_allow(self, place: [Text?], was: Value?, now: Value?) -> Bool {
+  claim if result {
+    was is none | some(:scalar(_, _)) and now is none | some(:scalar(_, _))
+  }
+
+  was != now and match (was, now) {
+    (some(:scalar(:number, a)), some(:scalar(:number, n))) =>
+      said_amount(@allows, place) is some(amount) and leeway.is_within(a, n, amount)
+    (some(:scalar(:string, a)), some(:scalar(:string, n))) => (says(@allows, place, :same_time)
+        and leeway.is_same_time(a, n))
+      or (said_addresses(@allows, place) is some(servers) and leeway.is_readdressed(a, n, servers))
+    (some(:scalar(:null, _)), none) | (none, some(:scalar(:null, _))) =>
+      says(@allows, place, :null_left_out) and is_field_in_body(place)
+    else => false
+  }
+}
+
+pub spec fn Rules.allows_nothing(self) -> Bool { @allows.is_empty() }
+
+pub spec fn Rules.allows_nothing_at(self, place: [Text?]) -> Bool {
+  every rule in @allows { not pattern.covers(rule.place, place) }
+}
+
+spec fn is_field_in_body(place: [Text?]) -> Bool {
+  place.size >= 2 and place[0] == "body" and place[place.size - 1] is not none
+}
+
+spec fn says(list: [Rule], place: [Text?], allowance: Allowance) -> Bool {
+  any rule in list {
+    rule.action == :allow(allowance) and pattern.covers(rule.place, place)
+  }
+}
+
+spec fn said_amount(list: [Rule], place: [Text?]) -> Number? {
+  claim if result is not none {
+    any rule in list { pattern.covers(rule.place, place) }
+  }
+
+  decreases list.size
+
+  rule = try list.last()
+  if rule.action is :allow(:within(amount)) and pattern.covers(rule.place, place) { return amount }
+  said_amount(list[..list.size - 1], place)
+}
+
+spec fn said_addresses(list: [Rule], place: [Text?]) -> Addresses? {
+  claim if result is not none {
+    any rule in list { pattern.covers(rule.place, place) }
+  }
+
+  decreases list.size
+
+  rule = try list.last()
+  if rule.action is :allow(:own_address(servers)) and pattern.covers(rule.place, place) {
+    return servers
+  }
+
+  said_addresses(list[..list.size - 1], place)
+}
+
 fn Rules.ignores(self, steps: [Step]) -> Bool {
   claim result == @says_ignore(place_of(steps))
 
@@ -162,8 +223,20 @@ pub fn Rules.key(self, steps: [Step]) -> List<Field>? {
 
 // Several may apply to one place. Of two amounts, the last one wins.
 pub fn Rules.leeway(self, steps: [Step]) -> Leeway {
+  spec place = place_of(steps)
+  claim identical(result.amount, said_amount(@allows, place))
+  claim identical(result.addresses, said_addresses(@allows, place))
+  claim result.same_time == says(@allows, place, :same_time)
+  claim result.null_left_out == (says(@allows, place, :null_left_out) and is_field_in_body(place))
+
   var found = Leeway {}
-  for rule in @allows {
+  for at, rule in @allows {
+    invariant identical(found.amount, said_amount(@allows[..at], place))
+    invariant identical(found.addresses, said_addresses(@allows[..at], place))
+    invariant found.same_time == says(@allows[..at], place, :same_time)
+    invariant found.null_left_out
+      == (says(@allows[..at], place, :null_left_out) and is_field_in_body(place))
+
     :allow(allowance) = rule.action else continue
     if not pattern.matches(rule.place, steps) { continue }
     match allowance {
@@ -176,6 +249,12 @@ pub fn Rules.leeway(self, steps: [Step]) -> Leeway {
   }
 
   found
+}
+
+pub fn Rules.lets(self, steps: [Step], was: read Value?, now: read Value?) -> Bool {
+  claim result == @says_allow(place_of(steps), was, now)
+
+  was != now and @leeway(steps).lets(was, now)
 }
 
 // If this is false, no `allow` applies to anything inside the value that `steps` lead to.
@@ -259,7 +338,7 @@ pub spec fn Rules.old_value_for(self, given: Value, names: [Text], place: [Text?
   @old_value_for(was.value, names[1..], place + [names[0]])
 }
 
-pub spec fn Rules.is_empty(self) -> Bool { @list.is_empty() }
+pub spec fn Rules.is_empty(self) -> Bool { @list.is_empty() and @allows.is_empty() }
 
 // Gives an old answer's fields their new names, and takes out what's ignored. That's done before
 // the comparison, so that an ignored field has no say in how items are paired.

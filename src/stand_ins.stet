@@ -69,7 +69,7 @@ fn steady_in_place(first: [Value], second: [Value], leeway: Leeway) -> Int {
   var count = 0
   for at, was in first {
     later = second.get(at)
-    if was is :scalar(_, _) and (later == was or leeway.joins(was, later)) { count += 1 }
+    if was is :scalar(_, _) and (later == was or leeway.lets(was, later)) { count += 1 }
   }
 
   count
@@ -103,6 +103,8 @@ pub fn StandIns.labels(
   key: Key,
   tiebreak: SteadyParts?,
 ) -> List<Label> {
+  claim result.size == shown.size
+
   items = match column {
     :first => @first[..]
     :new => @new[..]
@@ -141,8 +143,6 @@ fn Maker.add_links(edit self, given: Value) {
 }
 
 fn Maker.items(edit self, items: [Value]) -> List<Value> {
-  claim result.size == items.size
-
   @steps.push(:index(0))
   var made = List<Value>()
   for item in items { made.push(@stand_in(item)) }

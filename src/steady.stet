@@ -1,16 +1,22 @@
 // What follows from agreement, for someone who's about to switch servers: whatever the old server
 // held steady, the new one has too.
-import ./agreement { agrees, agrees_with, counterpart, is_like, item_in, old_field }
+import ./agreement {
+  agrees, agrees_with, counterpart, held_steady, is_allowed, is_like, item_in, old_field,
+}
 import ./order
 import ./pairing { Column, Row }
+import ./path
 import ./rules { Rules }
 import ./value { Value, field, value_at }
 
 part proofs/steady
 
-// If the old server gave one answer twice, the new one is that answer, unless order doesn't matter.
+// If the old server gave one answer twice, the new one is that answer, unless order doesn't matter
+// or a change is allowed.
 pub proof fn whole_is_kept(steady: Value?, new: Value, rules: Rules, place: [Text?]) {
-  require agrees(steady, new, steady, rules, place), rules.keeps_every_order()
+  require agrees(steady, new, steady, rules, place),
+    rules.keeps_every_order(),
+    rules.allows_nothing()
   claim steady == new
 
   if new is :object(n) and steady is some(:object(a)) and a != n {
@@ -40,7 +46,9 @@ pub proof fn whole_is_kept(steady: Value?, new: Value, rules: Rules, place: [Tex
   }
 }
 
-// However much varies around it, a field that held steady is still there, with its value.
+// However much varies around it, a field that held steady is still there, with its value or one
+// that an `allow` for that field lets through. It held steady too if the old values differ only as
+// allowed.
 pub proof fn field_is_kept(
   first: Value,
   new: Value,
@@ -50,12 +58,28 @@ pub proof fn field_is_kept(
   place: [Text?],
 ) {
   require agrees(first, new, second, rules, place)
-  claim if value_at(first, names) is some(:scalar(_, _))
-      and value_at(second, names) == value_at(first, names) {
-    value_at(new, names) == value_at(first, names)
+
+  spec was = value_at(first, names)
+  spec was_later = value_at(second, names)
+  spec now = value_at(new, names)
+  spec there = path.below(place, names)
+  claim if was is some(:scalar(_, _))
+      and was_later is not none
+      and held_steady(was, was_later, rules, there) {
+    now == was or now == was_later or is_allowed(was, now, was_later, rules, there)
   }
 
   decreases names.size
+
+  if names.is_empty() {
+    single_value_agrees(first, new, second, rules, place)
+  } else if first is :object(a)
+      and second is :object(b)
+      and new is :object(n)
+      and a != n
+      and b != n {
+    agreement.member_agrees(a, n, b, names[0], rules, place)
+  }
 
   if names.size > 0
       and first is :object(a)
@@ -70,7 +94,8 @@ pub proof fn field_is_kept(
   }
 }
 
-// A single value that the old server never gave only passes where it gave two others of that kind.
+// A single value that the old server never gave only passes where it gave two others of that kind,
+// or where an `allow` lets it through.
 pub proof fn field_is_not_made_up(
   first: Value,
   new: Value,
@@ -86,10 +111,13 @@ pub proof fn field_is_not_made_up(
   claim if value_at(new, names) is some(now) and now is :scalar(_, _) {
     now == was
       or now == was_later
+      or is_allowed(was, now, was_later, rules, path.below(place, names))
       or (was != was_later and is_like(now, was) and is_like(now, was_later))
   }
 
   decreases names.size
+
+  if names.is_empty() { single_value_agrees(first, new, second, rules, place) }
 
   if names.size > 0
       and first != new
@@ -99,7 +127,10 @@ pub proof fn field_is_not_made_up(
       and counterpart(second, new, first) is some(:object(b))
       and field(n, names[0]) is some(in_new) {
     (in_first, in_second) = (old_field(a, n, b, names[0]), old_field(b, n, a, names[0]))
-    if counterpart(in_first, in_new, in_second) is some(one)
+    prove agrees_with(in_first, in_new, in_second, rules, place + [names[0]])
+    if in_new is :scalar(_, _) {
+      single_value_agrees(in_first, in_new, in_second, rules, place + [names[0]])
+    } else if counterpart(in_first, in_new, in_second) is some(one)
         and counterpart(in_second, in_new, in_first) is some(other) {
       field_is_not_made_up(one, in_new, other, names[1..], rules, place + [names[0]])
     }
@@ -130,7 +161,8 @@ pub proof fn length_is_kept(
   }
 }
 
-// Even if its order doesn't matter, a steady list keeps every copy of a single value or a line.
+// Even if its order doesn't matter, a steady list keeps every copy of a single value or a line,
+// unless an `allow` is for its items.
 pub proof fn copies_are_kept(
   kind: value.ListKind,
   a: List<Value>,
@@ -140,7 +172,7 @@ pub proof fn copies_are_kept(
   place: [Text?],
 ) {
   require agrees(Value.list(kind, a), Value.list(kind, n), Value.list(kind, a), rules, place)
-  require one is :scalar(_, _) | :line(_)
+  require one is :scalar(_, _) | :line(_), rules.allows_nothing_at(place + [none])
   claim n.count(item => item == one) == a.count(item => item == one)
 
   if n != a {

@@ -117,3 +117,22 @@ pub proof fn lists_have_rows(
     }
   }
 }
+
+pub proof fn noise_agrees(first: Value?, new: Value, second: Value?, rules: Rules, place: [Text?]) {
+  require new is :scalar(_, _) | :line(_), is_noise(first, new, second)
+  require not held_steady(first, second, rules, place)
+  claim agrees(first, new, second, rules, place)
+}
+
+pub proof fn member_agrees(
+  first: Members,
+  new: Members,
+  second: Members,
+  name: Text,
+  rules: Rules,
+  place: [Text?],
+) {
+  require agrees(Value.object(first), Value.object(new), Value.object(second), rules, place)
+  require first != new, second != new
+  claim agrees_at(first, new, second, name, rules, place)
+}

@@ -128,3 +128,37 @@ pub proof fn new_value_was_given(
     }
   }
 }
+
+// A field that isn't ignored is only missing from the new answer if the server left it out.
+pub proof fn missing_value_was_not_given(
+  rules: Rules,
+  old_answer: Value,
+  given: Value,
+  kept: Value,
+  names: [Text],
+  place: [Text?],
+) {
+  require rules.is_prepared(given, kept, place, false)
+  claim if rules.old_value_for(old_answer, names, place) is not none
+      and value.value_at(kept, names) is none {
+    value.value_at(given, names) is none
+  }
+
+  decreases names.size
+
+  if names.size > 0
+      and old_answer is :object(olds)
+      and olds.first_where(it => rules.name_for(it.name, place, true) == names[0]) is some(was)
+      and given is :object(members)
+      and kept is :object(kept_members)
+      and not rules.says_ignore(place + [names[0]])
+      and value.field(members, names[0]) is some(now)
+      and value.field(kept_members, names[0]) is some(inner) {
+    count_same(
+      members,
+      it => rules.name_for(it.name, place, false) == names[0],
+      it => it.name == names[0],
+    )
+    missing_value_was_not_given(rules, was.value, now, inner, names[1..], place + [names[0]])
+  }
+}

@@ -127,11 +127,30 @@ proof fn copies_in_rows(
   place: [Text?],
 ) {
   require agreement.rows_agree(rows, a, n, a, rules, place), one is :scalar(_, _) | :line(_)
+  require rules.allows_nothing_at(place + [none])
   claim n.count(item => item == one) == a.count(item => item == one)
 
   count_by_rows(rows, :first, a, a.size, one)
   count_by_rows(rows, :new, n, n.size, one)
   prove every row in rows {
     holds(row, :first, a, a.size, one) == holds(row, :new, n, n.size, one)
+  }
+}
+
+proof fn single_value_agrees(
+  first: Value?,
+  new: Value,
+  second: Value?,
+  rules: Rules,
+  place: [Text?],
+) {
+  require agrees(first, new, second, rules, place)
+  claim if new is :scalar(_, _) or first is some(:scalar(_, _)) and second is some(:scalar(_, _)) {
+    new == first
+      or new == second
+      or is_allowed(first, new, second, rules, place)
+      or (not held_steady(first, second, rules, place)
+        and is_like(new, first)
+        and is_like(new, second))
   }
 }
