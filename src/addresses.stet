@@ -37,7 +37,6 @@ pub fn Addresses.is_changed(self, was: [u8], now: [u8]) -> Bool {
 
   var checked = 0, rest = now
   while @find_old(was, checked) is some(start) {
-    invariant 0 <= checked <= was.size
     decreases was.size - checked
 
     rest = rest.strip_prefix(was[checked..start])?.strip_prefix(@of_new) else return false

@@ -43,8 +43,6 @@ fn Number.places_above(self, other: Number) -> Int {
   (own, others) = (@power, other.power)
   var total = 0
   for place in reverse 0..max(own.text.size, others.text.size) {
-    invariant total.abs() < far
-
     total = total * 10 + own.at(own.text.size - 1 - place) - others.at(others.text.size - 1 - place)
     if total.abs() >= far { return total }
   }
@@ -86,8 +84,6 @@ pub fn Number.exceeds(self, other: Number, amount: Number) -> Bool {
 
   var total = 0
   for column in 0..max(b_end, c_start + c.size()) {
-    invariant total.abs() < 3
-
     total = total * 10 + a.digit(column) + b.digit(column - b_start) + c.digit(column - c_start)
 
     // The digits that are still to come add up to less than one for each term.

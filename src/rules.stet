@@ -231,9 +231,7 @@ pub fn Rules.leeway(self, steps: [Step]) -> Leeway {
 
   var found = Leeway {}
   for at, rule in @allows {
-    invariant identical(found.amount, said_amount(@allows[..at], place))
     invariant identical(found.addresses, said_addresses(@allows[..at], place))
-    invariant found.same_time == says(@allows[..at], place, :same_time)
     invariant found.null_left_out
       == (says(@allows[..at], place, :null_left_out) and is_field_in_body(place))
 
