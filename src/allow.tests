@@ -311,6 +311,17 @@ test "a shuffle is seen even if each value is close to the next" {
     .has("body[0]: only in the new answer, - > 99")
 }
 
+test "close values that held steady where they are aren't taken for a move" {
+  item = each("N", "[N]", `{"p":N}`)
+  [a, n, wrong, b] = ["1 2", "1.5 2.5", "2 99", "2 3"].map(numbers => {
+    "[{numbers.words().map(it => item.replace("N", it)).join(",")}]"
+  }) else panic("four answers")
+
+  expect found("allow body.** within 1", a, n, b) is [only] and only.starts_with("allowed ")
+  expect found("allow body.** within 1", a, wrong, b) is [only] and only.ends_with(", 2 > 99")
+  expect found("allow body[] within 1", "[1,2]", "[0,0]", "[2,1]") == ["allowed body[]"]
+}
+
 test "two noisy numbers that happen to be close aren't taken for a move" {
   expect found("allow body[] within 0.01", "[1,5,9]", "[2,3,4]", "[7,8,1.001]") == ["noise body[]"]
 }

@@ -286,8 +286,14 @@ fn Walk.label(self, first: [Value], new: [Value], second: [Value], is_unordered:
 
   declared = @rules.key(@steps)
   have_ids = declared is none and keys.all_have_ids(first, new, second)
-  needs_stand_ins = @rules.may_allow_inside(@steps)
-    and (declared is not none or have_ids or is_unordered or first != second)
+  may_allow = @rules.may_allow_inside(@steps)
+
+  // Numbers that are close mustn't look as if they'd changed places.
+  stays_put = may_allow
+    and declared is none
+    and not (have_ids or is_unordered)
+    and stand_ins.stay_put(first, second, @rules, @steps)
+  needs_stand_ins = may_allow and not stays_put
   alike: StandIns? = if needs_stand_ins {
     stand_ins.of(first, new, second, @rules, @steps)
   } else {
@@ -297,6 +303,8 @@ fn Walk.label(self, first: [Value], new: [Value], second: [Value], is_unordered:
   (a, b) = if alike is some(made) { (made.first[..], made.second[..]) } else { (first, second) }
   key: Key = if declared is some(fields) {
     :fields(fields)
+  } else if stays_put {
+    :position
   } else {
     keys.choose(a, b, have_ids, is_unordered or alike?.is_shuffled == true)
   }

@@ -8,7 +8,7 @@ import ./partners { Single }
 import ./path { Step }
 import ./rules { Rules }
 import ./steady_parts { SteadyParts }
-import ./value { Member, Value }
+import ./value { Member, Value, member }
 
 pub type StandIns {
   pub readonly first: List<Value>,
@@ -130,8 +130,41 @@ pub fn StandIns.labels(
   labels
 }
 
+// Returns whether the old lists differ only as allowed, item for item.
+pub fn stay_put(first: [Value], second: [Value], rules: Rules, steps: [Step]) -> Bool {
+  var maker = Maker { rules, steps: copy steps }
+  first == second or maker.items_are_alike(first, second)
+}
+
 // `links` are the strings in the old lists that may have an address in them.
 type Maker { rules: read Rules, steps: List<Step>, links: Set<Text> = Set() }
+
+fn Maker.items_are_alike(edit self, first: [Value], second: [Value]) -> Bool {
+  if first.size != second.size { return false }
+  for at, item in first {
+    if not @are_alike(:index(at), item, second[at]) { return false }
+  }
+
+  true
+}
+
+fn Maker.are_alike(edit self, take step: Step, first: read Value?, second: read Value?) -> Bool {
+  @steps.push(step)
+  verdict = match (first, second) {
+    (some(:list(_, a)), some(:list(_, b))) => @items_are_alike(a, b)
+    (some(:object(a)), some(:object(b))) => a.all(
+      it => @are_alike(:field(it.name), it.value, member(b, it.name))
+    )
+      and b.all(it => {
+        member(a, it.name) is not none or @are_alike(:field(it.name), none, it.value)
+      })
+    else =>
+      first == second or @rules.lets(@steps, first, second) or @rules.lets(@steps, second, first)
+  }
+
+  _ = @steps.pop()
+  verdict
+}
 
 fn Maker.add_links(edit self, given: Value) {
   match given {
