@@ -55,11 +55,16 @@ None.
 - An ignored field is taken out first, so it can't serve as a key.
 - A rename stays within one object. If the old object already has the new name, both values are
   reported as a repeated name. If two renames or two keys apply to one place, the last wins.
-- `allow PATH CHANGE` lets through numbers `within` an amount, the `same time`, a `null left out` or
-  the server's `own address`, wherever two values are compared. The report counts what it let through.
-- Two old values that differ only as allowed held steady, and the new one has to pass against one.
-- Keys that pass by an `allow` are paired, but never by `within`. Values that are counted pass if each
-  can be given its own partner.
+- A time's `T` and `Z` are capitals, and its offset is under 24 hours.
+- After an address, a letter or a digit of any script makes it part of a longer one. Two old strings
+  held steady if either is the other with its address changed.
+- With `null left out`, a key that's null pairs with one that's left out.
+- A value that's left over and is close to an old one is an extra copy, and can't stand for a value
+  that the old server replaced. Close means within the amount, or joined by such steps in that list.
+- Old numbers that are close but not equal only show that a list is shuffled if every value of one
+  old list has a partner in the other. Otherwise they may be close by chance.
+- If the old server replaces an item, what differs between the two only as allowed held steady, even
+  if that's the key.
 - A read is a GET or a HEAD. A search that's sent by POST is refused.
 - Redirects are compared and not followed. A failed call isn't retried, except that the HTTP client
   resends one that was lost on a connection that it had kept open.

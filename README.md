@@ -74,6 +74,7 @@ group's heading into a rule. The one exception is the last name of the field tha
 | `rename body.users[].mail to email` | The new server has to call this field `email` |
 | `key body.items by sku, shop.id` | Pair this list's items by these fields |
 | `unordered body.items` | This list's order doesn't matter, though its duplicates still do |
+| `allow body.total within 0.005` | Let this change through, and still report any other. See below |
 | `on /books/*` | The rules below, up to the next `on`, are only for these requests. `/**` is all |
 
 With no `key`, items are paired by `id` if they all have one, and otherwise by position. But if the
@@ -93,6 +94,33 @@ row or a list inside an item.
 
 A list's order counts, except within a stretch that the old server shuffles. An item that moves
 excuses every move that it passes over, so **one item that moves from end to end excuses any order**.
+
+## Changes that were meant
+
+`allow PATH CHANGE` lets one kind of change through, in JSON and in headers, at just the places that
+its path names. So `body.prices` doesn't reach `body.prices[]`, and a header that's sent twice is at
+a path such as `headers.link[]`. No change to the status can be allowed.
+
+| CHANGE | What passes |
+|-|-|
+| `within 0.005` | Two JSON numbers that differ by at most this much, by exact value. The amount is digits, with an optional fraction |
+| `same time` | Two strings that name exactly the same instant. A time is a real date and time as `YYYY-MM-DD`, `T` or a space, `hh:mm:ss`, an optional fraction of any length, and `Z`, `+hh:mm` or `-hh:mm`. Leap seconds aren't times |
+| `null left out` | A field within the body that's null on one side and absent on the other. Never an item of a list |
+| `own address` | A new string that is the old one with every `--old` address changed to the `--new` one. An address is as given, less any final `/`. It doesn't count where a letter, a digit, `.`, `-`, `_` or `:` follows it |
+
+Several may apply to one place. Of two `within`s, the last wins, and an `ignore` comes first. A
+request whose only changes are allowed matches. After the noise, both reports count for each place
+the requests in which a new value passed only because of an `allow`. In `--json`, that's `allowed`.
+
+- An `allow` also holds for a value that was seen only once. A difference that remains shows its
+  values unconverted.
+- If the two old values differ only as allowed, they held steady, and the new one has to pass against
+  one of them. If they differ by more, that's noise.
+- Keys that pass are paired, except that `within` never pairs two different keys.
+- In an unordered or shuffled list of single values, and in a field whose values only move, values
+  pass if each can be given a partner of its own. Only those that are left over are reported.
+- **In other lists with no key, pairing is still a guess, and may report an item that differs only as
+  allowed,** above all by `within`. So may that of items that share a key. Declare a key if you can.
 
 ## What was seen only once
 
@@ -158,14 +186,20 @@ src/steady.stet has what follows from it.
 
 Proved of a match:
 - A request only matches if its three answers agree, all the way down. Wherever the new one equals
-  neither old one, either their parts agree, or the old ones differ there and all three are of one
-  kind. Nothing is missing from a place where both old ones have it.
+  neither old one, either their parts agree, or an `allow` for that place lets it pass against one of
+  them, or the old ones differ there by more than is allowed and all three are of one kind. Nothing
+  is missing from a place where both old ones have it, but for a null that may be left out.
 - If only one old value is of the new one's kind, or only one old body came with its status, the new
   one agrees with that one as if it had held steady. So a single value that's reached by names alone
-  is one that the old server gave there, unless it gave two others of that kind.
+  is one that the old server gave there, unless it gave two others of that kind or an `allow`
+  lets it through.
 - A single value that held steady and isn't ignored is in the new answer too, under its new name,
-  however much varies around it. That's for a value that's reached by names alone. Inside a list, it
-  depends on the pairing, which isn't proved once anything in that list varies.
+  however much varies around it, or has changed only as an `allow` for that very place says. That's
+  for a value that's reached by names alone. Inside a list, it depends on the pairing, which isn't
+  proved once anything in that list varies or may change.
+- An `allow` is only used where its path says, for the kind of value that it names, and the last
+  `within` wins. Whether two numbers are close enough, two times are the same or an address was
+  changed is only tested. So is that an allowed change does pass, and the list of allowed places.
 - With no rules and a steady old server, the very same answer matches, and no other does.
 - A new answer that equals either old one matches, once the rules have been applied to all three.
   That any other noise is let through is proved for one place, and only tested for whole answers.
@@ -177,9 +211,11 @@ Proved of lists and lines:
 - Every item of the three lists is in exactly one row, and a new item agrees with the old ones there,
   or with one of them taken as steady. Equal lists are paired item for item. If the old lists differ,
   which items belong together is only tested. So are `key`, pairing by `id`, comparing an item with
-  the one old item that has its key, and the check of values that only move between items.
-- A new list's length is within the two old lengths. If the list held steady, it has as many copies
-  of each single value or line, even if it's `unordered`.
+  the one old item that has its key, giving values their partners under an `allow`, and the check of
+  values that only move between items.
+- A new list's length is within the two old lengths, whatever is allowed. If the list held steady, and
+  no `allow` is for its items, it has as many copies of each single value or line, even if it's
+  `unordered`.
 - Unless it's `unordered`, no item that's in all three lists crosses a point at which both old lists
   divide their items alike. Order in a list that gains or loses items is only tested.
 - Of three lines that are paired, a new one that equals neither old one passes only if the old ones
@@ -208,7 +244,8 @@ That an object's members are sorted, with no name twice, is checked whenever one
 
 Everything else is only tested: reading the list of requests, the headers and JSON, the list of noisy
 places, both reports, and whole runs against simulated servers that fail and against real ones. Slow
-models check the pairing, values that move, and renames, ignores, keys and noise together. The largest
-test has lists of 200,000 items, about 14 MB an answer, and takes several seconds and about 900 MB.
+models check the pairing, partners, values that move, and renames, ignores, allows, keys and noise
+together. The largest tests have lists of 200,000 items, and take several seconds each. One of about
+14 MB an answer needs about 900 MB, and one of 24 MB with every kind of `allow` about 1.3 GB.
 The old server's two answers are only two samples, so a value that varies seldom can still be
 reported as a difference.
