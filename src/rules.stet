@@ -249,10 +249,11 @@ pub fn Rules.leeway(self, steps: [Step]) -> Leeway {
   found
 }
 
-pub fn Rules.lets(self, steps: [Step], was: read Value?, now: read Value?) -> Bool {
+// Returns whether `now` is another value than `was`, and an `allow` lets it through.
+pub inline fn Rules.lets(self, steps: [Step], was: read Value?, now: read Value?) -> Bool {
   claim result == @says_allow(place_of(steps), was, now)
 
-  was != now and @leeway(steps).lets(was, now)
+  not @allows.is_empty() and @leeway(steps).lets(was, now)
 }
 
 // If this is false, no `allow` applies to anything inside the value that `steps` lead to.
