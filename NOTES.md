@@ -1,7 +1,8 @@
 # Notes
 
 ## Open questions about the spec
-None.
+- If a field moves to `address.city` and the old answer has `"address": null`, may the object take the
+  null's place? For now it may not: the null is a value that would be lost, so both are reported.
 
 ## Rules that must always hold
 1. A difference is only dismissed if the old server disagreed with itself at that place, or I said
@@ -20,6 +21,7 @@ None.
 11. An `allow` lets through only the change that it names, where it says. Any other change to a value
     that held steady is still reported.
 12. No `allow` lets one item of a list stand for two, or makes an unanswered request match.
+13. A field that a `rename` has moved into an object is checked as closely as one that stayed.
 
 ## Other rules
 - Noise reaches only the same place in the same request. A field that varied in one request, or in one
@@ -53,8 +55,13 @@ None.
 - Items that share a key, or lack the declared one, are paired by what holds steady in them. If any two
   in an old list share one, the whole list counts as having no key when values that move are checked.
 - An ignored field is taken out first, so it can't serve as a key.
-- A rename stays within one object. If the old object already has the new name, both values are
-  reported as a repeated name. If two renames or two keys apply to one place, the last wins.
+- If a renamed field's new place is taken, both values are reported as a repeated name. So are the
+  object that's made for it and a value on the way that isn't an object. If two renames or two keys
+  apply to one place, the last wins.
+- A field may go into an object that was itself renamed or moved there.
+- The objects on a moved field's way are made even if the field is ignored, or is a null that may be
+  left out. So the new answer needs them, though they may be empty.
+- In a new name, `""` is the empty name and not an empty part, as `"*"` is a name and not a wildcard.
 - A time's `T` and `Z` are capitals, and its offset is under 24 hours.
 - After an address, a letter or a digit of any script makes it part of a longer one. Two old strings
   held steady if either is the other with its address changed.
