@@ -4,6 +4,7 @@ import ./addresses { Addresses }
 import ./keys { Field }
 import ./leeway { Leeway }
 import ./lines
+import ./nesting { Move, Names, Slot }
 import ./number { Number }
 import ./path { Step, place_of }
 import ./pattern { Pattern }
@@ -20,7 +21,7 @@ pub type Rules { list: List<Rule> = [], allows: List<Rule> = [] }
 
 data Rule { place: Pattern, action: Action }
 
-type Action = ignore | rename(to: Text) | key(List<Field>) | unordered | allow(Allowance)
+type Action = ignore | rename(to: Names) | key(List<Field>) | unordered | allow(Allowance)
 
 type Allowance = within(Number) | same_time | null_left_out | own_address(Addresses)
 
@@ -69,9 +70,18 @@ fn parse_rename(edit input: scan.Scanner, place: Pattern) -> Action {
     fail input.error("expected a field and its new name, as in: rename body.user.mail to email")
   }
 
+  names = parse_names(edit input)
+  if place[0] != :name("headers") { return :rename(names) }
+  if names.size > 1 { fail input.error("a header can't move into an object") }
+  :rename([names[0].lower_ascii()])
+}
+
+// Reads names that are joined by dots.
+fn parse_names(edit input: scan.Scanner) -> Names {
   _ = input.skip_to_token()
-  name = pattern.parse_name(edit input)
-  :rename(if place[0] == :name("headers") { name.lower_ascii() } else { name })
+  var names: Names = [pattern.parse_name(edit input)]
+  while input.eat(".") { names.push(pattern.parse_name(edit input)) }
+  names
 }
 
 fn parse_key(edit input: scan.Scanner) -> Action {
@@ -80,13 +90,7 @@ fn parse_key(edit input: scan.Scanner) -> Action {
   }
 
   var fields = List<Field>()
-  while fields.is_empty() or input.eat_token(",") {
-    _ = input.skip_to_token()
-    var field: Field = [pattern.parse_name(edit input)]
-    while input.eat(".") { field.push(pattern.parse_name(edit input)) }
-    fields.push(field)
-  }
-
+  while fields.is_empty() or input.eat_token(",") { fields.push(parse_names(edit input)) }
   :key(fields)
 }
 
@@ -131,12 +135,12 @@ pub spec fn Rules.keeps_every_order(self) -> Bool {
 }
 
 // What the last rule that renames this place says.
-spec fn said_name(list: [Rule], place: [Text?]) -> Text? {
+spec fn said_names(list: [Rule], place: [Text?]) -> Names? {
   decreases list.size
 
   rule = try list.last()
-  if rule.action is :rename(name) and pattern.covers(rule.place, place) { return name }
-  said_name(list[..list.size - 1], place)
+  if rule.action is :rename(names) and pattern.covers(rule.place, place) { return names }
+  said_names(list[..list.size - 1], place)
 }
 
 // An `allow` for this very place names the change from `was` to `now`.
@@ -263,11 +267,12 @@ pub fn Rules.may_allow_inside(self, steps: [Step]) -> Bool {
   })
 }
 
-fn Rules.new_name(self, steps: [Step]) -> Str? {
-  claim result == said_name(@list, place_of(steps))
+fn Rules.new_names(self, steps: [Step]) -> read Names? {
+  from self
+  claim result == said_names(@list, place_of(steps))
 
   for rule in reverse @list {
-    if rule.action is :rename(name) and pattern.matches(rule.place, steps) { return name }
+    if rule.action is :rename(names) and pattern.matches(rule.place, steps) { return names }
   }
 
   none
@@ -308,7 +313,7 @@ pub spec fn Rules.is_prepared(
 }
 
 pub spec fn Rules.name_for(self, name: Text, place: [Text?], is_old: Bool) -> Text {
-  if is_old { said_name(@list, place + [name]) else name } else { name }
+  if is_old and said_names(@list, place + [name]) is some(names) { names[0] } else { name }
 }
 
 // Counts the members that end up with this name.
@@ -374,33 +379,76 @@ fn Rules.prepare_at(self, edit steps: List<Step>, take given: Value, is_old: Boo
 
       :list(kind, kept)
     }
-    :object(members) => {
-      var kept = List<Member>()
-      spec all = members
-      for at, member in take members {
-        invariant are_kept(self, all[..at], kept, place, is_old)
+    :object(members) => @prepare_object(edit steps, members, [], is_old)
+  }
+}
 
-        Member { name: given_name, value: inner } = take member
-        steps.push(:field(given_name))
-        prove place_of(steps) == place + [given_name]
-        name: Text = (if is_old { @new_name(steps) } else { none }) else given_name
-        steps[steps.size - 1] = :field(name)
-        prove place_of(steps) == place + [name]
-        if not @ignores(steps) {
-          kept.push(Member { name, value: @prepare_at(edit steps, inner, is_old) })
-        }
+// `arrivals` are the fields that move into this object from those around it.
+fn Rules.prepare_object(
+  self,
+  edit steps: List<Step>,
+  take members: List<Member>,
+  take arrivals: List<Move>,
+  is_old: Bool,
+) -> Value {
+  if members.is_empty() and arrivals.is_empty() { return :object([]) }
+  slots = @arrange(edit steps, members, arrivals, is_old)
+  var kept = List<Member>()
+  kept.reserve_exact(slots.size)
+  for slot in take slots {
+    steps.push(:field(take slot.name))
+    if @ignores(steps) {
+      _ = steps.pop()
+      continue
+    }
 
-        _ = steps.pop()
-      }
+    inner = match take slot.value {
+      :object(own) => @prepare_object(edit steps, own, take slot.arrivals, is_old)
+      other => @prepare_at(edit steps, other, is_old)
+    }
 
-      // If a rename lands on a name that's taken, this keeps both values, and so they're reported.
-      spec parts = kept
-      whole = value.object(kept)
-      proof if whole is :object(gathered) {
-        gathered_members_are_prepared(self, all, parts, gathered, place, is_old)
-      }
+    kept.push(Member { name: pop_name(edit steps), value: inner })
+  }
 
-      whole
+  // If a rename lands on a name that's taken, this keeps both values, and so they're reported.
+  value.object(kept)
+}
+
+// Does all of one object's renames at once. `arrivals` have had theirs.
+inline fn Rules.arrange(
+  self,
+  edit steps: List<Step>,
+  take members: List<Member>,
+  take arrivals: List<Move>,
+  is_old: Bool,
+) -> List<Slot> {
+  var slots = List<Slot>(), moves = List<Move>()
+  slots.reserve_exact(members.size)
+  for member in take members {
+    if not is_old {
+      slots.push(Slot { name: take member.name, value: take member.value })
+      continue
+    }
+
+    steps.push(:field(take member.name))
+    names = @new_names(steps)
+    name = pop_name(edit steps)
+    match names {
+      none => slots.push(Slot { name, value: take member.value })
+      some([only]) => slots.push(Slot { name: only, value: take member.value })
+      some(several) => moves.push(Move { names: several, value: take member.value })
     }
   }
+
+  if not moves.is_empty() or not arrivals.is_empty() {
+    nesting.settle(edit slots, moves + arrivals)
+  }
+
+  slots
+}
+
+// Takes back a name that was put in `steps`, which saves copying it.
+inline fn pop_name(edit steps: List<Step>) -> Text {
+  some(:field(name)) = steps.pop() else panic("the last step is a field")
+  name
 }
