@@ -1,39 +1,7 @@
 // What `allow` rules let through, and what they don't.
 import web
-import ./answer
-import ./outcome
-import ./report
-import ./samples { Sample }
-import ./servers { Replies }
+import ./samples { Sample, found, found_in, found_when_steady, json }
 import ./value { Value }
-
-fn json(body: Str) -> web.SendResult {
-  web.reply(200, body, [("Content-Type", "application/json")])
-}
-
-// Returns a line for each difference, then for each noisy place, and then for each allowed one.
-fn found_in(declared: Str, sent: [web.SendResult]) -> List<Text> {
-  [first, new, second] = sent.map(it => answer.reply_of(it, false)) else panic("three answers")
-  :matched(comparison) | :differed(comparison) = outcome.outcome_of(
-    Replies { first, new, second },
-    samples.rulebook(declared).rules_for("/"),
-  ) else return ["unanswered"]
-
-  findings = comparison.findings
-  findings.differences.map(it => {
-    "{it.path}: {report.describe(it.cause.change)}, {it.was else "-"} > {it.now else "-"}"
-  })
-    + findings.noisy_places.map(place => "noise {place}").sorted()
-    + findings.allowed_places.map(place => "allowed {place}").sorted()
-}
-
-fn found(declared: Str, first: Str, new: Str, second: Str) -> List<Text> {
-  found_in(declared, [json(first), json(new), json(second)])
-}
-
-fn found_when_steady(declared: Str, steady: Str, new: Str) -> List<Text> {
-  found(declared, steady, new, steady)
-}
 
 // An empty value is one that's left out.
 fn with_field(name: Str, given: Str) -> Text {

@@ -488,6 +488,59 @@ test "a server that's down is unanswered, whatever is allowed" {
   })
 }
 
+test "the report knows a moved field by its new path" {
+  with_servers(() => {
+    Peers.serve("/a", `[{"city":"Oslo"}]`, `[{"address":{"city":"Bergen"}}]`)
+    write_file("rules", "rename body[].city to address.city\n")
+    expect oldnew("/a\n", "--rules rules") == CommandResult {
+      exit_code: 1,
+      stdout: """
+        1 request: 0 matched, 1 differed, 0 unanswered
+
+        Differences, by cause
+
+        1. body[].address.city: another value
+           1 time in 1 request
+           smallest: GET /a (line 1)
+           at:  body[0].address.city
+           old: "Oslo"
+           new: "Bergen"
+
+        """,
+    }
+  })
+}
+
+test "a server that's down is unanswered, whatever has moved" {
+  with_servers(() => {
+    for name in ["old", "new"] { set_peer(name, :down) }
+    write_file(
+      "rules",
+      """
+        rename body.users[].city to address.city
+        rename body.price to price.amount
+        on /users/*
+        rename body.**.at to meta."sent at".utc
+        rename headers.x-id to "x.id"
+        """,
+    )
+    run = oldnew("/users/1\n", "--rules rules")
+    expect run.exit_code == 3
+    expect run.stdout.starts_with("1 request: 0 matched, 0 differed, 1 unanswered\n\nUnanswered\n")
+
+    bad = each(
+      "body.zip to address.",
+      "body.zip to address..zip",
+      "body.zip to addresses[].zip",
+      "body.zip to address.*",
+      "headers.x-id to x.id",
+    )
+    write_file("rules", "rename body.city to address.city\nrename {bad}\n")
+    refused = oldnew("/users/1\n", "--rules rules")
+    expect refused.exit_code == 2 and refused.stdout == "" and refused.stderr.contains("rules:2")
+  })
+}
+
 // The proofs end at the tally, and don't follow it from one job to the next. The tests from here on
 // follow each request all the way to the reports and the exit code.
 data Printed is json.Json {

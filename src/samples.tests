@@ -1,12 +1,45 @@
-// Values for the tests of several modules.
+// Values and helpers for the tests of several modules.
+import web
 import ./addresses
+import ./answer
+import ./outcome
+import ./report
 import ./rules { Rulebook }
+import ./servers { Replies }
 import ./value { Value }
 
 pub fn parsed(source: Str) -> Value { value.from_json(source) else panic("not JSON: {source}") }
 
 pub fn rulebook(text: Str) -> Rulebook {
   rules.parse(text, addresses.of("http://old:1", "http://new:2"))
+}
+
+pub fn json(body: Str) -> web.SendResult {
+  web.reply(200, body, [("Content-Type", "application/json")])
+}
+
+// Returns a line for each difference, then for each noisy place, and then for each allowed one.
+pub fn found_in(declared: Str, sent: [web.SendResult]) -> List<Text> {
+  [first, new, second] = sent.map(it => answer.reply_of(it, false)) else panic("three answers")
+  :matched(comparison) | :differed(comparison) = outcome.outcome_of(
+    Replies { first, new, second },
+    rulebook(declared).rules_for("/"),
+  ) else return ["unanswered"]
+
+  findings = comparison.findings
+  findings.differences.map(it => {
+    "{it.path}: {report.describe(it.cause.change)}, {it.was else "-"} > {it.now else "-"}"
+  })
+    + findings.noisy_places.map(place => "noise {place}").sorted()
+    + findings.allowed_places.map(place => "allowed {place}").sorted()
+}
+
+pub fn found(declared: Str, first: Str, new: Str, second: Str) -> List<Text> {
+  found_in(declared, [json(first), json(new), json(second)])
+}
+
+pub fn found_when_steady(declared: Str, steady: Str, new: Str) -> List<Text> {
+  found(declared, steady, new, steady)
 }
 
 // Generated JSON. It has few names and numbers, so that two samples often overlap.
