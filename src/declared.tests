@@ -1,6 +1,6 @@
-// Draws a service's fields, with renames, ignores, allows, keys and noise all at once. The model
-// writes the rules file and the three answers, so it knows which value is which, and the program
-// has to find that out.
+// Draws a service's fields, with renames, moves, ignores, allows, keys and noise all at once. The
+// model writes the rules file and the three answers, so it knows which value is which, and the
+// program has to find that out.
 import random
 import web
 import ./answer
@@ -9,7 +9,10 @@ import ./samples
 import ./servers { Replies }
 
 // Fields are named by their positions, so the same names recur at every depth.
-type Field { is_renamed: Bool, is_ignored: Bool, shape: Shape }
+type Field { is_renamed: Bool, depth: Depth, is_ignored: Bool, shape: Shape }
+
+// How many objects, each named m, the new server has put around a field.
+type Depth = Int where 0 <= it <= 2
 type Fields = List<Field> where it.size <= 3
 type Shape = single | object(Fields) | list(Fields, has_renamed_key: Bool, is_unordered: Bool)
 
@@ -46,13 +49,17 @@ fn Model.expect_difference(edit self, place: Place) {
 }
 
 fn Model.members(edit self, fields: [Field], place: Place) -> Three {
-  var members = Three {}
+  var members = Three {}, new_by_depth: [List<Text>; 3] = [[], [], []]
   for at, field in fields {
     (old_name, name) = ("f{at}", if field.is_renamed { "g{at}" } else { "f{at}" })
-    if field.is_renamed { @declared.add("rename {place.general}.{old_name} to {name}") }
-    if field.is_ignored { @declared.add("ignore {place.general}.{name}") }
+    names = "m.".repeat(field.depth) + name
+    if names != old_name {
+      @declared.add("rename {place.general}.{old_name} to {names}")
+    }
 
-    var inner = place.then(".{name}", ".{name}")
+    if field.is_ignored { @declared.add("ignore {place.general}.{names}") }
+
+    var inner = place.then(".{names}", ".{names}")
     if field.is_ignored { inner.is_compared = false }
     values = match field.shape {
       :single => @single(inner)
@@ -62,18 +69,30 @@ fn Model.members(edit self, fields: [Field], place: Place) -> Three {
     }
 
     for it in values.first { members.first.push("\"{old_name}\":{it}") }
-    for it in values.new { members.new.push("\"{name}\":{it}") }
+    for it in values.new { new_by_depth[field.depth].push("\"{name}\":{it}") }
     for it in values.second { members.second.push("\"{old_name}\":{it}") }
 
     // The rules know a field by its new name, so they don't excuse a leftover with the old one.
-    if field.is_renamed and @rng.below(8) == 0 {
+    if names != old_name and @rng.below(8) == 0 {
       members.new.push("\"{old_name}\":0")
       @expect_difference(place.then(".{old_name}", ".{old_name}"))
     }
   }
 
+  if fields.any(field => field.depth > 0) {
+    // A steady field keeps both objects in all three answers. It's there already, or moves too.
+    @declared.add("rename {place.general}.pin to m.m.pin")
+    members.first.push(pins[@rng.below(pins.size)])
+    members.second.push(pins[@rng.below(pins.size)])
+    new_by_depth[1].push("\"m\":\{{(new_by_depth[2] + [`"pin":0`]).join(",")}\}")
+    new_by_depth[0].push("\"m\":\{{new_by_depth[1].join(",")}\}")
+  }
+
+  members.new.extend(new_by_depth[0])
   members
 }
+
+const pins: [Str] = [`"pin":0`, `"pin":0,"m":{}`, `"m":{"m":{"pin":0}}`]
 
 // Each value comes with its kind. The first is that of a field that's left out.
 const singles: [(Str, Int)] = [("", 0), ("0", 1), ("1", 1), ("2", 1), (`"0"`, 2), ("null", 3)]
@@ -187,10 +206,21 @@ test "with rules and noise together, just what varied, or was ignored or allowed
 }
 
 // Drawn fields are seldom this deep.
-test "the same goes for lists within lists" (outer: Fields, inner: Fields, seed: u64) {
+test "the same goes for lists within lists" (
+  outer: Fields,
+  inner: Fields,
+  depth: Depth,
+  seed: u64,
+) {
   (is_renamed, has_renamed_key, is_unordered) =
     (each(false, true), each(false, true), each(false, true))
-  nested = Field { is_renamed, is_ignored: false, shape: :list(inner, true, not is_unordered) }
+  nested = Field {
+    is_renamed,
+    depth,
+    is_ignored: false,
+    shape: :list(inner, true, not is_unordered),
+  }
+
   shape = Shape.list(outer.first_items(2) + [nested], has_renamed_key, is_unordered)
-  expect_as_modeled([Field { is_renamed, is_ignored: false, shape }], seed)
+  expect_as_modeled([Field { is_renamed, depth, is_ignored: false, shape }], seed)
 }

@@ -1,5 +1,6 @@
 // Compares answers whose fields have moved into objects.
-import ./samples { found, found_when_steady }
+import ./samples { Name, Sample, found, found_when_steady }
+import ./value { Member }
 
 fn with_city(was: Str, now: Str) -> List<Text> {
   found_when_steady("rename body.city to address.city", was, now)
@@ -95,4 +96,53 @@ test "a quoted name is one name" {
   (was, now) = (`{"city":"Oslo"}`, `{"address.city":"Oslo"}`)
   expect found_when_steady(`rename body.city to "address.city"`, was, now) == []
   expect found_when_steady(`rename body.city to ""."*"`, was, `{"":{"*":"Oslo"}}`) == []
+}
+
+// With only three names, drawn renames often clash, or go into each other's objects.
+type Rename { within: Few?, name: Name, first: Name, rest: Few }
+type Few = List<Name> where it.size <= 2
+
+fn dotted(names: [Name]) -> Text { names.map(it => ".{it.name}").join("") }
+
+// One that's within no particular object applies at any depth.
+fn Rename.line(self) -> Text {
+  within = if @within is some(names) { dotted(names) } else { ".**" }
+  "rename body{within}.{@name.name} to {@first.name}{dotted(@rest)}"
+}
+
+// Lists each single value with the path that it has after `renames`, whatever else has that path.
+fn values_by_path(given: Value, path: Str, renames: [Rename]) -> List<Text> {
+  match given {
+    :scalar(_, _) | :line(_) => ["{path} {given.show()}"]
+    :list(_, items) => items.flat_map(item => values_by_path(item, "{path}[]", renames))
+    :object(members) => members.flat_map(member => {
+      rename = renames.last_where(it => {
+        it.name.name == member.name
+          and (it.within is none or it.within.map(names => dotted(names)) == path)
+      })
+
+      names = if rename is some(it) { dotted([it.first] + it.rest) } else { ".{member.name}" }
+      values_by_path(member.value, "{path}{names}", renames)
+    })
+  }
+}
+
+// The same for an answer that's been prepared, where a clash adds no step.
+fn values_in(kept: Value, path: Str) -> List<Text> {
+  match kept {
+    :scalar(_, _) | :line(_) => ["{path} {kept.show()}"]
+    :list(_, items) => items.flat_map(item => values_in(item, path))
+    :object(members) => members.flat_map(it => values_in(it.value, "{path}.{it.name}"))
+  }
+}
+
+test "however renames clash, each value is at its new path, just once" (
+  members: List<(Name, Sample)>,
+  renames: List<Rename>,
+) {
+  body = Sample.object(members).value()
+  rules = samples.rulebook(renames.map(it => it.line()).join("\n")).rules_for("/")
+  kept = rules.prepare(value.object([Member { name: "body", value: body }]), is_old: true)
+  expect values_in(kept, "").sorted()
+    == values_by_path(body, "", renames).map(it => ".body{it.replace("[]", "")}").sorted()
 }
