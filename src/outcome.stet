@@ -95,11 +95,11 @@ pub fn outcome_of(replies: Replies, rules: Rules) -> Outcome {
     prove every names: List<Text> {
       keeps_field(first.value, new.value, second.value, names, rules)
     } by {
-      old_value_is_kept(rules, first.value, a, names, [])
-      old_value_is_kept(rules, second.value, b, names, [])
+      old_value_is_kept(rules, first.value, [], a, names, [])
+      old_value_is_kept(rules, second.value, [], b, names, [])
       steady.field_is_kept(a, n, b, names, rules, [])
       new_value_was_given(rules, new.value, n, names, [])
-      missing_value_was_not_given(rules, first.value, new.value, n, names, [])
+      missing_value_was_not_given(rules, first.value, [], new.value, n, names, [])
     }
   }
 
@@ -124,8 +124,8 @@ spec fn answers_in(replies: Replies) -> (Value, Value, Value)? {
 }
 
 spec fn keeps_field(first: Value, new: Value, second: Value, names: [Text], rules: Rules) -> Bool {
-  was = rules.old_value_for(first, names, [])
-  was_later = rules.old_value_for(second, names, [])
+  was = rules.old_value_for(first, [], names, [])
+  was_later = rules.old_value_for(second, [], names, [])
   (now, place) = (value.value_at(new, names), path.below([], names))
   is_steady = was is some(:scalar(_, _))
     and was_later is some(:scalar(_, _))

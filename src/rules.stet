@@ -278,68 +278,76 @@ fn Rules.new_names(self, steps: [Step]) -> read Names? {
   none
 }
 
-// `kept` is all of `given` apart from what's ignored, with each field under its new name.
+// `kept` is all of `given` and of the `arrivals` that move into it, apart from what's ignored, with
+// each field at its new place.
 pub spec fn Rules.is_prepared(
   self,
   given: Value,
+  arrivals: [Move],
   kept: Value,
   place: [Text?],
   is_old: Bool,
 ) -> Bool {
-  match given {
+  match kept {
     :scalar(_, _) | :line(_) => kept == given
-    :list(kind, items) => kept is :list(kept_kind, kept_items)
-      and kept_kind == kind
+    :list(kind, kept_items) => given is :list(given_kind, items)
+      and given_kind == kind
       and if @says_ignore(place + [none]) {
         kept_items.is_empty()
       } else {
         kept_items.size == items.size
-          and every at, item in items { @is_prepared(item, kept_items[at], place + [none], is_old) }
+          and every at, it in kept_items { @is_prepared(items[at], [], it, place + [none], is_old) }
       }
-    :object(members) => kept is :object(kept_members)
-      and (every it in kept_members {
-        @claimants(members, it.name, place, is_old) > 0 and not @says_ignore(place + [it.name])
-      })
-      and every was in members {
-        name = @name_for(was.name, place, is_old)
-        @says_ignore(place + [name]) or any it in kept_members {
-          it.name == name
-            and any one in values_in(it.value, @claimants(members, name, place, is_old)) {
-              @is_prepared(was.value, one, place + [name], is_old)
-            }
-        }
+    :object(kept_members) => {
+      :object(members) = given else return false
+      fields = @moves_of(members, place, is_old) + arrivals
+      has_all = every was in fields {
+        @says_ignore(place + [was.names[0]]) or any it in kept_members { it.name == was.names[0] }
       }
+
+      has_all and every it in kept_members {
+        (claimants, there) = (nesting.claimants(fields, it.name), place + [it.name])
+        not @says_ignore(there)
+          and if claimants.size == 1 {
+            @is_prepared(claimants[0].value, claimants[0].arrivals, it.value, there, is_old)
+          } else {
+            claimants.size > 1
+              and it.value is :list(:repeated, items)
+              and items.size == claimants.size
+              and every was in claimants {
+                any one in items { @is_prepared(was.value, was.arrivals, one, there, is_old) }
+              }
+          }
+      }
+    }
   }
 }
 
-pub spec fn Rules.name_for(self, name: Text, place: [Text?], is_old: Bool) -> Text {
-  if is_old and said_names(@list, place + [name]) is some(names) { names[0] } else { name }
+// An object's own members, each with the names that lead to its new place.
+pub spec fn Rules.moves_of(self, members: [Member], place: [Text?], is_old: Bool) -> [Move] {
+  members.map(it => Move { names: @names_for(it.name, place, is_old), value: it.value })
 }
 
-// Counts the members that end up with this name.
-spec fn Rules.claimants(self, members: [Member], name: Text, place: [Text?], is_old: Bool) -> Int {
-  members.count(it => @name_for(it.name, place, is_old) == name)
-}
-
-// The values of a name that was given `count` times.
-spec fn values_in(kept: Value, count: Int) -> [Value] {
-  if count == 1 { return [kept] }
-  if kept is :list(:repeated, items) and items.size == count { items } else { [] }
+pub spec fn Rules.names_for(self, name: Text, place: [Text?], is_old: Bool) -> Names {
+  if is_old and said_names(@list, place + [name]) is some(names) { names } else { [name] }
 }
 
 // The field of an old answer that the new server has to have at `names`. It's none if that's
 // ignored, or if a rename has left two fields with one name.
-pub spec fn Rules.old_value_for(self, given: Value, names: [Text], place: [Text?]) -> Value? {
+pub spec fn Rules.old_value_for(
+  self,
+  given: Value,
+  arrivals: [Move],
+  names: [Text],
+  place: [Text?],
+) -> Value? {
   decreases names.size
 
   if names.is_empty() { return given }
   :object(members) = given else return none
-  if @says_ignore(place + [names[0]]) or @claimants(members, names[0], place, true) != 1 {
-    return none
-  }
-
-  was = try members.first_where(it => @name_for(it.name, place, true) == names[0])
-  @old_value_for(was.value, names[1..], place + [names[0]])
+  claimants = nesting.claimants(@moves_of(members, place, true) + arrivals, names[0])
+  if @says_ignore(place + [names[0]]) or claimants.size != 1 { return none }
+  @old_value_for(claimants[0].value, claimants[0].arrivals, names[1..], place + [names[0]])
 }
 
 pub spec fn Rules.is_empty(self) -> Bool { @list.is_empty() and @allows.is_empty() }
@@ -347,7 +355,7 @@ pub spec fn Rules.is_empty(self) -> Bool { @list.is_empty() and @allows.is_empty
 // Gives an old answer's fields their new names, and takes out what's ignored. That's done before
 // the comparison, so that an ignored field has no say in how items are paired.
 pub fn Rules.prepare(self, take answer: Value, is_old: Bool) -> Value {
-  claim @is_prepared(old answer, result, [], is_old)
+  claim @is_prepared(old answer, [], result, [], is_old)
   claim if @is_empty() { result == old answer }
 
   proof if @list.is_empty() { no_rules_change_nothing(self, answer, [], is_old) }
@@ -358,7 +366,7 @@ pub fn Rules.prepare(self, take answer: Value, is_old: Bool) -> Value {
 
 fn Rules.prepare_at(self, edit steps: List<Step>, take given: Value, is_old: Bool) -> Value {
   claim steps == old steps
-  claim @is_prepared(old given, result, place_of(old steps), is_old)
+  claim @is_prepared(old given, [], result, place_of(old steps), is_old)
 
   spec place = place_of(steps)
   match take given {
@@ -370,7 +378,7 @@ fn Rules.prepare_at(self, edit steps: List<Step>, take given: Value, is_old: Boo
       for index, item in take items {
         invariant steps == old steps
         invariant kept.size == if @says_ignore(place + [none]) { 0 } else { index }
-        invariant every at, it in kept { @is_prepared(all[at], it, place + [none], is_old) }
+        invariant every at, it in kept { @is_prepared(all[at], [], it, place + [none], is_old) }
 
         steps.push(:index(index))
         if not @ignores(steps) { kept.push(@prepare_at(edit steps, item, is_old)) }
@@ -387,16 +395,25 @@ fn Rules.prepare_at(self, edit steps: List<Step>, take given: Value, is_old: Boo
 fn Rules.prepare_object(
   self,
   edit steps: List<Step>,
-  take members: List<Member>,
+  take members: value.Members,
   take arrivals: List<Move>,
   is_old: Bool,
 ) -> Value {
+  spec place = place_of(old steps)
+  claim steps == old steps
+  claim @is_prepared(:object(old members), old arrivals, result, place, is_old)
+
   if members.is_empty() and arrivals.is_empty() { return :object([]) }
   slots = @arrange(edit steps, members, arrivals, is_old)
   var kept = List<Member>()
   kept.reserve_exact(slots.size)
-  for slot in take slots {
+  spec all = slots
+  for at, slot in take slots {
+    invariant steps == old steps
+    invariant are_kept(self, all[..at], kept, place, is_old)
+
     steps.push(:field(take slot.name))
+    prove place_of(steps) == place + [all[at].name]
     if @ignores(steps) {
       _ = steps.pop()
       continue
@@ -411,7 +428,22 @@ fn Rules.prepare_object(
   }
 
   // If a rename lands on a name that's taken, this keeps both values, and so they're reported.
-  value.object(kept)
+  spec parts = kept
+  whole = value.object(kept)
+  proof if whole is :object(gathered) {
+    gathered_members_are_prepared(
+      self,
+      old members,
+      old arrivals,
+      all,
+      parts,
+      gathered,
+      place,
+      is_old,
+    )
+  }
+
+  whole
 }
 
 // Does all of one object's renames at once. `arrivals` have had theirs.
@@ -422,15 +454,34 @@ inline fn Rules.arrange(
   take arrivals: List<Move>,
   is_old: Bool,
 ) -> List<Slot> {
+  spec place = place_of(old steps)
+  spec own = @moves_of(old members, place, is_old)
+  claim steps == old steps
+  claim every name: Text {
+    nesting.named(result, name) == nesting.claimants(own + old arrivals, name)
+  }
+
   var slots = List<Slot>(), moves = List<Move>()
   slots.reserve_exact(members.size)
-  for member in take members {
+  for at, member in take members {
+    invariant steps == old steps
+    invariant every name: Text {
+      nesting.named(slots, name) == nesting.ending_at(own[..at], name)
+    }
+
+    invariant every name: Text {
+      nesting.going_into(moves, name) == nesting.going_into(own[..at], name)
+    }
+
+    invariant every it in moves { it.names.size > 1 }
+
     if not is_old {
       slots.push(Slot { name: take member.name, value: take member.value })
       continue
     }
 
     steps.push(:field(take member.name))
+    prove place_of(steps) == place + [(old members)[at].name]
     names = @new_names(steps)
     name = pop_name(edit steps)
     match names {

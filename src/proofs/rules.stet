@@ -1,27 +1,23 @@
 // Shows that `prepare` takes out only what's ignored, and renames only what's declared.
 part of rules
 
-// `kept` has a member for each of `given` that isn't ignored, though their names may still clash.
+// `kept` has a member for each of `slots` that isn't ignored, though their names may still clash.
 spec fn are_kept(
   rules: Rules,
-  given: [Member],
+  slots: [Slot],
   kept: [Member],
   place: [Text?],
   is_old: Bool,
 ) -> Bool {
   are_counted = every name: Text {
     kept.count(it => it.name == name)
-      == if rules.says_ignore(place + [name]) {
-        0
-      } else {
-        rules.claimants(given, name, place, is_old)
-      }
+      == if rules.says_ignore(place + [name]) { 0 } else { slots.count(it => it.name == name) }
   }
 
-  are_counted and every was in given {
-    name = rules.name_for(was.name, place, is_old)
-    rules.says_ignore(place + [name]) or any it in kept {
-      it.name == name and rules.is_prepared(was.value, it.value, place + [name], is_old)
+  are_counted and every was in slots {
+    rules.says_ignore(place + [was.name]) or any it in kept {
+      it.name == was.name
+        and rules.is_prepared(was.value, was.arrivals, it.value, place + [was.name], is_old)
     }
   }
 }
@@ -29,44 +25,101 @@ spec fn are_kept(
 proof fn gathered_members_are_prepared(
   rules: Rules,
   given: value.Members,
+  arrivals: [Move],
+  slots: [Slot],
   parts: [Member],
   gathered: value.Members,
   place: [Text?],
   is_old: Bool,
 ) {
-  require are_kept(rules, given, parts, place, is_old), value.gathers(gathered, parts)
-  claim rules.is_prepared(:object(given), :object(gathered), place, is_old)
+  spec fields = rules.moves_of(given, place, is_old) + arrivals
+
+  require every name: Text {
+    nesting.named(slots, name) == nesting.claimants(fields, name)
+  }
+
+  require are_kept(rules, slots, parts, place, is_old), value.gathers(gathered, parts)
+
+  claim rules.is_prepared(:object(given), arrivals, :object(gathered), place, is_old)
+
+  prove every was in fields {
+    rules.says_ignore(place + [was.names[0]]) or any it in gathered { it.name == was.names[0] }
+  } by {
+    prove nesting.claimants(fields, was.names[0]).size > 0
+    prove slots.count(it => it.name == was.names[0]) > 0
+  }
 
   prove every it in gathered {
-    value.values_named(parts, it.name).size == parts.count(part => part.name == it.name)
+    not rules.says_ignore(place + [it.name])
+      and value.values_named(parts, it.name).size == nesting.claimants(fields, it.name).size
+  } by {
+    prove value.values_named(parts, it.name).size == parts.count(part => part.name == it.name)
+    prove nesting.named(slots, it.name).size == slots.count(slot => slot.name == it.name)
   }
 
-  prove every part in parts {
-    any it in gathered {
-      it.name == part.name
-        and values_in(it.value, parts.count(other => other.name == part.name)).has(part.value)
+  prove every it in gathered {
+    every was in nesting.claimants(fields, it.name) {
+      any one in value.values_named(parts, it.name) {
+        rules.is_prepared(was.value, was.arrivals, one, place + [it.name], is_old)
+      }
     }
   } by {
-    prove value.values_named(parts, part.name).has(part.value)
+    prove any slot in slots {
+      slot.name == it.name and slot.value == was.value and slot.arrivals == was.arrivals
+    }
+
+    prove every part in parts { value.values_named(parts, part.name).has(part.value) }
   }
+}
+
+// If nothing is renamed, a name is claimed by just the member that has it.
+proof fn members_stay(
+  rules: Rules,
+  members: value.Members,
+  name: Text,
+  place: [Text?],
+  is_old: Bool,
+) {
+  require rules.list.is_empty() or not is_old
+
+  spec claimants = nesting.claimants(rules.moves_of(members, place, is_old) + [], name)
+  claim if value.field(members, name) is some(own) {
+    claimants.size == 1 and claimants[0].value == own and claimants[0].arrivals.is_empty()
+  } else {
+    claimants.is_empty()
+  }
+
+  value.names_are_distinct(members)
+  spec fields = rules.moves_of(members, place, is_old)
+  prove every at, it in members { fields[at].names == [it.name] }
+  prove nesting.going_into(fields, name).is_empty()
+  prove nesting.ending_at(fields, name).size == members.count(it => it.name == name)
 }
 
 proof fn no_rules_change_nothing(rules: Rules, given: Value, place: [Text?], is_old: Bool) {
   require rules.list.is_empty()
-  claim rules.is_prepared(given, given, place, is_old)
+  claim rules.is_prepared(given, [], given, place, is_old)
 
   if given is :list(_, items) {
-    prove every item in items { rules.is_prepared(item, item, place + [none], is_old) } by {
+    prove every item in items { rules.is_prepared(item, [], item, place + [none], is_old) } by {
       no_rules_change_nothing(rules, item, place + [none], is_old)
     }
   }
 
   if given is :object(members) {
-    prove every it in members { rules.claimants(members, it.name, place, is_old) == 1 }
-
+    value.names_are_distinct(members)
     prove every it in members {
-      rules.is_prepared(it.value, it.value, place + [it.name], is_old)
+      claimants = nesting.claimants(rules.moves_of(members, place, is_old) + [], it.name)
+      claimants.size == 1
+        and rules.is_prepared(
+          claimants[0].value,
+          claimants[0].arrivals,
+          it.value,
+          place + [it.name],
+          is_old,
+        )
     } by {
+      members_stay(rules, members, it.name, place, is_old)
       no_rules_change_nothing(rules, it.value, place + [it.name], is_old)
     }
   }
@@ -76,25 +129,29 @@ proof fn no_rules_change_nothing(rules: Rules, given: Value, place: [Text?], is_
 pub proof fn old_value_is_kept(
   rules: Rules,
   given: Value,
+  arrivals: [Move],
   kept: Value,
   names: [Text],
   place: [Text?],
 ) {
-  require rules.is_prepared(given, kept, place, true)
-  claim if rules.old_value_for(given, names, place) is some(:scalar(_, _)) {
-    value.value_at(kept, names) == rules.old_value_for(given, names, place)
+  require rules.is_prepared(given, arrivals, kept, place, true)
+  claim if rules.old_value_for(given, arrivals, names, place) is some(:scalar(_, _)) {
+    value.value_at(kept, names) == rules.old_value_for(given, arrivals, names, place)
   }
 
   decreases names.size
 
-  if names.size > 0
-      and given is :object(members)
-      and kept is :object(kept_members)
-      and not rules.says_ignore(place + [names[0]])
-      and rules.claimants(members, names[0], place, true) == 1
-      and members.first_where(it => rules.name_for(it.name, place, true) == names[0]) is some(was) {
-    if value.field(kept_members, names[0]) is some(inner) {
-      old_value_is_kept(rules, was.value, inner, names[1..], place + [names[0]])
+  if names.size > 0 and given is :object(members) and kept is :object(kept_members) {
+    claimants = nesting.claimants(rules.moves_of(members, place, true) + arrivals, names[0])
+    if claimants.size == 1 and value.field(kept_members, names[0]) is some(inner) {
+      old_value_is_kept(
+        rules,
+        claimants[0].value,
+        claimants[0].arrivals,
+        inner,
+        names[1..],
+        place + [names[0]],
+      )
     }
   }
 }
@@ -107,7 +164,7 @@ pub proof fn new_value_was_given(
   names: [Text],
   place: [Text?],
 ) {
-  require rules.is_prepared(given, kept, place, false)
+  require rules.is_prepared(given, [], kept, place, false)
   claim if value.value_at(kept, names) is some(:scalar(_, _)) {
     value.value_at(given, names) == value.value_at(kept, names)
   }
@@ -118,11 +175,7 @@ pub proof fn new_value_was_given(
       and given is :object(members)
       and kept is :object(kept_members)
       and value.field(kept_members, names[0]) is some(inner) {
-    count_same(
-      members,
-      it => rules.name_for(it.name, place, false) == names[0],
-      it => it.name == names[0],
-    )
+    members_stay(rules, members, names[0], place, false)
     if value.field(members, names[0]) is some(was) {
       new_value_was_given(rules, was, inner, names[1..], place + [names[0]])
     }
@@ -133,13 +186,14 @@ pub proof fn new_value_was_given(
 pub proof fn missing_value_was_not_given(
   rules: Rules,
   old_answer: Value,
+  arrivals: [Move],
   given: Value,
   kept: Value,
   names: [Text],
   place: [Text?],
 ) {
-  require rules.is_prepared(given, kept, place, false)
-  claim if rules.old_value_for(old_answer, names, place) is not none
+  require rules.is_prepared(given, [], kept, place, false)
+  claim if rules.old_value_for(old_answer, arrivals, names, place) is not none
       and value.value_at(kept, names) is none {
     value.value_at(given, names) is none
   }
@@ -148,17 +202,22 @@ pub proof fn missing_value_was_not_given(
 
   if names.size > 0
       and old_answer is :object(olds)
-      and olds.first_where(it => rules.name_for(it.name, place, true) == names[0]) is some(was)
+      and nesting.claimants(rules.moves_of(olds, place, true) + arrivals, names[0]).first()
+        is some(was)
       and given is :object(members)
       and kept is :object(kept_members)
       and not rules.says_ignore(place + [names[0]])
       and value.field(members, names[0]) is some(now)
       and value.field(kept_members, names[0]) is some(inner) {
-    count_same(
-      members,
-      it => rules.name_for(it.name, place, false) == names[0],
-      it => it.name == names[0],
+    members_stay(rules, members, names[0], place, false)
+    missing_value_was_not_given(
+      rules,
+      was.value,
+      was.arrivals,
+      now,
+      inner,
+      names[1..],
+      place + [names[0]],
     )
-    missing_value_was_not_given(rules, was.value, now, inner, names[1..], place + [names[0]])
   }
 }
