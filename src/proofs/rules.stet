@@ -221,3 +221,122 @@ pub proof fn missing_value_was_not_given(
     )
   }
 }
+
+// Whatever else is renamed, a single value is at its new place, if only under a repeated name.
+pub proof fn moved_value_is_not_lost(
+  rules: Rules,
+  members: value.Members,
+  arrivals: [Move],
+  kept: Value,
+  move: Move,
+  place: [Text?],
+) {
+  spec fields = rules.moves_of(members, place, true) + arrivals
+
+  require rules.is_prepared(:object(members), arrivals, kept, place, true)
+  require fields.has(move), move.value is :scalar(_, _), is_compared(rules, move.names, place)
+
+  claim holds_at(kept, move.names, move.value)
+
+  decreases move.names.size
+
+  (name, there) = (move.names[0], place + [move.names[0]])
+  claimants = nesting.claimants(fields, name)
+  prove kept is :object(kept_members) and any it in kept_members { it.name == name }
+  if move.names.size == 1 {
+    prove any was in claimants { was.value == move.value }
+    prove every was in claimants {
+      every one: Value {
+        if was.value == move.value
+            and rules.is_prepared(was.value, was.arrivals, one, there, true) {
+          holds_at(one, move.names[1..], move.value)
+        }
+      }
+    }
+  } else {
+    prove nesting.going_into(fields, name).has(nesting.onward(move))
+    host = claimants[claimants.size - 1]
+    prove host.value is :object(_) and host.arrivals.has(nesting.onward(move))
+    if host.value is :object(inner) {
+      prove every one: Value {
+        if rules.is_prepared(host.value, host.arrivals, one, there, true) {
+          holds_at(one, move.names[1..], move.value)
+        }
+      } by {
+        moved_value_is_not_lost(rules, inner, host.arrivals, one, nesting.onward(move), there)
+      }
+    }
+  }
+}
+
+// If no other field ends on a field's way or goes into it, it's what the new server has to have
+// there.
+pub proof fn moved_value_is_required(
+  rules: Rules,
+  members: value.Members,
+  arrivals: [Move],
+  move: Move,
+  place: [Text?],
+) {
+  spec fields = rules.moves_of(members, place, true) + arrivals
+
+  require fields.filter(it => overlap(it.names, move.names)) == [move]
+  require is_compared(rules, move.names, place)
+
+  claim rules.old_value_for(:object(members), arrivals, move.names, place) == move.value
+
+  decreases move.names.size
+
+  name = move.names[0]
+  prove fields.has(move)
+  if move.names.size == 1 {
+    filter_same(
+      fields,
+      it => overlap(it.names, move.names),
+      it => it.names.size == 1 and it.names[0] == name,
+    )
+    prove nesting.going_into(fields, name).is_empty()
+  } else {
+    (going, next) = (nesting.going_into(fields, name), nesting.onward(move))
+    prove nesting.ending_at(fields, name).is_empty()
+    overlaps_go_on(fields, move)
+    moved_value_is_required(rules, [], going, next, place + [name])
+  }
+}
+
+proof fn overlaps_go_on(fields: [Move], move: Move) {
+  require move.names.size > 1, nesting.ending_at(fields, move.names[0]).is_empty()
+  claim nesting.going_into(fields, move.names[0])
+      .filter(it => overlap(it.names, nesting.onward(move).names))
+    == fields.filter(it => overlap(it.names, move.names)).map(it => nesting.onward(it))
+  decreases fields.size
+
+  if fields.size > 0 { overlaps_go_on(fields[..fields.size - 1], move) }
+}
+
+// One begins with the other.
+spec fn overlap(one: [Text], other: [Text]) -> Bool {
+  decreases one.size
+
+  one.is_empty() or other.is_empty() or (one[0] == other[0] and overlap(one[1..], other[1..]))
+}
+
+// Nothing is ignored on the way from `place` along `names`.
+spec fn is_compared(rules: Rules, names: [Text], place: [Text?]) -> Bool {
+  decreases names.size
+
+  names.is_empty()
+    or (not rules.says_ignore(place + [names[0]])
+      and is_compared(rules, names[1..], place + [names[0]]))
+}
+
+// Follows `names` through objects, and through any value of a repeated name.
+spec fn holds_at(kept: Value, names: [Text], wanted: Value) -> Bool {
+  match kept {
+    :list(:repeated, items) => any item in items { holds_at(item, names, wanted) }
+    :object(members) => names.size > 0 and any it in members {
+      it.name == names[0] and holds_at(it.value, names[1..], wanted)
+    }
+    else => names.is_empty() and kept == wanted
+  }
+}
