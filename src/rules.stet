@@ -409,7 +409,6 @@ fn Rules.prepare_object(
   kept.reserve_exact(slots.size)
   spec all = slots
   for at, slot in take slots {
-    invariant steps == old steps
     invariant are_kept(self, all[..at], kept, place, is_old)
 
     steps.push(:field(take slot.name))

@@ -46,7 +46,6 @@ proof fn gathered_members_are_prepared(
     rules.says_ignore(place + [was.names[0]]) or any it in gathered { it.name == was.names[0] }
   } by {
     prove nesting.claimants(fields, was.names[0]).size > 0
-    prove slots.count(it => it.name == was.names[0]) > 0
   }
 
   prove every it in gathered {
@@ -54,7 +53,6 @@ proof fn gathered_members_are_prepared(
       and value.values_named(parts, it.name).size == nesting.claimants(fields, it.name).size
   } by {
     prove value.values_named(parts, it.name).size == parts.count(part => part.name == it.name)
-    prove nesting.named(slots, it.name).size == slots.count(slot => slot.name == it.name)
   }
 
   prove every it in gathered {
@@ -67,8 +65,6 @@ proof fn gathered_members_are_prepared(
     prove any slot in slots {
       slot.name == it.name and slot.value == was.value and slot.arrivals == was.arrivals
     }
-
-    prove every part in parts { value.values_named(parts, part.name).has(part.value) }
   }
 }
 
