@@ -55,9 +55,7 @@
 - Items that share a key, or lack the declared one, are paired by what holds steady in them. If any two
   in an old list share one, the whole list counts as having no key when values that move are checked.
 - An ignored field is taken out first, so it can't serve as a key.
-- If a renamed field's new place is taken, both values are reported as a repeated name. So are the
-  object that's made for it and a value on the way that isn't an object. If two renames or two keys
-  apply to one place, the last wins.
+- If two renames or two keys apply to one place, the last wins.
 - A field may go into an object that was itself renamed or moved there.
 - The objects on a moved field's way are made even if the field is ignored, or is a null that may be
   left out. So the new answer needs them, though they may be empty.

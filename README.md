@@ -72,6 +72,7 @@ group's heading into a rule. The one exception is the last name of the field tha
 |-|-|
 | `ignore headers.server` | Leave this out, with all that's inside it |
 | `rename body.users[].mail to email` | The new server has to call this field `email` |
+| `rename body.users[].city to address.city` | It has to have moved this field into an object. See below |
 | `key body.items by sku, shop.id` | Pair this list's items by these fields |
 | `unordered body.items` | This list's order doesn't matter, though its duplicates still do |
 | `allow body.total within 0.005` | Let this change through, and still report any other. See below |
@@ -94,6 +95,27 @@ row or a list inside an item.
 
 A list's order counts, except within a stretch that the old server shuffles. An item that moves
 excuses every move that it passes over, so **one item that moves from end to end excuses any order**.
+
+## Fields that have moved into an object
+
+A new name may be several names joined by dots. They start from the object that held the field.
+
+    rename body.users[].city to address.city
+    rename body.price to price.amount
+    allow body.price.amount within 0.01
+
+With these, `{"users":[{"city":"Oslo"}],"price":5}` has to become
+`{"users":[{"address":{"city":"Oslo"}}],"price":{"amount":5}}`. The report and the other rules know a
+field by its new path. An odd name goes in quotes, so `"address.city"` is one name.
+
+- The objects on the way are made if the old answer has the field, and not otherwise. Several fields
+  may go into one object, beside those that it already has.
+- An object's renames all happen at once, and no field is renamed twice.
+- If the new place is taken, or a name on the way has a value that isn't an object, even null, both
+  values are kept and reported as a repeated name.
+- An `id` that has moved no longer pairs items by itself, so declare it, as in `key body by ref.id`.
+- **A field can't be moved out of an object.** Nor can it go into a list, and a header can't move at
+  all. A new name with an empty part, `[]`, `*` or `**` is a bad line.
 
 ## Changes that were meant
 
@@ -193,19 +215,20 @@ Proved of a match:
   one agrees with that one as if it had held steady. So a single value that's reached by names alone
   is one that the old server gave there, unless it gave two others of that kind or an `allow`
   lets it through.
-- A single value that held steady and isn't ignored is in the new answer too, under its new name,
-  however much varies around it, or has changed only as an `allow` for that very place says. That's
-  for a value that's reached by names alone. Inside a list, it depends on the pairing, which isn't
-  proved once anything in that list varies or may change.
+- A single value that held steady and isn't ignored is in the new answer too, at its new path if it
+  was renamed or moved, however much varies around it, or has changed only as an `allow` for that
+  very place says. That's for a value that's reached by names alone, none of them repeated. Inside a
+  list, it depends on the pairing, which isn't proved once anything in that list varies or may change.
 - An `allow` is only used where its path says, for the kind of value that it names, and the last
   `within` wins. Whether two numbers are close enough, two times are the same or an address was
   changed is only tested. So is that an allowed change does pass, and the list of allowed places.
 - With no rules and a steady old server, the very same answer matches, and no other does.
 - A new answer that equals either old one matches, once the rules have been applied to all three.
   That any other noise is let through is proved for one place, and only tested for whole answers.
-- An `ignore` takes out just what its path covers. A `rename` changes just that name, in the old
-  answers alone, and loses no value if the name is taken. Reading the rules file, and picking a
-  request's rules by `on`, are only tested.
+- An `ignore` takes out just what its path covers. A `rename` changes just that field's name or
+  place, in the old answers alone, and makes only the objects on its way. It loses no value if the
+  place is taken or the way is blocked. Reading the rules file, and picking a request's rules by
+  `on`, are only tested.
 
 Proved of lists and lines:
 - Every item of the three lists is in exactly one row, and a new item agrees with the old ones there,
@@ -244,8 +267,9 @@ That an object's members are sorted, with no name twice, is checked whenever one
 
 Everything else is only tested: reading the list of requests, the headers and JSON, the list of noisy
 places, both reports, and whole runs against simulated servers that fail and against real ones. Slow
-models check the pairing, partners, values that move, and renames, ignores, allows, keys and noise
-together. The largest tests have lists of 200,000 items, and take several seconds each. One of about
-14 MB an answer needs about 900 MB, and one of 24 MB with every kind of `allow` about 1.3 GB.
+models check the pairing, partners, values that move, renames that clash, and renames, moves, ignores,
+allows, keys and noise together. The largest tests have lists of 200,000 items, and take several
+seconds each. One of about 14 MB an answer needs about 900 MB, and one of 24 MB with every kind of
+`allow` about 1.3 GB.
 The old server's two answers are only two samples, so a value that varies seldom can still be
 reported as a difference.
