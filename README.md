@@ -204,47 +204,51 @@ the end of a line.
 
 The proofs start from the list of requests, the rules for each, and the answers as they've been read.
 They end at the tally and the exit code. src/agreement.stet says exactly what "agree" means, and
-src/steady.stet has what follows from it.
+src/steady.stet has what follows from it. A single value is one that isn't an object or a list.
+
+**If anything in a list differs between the two old answers, even one timestamp, which of its items
+belong together is only tested.** What's proved of that list's order, and of the values in its items,
+holds only if they were paired rightly. The same goes for the lines of a body that isn't JSON.
 
 Proved of a match:
 - A request only matches if its three answers agree, all the way down. Wherever the new one equals
   neither old one, either their parts agree, or an `allow` for that place lets it pass against one of
   them, or the old ones differ there by more than is allowed and all three are of one kind. Nothing
   is missing from a place where both old ones have it, but for a null that may be left out.
+- A single value that held steady is in the new answer too, however much varies around it. It's at
+  its new path if it was renamed or moved, and has changed only as an `allow` for that very place says.
+  And a single value in the new answer is one that the old server gave there, unless it gave two others
+  of that kind or an `allow` lets it through. Both are for values that aren't ignored, inside a list or
+  under a repeated name.
 - If only one old value is of the new one's kind, or only one old body came with its status, the new
-  one agrees with that one as if it had held steady. So a single value that's reached by names alone
-  is one that the old server gave there, unless it gave two others of that kind or an `allow`
-  lets it through.
-- A single value that held steady and isn't ignored is in the new answer too, at its new path if it
-  was renamed or moved, however much varies around it, or has changed only as an `allow` for that
-  very place says. That's for a value that's reached by names alone, none of them repeated. Inside a
-  list, it depends on the pairing, which isn't proved once anything in that list varies or may change.
+  one agrees with that one as if it had held steady.
 - An `allow` is only used where its path says, for the kind of value that it names, and the last
   `within` wins. Whether two numbers are close enough, two times are the same or an address was
   changed is only tested. So is that an allowed change does pass, and the list of allowed places.
 - With no rules and a steady old server, the very same answer matches, and no other does.
 - A new answer that equals either old one matches, once the rules have been applied to all three.
-  That any other noise is let through is proved for one place, and only tested for whole answers.
+  That a third value passes where the old server varied is only tested.
 - An `ignore` takes out just what its path covers. A `rename` changes just that field's name or
   place, in the old answers alone, and makes only the objects on its way. It loses no value if the
   place is taken or the way is blocked. Reading the rules file, and picking a request's rules by
   `on`, are only tested.
 
 Proved of lists and lines:
-- Every item of the three lists is in exactly one row, and a new item agrees with the old ones there,
-  or with one of them taken as steady. Equal lists are paired item for item. If the old lists differ,
-  which items belong together is only tested. So are `key`, pairing by `id`, comparing an item with
-  the one old item that has its key, giving values their partners under an `allow`, and the check of
-  values that only move between items.
-- A new list's length is within the two old lengths, whatever is allowed. If the list held steady, and
-  no `allow` is for its items, it has as many copies of each single value or line, even if it's
+- Pairing drops no item and uses none twice, and equal lists are paired item for item. In a match, each
+  new item agrees with the old items that it's paired with, or with one of them taken as steady.
+- A new list's length is within the two old lengths, whatever is allowed. If the old lists are equal,
+  and no `allow` is for their items, it has as many copies of each single value or line, even if it's
   `unordered`.
-- Unless it's `unordered`, no item that's in all three lists crosses a point at which both old lists
-  divide their items alike. Order in a list that gains or loses items is only tested.
+- If the old lists are equal, the new one keeps their order, unless it's `unordered`. If they differ,
+  items that are paired across all three move only within a stretch that the old server shuffles. The
+  order of items that come or go is only tested.
 - Of three lines that are paired, a new one that equals neither old one passes only if the old ones
   differ in words alone, and it keeps every mark and every word that held steady. Nothing but an old
   one passes for a binary body, or for a line that only one old answer has. Telling JSON, text and
   binary apart is only tested.
+
+Pairing by `key` or `id` is only tested. So are comparing an item with the one old item that has its
+key, giving values their partners under an `allow`, and the check of values that only move.
 
 Proved of a run:
 - Only GET and HEAD are ever sent. Each request goes, with its own method, to the old server, the new
@@ -252,12 +256,13 @@ Proved of a run:
   so is that one job's work doesn't hold up another's calls.
 - A call that's refused, lost, late or reported as cut off is no answer, and nor is a 5xx, a 408 or a
   429. A request with such a call among its three is counted as unanswered, and never as matched.
-  Any other response that's known to be whole is an answer. Noticing that a body with no length was
-  cut off is only tested.
-- Each request is added to the tally once, with the outcome of its own replies, before the tally is
-  read. The exit code is that tally's, and is 0 only if some request matched, and none differed or
-  went unanswered. The proof doesn't follow the shared tally from one job's call to the next, so that
-  it keeps what each added is only tested. So are `--help`, and the exit code for a bad option.
+  But if a call is lost on a connection that had been kept open, the HTTP client sends it again, and
+  only that try counts. Any other response that's known to be whole is an answer. Noticing that a body
+  with no length was cut off is only tested.
+- Each request is added to the tally once, with the outcome of its own replies. The exit code is 0 only
+  if the tally shows that some request matched, and none differed or went unanswered. That the tally
+  keeps what was added from one request to the next is only tested. So are `--help`, and the exit code
+  for a bad option.
 - Each difference that's found is counted once, in the group for its cause, unless the status differs
   and stands for them all. The group names the request, and shows the smallest example that it was
   given. That every difference is found, and not just one of them, is only tested, and so are its
