@@ -218,8 +218,8 @@ Proved of a match:
 - A single value that held steady is in the new answer too, however much varies around it. It's at
   its new path if it was renamed or moved, and has changed only as an `allow` for that very place says.
   And a single value in the new answer is one that the old server gave there, unless it gave two others
-  of that kind or an `allow` lets it through. Both are for values that aren't ignored, inside a list or
-  under a repeated name.
+  of that kind or an `allow` lets it through. Neither covers a value that's ignored, is inside a list
+  or is under a repeated name.
 - If only one old value is of the new one's kind, or only one old body came with its status, the new
   one agrees with that one as if it had held steady.
 - An `allow` is only used where its path says, for the kind of value that it names, and the last
