@@ -77,3 +77,74 @@ These report a new server that's right:
 
 One crash needs input that no real user would have, so I don't count it: a `rename body.**.a` to a name
 of 1,000 parts, on an answer 1,000 levels deep, ends with exit code 101 and no report. 100 parts work.
+
+## 2027-01-07, at 283a72e
+
+I looked where the review above didn't: https (certificates, cut-off bodies, 300 jobs), tokens and `-H`,
+`on`, files reached by links and pipes, repeated headers, the examples in both reports, and text bodies
+of up to 26 MB. I drew XML, CSV, logs and nested JSON in which the old server adds, drops or shuffles a
+record, with and without a mistake in the new answer. I also ran 18,000 drawn requests under mixed
+rules, which gave no crash, and the same report with 1 job and with 8.
+
+The program hasn't changed since that review, so its bugs stand. Answers are written as they are there.
+
+### Bugs, worst first
+
+**1. If the old server adds a record at the top, prices on the wrong records match.** There are no
+rules. The bodies are XML, and each book is five lines:
+
+    <book>
+    <name>a</name>
+    <stock>yes</stock>
+    <price>1</price>
+    </book>
+
+    old             a at 1, b at 2
+    new             a at 2, b at 1
+    old  z at 9,    a at 1, b at 2
+
+- Right: exit code 1. Both old answers have the same ten lines for a and b, in the same order. Rule 1 in
+  NOTES.md dismisses a difference only where the old server disagreed with itself, and README.md says
+  that order counts except within a stretch that the old server shuffles. It shuffled nothing. The swap
+  is reported if z is added at the end, or isn't added.
+- Seen: exit code 0, with `body` and `body[]` as noise. It's the same if z is dropped from the top.
+- It isn't rare. With 100 books that are in or out of stock at random, and any two prices swapped, 194
+  of 200 matched. README.md calls pairing a guess and says to declare a key, but lines can't have one.
+- JSON has it too. Old `["a","b","x"]`, new `["b","a","x"]` and old `["x","a","b","x"]` match.
+
+**2. Over https, whole JSON with no length can be no answer.** Both servers are Python's `http.server`
+with its socket wrapped by `ssl`, so they close with no close_notify. They send `{"a":1}` with no
+Content-Length, and `SSL_CERT_FILE` names their authority.
+
+- Right: exit code 0, as over http. README.md says of a body with no length, "If it's whole JSON, it's
+  an answer", and makes no exception for https.
+- Seen: exit code 3, with both servers as unanswered, so such a service can't be compared at all. The
+  advice is "set Request.allow_close_delimited", which a user can't do.
+
+**3. The example for "another order" may not show the difference.** Both old answers are
+`[{"id":7,"v":1},{"id":7,"v":2}]`, and the new one has those two the other way round.
+
+- Right: an example from which one can see what changed, since each group comes with one (SPEC.md).
+- Seen: `old: id=7; id=7` and `new: id=7; id=7`, in `--json` too. The exit code is rightly 1.
+- With the ids old 1, new 1, 3, 2 and old 1, 2, 3, it shows `old: id=1`, and not the old answer whose
+  order was broken.
+
+### Gaps for the owner to decide
+
+README.md or NOTES.md allows each of these, or is silent. The first group ends in exit code 0.
+
+- **One item with no `id` stops ids from pairing the rest.** Take the (id, price) pairs old (1,1) (2,2),
+  new (2,2) (3,99) and old (2,2) (3,3). The 99 is reported, but matches if each list ends in
+  `{"total":3}`. With `key body by id`, it's reported again.
+- **A rule that never applies is taken without a word.** So with `rename body.mial to email`, a new server
+  that still says `mail` matches. So it does with the right rule under `on /*.json`, where `*` is no
+  wildcard, or if both bodies have a `NaN`.
+- **A word that varies hides its line's ending.** Old `a,1\r\n`, new `a,2\n` and old `a,3\r\n` match.
+- **Bytes past a Content-Length that's too short are dropped unseen,** and so is a body sent with a 204.
+
+These report a new server that's right:
+
+- Values that vary where they stand are taken for moves once one recurs. An HTML table of 20 hosts, with
+  a cell on each line and times drawn from 0 to 99, was reported in 98 of 100 tries. So was a JSON list
+  of just the times. As objects with a host and a time, it was 18 of 100.
+- `on /café` doesn't apply to a request that's listed as `/caf%C3%A9`, though both are sent alike.
