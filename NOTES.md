@@ -1,8 +1,7 @@
 # Notes
 
 ## Open questions about the spec
-- If a field moves to `address.city` and the old answer has `"address": null`, may the object take the
-  null's place? For now it may not: the null is a value that would be lost, so both are reported.
+None.
 
 ## Rules that must always hold
 1. A difference is only dismissed if the old server disagreed with itself at that place, or I said
@@ -56,7 +55,8 @@
   in an old list share one, the whole list counts as having no key when values that move are checked.
 - An ignored field is taken out first, so it can't serve as a key.
 - If two renames or two keys apply to one place, the last wins.
-- A field may go into an object that was itself renamed or moved there.
+- A field may go into an object that was itself renamed or moved there. But the object that's made for
+  it never takes the place of a null, even one that may be left out: both are reported.
 - The objects on a moved field's way are made even if the field is ignored, or is a null that may be
   left out. So the new answer needs them, though they may be empty.
 - In a new name, `""` is the empty name and not an empty part, as `"*"` is a name and not a wildcard.
