@@ -187,8 +187,9 @@ The rule knows no format, so it has limits:
 ## Bodies with no length
 
 If a body has no Content-Length and doesn't come in chunks, it ends when the connection closes, and
-may have been cut off. The first of these that applies decides, and a UTF-8 byte-order mark makes no
-difference:
+may have been cut off. If the connection was reset, it's no answer. Otherwise the first of these that
+applies decides. A UTF-8 byte-order mark makes no difference, and nor does https, with or without
+TLS's close_notify:
 
 1. If its Content-Encoding says that it's compressed, it can't be checked, and is no answer.
 2. If it's whole JSON, it's an answer. So is one that has lines that aren't blank, each of them whole

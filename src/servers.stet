@@ -94,7 +94,12 @@ fn Server.call(self, request: Request) -> web.SendResult {
   claim last web.Client.send returned sent and identical(result, sent)
 
   path = @path_of(request) else panic("the list was checked by `can_send`")
-  @client.send(path, web.Request { method: request.method.word, max_body: max_body_bytes })
+  @client.send(path, web.Request {
+    method: request.method.word,
+    max_body: max_body_bytes,
+    // Over https too, it's for `answer.reply_of` to judge a body that has no length.
+    allow_close_delimited: true,
+  })
 }
 
 fn Server.path_of(self, request: Request) -> Url? {
