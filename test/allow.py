@@ -2,6 +2,7 @@
 """Runs $PROGRAM with `allow` rules against two real servers, on large answers and odd numbers."""
 import json
 import os
+import resource
 import subprocess
 import threading
 from datetime import datetime, timedelta, timezone
@@ -82,6 +83,18 @@ assert run("/ranking", ranking(was), ranking(now[1:] + now[:1]), ranking(was[2:]
     [("body[].price", "other_value", 1)],
     ["body[].price"],
 )
+
+
+def stocks(turn, is_new):
+    """The items have no key, and each has a null under a name of its own."""
+    count = 100_000
+    return [{"n": n, "at": turn * count + n, "stock": {} if is_new else {n: None}} for n in range(count)]
+
+
+before = resource.getrusage(resource.RUSAGE_CHILDREN).ru_utime
+assert run("/stocks", stocks(0, False), stocks(1, True), stocks(2, False)) == ([], ["body[].stock.*"])
+seconds = resource.getrusage(resource.RUSAGE_CHILDREN).ru_utime - before
+assert seconds < 15, "nulls under many names took %.0f s" % seconds
 
 # No number is written out in full, and a long one takes no longer than it does to read.
 was = "[1e999999999999999999999,1e-999999999999999999999,0.%s]" % ("3" * 5_000_000)
