@@ -8,8 +8,6 @@ import subprocess
 import threading
 from http.server import BaseHTTPRequestHandler, ThreadingHTTPServer
 
-SMALL, LARGE = 1_000, 16_000
-
 # Each is written as it would be inside a JSON string.
 ODD_TEXTS = [b"plain", "\ufffd".encode(), rb"\ufffd", rb"\ud800", b"\xe9", rb"\"\\ <&>"]
 
@@ -23,6 +21,21 @@ SHAPES = {
     "wide item": (b"[{", b'"TEXT N":NOW,', b'"end":0},{}]'),
     "lines": (b"", b"TEXT,N,NOW\n", b""),
     "one line": (b"", b"TEXT N NOW ", b"\n"),
+}
+
+# Under `allow` rules, the new server writes each GONE, TIME and PRICE in another way that passes.
+RULES = "".join("allow body.** %s\n" % it for it in ["null left out", "same time", "within 0.1"])
+OLD_WAYS = {b"GONE": b'"N":null,', b"TIME": b'"2026-03-01T10:00:00Z"', b"PRICE": b"N"}
+NEW_WAYS = {b"GONE": b"", b"TIME": b'"2026-03-01 10:00:00Z"', b"PRICE": b"N.01"}
+ALLOWED_SHAPES = {
+    "nulls in items": (b"[", b'{GONE"n":N,"at":NOW},', b"null]"),
+    "nulls further in": (b"[", b'{"n":N,"at":NOW,"stock":{GONE"end":0}},', b"null]"),
+    "nulls in one item": (b"[{", b"GONE", b'"at":NOW},{}]'),
+    "nulls under one id": (b"[", b'{GONE"id":7,"n":N,"at":NOW},', b'{"id":0}]'),
+    "times under many names": (b"[", b'{"N":TIME,"n":N,"at":NOW},', b"null]"),
+    "prices under many names": (b"[", b'{"N":PRICE,"n":N,"at":NOW},', b"null]"),
+    "times": (b"[", b"TIME,", b"NOW]"),
+    "prices": (b"[", b"PRICE,", b"NOW]"),
 }
 
 bodies = []
@@ -39,24 +52,36 @@ threading.Thread(target=server.serve_forever, daemon=True).start()
 URL = "http://127.0.0.1:%d" % server.server_port
 
 
-def cpu_seconds(shape, text, count):
+def cpu_seconds(shape, text, count, options):
     """The old server's second answer has its parts in another order."""
     opening, part, closing = shape
     for now, numbers in [(b"-1", range(count)), (b"-2", range(count)), (b"-3", range(count)[::-1])]:
         template = part.replace(b"NOW", now)
+        for word, written in (NEW_WAYS if now == b"-2" else OLD_WAYS).items():
+            template = template.replace(word, written)
         parts = (template.replace(b"N", b"%d" % n).replace(b"TEXT", text) for n in numbers)
         bodies.append(opening + b"".join(parts) + closing.replace(b"NOW", now))
 
     before = resource.getrusage(resource.RUSAGE_CHILDREN).ru_utime
-    command = [os.environ["PROGRAM"], "--old", URL, "--new", URL, "--timeout", "60s", "--json", "-"]
-    done = subprocess.run(command, input=b"/", capture_output=True, timeout=240)
+    command = [os.environ["PROGRAM"], "--old", URL, "--new", URL, "--timeout", "60s", "--json"]
+    done = subprocess.run([*command, *options, "-"], input=b"/", capture_output=True, timeout=240)
     assert done.stderr == b"" and json.loads(done.stdout)["unanswered"] == 0, done
     return resource.getrusage(resource.RUSAGE_CHILDREN).ru_utime - before
 
 
-for (name, shape), text in itertools.product(SHAPES.items(), ODD_TEXTS):
-    small, large = cpu_seconds(shape, text, SMALL), cpu_seconds(shape, text, LARGE)
+def check_growth(name, shape, text, size, *options):
+    small, large = (cpu_seconds(shape, text, count, options) for count in [size, 16 * size])
 
     # Work that grew with the square of the size would take 256 times as long. The second allows
     # for times that are too short to measure.
     assert large < 64 * small + 1, "%s of %s: %.2f s, then %.2f s" % (name, text, small, large)
+
+
+for (name, shape), text in itertools.product(SHAPES.items(), ODD_TEXTS):
+    check_growth(name, shape, text, 1_000)
+
+with open("rules", "w") as rules:
+    rules.write(RULES)
+
+for name, shape in {**ALLOWED_SHAPES, **SHAPES}.items():
+    check_growth(name, shape, b"plain", 3_000, "--rules", "rules")
