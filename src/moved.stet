@@ -36,13 +36,14 @@ type Column { values: [List<read Value>; 3] }
 fn Column.new() -> Column { Column { values: [[], [], []] } }
 
 fn Column.check_fields(self, rules: Rules, edit steps: List<Step>, edit found: Checked) {
+  objects = @values.map(values => values.count(it => it is :object(_)))
   for name, field in @fields() {
     steps.push(:field(name))
     leeway = rules.leeway(steps)
     (lost, gained, was_allowed) = if leeway.is_empty() {
       field.count_equals()
     } else {
-      field.count_partners(leeway, self)
+      field.count_partners(leeway, objects)
     }
 
     if lost is not none or gained is not none {
@@ -67,7 +68,8 @@ fn Column.count_equals(self) -> Count {
   (surplus(first, new), surplus(new, first), false)
 }
 
-fn Column.count_partners(self, leeway: Leeway, parent: Column) -> Count {
+// `objects` says how many objects in each answer could have had this field.
+fn Column.count_partners(self, leeway: Leeway, objects: [Int]) -> Count {
   rows = partners.find(@to_pair(0, leeway), @to_pair(1, leeway), @to_pair(2, leeway), leeway)
   if rows.any(row => (row.first is none) != (row.second is none)) { return (none, none, false) }
 
@@ -86,7 +88,7 @@ fn Column.count_partners(self, leeway: Leeway, parent: Column) -> Count {
   // A null may only be lost where the field is left out in its place, and the other way round.
   (a, n, b) = (@nulls(0), @nulls(1), @nulls(2))
   if leeway.null_left_out and a == b and n != a {
-    blanks = [0, 1, 2].map(answer => @blanks(Size(answer), parent))
+    blanks = [0, 1, 2].map(answer => @blanks(Size(answer), objects))
     if min(blanks[0], blanks[2]) <= blanks[1] <= max(blanks[0], blanks[2]) {
       was_allowed = true
     } else if n < a {
@@ -115,8 +117,8 @@ fn Column.value_at(self, answer: Size, at: Size?) -> read Value? { @values[answe
 fn Column.nulls(self, answer: Size) -> Int { @values[answer].count(it => it is :scalar(:null, _)) }
 
 // Counts the objects in which this field is null or left out.
-fn Column.blanks(self, answer: Size, parent: Column) -> Int {
-  parent.values[answer].count(it => it is :object(_)) - @values[answer].size + @nulls(answer)
+fn Column.blanks(self, answer: Size, objects: [Int]) -> Int {
+  objects[answer] - @values[answer].size + @nulls(answer)
 }
 
 fn Column.fields(self) -> Map<Str, Column> {
