@@ -146,3 +146,56 @@ test "however renames clash, each value is at its new path, just once" (
   expect values_in(kept, "").sorted()
     == values_by_path(body, "", renames).map(it => ".body{it.replace("[]", "")}").sorted()
 }
+
+// Writes "1=10 2=20" as two items, each with an id and a price.
+fn priced(item: Str, words: Str) -> Text {
+  items = words.words().map(word => {
+    (id, price) = word.cut('=')
+    item.replace("ID", id).replace("PRICE", price else "")
+  })
+
+  "[{items.join(",")}]"
+}
+
+const with_id = `{"id":ID,"price":PRICE}`
+const with_ref = `{"ref":{"id":ID},"price":PRICE}`
+
+test "an id that's been renamed or moved doesn't hide a wrong price" {
+  (name, item) = each(("ref.id", with_ref), ("uid", `{"uid":ID,"price":PRICE}`))
+  declared = "rename body[].id to {name}"
+  (first, second) = (priced(with_id, "1=10 2=20"), priced(with_id, "2=20 3=30"))
+  expect found(declared, first, priced(item, "2=20 3=99"), second)
+    == ["body[{name}=3].price: another value, 30 > 99"]
+  expect found(declared, first, priced(item, "2=20 3=30"), second)
+    == ["noise body[].price", "noise body[].{name}"]
+}
+
+test "nor a lost item, unless the old lists share no id" {
+  declared = "rename body[].id to ref.id"
+  (was, now) = (with_id.replace("price", "at"), with_ref.replace("price", "at"))
+  expect found(
+    declared,
+    priced(was, "1=10 2=11 3=12"),
+    priced(now, "7=20 8=21 9=22"),
+    priced(was, "3=30 4=31 5=32"),
+  ).has(`body[ref.id=3]: missing from the new answer, {"at":12,"ref":{"id":3}} > -`)
+  expect found(
+    declared,
+    priced(was, "1=10 2=11"),
+    priced(now, "3=20 4=21"),
+    priced(was, "5=30 6=31"),
+  ) == ["noise body[].at", "noise body[].ref.id"]
+}
+
+test "a declared key wins over an id that has moved, and so does a field that's renamed to id" {
+  (declared, name) = each(
+    ("rename body[].uid to id", "id"),
+    ("rename body[].uid to id\nkey body by id", "id"),
+    ("key body by uid", "uid"),
+  )
+
+  was = `[{"id":1,"uid":5,"n":0}]`
+  now = `[{"legacy":{"id":2},"NAME":5,"n":0}]`.replace("NAME", name)
+  expect found_when_steady("rename body[].id to legacy.id\n{declared}", was, now)
+    == ["body[{name}=5].legacy.id: another value, 1 > 2"]
+}
