@@ -199,3 +199,46 @@ test "a declared key wins over an id that has moved, and so does a field that's 
   expect found_when_steady("rename body[].id to legacy.id\n{declared}", was, now)
     == ["body[{name}=5].legacy.id: another value, 1 > 2"]
 }
+
+// There are few ids, so they may be repeated, or the old lists may share none.
+type Id = Int where 0 <= it <= 4
+type Stock = List<(Id, samples.Digit)> where it.size <= 4
+
+// Where an id ends up, and how it's written there.
+table IdPlace | path: Str      | member: Str {
+  renamed     | "uid"          | `"uid":ID`
+  moved       | "ref.id"       | `"ref":{"id":ID}`
+  wrapped     | "id.value"     | `"id":{"value":ID}`
+  far         | "ref.own.code" | `"ref":{"own":{"code":ID}}`
+}
+
+fn stock_in(name: Str, member: Str, stock: Stock) -> Text {
+  items = stock.map(((id, amount)) => "\{\"amount\":{amount},{member.replace("ID", "{id}")}\}")
+  "\{\"{name}\":[{items.join(",")}]\}"
+}
+
+test "wherever an id has gone, the same is found as if it had stayed" (
+  first: Stock,
+  new: Stock,
+  second: Stock,
+  to: IdPlace,
+) {
+  stayed = `"id":ID`
+  others = "rename body.items to stock\n"
+    + each("", "unordered body.stock", "key body.stock by amount", "allow body.** within 0.5")
+
+  (a, b) = (stock_in("items", stayed, first), stock_in("items", stayed, second))
+  rename = "rename {each("body.stock[]", "body.**")}.id to {to.path}"
+  lines = found("{rename}\n{others}", a, stock_in("stock", to.member, new), b)
+  expect lines.map(line => with_old_id(line, to))
+    == found(others, a, stock_in("stock", stayed, new), b)
+}
+
+fn with_old_id(line: Str, to: IdPlace) -> Text {
+  var changed = line.replace(to.path, "id")
+  for id in 0..=4 {
+    changed = changed.replace(to.member.replace("ID", "{id}"), "\"id\":{id}")
+  }
+
+  changed
+}
