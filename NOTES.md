@@ -21,6 +21,7 @@ None.
     that held steady is still reported.
 12. No `allow` lets one item of a list stand for two, or makes an unanswered request match.
 13. A field that a `rename` has moved into an object is checked as closely as one that stayed.
+14. An `id` that's been renamed or moved pairs items just as well as one that stayed.
 
 ## Other rules
 - Noise reaches only the same place in the same request. A field that varied in one request, or in one
@@ -50,6 +51,8 @@ None.
 - A new list can't be longer than both old ones, even if an old list had each of its items.
 - An `id` only pairs items if the old lists share one. So a feed that has moved on entirely needs a
   declared key, or its items count as replaced and their values as noise.
+- If a field that's been renamed to `id` can't pair the items, the old server's own `id` still may.
+  Whatever the items have at that one's new place is taken for it.
 - The keys 7 and "7" are paired, so that the change of type is what's reported.
 - Items that share a key, or lack the declared one, are paired by what holds steady in them. If any two
   in an old list share one, the whole list counts as having no key when values that move are checked.

@@ -78,11 +78,14 @@ group's heading into a rule. The one exception is the last name of the field tha
 | `allow body.total within 0.005` | Let this change through, and still report any other. See below |
 | `on /books/*` | The rules below, up to the next `on`, are only for these requests. `/**` is all |
 
-With no `key`, items are paired by `id` if they all have one, and otherwise by position. But if the
-list is unordered, or the old server moves its items about, they're paired by what holds steady in
-them: fields at any depth, the cells of a row, or the words of a line. That's a guess, and a wrong
-pair can report an item that's right, or make a steady value look as if it varied. So declare a key
-for such a list if you can, above all if its items are numbered by their rank.
+With no `key`, items are paired by `id` if they all have one. An `id` that's been renamed or moved
+pairs them just the same, though another field that's been renamed to `id` comes first.
+
+Otherwise they're paired by position. But if the list is unordered, or the old server moves its items
+about, they're paired by what holds steady in them: fields at any depth, the cells of a row, or the
+words of a line. That's a guess, and a wrong pair can report an item that's right, or make a steady
+value look as if it varied. So declare a key for such a list if you can, above all if its items are
+numbered by their rank.
 
 One check needs no pairing. It's for a JSON list whose items aren't told apart by `id` or a declared
 key, and for each field of those items, at any depth that names alone reach. If both old lists have
@@ -113,7 +116,6 @@ field by its new path. An odd name goes in quotes, so `"address.city"` is one na
 - An object's renames all happen at once, and no field is renamed twice.
 - If the new place is taken, or a name on the way has a value that isn't an object, even null, both
   values are kept and reported as a repeated name.
-- An `id` that has moved no longer pairs items by itself, so declare it, as in `key body by ref.id`.
 - **A field can't be moved out of an object.** Nor can it go into a list, and a header can't move at
   all. A new name with an empty part, `[]`, `*` or `**` is a bad line.
 

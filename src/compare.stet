@@ -285,13 +285,15 @@ fn Walk.label(self, first: [Value], new: [Value], second: [Value], is_unordered:
   claim if second == first { labels.second == labels.first }
 
   declared = @rules.key(@steps)
-  have_ids = declared is none and keys.all_have_ids(first, new, second)
+  ids = @rules.ids(@steps)
+    .filter(id => declared is none and keys.all_have_ids(first, new, second, id))
   may_allow = @rules.may_allow_inside(@steps)
 
   // Numbers that are close mustn't look as if they'd changed places.
   stays_put = may_allow
     and declared is none
-    and not (have_ids or is_unordered)
+    and ids.is_empty()
+    and not is_unordered
     and stand_ins.stay_put(first, second, @rules, @steps)
   needs_stand_ins = may_allow and not stays_put
   alike: StandIns? = if needs_stand_ins {
@@ -306,7 +308,7 @@ fn Walk.label(self, first: [Value], new: [Value], second: [Value], is_unordered:
   } else if stays_put {
     :position
   } else {
-    keys.choose(a, b, have_ids, is_unordered or alike?.is_shuffled == true)
+    keys.choose(a, b, ids, is_unordered or alike?.is_shuffled == true)
   }
 
   tiebreak = key.tiebreak(a, b)

@@ -12,9 +12,9 @@ pub type Key =
 // The names that lead to a field from an item, as in owner.id.
 pub type Field = List<Text>
 
-// This is for a list that has no declared key.
-pub fn choose(first: [Value], second: [Value], have_ids: Bool, is_unordered: Bool) -> Key {
-  if have_ids and ids_last(first, second) { return :fields([["id"]]) }
+// This is for a list that has no declared key. Every item has each of `ids`, the best one first.
+pub fn choose(first: [Value], second: [Value], ids: [Field], is_unordered: Bool) -> Key {
+  if ids.first_where(id => ids_last(first, second, id)) is some(id) { return :fields([id]) }
   if is_unordered { return :steady(steady_parts.learn(first, second)) }
   if first == second { return :position }
 
@@ -25,16 +25,14 @@ pub fn choose(first: [Value], second: [Value], have_ids: Bool, is_unordered: Boo
   :position
 }
 
-pub fn all_have_ids(first: [Value], new: [Value], second: [Value]) -> Bool {
-  [first, new, second].all(items => items.all(item => has_id(item)))
+pub fn all_have_ids(first: [Value], new: [Value], second: [Value], id: Field) -> Bool {
+  [first, new, second].all(items => items.all(item => field_of(item, id) is some(:scalar(_, _))))
 }
 
 // An id that's made up afresh for each answer identifies nothing.
-fn ids_last(first: [Value], second: [Value]) -> Bool {
-  first.is_empty() or second.is_empty() or shared_values(first, second, ["id"]) > 0
+fn ids_last(first: [Value], second: [Value], id: Field) -> Bool {
+  first.is_empty() or second.is_empty() or shared_values(first, second, id) > 0
 }
-
-fn has_id(item: Value) -> Bool { field_of(item, ["id"]) is some(:scalar(_, _)) }
 
 fn Key.sees_moves(self, first: [Value], second: [Value]) -> Bool {
   (in_first, in_second) = (@texts(first), @texts(second))

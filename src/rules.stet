@@ -225,6 +225,17 @@ pub fn Rules.key(self, steps: [Step]) -> List<Field>? {
   none
 }
 
+// Where the items of a list may have their ids. What the new server calls `id` comes before the old
+// server's `id` under another name.
+pub fn Rules.ids(self, steps: [Step]) -> List<Field> {
+  var ids: List<Field> = [["id"]]
+  if not @list.is_empty() and @new_names(steps + [Step.index(0), Step.field("id")]) is some(names) {
+    ids.push(names)
+  }
+
+  ids
+}
+
 // Several may apply to one place. Of two amounts, the last one wins.
 pub fn Rules.leeway(self, steps: [Step]) -> Leeway {
   spec place = place_of(steps)
