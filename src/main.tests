@@ -692,3 +692,57 @@ test "each kind of change has its own name in both reports" {
     expect text.contains("new: (nothing)") == (change is "missing" | "fewer_copies")
   })
 }
+
+data Examples is json.Json { groups: List<ExampleGroup> }
+data ExampleGroup { change: Text, smallest: Example }
+data Example { path: Text, was: Text?, now: Text? }
+
+Example is json.Json {
+  was as "old"
+  now as "new"
+}
+
+fn with_ids(ids: Str) -> Text { "[{ids.words().map(id => "\{\"id\":{id}\}").join(",")}]" }
+
+test "both reports show what changed in a list" with Peers = InTurn {} {
+  with_servers(() => {
+    (one, two) = (`{"id":7,"v":1}`, `{"id":7,"v":2}`)
+    (bodies, change, heading, path, was, now) = each(
+      (
+        ["[{one},{two}]", "[{two},{one}]", "[{one},{two}]"],
+        "other_order",
+        "body: another order",
+        "body",
+        "{one}; {two}",
+        "{two}; {one}",
+      ),
+      (
+        [with_ids("1"), with_ids("1 3 2"), with_ids("1 2 3")],
+        "other_order",
+        "body: another order",
+        "body",
+        "id=1; id=2; id=3",
+        "id=1; id=3; id=2",
+      ),
+      (
+        [with_ids("1 2 3"), with_ids("1 2 3 4"), with_ids("2 3 4")],
+        "longer",
+        "body[]: the new list is longer than both old ones",
+        "body[id=4]",
+        `{"id":4}`,
+        `{"id":4}`,
+      ),
+    )
+
+    Peers.serve(bodies[0], bodies[1], bodies[2])
+    run = oldnew("/a")
+    expect run.exit_code == 1 and not run.stdout.contains("\n2. ")
+    expect run.stdout.contains("\n1. {heading}\n")
+    expect run.stdout.contains("   at:  {path}\n   old: {was}\n   new: {now}\n")
+
+    Peers.serve(bodies[0], bodies[1], bodies[2])
+    expect json.decode<Examples>(oldnew("/a", "--json").stdout).groups is [only]
+      and only.change == change
+      and only.smallest == Example { path, was, now }
+  })
+}
