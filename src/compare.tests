@@ -350,3 +350,67 @@ test "whichever items come and go, each that has a key is compared with itself" 
     expect (changed.size == differences.size) == is_complete
   }
 }
+
+type Id = Int where 0 <= it <= 4
+type Entries = List<(Id, samples.Digit)> where it.size <= 5
+
+fn entry(it: (Id, samples.Digit)) -> Text { "\{\"id\":{it.0},\"v\":{it.1}\}" }
+
+fn keyed_differences(first: Entries, new: Entries, second: Entries) -> List<Difference> {
+  [a, n, b] = [first, new, second].map(list => {
+    parsed("\{\"body\":[{list.map(it => entry(it)).join(",")}]\}")
+  }) else panic("three answers")
+
+  compare(a, n, b, samples.rulebook("key body by id").rules_for("/")).differences
+}
+
+test "whatever is said of an item that's left over is true" (
+  first: Entries,
+  new: Entries,
+  second: Entries,
+) {
+  for difference in keyed_differences(first, new, second) {
+    if difference.cause.place != "body[]" or difference.now is none { continue }
+    id = new.first_where(it => entry(it) == difference.now)?.0 else panic("it isn't a new item")
+    [a, n, b] = [first, new, second].map(list => list.count(it => it.0 == id)) else panic("three")
+    if difference.cause.change is :added {
+      expect a + b == 0
+    } else if difference.cause.change is :more_copies {
+      expect n > max(a, b)
+    } else {
+      expect new.size > max(first.size, second.size)
+      namesakes = (first + second).filter(it => it.0 == id).map(it => entry(it))
+      expect namesakes.any(it => it == difference.was)
+      if namesakes.any(it => it == difference.now) { expect difference.was == difference.now }
+    }
+  }
+}
+
+test "an example of another order tells the items apart" (steady: Entries, seed: u64) {
+  var new = copy steady, rng = random.new(seed)
+  rng.shuffle(edit new)
+  if new == steady { return }
+  [was, now] = [steady, new].map(list => {
+    list
+      .map(it => if list.count(other => other.0 == it.0) > 1 { entry(it) } else { "id={it.0}" })
+      .join("; ")
+  }) else panic("two lists")
+
+  expect keyed_differences(steady, new, steady) is [only] and only.was == was and only.now == now
+}
+
+test "it shows the old answer whose order was broken, or the first if both were" (
+  presences: Presences,
+  seed: u64,
+) {
+  all = List.filled_by(min(presences.size, 5), id => (Id(id), samples.Digit(0)))
+  first = all.filter(it => presences[it.0] is not :in_second)
+  second = all.filter(it => presences[it.0] is not :in_first)
+  var new = copy each(first, second), rng = random.new(seed)
+  rng.shuffle(edit new)
+  if new.is_sorted() { return }
+
+  shown = if new.filter(it => first.has(it)).is_sorted() { second } else { first }
+  expect keyed_differences(first, new, second) is [only]
+    and only.was == shown.map(it => "id={it.0}").join("; ")
+}
