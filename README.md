@@ -99,6 +99,9 @@ row or a list inside an item.
 A list's order counts, except within a stretch that the old server shuffles. An item that moves
 excuses every move that it passes over, so **one item that moves from end to end excuses any order**.
 
+The example for "another order" shows the old answer whose order was broken, or the first if both
+were. It lists the items by their keys, and shows them whole if they have none or share one.
+
 ## Fields that have moved into an object
 
 A new name may be several names joined by dots. They start from the object that held the field.

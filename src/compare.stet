@@ -428,12 +428,15 @@ fn Walk.check_order(
   stayed = all.filter(it => labels.first[it.first].key == labels.second[it.second].key)
 
   // Those that came or went have their places too, in the one old list that has them.
-  is_misplaced = not is_old_list
-    and stayed.size < rows.size
-    and (order.is_broken_beside(labels.sightings(rows, :first, :second))
-      or order.is_broken_beside(labels.sightings(rows, :second, :first)))
-  if order.is_broken(stayed) or order.is_broken(all) or is_misplaced {
-    @record(:other_order, listed(shown.first, key), listed(shown.new, key))
+  has_others = not is_old_list and stayed.size < rows.size
+  breaks_first = order.is_broken(stayed)
+    or (has_others and order.is_broken_beside(labels.sightings(rows, :first, :second)))
+  breaks_only_second = not breaks_first
+    and has_others
+    and order.is_broken_beside(labels.sightings(rows, :second, :first))
+  if breaks_first or breaks_only_second or order.is_broken(all) {
+    (was, now) = listed(if breaks_only_second { shown.second } else { shown.first }, shown.new, key)
+    @record(:other_order, was, now)
   } else if order.varies(stayed) {
     @record_noise()
   }
@@ -443,8 +446,21 @@ fn positions_of(row: Row) -> Positions? {
   Positions { first: try row.first, new: try row.new, second: try row.second }
 }
 
-fn listed(labels: [Label], key: Key) -> Text {
-  labels.map(label => if key is :fields(_) { label.key[..] } else { label.content[..] }).join("; ")
+// Shows the order of two lists. An item is shown whole, unless its key says which one it is.
+fn listed(was: [Label], now: [Label], key: Key) -> (Text, Text) {
+  var shared = Set<Str>()
+  for labels in [was, now] {
+    var seen = Set<Str>()
+    for label in labels {
+      if not seen.add(label.key) or key is not :fields(_) { shared.add(label.key) }
+    }
+  }
+
+  texts = [was, now].map(labels => {
+    labels.map(it => if shared.has(it.key) { it.content[..] } else { it.key[..] }).join("; ")
+  })
+
+  (texts[0], texts[1])
 }
 
 fn Walk.record(

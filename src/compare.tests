@@ -96,9 +96,9 @@ test "the new list may have both an item that was dropped and one that was added
 test "an item that only one old answer has still has its place" {
   feed = items("1a 2a 3a")
   expect found(feed, items(each("4a 2a 3a", "2a 4a 3a")), items("2a 3a 4a"))
-    .any(it => it.starts_with(" id=1; "))
+    .any(it => it.starts_with(" id=2; id=3; id=4 > "))
   expect found(feed, items("4a 1a 2a 3a"), items("1a 2a 3a 4a"))
-    .has(" id=1; id=2; id=3 > id=4; id=1; id=2; id=3")
+    .has(" id=1; id=2; id=3; id=4 > id=4; id=1; id=2; id=3")
 }
 
 test "shuffling a list of plain values excuses only its order" {
