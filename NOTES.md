@@ -48,7 +48,10 @@ None.
   has keeps its place in that one.
 - If the old server replaces an item between its two answers, the new one has to have an item for it.
   It may have both the dropped item and the added one, if that makes it no longer than an old list.
-- A new list can't be longer than both old ones, even if an old list had each of its items.
+  But where pairing is a guess, that may still be reported, as an item that's only in the new answer.
+- A new list can't be longer than both old ones, even if an old list had each of its items. An extra
+  item is "more copies" if all three lists have its key and the new one has it most often. If the list
+  would be too long only with an item that it lacks, just that lack is reported.
 - An `id` only pairs items if the old lists share one. So a feed that has moved on entirely needs a
   declared key, or its items count as replaced and their values as noise.
 - If a field that's been renamed to `id` can't pair the items, the old server's own `id` still may.

@@ -100,7 +100,9 @@ A list's order counts, except within a stretch that the old server shuffles. An 
 excuses every move that it passes over, so **one item that moves from end to end excuses any order**.
 
 The example for "another order" shows the old answer whose order was broken, or the first if both
-were. It lists the items by their keys, and shows them whole if they have none or share one.
+were. It lists the items by their keys, and shows them whole if they have none or share one. If an
+item is one too many, and an old list has its key, the report shows that old item and says that the new
+list is longer than both old ones. In `--json`, that change is `longer`.
 
 ## Fields that have moved into an object
 

@@ -2,6 +2,7 @@
 import ./agreement { agrees, agrees_at, items_agree, members_agree, row_agrees, rows_agree }
 import ./judge { Change, judge, seen_once }
 import ./keys { Key }
+import ./leftovers { Census, Surplus }
 import ./moved
 import ./order { Positions, Sighting }
 import ./pairing { Column, Label, Row }
@@ -230,13 +231,22 @@ fn Walk.visit_items(edit self, first: [Value], new: [Value], second: [Value]) {
     every row in rows { row.new == row.second }
   }
 
-  shared_keys = if key is :position { Set<Str>() } else { labels.keys_in_all() }
+  census = if key is :position or rows.all(row => is_filled(row)) {
+    Census.empty()
+  } else {
+    leftovers.census([first, new, second], [labels.first, labels.new, labels.second])
+  }
+
+  lacks_item = rows.any(row => row.new is none and row.first is not none and row.second is not none)
 
   for done, row in rows {
     invariant goes_on(old self, self)
     invariant if new == first or new == second { found_none(old self, self) }
     invariant if found_none(old self, self) {
-      every at in 0..done { row_agrees(rows[at], first, new, second, @rules, place) }
+      every at in 0..done {
+        row_agrees(rows[at], first, new, second, @rules, place)
+          or (lacks_item and rows[at].new is not none)
+      }
     }
 
     namesake = if key is :fields(_) { labels.namesake_in(row) } else { none }
@@ -246,10 +256,10 @@ fn Walk.visit_items(edit self, first: [Value], new: [Value], second: [Value]) {
     prove place_of(@steps) == place + [none]
     (a, n, b) = (item_at(first, row.first), item_at(new, row.new), item_at(second, row.second))
     verdict = judge(a, n, b)
-    if verdict is :real(:missing) and shared_keys.has(label.key) {
+    if verdict is :real(:missing) and census.is_in_all(label.key) {
       @record(:fewer_copies, a?.show(), none)
-    } else if verdict is :real(:added) and shared_keys.has(label.key) {
-      @record(:more_copies, none, n?.show())
+    } else if verdict is :real(:added) {
+      @visit_surplus(n, census.explain(label), lacks_item)
     } else if namesake is some(column) {
       // The second visit only lists the places where the two old items differ.
       seen = if column is :first { a } else { b }
@@ -268,6 +278,24 @@ fn Walk.visit_items(edit self, first: [Value], new: [Value], second: [Value]) {
   is_guess = first != second and not has_own_keys
   if is_guess and not is_old_list and @findings.differences.size == found_before {
     @check_moved_values(first, new, second)
+  }
+}
+
+fn is_filled(row: Row) -> Bool {
+  row.new is not none and (row.first is not none or row.second is not none)
+}
+
+// If the new list `lacks_item` that both old ones have, that's reported, and leaves room for this
+// one.
+fn Walk.visit_surplus(edit self, new: read Value?, surplus: Surplus, lacks_item: Bool) {
+  claim goes_on(old self, self)
+  claim if found_none(old self, self) { lacks_item }
+
+  match surplus {
+    :extra_copy => @record(:more_copies, none, new?.show())
+    :one_too_many(was) => @record(:longer, was.show(), new?.show())
+    :crowded_out(was) if lacks_item => _ = @visit_alone(was, new)
+    :crowded_out(_) | :unknown => @record(:added, none, new?.show())
   }
 }
 
@@ -394,12 +422,6 @@ fn Labels.position_if_keyed(self, row: Row, column: Column, key: Str) -> Size? {
 
   if label.key == key { at } else { none }
 }
-
-fn Labels.keys_in_all(self) -> Set<Str> {
-  keys_in(@first).intersection(keys_in(@new)).intersection(keys_in(@second))
-}
-
-fn keys_in(labels: [Label]) -> Set<Str> { Set.of(labels.map(label => label.key[..])) }
 
 fn Walk.check_order(
   edit self,

@@ -90,7 +90,20 @@ test "the new list may have both an item that was dropped and one that was added
   (first, second) = (items("1a 2b 3c"), items("4d 5e 3c"))
   expect found(first, items("1a 4d 3c"), second) == ["noise [].id", "noise [].v"]
   expect found(first, items("1a 4x 3c"), second).has(`[id=4].v "d" > "x"`)
-  expect found(first, items("1a 2b 4d 3c"), second).has(`[id=4] - > {"id":4,"v":"d"}`)
+  expect found(first, items("1a 2b 4d 3c"), second)
+    .has(`[id=4] {"id":4,"v":"d"} > {"id":4,"v":"d"}`)
+}
+
+test "it isn't called longer if it lacks another item" {
+  (first, second) = (items("1a 2a 3a"), items("2a 3a 4a"))
+  lacking = `[id=2] {"id":2,"v":"a"} > -`
+  expect found(first, items("1a 3a 4a"), second) == [lacking, "noise [].id"]
+  expect found(first, items("1a 3a 4x"), second) == [lacking, `[id=4].v "a" > "x"`, "noise [].id"]
+}
+
+test "an item with no key can be one too many as well" {
+  expect by_default(parsed("[1,2,3]"), parsed("[1,2,3,4]"), parsed("[2,3,4]")).differences is [only]
+    and (only.cause.change, only.was, only.now) == (:longer, "4", "4")
 }
 
 test "an item that only one old answer has still has its place" {
@@ -338,8 +351,8 @@ test "whichever items come and go, each that has a key is compared with itself" 
 
   // The items that come and go have only so many places between them.
   sizes = lists.map(it => it.size)
-  if sizes[1] + feed.count(it => it == (:in_both, :left_out)) > max(sizes[0], sizes[2]) {
-    expect differences.any(it => it.cause.change is :added)
+  if sizes[1] > max(sizes[0], sizes[2]) {
+    expect differences.any(it => it.cause.change is :longer)
     return
   }
 
@@ -384,6 +397,10 @@ test "whatever is said of an item that's left over is true" (
       if namesakes.any(it => it == difference.now) { expect difference.was == difference.now }
     }
   }
+}
+
+test "a dropped item fits beside an added one, though some of those share a key" {
+  expect keyed_differences([(0, 0)], [(0, 0), (2, 0), (1, 0)], [(2, 0), (1, 0), (1, 0)]) == []
 }
 
 test "an example of another order tells the items apart" (steady: Entries, seed: u64) {

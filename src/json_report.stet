@@ -86,5 +86,6 @@ table code(change: Change) -> Str {
   :other_value      => "other_value"
   :fewer_copies     => "fewer_copies"
   :more_copies      => "more_copies"
+  :longer           => "longer"
   :other_order      => "other_order"
 }

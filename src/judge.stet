@@ -12,6 +12,7 @@ pub type Change =
   | other_value
   | fewer_copies
   | more_copies
+  | longer
   | other_order
 
 pub fn judge(first: read Value?, new: read Value?, second: read Value?) -> Verdict {

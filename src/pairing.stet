@@ -227,15 +227,27 @@ fn Choices.make_room(edit self, offers: [Offer], items: [Label], new: [Label]) {
   if dropped.is_empty() or added.is_empty() { return }
 
   in_new = Set.of(new.map(label => label.key[..]))
-  is_crowded = any at in 0..min(dropped.size, added.size) {
+  may_be_crowded = any at in 0..min(dropped.size, added.size) {
     in_new.has(dropped[at].label.key) and in_new.has(items[added[at]].key)
   }
 
-  if is_crowded {
+  if not may_be_crowded { return }
+
+  // Items may share a key, so this tries which of them the new ones take if each has its own row.
+  var trial = Choices(items: new.size, rows: offers.size + items.size)
+  trial.pair_alike(
+    offers + List.filled_by(items.size, index => Offer {
+      row: @rows[index] else offers.size + index,
+      label: items[index],
+    }),
+    new,
+  )
+
+  for is_full in [true, false] {
     @pair_by(
-      dropped,
-      label => if in_new.has(label.key) { "full" } else { "free" },
-      index => if in_new.has(items[index].key) { "free" } else { "full" },
+      dropped.filter(offer => trial.is_taken[offer.row] == is_full),
+      _ => "",
+      index => if trial.is_taken[offers.size + index] == is_full { none } else { "" },
     )
   }
 }

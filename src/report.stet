@@ -80,6 +80,7 @@ pub table describe(change: Change) -> Text {
   :other_value          => "another value"
   :fewer_copies         => "the new answer has fewer copies of an item"
   :more_copies          => "the new answer has more copies of an item"
+  :longer               => "the new list is longer than both old ones"
   :other_order          => "another order"
 }
 
