@@ -66,3 +66,132 @@ test "a copy that's added isn't a move, but an item that's in another place is" 
   expect is_match(found("unordered body", first, new, `["x","a","b","x"]`))
   expect found("", first, new, `["x","a","b"]`) == ["noise body"]
 }
+
+// N says which item it is, and AT is another number in each answer.
+table Form | was: Str                 | now: Str                 | declared: Str {
+  strings  | `"N"`                    | `"N"`                    | ""
+  lines    | "line N"                 | "line N"                 | ""
+  objects  | `{"n":N}`                | `{"n":N}`                | ""
+  ids      | `{"id":N}`               | `{"id":N}`               | ""
+  one_id   | `{"id":7,"n":N}`         | `{"id":7,"n":N}`         | ""
+  no_key   | `{"n":N}`                | `{"n":N}`                | "key body by sku"
+  stamped  | `{"n":N,"at":AT}`        | `{"n":N,"at":AT}`        | "key body by n"
+  ignored  | `{"n":N,"at":AT}`        | `{"n":N,"at":AT}`        | "ignore body[].at"
+  rounded  | "N.001"                  | "N"                      | "allow body[] within 0.01"
+  times    | `"200N-01-01T00:00:00Z"` | `"200N-01-01 00:00:00Z"` | "allow body[] same time"
+  nulls    | `{"n":N,"a":null}`       | `{"n":N}`                | "allow body.** null left out"
+  sets     | "[N,9]"                  | "[9,N]"                  | "unordered body[]"
+}
+
+fn Form.body(self, items: [Item], at: Int) -> Text {
+  template = if at == 1 { @now } else { @was }
+  texts = items.map(it => template.replace("N", "{it}").replace("AT", "{at}"))
+  if self is :lines { "Lines\n{texts.join("\n")}" } else { "[{texts.join(",")}]" }
+}
+
+type Item = Int where 0 <= it <= 3
+
+// Each item of the longer list, with whether the shorter one has it.
+type Grown = List<(Item, Bool)> where it.size <= 7
+
+// A slow search, which tries each item as the first one's partner.
+fn keeps<T: Equal>(whole: [T], part: [T]) -> Bool {
+  part.is_empty()
+    or any at in 0..whole.size { whole[at] == part[0] and keeps(whole[at + 1..], part[1..]) }
+}
+
+// Returns the old lists, the shorter first, and a new one that may have two items swapped.
+fn lists_of(grown: Grown, seed: u64) -> (List<Item>, List<Item>, List<Item>) {
+  var rng = random.new(seed)
+  var new = grown.filter(it => it.1 or rng.below(2) == 0).map(it => it.0)
+  if new.size > 0 { new.swap(rng.below(new.size), rng.below(new.size)) }
+  (grown.filter(it => it.1).map(it => it.0), grown.map(it => it.0), new)
+}
+
+test "if one old list is the other with items added, the new one has to keep the shorter in order" (
+  grown: Grown,
+  seed: u64,
+) {
+  (shorter, longer, drawn) = lists_of(grown, seed)
+  (first, second) = each((shorter, longer), (longer, shorter))
+  form = each(Form.all)
+  for new in [drawn, shorter, longer] {
+    lines = found(form.declared, form.body(first, 0), form.body(new, 1), form.body(second, 2))
+    if not keeps(new, shorter) { expect not is_match(lines) }
+
+    // An item that was seen only once can't show that its timestamp varies.
+    if new == shorter or (new == longer and form is not :stamped) { expect is_match(lines) }
+  }
+}
+
+test "so it does if items look alike but for the order inside them" (grown: Grown, seed: u64) {
+  (shorter, longer, new) = lists_of(grown, seed)
+  [a, n, b] = [shorter, new, longer].map(items => {
+    "[{items.map(it => ["[1,2]", "[2,1]", "[3,4]", "[4,3]"][it]).join(",")}]"
+  }) else panic("three lists")
+
+  if not keeps(new, shorter) { expect not is_match(found("", a, n, b)) }
+}
+
+// What the old server does to a catalog between its two answers.
+type Event = adds(Place) | drops(Place)
+type Place = Int where 0 <= it <= 8
+type Events = List<Event> where it.size <= 3
+
+test "whichever records come and go, no line can move between two that stayed" (
+  events: Events,
+  seed: u64,
+) {
+  // Each price and stock is there several times, so only a name says which book it is.
+  var rng = random.new(seed)
+  first = List.filled_by(14, n => Book { name: "b{n}", price: n % 3, is_in_stock: n % 2 == 0 })
+  var second = copy first
+  for at, event in events {
+    added = Book { name: "z{at}", price: rng.below(3), is_in_stock: rng.below(2) == 0 }
+    match event {
+      :adds(place) => second.insert(place, added)
+      :drops(place) => _ = second.remove(place)
+    }
+  }
+
+  // It may really shuffle the last two as well, which excuses just that.
+  has_shuffle = each(false, true)
+  if has_shuffle { second.swap(second.size - 2, second.size - 1) }
+  right = each(first, second)
+  expect is_match(in_catalogs(first, right, second, has_time: true))
+
+  stayed = first[..12].filter(book => second.has(book))
+  [one, other] = [0, 1].map(_ => {
+    right.find(stayed[rng.below(stayed.size)]) else panic("it stayed")
+  }) else panic("two books")
+
+  var wrong = copy right
+  if each(false, true) {
+    (wrong[one].price, wrong[other].price) = (right[other].price, right[one].price)
+  } else {
+    wrong[one].is_in_stock = right[other].is_in_stock
+    wrong[other].is_in_stock = right[one].is_in_stock
+  }
+
+  if wrong != right {
+    expect not is_match(in_catalogs(first, wrong, second, has_time: true))
+  }
+}
+
+test "a record that only one old answer has keeps its place" {
+  (first, second) = each(("a1 b2", "z9 a1 b2"), ("z9 a1 b2", "a1 b2"))
+  lines = in_catalogs(books(first), books(each("a1 z9 b2", "a1 b2 z9")), books(second), true)
+  expect lines[0].starts_with("body: another order") and lines[0].count("<name>z") == 2
+}
+
+test "the new answer may have just some of the records that were added" {
+  (first, second) = (books("a1 b2 c3"), books("z9 y8 a1 x7 b2 c3 w6"))
+  new = books(each("y8 a1 b2 c3", "z9 a1 x7 b2 c3", "a1 x7 b2 c3 w6", "z9 y8 a1 b2 c3 w6"))
+  expect is_match(in_catalogs(first, new, second, has_time: true))
+  expect is_match(found("", "[0]", "[2,0]", "[1,0,2,0]"))
+}
+
+test "if the old lists have just the same items, copies that move are a shuffle" {
+  expect found("", "[1,2,0,0]", "[2,0,1,0]", "[0,0,1,2]") == ["noise body"]
+  expect not is_match(found("", "[1,2,0,0]", "[2,0,1,0]", "[0,0,1,2,3]"))
+}
