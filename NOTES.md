@@ -22,6 +22,8 @@ None.
 12. No `allow` lets one item of a list stand for two, or makes an unanswered request match.
 13. A field that a `rename` has moved into an object is checked as closely as one that stayed.
 14. An `id` that's been renamed or moved pairs items just as well as one that stayed.
+15. If one old list or text is the other with items or lines added, the new one has to keep all of the
+    shorter one's, in order, apart from what my rules excuse.
 
 ## Other rules
 - Noise reaches only the same place in the same request. A field that varied in one request, or in one
@@ -45,7 +47,9 @@ None.
   that equals neither is one difference, at `body`, and is shown beside the old one of its form.
 - Items that are paired by key still have to be in the same order. If the old server shuffles a
   stretch of a list, that excuses moves within that stretch only. An item that only one old answer
-  has keeps its place in that one.
+  has keeps its place in that one. A list whose items only come or go isn't listed as noise for its order.
+- Old items look alike if they're equal. One that has no equal in the other old list is like those that
+  it could be paired with.
 - If the old server replaces an item between its two answers, the new one has to have an item for it.
   It may have both the dropped item and the added one, if that makes it no longer than an old list.
   But where pairing is a guess, that may still be reported, as an item that's only in the new answer.

@@ -99,6 +99,19 @@ row or a list inside an item.
 A list's order counts, except within a stretch that the old server shuffles. An item that moves
 excuses every move that it passes over, so **one item that moves from end to end excuses any order**.
 
+Items or lines that only come or go excuse no move. But where some look alike, two answers can't show
+whether a copy moved, or one went and another came. So there's one rule: **unless the old lists have
+just the same items, only an item that each has just once can show a move.** Those that didn't move are
+landmarks. What both old lists have between two landmarks has to stay there, and in order if they both
+have it in that order. So if one old list is the other with items added, the new one has to keep all
+of the shorter one's, in order. The rule's limit cuts both ways:
+
+- **What goes from one place and comes at another is taken for a move** if it's the only one like it, or
+  if nothing else came or went. So `a b x` and then `x a b` excuse any order, and so may a dropped
+  record and an added one that share a price which no other has.
+- Copies that really move past a landmark while something else comes or goes, even a timestamp's line,
+  excuse no other move. So a right server may be reported until you declare the list `unordered`.
+
 The example for "another order" shows the old answer whose order was broken, or the first if both
 were. It lists the items by their keys, and shows them whole if they have none or share one. If an
 item is one too many, and an old list has its key, the report shows that old item and says that the new
@@ -249,7 +262,7 @@ Proved of lists and lines:
   `unordered`.
 - If the old lists are equal, the new one keeps their order, unless it's `unordered`. If they differ,
   items that are paired across all three move only within a stretch that the old server shuffles. The
-  order of items that come or go is only tested.
+  order of items that come or go is only tested, and so is that they excuse no move among the rest.
 - Of three lines that are paired, a new one that equals neither old one passes only if the old ones
   differ in words alone, and it keeps every mark and every word that held steady. Nothing but an old
   one passes for a binary body, or for a line that only one old answer has. Telling JSON, text and

@@ -3,6 +3,7 @@ import ./agreement { agrees, agrees_at, items_agree, members_agree, row_agrees, 
 import ./judge { Change, judge, seen_once }
 import ./keys { Key }
 import ./leftovers { Census, Surplus }
+import ./look_alikes { Checked }
 import ./moved
 import ./order { Positions, Sighting }
 import ./pairing { Column, Label, Row }
@@ -234,7 +235,7 @@ fn Walk.visit_items(edit self, first: [Value], new: [Value], second: [Value]) {
   census = if key is :position or rows.all(row => is_filled(row)) {
     Census.empty()
   } else {
-    leftovers.census([first, new, second], [labels.first, labels.new, labels.second])
+    leftovers.census([first, new, second], labels.lists())
   }
 
   lacks_item = rows.any(row => row.new is none and row.first is not none and row.second is not none)
@@ -383,6 +384,8 @@ fn item_at(items: [Value], index: Size?) -> read Value? { items[try index] }
 
 type Labels { first: List<Label>, new: List<Label>, second: List<Label> }
 
+fn Labels.lists(self) -> [[Label]; 3] { [@first, @new, @second] }
+
 // Returns a row's position and label, from an old answer if one has the item.
 fn Labels.of(self, row: Row) -> (Size, read Label) {
   if row.first is some(index) { return (index, @first[index]) }
@@ -399,8 +402,9 @@ fn Labels.namesake_in(self, row: Row) -> Column? {
   if @new[n].key == @second[b].key { :second } else { none }
 }
 
-// Returns the items that one old list shares with the new one, in the old one's order.
-fn Labels.sightings(self, rows: [Row], own: Column, other: Column) -> List<Sighting> {
+// Returns whether the items that one old list shares with the new one are out of that old one's
+// order. `shown` has its items as they are.
+fn Labels.breaks_order(self, rows: [Row], own: Column, other: Column, shown: [Label]) -> Bool {
   var found = List<(Size, Sighting)>()
   for row in rows {
     new = row.new else continue
@@ -409,7 +413,11 @@ fn Labels.sightings(self, rows: [Row], own: Column, other: Column) -> List<Sight
     found.push((at, Sighting { new, other: @position_if_keyed(row, other, key) }))
   }
 
-  found.sorted_by(it => it.0).map(it => it.1)
+  if not order.is_broken_beside(found.sorted_by(it => it.0).map(it => it.1)) { return false }
+
+  // A new item may just have been paired with the wrong copy.
+  in_new = found.sorted_by(it => it.1.new).map(it => shown[it.0].content[..])
+  not order.is_subsequence(in_new, shown.map(label => label.content[..]))
 }
 
 fn Labels.position_if_keyed(self, row: Row, column: Column, key: Str) -> Size? {
@@ -449,17 +457,25 @@ fn Walk.check_order(
   // the whole list. So the items that stayed are checked by themselves too.
   stayed = all.filter(it => labels.first[it.first].key == labels.second[it.second].key)
 
+  // What seems to be a shuffle may only be copies that came or went.
+  var checked = if order.varies(stayed) {
+    look_alikes.check(rows, labels.lists(), shown.lists())
+  } else {
+    Checked { is_shuffled: false }
+  }
+
   // Those that came or went have their places too, in the one old list that has them.
-  has_others = not is_old_list and stayed.size < rows.size
-  breaks_first = order.is_broken(stayed)
-    or (has_others and order.is_broken_beside(labels.sightings(rows, :first, :second)))
-  breaks_only_second = not breaks_first
-    and has_others
-    and order.is_broken_beside(labels.sightings(rows, :second, :first))
+  if not is_old_list and stayed.size < rows.size {
+    if labels.breaks_order(rows, :first, :second, shown.first) { checked.breaks_first = true }
+    if labels.breaks_order(rows, :second, :first, shown.second) { checked.breaks_second = true }
+  }
+
+  breaks_first = order.is_broken(stayed) or (checked.breaks_first and not is_old_list)
+  breaks_only_second = not breaks_first and checked.breaks_second and not is_old_list
   if breaks_first or breaks_only_second or order.is_broken(all) {
     (was, now) = listed(if breaks_only_second { shown.second } else { shown.first }, shown.new, key)
     @record(:other_order, was, now)
-  } else if order.varies(stayed) {
+  } else if checked.is_shuffled {
     @record_noise()
   }
 }

@@ -1,4 +1,5 @@
 // Chooses what identifies the items of a list.
+import ./order
 import ./pairing { Label }
 import ./steady_parts { SteadyParts, digest }
 import ./value { Value }
@@ -22,7 +23,16 @@ pub fn choose(first: [Value], second: [Value], ids: [Field], is_unordered: Bool)
   // anything at all would pass for noise.
   learned = Key.steady(steady_parts.learn(first, second))
   if learned.sees_moves(first, second) or Key.content.sees_moves(first, second) { return learned }
-  :position
+
+  // Digests don't see an item give way to one that has the same things in another order.
+  if has_insertion(first, second) or has_insertion(second, first) { learned } else { :position }
+}
+
+// `longer` is `shorter` with items added, and not only at the end.
+fn has_insertion(shorter: [Value], longer: [Value]) -> Bool {
+  shorter.size < longer.size
+    and shorter != longer[..shorter.size]
+    and order.is_subsequence(shorter, longer)
 }
 
 pub fn all_have_ids(first: [Value], new: [Value], second: [Value], id: Field) -> Bool {

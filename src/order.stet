@@ -84,6 +84,16 @@ pub fn is_broken_beside(items: [Sighting]) -> Bool {
   }))
 }
 
+// Returns whether `whole` is `part` with any items added, anywhere.
+pub fn is_subsequence<T: Equal>(part: [T], whole: [T]) -> Bool {
+  var found = 0
+  for item in whole {
+    if found < part.size and part[found] == item { found += 1 }
+  }
+
+  found == part.size
+}
+
 spec fn divides_at(positions: [Size], at: Int) -> Bool {
   every early in 0..positions.size {
     every late in 0..positions.size {
@@ -93,7 +103,7 @@ spec fn divides_at(positions: [Size], at: Int) -> Bool {
 }
 
 // For each index, says whether all the positions before it are less than all the rest.
-fn divisions(positions: [Size]) -> List<Bool> {
+pub fn divisions(positions: [Size]) -> List<Bool> {
   claim result.size == positions.size
   claim every at in 0..positions.size { result[at] == divides_at(positions, at) }
 

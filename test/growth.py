@@ -20,6 +20,7 @@ SHAPES = {
     "unlike items": (b"[", b'{"TEXT N":1,"at":NOW},', b"null]"),
     "wide item": (b"[{", b'"TEXT N":NOW,', b'"end":0},{}]'),
     "lines": (b"", b"TEXT,N,NOW\n", b""),
+    "records": (b"NOW\n", b"<a>\nTEXT N\n</a>\n", b""),
     "one line": (b"", b"TEXT N NOW ", b"\n"),
 }
 

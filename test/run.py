@@ -54,6 +54,17 @@ def large_feed(is_new):
     return json.dumps([{"id": n, "price": -1 if is_new and n == start else n} for n in ids]).encode()
 
 
+def large_catalog(is_new):
+    """The old server adds a book at the top, and the new server has swapped the last two prices."""
+    books = [(n, n % 50) for n in range(ITEMS // 5)]
+    if is_new:
+        books[-2:] = [(books[-2][0], books[-1][1]), (books[-1][0], books[-2][1])]
+    if next(TURNS) > 0:
+        books.insert(0, (-1, 0))
+    book = b"<book>\n<name>%d</name>\n<stock>yes</stock>\n<price>%d</price>\n</book>\n"
+    return b"<at>%d</at>\n" % time.time_ns() + b"".join(book % it for it in books)
+
+
 def respond(path, is_new):
     """Returns the raw response, and whether to hang up after it."""
     if path == "/cut":
@@ -104,6 +115,8 @@ def respond(path, is_new):
         return whole(large_ranking(is_new)), False
     if path == "/feed":
         return whole(large_feed(is_new)), False
+    if path == "/catalog":
+        return whole(large_catalog(is_new)), False
     if path == "/large-ndjson":
         return NDJSON_HEAD + b"\r\n" + b"".join(b'{"n":%d}\n' % n for n in range(ITEMS)), True
     if path == "/deep-ranking":
@@ -190,6 +203,8 @@ for path, place, was, now in [
     report = run([path], 1)
     assert causes(report) == [(place, "other_value", 1)], causes(report)
     assert [report["groups"][0]["smallest"][side] for side in ["old", "new"]] == [was, now]
+
+assert causes(run(["/catalog"], 1)) == [("body", "other_order", 1)]
 
 assert run(["/large-ndjson"], 0)["matched"] == 1
 

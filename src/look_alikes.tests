@@ -195,3 +195,15 @@ test "if the old lists have just the same items, copies that move are a shuffle"
   expect found("", "[1,2,0,0]", "[2,0,1,0]", "[0,0,1,2]") == ["noise body"]
   expect not is_match(found("", "[1,2,0,0]", "[2,0,1,0]", "[0,0,1,2,3]"))
 }
+
+test "a real shuffle is still one if a record is added too, but only within its stretch" {
+  (first, second) = (books("a1 b1 c2 d2 e3"), books("z1 e3 a1 d2 b1 c2"))
+  expect is_match(in_catalogs(first, books("e3 d2 c2 b1 a1"), second, has_time: true))
+
+  // Both old answers end with a price of 1, but it isn't the same book's.
+  expect is_match(in_catalogs(books("a2 b1 c1"), books("b1 c1 a2"), books("z1 c1 a2 b1"), true))
+
+  (was, later) = ("[1,2,3,4,0]", "[0,2,1,4,3,0]")
+  expect found("", was, "[2,1,3,4,0]", later) == ["noise body", "noise body[]"]
+  expect not is_match(found("", was, "[1,3,2,4,0]", later))
+}
