@@ -272,6 +272,17 @@ fn Walk.visit_items(edit self, first: [Value], new: [Value], second: [Value]) {
     _ = @steps.pop()
   }
 
+  // An item that's lacking is always reported.
+  proof if found_none(old self, self) {
+    prove every row in rows {
+      row.new is not none or row.first is none or row.second is none
+    } by {
+      pairing.held_is_in_range(rows, row, :second, second.size)
+    }
+
+    prove every row in rows { row_agrees(row, first, new, second, @rules, place) }
+  }
+
   is_old_list = new == first or new == second
   if not is_unordered { @check_order(rows, labels, shown, key, is_old_list) }
 
