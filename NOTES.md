@@ -52,7 +52,7 @@ None.
   it could be paired with.
 - If the old server replaces an item between its two answers, the new one has to have an item for it.
   It may have both the dropped item and the added one, if that makes it no longer than an old list.
-  But where pairing is a guess, that may still be reported, as an item that's only in the new answer.
+  But in a list with no key, one of the two may still be reported, as added or as an extra copy.
 - A new list can't be longer than both old ones, even if an old list had each of its items. An extra
   item is "more copies" if all three lists have its key and the new one has it most often. If the list
   would be too long only with an item that it lacks, just that lack is reported.

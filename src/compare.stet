@@ -2,7 +2,7 @@
 import ./agreement { agrees, agrees_at, items_agree, members_agree, row_agrees, rows_agree }
 import ./judge { Change, judge, seen_once }
 import ./keys { Key }
-import ./leftovers { Census, Surplus }
+import ./leftovers { Census }
 import ./look_alikes { Checked }
 import ./moved
 import ./order { Positions, Sighting }
@@ -260,7 +260,7 @@ fn Walk.visit_items(edit self, first: [Value], new: [Value], second: [Value]) {
     if verdict is :real(:missing) and census.is_in_all(label.key) {
       @record(:fewer_copies, a?.show(), none)
     } else if verdict is :real(:added) {
-      @visit_surplus(n, census.explain(label), lacks_item)
+      @visit_surplus(n, label, census, lacks_item)
     } else if namesake is some(column) {
       // The second visit only lists the places where the two old items differ.
       seen = if column is :first { a } else { b }
@@ -299,14 +299,15 @@ fn is_filled(row: Row) -> Bool {
 
 // If the new list `lacks_item` that both old ones have, that's reported, and leaves room for this
 // one.
-fn Walk.visit_surplus(edit self, new: read Value?, surplus: Surplus, lacks_item: Bool) {
+fn Walk.visit_surplus(edit self, new: read Value?, label: Label, census: Census, lacks_item: Bool) {
   claim goes_on(old self, self)
   claim if found_none(old self, self) { lacks_item }
 
-  match surplus {
+  match census.explain(label) {
     :extra_copy => @record(:more_copies, none, new?.show())
     :one_too_many(was) => @record(:longer, was.show(), new?.show())
     :crowded_out(was) if lacks_item => _ = @visit_alone(was, new)
+    :crowded_out(_) if census.is_in_all(label.key) => @record(:more_copies, none, new?.show())
     :crowded_out(_) | :unknown => @record(:added, none, new?.show())
   }
 }

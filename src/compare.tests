@@ -101,6 +101,11 @@ test "it isn't called longer if it lacks another item" {
   expect found(first, items("1a 3a 4x"), second) == [lacking, `[id=4].v "a" > "x"`, "noise [].id"]
 }
 
+test "an item that all three lists have is never said to be only in the new one" {
+  reported = by_default(parsed("[1,0,4]"), parsed("[1,0,4,0]"), parsed("[0,1,0,2]")).differences
+  expect reported.filter(it => it.now == "0").map(it => it.cause.change) == [:more_copies]
+}
+
 test "an item with no key can be one too many as well" {
   expect by_default(parsed("[1,2,3]"), parsed("[1,2,3,4]"), parsed("[2,3,4]")).differences is [only]
     and (only.cause.change, only.was, only.now) == (:longer, "4", "4")
