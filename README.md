@@ -268,8 +268,8 @@ Proved of lists and lines:
   one passes for a binary body, or for a line that only one old answer has. Telling JSON, text and
   binary apart is only tested.
 
-Pairing by `key` or `id` is only tested. So are comparing an item with the one old item that has its
-key, giving values their partners under an `allow`, and the check of values that only move.
+Pairing by `key` or `id`, moved or not, is only tested. So are comparing an item with the one old item
+that has its key, giving values their partners under an `allow`, and the check of values that only move.
 
 Proved of a run:
 - Only GET and HEAD are ever sent. Each request goes, with its own method, to the old server, the new
@@ -292,10 +292,10 @@ Proved of a run:
 That an object's members are sorted, with no name twice, is checked whenever one is made.
 
 Everything else is only tested: reading the list of requests, the headers and JSON, the list of noisy
-places, both reports, and whole runs against simulated servers that fail and against real ones. Slow
-models check the pairing, partners, values that move, renames that clash, and renames, moves, ignores,
-allows, keys and noise together. The largest tests have lists of 200,000 items, and take several
-seconds each. One of about 14 MB an answer needs about 900 MB, and one of 24 MB with every kind of
-`allow` about 1.3 GB.
+places, both reports, and whole runs against simulated servers that fail and against real ones, over
+http and https. The https test needs `openssl`. Slow models check the pairing, partners, values that
+move, items that are added, renames that clash, and renames, moves, ignores, allows, keys and noise
+together. The largest tests have lists of 200,000 items, and take several seconds each. One of about
+14 MB an answer needs about 900 MB, and one of 24 MB with every kind of `allow` about 1.3 GB.
 The old server's two answers are only two samples, so a value that varies seldom can still be
 reported as a difference.

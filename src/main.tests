@@ -541,6 +541,30 @@ test "a server that's down is unanswered, whatever has moved" {
   })
 }
 
+test "a server that's down is unanswered, wherever its ids have gone" {
+  with_servers(() => {
+    for name in ["old", "new"] { set_peer(name, :down) }
+    write_file(
+      "rules",
+      each(
+        "rename body[].id to ref.id\non /feed\nrename body[].id to uid\nallow body.** null left out\n",
+        "rename body[].id to legacy.id\nrename body[].uid to id\nkey body by legacy.id\nunordered body\n",
+      ),
+    )
+    run = oldnew("/books\n/feed\n", "--rules rules")
+    expect run.exit_code == 3
+    expect run.stdout.starts_with("2 requests: 0 matched, 0 differed, 2 unanswered\n\nUnanswered\n")
+    expect run.stdout.count("    2 requests, first GET /books (line 1)\n") == 2
+
+    (bad, line) = each(("key body by ref.", 2), ("\nallow body.** null left", 3))
+    write_file("rules", "rename body[].id to ref.id\n{bad}\n")
+    refused = oldnew("/books\n", "--rules rules")
+    expect refused.exit_code == 2
+      and refused.stdout == ""
+      and refused.stderr.contains("rules:{line}")
+  })
+}
+
 // The proofs end at the tally, and don't follow it from one job to the next. The tests from here on
 // follow each request all the way to the reports and the exit code.
 data Printed is json.Json {

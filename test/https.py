@@ -95,3 +95,6 @@ for name, (_, is_answer) in RESPONSES.items():
         assert run(url, "/%s/reset" % name)[0] == 3, (url, name)
 
 assert run(HTTPS, "/cut-json/close") == (3, [NOT_WHOLE] * 2)
+
+refused = "not sent, because the connection failed: connection refused"
+assert run("https://127.0.0.1:1", "# the catalog\nHEAD /catalog.xml\n") == (3, [refused] * 2)
