@@ -207,3 +207,8 @@ test "a real shuffle is still one if a record is added too, but only within its 
   expect found("", was, "[2,1,3,4,0]", later) == ["noise body", "noise body[]"]
   expect not is_match(found("", was, "[1,3,2,4,0]", later))
 }
+
+test "rounded copies keep their order when one is added" {
+  (first, second) = ("[0.001,0.001,0.001,0.001]", "[0.001,0.001,0.001,1.001,0.001,0.001]")
+  expect is_match(found("allow body[] within 0.01", first, "[0,0,0,1,0,0]", second))
+}

@@ -72,13 +72,17 @@ fn Matching.join(edit self, seat: Size, item: Size) {
 fn match_up(seats: [Seat], tiers: [Int], items: [Single], leeway: Leeway) -> Matching {
   var found = Matching(seats.size, items.size)
   found.add_equals(seats[..tiers[0]], items)
-  if found.item_of[..tiers[0]].has(none) and items.any(it => it.group is not none) {
+  is_ordered = items.any(it => it.group is not none)
+  if found.item_of[..tiers[0]].has(none) and is_ordered {
     found = Matching(seats.size, items.size)
     found.add_in_order(seats[..tiers[0]], items, leeway)
   }
 
   for count in tiers {
     found.add_equals(seats[..count], items)
+
+    // Making room could exchange copies that are seated in order, so free items are tried first.
+    if count > tiers[0] and is_ordered { found.add_in_order(seats[..count], items, leeway) }
     if found.item_of[..count].has(none) and found.seat_of.has(none) {
       var best = Matching(seats.size, items.size)
       if leeway.amount is some(amount) { best.add_numbers(seats[..count], items, amount) }
@@ -119,6 +123,7 @@ fn Matching.add_equals(edit self, seats: [Seat], items: [Single]) {
 fn Matching.add_in_order(edit self, seats: [Seat], items: [Single], leeway: Leeway) {
   var queues = @queues(items, it => it.group else "")
   for index, seat in seats {
+    if @item_of[index] is not none { continue }
     item = queues.next(seat.one.group else "") else continue
     now = items[item].value
     if [seat.one, seat.other].any(was => was.value == now or leeway.lets(was.value, now)) {
