@@ -102,9 +102,9 @@ excuses every move that it passes over, so **one item that moves from end to end
 Items or lines that only come or go excuse no move. But where some look alike, two answers can't show
 whether a copy moved, or one went and another came. So there's one rule: **unless the old lists have
 just the same items, only an item that each has just once can show a move.** Those that didn't move are
-landmarks. What both old lists have between two landmarks has to stay there, and in order if they both
-have it in that order. So if one old list is the other with items added, the new one has to keep all
-of the shorter one's, in order. The rule's limit cuts both ways:
+landmarks, and nothing may pass one. What both old lists have between two landmarks has to keep its
+order, if they both have it in one. So if one old list is the other with items added, the new one has
+to keep all of the shorter one's, in order. The rule's limit cuts both ways:
 
 - **What goes from one place and comes at another is taken for a move** if it's the only one like it, or
   if nothing else came or went. So `a b x` and then `x a b` excuse any order, and so may a dropped
@@ -160,7 +160,8 @@ the requests in which a new value passed only because of an `allow`. In `--json`
   one of them. If they differ by more, that's noise.
 - Keys that pass are paired, except that `within` never pairs two different keys.
 - In an unordered or shuffled list of single values, and in a field whose values only move, values
-  pass if each can be given a partner of its own. Only those that are left over are reported.
+  pass if each can be given a partner of its own. Only those that are left over are reported. But if
+  the old server adds a number that's close to another, they may be reported as in another order.
 - **In other lists with no key, pairing is still a guess, and may report an item that differs only as
   allowed,** above all by `within`. So may that of items that share a key. Declare a key if you can.
 

@@ -40,11 +40,17 @@ pub fn check(rows: [Row], labels: [[Label]; 3], shown: [[Label]; 3]) -> Checked 
   cuts.push((first.size, second.size))
   of_first = new.follow(first, second, cuts)
   of_second = new.follow(second, first, cuts.map(it => (it.1, it.0)))
-  Checked {
-    is_shuffled: of_first.is_shuffled or of_second.is_shuffled,
-    breaks_first: not (of_first.is_kept and of_lone.is_kept),
-    breaks_second: not of_second.is_kept,
+  is_shuffled = of_first.is_shuffled or of_second.is_shuffled
+  if not (of_lone.is_kept and of_first.is_kept) {
+    return Checked { is_shuffled, breaks_first: true }
   }
+
+  if not of_second.is_kept { return Checked { is_shuffled, breaks_second: true } }
+
+  // A copy that's out of place is put down to the old list that has more of them.
+  stray = new.find_stray(first, second, cuts) else return Checked { is_shuffled }
+  is_seconds = second.count(it => it == stray) > first.count(it => it == stray)
+  Checked { is_shuffled, breaks_first: not is_seconds, breaks_second: is_seconds }
 }
 
 fn have_own_keys(labels: [Label]) -> Bool {
@@ -184,4 +190,33 @@ fn NewList.find(self, looks: [Look], start: Size) -> Size? {
   }
 
   end
+}
+
+// Returns a look that the new list has more often between two landmarks than either old list does.
+// The cuts come in pairs, with a landmark between each pair and the next.
+fn NewList.find_stray(self, first: [Look], second: [Look], cuts: [Places]) -> Look? {
+  var next = 0
+  for at in 0..cuts.size by 2 {
+    (start, end) = (cuts[at], cuts[at + 1])
+    landmark = first.get(end.0)
+    if landmark is some(look) and @lacking.has(look) { return none }
+
+    var room = counts(first[start.0..end.0])
+    for look, count in counts(second[start.1..end.1]) {
+      room[look] = max(room.get(look) else 0, count)
+    }
+
+    while @items.get(next) is some(item) {
+      next += 1
+      look = item[0] else item[1] else continue
+
+      // After an item that passes for two unlike ones, there's no telling where the list is.
+      if item[1] is some(other) and other != look { return none }
+      if look == landmark { break }
+      if (room.get(look) else 0) == 0 { return look }
+      room[look] -= 1
+    }
+  }
+
+  none
 }

@@ -212,3 +212,15 @@ test "rounded copies keep their order when one is added" {
   (first, second) = ("[0.001,0.001,0.001,0.001]", "[0.001,0.001,0.001,1.001,0.001,0.001]")
   expect is_match(found("allow body[] within 0.01", first, "[0,0,0,1,0,0]", second))
 }
+
+test "so do copies that were only close before they were rounded" {
+  (first, second) = ("[1,2.001,5,2.001,2]", "[1,5,2.001,2]")
+  expect is_match(found("allow body[] within 0.01", first, "[1,2,5,2,2]", second))
+}
+
+test "an added record's lines can't cover for those of the one before it" {
+  (first, second) = (books("a1 b2 c1 d2"), books("a1 z1 b2 y2 c1 d2"))
+  expect not is_match(in_catalogs(first, books("a2 z1 b1 y2 c1 d2"), second, has_time: false))
+  expect found("", "[1,2,0]", "[1,0,2,0]", "[0,1,2,0]")[0]
+    == "body: another order, 0; 1; 2; 0 > 1; 0; 2; 0"
+}
