@@ -4,26 +4,25 @@
 None.
 
 ## Rules that must always hold
-1. A difference is only dismissed if the old server disagreed with itself at that place, or I said
-   to ignore it or to allow it.
-2. No item of a list is dropped or merged: two copies never pass for one.
-3. A request that either server failed to answer never counts as a match, and nor does a body that's
-   known to be cut off.
+1. A difference is only dismissed if the old server disagreed with itself at that place, or the user
+   said to ignore it or to allow it.
+2. No item of a list is dropped or merged. Two copies never pass for one, whatever is allowed.
+3. A request that either server failed to answer never counts as a match, whatever the rules say, and
+   nor does a body that's known to be cut off.
 4. The command only reports success if every request matched.
 5. Only reads are sent, each to the old server, then the new, then the old again.
 6. Every real difference is counted in one group, and the group shows its smallest example.
 7. In a body that isn't JSON, a word that varies never excuses a change to a word that held steady.
 8. A new answer that equals either old answer, with its declared renames, matches.
 9. Outside a replaced item, a value that was seen only once excuses only itself.
-10. If a field's values only move between items with no key, no other value passes there, apart
+10. If a field's values only change places among items with no key, no other value passes there, apart
     from one that an `allow` lets through.
 11. An `allow` lets through only the change that it names, where it says. Any other change to a value
     that held steady is still reported.
-12. No `allow` lets one item of a list stand for two, or makes an unanswered request match.
-13. A field that a `rename` has moved into an object is checked as closely as one that stayed.
-14. An `id` that's been renamed or moved pairs items just as well as one that stayed.
-15. If one old list or text is the other with items or lines added, the new one has to keep all of the
-    shorter one's, in order, apart from what my rules excuse.
+12. A field that's been renamed or moved into an object is checked as closely as one that stayed, and
+    if it's the `id`, it pairs items just as well.
+13. If one old list or text is the other with items or lines added, the new one has to keep all of the
+    shorter one's, in order, apart from what the user's rules excuse.
 
 ## Other rules
 - Noise reaches only the same place in the same request. A field that varied in one request, or in one
@@ -84,4 +83,5 @@ None.
 - Redirects are compared and not followed. A failed call isn't retried, except that the HTTP client
   resends one that was lost on a connection that it had kept open.
 - An empty list of requests is an error, and so is any bad line. Nothing is sent in either case. A line
-  is bad if the HTTP client won't send it, as with `..` or `%00` in its path, or a `"` or `<` anywhere.
+  is bad if its path has `..` or `%00`, or if it has a `"` or `<` anywhere. Not every line that the HTTP
+  client won't send is caught this way: `/a/%2500` is counted as unanswered.
