@@ -103,6 +103,71 @@ test "a request that isn't answered never matches" {
   })
 }
 
+const rules_of_every_kind: [Str] = [
+  "ignore body",
+  "ignore status\nignore headers\nignore body",
+  "on /books/*\nunordered body\nignore body[]",
+  "on /books/*\nkey body by sku\nignore body[].rank",
+  "allow body.** within 0",
+  """
+    allow body.total within 0.005
+    allow body.**.at same time
+    allow body.** null left out
+    on /books/*
+    allow headers.Location own address
+    allow body."a b"[] within 2
+    """,
+  """
+    rename body.users[].city to address.city
+    rename body.price to price.amount
+    on /books/*
+    rename body.**.at to meta."sent at".utc
+    rename headers.x-id to "x.id"
+    """,
+  "rename body[].id to ref.id\non /books/*\nrename body[].id to uid\nallow body.** null left out",
+  "rename body[].id to legacy.id\nrename body[].uid to id\nkey body by legacy.id\nunordered body",
+]
+
+// The report for servers that are both down, where `first` is the first of `count` requests.
+fn all_unanswered(count: Int, first: Str) -> CommandResult {
+  failure = "not sent, because the connection failed: connection refused"
+  CommandResult {
+    exit_code: 3,
+    stdout: """
+      {count} requests: 0 matched, 0 differed, {count} unanswered
+
+      Unanswered
+        old server: {failure}
+          {count} requests, first {first}
+        new server: {failure}
+          {count} requests, first {first}
+
+      """,
+  }
+}
+
+test "a server that's down is unanswered, whatever the rules say" {
+  with_servers(() => {
+    for name in ["old", "new"] { set_peer(name, :down) }
+    write_file("rules", each(rules_of_every_kind))
+    method = each("GET", "HEAD")
+    list = "# books\n{method} /export\n/books/1\n/books/1?page=2\n"
+    options = "--rules rules {each("", "-H Accept-Encoding:gzip")}"
+    expect oldnew(list, options) == all_unanswered(3, "{method} /export (line 2)")
+    expect oldnew(list, "{options} --json").stdout
+      .ends_with("  \"noise\": \{\},\n  \"allowed\": \{\}\n\}\n")
+  })
+}
+
+test "a list may have a byte-order mark, CR LF, blanks and a request twice" {
+  with_servers(() => {
+    for name in ["old", "new"] { set_peer(name, :down) }
+    write_file("list.txt", "\u{feff}# from the log\r\n\r\n  HEAD   /a?b=1\r\n/c\r\n/c\r\n")
+    expect run_command("--old {peer_address("old")} --new {peer_address("new")} --jobs 3 list.txt")
+      == all_unanswered(3, "HEAD /a?b=1 (line 3)")
+  })
+}
+
 test "whatever fails, servers that differ never match" {
   with_servers(() => {
     Peers.serve("/a", `{"at": NOW, "n": 1}`, `{"at": NOW, "n": 2}`)
@@ -125,9 +190,53 @@ test "nothing is sent if the list has a mistake" {
       ("/a\n/../b", "-:2: this path can't be added to a server's address"),
       ("/a\n/b%00", "-:2: this path can't be added to a server's address"),
       ("# nothing", "- has no requests"),
+      ("# nothing yet\n\n", "- has no requests"),
     )
     expect oldnew(list) == CommandResult { exit_code: 2, stderr: "oldnew: {message}\n" }
     expect Peers.calls.is_empty()
+  })
+}
+
+test "nor if a path would lead out of a server's own" {
+  with_servers(() => {
+    servers = "--old {peer_address("old")} --new {peer_address("new")}/v2"
+    expect run_command("{servers} -", input: "/books\n/books/../admin\n") == CommandResult {
+      exit_code: 2,
+      stderr: "oldnew: -:2: this path can't be added to a server's address\n",
+    }
+
+    expect Peers.calls.is_empty()
+  })
+}
+
+test "nor if the last line of the rules has a mistake" {
+  with_servers(() => {
+    declared = each(
+      "ignore headers.date\non /books?page=2\n",
+      "# lists\nkey body.items by sku, shop.id\nunordered items\n",
+      "on /tips\nignore body[0]\n",
+      "on /top\nkey body by\n",
+      "allow body.coupon null left out\nallow body.total within -1\n",
+      "rename body.city to address.city\nrename body.zip to address.\n",
+      "rename body.city to address.city\nrename body.zip to address..zip\n",
+      "rename body.city to address.city\nrename body.zip to addresses[].zip\n",
+      "rename body.city to address.city\nrename body.zip to address.*\n",
+      "rename body.city to address.city\nrename headers.x-id to x.id\n",
+      "rename body[].id to ref.id\nkey body by ref.\n",
+      "rename body[].id to ref.id\n\nallow body.** null left\n",
+    )
+    write_file("rules", declared)
+    run = oldnew("/books\n", "--rules rules")
+    expect run.exit_code == 2 and run.stdout == "" and Peers.calls.is_empty()
+    expect run.stderr.starts_with("oldnew: rules:{declared.count("\n")}: ")
+  })
+}
+
+test "a path that only the HTTP client refuses is unanswered" {
+  with_servers(() => {
+    run = oldnew("/a\n/a/%2500\n")
+    expect run.exit_code == 3
+    expect run.stdout.starts_with("2 requests: 1 matched, 0 differed, 1 unanswered\n")
   })
 }
 
@@ -174,6 +283,10 @@ test "a header that can't be sent is refused at the start" {
     run = oldnew("/a", "-H {each("Accept", "Host:other", "Authorization:secret", ":x")}")
     expect run.exit_code == 2 and run.stderr.starts_with("oldnew: --header")
     expect not run.stderr.contains("secret") and Peers.calls.is_empty()
+
+    with_cookie = oldnew("/a", "-H cookie:s=1")
+    expect with_cookie.exit_code == 2 and with_cookie.stdout == ""
+    expect with_cookie.stderr.contains("OLD_TOKEN")
   })
 }
 
@@ -361,40 +474,6 @@ test "a binary body that varies has to be an old one" with Peers = InTurn {} {
   })
 }
 
-test "a server that's down is unanswered, whatever is said of the body" {
-  with_servers(() => {
-    for name in ["old", "new"] { set_peer(name, :down) }
-    write_file("rules", each("ignore body\n", "on /tips\nunordered body\nignore body[]\n"))
-    run = oldnew("# packed\nHEAD /export\n/tips\n", "--rules rules -H Accept-Encoding:gzip")
-    expect run.exit_code == 3
-    expect run.stdout.starts_with("2 requests: 0 matched, 0 differed, 2 unanswered\n")
-    expect run.stdout.count("    2 requests, first HEAD /export (line 2)\n") == 2
-
-    write_file("rules", "on /tips\nignore body[0]\n")
-    refused = oldnew("/tips\n", "--rules rules")
-    expect refused.exit_code == 2 and refused.stdout == "" and refused.stderr.contains("rules:2")
-  })
-}
-
-test "nor do keys or ignoring everything make it an answer" {
-  with_servers(() => {
-    for name in ["old", "new"] { set_peer(name, :down) }
-    declared = each(
-      "on /top\nkey body by sku\nignore body[].rank\n",
-      "ignore status\nignore headers\nignore body\n",
-    )
-    write_file("rules", declared)
-    run = oldnew("# rankings\n/top\n/top?page=2\n", "--rules rules")
-    expect run.exit_code == 3
-    expect run.stdout.starts_with("2 requests: 0 matched, 0 differed, 2 unanswered\n")
-    expect run.stdout.count("    2 requests, first GET /top (line 2)\n") == 2
-
-    write_file("rules", "on /top\nkey body by\n")
-    refused = oldnew("/top\n", "--rules rules")
-    expect refused.exit_code == 2 and refused.stdout == "" and refused.stderr.contains("rules:2")
-  })
-}
-
 test "both reports say what a rule let through" {
   with_servers(() => {
     write_file("rules", "allow body.total within 0.005\non /b\nallow body.rates[] within 1\n")
@@ -460,34 +539,6 @@ test "a server's own address is the one that was given for it" with Peers = Redi
   })
 }
 
-test "a server that's down is unanswered, whatever is allowed" {
-  with_servers(() => {
-    for name in ["old", "new"] { set_peer(name, :down) }
-    write_file(
-      "rules",
-      """
-        allow body.total within 0.005
-        allow body.**.at same time
-        allow body.** null left out
-        on /orders/*
-        allow headers.Location own address
-        allow body."a b"[] within 2
-        """,
-    )
-    run = oldnew("/orders/1\n", "--rules rules")
-    expect run.exit_code == 3 and not run.stdout.contains("Allowed")
-    expect run.stdout.starts_with("1 request: 0 matched, 0 differed, 1 unanswered\n\nUnanswered\n")
-
-    write_file("rules", "allow body.** within 0\n")
-    expect oldnew("/orders/1\n", "--rules rules --json").stdout
-      .ends_with("  \"noise\": \{\},\n  \"allowed\": \{\}\n\}\n")
-
-    write_file("rules", "allow body.coupon null left out\nallow body.total within -1\n")
-    refused = oldnew("/orders/1\n", "--rules rules")
-    expect refused.exit_code == 2 and refused.stdout == "" and refused.stderr.contains("rules:2")
-  })
-}
-
 test "the report knows a moved field by its new path" {
   with_servers(() => {
     Peers.serve("/a", `[{"city":"Oslo"}]`, `[{"address":{"city":"Bergen"}}]`)
@@ -511,60 +562,6 @@ test "the report knows a moved field by its new path" {
   })
 }
 
-test "a server that's down is unanswered, whatever has moved" {
-  with_servers(() => {
-    for name in ["old", "new"] { set_peer(name, :down) }
-    write_file(
-      "rules",
-      """
-        rename body.users[].city to address.city
-        rename body.price to price.amount
-        on /users/*
-        rename body.**.at to meta."sent at".utc
-        rename headers.x-id to "x.id"
-        """,
-    )
-    run = oldnew("/users/1\n", "--rules rules")
-    expect run.exit_code == 3
-    expect run.stdout.starts_with("1 request: 0 matched, 0 differed, 1 unanswered\n\nUnanswered\n")
-
-    bad = each(
-      "body.zip to address.",
-      "body.zip to address..zip",
-      "body.zip to addresses[].zip",
-      "body.zip to address.*",
-      "headers.x-id to x.id",
-    )
-    write_file("rules", "rename body.city to address.city\nrename {bad}\n")
-    refused = oldnew("/users/1\n", "--rules rules")
-    expect refused.exit_code == 2 and refused.stdout == "" and refused.stderr.contains("rules:2")
-  })
-}
-
-test "a server that's down is unanswered, wherever its ids have gone" {
-  with_servers(() => {
-    for name in ["old", "new"] { set_peer(name, :down) }
-    write_file(
-      "rules",
-      each(
-        "rename body[].id to ref.id\non /feed\nrename body[].id to uid\nallow body.** null left out\n",
-        "rename body[].id to legacy.id\nrename body[].uid to id\nkey body by legacy.id\nunordered body\n",
-      ),
-    )
-    run = oldnew("/books\n/feed\n", "--rules rules")
-    expect run.exit_code == 3
-    expect run.stdout.starts_with("2 requests: 0 matched, 0 differed, 2 unanswered\n\nUnanswered\n")
-    expect run.stdout.count("    2 requests, first GET /books (line 1)\n") == 2
-
-    (bad, line) = each(("key body by ref.", 2), ("\nallow body.** null left", 3))
-    write_file("rules", "rename body[].id to ref.id\n{bad}\n")
-    refused = oldnew("/books\n", "--rules rules")
-    expect refused.exit_code == 2
-      and refused.stdout == ""
-      and refused.stderr.contains("rules:{line}")
-  })
-}
-
 // The proofs end at the tally, and don't follow it from one job to the next. The tests from here on
 // follow each request all the way to the reports and the exit code.
 data Printed is json.Json {
@@ -575,8 +572,21 @@ data Printed is json.Json {
   failures: List<PrintedFailure>,
 }
 
-data PrintedGroup { place: Text, change: Text, count: Int, lines: List<Int>, smallest: PrintedLine }
-data PrintedLine { line: Int }
+data PrintedGroup {
+  place: Text,
+  change: Text,
+  count: Int,
+  lines: List<Int>,
+  smallest: PrintedExample,
+}
+
+data PrintedExample { line: Int, path: Text, was: Text?, now: Text? }
+
+PrintedExample is json.Json {
+  was as "old"
+  now as "new"
+}
+
 data PrintedFailure { server: Text, lines: List<Int> }
 
 fn printed(run: CommandResult) -> Printed { json.decode<Printed>(run.stdout) }
@@ -645,7 +655,7 @@ test "with any number of jobs, each request is in both reports once" (fates: Fat
           change: "other_value",
           count,
           lines: differing,
-          smallest: PrintedLine { line },
+          smallest: PrintedExample { line, path: "body[1]", was: "1", now: "2" },
         },
       ]
       expect text_run.stdout.contains("smallest: GET /{line} (line {line})\n")
@@ -717,56 +727,69 @@ test "each kind of change has its own name in both reports" {
   })
 }
 
-data Examples is json.Json { groups: List<ExampleGroup> }
-data ExampleGroup { change: Text, smallest: Example }
-data Example { path: Text, was: Text?, now: Text? }
-
-Example is json.Json {
-  was as "old"
-  now as "new"
+// Writes "1 2" as two items that have just this field.
+fn items_with(name: Str, ids: Str) -> Text {
+  "[{ids.words().map(id => "\{\"{name}\":{id}\}").join(",")}]"
 }
 
-fn with_ids(ids: Str) -> Text { "[{ids.words().map(id => "\{\"id\":{id}\}").join(",")}]" }
+fn with_ids(ids: Str) -> Text { items_with("id", ids) }
+
+fn strings(words: Str) -> Text { "[{words.words().map(it => json.quote(it)).join(",")}]" }
+
+fn example_at(path: Str, was: Str, now: Str) -> PrintedExample {
+  PrintedExample { line: 1, path, was, now }
+}
 
 test "both reports show what changed in a list" with Peers = InTurn {} {
   with_servers(() => {
     (one, two) = (`{"id":7,"v":1}`, `{"id":7,"v":2}`)
-    (bodies, change, heading, path, was, now) = each(
+    reordered = ("other_order", "body: another order")
+    longer = ("longer", "body[]: the new list is longer than both old ones")
+    (declared, bodies, (change, heading), example) = each(
       (
+        "",
         ["[{one},{two}]", "[{two},{one}]", "[{one},{two}]"],
-        "other_order",
-        "body: another order",
-        "body",
-        "{one}; {two}",
-        "{two}; {one}",
+        reordered,
+        example_at("body", "{one}; {two}", "{two}; {one}"),
       ),
       (
+        "",
         [with_ids("1"), with_ids("1 3 2"), with_ids("1 2 3")],
-        "other_order",
-        "body: another order",
-        "body",
-        "id=1; id=2; id=3",
-        "id=1; id=3; id=2",
+        reordered,
+        example_at("body", "id=1; id=2; id=3", "id=1; id=3; id=2"),
       ),
       (
+        "",
+        [strings("x a b x"), strings("b a x"), strings("a b x")],
+        reordered,
+        example_at("body", `"x"; "a"; "b"; "x"`, `"b"; "a"; "x"`),
+      ),
+      (
+        "",
         [with_ids("1 2 3"), with_ids("1 2 3 4"), with_ids("2 3 4")],
-        "longer",
-        "body[]: the new list is longer than both old ones",
-        "body[id=4]",
-        `{"id":4}`,
-        `{"id":4}`,
+        longer,
+        example_at("body[id=4]", `{"id":4}`, `{"id":4}`),
+      ),
+      (
+        "rename body[].id to uid",
+        [with_ids("1 2 3"), items_with("uid", "1 2 3 4"), with_ids("2 3 4")],
+        longer,
+        example_at("body[uid=4]", `{"uid":4}`, `{"uid":4}`),
       ),
     )
 
+    write_file("rules", declared)
     Peers.serve(bodies[0], bodies[1], bodies[2])
-    run = oldnew("/a")
+    run = oldnew("/a", "--rules rules")
     expect run.exit_code == 1 and not run.stdout.contains("\n2. ")
     expect run.stdout.contains("\n1. {heading}\n")
-    expect run.stdout.contains("   at:  {path}\n   old: {was}\n   new: {now}\n")
+    expect run.stdout.contains(
+      "   at:  {example.path}\n   old: {example.was else ""}\n   new: {example.now else ""}\n"
+    )
 
     Peers.serve(bodies[0], bodies[1], bodies[2])
-    expect json.decode<Examples>(oldnew("/a", "--json").stdout).groups is [only]
+    expect printed(oldnew("/a", "--rules rules --json")).groups is [only]
       and only.change == change
-      and only.smallest == Example { path, was, now }
+      and only.smallest == example
   })
 }
