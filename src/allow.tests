@@ -1,6 +1,6 @@
 // What `allow` rules let through, and what they don't.
 import web
-import ./samples { Sample, found, found_in, found_when_steady, json }
+import ./samples { Sample, found, found_in, found_when_steady, is_match, json }
 import ./value { Value }
 
 // An empty value is one that's left out.
@@ -379,10 +379,6 @@ test "a null that moves may be left out, but can't take the place of a value" {
   expect ranked("null 5 6", "null null 5", "6 - 5")
     == ["body[].price: another value, 6 > -", "allowed body[].price"]
   expect ranked("null [1]", "[1] [1]", "[1] null") == ["body[].price: another value, null > -"]
-}
-
-fn is_match(lines: [Text]) -> Bool {
-  lines.all(it => it.starts_with("noise ") or it.starts_with("allowed "))
 }
 
 fn list_rules() -> Str { each("", "unordered body.**\n", "key body.** by a\n") }

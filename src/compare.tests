@@ -1,18 +1,9 @@
 import random
-import ./samples { Sample, parsed }
+import ./samples { Sample, found, found_when_steady, is_match, parsed }
 
 fn by_default(first: Value, new: Value, second: Value) -> Findings {
   compare(first, new, second, rules.Rulebook.empty().rules_for("/"))
 }
-
-// Returns a line for each difference, and then one for each noisy place.
-fn found(first: Str, new: Str, second: Str) -> List<Text> {
-  findings = by_default(parsed(first), parsed(new), parsed(second))
-  findings.differences.map(it => "{it.path} {it.was else "-"} > {it.now else "-"}")
-    + findings.noisy_places.map(place => "noise {place}")
-}
-
-fn found_when_steady(steady: Str, new: Str) -> List<Text> { found(steady, new, steady) }
 
 fn changes(steady: Str, new: Str) -> List<Change> {
   by_default(parsed(steady), parsed(new), parsed(steady)).differences.map(it => it.cause.change)
@@ -20,36 +11,42 @@ fn changes(steady: Str, new: Str) -> List<Change> {
 
 test "each nested difference is found where it is" {
   (steady, new) = (`{"a":{"b":[1,2]},"c":null,"d":1}`, `{"a":{"b":[1,3]},"d":"1","e":{}}`)
-  expect found_when_steady(steady, new) == ["a.b[1] 2 > 3", "c null > -", `d 1 > "1"`, `e - > {}`]
+  expect found_when_steady("", steady, new) == [
+    "body.a.b[1]: another value, 2 > 3",
+    "body.c: missing from the new answer, null > -",
+    `body.d: a number became a string, 1 > "1"`,
+    `body.e: only in the new answer, - > {}`,
+  ]
   expect changes(steady, new) == [:other_value, :missing, :other_kind(:number, :string), :added]
 }
 
 test "a value that varies excuses only itself" {
-  expect found(`{"t":1,"n":5}`, `{"t":2,"n":6}`, `{"t":3,"n":5}`) == ["n 5 > 6", "noise t"]
-  expect found(`[{"n":1},{"n":5}]`, `[{"n":2},{"n":6}]`, `[{"n":3},{"n":5}]`)
-    == ["[1].n 5 > 6", "noise [].n"]
+  expect found("", `{"t":1,"n":5}`, `{"t":2,"n":6}`, `{"t":3,"n":5}`)
+    == ["body.n: another value, 5 > 6", "noise body.t"]
+  expect found("", `[{"n":1},{"n":5}]`, `[{"n":2},{"n":6}]`, `[{"n":3},{"n":5}]`)
+    == ["body[1].n: another value, 5 > 6", "noise body[].n"]
 }
 
 test "a value that varies still has to be there, and of the same kind" {
-  expect found(`{"t":1}`, `{}`, `{"t":3}`) == ["t 1 > -"]
-  expect found(`{"t":1}`, `{"t":null}`, `{"t":3}`) == ["t 1 > null"]
-  expect found(`{}`, `{"t":"x"}`, `{"t":3}`) == [`t 3 > "x"`]
+  expect found("", `{"t":1}`, `{}`, `{"t":3}`) == ["body.t: missing from the new answer, 1 > -"]
+  expect found("", `{"t":1}`, `{"t":null}`, `{"t":3}`) == ["body.t: a number became null, 1 > null"]
+  expect found("", `{}`, `{"t":"x"}`, `{"t":3}`) == [`body.t: a number became a string, 3 > "x"`]
 }
 
 test "a field that comes and goes is noise, but its value isn't" {
-  expect found(`{"t":1}`, each(`{}`, `{"t":1}`), `{}`) == ["noise t"]
-  expect found(`{"t":1}`, `{"t":2}`, `{}`) == ["t 1 > 2"]
-  expect found("[1]", "[1,3]", "[1,2]") == ["[1] 2 > 3"]
+  expect found("", `{"t":1}`, each(`{}`, `{"t":1}`), `{}`) == ["noise body.t"]
+  expect found("", `{"t":1}`, `{"t":2}`, `{}`) == ["body.t: another value, 1 > 2"]
+  expect found("", "[1]", "[1,3]", "[1,2]") == ["body[1]: another value, 2 > 3"]
 }
 
 test "fields that are named status and body are like any others" {
-  expect found(`{"status":200,"body":1}`, `{"status":200,"body":2}`, `{"status":404,"body":3}`)
-    == ["noise body", "noise status"]
+  expect found("", `{"status":200,"body":1}`, `{"status":200,"body":2}`, `{"status":404,"body":3}`)
+    == ["noise body.body", "noise body.status"]
 }
 
 test "duplicates count" {
-  expect found_when_steady("[1,1]", "[1]") == ["[1] 1 > -"]
-  expect found_when_steady("[1]", "[1,1]") == ["[1] - > 1"]
+  expect found_when_steady("", "[1,1]", "[1]") == ["body[1]: missing from the new answer, 1 > -"]
+  expect found_when_steady("", "[1]", "[1,1]") == ["body[1]: only in the new answer, - > 1"]
 }
 
 // Writes "1a 2b" as [{"id":1,"v":"a"},{"id":2,"v":"b"}].
@@ -58,47 +55,55 @@ fn items(words: Str) -> Text {
 }
 
 test "items are paired by their ids" {
-  expect found_when_steady(items("1a 2b 3c"), items("2b 3x"))
-    == [`[id=1] {"id":1,"v":"a"} > -`, `[id=3].v "c" > "x"`]
-  expect found_when_steady(`[{"id":7}]`, `[{"id":"7"}]`) == [`[id=7].id 7 > "7"`]
+  expect found_when_steady("", items("1a 2b 3c"), items("2b 3x")) == [
+    `body[id=1]: missing from the new answer, {"id":1,"v":"a"} > -`,
+    `body[id=3].v: another value, "c" > "x"`,
+  ]
+  expect found_when_steady("", `[{"id":7}]`, `[{"id":"7"}]`)
+    == [`body[id=7].id: a number became a string, 7 > "7"`]
 }
 
 test "items that share an id are all kept" {
   expect changes(items("1a 1a"), items("1a")) == [:fewer_copies]
   expect changes(items("1a"), items("1a 1a")) == [:more_copies]
-  expect found_when_steady(items("1a 1b"), items("1b")) == [`[id=1] {"id":1,"v":"a"} > -`]
+  expect found_when_steady("", items("1a 1b"), items("1b"))
+    == [`body[id=1]: the new answer has fewer copies of an item, {"id":1,"v":"a"} > -`]
 }
 
 test "another order is one difference" {
-  expect found_when_steady(items("1a 2b 3c"), items("3c 2b 1a"))
-    == [" id=1; id=2; id=3 > id=3; id=2; id=1"]
+  expect found_when_steady("", items("1a 2b 3c"), items("3c 2b 1a"))
+    == ["body: another order, id=1; id=2; id=3 > id=3; id=2; id=1"]
 }
 
 test "an order that varies excuses nothing in the items" {
-  expect found(items("1a 2b 3c"), items("2b 3x 1a"), items("3c 1a 2b"))
-    == [`[id=3].v "c" > "x"`, "noise "]
+  expect found("", items("1a 2b 3c"), items("2b 3x 1a"), items("3c 1a 2b"))
+    == [`body[id=3].v: another value, "c" > "x"`, "noise body"]
 }
 
 test "a feed that moves on still has an order and a length" {
   (first, second) = (items("1a 2a 3a"), items("2a 3a 4a"))
-  expect found(first, second, second) == ["noise [].id"]
-  expect found(first, items("4a 3a 2a"), second).has(" id=1; id=2; id=3 > id=4; id=3; id=2")
-  expect found(first, items("2a 3a"), second) == [`[id=1] {"id":1,"v":"a"} > -`]
+  expect found("", first, second, second) == ["noise body[].id"]
+  expect found("", first, items("4a 3a 2a"), second)
+    .has("body: another order, id=1; id=2; id=3 > id=4; id=3; id=2")
+  expect found("", first, items("2a 3a"), second)
+    == [`body[id=1]: missing from the new answer, {"id":1,"v":"a"} > -`]
 }
 
 test "the new list may have both an item that was dropped and one that was added, if they fit" {
   (first, second) = (items("1a 2b 3c"), items("4d 5e 3c"))
-  expect found(first, items("1a 4d 3c"), second) == ["noise [].id", "noise [].v"]
-  expect found(first, items("1a 4x 3c"), second).has(`[id=4].v "d" > "x"`)
-  expect found(first, items("1a 2b 4d 3c"), second)
-    .has(`[id=4] {"id":4,"v":"d"} > {"id":4,"v":"d"}`)
+  expect found("", first, items("1a 4d 3c"), second) == ["noise body[].id", "noise body[].v"]
+  expect found("", first, items("1a 4x 3c"), second).has(`body[id=4].v: another value, "d" > "x"`)
+  expect found("", first, items("1a 2b 4d 3c"), second).has(
+    `body[id=4]: the new list is longer than both old ones, {"id":4,"v":"d"} > {"id":4,"v":"d"}`
+  )
 }
 
 test "it isn't called longer if it lacks another item" {
   (first, second) = (items("1a 2a 3a"), items("2a 3a 4a"))
-  lacking = `[id=2] {"id":2,"v":"a"} > -`
-  expect found(first, items("1a 3a 4a"), second) == [lacking, "noise [].id"]
-  expect found(first, items("1a 3a 4x"), second) == [lacking, `[id=4].v "a" > "x"`, "noise [].id"]
+  lacking = `body[id=2]: missing from the new answer, {"id":2,"v":"a"} > -`
+  expect found("", first, items("1a 3a 4a"), second) == [lacking, "noise body[].id"]
+  expect found("", first, items("1a 3a 4x"), second)
+    == [lacking, `body[id=4].v: another value, "a" > "x"`, "noise body[].id"]
 }
 
 test "an item that all three lists have is never said to be only in the new one" {
@@ -113,32 +118,38 @@ test "an item with no key can be one too many as well" {
 
 test "an item that only one old answer has still has its place" {
   feed = items("1a 2a 3a")
-  expect found(feed, items(each("4a 2a 3a", "2a 4a 3a")), items("2a 3a 4a"))
-    .any(it => it.starts_with(" id=2; id=3; id=4 > "))
-  expect found(feed, items("4a 1a 2a 3a"), items("1a 2a 3a 4a"))
-    .has(" id=1; id=2; id=3; id=4 > id=4; id=1; id=2; id=3")
+  expect found("", feed, items(each("4a 2a 3a", "2a 4a 3a")), items("2a 3a 4a"))
+    .any(it => it.starts_with("body: another order, id=2; id=3; id=4 > "))
+  expect found("", feed, items("4a 1a 2a 3a"), items("1a 2a 3a 4a"))
+    .has("body: another order, id=1; id=2; id=3; id=4 > id=4; id=1; id=2; id=3")
 }
 
 test "shuffling a list of plain values excuses only its order" {
   (first, second) = ("[1,2,2,3]", "[3,2,1,2]")
-  expect found(first, "[2,2,3,1]", second) == ["noise "]
-  expect found(first, "[3,1,2]", second).has("[2] 2 > -")
-  expect found(first, "[3,1,2,1]", second).has("[3] - > 1")
-  expect found(first, "[7,8,9,9]", second).size == 8
+  expect found("", first, "[2,2,3,1]", second) == ["noise body"]
+  expect found("", first, "[3,1,2]", second)
+    .has("body[2]: the new answer has fewer copies of an item, 2 > -")
+  expect found("", first, "[3,1,2,1]", second)
+    .has("body[3]: the new answer has more copies of an item, - > 1")
+  expect found("", first, "[7,8,9,9]", second).size == 8
 }
 
 test "swapping two values excuses no move among the rest" {
-  expect found("[0,1,5,7]", "[0,1,7,5]", "[1,0,5,7]") == [" 0; 1; 5; 7 > 0; 1; 7; 5"]
-  expect found("[0,1,5]", "[1,5,9]", "[1,2,5]").any(line => not line.starts_with("noise"))
+  expect found("", "[0,1,5,7]", "[0,1,7,5]", "[1,0,5,7]")
+    == ["body: another order, 0; 1; 5; 7 > 0; 1; 7; 5"]
+  expect not is_match(found("", "[0,1,5]", "[1,5,9]", "[1,2,5]"))
 }
 
 test "shuffled items are recognized by the fields that hold steady" {
   first = `[{"id":1,"name":"a"},{"id":2,"name":"b"}]`
   second = `[{"id":3,"name":"b"},{"id":4,"name":"a"}]`
-  expect found(first, `[{"id":5,"name":"b"},{"id":6,"name":"a"}]`, second)
-    == ["noise [].id", "noise "]
-  expect found(first, `[{"id":5,"name":"b"},{"id":6,"name":"x"}]`, second)
-    == [`[0] {"id":1,"name":"a"} > -`, `[1] - > {"id":6,"name":"x"}`, "noise [].id"]
+  expect found("", first, `[{"id":5,"name":"b"},{"id":6,"name":"a"}]`, second)
+    == ["noise body", "noise body[].id"]
+  expect found("", first, `[{"id":5,"name":"b"},{"id":6,"name":"x"}]`, second) == [
+    `body[0]: missing from the new answer, {"id":1,"name":"a"} > -`,
+    `body[1]: only in the new answer, - > {"id":6,"name":"x"}`,
+    "noise body[].id",
+  ]
 }
 
 // Returns the path of each difference, where the old server is steady.
@@ -345,7 +356,7 @@ test "whichever items come and go, each that has a key is compared with itself" 
     if fate is :kept { lists[1].push(item) }
     if fate is :other_price {
       lists[1].push("\{\"{name}\":{id},\"price\":99\}")
-      expected.push("body[{name}={id}].price {id} > 99")
+      expected.push("body[{name}={id}].price: another value, {id} > 99")
     }
   }
 
@@ -362,7 +373,7 @@ test "whichever items come and go, each that has a key is compared with itself" 
   }
 
   changed = differences.filter(it => it.cause.change is not :missing)
-  expect changed.map(it => "{it.path} {it.was else "-"} > {it.now else "-"}").sorted() == expected
+  expect changed.map(it => samples.line_for(it)).sorted() == expected
   if sizes[0] == sizes[2] {
     is_complete = sizes[1] == sizes[0] and not feed.has((:in_both, :left_out))
     expect (changed.size == differences.size) == is_complete

@@ -2,11 +2,8 @@
 // them apart.
 import random
 import web
-import ./answer
 import ./compare { Cause, Difference }
-import ./outcome
-import ./samples { Digit }
-import ./servers { Replies }
+import ./samples { Digit, outcome_for }
 
 // AT is another value in each answer, and CACHED is in some.
 table Layout | item: Str {
@@ -70,13 +67,12 @@ test "however a list is laid out and shuffled, it matches just if its steady val
   rng.shuffle(edit second)
   if is_unordered { rng.shuffle(edit new) }
   [a, n, b] = [listed(layout, products, 1), new, second].map(items => {
-    answer.reply_of(web.reply(200, layout.body(items, has_odd_item)), false)
+    web.reply(200, layout.body(items, has_odd_item))
   }) else panic("three answers")
 
   order_rule = if is_unordered { "unordered body" } else { "" }
   key_rule = if has_shared_key { "key body by type" } else { "" }
-  declared = samples.rulebook("{order_rule}\n{key_rule}").rules_for("/")
-  found = outcome.outcome_of(Replies { first: a, new: n, second: b }, declared)
+  found = outcome_for(a, n, b, "{order_rule}\n{key_rule}")
   expect (found is :matched(_)) == (slip is :nothing)
 }
 
@@ -102,18 +98,18 @@ table Ranking | item: Str                                    | field: Str {
 type Price = Int where 0 <= it <= 4
 type Prices = List<(Price, Price)> where 2 <= it.size <= 5
 
-fn Ranking.reply(self, prices: [Price], at: Int) -> answer.Reply {
+fn Ranking.reply(self, prices: [Price], at: Int) -> web.SendResult {
   items = List.filled_by(prices.size, rank => {
     @item.replace("RANK", "{rank}").replace("PRICE", "{prices[rank]}").replace("AT", "{at}{rank}")
   })
 
-  answer.reply_of(web.reply(200, "[{items.join(",")}]"), false)
+  web.reply(200, "[{items.join(",")}]")
 }
 
 fn Ranking.differences(self, first: [Price], new: [Price], second: [Price]) -> List<Difference> {
-  replies = Replies { first: @reply(first, 1), new: @reply(new, 2), second: @reply(second, 3) }
-  declared = samples.rulebook(each("", "unordered body", "key body by code")).rules_for("/")
-  :differed(comparison) = outcome.outcome_of(replies, declared) else return []
+  declared = each("", "unordered body", "key body by code")
+  found = outcome_for(@reply(first, 1), @reply(new, 2), @reply(second, 3), declared)
+  :differed(comparison) = found else return []
   comparison.findings.differences
 }
 

@@ -1,11 +1,7 @@
 // Compares lists and texts in which some items look alike, and others come or go.
 import random
 import web
-import ./samples { found, found_in }
-
-fn is_match(lines: [Text]) -> Bool {
-  lines.all(it => it.starts_with("noise ") or it.starts_with("allowed "))
-}
+import ./samples { found, found_in, is_match }
 
 data Book { name: Text, price: Int, is_in_stock: Bool = true }
 

@@ -1,74 +1,59 @@
 import codec
 import web
-import ./answer
 import ./compare { Cause }
-import ./samples { Sample }
-
-fn outcome(
-  first: web.SendResult,
-  new: web.SendResult,
-  second: web.SendResult,
-  declared: Str = "",
-) -> Outcome {
-  replies = Replies {
-    first: answer.reply_of(first, false),
-    new: answer.reply_of(new, false),
-    second: answer.reply_of(second, false),
-  }
-
-  outcome_of(replies, samples.rulebook(declared).rules_for("/"))
-}
+import ./samples { Sample, found, only_differences, outcome_for }
 
 test "the same refusal is a match, but the same breakdown isn't" {
-  expect outcome(web.reply(404), web.reply(404), web.reply(404)) is :matched(_)
-  expect outcome(web.reply(503), web.reply(503), web.reply(503)) == :unanswered([
+  expect outcome_for(web.reply(404), web.reply(404), web.reply(404)) is :matched(_)
+  expect outcome_for(web.reply(503), web.reply(503), web.reply(503)) == :unanswered([
     Failure { server: :old_server, reason: "status 503" },
     Failure { server: :new_server, reason: "status 503" },
   ])
 }
 
 test "a match needs the old server's second answer too" {
-  expect outcome(web.reply(200), web.reply(200), :timed_out) is :unanswered(_)
+  expect outcome_for(web.reply(200), web.reply(200), :timed_out) is :unanswered(_)
 }
 
 test "another status is the one difference" {
-  found = web.reply(200, `{"a":1,"b":2}`)
-  expect outcome(found, web.reply(404, `{"error":1}`), found) is :differed(comparison)
+  was = web.reply(200, `{"a":1,"b":2}`)
+  expect outcome_for(was, web.reply(404, `{"error":1}`), was) is :differed(comparison)
     and comparison.findings.differences.map(it => it.cause.change)
       == [:other_kind(:status(200), :status(404))]
 }
 
 test "a status that varies excuses only the two that were seen" {
-  expect outcome(web.reply(200), web.reply(each(200, 404)), web.reply(404)) is :matched(_)
-  expect outcome(web.reply(200), web.reply(403), web.reply(404)) is :differed(_)
+  expect outcome_for(web.reply(200), web.reply(each(200, 404)), web.reply(404)) is :matched(_)
+  expect outcome_for(web.reply(200), web.reply(403), web.reply(404)) is :differed(_)
 }
 
 test "in plain text, a line that varies excuses only itself" {
   (first, second) = (web.reply(200, "at 1\nok"), web.reply(200, "at 3\nok"))
-  expect outcome(first, web.reply(200, "at 2\nok"), second) is :matched(_)
-  expect outcome(first, web.reply(200, "at 2\nbad"), second) is :differed(_)
+  expect outcome_for(first, web.reply(200, "at 2\nok"), second) is :matched(_)
+  expect outcome_for(first, web.reply(200, "at 2\nbad"), second) is :differed(_)
 }
 
 test "a status can be ignored, but a failure can't" {
-  expect outcome(web.reply(200), web.reply(203), web.reply(200), "ignore status") is :matched(_)
-  expect outcome(web.reply(200), web.reply(500), web.reply(200), "ignore status") is :unanswered(_)
+  expect outcome_for(web.reply(200), web.reply(203), web.reply(200), "ignore status") is :matched(_)
+  expect outcome_for(web.reply(200), web.reply(500), web.reply(200), "ignore status")
+    is :unanswered(_)
 }
 
 test "a renamed field has to have its new name and its old value" {
   (was, declared) = (web.reply(200, `{"mail":"m"}`), "rename body.mail to email")
-  expect outcome(was, web.reply(200, `{"email":"m"}`), was, declared) is :matched(_)
+  expect outcome_for(was, web.reply(200, `{"email":"m"}`), was, declared) is :matched(_)
 
   wrong = each(`{"email":"x"}`, `{"mail":"m"}`, `{"mail":"m","email":"m"}`, `{}`)
-  expect outcome(was, web.reply(200, wrong), was, declared) is :differed(_)
+  expect outcome_for(was, web.reply(200, wrong), was, declared) is :differed(_)
 }
 
 test "a header can be renamed" {
   (was, now) = (web.reply(200, "", [("X-Total", "3")]), web.reply(200, "", [("total", "3")]))
-  expect outcome(was, now, was, "rename headers.X-Total to Total") is :matched(_)
+  expect outcome_for(was, now, was, "rename headers.X-Total to Total") is :matched(_)
 }
 
-fn is_match(first: [u8], new: [u8], second: [u8], declared: Str = "") -> Bool {
-  outcome(with_body(first), with_body(new), with_body(second), declared) is :matched(_)
+fn bodies_match(first: [u8], new: [u8], second: [u8], declared: Str = "") -> Bool {
+  outcome_for(with_body(first), with_body(new), with_body(second), declared) is :matched(_)
 }
 
 fn with_body(body: [u8]) -> web.SendResult {
@@ -124,7 +109,7 @@ test "in a line, just the words that the old server varied are dismissed" (
       and if varies { it.word(it.new) is not :nothing } else { it.word(it.new) == it.first }
   })
 
-  expect is_match(first, new, second)
+  expect bodies_match(first, new, second)
     == (new == first or new == second or (only_words_vary and keeps_the_rest))
 }
 
@@ -134,8 +119,8 @@ test "the marks are just those that were asked for" {
     [first, new, second] =
       ["1", "2", "3"].map(at => concat([at, [u8(byte)], "5"])) else panic("three lines")
     changed = concat(["2", [u8(byte)], "6"])
-    expect is_match(first, new, second)
-    expect is_match(first, changed, second) == not marks.has(u8(byte))
+    expect bodies_match(first, new, second)
+    expect bodies_match(first, changed, second) == not marks.has(u8(byte))
   }
 }
 
@@ -157,7 +142,7 @@ fn Format.body(self, at: Int, price: Int) -> List<u8> {
 // A score that's only sometimes NaN is enough to make the old server change formats.
 test "whatever form each body takes, a price that held steady can't change unnoticed" {
   (first, new, second) = (each(Format.all), each(Format.all[1..]), each(Format.all))
-  expect not is_match(first.body(1, 5), new.body(each(1, 2, 3), 6), second.body(3, 5))
+  expect not bodies_match(first.body(1, 5), new.body(each(1, 2, 3), 6), second.body(3, 5))
 }
 
 type Byte = Int where 0 <= it <= 6
@@ -171,52 +156,45 @@ fn bytes_of(body: Body) -> List<u8> {
 test "either of the old server's bodies is accepted" (one: Body, other: Body) {
   (first, second) = (bytes_of(one), bytes_of(other))
   declared = each("", "unordered body", "key body by id", "ignore body[]")
-  expect is_match(first, each(first, second), second, declared)
+  expect bodies_match(first, each(first, second), second, declared)
 }
 
 test "no third body passes for a binary one" (one: Body, new: Body, other: Body) {
   (binary, any_form, given) = (concat([bytes_of(one), [0]]), bytes_of(other), bytes_of(new))
   (first, second) = each((binary, any_form), (any_form, binary))
-  expect is_match(first, given, second) == (given == first or given == second)
-}
-
-// Returns a line for each difference.
-fn reported(first: [u8], new: [u8], second: [u8], declared: Str = "") -> List<Text> {
-  :differed(comparison) =
-    outcome(with_body(first), with_body(new), with_body(second), declared) else return []
-  comparison.findings.differences.map(it => {
-    "{it.path} {it.cause.change} {it.was else "-"} > {it.now else "-"}"
-  })
+  expect bodies_match(first, given, second) == (given == first or given == second)
 }
 
 test "a line that only one old answer has may be there or not, but can't be another" {
   (first, second) = each(("a", "a\nb"), ("a\nb", "a"))
-  expect is_match(first, each("a", "a\nb"), second)
-  expect reported(first, "a\nc", second) == [`body[1] other_value "b" > "c"`]
+  expect bodies_match(first, each("a", "a\nb"), second)
+  expect only_differences(found("", first, "a\nc", second)) == [`body[1]: another value, "b" > "c"`]
 }
 
 test "text that's empty the other time may be left out, but not in part" {
   (first, second) = each(("", "a\nb"), ("a\nb", ""))
-  expect is_match(first, each("", "a\nb"), second)
-  expect reported(first, "a", second) == [`body[1] missing "b" > -`]
-  expect reported(first, "a\nc", second) == [`body[1] other_value "b" > "c"`]
+  expect bodies_match(first, each("", "a\nb"), second)
+  expect only_differences(found("", first, "a", second))
+    == [`body[1]: missing from the new answer, "b" > -`]
+  expect only_differences(found("", first, "a\nc", second)) == [`body[1]: another value, "b" > "c"`]
 }
 
 test "if the old body changes its form, the new one is shown beside the one that's like it" {
   (first, second) = each(("[1]", "[NaN]"), ("[NaN]", "[1]"))
-  expect reported(first, "[2]", second) == ["body other_value [1] > [2]"]
-  expect reported(first, "[Inf]", second) == [`body other_value ["[NaN]"] > ["[Inf]"]`]
+  expect only_differences(found("", first, "[2]", second)) == ["body: another value, [1] > [2]"]
+  expect only_differences(found("", first, "[Inf]", second))
+    == [`body: another value, ["[NaN]"] > ["[Inf]"]`]
 }
 
 test "lines that move are still compared by their words" {
   (first, second) = ("a\nb\nat 1 price 5", "b\nat 3 price 5\na")
-  expect is_match(first, "a\nb\nat 2 price 5", second)
-  expect reported(first, "a\nb\nat 2 price 6", second)
-    == [`body[2] other_value "at 1 price 5" > "at 2 price 6"`]
+  expect bodies_match(first, "a\nb\nat 2 price 5", second)
+  expect only_differences(found("", first, "a\nb\nat 2 price 6", second))
+    == [`body[2]: another value, "at 1 price 5" > "at 2 price 6"`]
 }
 
 test "a header or a JSON string that varies is noise as a whole" {
-  expect is_match(`["at 1 price 5"]`, `["at 2 price 6 or so"]`, `["at 3 price 5"]`)
+  expect bodies_match(`["at 1 price 5"]`, `["at 2 price 6 or so"]`, `["at 3 price 5"]`)
 
   end: [u8] = each([0xe9], ['e'])
   replies = ["1 5", "2 6", "3 5"].map(content => {
@@ -224,7 +202,7 @@ test "a header or a JSON string that varies is noise as a whole" {
     web.SendResult.response(web.Response { status: 200, headers })
   })
 
-  expect outcome(replies[0], replies[1], replies[2]) is :matched(comparison)
+  expect outcome_for(replies[0], replies[1], replies[2]) is :matched(comparison)
     and comparison.findings.noisy_places.has("headers.x-at")
 }
 
@@ -244,14 +222,14 @@ test "a compressed body has no words to dismiss" {
     body: codec.from_hex(hex) else panic("not hex"),
   }))
 
-  expect outcome(replies[0], replies[1], replies[2]) is :differed(_)
-  expect outcome(replies[0], replies[2], replies[2]) is :matched(_)
+  expect outcome_for(replies[0], replies[1], replies[2]) is :differed(_)
+  expect outcome_for(replies[0], replies[2], replies[2]) is :matched(_)
 }
 
 test "text isn't taken for compressed just because it names an encoding" {
   headers: [(Str, Str)] = [("Content-Encoding", each("identity", "UTF-8"))]
   replies = ["at 1", "at 2", "at 3"].map(body => web.reply(200, body, headers))
-  expect outcome(replies[0], replies[1], replies[2]) is :matched(_)
+  expect outcome_for(replies[0], replies[1], replies[2]) is :matched(_)
 }
 
 // Each word is a product, as in "a5". The old server's second answer has them in another order.
@@ -262,7 +240,7 @@ fn matches_when_shuffled(template: Str, new: Str, declared: Str = "") -> Bool {
     if template.contains("\"") { "[{items.join(",")}]" } else { items.join("\n") }
   }) else panic("three answers")
 
-  is_match(first, given, second, declared)
+  bodies_match(first, given, second, declared)
 }
 
 test "a shuffle and a timestamp don't hide a changed price, or a lost item" {
@@ -291,53 +269,54 @@ test "nor do they if the items share an id, or lack the declared key" {
 
 test "a lone row is recognized once others have come before it" {
   (first, second) = (`[["a",5,101]]`, `[["b",7,103],["a",5,103]]`)
-  expect is_match(first, `[["b",7,103],["a",5,102]]`, second)
-  expect not is_match(first, `[["b",7,103],["a",6,102]]`, second)
+  expect bodies_match(first, `[["b",7,103],["a",5,102]]`, second)
+  expect not bodies_match(first, `[["b",7,103],["a",6,102]]`, second)
 
   // The other row was seen only once, so its timestamp counts.
-  expect reported(first, `[["b",7,102],["a",5,102]]`, second)
-    == ["body[0][2] other_value 103 > 102"]
+  expect only_differences(found("", first, `[["b",7,102],["a",5,102]]`, second))
+    == ["body[0][2]: another value, 103 > 102"]
 }
 
 test "an object that's null the other time excuses only itself" {
   (first, second) = (`{"at":1,"deal":null}`, `{"at":3,"deal":{"off":10}}`)
-  expect reported(first, `{"at":2,"deal":{"off":90}}`, second)
-    == ["body.deal.off other_value 10 > 90"]
-  expect is_match(first, each(`{"at":2,"deal":{"off":10}}`, `{"at":2,"deal":null}`), second)
+  expect only_differences(found("", first, `{"at":2,"deal":{"off":90}}`, second))
+    == ["body.deal.off: another value, 10 > 90"]
+  expect bodies_match(first, each(`{"at":2,"deal":{"off":10}}`, `{"at":2,"deal":null}`), second)
 }
 
 test "a value that was seen only once is compared by the rules, like a steady one" {
   (first, second) = (`{"tags":[1,2]}`, `{}`)
-  expect is_match(first, `{"tags":[2,1]}`, second, "unordered body.tags")
-  expect reported(first, `{"tags":[1]}`, second) == ["body.tags[1] missing 2 > -"]
+  expect bodies_match(first, `{"tags":[2,1]}`, second, "unordered body.tags")
+  expect only_differences(found("", first, `{"tags":[1]}`, second))
+    == ["body.tags[1]: missing from the new answer, 2 > -"]
 }
 
 fn with_headers(headers: [(Str, Str)]) -> web.SendResult { web.reply(200, "", headers) }
 
 test "a header that was seen only once may be left out, but can't be another" {
   (first, second) = (with_headers([("Age", "5")]), with_headers([]))
-  expect outcome(first, each(first, second), second) is :matched(_)
-  expect outcome(first, with_headers([("Age", "9")]), second) is :differed(comparison)
+  expect outcome_for(first, each(first, second), second) is :matched(_)
+  expect outcome_for(first, with_headers([("Age", "9")]), second) is :differed(comparison)
     and comparison.findings.differences.map(it => it.path) == ["headers.age"]
 }
 
 test "an item that a feed drops or adds is compared with itself" {
   first = `[{"id":1,"price":5},{"id":2,"price":6}]`
   second = `[{"id":2,"price":6},{"id":3,"price":7}]`
-  expect reported(first, `[{"id":1,"price":99},{"id":2,"price":6}]`, second)
-    == ["body[id=1].price other_value 5 > 99"]
-  expect reported(first, `[{"id":2,"price":6},{"id":3,"price":99}]`, second)
-    == ["body[id=3].price other_value 7 > 99"]
-  expect is_match(first, `[{"id":2,"price":6},{"id":9,"price":8}]`, second)
+  expect only_differences(found("", first, `[{"id":1,"price":99},{"id":2,"price":6}]`, second))
+    == ["body[id=1].price: another value, 5 > 99"]
+  expect only_differences(found("", first, `[{"id":2,"price":6},{"id":3,"price":99}]`, second))
+    == ["body[id=3].price: another value, 7 > 99"]
+  expect bodies_match(first, `[{"id":2,"price":6},{"id":9,"price":8}]`, second)
 }
 
 test "an error page excuses nothing in a body that came with another status" {
-  (found, gone) = (web.reply(200, `{"price":5}`), web.reply(404, `{"error":"gone"}`))
-  expect outcome(found, web.reply(200, `{}`), gone) is :differed(comparison)
+  (priced, gone) = (web.reply(200, `{"price":5}`), web.reply(404, `{"error":"gone"}`))
+  expect outcome_for(priced, web.reply(200, `{}`), gone) is :differed(comparison)
     and comparison.findings.differences.map(it => (it.path, it.cause.change))
       == [("body.price", :missing)]
 
-  expect outcome(found, web.reply(200, `{}`), gone, "ignore status") is :matched(_)
+  expect outcome_for(priced, web.reply(200, `{}`), gone, "ignore status") is :matched(_)
 }
 
 type Content = empty | json(Sample) | plain(Body)
@@ -353,8 +332,8 @@ fn Content.sent_with(self, status: u16) -> web.SendResult {
 }
 
 // Returns the cause, the path and the values of each difference.
-fn differences_in(found: Outcome) -> List<(Cause, Text, Text?, Text?)> {
-  :differed(comparison) = found else return []
+fn differences_in(outcome: Outcome) -> List<(Cause, Text, Text?, Text?)> {
+  :differed(comparison) = outcome else return []
   comparison.findings.differences.map(it => (it.cause, it.path, it.was, it.now))
 }
 
@@ -368,8 +347,8 @@ test "a body that came with another status has no say" (
   new = each(own, other, third).sent_with(u16(status))
   (first, second) = each((same, odd), (odd, same))
   declared = each("", "unordered body.**")
-  expect differences_in(outcome(first, new, second, declared))
-    == differences_in(outcome(same, new, same, declared))
+  expect differences_in(outcome_for(first, new, second, declared))
+    == differences_in(outcome_for(same, new, same, declared))
 }
 
 const ranked = `[{"rank":1,"sku":"a","price":5},{"rank":2,"sku":"b","price":6}]`
@@ -377,34 +356,35 @@ const reranked = `[{"rank":1,"sku":"b","price":6},{"rank":2,"sku":"a","price":5}
 
 test "a ranking doesn't hide a changed price" {
   new = ranked.replace("5", "99")
-  expect reported(ranked, new, reranked) == ["body[].price other_value 5 > 99"]
-  expect reported(ranked, new, reranked, "key body by sku")
-    == ["body[sku=a].price other_value 5 > 99"]
+  expect only_differences(found("", ranked, new, reranked))
+    == ["body[].price: another value, 5 > 99"]
+  expect only_differences(found("key body by sku", ranked, new, reranked))
+    == ["body[sku=a].price: another value, 5 > 99"]
 }
 
 test "each field of a ranking is one difference, unless something else in the list is reported" {
   new = `[{"rank":1,"sku":"c","price":98},{"rank":2,"sku":"b","price":99}]`
-  expect reported(ranked, new, reranked)
-    == ["body[].price other_value 5 > 98", `body[].sku other_value "a" > "c"`]
-  expect reported(ranked, new.replace("99", "null"), reranked).size == 1
+  expect only_differences(found("", ranked, new, reranked))
+    == ["body[].price: another value, 5 > 98", `body[].sku: another value, "a" > "c"`]
+  expect only_differences(found("", ranked, new.replace("99", "null"), reranked)).size == 1
 
   // A difference outside the list has no say.
   [first, given, second] = [(1, ranked), (2, new), (1, reranked)].map(((page, list)) => {
     "\{\"page\":{page},\"top\":{list}\}"
   }) else panic("three answers")
 
-  expect reported(first, given, second).size == 3
+  expect only_differences(found("", first, given, second)).size == 3
 }
 
 test "values that move between items that have their own ids are noise" {
   [first, new, second] = [ranked, ranked.replace("5", "99"), reranked].map(
     it => it.replace("rank", "id")
   ) else panic("three answers")
-  expect is_match(first, new, second)
+  expect bodies_match(first, new, second)
 }
 
 test "a ranking may have a timestamp in each item" {
-  expect is_match(
+  expect bodies_match(
     `[{"rank":1,"sku":"a","price":5,"at":11},{"rank":2,"sku":"b","price":6,"at":12}]`,
     `[{"rank":1,"sku":"a","price":5,"at":21},{"rank":2,"sku":"b","price":6,"at":22}]`,
     `[{"rank":1,"sku":"b","price":6,"at":31},{"rank":2,"sku":"a","price":5,"at":32}]`,
