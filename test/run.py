@@ -1,224 +1,187 @@
 #!/usr/bin/env python3
-"""Runs the built program, $PROGRAM, against two real servers: broken responses and large input."""
+"""Runs the built program against two real servers: broken responses and large input."""
 import gzip
 import itertools
-import json
-import os
 import random
-import subprocess
-import threading
 import time
-from http.server import BaseHTTPRequestHandler, ThreadingHTTPServer
+
+from harness import JSON_HEAD, Servers, always, raw, whole
 
 ITEMS = 200_000
 REQUESTS = 3_000
-JSON_HEAD = b"HTTP/1.1 200 OK\r\nContent-Type: application/json\r\n"
-NDJSON_HEAD = b"HTTP/1.1 200 OK\r\nContent-Type: application/x-ndjson\r\n"
-GZIP_HEAD = b"HTTP/1.1 200 OK\r\nContent-Type: application/xml\r\nContent-Encoding: gzip\r\n"
+FIRST, NEW, SECOND = TURNS = range(3)
+BARE_HEAD = b"HTTP/1.1 200 OK\r\n"
+NDJSON_HEAD = BARE_HEAD + b"Content-Type: application/x-ndjson\r\n"
+GZIP_HEAD = BARE_HEAD + b"Content-Type: application/xml\r\nContent-Encoding: gzip\r\n"
+CHUNKED_HEAD = JSON_HEAD + b"Transfer-Encoding: chunked\r\n\r\n"
 GZIPPED = gzip.compress(b"<order><price>5</price></order>")
-TURNS = itertools.cycle(range(3))  # which of a request's three calls this is
+FINE = whole(b"{}")
+ANY_ORDER = "unordered body.**\nignore body.**.unused\n"
+
+servers = Servers()
 
 
-def whole(body):
-    return JSON_HEAD + b"Content-Length: %d\r\n\r\n" % len(body) + body
+def counts(run):
+    return run.report["matched"], run.report["differed"], run.report["unanswered"]
 
 
-def large_list(is_new, key):
+def from_both(*responses):
+    """Makes a request for each response, which both servers give. Returns the counts."""
+    return counts(servers.compare({"/%d" % n: always(it) for n, it in enumerate(responses)}))
+
+
+def compare(body_for, **settings):
+    """Makes one request, whose three bodies are given by their turns."""
+    return servers.compare_bodies(*map(body_for, TURNS), **settings)
+
+
+def test_whole_answers_match():
+    chunks = raw(CHUNKED_HEAD + b"2\r\n{}\r\n0\r\n\r\n", hang_up=False)
+    run = servers.compare({"/chunks": (FINE, chunks, FINE), "/é?q=é&ids=[1|2]&odd=%zz": always(FINE)})
+    assert counts(run) == (2, 0, 0), run
+
+    assert from_both(raw(NDJSON_HEAD + b'\r\n{"a":1}\n{"a":2}\n'), whole(GZIPPED, GZIP_HEAD)) == (2, 0, 0)
+    assert from_both(raw(NDJSON_HEAD + b"\r\n" + b"".join(b'{"n":%d}\n' % n for n in range(ITEMS)))) == (1, 0, 0)
+
+
+def test_broken_answers_are_unanswered():
+    broken = [
+        JSON_HEAD + b"Content-Length: 99\r\n\r\n{}",
+        CHUNKED_HEAD + b"2\r\n{}\r\n",
+        JSON_HEAD + b'\r\n{"a":',
+        BARE_HEAD + b"\r\n[1,2,",
+        BARE_HEAD + b"\r\n\xef\xbb\xbf[1,2,",
+        NDJSON_HEAD + b'\r\n{"a":1}\n{"a":',
+        GZIP_HEAD + b"\r\n" + GZIPPED,
+        GZIP_HEAD + b"\r\n" + GZIPPED[: len(GZIPPED) // 2],
+        b"hello\r\n\r\n",
+    ]
+    assert from_both(*map(raw, broken)) == (0, 0, len(broken))
+
+
+def test_a_size_that_is_promised_and_not_sent_loses_only_that_request():
+    assert from_both(FINE, raw(JSON_HEAD + b"Content-Length: %d\r\n\r\n{" % 10**15)) == (1, 0, 1)
+
+    framings = [b"Content-Length: %d\r\n\r\n", b"Transfer-Encoding: chunked\r\n\r\n%x\r\n"]
+    promises = [
+        raw(b"HTTP/1.1 %d X\r\n" % status + framing % (2**bits - 1) + b"x")
+        for status, framing, bits in itertools.product([200, 404, 500], framings, range(2, 70))
+    ]
+    assert from_both(FINE, *promises) == (1, 0, len(promises))
+
+
+def test_deep_answers():
+    for opening, closing in [(b'{"a":[' * 500, b"]}" * 500), (b"[" * 100_000, b"]" * 100_000)]:
+        bodies = [opening + number + closing for number in [b"0", b"1", b"0"]]
+        assert counts(servers.compare_bodies(*bodies, rules=ANY_ORDER)) == (0, 1, 0)
+        assert [cause[1:] for cause in servers.compare_bodies(*bodies).causes()] == [("other_value", 1)]
+
+
+def test_many_equal_items():
+    run = compare(lambda turn: [{"id": 1}] * (ITEMS - (turn == NEW)))
+    assert run.causes() == [("body[]", "fewer_copies", 1)]
+
+
+def shuffled_list(turn, key):
+    """Every item has noise in it, and the new server has dropped a tag."""
     items = [{key: n, "at": random.random(), "price": n % 50, "tags": ["a", "a"]} for n in range(ITEMS)]
-    if is_new:
+    if turn == NEW:
         items[7]["tags"] = ["a"]
     random.shuffle(items)
-    return json.dumps(items).encode()
+    return items
 
 
-def large_xml(is_new, separator):
-    """Every item has noise in it, and the new server has changed the last price."""
-    prices = [5] * (ITEMS - 1) + [5 + is_new]
-    at = time.time_ns()
-    item = b"<item><name>caf\xe9</name><at>%d</at><price>%d</price></item>"
-    return separator.join(item % (at, price) for price in prices)
+def test_a_shuffled_list():
+    run = compare(lambda turn: shuffled_list(turn, "id"), rules=ANY_ORDER)
+    assert run.causes() == [("body[].tags[]", "fewer_copies", 1)], run.causes()
+    assert run.example()["path"] == "body[id=7].tags[1]"
+    assert run.report["noise"] == {"body[].at": 1}
+
+    # With no id and no key, the changed item isn't recognized, but every other one is.
+    run = compare(lambda turn: shuffled_list(turn, "sku"), rules=ANY_ORDER)
+    assert sorted(run.causes()) == [("body[]", "added", 1), ("body[]", "missing", 1)], run.causes()
 
 
-def large_ranking(is_new):
+def ranking(turn):
     """The items move in each answer, and the new server has changed one price."""
-    prices = [-1 if is_new else 0, *range(1, ITEMS)]
-    turn = next(TURNS)
-    prices = prices[turn:] + prices[:turn]
-    return json.dumps([{"rank": n, "offer": {"price": price}} for n, price in enumerate(prices)]).encode()
+    prices = [-1 if turn == NEW else 0, *range(1, ITEMS)]
+    return [{"rank": n, "offer": {"price": price}} for n, price in enumerate(prices[turn:] + prices[:turn])]
 
 
-def large_feed(is_new):
+def deep_ranking(turn):
+    prices = [(5, 6), (99, 6), (6, 5)][turn]
+    items = (b'{"rank":%d,"a":' % n + b'{"a":' * 990 + b"%d" % prices[n] + b"}" * 991 for n in [0, 1])
+    return b"[%s]" % b",".join(items)
+
+
+def feed(turn):
     """Half of the items are replaced between the old answers, and the new server has changed a price."""
-    start = next(TURNS) * ITEMS // 4
-    ids = range(start, start + ITEMS)
-    return json.dumps([{"id": n, "price": -1 if is_new and n == start else n} for n in ids]).encode()
+    start = turn * ITEMS // 4
+    return [{"id": n, "price": -1 if turn == NEW and n == start else n} for n in range(start, start + ITEMS)]
 
 
-def large_catalog(is_new):
+def test_a_wrong_price_among_items_that_move():
+    for body_for, place, was, now in [
+        (ranking, "body[].offer.price", "0", "-1"),
+        (deep_ranking, "body[]" + ".a" * 991, "5", "99"),
+        (feed, "body[].price", str(ITEMS // 4), "-1"),
+    ]:
+        run = compare(body_for)
+        assert run.causes() == [(place, "other_value", 1)], run.causes()
+        assert (run.example()["old"], run.example()["new"]) == (was, now)
+
+
+def catalog(turn):
     """The old server adds a book at the top, and the new server has swapped the last two prices."""
     books = [(n, n % 50) for n in range(ITEMS // 5)]
-    if is_new:
+    if turn == NEW:
         books[-2:] = [(books[-2][0], books[-1][1]), (books[-1][0], books[-2][1])]
-    if next(TURNS) > 0:
+    if turn != FIRST:
         books.insert(0, (-1, 0))
     book = b"<book>\n<name>%d</name>\n<stock>yes</stock>\n<price>%d</price>\n</book>\n"
     return b"<at>%d</at>\n" % time.time_ns() + b"".join(book % it for it in books)
 
 
-def respond(path, is_new):
-    """Returns the raw response, and whether to hang up after it."""
-    if path == "/cut":
-        return JSON_HEAD + b"Content-Length: 99\r\n\r\n{}", True
-    if path == "/cut-chunks":
-        return JSON_HEAD + b"Transfer-Encoding: chunked\r\n\r\n2\r\n{}\r\n", True
-    if path == "/cut-unmarked":
-        return JSON_HEAD + b'\r\n{"a":', True
-    if path == "/cut-unlabeled":
-        return b"HTTP/1.1 200 OK\r\n\r\n[1,2,", True
-    if path == "/cut-after-mark":
-        return b"HTTP/1.1 200 OK\r\n\r\n\xef\xbb\xbf[1,2,", True
-    if path == "/ndjson":
-        return NDJSON_HEAD + b'\r\n{"a":1}\n{"a":2}\n', True
-    if path == "/cut-ndjson":
-        return NDJSON_HEAD + b'\r\n{"a":1}\n{"a":', True
-    if path == "/gzip":
-        return GZIP_HEAD + b"Content-Length: %d\r\n\r\n" % len(GZIPPED) + GZIPPED, False
-    if path == "/gzip-no-length":
-        return GZIP_HEAD + b"\r\n" + GZIPPED, True
-    if path == "/cut-gzip":
-        return GZIP_HEAD + b"\r\n" + GZIPPED[: len(GZIPPED) // 2], True
-    if path == "/huge":
-        return JSON_HEAD + b"Content-Length: %d\r\n\r\n{" % 10**15, True
-    if path.startswith("/promised/"):
-        status, framing, bits = path.split("/")[2:]
-        length = b"Content-Length: %d\r\n\r\n" if framing == "length" else b"Transfer-Encoding: chunked\r\n\r\n%x\r\n"
-        return b"HTTP/1.1 %s X\r\n" % status.encode() + length % (2 ** int(bits) - 1) + b"x", True
-    if path == "/garbage":
-        return b"hello\r\n\r\n", True
-    if path == "/chunks" and is_new:
-        return JSON_HEAD + b"Transfer-Encoding: chunked\r\n\r\n2\r\n{}\r\n0\r\n\r\n", False
-    if path == "/deep":
-        return whole(b'{"a":[' * 500 + b"%d" % is_new + b"]}" * 500), False
-    if path == "/too-deep":
-        return whole(b"[" * 100_000 + b"%d" % is_new + b"]" * 100_000), False
-    if path == "/equal-items":
-        return whole(json.dumps([{"id": 1}] * (ITEMS - is_new)).encode()), False
-    if path == "/one-line":
-        return whole(large_xml(is_new, b"")), False
-    if path == "/many-lines":
-        return whole(large_xml(is_new, b"\n")), False
-    if path == "/packed":
-        return whole(gzip.compress(b'{"at":%d,"price":%d}' % (time.time_ns(), 5 + is_new))), False
-    if path == "/garbled-names":
-        return whole(json.dumps({"caf\ufffd %d" % n: {"n": n} for n in range(20_000)}).encode()), False
-    if path == "/ranking":
-        return whole(large_ranking(is_new)), False
-    if path == "/feed":
-        return whole(large_feed(is_new)), False
-    if path == "/catalog":
-        return whole(large_catalog(is_new)), False
-    if path == "/large-ndjson":
-        return NDJSON_HEAD + b"\r\n" + b"".join(b'{"n":%d}\n' % n for n in range(ITEMS)), True
-    if path == "/deep-ranking":
-        prices = [(5, 6), (99, 6), (6, 5)][next(TURNS)]
-        items = (b'{"rank":%d,"a":' % n + b'{"a":' * 990 + b"%d" % prices[n] + b"}" * 991 for n in [0, 1])
-        return whole(b"[%s]" % b",".join(items)), False
-    if path.startswith("/large/"):
-        return whole(large_list(is_new, path.split("/")[2])), False
-    if path.startswith("/books/"):
-        n = int(path.split("/")[2])
-        return whole(json.dumps({"n": str(n) if is_new else n, "at": time.time_ns()}).encode()), False
-    return whole(b"{}"), False
+def test_swapped_prices_in_a_catalog_that_grows():
+    assert compare(catalog).causes() == [("body", "other_order", 1)]
 
 
-def start_server(is_new):
-    class Handler(BaseHTTPRequestHandler):
-        protocol_version = "HTTP/1.1"
-
-        def do_GET(self):
-            response, self.close_connection = respond(self.path, is_new)
-            self.wfile.write(response)
-
-    server = ThreadingHTTPServer(("127.0.0.1", 0), Handler)
-    threading.Thread(target=server.serve_forever, daemon=True).start()
-    return "http://127.0.0.1:%d" % server.server_port
+def stamped_xml(turn, separator):
+    """Every item has noise in it, and the new server has changed the last price."""
+    prices = [5] * (ITEMS - 1) + [5 + (turn == NEW)]
+    at = time.time_ns()
+    item = b"<item><name>caf\xe9</name><at>%d</at><price>%d</price></item>"
+    return separator.join(item % (at, price) for price in prices)
 
 
-OLD, NEW = start_server(False), start_server(True)
+def test_a_wrong_price_in_xml():
+    for separator, line in [(b"", 0), (b"\n", ITEMS - 1)]:
+        run = compare(lambda turn: stamped_xml(turn, separator))
+        assert run.causes() == [("body[]", "other_value", 1)], run.causes()
+        assert run.example()["path"] == "body[%d]" % line
+        assert run.example()["new"].endswith('<price>6</price></item>"')
 
 
-def run(paths, exit_code, *options):
-    command = [os.environ["PROGRAM"], "--old", OLD, "--new", NEW, "--timeout", "60s", "--json"]
-    done = subprocess.run(
-        [*command, *options, "-"], input="\n".join(paths), capture_output=True, text=True, timeout=240
-    )
-    assert (done.returncode, done.stderr) == (exit_code, ""), (paths[0], done)
-    return json.loads(done.stdout)
+def test_a_wrong_price_in_a_packed_body():
+    run = compare(lambda turn: gzip.compress(b'{"at":%d,"price":%d}' % (time.time_ns(), 5 + (turn == NEW))))
+    assert run.causes() == [("body", "other_value", 1)]
 
 
-def causes(report):
-    return [(group["place"], group["change"], group["count"]) for group in report["groups"]]
+def test_garbled_names_are_quick():
+    response = whole({"caf\ufffd %d" % n: {"n": n} for n in range(20_000)})
+    start = time.monotonic()
+    assert from_both(response) == (1, 0, 0)
+    assert time.monotonic() - start < 20, "garbled names are slow"
 
 
-assert run(["/chunks", "/é?q=é&ids=[1|2]&odd=%zz"], 0)["matched"] == 2
+def test_many_requests():
+    responses = {
+        "/books/%d" % n: [whole({"n": str(n) if turn == NEW else n, "at": time.time_ns()}) for turn in TURNS]
+        for n in range(REQUESTS)
+    }
+    assert servers.compare(responses, "--jobs", "4").causes() == [("body.n", "other_kind", REQUESTS)]
 
-report = run(["/cut", "/cut-chunks", "/cut-unmarked", "/cut-unlabeled", "/garbage"], 3)
-assert (report["matched"], report["unanswered"]) == (0, 5), report
 
-assert run(["/ndjson", "/gzip"], 0)["matched"] == 2
-assert run(["/cut-after-mark", "/cut-ndjson", "/gzip-no-length", "/cut-gzip"], 3)["unanswered"] == 4
-
-report = run(["/fine", "/huge"], 3)
-assert (report["matched"], report["unanswered"]) == (1, 1), report
-
-# Whatever size a server promises and doesn't send, only that request is lost.
-promises = itertools.product([200, 404, 500], ["length", "chunk"], range(2, 70))
-paths = ["/promised/%d/%s/%d" % promise for promise in promises]
-report = run(["/fine", *paths], 3)
-assert (report["matched"], report["unanswered"]) == (1, len(paths)), report
-
-with open("rules", "w") as rules:
-    rules.write("unordered body.**\nignore body.**.unused\n")
-
-for path in ["/deep", "/too-deep"]:
-    assert run([path], 1, "--rules", "rules")["differed"] == 1
-    assert [cause[1:] for cause in causes(run([path], 1))] == [("other_value", 1)]
-
-assert causes(run(["/equal-items"], 1)) == [("body[]", "fewer_copies", 1)]
-
-report = run(["/large/id"], 1, "--rules", "rules")
-assert causes(report) == [("body[].tags[]", "fewer_copies", 1)], causes(report)
-assert report["groups"][0]["smallest"]["path"] == "body[id=7].tags[1]"
-assert report["noise"] == {"body[].at": 1}
-
-# With no id and no key, the changed item isn't recognized, but every other one is.
-report = run(["/large/sku"], 1, "--rules", "rules")
-assert sorted(causes(report)) == [("body[]", "added", 1), ("body[]", "missing", 1)], causes(report)
-
-for path, place, was, now in [
-    ("/ranking", "body[].offer.price", "0", "-1"),
-    ("/deep-ranking", "body[]" + ".a" * 991, "5", "99"),
-    ("/feed", "body[].price", str(ITEMS // 4), "-1"),
-]:
-    report = run([path], 1)
-    assert causes(report) == [(place, "other_value", 1)], causes(report)
-    assert [report["groups"][0]["smallest"][side] for side in ["old", "new"]] == [was, now]
-
-assert causes(run(["/catalog"], 1)) == [("body", "other_order", 1)]
-
-assert run(["/large-ndjson"], 0)["matched"] == 1
-
-for path, line in [("/one-line", 0), ("/many-lines", ITEMS - 1)]:
-    report = run([path], 1)
-    assert causes(report) == [("body[]", "other_value", 1)], causes(report)
-    assert report["groups"][0]["smallest"]["path"] == "body[%d]" % line
-    assert report["groups"][0]["smallest"]["new"].endswith('<price>6</price></item>"')
-
-assert causes(run(["/packed"], 1)) == [("body", "other_value", 1)]
-
-start = time.monotonic()
-assert run(["/garbled-names"], 0)["matched"] == 1
-assert time.monotonic() - start < 20, "garbled names are slow"
-
-report = run(["/books/%d" % n for n in range(REQUESTS)], 1, "--jobs", "4")
-assert causes(report) == [("body.n", "other_kind", REQUESTS)]
+for name, test in list(globals().items()):
+    if name.startswith("test_"):
+        test()
