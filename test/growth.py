@@ -1,12 +1,8 @@
 #!/usr/bin/env python3
 """Whatever an answer is full of, the work of $PROGRAM grows in step with its size."""
 import itertools
-import json
-import os
-import resource
-import subprocess
-import threading
-from http.server import BaseHTTPRequestHandler, ThreadingHTTPServer
+
+from harness import Servers, unlabeled
 
 # Each is written as it would be inside a JSON string.
 ODD_TEXTS = [b"plain", "\ufffd".encode(), rb"\ufffd", rb"\ud800", b"\xe9", rb"\"\\ <&>"]
@@ -39,23 +35,13 @@ ALLOWED_SHAPES = {
     "prices": (b"[", b"PRICE,", b"NOW]"),
 }
 
-bodies = []
+servers = Servers()
 
 
-class Handler(BaseHTTPRequestHandler):
-    def do_GET(self):
-        body = bodies.pop(0)
-        self.wfile.write(b"HTTP/1.0 200 OK\r\nContent-Length: %d\r\n\r\n" % len(body) + body)
-
-
-server = ThreadingHTTPServer(("127.0.0.1", 0), Handler)
-threading.Thread(target=server.serve_forever, daemon=True).start()
-URL = "http://127.0.0.1:%d" % server.server_port
-
-
-def cpu_seconds(shape, text, count, options):
+def cpu_seconds(shape, text, count, rules):
     """The old server's second answer has its parts in another order."""
     opening, part, closing = shape
+    bodies = []
     for now, numbers in [(b"-1", range(count)), (b"-2", range(count)), (b"-3", range(count)[::-1])]:
         template = part.replace(b"NOW", now)
         for word, written in (NEW_WAYS if now == b"-2" else OLD_WAYS).items():
@@ -63,15 +49,13 @@ def cpu_seconds(shape, text, count, options):
         parts = (template.replace(b"N", b"%d" % n).replace(b"TEXT", text) for n in numbers)
         bodies.append(opening + b"".join(parts) + closing.replace(b"NOW", now))
 
-    before = resource.getrusage(resource.RUSAGE_CHILDREN).ru_utime
-    command = [os.environ["PROGRAM"], "--old", URL, "--new", URL, "--timeout", "60s", "--json"]
-    done = subprocess.run([*command, *options, "-"], input=b"/", capture_output=True, timeout=240)
-    assert done.stderr == b"" and json.loads(done.stdout)["unanswered"] == 0, done
-    return resource.getrusage(resource.RUSAGE_CHILDREN).ru_utime - before
+    run = servers.compare_bodies(*bodies, sent=unlabeled, rules=rules)
+    assert run.report["unanswered"] == 0, run
+    return run.cpu_seconds
 
 
-def check_growth(name, shape, text, size, *options):
-    small, large = (cpu_seconds(shape, text, count, options) for count in [size, 16 * size])
+def check_growth(name, shape, text, size, rules=None):
+    small, large = (cpu_seconds(shape, text, count, rules) for count in [size, 16 * size])
 
     # Work that grew with the square of the size would take 256 times as long. The second allows
     # for times that are too short to measure.
@@ -81,8 +65,5 @@ def check_growth(name, shape, text, size, *options):
 for (name, shape), text in itertools.product(SHAPES.items(), ODD_TEXTS):
     check_growth(name, shape, text, 1_000)
 
-with open("rules", "w") as rules:
-    rules.write(RULES)
-
 for name, shape in {**ALLOWED_SHAPES, **SHAPES}.items():
-    check_growth(name, shape, b"plain", 3_000, "--rules", "rules")
+    check_growth(name, shape, b"plain", 3_000, RULES)

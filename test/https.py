@@ -7,9 +7,9 @@ import socket
 import ssl
 import struct
 import subprocess
-import threading
 import time
-from http.server import BaseHTTPRequestHandler, ThreadingHTTPServer
+
+from harness import Servers, always, raw, run
 
 JSON = b"HTTP/1.1 200 OK\r\nContent-Type: application/json\r\n"
 TEXT = b"HTTP/1.1 200 OK\r\nContent-Type: text/plain\r\n"
@@ -30,21 +30,22 @@ RESPONSES = {
 }
 
 
-class Handler(BaseHTTPRequestHandler):
+def close(connection):
     """Unless it's told to, Python closes a connection without TLS's close_notify."""
 
-    def do_GET(self):
-        _, name, ending = self.path.split("/")
-        self.wfile.write(RESPONSES[name][0])
-        if ending == "notify" and isinstance(self.connection, ssl.SSLSocket):
-            try:
-                self.connection.unwrap()
-            except OSError:
-                pass  # The client needn't send its own.
-        if ending == "reset":
-            time.sleep(0.05)  # So that the response arrives first.
-            self.connection.setsockopt(socket.SOL_SOCKET, socket.SO_LINGER, struct.pack("ii", 1, 0))
-            os.close(self.connection.detach())
+
+def notify(connection):
+    if isinstance(connection, ssl.SSLSocket):
+        try:
+            connection.unwrap()
+        except OSError:
+            pass  # The client needn't send its own.
+
+
+def reset(connection):
+    time.sleep(0.05)  # So that the response arrives first.
+    connection.setsockopt(socket.SOL_SOCKET, socket.SO_LINGER, struct.pack("ii", 1, 0))
+    os.close(connection.detach())
 
 
 def make_certificates():
@@ -57,44 +58,36 @@ def make_certificates():
         subprocess.run((request + options).split(), check=True, capture_output=True)
 
 
-def start_server(scheme):
-    server = ThreadingHTTPServer(("127.0.0.1", 0), Handler)
-    if scheme == "https":
-        context = ssl.SSLContext(ssl.PROTOCOL_TLS_SERVER)
-        context.load_cert_chain("server.pem", "server.key")
-        server.socket = context.wrap_socket(server.socket, server_side=True)
-    threading.Thread(target=server.serve_forever, daemon=True).start()
-    return "%s://127.0.0.1:%d" % (scheme, server.server_port)
-
-
 make_certificates()
-HTTP, HTTPS = start_server("http"), start_server("https")
+os.environ["SSL_CERT_FILE"] = os.path.abspath("authority.pem")
+context = ssl.SSLContext(ssl.PROTOCOL_TLS_SERVER)
+context.load_cert_chain("server.pem", "server.key")
+HTTP, HTTPS = Servers(), Servers(tls=context)
 
 
-def run(url, path):
+def verdict(done):
     """Returns the exit code, and each server's reason for giving no answer."""
-    done = subprocess.run(
-        [os.environ["PROGRAM"], "--old", url, "--new", url, "--timeout", "60s", "--json", "-"],
-        input=path,
-        env={**os.environ, "SSL_CERT_FILE": os.path.abspath("authority.pem")},
-        capture_output=True,
-        text=True,
-        timeout=240,
-    )
-    assert done.stderr == "", done
-    return done.returncode, [it["reason"] for it in json.loads(done.stdout)["failures"]]
+    return done.exit_code, [it["reason"] for it in done.report["failures"]]
+
+
+def judged(servers, name, ending):
+    def respond(handler):
+        raw(RESPONSES[name][0])(handler)
+        ending(handler.connection)
+
+    return verdict(servers.compare({"/": always(respond)}))
 
 
 for name, (_, is_answer) in RESPONSES.items():
-    for ending in ["close", "notify"]:
-        path = "/%s/%s" % (name, ending)
-        plain, secure = run(HTTP, path), run(HTTPS, path)
-        assert secure == plain and plain[0] == (0 if is_answer else 3), (path, plain, secure)
+    for ending in [close, notify]:
+        plain, secure = judged(HTTP, name, ending), judged(HTTPS, name, ending)
+        assert secure == plain and plain[0] == (0 if is_answer else 3), (name, ending, plain, secure)
 
-    for url in [HTTP, HTTPS]:
-        assert run(url, "/%s/reset" % name)[0] == 3, (url, name)
+    for servers in [HTTP, HTTPS]:
+        assert judged(servers, name, reset)[0] == 3, (servers.old.url, name)
 
-assert run(HTTPS, "/cut-json/close") == (3, [NOT_WHOLE] * 2)
+assert judged(HTTPS, "cut-json", close) == (3, [NOT_WHOLE] * 2)
 
 refused = "not sent, because the connection failed: connection refused"
-assert run("https://127.0.0.1:1", "# the catalog\nHEAD /catalog.xml\n") == (3, [refused] * 2)
+down = "https://127.0.0.1:1"
+assert verdict(run(down, down, ["# the catalog", "HEAD /catalog.xml"])) == (3, [refused] * 2)

@@ -1,40 +1,14 @@
 #!/usr/bin/env python3
 """Runs $PROGRAM with fields that move into objects, on large answers and deep ones."""
-import json
-import os
-import subprocess
-import threading
-from http.server import BaseHTTPRequestHandler, ThreadingHTTPServer
+from harness import Servers, unlabeled
 
 ITEMS = 200_000
 
-bodies = []
-
-
-class Handler(BaseHTTPRequestHandler):
-    def do_GET(self):
-        body = bodies.pop(0).encode()
-        self.wfile.write(b"HTTP/1.0 200 OK\r\nContent-Length: %d\r\n\r\n" % len(body) + body)
-
-
-server = ThreadingHTTPServer(("127.0.0.1", 0), Handler)
-threading.Thread(target=server.serve_forever, daemon=True).start()
-URL = "http://127.0.0.1:%d" % server.server_port
+servers = Servers()
 
 
 def groups(rules, was, now):
-    with open("rules", "w") as file:
-        file.write(rules)
-
-    bodies.extend(it if isinstance(it, str) else json.dumps(it) for it in [was, now, was])
-    options = ["--old", URL, "--new", URL, "--rules", "rules", "--timeout", "60s", "--json"]
-    done = subprocess.run(
-        [os.environ["PROGRAM"], *options, "-"], input="/", capture_output=True, text=True, timeout=240
-    )
-    assert done.stderr == "", done.stderr
-    found = json.loads(done.stdout)["groups"]
-    assert done.returncode == (1 if found else 0), done.returncode
-    return [(it["place"], it["change"], it["count"]) for it in found]
+    return servers.compare_bodies(was, now, was, sent=unlabeled, rules=rules).causes()
 
 
 USERS = """
