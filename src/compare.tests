@@ -2,7 +2,7 @@ import random
 import ./samples { Sample, found, found_when_steady, is_match, parsed }
 
 fn by_default(first: Value, new: Value, second: Value) -> Findings {
-  compare(first, new, second, rules.Rulebook.empty().rules_for("/"))
+  compare(first, new, second, Rules.of([]))
 }
 
 fn changes(steady: Str, new: Str) -> List<Change> {

@@ -17,7 +17,7 @@ import ./lines
 import ./outcome
 import ./report
 import ./requests { Request }
-import ./rules { Rulebook }
+import ./rulebook { Rulebook }
 import ./servers { Servers }
 import ./tally { Tally }
 
@@ -110,7 +110,7 @@ fn read_requests(file: cli.FileOrDash, both: Servers) -> List<Request> {
 fn read_rules(given: cli.File?, own: Addresses) -> Rulebook {
   file = given else return Rulebook.empty()
   text = io.read_text(file.path()) catch e { fail Trouble { message: "{e}" } }
-  rules.parse(text, own) catch mistake { fail trouble_in(file.text(), mistake) }
+  rulebook.parse(text, own) catch mistake { fail trouble_in(file.text(), mistake) }
 }
 
 // Each outcome is added as it comes, so that only the answers in flight are held in memory.

@@ -1,9 +1,7 @@
-// What the user has declared about the answers. README.md describes the file.
-import scan
+// Looks up what the user has declared about a place in an answer.
 import ./addresses { Addresses }
 import ./keys { Field }
 import ./leeway { Leeway }
-import ./lines
 import ./nesting { Move, Names, Slot }
 import ./number { Number }
 import ./path { Step, place_of }
@@ -12,126 +10,35 @@ import ./value { Member, Value }
 
 part proofs/rules
 
-// All the rules of a file, each with the route of the requests that it's for.
-pub type Rulebook { entries: List<(Pattern, Rule)> = [] }
+// The rules for one request. `structural` has each `ignore`, `rename`, `key` and `unordered`. The
+// `allows` are kept apart from those, since they're looked up wherever two values differ.
+pub type Rules { structural: List<Rule>, allows: List<Rule> }
 
-// The rules for one request. Each `allow` is kept apart from the rest, since those are looked up
-// wherever two values differ.
-pub type Rules { list: List<Rule> = [], allows: List<Rule> = [] }
+pub data Rule { place: Pattern, action: Action }
 
-data Rule { place: Pattern, action: Action }
+pub type Action = ignore | rename(to: Names) | key(List<Field>) | unordered | allow(Allowance)
 
-type Action = ignore | rename(to: Names) | key(List<Field>) | unordered | allow(Allowance)
+pub type Allowance = within(Number) | same_time | null_left_out | own_address(Addresses)
 
-type Allowance = within(Number) | same_time | null_left_out | own_address(Addresses)
-
-pub fn parse(text: Str, servers: Addresses) -> Rulebook {
-  var book = Rulebook {}, route = pattern.for_route("/**")
-  for line in lines.entries(text) {
-    match line.text.words().list() {
-      ["on", given] if given.starts_with("/") and not given.has('?') =>
-        route = pattern.for_route(given)
-      ["on", ..] => fail line.mistake("expected a path with no query, as in: on /books/*")
-      else => {
-        rule = parse_rule(line.text, servers) catch e { fail line.mistake(e.message) }
-        book.entries.push((route, rule))
-      }
-    }
-  }
-
-  book
-}
-
-const letters = ascii_set_where(c => c is 'a'..='z')
-
-fn parse_rule(text: Str, servers: Addresses) -> Rule {
-  var input = scan.new(text)
-  verb = input.eat_word(letters)
-  if verb is not ("ignore" | "rename" | "key" | "unordered" | "allow") {
-    fail input.error("a rule has to begin with ignore, rename, key, unordered, allow or on")
-  }
-
-  _ = input.skip_to_token()
-  place = pattern.parse(edit input)
-  action = match verb {
-    "rename" => parse_rename(edit input, place)
-    "key" => parse_key(edit input)
-    "unordered" => Action.unordered
-    "allow" => Action.allow(parse_allowance(edit input, place, servers))
-    else => Action.ignore
-  }
-
-  if input.skip_to_token() is not none { fail input.error("didn't expect {input.rest}") }
-  Rule { place, action }
-}
-
-fn parse_rename(edit input: scan.Scanner, place: Pattern) -> Action {
-  if place.size < 2 or place.last() is not some(:name(_)) or not input.eat_keyword("to", letters) {
-    fail input.error("expected a field and its new name, as in: rename body.user.mail to email")
-  }
-
-  names = parse_names(edit input)
-  if place[0] != :name("headers") { return :rename(names) }
-  if names.size > 1 { fail input.error("a header can't move into an object") }
-  :rename([names[0].lower_ascii()])
-}
-
-// Reads names that are joined by dots.
-fn parse_names(edit input: scan.Scanner) -> Names {
-  _ = input.skip_to_token()
-  var names: Names = [pattern.parse_name(edit input)]
-  while input.eat(".") { names.push(pattern.parse_name(edit input)) }
-  names
-}
-
-fn parse_key(edit input: scan.Scanner) -> Action {
-  if not input.eat_keyword("by", letters) {
-    fail input.error("expected a list and its key, as in: key body.items by sku")
-  }
-
-  var fields = List<Field>()
-  while fields.is_empty() or input.eat_token(",") { fields.push(parse_names(edit input)) }
-  :key(fields)
-}
-
-fn parse_allowance(edit input: scan.Scanner, place: Pattern, servers: Addresses) -> Allowance {
-  if place[0] == :name("status") { fail input.error("no change to the status can be allowed") }
-  is_apart = input.peek_byte() is some(' ' | '\t')
-  match input.eat_chars_while(_ => is_apart).words().list() {
-    ["within", amount] if is_amount(amount) => :within(number.of(amount))
-    ["same", "time"] => :same_time
-    ["null", "left", "out"] => :null_left_out
-    ["own", "address"] => :own_address(servers)
-    else => fail input.error("expected a path and a change, as in: allow body.total within 0.005")
-  }
-}
-
-fn is_amount(word: Str) -> Bool {
-  word.split_n('.', 2).all(part => not part.is_empty() and part.bytes.all(byte => byte.is_digit()))
-}
-
-pub fn Rulebook.empty() -> Rulebook { Rulebook {} }
-
-pub fn Rulebook.rules_for(self, target: Str) -> Rules {
-  all = @entries.filter(it => pattern.matches_route(it.0, target)).map(it => it.1)
+pub fn Rules.of(all: [Rule]) -> Rules {
   Rules {
-    list: all.filter(rule => rule.action is not :allow(_)),
+    structural: all.filter(rule => rule.action is not :allow(_)),
     allows: all.filter(rule => rule.action is :allow(_)),
   }
 }
 
 pub spec fn Rules.says_ignore(self, place: [Text?]) -> Bool {
-  any rule in @list { rule.action is :ignore and pattern.covers(rule.place, place) }
+  any rule in @structural { rule.action is :ignore and pattern.covers(rule.place, place) }
 }
 
 pub spec fn Rules.says_unordered(self, place: [Text?]) -> Bool {
-  any rule in @list {
+  any rule in @structural {
     rule.action is :unordered and pattern.covers(rule.place, place)
   }
 }
 
 pub spec fn Rules.keeps_every_order(self) -> Bool {
-  every rule in @list { rule.action is not :unordered }
+  every rule in @structural { rule.action is not :unordered }
 }
 
 // What the last rule that renames this place says.
@@ -207,18 +114,18 @@ spec fn said_addresses(list: [Rule], place: [Text?]) -> Addresses? {
 fn Rules.ignores(self, steps: [Step]) -> Bool {
   claim result == @says_ignore(place_of(steps))
 
-  @list.any(rule => rule.action is :ignore and pattern.matches(rule.place, steps))
+  @structural.any(rule => rule.action is :ignore and pattern.matches(rule.place, steps))
 }
 
 pub fn Rules.is_unordered(self, steps: [Step]) -> Bool {
   claim result == @says_unordered(place_of(steps))
 
-  @list.any(rule => rule.action is :unordered and pattern.matches(rule.place, steps))
+  @structural.any(rule => rule.action is :unordered and pattern.matches(rule.place, steps))
 }
 
 // If several rules apply, the last one wins, here and for renames.
 pub fn Rules.key(self, steps: [Step]) -> List<Field>? {
-  for rule in reverse @list {
+  for rule in reverse @structural {
     if rule.action is :key(fields) and pattern.matches(rule.place, steps) { return fields }
   }
 
@@ -229,7 +136,8 @@ pub fn Rules.key(self, steps: [Step]) -> List<Field>? {
 // server's `id` under another name.
 pub fn Rules.ids(self, steps: [Step]) -> List<Field> {
   var ids: List<Field> = [["id"]]
-  if not @list.is_empty() and @new_names(steps + [Step.index(0), Step.field("id")]) is some(names) {
+  if not @structural.is_empty()
+      and @new_names(steps + [Step.index(0), Step.field("id")]) is some(names) {
     ids.push(names)
   }
 
@@ -280,9 +188,9 @@ pub fn Rules.may_allow_inside(self, steps: [Step]) -> Bool {
 
 fn Rules.new_names(self, steps: [Step]) -> read Names? {
   from self
-  claim result == said_names(@list, place_of(steps))
+  claim result == said_names(@structural, place_of(steps))
 
-  for rule in reverse @list {
+  for rule in reverse @structural {
     if rule.action is :rename(names) and pattern.matches(rule.place, steps) { return names }
   }
 
@@ -340,7 +248,7 @@ pub spec fn Rules.moves_of(self, members: [Member], place: [Text?], is_old: Bool
 }
 
 pub spec fn Rules.names_for(self, name: Text, place: [Text?], is_old: Bool) -> Names {
-  if is_old and said_names(@list, place + [name]) is some(names) { names } else { [name] }
+  if is_old and said_names(@structural, place + [name]) is some(names) { names } else { [name] }
 }
 
 // The field of an old answer that the new server has to have at `names`. It's none if that's
@@ -361,7 +269,7 @@ pub spec fn Rules.old_value_for(
   @old_value_for(claimants[0].value, claimants[0].arrivals, names[1..], place + [names[0]])
 }
 
-pub spec fn Rules.is_empty(self) -> Bool { @list.is_empty() and @allows.is_empty() }
+pub spec fn Rules.is_empty(self) -> Bool { @structural.is_empty() and @allows.is_empty() }
 
 // Gives an old answer's fields their new names, and takes out what's ignored. That's done before
 // the comparison, so that an ignored field has no say in how items are paired.
@@ -369,8 +277,8 @@ pub fn Rules.prepare(self, take answer: Value, is_old: Bool) -> Value {
   claim @is_prepared(old answer, [], result, [], is_old)
   claim if @is_empty() { result == old answer }
 
-  proof if @list.is_empty() { no_rules_change_nothing(self, answer, [], is_old) }
-  if @list.is_empty() { return answer }
+  proof if @structural.is_empty() { no_rules_change_nothing(self, answer, [], is_old) }
+  if @structural.is_empty() { return answer }
   var steps = List<Step>()
   @prepare_at(edit steps, answer, is_old)
 }

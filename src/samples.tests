@@ -5,15 +5,13 @@ import ./answer
 import ./compare { Difference }
 import ./outcome { Outcome }
 import ./report
-import ./rules { Rulebook }
+import ./rulebook { Rulebook, parse }
 import ./servers { Replies }
 import ./value { Value }
 
 pub fn parsed(source: Str) -> Value { value.from_json(source) else panic("not JSON: {source}") }
 
-pub fn rulebook(text: Str) -> Rulebook {
-  rules.parse(text, addresses.of("http://old:1", "http://new:2"))
-}
+pub fn rulebook(text: Str) -> Rulebook { parse(text, addresses.of("http://old:1", "http://new:2")) }
 
 pub fn json(body: Str) -> web.SendResult {
   web.reply(200, body, [("Content-Type", "application/json")])

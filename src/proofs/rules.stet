@@ -76,7 +76,7 @@ proof fn members_stay(
   place: [Text?],
   is_old: Bool,
 ) {
-  require rules.list.is_empty() or not is_old
+  require rules.structural.is_empty() or not is_old
 
   spec claimants = nesting.claimants(rules.moves_of(members, place, is_old) + [], name)
   claim if value.field(members, name) is some(own) {
@@ -93,7 +93,7 @@ proof fn members_stay(
 }
 
 proof fn no_rules_change_nothing(rules: Rules, given: Value, place: [Text?], is_old: Bool) {
-  require rules.list.is_empty()
+  require rules.structural.is_empty()
   claim rules.is_prepared(given, [], given, place, is_old)
 
   if given is :list(_, items) {
