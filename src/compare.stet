@@ -4,7 +4,7 @@ import ./judge { Change, judge, seen_once }
 import ./keys { Key }
 import ./leftovers { Census }
 import ./look_alikes { Checked }
-import ./moved
+import ./field_values
 import ./order { Positions, Sighting }
 import ./pairing { Column, Label, Row }
 import ./path { Step, place_of }
@@ -289,7 +289,7 @@ fn Walk.visit_items(edit self, first: [Value], new: [Value], second: [Value]) {
   // Unless each item has a key of its own, the pairing was a guess, and may have hidden a change.
   is_guess = first != second and not has_own_keys
   if is_guess and not is_old_list and @findings.differences.size == found_before {
-    @check_moved_values(first, new, second)
+    @check_field_values(first, new, second)
   }
 }
 
@@ -377,15 +377,15 @@ fn Walk.label(self, first: [Value], new: [Value], second: [Value], is_unordered:
   Labeling { key, has_own_keys: key is :fields(_) and tiebreak is none, shown, adjusted }
 }
 
-fn Walk.check_moved_values(edit self, first: [Value], new: [Value], second: [Value]) {
+fn Walk.check_field_values(edit self, first: [Value], new: [Value], second: [Value]) {
   claim goes_on(old self, self)
 
   // There's no telling which item it is, so the path has empty brackets.
-  checked = moved.check(first, new, second, @rules, @steps + [Step.key("")])
-  for steps in checked.allowed { @findings.allowed_places.add(path.general(steps)) }
+  survey = field_values.check(first, new, second, @rules, @steps + [Step.key("")])
+  for steps in survey.allowed { @findings.allowed_places.add(path.general(steps)) }
 
   depth = @steps.size
-  for mismatch in checked.mismatches {
+  for mismatch in survey.mismatches {
     @steps.extend(mismatch.steps[depth..])
     @record(:other_value, mismatch.lost, mismatch.gained, did_vary: true)
     @steps.truncate(depth)

@@ -1,20 +1,18 @@
 // Chooses what identifies the items of a list.
 import ./order
 import ./pairing { Label }
+import ./path { Names }
 import ./steady_parts { SteadyParts, digest }
 import ./value { Value }
 
 pub type Key =
   | position
   | content  // the whole item
-  | fields(List<Field>)
+  | fields(List<Names>)
   | steady(SteadyParts)
 
-// The names that lead to a field from an item, as in owner.id.
-pub type Field = List<Text>
-
 // This is for a list that has no declared key. Every item has each of `ids`, the best one first.
-pub fn choose(first: [Value], second: [Value], ids: [Field], is_unordered: Bool) -> Key {
+pub fn choose(first: [Value], second: [Value], ids: [Names], is_unordered: Bool) -> Key {
   if ids.first_where(id => ids_last(first, second, id)) is some(id) { return :fields([id]) }
   if is_unordered { return :steady(steady_parts.learn(first, second)) }
   if first == second { return :position }
@@ -35,12 +33,12 @@ fn has_insertion(shorter: [Value], longer: [Value]) -> Bool {
     and order.is_subsequence(shorter, longer)
 }
 
-pub fn all_have_ids(first: [Value], new: [Value], second: [Value], id: Field) -> Bool {
+pub fn all_have_ids(first: [Value], new: [Value], second: [Value], id: Names) -> Bool {
   [first, new, second].all(items => items.all(item => field_of(item, id) is some(:scalar(_, _))))
 }
 
 // An id that's made up afresh for each answer identifies nothing.
-fn ids_last(first: [Value], second: [Value], id: Field) -> Bool {
+fn ids_last(first: [Value], second: [Value], id: Names) -> Bool {
   first.is_empty() or second.is_empty() or shared_values(first, second, id) > 0
 }
 
@@ -54,7 +52,7 @@ fn Key.sees_moves(self, first: [Value], second: [Value]) -> Bool {
   shared_count(in_first, in_second) > in_place
 }
 
-fn shared_values(first: [Value], second: [Value], field: Field) -> Int {
+fn shared_values(first: [Value], second: [Value], field: Names) -> Int {
   shared_count(
     first.map(item => key_part(field_of(item, field))),
     second.map(item => key_part(field_of(item, field))),
@@ -119,7 +117,7 @@ fn Key.text(self, item: Value) -> Text {
 }
 
 // Returns a text such as id=7.
-fn key_of(item: Value, fields: [Field]) -> Text {
+fn key_of(item: Value, fields: [Names]) -> Text {
   fields.map(field => "{field.join(".")}={key_part(field_of(item, field))}").join(",")
 }
 

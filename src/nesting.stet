@@ -1,8 +1,6 @@
 // Puts the fields that a `rename` moves into the objects on their way, one level at a time.
+import ./path { Names }
 import ./value { Value }
-
-// The names that lead from an object to a field's new place, as in address.city.
-pub type Names = List<Text> where it.size > 0
 
 // A field that has left its old place.
 pub data Move { names: Names, value: Value }

@@ -3,6 +3,9 @@ import json
 
 pub type Step = field(Text) | index(Size) | key(Text)
 
+// The names that lead from an object to a field, as in address.city.
+pub type Names = List<Text> where it.size > 0
+
 // Rules can't tell the items of a list apart. So for them a place is just names, with none for an
 // item.
 pub spec fn place_of(steps: [Step]) -> [Text?] { steps.map(step => name_of(step)) }

@@ -1,10 +1,9 @@
 // Reads the rules file, which README.md describes, and picks the rules for each request.
 import scan
 import ./addresses { Addresses }
-import ./keys { Field }
 import ./lines
-import ./nesting { Names }
 import ./number
+import ./path { Names }
 import ./pattern { Pattern }
 import ./rules { Action, Allowance, Rule, Rules }
 
@@ -75,7 +74,7 @@ fn parse_key(edit input: scan.Scanner) -> Action {
     fail input.error("expected a list and its key, as in: key body.items by sku")
   }
 
-  var fields = List<Field>()
+  var fields = List<Names>()
   while fields.is_empty() or input.eat_token(",") { fields.push(parse_names(edit input)) }
   :key(fields)
 }

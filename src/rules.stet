@@ -1,10 +1,9 @@
 // Looks up what the user has declared about a place in an answer.
 import ./addresses { Addresses }
-import ./keys { Field }
 import ./leeway { Leeway }
-import ./nesting { Move, Names, Slot }
+import ./nesting { Move, Slot }
 import ./number { Number }
-import ./path { Step, place_of }
+import ./path { Names, Step, place_of }
 import ./pattern { Pattern }
 import ./value { Member, Value }
 
@@ -16,7 +15,7 @@ pub type Rules { structural: List<Rule>, allows: List<Rule> }
 
 pub data Rule { place: Pattern, action: Action }
 
-pub type Action = ignore | rename(to: Names) | key(List<Field>) | unordered | allow(Allowance)
+pub type Action = ignore | rename(to: Names) | key(List<Names>) | unordered | allow(Allowance)
 
 pub type Allowance = within(Number) | same_time | null_left_out | own_address(Addresses)
 
@@ -40,7 +39,7 @@ pub fn Rules.is_unordered(self, steps: [Step]) -> Bool {
 }
 
 // If several rules apply, the last one wins, here and for renames.
-pub fn Rules.key(self, steps: [Step]) -> List<Field>? {
+pub fn Rules.key(self, steps: [Step]) -> List<Names>? {
   for rule in reverse @structural {
     if rule.action is :key(fields) and pattern.matches(rule.place, steps) { return fields }
   }
@@ -50,8 +49,8 @@ pub fn Rules.key(self, steps: [Step]) -> List<Field>? {
 
 // Where the items of a list may have their ids. What the new server calls `id` comes before the old
 // server's `id` under another name.
-pub fn Rules.ids(self, steps: [Step]) -> List<Field> {
-  var ids: List<Field> = [["id"]]
+pub fn Rules.ids(self, steps: [Step]) -> List<Names> {
+  var ids: List<Names> = [["id"]]
   if not @structural.is_empty()
       and @new_names(steps + [Step.index(0), Step.field("id")]) is some(names) {
     ids.push(names)

@@ -25,12 +25,12 @@ pub fn learn(first: [Value], second: [Value]) -> SteadyParts {
   // Noise may have helped at first, and be in the way now that better columns have been added.
   for _ in 0..max_second_looks {
     if keys.are_unique() { break }
-    before = keys.census.in_both
+    before = keys.hashes.in_both
     for column in columns {
       if keys.toggle(column) <= 0 { _ = keys.toggle(column) }
     }
 
-    if keys.census.in_both == before { break }
+    if keys.hashes.in_both == before { break }
   }
 
   SteadyParts { columns: take keys.columns }
@@ -137,19 +137,19 @@ fn columns_of(first: [Value], second: [Value]) -> Map<u64, Column> {
 fn ranked(take columns: Map<u64, Column>) -> List<Column> {
   var scored = List<((Int, Int, Int), Column)>()
   for _, column in take columns {
-    var census = Census {}, in_place = 0
+    var hashes = HashCounts {}, in_place = 0
     for side, entries in column.entries {
-      for entry in entries { census.add(side, entry.digest, 1) }
+      for entry in entries { hashes.add(side, entry.digest, 1) }
     }
 
     for at, entry in column.entries[0] {
       if column.entries[1].get(at) == entry { in_place += 1 }
     }
 
-    pairs = census.pairs()
+    pairs = hashes.pairs()
     unpaired = min(column.entries[0].size, column.entries[1].size) - pairs
     if unpaired < pairs {
-      scored.push(((unpaired, -census.in_both, -in_place), column))
+      scored.push(((unpaired, -hashes.in_both, -in_place), column))
     }
   }
 
@@ -158,9 +158,9 @@ fn ranked(take columns: Map<u64, Column>) -> List<Column> {
 }
 
 // How often each answer has each hash, and how many different hashes they both have.
-type Census { counts: Map<u64, [Int; 2]> = Map(), in_both: Int = 0 }
+type HashCounts { counts: Map<u64, [Int; 2]> = Map(), in_both: Int = 0 }
 
-fn Census.add(edit self, side: Size, hash: u64, change: Int) {
+fn HashCounts.add(edit self, side: Size, hash: u64, change: Int) {
   edit counts = @counts.get_or_insert(hash, [0, 0])
   if min(counts[0], counts[1]) > 0 { @in_both -= 1 }
   counts[side] += change
@@ -168,33 +168,33 @@ fn Census.add(edit self, side: Size, hash: u64, change: Int) {
   if counts == [0, 0] { _ = @counts.swap_remove(hash) }
 }
 
-fn Census.pairs(self) -> Int { @counts.values().sum(counts => min(counts[0], counts[1])) }
+fn HashCounts.pairs(self) -> Int { @counts.values().sum(counts => min(counts[0], counts[1])) }
 
 // Each item's key, which is the sum of its parts in `columns`.
-type Keys { columns: Set<u64> = Set(), sums: [List<u64>; 2], census: Census }
+type Keys { columns: Set<u64> = Set(), sums: [List<u64>; 2], hashes: HashCounts }
 
 fn Keys.new(first_size: Size, second_size: Size) -> Keys {
-  var census = Census {}
-  census.add(0, 0, first_size)
-  census.add(1, 0, second_size)
-  Keys { sums: [List.filled(first_size, 0), List.filled(second_size, 0)], census }
+  var hashes = HashCounts {}
+  hashes.add(0, 0, first_size)
+  hashes.add(1, 0, second_size)
+  Keys { sums: [List.filled(first_size, 0), List.filled(second_size, 0)], hashes }
 }
 
 // Every item of the shorter list has a key of its own, which the other list has too.
-fn Keys.are_unique(self) -> Bool { @census.in_both == min(@sums[0].size, @sums[1].size) }
+fn Keys.are_unique(self) -> Bool { @hashes.in_both == min(@sums[0].size, @sums[1].size) }
 
 // Adds the column, or takes it out if it's there. Returns how many more keys both answers now have.
 fn Keys.toggle(edit self, column: Column) -> Int {
-  (before, was_there) = (@census.in_both, @columns.has(column.id))
+  (before, was_there) = (@hashes.in_both, @columns.has(column.id))
   if was_there { _ = @columns.swap_remove(column.id) } else { _ = @columns.add(column.id) }
   for side, entries in column.entries {
     for entry in entries {
       edit sum = @sums[side][entry.item]
-      @census.add(side, sum, -1)
+      @hashes.add(side, sum, -1)
       sum = if was_there { sum -% entry.digest } else { sum +% entry.digest }
-      @census.add(side, sum, 1)
+      @hashes.add(side, sum, 1)
     }
   }
 
-  @census.in_both - before
+  @hashes.in_both - before
 }

@@ -1,4 +1,4 @@
-// Checks the fields whose values the old server only moves between the items of a list. If the
+// Checks the fields whose values only change places among the items of the old lists. If the
 // items are paired wrongly, such a field looks like noise, so this doesn't pair them at all.
 import ./leeway { Leeway }
 import ./partners { Single }
@@ -10,7 +10,7 @@ import ./value { Value }
 pub data Mismatch { steps: List<Step>, lost: Text?, gained: Text? }
 
 // `allowed` has the fields in which a value passed only because of an `allow`.
-pub data Checked { mismatches: List<Mismatch> = [], allowed: List<List<Step>> = [] }
+pub data Survey { mismatches: List<Mismatch> = [], allowed: List<List<Step>> = [] }
 
 // Finds each field that has the same single values in both old lists, each as many times, and
 // others in the new one. `steps` lead to an item.
@@ -20,8 +20,8 @@ pub fn check(
   second: [Value],
   rules: Rules,
   take steps: List<Step>,
-) -> Checked {
-  var items = Column(), found = Checked {}
+) -> Survey {
+  var items = Values(), found = Survey {}
   for answer, list in [first, new, second] {
     for item in list { items.values[answer].push(item) }
   }
@@ -31,11 +31,11 @@ pub fn check(
 }
 
 // What all the items have at one place, in the first answer, the new one and the second.
-type Column { values: [List<read Value>; 3] }
+type Values { values: [List<read Value>; 3] }
 
-fn Column.new() -> Column { Column { values: [[], [], []] } }
+fn Values.new() -> Values { Values { values: [[], [], []] } }
 
-fn Column.check_fields(self, rules: Rules, edit steps: List<Step>, edit found: Checked) {
+fn Values.check_fields(self, rules: Rules, edit steps: List<Step>, edit found: Survey) {
   objects = @values.map(values => values.count(it => it is :object(_)))
   for name, field in @fields() {
     steps.push(:field(name))
@@ -59,7 +59,7 @@ fn Column.check_fields(self, rules: Rules, edit steps: List<Step>, edit found: C
 // A value that was lost, one that was gained, and whether any passed only because of an `allow`.
 type Count = (Text?, Text?, Bool)
 
-fn Column.count_equals(self) -> Count {
+fn Values.count_equals(self) -> Count {
   (first, new, second) = (@singles(0), @singles(1), @singles(2))
   if new == first or first.size != second.size or surplus(first, second) is not none {
     return (none, none, false)
@@ -69,7 +69,7 @@ fn Column.count_equals(self) -> Count {
 }
 
 // `objects` says how many objects in each answer could have had this field.
-fn Column.count_partners(self, leeway: Leeway, objects: [Int]) -> Count {
+fn Values.count_partners(self, leeway: Leeway, objects: [Int]) -> Count {
   rows = partners.find(@to_pair(0, leeway), @to_pair(1, leeway), @to_pair(2, leeway), leeway)
   if rows.any(row => (row.first is none) != (row.second is none)) { return (none, none, false) }
 
@@ -102,7 +102,7 @@ fn Column.count_partners(self, leeway: Leeway, objects: [Int]) -> Count {
 }
 
 // They're all in one group, so that values that pass where they are stay there.
-fn Column.to_pair(self, answer: Size, leeway: Leeway) -> List<Single> {
+fn Values.to_pair(self, answer: Size, leeway: Leeway) -> List<Single> {
   var singles = List<Single>()
   for at, given in @values[answer] {
     if leeway.null_left_out and given is :scalar(:null, _) { continue }
@@ -112,22 +112,22 @@ fn Column.to_pair(self, answer: Size, leeway: Leeway) -> List<Single> {
   singles
 }
 
-fn Column.value_at(self, answer: Size, at: Size?) -> read Value? { @values[answer][try at] }
+fn Values.value_at(self, answer: Size, at: Size?) -> read Value? { @values[answer][try at] }
 
-fn Column.nulls(self, answer: Size) -> Int { @values[answer].count(it => it is :scalar(:null, _)) }
+fn Values.nulls(self, answer: Size) -> Int { @values[answer].count(it => it is :scalar(:null, _)) }
 
 // Counts the objects in which this field is null or left out.
-fn Column.blanks(self, answer: Size, objects: [Int]) -> Int {
+fn Values.blanks(self, answer: Size, objects: [Int]) -> Int {
   objects[answer] - @values[answer].size + @nulls(answer)
 }
 
-fn Column.fields(self) -> Map<Str, Column> {
-  var fields = Map<Str, Column>()
+fn Values.fields(self) -> Map<Str, Values> {
+  var fields = Map<Str, Values>()
   for answer, values in @values {
     for given in values {
       :object(members) = given else continue
       for it in members {
-        fields.get_or_insert(it.name, Column()).values[answer].push(it.value)
+        fields.get_or_insert(it.name, Values()).values[answer].push(it.value)
       }
     }
   }
@@ -136,7 +136,7 @@ fn Column.fields(self) -> Map<Str, Column> {
 }
 
 // In JSON, no two kinds share a spelling.
-fn Column.singles(self, answer: Size) -> List<Str> {
+fn Values.singles(self, answer: Size) -> List<Str> {
   var spellings = List<Str>()
   for given in @values[answer] {
     if given is :scalar(_, spelling) { spellings.push(spelling) }
