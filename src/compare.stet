@@ -6,10 +6,11 @@ import ./leftovers { Census }
 import ./look_alikes { Checked }
 import ./field_values
 import ./order { Positions, Sighting }
-import ./pairing { Column, Label, Row }
+import ./pairing { Label, Row }
 import ./path { Step, place_of }
 import ./rules { Rules }
 import ./stand_ins { StandIns }
+import ./three { Three, Turn }
 import ./value { Member, Members, Value, kind_of, member }
 import ./words
 
@@ -261,9 +262,9 @@ fn Walk.visit_items(edit self, first: [Value], new: [Value], second: [Value]) {
       @record(:fewer_copies, a?.show(), none)
     } else if verdict is :real(:added) {
       @visit_surplus(n, label, census, lacks_item)
-    } else if namesake is some(column) {
+    } else if namesake is some(turn) {
       // The second visit only lists the places where the two old items differ.
-      seen = if column is :first { a } else { b }
+      seen = if turn is :first { a } else { b }
       if @visit_alone(seen, n) { @visit(a, seen, b) }
     } else {
       @visit(a, n, b)
@@ -338,12 +339,17 @@ fn Walk.label(self, first: [Value], new: [Value], second: [Value], is_unordered:
     and stand_ins.stay_put(first, second, @rules, @steps)
   needs_stand_ins = may_allow and not stays_put
   alike: StandIns? = if needs_stand_ins {
-    stand_ins.of(first, new, second, @rules, @steps)
+    stand_ins.of(Three { first, new, second }, @rules, @steps)
   } else {
     none
   }
 
-  (a, b) = if alike is some(made) { (made.first[..], made.second[..]) } else { (first, second) }
+  (a, b) = if alike is some(made) {
+    (made.items.first[..], made.items.second[..])
+  } else {
+    (first, second)
+  }
+
   key: Key = if declared is some(fields) {
     :fields(fields)
   } else if stays_put {
@@ -381,7 +387,7 @@ fn Walk.check_field_values(edit self, first: [Value], new: [Value], second: [Val
   claim goes_on(old self, self)
 
   // There's no telling which item it is, so the path has empty brackets.
-  survey = field_values.check(first, new, second, @rules, @steps + [Step.key("")])
+  survey = field_values.check(Three { first, new, second }, @rules, @steps + [Step.key("")])
   for steps in survey.allowed { @findings.allowed_places.add(path.general(steps)) }
 
   depth = @steps.size
@@ -407,7 +413,7 @@ fn Labels.of(self, row: Row) -> (Size, read Label) {
 }
 
 // If the old server replaced a row's item, returns the answer whose item has the new one's key.
-fn Labels.namesake_in(self, row: Row) -> Column? {
+fn Labels.namesake_in(self, row: Row) -> Turn? {
   (some(a), some(n), some(b)) = (row.first, row.new, row.second) else return none
   if @first[a].key == @second[b].key { return none }
   if @new[n].key == @first[a].key { return :first }
@@ -416,7 +422,7 @@ fn Labels.namesake_in(self, row: Row) -> Column? {
 
 // Returns whether the items that one old list shares with the new one are out of that old one's
 // order. `shown` has its items as they are.
-fn Labels.breaks_order(self, rows: [Row], own: Column, other: Column, shown: [Label]) -> Bool {
+fn Labels.breaks_order(self, rows: [Row], own: Turn, other: Turn, shown: [Label]) -> Bool {
   var found = List<(Size, Sighting)>()
   for row in rows {
     new = row.new else continue
@@ -432,9 +438,9 @@ fn Labels.breaks_order(self, rows: [Row], own: Column, other: Column, shown: [La
   not order.is_subsequence(in_new, shown.map(label => label.content[..]))
 }
 
-fn Labels.position_if_keyed(self, row: Row, column: Column, key: Str) -> Size? {
-  at = try row.at(column)
-  label = match column {
+fn Labels.position_if_keyed(self, row: Row, turn: Turn, key: Str) -> Size? {
+  at = try row.at(turn)
+  label = match turn {
     :first => @first[at]
     :new => @new[at]
     :second => @second[at]

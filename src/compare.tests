@@ -280,8 +280,7 @@ test "either of the old server's answers is accepted" (first: Sample, second: Sa
 }
 
 // One item's price and stock in each of the three answers.
-type Stocked { price: Three, stock: Three }
-type Three { first: samples.Digit, new: samples.Digit, second: samples.Digit }
+type Stocked { price: Three<samples.Digit>, stock: Three<samples.Digit> }
 
 // The model knows which item is which, and the comparison has to find that out.
 test "however the items are shuffled, just the values that the old server varied are dismissed" (
@@ -289,11 +288,11 @@ test "however the items are shuffled, just the values that the old server varied
   seed: u64,
 ) {
   var rng = random.new(seed), answers = List<Value>(), expected = List<Text>()
-  for answer in 0..3 {
+  for turn in Turn.all {
     var entries = List<Text>()
     for id, it in stocked {
-      price = [it.price.first, it.price.new, it.price.second][answer]
-      stock = [it.stock.first, it.stock.new, it.stock.second][answer]
+      price = it.price.at(turn)
+      stock = it.stock.at(turn)
       entries.push("\{\"id\":{id},\"price\":{price},\"shop\":\{\"stock\":{stock}\}\}")
     }
 
@@ -302,8 +301,8 @@ test "however the items are shuffled, just the values that the old server varied
   }
 
   for id, it in stocked {
-    for (name, three) in [("price", it.price), ("shop.stock", it.stock)] {
-      if three.first == three.second and three.new != three.first {
+    for (name, given) in [("price", it.price), ("shop.stock", it.stock)] {
+      if given.first == given.second and given.new != given.first {
         expected.push("[id={id}].{name}")
       }
     }

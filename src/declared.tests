@@ -7,6 +7,7 @@ import ./answer
 import ./outcome
 import ./samples
 import ./servers { Replies }
+import ./three { Three }
 
 // Fields are named by their positions, so the same names recur at every depth.
 type Field { is_renamed: Bool, depth: Depth, is_ignored: Bool, shape: Shape }
@@ -17,7 +18,9 @@ type Fields = List<Field> where it.size <= 3
 type Shape = single | object(Fields) | list(Fields, has_renamed_key: Bool, is_unordered: Bool)
 
 // What each answer has at one place, as JSON.
-type Three { first: List<Text> = [], new: List<Text> = [], second: List<Text> = [] }
+type Texts = Three<List<Text>>
+
+fn no_texts() -> Texts { Three { first: [], new: [], second: [] } }
 
 // `is_compared` is false inside a field that's ignored.
 type Place { exact: Text, general: Text, is_compared: Bool = true }
@@ -48,8 +51,8 @@ fn Model.expect_difference(edit self, place: Place) {
   if place.is_compared { @differing.push(place.exact) }
 }
 
-fn Model.members(edit self, fields: [Field], place: Place) -> Three {
-  var members = Three {}, new_by_depth: [List<Text>; 3] = [[], [], []]
+fn Model.members(edit self, fields: [Field], place: Place) -> Texts {
+  var members = no_texts(), new_by_depth: [List<Text>; 3] = [[], [], []]
   for at, field in fields {
     (old_name, name) = ("f{at}", if field.is_renamed { "g{at}" } else { "f{at}" })
     names = "m.".repeat(field.depth) + name
@@ -97,7 +100,7 @@ const pins: [Str] = [`"pin":0`, `"pin":0,"m":{}`, `"m":{"m":{"pin":0}}`]
 // Each value comes with its kind. The first is that of a field that's left out.
 const singles: [(Str, Int)] = [("", 0), ("0", 1), ("1", 1), ("2", 1), (`"0"`, 2), ("null", 3)]
 
-fn Model.single(edit self, place: Place) -> Three {
+fn Model.single(edit self, place: Place) -> Texts {
   first = singles[@rng.below(singles.size)]
   second = if @rng.below(2) == 0 { first } else { singles[@rng.below(singles.size)] }
   new = if @rng.below(2) == 0 { first } else { singles[@rng.below(singles.size)] }
@@ -132,13 +135,13 @@ fn Model.items(
   has_renamed_key: Bool,
   is_unordered: Bool,
   place: Place,
-) -> Three {
+) -> Texts {
   (old_key, key) = if has_renamed_key { ("sku", "code") } else { ("id", "id") }
   if has_renamed_key {
     @declared.add("rename {place.general}[].sku to code\nkey {place.general} by code")
   }
 
-  var items = Three {}
+  var items = no_texts()
   for id in 0..@rng.below(4) {
     item = place.then("[{key}={id}]", "[]")
     new_copies = [0, 2, 1, 1, 1, 1][@rng.below(6)]
@@ -166,12 +169,8 @@ fn Model.items(
   items
 }
 
-fn joined(parts: Three, opening: Str, closing: Str) -> Three {
-  Three {
-    first: ["{opening}{parts.first.join(",")}{closing}"],
-    new: ["{opening}{parts.new.join(",")}{closing}"],
-    second: ["{opening}{parts.second.join(",")}{closing}"],
-  }
+fn joined(parts: Texts, opening: Str, closing: Str) -> Texts {
+  parts.map(texts => ["{opening}{texts.join(",")}{closing}"])
 }
 
 fn reply(body: Str) -> answer.Reply { answer.reply_of(web.reply(200, body), false) }

@@ -4,6 +4,7 @@ import ./leeway { Leeway }
 import ./partners { Single }
 import ./path { Step }
 import ./rules { Rules }
+import ./three { Three, Turn }
 import ./value { Value }
 
 // `steps` lead to the field. The values are as they're shown.
@@ -14,26 +15,20 @@ pub data Survey { mismatches: List<Mismatch> = [], allowed: List<List<Step>> = [
 
 // Finds each field that has the same single values in both old lists, each as many times, and
 // others in the new one. `steps` lead to an item.
-pub fn check(
-  first: [Value],
-  new: [Value],
-  second: [Value],
-  rules: Rules,
-  take steps: List<Step>,
-) -> Survey {
+pub fn check(lists: Three<[Value]>, rules: Rules, take steps: List<Step>) -> Survey {
   var items = Values(), found = Survey {}
-  for answer, list in [first, new, second] {
-    for item in list { items.values[answer].push(item) }
+  for turn in Turn.all {
+    for item in lists.at(turn) { items.values.at(turn).push(item) }
   }
 
   items.check_fields(rules, edit steps, edit found)
   found
 }
 
-// What all the items have at one place, in the first answer, the new one and the second.
-type Values { values: [List<read Value>; 3] }
+// What all the items of each list have at one place.
+type Values { values: Three<List<read Value>> }
 
-fn Values.new() -> Values { Values { values: [[], [], []] } }
+fn Values.new() -> Values { Values { values: Three { first: [], new: [], second: [] } } }
 
 fn Values.check_fields(self, rules: Rules, edit steps: List<Step>, edit found: Survey) {
   objects = @values.map(values => values.count(it => it is :object(_)))
@@ -60,7 +55,7 @@ fn Values.check_fields(self, rules: Rules, edit steps: List<Step>, edit found: S
 type Count = (Text?, Text?, Bool)
 
 fn Values.count_equals(self) -> Count {
-  (first, new, second) = (@singles(0), @singles(1), @singles(2))
+  Three { first, new, second } = three.by_turn(turn => @singles(turn))
   if new == first or first.size != second.size or surplus(first, second) is not none {
     return (none, none, false)
   }
@@ -69,29 +64,29 @@ fn Values.count_equals(self) -> Count {
 }
 
 // `objects` says how many objects in each answer could have had this field.
-fn Values.count_partners(self, leeway: Leeway, objects: [Int]) -> Count {
-  rows = partners.find(@to_pair(0, leeway), @to_pair(1, leeway), @to_pair(2, leeway), leeway)
+fn Values.count_partners(self, leeway: Leeway, objects: Three<Int>) -> Count {
+  rows = partners.find(three.by_turn(turn => @to_pair(turn, leeway)), leeway)
   if rows.any(row => (row.first is none) != (row.second is none)) { return (none, none, false) }
 
   var lost: Text? = none, gained: Text? = none, was_allowed = false
   for row in reverse rows {
-    (was, now) = (@value_at(0, row.first), @value_at(1, row.new))
+    (was, now) = (@value_at(:first, row.first), @value_at(:new, row.new))
     if now is none {
       lost = was?.show()
     } else if was is none {
       gained = now?.show()
-    } else if now != was and now != @value_at(2, row.second) {
+    } else if now != was and now != @value_at(:second, row.second) {
       was_allowed = true
     }
   }
 
   // A null may only be lost where the field is left out in its place, and the other way round.
-  (a, n, b) = (@nulls(0), @nulls(1), @nulls(2))
-  if leeway.null_left_out and a == b and n != a {
-    blanks = [0, 1, 2].map(answer => @blanks(Size(answer), objects))
-    if min(blanks[0], blanks[2]) <= blanks[1] <= max(blanks[0], blanks[2]) {
+  nulls = three.by_turn(turn => @nulls(turn))
+  if leeway.null_left_out and nulls.first == nulls.second and nulls.new != nulls.first {
+    blanks = three.by_turn(turn => @blanks(turn, objects))
+    if min(blanks.first, blanks.second) <= blanks.new <= max(blanks.first, blanks.second) {
       was_allowed = true
-    } else if n < a {
+    } else if nulls.new < nulls.first {
       lost = lost else "null"
     } else {
       gained = gained else "null"
@@ -102,9 +97,9 @@ fn Values.count_partners(self, leeway: Leeway, objects: [Int]) -> Count {
 }
 
 // They're all in one group, so that values that pass where they are stay there.
-fn Values.to_pair(self, answer: Size, leeway: Leeway) -> List<Single> {
+fn Values.to_pair(self, turn: Turn, leeway: Leeway) -> List<Single> {
   var singles = List<Single>()
-  for at, given in @values[answer] {
+  for at, given in @values.at(turn) {
     if leeway.null_left_out and given is :scalar(:null, _) { continue }
     singles.push(partners.single(at, given, group: "") else continue)
   }
@@ -112,22 +107,22 @@ fn Values.to_pair(self, answer: Size, leeway: Leeway) -> List<Single> {
   singles
 }
 
-fn Values.value_at(self, answer: Size, at: Size?) -> read Value? { @values[answer][try at] }
+fn Values.value_at(self, turn: Turn, at: Size?) -> read Value? { @values.at(turn)[try at] }
 
-fn Values.nulls(self, answer: Size) -> Int { @values[answer].count(it => it is :scalar(:null, _)) }
+fn Values.nulls(self, turn: Turn) -> Int { @values.at(turn).count(it => it is :scalar(:null, _)) }
 
 // Counts the objects in which this field is null or left out.
-fn Values.blanks(self, answer: Size, objects: [Int]) -> Int {
-  objects[answer] - @values[answer].size + @nulls(answer)
+fn Values.blanks(self, turn: Turn, objects: Three<Int>) -> Int {
+  objects.at(turn) - @values.at(turn).size + @nulls(turn)
 }
 
 fn Values.fields(self) -> Map<Str, Values> {
   var fields = Map<Str, Values>()
-  for answer, values in @values {
-    for given in values {
+  for turn in Turn.all {
+    for given in @values.at(turn) {
       :object(members) = given else continue
       for it in members {
-        fields.get_or_insert(it.name, Values()).values[answer].push(it.value)
+        fields.get_or_insert(it.name, Values()).values.at(turn).push(it.value)
       }
     }
   }
@@ -136,9 +131,9 @@ fn Values.fields(self) -> Map<Str, Values> {
 }
 
 // In JSON, no two kinds share a spelling.
-fn Values.singles(self, answer: Size) -> List<Str> {
+fn Values.singles(self, turn: Turn) -> List<Str> {
   var spellings = List<Str>()
-  for given in @values[answer] {
+  for given in @values.at(turn) {
     if given is :scalar(_, spelling) { spellings.push(spelling) }
   }
 

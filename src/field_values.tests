@@ -11,7 +11,7 @@ fn items(source: Str) -> List<Value> {
 }
 
 fn mismatches(first: [Value], new: [Value], second: [Value]) -> List<Mismatch> {
-  check(first, new, second, Rules.of([]), []).mismatches
+  check(Three { first, new, second }, Rules.of([]), []).mismatches
 }
 
 fn changed(first: Str, new: Str, second: Str) -> List<Text> {

@@ -1,4 +1,5 @@
 // Lines up the items of three lists. Each item gets a row, which it shares with its counterparts.
+import ./three { Turn }
 
 // `key` says which thing an item is, and `content` is all of it. Items have the same `likeness` if
 // they only differ in the order of lists inside them, or share a key and what holds steady.
@@ -7,9 +8,7 @@ pub data Label { key: Text, likeness: Text, content: Text }
 // An item's position in each list, or none where it has no counterpart.
 pub data Row { first: Size? = none, new: Size? = none, second: Size? = none }
 
-pub type Column = first | new | second
-
-pub table Row.at(self, column: Column) -> Size? {
+pub table Row.at(self, turn: Turn) -> Size? {
   _ | :first  => @first
   _ | :new    => @new
   _ | :second => @second
@@ -41,21 +40,21 @@ pub fn pair(first: [Label], new: [Label], second: [Label], has_keys: Bool = fals
   for index in 0..first.size { rows.push(Row { first: index }) }
 
   if second == first {
-    repeat_column(edit rows, :first, :second)
+    pair_item_for_item(edit rows, :first, :second)
   } else {
     second_choices = choose_for_second(first, new, second, has_keys)
     seat(edit rows, :second, second.size, index => second_choices[index])
     pair_replaced(edit rows, first.size)
   }
 
-  // The old lists are lined up, and what follows only fills in the new one's column.
+  // The old lists are lined up, and what follows only adds the new one's items.
   prove holds_each_once(rows, :first, first.size), holds_each_once(rows, :second, second.size)
   prove holds_each_once(rows, :new, 0)
 
   if new == first {
-    repeat_column(edit rows, :first, :new)
+    pair_item_for_item(edit rows, :first, :new)
   } else if new == second {
-    repeat_column(edit rows, :second, :new)
+    pair_item_for_item(edit rows, :second, :new)
   } else {
     new_choices = choose_for_new(rows, first, new, second)
     seat(edit rows, :new, new.size, index => new_choices[index])
@@ -77,60 +76,60 @@ pub spec fn follows_first(rows: [Row], size: Int) -> Bool {
   }
 }
 
-pub spec fn holds_each_once(rows: [Row], column: Column, size: Int) -> Bool {
+pub spec fn holds_each_once(rows: [Row], turn: Turn, size: Int) -> Bool {
   every index: Int {
-    times_held(rows, column, index) == if 0 <= index < size { 1 } else { 0 }
+    times_held(rows, turn, index) == if 0 <= index < size { 1 } else { 0 }
   }
 }
 
-pub spec fn times_held(rows: [Row], column: Column, index: Int) -> Int {
-  rows.count(row => row.at(column) is some(held) and held == index)
+pub spec fn times_held(rows: [Row], turn: Turn, index: Int) -> Int {
+  rows.count(row => row.at(turn) is some(held) and held == index)
 }
 
-pub proof fn held_is_in_range(rows: [Row], row: Row, column: Column, size: Int) {
-  require holds_each_once(rows, column, size), rows.has(row)
-  claim if row.at(column) is some(index) { index < size }
+pub proof fn held_is_in_range(rows: [Row], row: Row, turn: Turn, size: Int) {
+  require holds_each_once(rows, turn, size), rows.has(row)
+  claim if row.at(turn) is some(index) { index < size }
 
-  if row.at(column) is some(index) { prove times_held(rows, column, index) > 0 }
+  if row.at(turn) is some(index) { prove times_held(rows, turn, index) > 0 }
 }
 
 // Puts each item in the row that was chosen for it, or else in a new one. However the rows were
 // chosen, no item is lost.
-fn seat(edit rows: List<Row>, column: Column, size: Size, choice: fn(Size) -> Size?) {
-  proved require holds_each_once(rows, column, 0)
-  claim holds_each_once(rows, column, size)
-  claim every other: Column {
+fn seat(edit rows: List<Row>, turn: Turn, size: Size, choice: fn(Size) -> Size?) {
+  proved require holds_each_once(rows, turn, 0)
+  claim holds_each_once(rows, turn, size)
+  claim every other: Turn {
     every index: Int {
-      other == column
+      other == turn
         or rows.count(row => row.at(other) is some(held) and held == index)
           == (old rows).count(row => row.at(other) is some(held) and held == index)
     }
   }
 
   claim every count: Size {
-    if column != :first and follows_first(old rows, count) { follows_first(rows, count) }
+    if turn != :first and follows_first(old rows, count) { follows_first(rows, count) }
   }
 
-  claim if column == :new and pairs_all_it_can(old rows) { pairs_all_it_can(rows) }
-  claim if column == :new and (every row in old rows { row.second == row.first }) {
+  claim if turn == :new and pairs_all_it_can(old rows) { pairs_all_it_can(rows) }
+  claim if turn == :new and (every row in old rows { row.second == row.first }) {
     every row in rows { row.second == row.first }
   }
 
   for index in 0..size {
-    if choice(index) is some(at) and rows[at].at(column) is none {
-      rows[at] = rows[at].with_item(column, index)
+    if choice(index) is some(at) and rows[at].at(turn) is none {
+      rows[at] = rows[at].with_item(turn, index)
     } else {
-      rows.push(Row {}.with_item(column, index))
+      rows.push(Row {}.with_item(turn, index))
     }
   }
 }
 
-fn repeat_column(edit rows: List<Row>, from: Column, to: Column) {
+fn pair_item_for_item(edit rows: List<Row>, from: Turn, to: Turn) {
   claim every index: Int {
     times_held(rows, to, index) == times_held(old rows, from, index)
   }
 
-  claim every other: Column {
+  claim every other: Turn {
     every index: Int {
       other == to or times_held(rows, other, index) == times_held(old rows, other, index)
     }
@@ -164,8 +163,8 @@ fn pair_replaced(edit rows: List<Row>, first_size: Size) {
   }
 }
 
-fn Row.with_item(self, column: Column, index: Size?) -> Row {
-  match column {
+fn Row.with_item(self, turn: Turn, index: Size?) -> Row {
+  match turn {
     :first => Row { ..self, first: index }
     :new => Row { ..self, new: index }
     :second => Row { ..self, second: index }

@@ -3,6 +3,7 @@
 import ./leeway { Leeway }
 import ./number { Number }
 import ./pairing { Row }
+import ./three { Three }
 import ./value { Value }
 
 // `at` is its position in its list. Values that share a `group` are first tried in order, if that
@@ -17,7 +18,8 @@ pub fn single(at: Size, given: Value, group: Str? = none) -> Single? {
 
 // Every value is in one row. The old values in a row held steady, and the new one passes against
 // one of them.
-pub fn find(first: [Single], new: [Single], second: [Single], leeway: Leeway) -> List<Row> {
+pub fn find(singles: Three<List<Single>>, leeway: Leeway) -> List<Row> {
+  Three { first, new, second } = singles
   of_first = match_up(first.map(it => Seat { one: it, other: it }), [first.size], second, leeway)
   var steady = List<(Row, Seat)>(), seen_once = List<(Row, Seat)>()
   for index, it in first {

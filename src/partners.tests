@@ -12,7 +12,7 @@ fn singles(values: [Value], is_ordered: Bool) -> List<Single> {
 
 fn rows_of(lists: [List<Text>], is_ordered: Bool, leeway: Leeway) -> List<Row> {
   [a, n, b] = lists.map(list => list.map(it => parsed(it))) else panic("three lists")
-  find(singles(a, is_ordered), singles(n, is_ordered), singles(b, is_ordered), leeway)
+  find(Three { first: a[..], new: n[..], second: b[..] }.map(it => singles(it, is_ordered)), leeway)
 }
 
 // Each row is shown as first/new/second, and numbers pass within 1.

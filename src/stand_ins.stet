@@ -3,17 +3,16 @@
 import ./keys { Key }
 import ./leeway { Leeway }
 import ./number { Number }
-import ./pairing { Column, Label, Row }
+import ./pairing { Label, Row }
 import ./partners { Single }
 import ./path { Step }
 import ./rules { Rules }
 import ./steady_parts { SteadyParts }
+import ./three { Three, Turn }
 import ./value { Member, Value, member }
 
 pub type StandIns {
-  pub readonly first: List<Value>,
-  pub readonly new: List<Value>,
-  pub readonly second: List<Value>,
+  pub readonly items: Three<List<Value>>,
   // The rest is only filled in if an `allow` applies to the items themselves. These are the rows of
   // those that are single values.
   singles: List<Row> = [],
@@ -23,31 +22,25 @@ pub type StandIns {
 }
 
 // `steps` lead to the list. Numbers are left as they are, so `within` never pairs two keys.
-pub fn of(first: [Value], new: [Value], second: [Value], rules: Rules, steps: [Step]) -> StandIns {
+pub fn of(lists: Three<[Value]>, rules: Rules, steps: [Step]) -> StandIns {
   var maker = Maker { rules, steps: copy steps }
-  for item in first { maker.add_links(item) }
-  for item in second { maker.add_links(item) }
-  var made = StandIns {
-    first: maker.items(first),
-    new: maker.items(new),
-    second: maker.items(second),
-  }
+  for item in lists.first { maker.add_links(item) }
+  for item in lists.second { maker.add_links(item) }
+  var made = StandIns { items: lists.map(items => maker.items(items)) }
 
   leeway = rules.leeway(steps + [Step.index(0)])
   if leeway.is_empty() { return made }
-  if leeway.amount is some(amount) { made.least_near = runs_in([first, new, second], amount) }
+  if leeway.amount is some(amount) { made.least_near = runs_in(lists, amount) }
   is_ordered = not rules.is_unordered(steps)
   singles = partners.find(
-    made.singles_in(first, made.first, is_ordered),
-    made.singles_in(new, made.new, is_ordered),
-    made.singles_in(second, made.second, is_ordered),
+    three.by_turn(turn => made.singles_in(lists.at(turn), made.items.at(turn), is_ordered)),
     leeway,
   )
 
   // Some numbers that are only noise will be close by chance, so it takes all of a list to show a
   // shuffle.
   steady = singles.count(row => row.first is not none and row.second is not none)
-  made.is_shuffled = steady > steady_in_place(first, second, leeway)
+  made.is_shuffled = steady > steady_in_place(lists.first, lists.second, leeway)
     and (steady == singles.count(row => row.first is not none)
       or steady == singles.count(row => row.second is not none))
   made.singles = singles
@@ -75,10 +68,10 @@ fn steady_in_place(first: [Value], second: [Value], leeway: Leeway) -> Int {
   count
 }
 
-fn runs_in(lists: [[Value]], amount: Number) -> Map<Text, Text> {
+fn runs_in(lists: Three<[Value]>, amount: Number) -> Map<Text, Text> {
   var numbers = Map<Str, Number>()
-  for items in lists {
-    for item in items {
+  for turn in Turn.all {
+    for item in lists.at(turn) {
       if item is :scalar(:number, spelling) {
         _ = numbers.get_or_insert_by(spelling, () => number.of(spelling))
       }
@@ -95,22 +88,17 @@ fn runs_in(lists: [[Value]], amount: Number) -> Map<Text, Text> {
   least
 }
 
-// `shown` has the labels of one column's items, and this returns those to pair them by.
+// `shown` has the labels of one list's items, and this returns those to pair them by.
 pub fn StandIns.labels(
   self,
-  column: Column,
+  turn: Turn,
   shown: [Label],
   key: Key,
   tiebreak: SteadyParts?,
 ) -> List<Label> {
   claim result.size == shown.size
 
-  items = match column {
-    :first => @first[..]
-    :new => @new[..]
-    :second => @second[..]
-  }
-
+  items = @items.at(turn)
   var labels = List.filled_by(shown.size, at => {
     made = if items[at] is :scalar(:number, spelling) and @least_near.get(spelling) is some(least) {
       key.label(:scalar(:number, least), tiebreak)
@@ -124,7 +112,7 @@ pub fn StandIns.labels(
 
   // But single values have been given their rows already.
   for index, row in @singles {
-    if row.at(column) is some(at) { labels[at].content = "#{index}" }
+    if row.at(turn) is some(at) { labels[at].content = "#{index}" }
   }
 
   labels

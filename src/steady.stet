@@ -4,9 +4,10 @@ import ./agreement {
   agrees, agrees_with, counterpart, held_steady, is_allowed, is_like, item_in, old_field,
 }
 import ./order
-import ./pairing { Column, Row }
+import ./pairing { Row }
 import ./path
 import ./rules { Rules }
+import ./three { Turn }
 import ./value { Value, field, value_at }
 
 part proofs/steady

@@ -50,32 +50,32 @@ proof fn rising_is_in_place(places: [Int], size: Int) {
 }
 
 // Whether a row has one of the first `size` items, and it's the wanted one, if any is.
-spec fn holds(row: Row, column: Column, items: [Value], size: Int, wanted: Value?) -> Bool {
-  row.at(column) is some(at)
+spec fn holds(row: Row, turn: Turn, items: [Value], size: Int, wanted: Value?) -> Bool {
+  row.at(turn) is some(at)
     and at < size
     and at < items.size
     and (wanted is none or wanted == items[at])
 }
 
 // Counting a list's items by their rows gives the same as counting them in the list.
-proof fn count_by_rows(rows: [Row], column: Column, items: [Value], size: Size, wanted: Value?) {
-  require pairing.holds_each_once(rows, column, items.size), size <= items.size
-  claim rows.count(row => holds(row, column, items, size, wanted))
+proof fn count_by_rows(rows: [Row], turn: Turn, items: [Value], size: Size, wanted: Value?) {
+  require pairing.holds_each_once(rows, turn, items.size), size <= items.size
+  claim rows.count(row => holds(row, turn, items, size, wanted))
     == items[..size].count(item => wanted is none or wanted == item)
   decreases size
 
   if size > 0 {
-    count_by_rows(rows, column, items, size - 1, wanted)
-    count_next(rows, column, items, size, wanted)
+    count_by_rows(rows, turn, items, size - 1, wanted)
+    count_next(rows, turn, items, size, wanted)
   }
 }
 
-proof fn count_next(rows: [Row], column: Column, items: [Value], size: Size, wanted: Value?) {
+proof fn count_next(rows: [Row], turn: Turn, items: [Value], size: Size, wanted: Value?) {
   require 0 < size <= items.size
-  claim rows.count(row => holds(row, column, items, size, wanted))
-    == rows.count(row => holds(row, column, items, size - 1, wanted))
+  claim rows.count(row => holds(row, turn, items, size, wanted))
+    == rows.count(row => holds(row, turn, items, size - 1, wanted))
       + if wanted is none or wanted == items[size - 1] {
-        pairing.times_held(rows, column, size - 1)
+        pairing.times_held(rows, turn, size - 1)
       } else {
         0
       }
