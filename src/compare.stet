@@ -386,8 +386,7 @@ fn Walk.label(self, first: [Value], new: [Value], second: [Value], is_unordered:
 fn Walk.check_field_values(edit self, first: [Value], new: [Value], second: [Value]) {
   claim goes_on(old self, self)
 
-  // There's no telling which item it is, so the path has empty brackets.
-  survey = field_values.check(Three { first, new, second }, @rules, @steps + [Step.key("")])
+  survey = field_values.check(Three { first, new, second }, @rules, @steps + [Step.some_item])
   for steps in survey.allowed { @findings.allowed_places.add(path.general(steps)) }
 
   depth = @steps.size

@@ -96,12 +96,12 @@ fn Values.count_partners(self, leeway: Leeway, objects: Three<Int>) -> Count {
   (lost, gained, was_allowed)
 }
 
-// They're all in one group, so that values that pass where they are stay there.
+// They're first tried in order, so that values that pass where they are stay there.
 fn Values.to_pair(self, turn: Turn, leeway: Leeway) -> List<Single> {
   var singles = List<Single>()
   for at, given in @values.at(turn) {
     if leeway.null_left_out and given is :scalar(:null, _) { continue }
-    singles.push(partners.single(at, given, group: "") else continue)
+    singles.push(partners.single(at, given, :all_others) else continue)
   }
 
   singles

@@ -5,11 +5,7 @@ import ./path { Names }
 import ./steady_parts { SteadyParts, digest }
 import ./value { Value }
 
-pub type Key =
-  | position
-  | content  // the whole item
-  | fields(List<Names>)
-  | steady(SteadyParts)
+pub type Key = position | fields(List<Names>) | steady(SteadyParts)
 
 // This is for a list that has no declared key. Every item has each of `ids`, the best one first.
 pub fn choose(first: [Value], second: [Value], ids: [Names], is_unordered: Bool) -> Key {
@@ -19,11 +15,16 @@ pub fn choose(first: [Value], second: [Value], ids: [Names], is_unordered: Bool)
 
   // If the old server moves its items about, then by position every value would seem to vary, and
   // anything at all would pass for noise.
-  learned = Key.steady(steady_parts.learn(first, second))
-  if learned.sees_moves(first, second) or Key.content.sees_moves(first, second) { return learned }
+  parts = steady_parts.learn(first, second)
+  has_moves = shows_moves(first, second, item => parts.digest_of(item))
+    or shows_moves(first, second, item => digest(item))
 
   // Digests don't see an item give way to one that has the same things in another order.
-  if has_insertion(first, second) or has_insertion(second, first) { learned } else { :position }
+  if has_moves or has_insertion(first, second) or has_insertion(second, first) {
+    :steady(parts)
+  } else {
+    :position
+  }
 }
 
 // `longer` is `shorter` with items added, and not only at the end.
@@ -39,11 +40,14 @@ pub fn all_have_ids(first: [Value], new: [Value], second: [Value], id: Names) ->
 
 // An id that's made up afresh for each answer identifies nothing.
 fn ids_last(first: [Value], second: [Value], id: Names) -> Bool {
-  first.is_empty() or second.is_empty() or shared_values(first, second, id) > 0
+  if first.is_empty() or second.is_empty() { return true }
+  in_first = Set.of(first.map(item => key_part(field_of(item, id))))
+  second.any(item => in_first.has(key_part(field_of(item, id))))
 }
 
-fn Key.sees_moves(self, first: [Value], second: [Value]) -> Bool {
-  (in_first, in_second) = (@texts(first), @texts(second))
+// Returns whether the lists share more items than they have in the same places.
+fn shows_moves(first: [Value], second: [Value], known_by: fn(Value) -> u64) -> Bool {
+  (in_first, in_second) = (first.map(item => known_by(item)), second.map(item => known_by(item)))
   var in_place = 0
   for at, key in in_first {
     if in_second.get(at) == key { in_place += 1 }
@@ -52,19 +56,12 @@ fn Key.sees_moves(self, first: [Value], second: [Value]) -> Bool {
   shared_count(in_first, in_second) > in_place
 }
 
-fn shared_values(first: [Value], second: [Value], field: Names) -> Int {
-  shared_count(
-    first.map(item => key_part(field_of(item, field))),
-    second.map(item => key_part(field_of(item, field))),
-  )
-}
-
-// Counts the texts that both lists have, with their duplicates.
-fn shared_count(first: [Text], second: [Text]) -> Int {
-  var unused = Map<Str, Int>(), count = 0
-  for text in first { unused.increment(text) }
-  for text in second {
-    if edit unused.get(text) is some(left) and left > 0 {
+// Counts the keys that both lists have, with their duplicates.
+fn shared_count(first: [u64], second: [u64]) -> Int {
+  var unused = Map<u64, Int>(), count = 0
+  for key in first { unused.increment(key) }
+  for key in second {
+    if edit unused.get(key) is some(left) and left > 0 {
       left -= 1
       count += 1
     }
@@ -110,7 +107,6 @@ fn Key.texts(self, items: [Value]) -> List<Text> { items.map(item => @text(item)
 fn Key.text(self, item: Value) -> Text {
   match self {
     :position => ""
-    :content => "{digest(item)}"
     :fields(fields) => key_of(item, fields)
     :steady(parts) => "{parts.digest_of(item)}"
   }

@@ -199,7 +199,7 @@ fn choose_for_new(rows: [Row], first: [Label], new: [Label], second: [Label]) ->
   // Only an unknown item may stand for a replaced one. An extra copy of a known one is a
   // difference.
   known = Set.of(offers.map(offer => offer.label.key[..]))
-  choices.pair_by(replaced, _ => "", index => if known.has(new[index].key) { none } else { "" })
+  choices.pair_in_order(replaced, index => not known.has(new[index].key))
   take choices.rows
 }
 
@@ -213,9 +213,9 @@ fn Choices.new(items: Size, rows: Size) -> Choices {
 }
 
 fn Choices.pair_alike(edit self, offers: [Offer], items: [Label]) {
-  @pair_by(offers, label => label.content, index => items[index].content)
-  @pair_by(offers, label => label.likeness, index => items[index].likeness)
-  @pair_by(offers, label => label.key, index => items[index].key)
+  @pair_by(offers, items, label => label.content)
+  @pair_by(offers, items, label => label.likeness)
+  @pair_by(offers, items, label => label.key)
 }
 
 // The old items that are left over will be paired in order, and each pair has room for one new
@@ -243,36 +243,43 @@ fn Choices.make_room(edit self, offers: [Offer], items: [Label], new: [Label]) {
   )
 
   for is_full in [true, false] {
-    @pair_by(
+    @pair_in_order(
       dropped.filter(offer => trial.is_taken[offer.row] == is_full),
-      _ => "",
-      index => if trial.is_taken[offers.size + index] == is_full { none } else { "" },
+      index => trial.is_taken[offers.size + index] != is_full,
     )
   }
 }
 
-// Gives each item that has no row yet the first free one that offers what it wants.
-fn Choices.pair_by(
-  edit self,
-  offers: [Offer],
-  offered: fn(Label) -> Str,
-  wanted: fn(Size) -> Str?,
-) {
+// Gives each item that has no row yet the first free one whose label is the same in this part.
+fn Choices.pair_by(edit self, offers: [Offer], items: [Label], part_of: fn(Label) -> Str) {
   var queues = Map<Str, List<Size>>()
   for offer in reverse offers {
     if not @is_taken[offer.row] {
-      queues.get_or_insert(offered(offer.label), []).push(offer.row)
+      queues.get_or_insert(part_of(offer.label), []).push(offer.row)
     }
   }
 
-  for index in 0..@rows.size {
+  for index, label in items {
     if @rows[index] is not none { continue }
-    edit queue = queues.get(wanted(index) else continue) else continue
-    while queue.pop() is some(row) {
-      if @is_taken[row] { continue }
-      @is_taken[row] = true
-      @rows[index] = row
-      break
-    }
+    edit queue = queues.get(part_of(label)) else continue
+    @take_next(index, edit queue)
+  }
+}
+
+// Gives each item that has no row yet, and that `may_take` one, the first that's free.
+fn Choices.pair_in_order(edit self, offers: [Offer], may_take: fn(Size) -> Bool) {
+  var queue = offers.reversed().map(offer => offer.row)
+  for index in 0..@rows.size {
+    if @rows[index] is none and may_take(index) { @take_next(index, edit queue) }
+  }
+}
+
+// `queue` has rows, with the next one last.
+fn Choices.take_next(edit self, index: Size, edit queue: List<Size>) {
+  while queue.pop() is some(row) {
+    if @is_taken[row] { continue }
+    @is_taken[row] = true
+    @rows[index] = row
+    return
   }
 }

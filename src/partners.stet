@@ -6,14 +6,19 @@ import ./pairing { Row }
 import ./three { Three }
 import ./value { Value }
 
-// `at` is its position in its list. Values that share a `group` are first tried in order, if that
-// counts.
-pub type Single { at: Size, value: read Value, spelling: Str, group: Str? }
+// `at` is its position in its list.
+pub type Single { at: Size, value: read Value, spelling: Str, in_order_with: InOrderWith }
+
+// The values among which one is first tried in order, before any partner is sought elsewhere.
+pub type InOrderWith =
+  | no_other  // Order doesn't count in its list.
+  | all_others
+  | those_near(spelling: Str)
 
 // Returns none for a list, an object or a line.
-pub fn single(at: Size, given: Value, group: Str? = none) -> Single? {
+pub fn single(at: Size, given: Value, in_order_with: InOrderWith) -> Single? {
   :scalar(_, spelling) = given else return none
-  Single { at, value: given, spelling, group }
+  Single { at, value: given, spelling, in_order_with }
 }
 
 // Every value is in one row. The old values in a row held steady, and the new one passes against
@@ -32,7 +37,9 @@ pub fn find(singles: Three<List<Single>>, leeway: Leeway) -> List<Row> {
   }
 
   // A seat that has two values can more easily spare one.
-  steady.sort_by(((_, seat)) => seat.one.group is none and seat.one.spelling != seat.other.spelling)
+  steady.sort_by(
+    ((_, seat)) => seat.one.in_order_with is :no_other and seat.one.spelling != seat.other.spelling
+  )
 
   // What held steady has to be in the new list, so it's given a partner before the rest are.
   tiers = [steady.size, first.size, first.size + second.size - steady.size]
@@ -74,7 +81,7 @@ fn Matching.join(edit self, seat: Size, item: Size) {
 fn match_up(seats: [Seat], tiers: [Int], items: [Single], leeway: Leeway) -> Matching {
   var found = Matching(seats.size, items.size)
   found.add_equals(seats[..tiers[0]], items)
-  is_ordered = items.any(it => it.group is not none)
+  is_ordered = items.any(it => it.in_order_with is not :no_other)
   if found.item_of[..tiers[0]].has(none) and is_ordered {
     found = Matching(seats.size, items.size)
     found.add_in_order(seats[..tiers[0]], items, leeway)
@@ -96,20 +103,20 @@ fn match_up(seats: [Seat], tiers: [Int], items: [Single], leeway: Leeway) -> Mat
   found
 }
 
-// The items that have no seat yet, by some text of theirs.
-type Queues { by_text: Map<Text, List<Size>> = Map() }
+// The items that have no seat yet, by something that they have in common.
+type Queues<K: Key> { by_key: Map<K, List<Size>> }
 
-fn Matching.queues(self, items: [Single], text_of: fn(Single) -> Text) -> Queues {
-  var queues = Queues {}
+fn Matching.queues<K: Key + Copy>(self, items: [Single], key_of: fn(Single) -> K) -> Queues<K> {
+  var by_key = Map<K, List<Size>>()
   for index, it in reverse items {
-    if @seat_of[index] is none { queues.by_text.get_or_insert(text_of(it), []).push(index) }
+    if @seat_of[index] is none { by_key.get_or_insert(key_of(it), []).push(index) }
   }
 
-  queues
+  Queues { by_key }
 }
 
-fn Queues.next(edit self, text: Str) -> Size? {
-  edit queue = @by_text.get(text) else return none
+fn Queues.next(edit self, key: K) -> Size? {
+  edit queue = @by_key.get(key) else return none
   queue.pop()
 }
 
@@ -123,10 +130,10 @@ fn Matching.add_equals(edit self, seats: [Seat], items: [Single]) {
 }
 
 fn Matching.add_in_order(edit self, seats: [Seat], items: [Single], leeway: Leeway) {
-  var queues = @queues(items, it => it.group else "")
+  var queues = @queues(items, it => it.in_order_with)
   for index, seat in seats {
     if @item_of[index] is not none { continue }
-    item = queues.next(seat.one.group else "") else continue
+    item = queues.next(seat.one.in_order_with) else continue
     now = items[item].value
     if [seat.one, seat.other].any(was => was.value == now or leeway.lets(was.value, now)) {
       @join(index, item)

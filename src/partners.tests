@@ -4,7 +4,9 @@ import ./samples { parsed }
 fn singles(values: [Value], is_ordered: Bool) -> List<Single> {
   var made = List<Single>()
   for at, given in values {
-    made.push(single(at, given, if is_ordered { "all" } else { none }) else panic("it's single"))
+    made.push(
+      single(at, given, if is_ordered { :all_others } else { :no_other }) else panic("it's single")
+    )
   }
 
   made

@@ -1,7 +1,11 @@
 // Where a value is in an answer, as the steps that lead to it.
 import json
 
-pub type Step = field(Text) | index(Size) | key(Text)
+pub type Step =
+  | field(Text)
+  | index(Size)
+  | key(Text)
+  | some_item  // of a list, with no saying which
 
 // The names that lead from an object to a field, as in address.city.
 pub type Names = List<Text> where it.size > 0
@@ -33,6 +37,7 @@ pub fn exact(steps: [Step]) -> Text {
       :field(name) => add_name(edit out, name)
       :index(index) => out.add("[{index}]")
       :key(key) => out.add("[{key}]")
+      :some_item => out.add("[]")
     }
   }
 
@@ -46,7 +51,7 @@ pub fn general(steps: [Step]) -> Text {
     match step {
       :field(name) if is_id(name) => out.add(".*")
       :field(name) => add_name(edit out, name)
-      :index(_) | :key(_) => out.add("[]")
+      :index(_) | :key(_) | :some_item => out.add("[]")
     }
   }
 

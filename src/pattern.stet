@@ -68,7 +68,7 @@ pub fn matches(pattern: [Part], steps: [Step]) -> Bool {
 fn fits(part: Part, step: Step) -> Bool {
   match step {
     :field(name) => part is :any_name or (part is :name(wanted) and wanted == name)
-    :index(_) | :key(_) => part is :any_item
+    :index(_) | :key(_) | :some_item => part is :any_item
   }
 }
 

@@ -52,7 +52,7 @@ pub fn Rules.key(self, steps: [Step]) -> List<Names>? {
 pub fn Rules.ids(self, steps: [Step]) -> List<Names> {
   var ids: List<Names> = [["id"]]
   if not @structural.is_empty()
-      and @new_names(steps + [Step.index(0), Step.field("id")]) is some(names) {
+      and @new_names(steps + [Step.some_item, Step.field("id")]) is some(names) {
     ids.push(names)
   }
 

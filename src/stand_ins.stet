@@ -4,7 +4,7 @@ import ./keys { Key }
 import ./leeway { Leeway }
 import ./number { Number }
 import ./pairing { Label, Row }
-import ./partners { Single }
+import ./partners { InOrderWith, Single }
 import ./path { Step }
 import ./rules { Rules }
 import ./steady_parts { SteadyParts }
@@ -28,7 +28,7 @@ pub fn of(lists: Three<[Value]>, rules: Rules, steps: [Step]) -> StandIns {
   for item in lists.second { maker.add_links(item) }
   var made = StandIns { items: lists.map(items => maker.items(items)) }
 
-  leeway = rules.leeway(steps + [Step.index(0)])
+  leeway = rules.leeway(steps + [Step.some_item])
   if leeway.is_empty() { return made }
   if leeway.amount is some(amount) { made.least_near = runs_in(lists, amount) }
   is_ordered = not rules.is_unordered(steps)
@@ -51,8 +51,9 @@ fn StandIns.singles_in(self, items: [Value], stand_ins: [Value], is_ordered: Boo
   var singles = List<Single>()
   for at, item in items {
     :scalar(_, spelling) = stand_ins[at] else continue
-    group: Str = @least_near.get(spelling) else spelling
-    singles.push(partners.single(at, item, if is_ordered { group } else { none }) else continue)
+    least: Str = @least_near.get(spelling) else spelling
+    in_order_with: InOrderWith = if is_ordered { :those_near(least) } else { :no_other }
+    singles.push(partners.single(at, item, in_order_with) else continue)
   }
 
   singles
@@ -164,7 +165,7 @@ fn Maker.add_links(edit self, given: Value) {
 }
 
 fn Maker.items(edit self, items: [Value]) -> List<Value> {
-  @steps.push(:index(0))
+  @steps.push(:some_item)
   var made = List<Value>()
   for item in items { made.push(@stand_in(item)) }
   _ = @steps.pop()
