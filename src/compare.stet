@@ -1,15 +1,14 @@
 // Walks the old server's two answers and the new server's side by side, and judges each place.
 import ./agreement { agrees, agrees_at, items_agree, members_agree, row_agrees, rows_agree }
 import ./judge { Change, judge, seen_once }
-import ./keys { Key }
 import ./leftovers { Census }
+import ./lineup { Lineup }
 import ./look_alikes { Checked }
 import ./field_values
 import ./order { Positions, Sighting }
 import ./pairing { Label, Row }
 import ./path { Step, place_of }
 import ./rules { Rules }
-import ./stand_ins { StandIns }
 import ./three { Three, Turn }
 import ./value { Member, Members, Value, kind_of, member }
 import ./words
@@ -219,24 +218,13 @@ fn Walk.visit_items(edit self, first: [Value], new: [Value], second: [Value]) {
 
   spec place = place_of(@steps)
   found_before = @findings.differences.size
-  is_unordered = @rules.is_unordered(@steps)
-  Labeling { key, has_own_keys, shown, adjusted } = @label(first, new, second, is_unordered)
-  labels = adjusted else shown
-  rows = pairing.pair(labels.first, labels.new, labels.second, has_keys: key is :fields(_))
-
-  // A new list that equals an old one is paired with it item for item, and so no row is reported.
-  prove if new == first {
-    every row in rows { row.new == row.first }
-  }
-
-  prove if new == second {
-    every row in rows { row.new == row.second }
-  }
-
-  census = if key is :position or rows.all(row => is_filled(row)) {
-    Census.empty()
+  list = lineup.of(Three { first, new, second }, @rules, @steps)
+  rows = list.rows
+  census = if list.labeling is some(labeling) and not rows.all(row => is_filled(row)) {
+    labels = labeling.labels
+    leftovers.census([first, new, second], [labels.first, labels.new, labels.second])
   } else {
-    leftovers.census([first, new, second], labels.lists())
+    Census.empty()
   }
 
   lacks_item = rows.any(row => row.new is none and row.first is not none and row.second is not none)
@@ -251,18 +239,17 @@ fn Walk.visit_items(edit self, first: [Value], new: [Value], second: [Value]) {
       }
     }
 
-    namesake = if key is :fields(_) { labels.namesake_in(row) } else { none }
-    named = if namesake is some(:second) { Row { second: row.second } } else { row }
-    (index, label) = labels.of(named)
-    @steps.push(if key is :fields(_) { :key(shown.of(named).1.key) } else { :index(index) })
+    @steps.push(list.step_to(row))
     prove place_of(@steps) == place + [none]
-    (a, n, b) = (item_at(first, row.first), item_at(new, row.new), item_at(second, row.second))
+    (a, n, b) = (list.item(row, :first), list.item(row, :new), list.item(row, :second))
     verdict = judge(a, n, b)
-    if verdict is :real(:missing) and census.is_in_all(label.key) {
+    if verdict is :real(:missing)
+        and label_in(list, row, :first) is some(label)
+        and census.is_in_all(label.key) {
       @record(:fewer_copies, a?.show(), none)
-    } else if verdict is :real(:added) {
+    } else if verdict is :real(:added) and label_in(list, row, :new) is some(label) {
       @visit_surplus(n, label, census, lacks_item)
-    } else if namesake is some(turn) {
+    } else if list.namesake_in(row) is some(turn) {
       // The second visit only lists the places where the two old items differ.
       seen = if turn is :first { a } else { b }
       if @visit_alone(seen, n) { @visit(a, seen, b) }
@@ -285,10 +272,10 @@ fn Walk.visit_items(edit self, first: [Value], new: [Value], second: [Value]) {
   }
 
   is_old_list = new == first or new == second
-  if not is_unordered { @check_order(rows, labels, shown, key, is_old_list) }
+  if not @rules.is_unordered(@steps) { @check_order(list, is_old_list) }
 
   // Unless each item has a key of its own, the pairing was a guess, and may have hidden a change.
-  is_guess = first != second and not has_own_keys
+  is_guess = first != second and list.labeling?.has_own_keys != true
   if is_guess and not is_old_list and @findings.differences.size == found_before {
     @check_field_values(first, new, second)
   }
@@ -313,76 +300,6 @@ fn Walk.visit_surplus(edit self, new: read Value?, label: Label, census: Census,
   }
 }
 
-// `shown` has the labels of the items as they are. If an `allow` may apply inside them, they're
-// paired by those in `adjusted`.
-type Labeling { key: Key, has_own_keys: Bool, shown: Labels, adjusted: Labels? }
-
-fn Walk.label(self, first: [Value], new: [Value], second: [Value], is_unordered: Bool) -> Labeling {
-  spec labels = result.adjusted else result.shown
-  claim labels.first.size == first.size,
-    labels.new.size == new.size,
-    labels.second.size == second.size
-  claim if new == first { labels.new == labels.first }
-  claim if new == second { labels.new == labels.second }
-  claim if second == first { labels.second == labels.first }
-
-  declared = @rules.key(@steps)
-  ids = @rules.ids(@steps)
-    .filter(id => declared is none and keys.all_have_ids(first, new, second, id))
-  may_allow = @rules.may_allow_inside(@steps)
-
-  // Numbers that are close mustn't look as if they'd changed places.
-  stays_put = may_allow
-    and declared is none
-    and ids.is_empty()
-    and not is_unordered
-    and stand_ins.stay_put(first, second, @rules, @steps)
-  needs_stand_ins = may_allow and not stays_put
-  alike: StandIns? = if needs_stand_ins {
-    stand_ins.of(Three { first, new, second }, @rules, @steps)
-  } else {
-    none
-  }
-
-  (a, b) = if alike is some(made) {
-    (made.items.first[..], made.items.second[..])
-  } else {
-    (first, second)
-  }
-
-  key: Key = if declared is some(fields) {
-    :fields(fields)
-  } else if stays_put {
-    :position
-  } else {
-    keys.choose(a, b, ids, is_unordered or alike?.is_shuffled == true)
-  }
-
-  tiebreak = key.tiebreak(a, b)
-  shown = Labels {
-    first: key.labels(first, tiebreak),
-    new: key.labels(new, tiebreak),
-    second: key.labels(second, tiebreak),
-  }
-
-  var adjusted: Labels? = none
-  if alike is some(made) and key is not :position {
-    var paired = Labels {
-      first: made.labels(:first, shown.first, key, tiebreak),
-      new: made.labels(:new, shown.new, key, tiebreak),
-      second: made.labels(:second, shown.second, key, tiebreak),
-    }
-
-    // However the partners were found, equal lists are paired item for item.
-    if second == first { paired.second = paired.first }
-    if new == second { paired.new = paired.second }
-    if new == first { paired.new = paired.first }
-    adjusted = paired
-  }
-
-  Labeling { key, has_own_keys: key is :fields(_) and tiebreak is none, shown, adjusted }
-}
-
 fn Walk.check_field_values(edit self, first: [Value], new: [Value], second: [Value]) {
   claim goes_on(old self, self)
 
@@ -397,77 +314,49 @@ fn Walk.check_field_values(edit self, first: [Value], new: [Value], second: [Val
   }
 }
 
-fn item_at(items: [Value], index: Size?) -> read Value? { items[try index] }
-
-type Labels { first: List<Label>, new: List<Label>, second: List<Label> }
-
-fn Labels.lists(self) -> [[Label]; 3] { [@first, @new, @second] }
-
-// Returns a row's position and label, from an old answer if one has the item.
-fn Labels.of(self, row: Row) -> (Size, read Label) {
-  if row.first is some(index) { return (index, @first[index]) }
-  if row.second is some(index) { return (index, @second[index]) }
-  index = row.new else panic("a row has at least one item")
-  (index, @new[index])
-}
-
-// If the old server replaced a row's item, returns the answer whose item has the new one's key.
-fn Labels.namesake_in(self, row: Row) -> Turn? {
-  (some(a), some(n), some(b)) = (row.first, row.new, row.second) else return none
-  if @first[a].key == @second[b].key { return none }
-  if @new[n].key == @first[a].key { return :first }
-  if @new[n].key == @second[b].key { :second } else { none }
+fn label_in(list: Lineup, row: Row, turn: Turn) -> read Label? {
+  (try list.labeling).labels.at(turn)[try row.at(turn)]
 }
 
 // Returns whether the items that one old list shares with the new one are out of that old one's
-// order. `shown` has its items as they are.
-fn Labels.breaks_order(self, rows: [Row], own: Turn, other: Turn, shown: [Label]) -> Bool {
+// order.
+fn breaks_order(labels: Three<List<Label>>, rows: [Row], own: Turn, other: Turn) -> Bool {
   var found = List<(Size, Sighting)>()
   for row in rows {
     new = row.new else continue
-    key = @new[new].key
-    at = @position_if_keyed(row, own, key) else continue
-    found.push((at, Sighting { new, other: @position_if_keyed(row, other, key) }))
+    key = labels.new[new].key
+    at = position_if_keyed(labels, row, own, key) else continue
+    found.push((at, Sighting { new, other: position_if_keyed(labels, row, other, key) }))
   }
 
   if not order.is_broken_beside(found.sorted_by(it => it.0).map(it => it.1)) { return false }
 
   // A new item may just have been paired with the wrong copy.
-  in_new = found.sorted_by(it => it.1.new).map(it => shown[it.0].content[..])
-  not order.is_subsequence(in_new, shown.map(label => label.content[..]))
+  in_new = found.sorted_by(it => it.1.new).map(it => labels.at(own)[it.0].content[..])
+  not order.is_subsequence(in_new, labels.at(own).map(label => label.content[..]))
 }
 
-fn Labels.position_if_keyed(self, row: Row, turn: Turn, key: Str) -> Size? {
+fn position_if_keyed(labels: Three<List<Label>>, row: Row, turn: Turn, key: Str) -> Size? {
   at = try row.at(turn)
-  label = match turn {
-    :first => @first[at]
-    :new => @new[at]
-    :second => @second[at]
-  }
-
-  if label.key == key { at } else { none }
+  if labels.at(turn)[at].key == key { at } else { none }
 }
 
-fn Walk.check_order(
-  edit self,
-  rows: [Row],
-  labels: Labels,
-  shown: Labels,
-  key: Key,
-  is_old_list: Bool,
-) {
-  proved require pairing.follows_first(rows, labels.first.size)
+fn Walk.check_order(edit self, list: Lineup, is_old_list: Bool) {
+  proved require pairing.follows_first(list.rows, list.lists.first.size)
+  proved require list.labeling is not none or pairing.is_by_position(list.rows)
   claim goes_on(old self, self)
   claim if found_none(old self, self) {
-    order.is_kept(rows.filter_map(row => agreement.positions(row)))
+    order.is_kept(list.rows.filter_map(row => agreement.positions(row)))
   }
 
   claim if is_old_list
-      and ((every row in rows { row.new == row.first })
-        or (every row in rows { row.new == row.second })) {
+      and ((every row in list.rows { row.new == row.first })
+        or (every row in list.rows { row.new == row.second })) {
     found_none(old self, self)
   }
 
+  labeling = list.labeling else return
+  (rows, labels) = (list.rows, labeling.labels)
   all = rows.filter_map(row => positions_of(row))
 
   // When a feed moves on, its oldest item is paired with its newest, which looks like a shuffle of
@@ -476,21 +365,21 @@ fn Walk.check_order(
 
   // What seems to be a shuffle may only be copies that came or went.
   var checked = if order.varies(stayed) {
-    look_alikes.check(rows, labels.lists(), shown.lists())
+    look_alikes.check(rows, [labels.first, labels.new, labels.second])
   } else {
     Checked { is_shuffled: false }
   }
 
   // Those that came or went have their places too, in the one old list that has them.
   if not is_old_list and stayed.size < rows.size {
-    if labels.breaks_order(rows, :first, :second, shown.first) { checked.breaks_first = true }
-    if labels.breaks_order(rows, :second, :first, shown.second) { checked.breaks_second = true }
+    if breaks_order(labels, rows, :first, :second) { checked.breaks_first = true }
+    if breaks_order(labels, rows, :second, :first) { checked.breaks_second = true }
   }
 
   breaks_first = order.is_broken(stayed) or (checked.breaks_first and not is_old_list)
   breaks_only_second = not breaks_first and checked.breaks_second and not is_old_list
   if breaks_first or breaks_only_second or order.is_broken(all) {
-    (was, now) = listed(if breaks_only_second { shown.second } else { shown.first }, shown.new, key)
+    (was, now) = listed(list, labels, if breaks_only_second { :second } else { :first })
     @record(:other_order, was, now)
   } else if checked.is_shuffled {
     @record_noise()
@@ -502,17 +391,28 @@ fn positions_of(row: Row) -> Positions? {
 }
 
 // Shows the order of two lists. An item is shown whole, unless its key says which one it is.
-fn listed(was: [Label], now: [Label], key: Key) -> (Text, Text) {
+fn listed(list: Lineup, labels: Three<List<Label>>, was: Turn) -> (Text, Text) {
+  names =
+    [was, :new].map(turn => List.filled_by(labels.at(turn).size, at => list.name_of(turn, at)))
   var shared = Set<Str>()
-  for labels in [was, now] {
+  for own in names {
     var seen = Set<Str>()
-    for label in labels {
-      if not seen.add(label.key) or key is not :fields(_) { shared.add(label.key) }
+    for name in own {
+      if name is some(text) and not seen.add(text) { shared.add(text) }
     }
   }
 
-  texts = [was, now].map(labels => {
-    labels.map(it => if shared.has(it.key) { it.content[..] } else { it.key[..] }).join("; ")
+  texts = [0, 1].map(side => {
+    own = labels.at([was, :new][side])
+    List
+      .filled_by(own.size, at => {
+        if names[side][at] is some(name) and not shared.has(name) {
+          name[..]
+        } else {
+          own[at].content[..]
+        }
+      })
+      .join("; ")
   })
 
   (texts[0], texts[1])

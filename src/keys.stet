@@ -3,15 +3,17 @@ import ./order
 import ./pairing { Label }
 import ./path { Names }
 import ./steady_parts { SteadyParts, digest }
+import ./three { Three, Turn }
 import ./value { Value }
 
-pub type Key = position | fields(List<Names>) | steady(SteadyParts)
+pub type Key = fields(List<Names>) | steady(SteadyParts)
 
 // This is for a list that has no declared key. Every item has each of `ids`, the best one first.
-pub fn choose(first: [Value], second: [Value], ids: [Names], is_unordered: Bool) -> Key {
+// Returns none if the items are to be paired by position.
+pub fn choose(first: [Value], second: [Value], ids: [Names], is_unordered: Bool) -> Key? {
   if ids.first_where(id => ids_last(first, second, id)) is some(id) { return :fields([id]) }
   if is_unordered { return :steady(steady_parts.learn(first, second)) }
-  if first == second { return :position }
+  if first == second { return none }
 
   // If the old server moves its items about, then by position every value would seem to vary, and
   // anything at all would pass for noise.
@@ -23,7 +25,7 @@ pub fn choose(first: [Value], second: [Value], ids: [Names], is_unordered: Bool)
   if has_moves or has_insertion(first, second) or has_insertion(second, first) {
     :steady(parts)
   } else {
-    :position
+    none
   }
 }
 
@@ -34,8 +36,8 @@ fn has_insertion(shorter: [Value], longer: [Value]) -> Bool {
     and order.is_subsequence(shorter, longer)
 }
 
-pub fn all_have_ids(first: [Value], new: [Value], second: [Value], id: Names) -> Bool {
-  [first, new, second].all(items => items.all(item => field_of(item, id) is some(:scalar(_, _))))
+pub fn all_have_ids(lists: Three<[Value]>, id: Names) -> Bool {
+  Turn.all.all(turn => lists.at(turn).all(item => field_of(item, id) is some(:scalar(_, _))))
 }
 
 // An id that's made up afresh for each answer identifies nothing.
@@ -80,22 +82,13 @@ pub fn Key.tiebreak(self, first: [Value], second: [Value]) -> SteadyParts? {
   steady_parts.learn(first, second)
 }
 
-pub fn Key.labels(self, items: [Value], tiebreak: SteadyParts?) -> List<Label> {
-  claim result.size == items.size
-
-  if self is :position {
-    return items.map(_ => Label { key: "", likeness: "", content: "" })
-  }
-
-  items.map(item => @label(item, tiebreak))
-}
-
-pub fn Key.label(self, item: Value, tiebreak: SteadyParts?) -> Label {
-  key = @text(item)
+// The key and the likeness are those of `stand_in`, which is the item itself if nothing is allowed.
+pub fn Key.label(self, item: Value, stand_in: Value, tiebreak: SteadyParts?) -> Label {
+  key = @text(stand_in)
   likeness = if tiebreak is some(parts) {
-    "{key} {parts.digest_of(item)}"
+    "{key} {parts.digest_of(stand_in)}"
   } else {
-    "{digest(item)}"
+    "{digest(stand_in)}"
   }
 
   Label { key, likeness, content: item.show() }
@@ -103,10 +96,8 @@ pub fn Key.label(self, item: Value, tiebreak: SteadyParts?) -> Label {
 
 fn Key.texts(self, items: [Value]) -> List<Text> { items.map(item => @text(item)) }
 
-// Items that have the same key are paired in order, so by position they all have the same one.
-fn Key.text(self, item: Value) -> Text {
+pub fn Key.text(self, item: Value) -> Text {
   match self {
-    :position => ""
     :fields(fields) => key_of(item, fields)
     :steady(parts) => "{parts.digest_of(item)}"
   }

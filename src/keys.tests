@@ -84,7 +84,7 @@ fn stock(words: Str) -> List<Value> {
 
 test "noise that happens to tell more items apart than their fields do isn't taken for a move" {
   (first, second) = (stock("111 122 213 224"), stock("112 123 215 221"))
-  expect choose(first, second, ids: [], is_unordered: false) is :position
+  expect choose(first, second, ids: [], is_unordered: false) is none
 }
 
 // The rank stays put while the items move, so it's what they're paired by.

@@ -1,12 +1,12 @@
 // Explains the items of a list that pairing has left without a counterpart, by their keys.
-import ./pairing { Label }
+import ./pairing { Identity, Label }
 import ./value { Value }
 
 // `counts` is by key, and has the first list's, the new one's and the second's.
 pub type Census {
   counts: Map<Str, [Int; 3]> = Map(),
   old_by_key: Map<Str, read Value> = Map(),
-  old_by_content: Map<Str, read Value> = Map(),
+  old_by_identity: Map<Identity, read Value> = Map(),
   is_longer: Bool = false,
 }
 
@@ -27,7 +27,7 @@ pub fn census(lists: [[Value]; 3], labels: [[Label]; 3]) -> Census {
       edit counts = found.counts.get_or_insert(label.key, [0, 0, 0])
       counts[answer] += 1
       if answer == 1 { continue }
-      found.old_by_content[label.content] = items[at]
+      found.old_by_identity[label.identity()] = items[at]
 
       // Copies are paired in order, so it's the last one that's left over.
       if counts[answer] > counts[2 - answer] { found.old_by_key[label.key] = items[at] }
@@ -44,7 +44,7 @@ pub fn Census.is_in_all(self, key: Str) -> Bool {
 pub fn Census.explain(self, label: Label) -> Surplus {
   from self
 
-  was = @old_by_content.get(label.content) else @old_by_key.get(label.key) else return :unknown
+  was = @old_by_identity.get(label.identity()) else @old_by_key.get(label.key) else return :unknown
   counts = @counts[label.key]
   if counts[1] > max(counts[0], counts[2]) and (@is_in_all(label.key) or not @is_longer) {
     return :extra_copy

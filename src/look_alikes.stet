@@ -7,14 +7,14 @@ import ./pairing { Label, Row }
 // Whether the old server moved anything, and whose order the new list doesn't keep.
 pub data Checked { is_shuffled: Bool, breaks_first: Bool = false, breaks_second: Bool = false }
 
-// This is for when `rows` seem to show a shuffle. They were paired by `labels`, and `shown` has the
-// items as they are. Each has the first list's, the new one's and the second's.
-pub fn check(rows: [Row], labels: [[Label]; 3], shown: [[Label]; 3]) -> Checked {
+// This is for when `rows` seem to show a shuffle. `labels` has the first list's, the new one's and
+// the second's.
+pub fn check(rows: [Row], labels: [[Label]; 3]) -> Checked {
   if have_own_keys(labels[0]) and have_own_keys(labels[2]) { return Checked { is_shuffled: true } }
 
   var looks = Looks {}
-  first = looks.of(labels[0], shown[0], labels[2], shown[2])
-  second = looks.of(labels[2], shown[2], labels[0], shown[0])
+  first = looks.of(labels[0], labels[2])
+  second = looks.of(labels[2], labels[0])
 
   // If nothing came or went, then whatever is in another place has moved.
   if first.sorted() == second.sorted() { return Checked { is_shuffled: true } }
@@ -65,22 +65,16 @@ type Closeness = content | likeness | key
 // `seen_once` has the looks of the items whose keys only one old list has.
 type Looks { numbers: Map<(Closeness, Str), Look> = Map(), seen_once: Set<Look> = Set() }
 
-fn Looks.of(
-  edit self,
-  own: [Label],
-  own_shown: [Label],
-  other: [Label],
-  other_shown: [Label],
-) -> List<Look> {
-  from own, own_shown
+fn Looks.of(edit self, own: [Label], other: [Label]) -> List<Look> {
+  from own
 
-  contents = Set.of(other_shown.map(it => it.content[..]))
+  contents = Set.of(other.map(it => it.content[..]))
   likenesses = Set.of(other.map(it => it.likeness[..]))
   keys = Set.of(other.map(it => it.key[..]))
   var found = List<Look>()
-  for at, label in own {
-    text: (Closeness, Str) = if contents.has(own_shown[at].content) {
-      (:content, own_shown[at].content)
+  for label in own {
+    text: (Closeness, Str) = if contents.has(label.content) {
+      (:content, label.content)
     } else if likenesses.has(label.likeness) {
       (:likeness, label.likeness)
     } else {

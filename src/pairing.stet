@@ -3,7 +3,16 @@ import ./three { Turn }
 
 // `key` says which thing an item is, and `content` is all of it. Items have the same `likeness` if
 // they only differ in the order of lists inside them, or share a key and what holds steady.
-pub data Label { key: Text, likeness: Text, content: Text }
+// Under an `allow`, single values that pass for each other are found first, and share a
+// `partnership`.
+pub data Label { key: Text, likeness: Text, content: Text, partnership: Size? = none }
+
+// Items that have the same identity are paired before any others.
+pub type Identity = content(Str) | partnership(Size)
+
+pub fn Label.identity(self) -> Identity {
+  if @partnership is some(number) { :partnership(number) } else { :content(@content) }
+}
 
 // An item's position in each list, or none where it has no counterpart.
 pub data Row { first: Size? = none, new: Size? = none, second: Size? = none }
@@ -61,6 +70,32 @@ pub fn pair(first: [Label], new: [Label], second: [Label], has_keys: Bool = fals
   }
 
   rows
+}
+
+// The first items share a row, and so do the second ones, and so on.
+pub fn by_position(first_size: Size, new_size: Size, second_size: Size) -> List<Row> {
+  claim holds_each_once(result, :first, first_size)
+  claim holds_each_once(result, :new, new_size)
+  claim holds_each_once(result, :second, second_size)
+  claim every at, row in result {
+    row.first == if_below(at, first_size)
+      and row.new == if_below(at, new_size)
+      and row.second == if_below(at, second_size)
+  }
+
+  List.filled_by(max(first_size, max(new_size, second_size)), at => Row {
+    first: if_below(at, first_size),
+    new: if_below(at, new_size),
+    second: if_below(at, second_size),
+  })
+}
+
+fn if_below(at: Size, size: Size) -> Size? {
+  if at < size { at } else { none }
+}
+
+pub spec fn is_by_position(rows: [Row]) -> Bool {
+  every row in rows { row.first is none or row.new is none or row.new == row.first }
 }
 
 // The old lists can't both have an item that's left over.
@@ -213,9 +248,9 @@ fn Choices.new(items: Size, rows: Size) -> Choices {
 }
 
 fn Choices.pair_alike(edit self, offers: [Offer], items: [Label]) {
-  @pair_by(offers, items, label => label.content)
-  @pair_by(offers, items, label => label.likeness)
-  @pair_by(offers, items, label => label.key)
+  @pair_by(offers, items, label => label.identity())
+  @pair_by(offers, items, label => label.likeness[..])
+  @pair_by(offers, items, label => label.key[..])
 }
 
 // The old items that are left over will be paired in order, and each pair has room for one new
@@ -251,8 +286,13 @@ fn Choices.make_room(edit self, offers: [Offer], items: [Label], new: [Label]) {
 }
 
 // Gives each item that has no row yet the first free one whose label is the same in this part.
-fn Choices.pair_by(edit self, offers: [Offer], items: [Label], part_of: fn(Label) -> Str) {
-  var queues = Map<Str, List<Size>>()
+fn Choices.pair_by<K: Key + Copy>(
+  edit self,
+  offers: [Offer],
+  items: [Label],
+  part_of: fn(Label) -> K,
+) {
+  var queues = Map<K, List<Size>>()
   for offer in reverse offers {
     if not @is_taken[offer.row] {
       queues.get_or_insert(part_of(offer.label), []).push(offer.row)

@@ -25,6 +25,12 @@ test paired {
   "", "", ""                => ""
 }
 
+test "by position, the rows are those of items that all look alike" {
+  (first, new, second) = (Size(each(0..4)), Size(each(0..4)), Size(each(0..4)))
+  expect by_position(first, new, second)
+    == pair(labels("a ".repeat(first)), labels("a ".repeat(new)), labels("a ".repeat(second)))
+}
+
 // Each part of a label tells apart more items than the one before.
 type Bit = Int where 0 <= it <= 1
 type Few = Int where 0 <= it <= 2

@@ -89,31 +89,49 @@ fn runs_in(lists: Three<[Value]>, amount: Number) -> Map<Text, Text> {
   least
 }
 
-// `shown` has the labels of one list's items, and this returns those to pair them by.
+// Labels the items of `lists`, from which these stand-ins were made.
 pub fn StandIns.labels(
   self,
+  lists: Three<[Value]>,
+  key: Key,
+  tiebreak: SteadyParts?,
+) -> Three<List<Label>> {
+  claim result.first.size == lists.first.size,
+    result.new.size == lists.new.size,
+    result.second.size == lists.second.size
+  claim if lists.new == lists.first { result.new == result.first }
+  claim if lists.new == lists.second { result.new == result.second }
+  claim if lists.second == lists.first { result.second == result.first }
+
+  var labels = three.by_turn(turn => @labels_of(turn, lists.at(turn), key, tiebreak))
+
+  // However the partners were found, equal lists are paired item for item.
+  if lists.second == lists.first { labels.second = labels.first }
+  if lists.new == lists.second { labels.new = labels.second }
+  if lists.new == lists.first { labels.new = labels.first }
+  labels
+}
+
+fn StandIns.labels_of(
+  self,
   turn: Turn,
-  shown: [Label],
+  items: [Value],
   key: Key,
   tiebreak: SteadyParts?,
 ) -> List<Label> {
-  claim result.size == shown.size
+  claim result.size == items.size
 
-  items = @items.at(turn)
-  var labels = List.filled_by(shown.size, at => {
-    made = if items[at] is :scalar(:number, spelling) and @least_near.get(spelling) is some(least) {
-      key.label(:scalar(:number, least), tiebreak)
+  var labels = List.filled_by(items.size, at => {
+    stand_in = @items.at(turn)[at]
+    if stand_in is :scalar(:number, spelling) and @least_near.get(spelling) is some(least) {
+      key.label(items[at], :scalar(:number, least), tiebreak)
     } else {
-      key.label(items[at], tiebreak)
+      key.label(items[at], stand_in, tiebreak)
     }
-
-    // Items with the same content are paired first, so that's for those that really are equal.
-    Label { ..made, content: shown[at].content }
   })
 
-  // But single values have been given their rows already.
-  for index, row in @singles {
-    if row.at(turn) is some(at) { labels[at].content = "#{index}" }
+  for number, row in @singles {
+    if row.at(turn) is some(at) { labels[at].partnership = number }
   }
 
   labels

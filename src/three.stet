@@ -2,6 +2,7 @@
 
 // The old server is asked first, then the new one, and then the old one for a second time.
 pub type Turn = first | new | second
+pub type OldTurn = Turn where it is not :new
 
 pub data Three<T> { first: T, new: T, second: T }
 
