@@ -1,7 +1,7 @@
 // Walks the old server's two answers and the new server's side by side, and judges each place.
 import ./agreement { agrees, agrees_at, items_agree, members_agree, row_agrees, rows_agree }
 import ./judge { Change, judge, seen_once }
-import ./leftovers { Census }
+import ./leftovers
 import ./lineup { Lineup }
 import ./look_alikes { Checked }
 import ./field_values
@@ -216,60 +216,9 @@ fn Walk.visit_items(edit self, first: [Value], new: [Value], second: [Value]) {
 
   claim if new == first or new == second { found_none(old self, self) }
 
-  spec place = place_of(@steps)
   found_before = @findings.differences.size
   list = lineup.of(Three { first, new, second }, @rules, @steps)
-  rows = list.rows
-  census = if list.labeling is some(labeling) and not rows.all(row => is_filled(row)) {
-    labels = labeling.labels
-    leftovers.census([first, new, second], [labels.first, labels.new, labels.second])
-  } else {
-    Census.empty()
-  }
-
-  lacks_item = rows.any(row => row.new is none and row.first is not none and row.second is not none)
-
-  for done, row in rows {
-    invariant goes_on(old self, self)
-    invariant if new == first or new == second { found_none(old self, self) }
-    invariant if found_none(old self, self) {
-      every at in 0..done {
-        row_agrees(rows[at], first, new, second, @rules, place)
-          or (lacks_item and rows[at].new is not none)
-      }
-    }
-
-    @steps.push(list.step_to(row))
-    prove place_of(@steps) == place + [none]
-    (a, n, b) = (list.item(row, :first), list.item(row, :new), list.item(row, :second))
-    verdict = judge(a, n, b)
-    if verdict is :real(:missing)
-        and label_in(list, row, :first) is some(label)
-        and census.is_in_all(label.key) {
-      @record(:fewer_copies, a?.show(), none)
-    } else if verdict is :real(:added) and label_in(list, row, :new) is some(label) {
-      @visit_surplus(n, label, census, lacks_item)
-    } else if list.namesake_in(row) is some(turn) {
-      // The second visit only lists the places where the two old items differ.
-      seen = if turn is :first { a } else { b }
-      if @visit_alone(seen, n) { @visit(a, seen, b) }
-    } else {
-      @visit(a, n, b)
-    }
-
-    _ = @steps.pop()
-  }
-
-  // An item that's lacking is always reported.
-  proof if found_none(old self, self) {
-    prove every row in rows {
-      row.new is not none or row.first is none or row.second is none
-    } by {
-      pairing.held_is_in_range(rows, row, :second, second.size)
-    }
-
-    prove every row in rows { row_agrees(row, first, new, second, @rules, place) }
-  }
+  @visit_rows(list)
 
   is_old_list = new == first or new == second
   if not @rules.is_unordered(@steps) { @check_order(list, is_old_list) }
@@ -277,33 +226,57 @@ fn Walk.visit_items(edit self, first: [Value], new: [Value], second: [Value]) {
   // Unless each item has a key of its own, the pairing was a guess, and may have hidden a change.
   is_guess = first != second and list.labeling?.has_own_keys != true
   if is_guess and not is_old_list and @findings.differences.size == found_before {
-    @check_field_values(first, new, second)
+    @check_field_values(list.lists)
   }
 }
 
-fn is_filled(row: Row) -> Bool {
-  row.new is not none and (row.first is not none or row.second is not none)
-}
-
-// If the new list `lacks_item` that both old ones have, that's reported, and leaves room for this
-// one.
-fn Walk.visit_surplus(edit self, new: read Value?, label: Label, census: Census, lacks_item: Bool) {
+fn Walk.visit_rows(edit self, list: Lineup) {
+  spec lists = list.lists
+  spec place = place_of(old @steps)
+  proved require agreement.is_fair(list.rows, lists.first, lists.new, lists.second)
   claim goes_on(old self, self)
-  claim if found_none(old self, self) { lacks_item }
+  claim if found_none(old self, self) {
+    every row in list.rows {
+      row_agrees(row, lists.first, lists.new, lists.second, @rules, place)
+    }
+  }
 
-  match census.explain(label) {
-    :extra_copy => @record(:more_copies, none, new?.show())
-    :one_too_many(was) => @record(:longer, was.show(), new?.show())
-    :crowded_out(was) if lacks_item => _ = @visit_alone(was, new)
-    :crowded_out(_) if census.is_in_all(label.key) => @record(:more_copies, none, new?.show())
-    :crowded_out(_) | :unknown => @record(:added, none, new?.show())
+  claim if list.repeats_old_list() { found_none(old self, self) }
+
+  census = leftovers.census(list)
+  for done, row in list.rows {
+    invariant goes_on(old self, self)
+    invariant if list.repeats_old_list() { found_none(old self, self) }
+    invariant if found_none(old self, self) {
+      every at in 0..done {
+        not leftovers.is_lacking(list.rows[at])
+          and (census.lacks_item
+            or row_agrees(list.rows[at], lists.first, lists.new, lists.second, @rules, place))
+      }
+    }
+
+    @steps.push(list.step_to(row))
+    prove place_of(@steps) == place + [none]
+    (a, n, b) = (list.item(row, :first), list.item(row, :new), list.item(row, :second))
+    match census.explain(list, row) {
+      some(:difference(change, was)) => @record(change, was?.show(), n?.show())
+      some(:takes_spare_room(was)) => _ = @visit_alone(was, n)
+      none if list.namesake_in(row) is some(turn) => {
+        // The second visit only lists the places where the two old items differ.
+        seen = list.item(row, turn)
+        if @visit_alone(seen, n) { @visit(a, seen, b) }
+      }
+      none => @visit(a, n, b)
+    }
+
+    _ = @steps.pop()
   }
 }
 
-fn Walk.check_field_values(edit self, first: [Value], new: [Value], second: [Value]) {
+fn Walk.check_field_values(edit self, lists: Three<[Value]>) {
   claim goes_on(old self, self)
 
-  survey = field_values.check(Three { first, new, second }, @rules, @steps + [Step.some_item])
+  survey = field_values.check(lists, @rules, @steps + [Step.some_item])
   for steps in survey.allowed { @findings.allowed_places.add(path.general(steps)) }
 
   depth = @steps.size
@@ -312,10 +285,6 @@ fn Walk.check_field_values(edit self, first: [Value], new: [Value], second: [Val
     @record(:other_value, mismatch.lost, mismatch.gained, did_vary: true)
     @steps.truncate(depth)
   }
-}
-
-fn label_in(list: Lineup, row: Row, turn: Turn) -> read Label? {
-  (try list.labeling).labels.at(turn)[try row.at(turn)]
 }
 
 // Returns whether the items that one old list shares with the new one are out of that old one's

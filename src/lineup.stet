@@ -18,23 +18,21 @@ pub data Labeling {
   has_stand_ins: Bool,  // whether the labels overlook what an `allow` lets through
 }
 
+// The new list is paired with one of the old ones item for item.
+pub spec fn Lineup.repeats_old_list(self) -> Bool {
+  (@lists.new == @lists.first and every row in @rows { row.new == row.first })
+    or (@lists.new == @lists.second and every row in @rows { row.new == row.second })
+}
+
 // `steps` lead to the list.
 pub fn of(lists: Three<[Value]>, rules: Rules, steps: [Step]) -> Lineup {
   from lists
   claim identical(result.lists, lists)
   claim agreement.is_fair(result.rows, lists.first, lists.new, lists.second)
   claim if result.labeling is none { pairing.is_by_position(result.rows) }
+  claim if lists.new == lists.first or lists.new == lists.second { result.repeats_old_list() }
 
-  // A new list that equals an old one is paired with it item for item.
-  claim if lists.new == lists.first {
-    every row in result.rows { row.new == row.first }
-  }
-
-  claim if lists.new == lists.second {
-    every row in result.rows { row.new == row.second }
-  }
-
-  labeling = label(lists, rules, steps)
+  labeling = labeling_of(lists, rules, steps)
   rows = if labeling is some(Labeling { key, labels, .. }) {
     pairing.pair(labels.first, labels.new, labels.second, has_keys: key is :fields(_))
   } else {
@@ -44,7 +42,7 @@ pub fn of(lists: Three<[Value]>, rules: Rules, steps: [Step]) -> Lineup {
   Lineup { lists, rows, labeling }
 }
 
-fn label(lists: Three<[Value]>, rules: Rules, steps: [Step]) -> Labeling? {
+fn labeling_of(lists: Three<[Value]>, rules: Rules, steps: [Step]) -> Labeling? {
   claim if result is some(Labeling { labels, .. }) {
     labels.first.size == lists.first.size
       and labels.new.size == lists.new.size
@@ -89,6 +87,10 @@ fn label(lists: Three<[Value]>, rules: Rules, steps: [Step]) -> Labeling? {
 }
 
 pub fn Lineup.item(self, row: Row, turn: Turn) -> read Value? { @lists.at(turn)[try row.at(turn)] }
+
+pub fn Lineup.label(self, row: Row, turn: Turn) -> read Label? {
+  (try @labeling).labels.at(turn)[try row.at(turn)]
+}
 
 // Returns the labeling if the keys are ids or were declared, and so say which item is which.
 pub fn Lineup.by_fields(self) -> read Labeling? {

@@ -4,6 +4,10 @@
 pub type Turn = first | new | second
 pub type OldTurn = Turn where it is not :new
 
+pub fn other_old(turn: OldTurn) -> OldTurn {
+  if turn is :first { :second } else { :first }
+}
+
 pub data Three<T> { first: T, new: T, second: T }
 
 pub fn Three.at(self, turn: Turn) -> edit T {
