@@ -3,7 +3,7 @@ import ./agreement { agrees, agrees_at, items_agree, members_agree, row_agrees, 
 import ./judge { Change, judge, seen_once }
 import ./leftovers
 import ./lineup { Lineup }
-import ./look_alikes { Checked }
+import ./look_alikes
 import ./field_values
 import ./order { Positions, Sighting }
 import ./pairing { Label, Row }
@@ -333,24 +333,22 @@ fn Walk.check_order(edit self, list: Lineup, is_old_list: Bool) {
   stayed = all.filter(it => labels.first[it.first].key == labels.second[it.second].key)
 
   // What seems to be a shuffle may only be copies that came or went.
-  var checked = if order.varies(stayed) {
-    look_alikes.check(rows, [labels.first, labels.new, labels.second])
-  } else {
-    Checked { is_shuffled: false }
-  }
+  varies = order.varies(stayed)
+  layout = if varies { look_alikes.layout(labels) } else { none }
+  among_copies = layout?.broken_in(rows, labels)
 
   // Those that came or went have their places too, in the one old list that has them.
-  if not is_old_list and stayed.size < rows.size {
-    if breaks_order(labels, rows, :first, :second) { checked.breaks_first = true }
-    if breaks_order(labels, rows, :second, :first) { checked.breaks_second = true }
-  }
-
-  breaks_first = order.is_broken(stayed) or (checked.breaks_first and not is_old_list)
-  breaks_only_second = not breaks_first and checked.breaks_second and not is_old_list
+  has_others = stayed.size < rows.size
+  breaks_first = order.is_broken(stayed)
+    or (not is_old_list
+      and (among_copies == :first or (has_others and breaks_order(labels, rows, :first, :second))))
+  breaks_only_second = not breaks_first
+    and not is_old_list
+    and (among_copies == :second or (has_others and breaks_order(labels, rows, :second, :first)))
   if breaks_first or breaks_only_second or order.is_broken(all) {
     (was, now) = listed(list, labels, if breaks_only_second { :second } else { :first })
     @record(:other_order, was, now)
-  } else if checked.is_shuffled {
+  } else if varies and layout?.is_shuffled() != false {
     @record_noise()
   }
 }

@@ -1,68 +1,80 @@
 // Checks the order of a list in which items came or went, and some look alike. Copies are paired
 // first with first, so one that's added makes the rest seem to move, and that would excuse any
-// order. Here only an item that each old list has just once can show a move.
+// order. Here only a lone item, which each old list has just once, can show a move.
+//
+// Take the old lists `a b x` and `x a b x`. The lone items are a and b, and neither moved, so both
+// are landmarks. The gap before a has an x in the second list alone, and the gap after b has one in
+// both. So the new list needs a, b and x in that order, and may have another x before a.
 import ./order
 import ./pairing { Label, Row }
+import ./three { Olds, OldTurn, Three }
 
-// Whether the old server moved anything, and whose order the new list doesn't keep.
-pub data Checked { is_shuffled: Bool, breaks_first: Bool = false, breaks_second: Bool = false }
+// What the two old lists say of the order. The new one has no part in this.
+pub type Layout {
+  looks: Olds<List<Look>>,
+  // The looks of the items whose keys only one old list has.
+  seen_once: Set<Look>,
+  // The lone items, in the shortest runs that the old server moved none of them out of.
+  lone_runs: List<Stretch>,
+  gaps: List<Gap>,
+  // For each old list, the items that have a place to keep: a gap's, then its landmark, and so on.
+  stretches: Olds<List<Stretch>>,
+}
 
-// This is for when `rows` seem to show a shuffle. `labels` has the first list's, the new one's and
-// the second's.
-pub fn check(rows: [Row], labels: [[Label]; 3]) -> Checked {
-  if have_own_keys(labels[0]) and have_own_keys(labels[2]) { return Checked { is_shuffled: true } }
+// Old items have the same look if nothing that both lists have tells them apart.
+type Look = Size
 
-  var looks = Looks {}
-  first = looks.of(labels[0], labels[2])
-  second = looks.of(labels[2], labels[0])
+// The items from `start` up to `end`, where the next landmark is, unless the lists end there.
+data Gap { start: Olds<Size>, end: Olds<Size>, landmark: Look? }
+
+// Items that the new list needs, after those of the stretch before.
+data Stretch { looks: List<Look>, is_shuffled: Bool }
+
+// This is for when the pairing seems to show a shuffle. Returns none if there's no doubt of that.
+pub fn layout(labels: Three<List<Label>>) -> Layout? {
+  if have_own_keys(labels.first) and have_own_keys(labels.second) { return none }
+
+  var known = Looks {}
+  first = known.of(labels.first, labels.second)
+  second = known.of(labels.second, labels.first)
 
   // If nothing came or went, then whatever is in another place has moved.
-  if first.sorted() == second.sorted() { return Checked { is_shuffled: true } }
+  if first.sorted() == second.sorted() { return none }
 
-  new = NewList(rows, labels, first, second, looks.seen_once)
-  lone = lone_items(first, second)
-  divides = order.divisions(lone.map(it => it.1)) + [true]
-
-  // Lone items may only move within a stretch that the old server shuffles.
-  ends = List.filled_by(divides.size, at => (Size(at), Size(at))).filter(it => divides[it.0])
-  of_lone = new.follow(
-    lone.map(it => first[it.0]),
-    lone.map(it => it.1).sorted().map(at => second[at]),
-    ends,
-  )
-
-  // Those that didn't move are landmarks, and the rest have their places between them.
-  var cuts: List<Places> = [(0, 0)]
-  for at, (one, other) in lone {
-    if divides[at] and divides[at + 1] { cuts.extend([(one, other), (one + 1, other + 1)]) }
+  looks = Olds { first, second }
+  runs = runs_of(lone_items(looks))
+  gaps = gaps_between(runs.filter_map(run => landmark_in(run)), looks)
+  stretches = Olds {
+    first: stretches_of(:first, gaps, looks, known.seen_once),
+    second: stretches_of(:second, gaps, looks, known.seen_once),
   }
 
-  cuts.push((first.size, second.size))
-  of_first = new.follow(first, second, cuts)
-  of_second = new.follow(second, first, cuts.map(it => (it.1, it.0)))
-  is_shuffled = of_first.is_shuffled or of_second.is_shuffled
-  if not (of_lone.is_kept and of_first.is_kept) {
-    return Checked { is_shuffled, breaks_first: true }
-  }
+  lone_runs = runs.map(run => Stretch { looks: run.map(it => it.look), is_shuffled: run.size > 1 })
+  Layout { looks, seen_once: take known.seen_once, lone_runs, gaps, stretches }
+}
 
-  if not of_second.is_kept { return Checked { is_shuffled, breaks_second: true } }
+pub fn Layout.is_shuffled(self) -> Bool {
+  @stretches.first.any(it => it.is_shuffled) or @stretches.second.any(it => it.is_shuffled)
+}
+
+// Returns the old list whose order the new one doesn't keep, or the first if it keeps neither's.
+pub fn Layout.broken_in(self, rows: [Row], labels: Three<List<Label>>) -> OldTurn? {
+  new = NewList(rows, labels, self)
+  if not new.keeps(@lone_runs) or not new.keeps(@stretches.first) { return :first }
+  if not new.keeps(@stretches.second) { return :second }
 
   // A copy that's out of place is put down to the old list that has more of them.
-  stray = new.find_stray(first, second, cuts) else return Checked { is_shuffled }
-  is_seconds = second.count(it => it == stray) > first.count(it => it == stray)
-  Checked { is_shuffled, breaks_first: not is_seconds, breaks_second: is_seconds }
+  stray = try new.find_stray(@gaps, @looks)
+  in_second = @looks.second.count(it => it == stray)
+  if in_second > @looks.first.count(it => it == stray) { :second } else { :first }
 }
 
 fn have_own_keys(labels: [Label]) -> Bool {
   Set.of(labels.map(it => it.key[..])).size == labels.size
 }
 
-// Old items have the same look if nothing that both lists have tells them apart.
-type Look = Size
-
 type Closeness = content | likeness | key
 
-// `seen_once` has the looks of the items whose keys only one old list has.
 type Looks { numbers: Map<(Closeness, Str), Look> = Map(), seen_once: Set<Look> = Set() }
 
 fn Looks.of(edit self, own: [Label], other: [Label]) -> List<Look> {
@@ -90,86 +102,122 @@ fn Looks.of(edit self, own: [Label], other: [Label]) -> List<Look> {
   found
 }
 
-// Returns the items that both old lists have just once, in the first one's order.
-fn lone_items(first: [Look], second: [Look]) -> List<Places> {
-  (in_first, in_second) = (counts(first), counts(second))
-  places = Map.of(List.filled_by(second.size, at => Size(at)), at => (second[at], at))
-  var lone = List<Places>()
-  for at, look in first {
-    if in_first[look] == 1 and in_second.get(look) == 1 { lone.push((at, places[look])) }
-  }
-
-  lone
-}
-
-// A position in each of the two old lists.
-type Places = (Size, Size)
-
 fn counts(looks: [Look]) -> Map<Look, Int> {
   var found = Map<Look, Int>()
   for look in looks { found.increment(look) }
   found
 }
 
+data Lone { look: Look, at: Olds<Size> }
+
+// They're in the first list's order.
+fn lone_items(looks: Olds<List<Look>>) -> List<Lone> {
+  Olds { first, second } = looks
+  (in_first, in_second) = (counts(first), counts(second))
+  places = Map.of(List.filled_by(second.size, at => Size(at)), at => (second[at], at))
+  var lone = List<Lone>()
+  for at, look in first {
+    if in_first[look] == 1 and in_second.get(look) == 1 {
+      lone.push(Lone { look, at: Olds { first: at, second: places[look] } })
+    }
+  }
+
+  lone
+}
+
+// A run begins wherever the second list has the same items before that point as the first does.
+fn runs_of(lone: [Lone]) -> List<List<Lone>> {
+  begins_run = order.divisions(lone.map(it => it.at.second))
+  var runs = List<List<Lone>>()
+  for index, it in lone {
+    if begins_run[index] { runs.push([it]) } else { runs[runs.size - 1].push(it) }
+  }
+
+  runs
+}
+
+// An item that's alone in its run didn't move.
+fn landmark_in(run: [Lone]) -> Lone? {
+  if run is [only] { only } else { none }
+}
+
+fn gaps_between(landmarks: [Lone], looks: Olds<List<Look>>) -> List<Gap> {
+  var gaps = List<Gap>(), start = Olds<Size> { first: 0, second: 0 }
+  for it in landmarks {
+    gaps.push(Gap { start, end: it.at, landmark: it.look })
+    start = Olds { first: it.at.first + 1, second: it.at.second + 1 }
+  }
+
+  end = Olds<Size> { first: looks.first.size, second: looks.second.size }
+  gaps.push(Gap { start, end, landmark: none })
+  gaps
+}
+
+fn Gap.looks_in(self, turn: OldTurn, looks: Olds<List<Look>>) -> [Look] {
+  from looks
+
+  looks.at(turn)[@start.at(turn)..@end.at(turn)]
+}
+
+fn stretches_of(
+  turn: OldTurn,
+  gaps: [Gap],
+  looks: Olds<List<Look>>,
+  seen_once: Set<Look>,
+) -> List<Stretch> {
+  var stretches = List<Stretch>()
+  for gap in gaps {
+    (own, other) = (gap.looks_in(turn, looks), gap.looks_in(three.other_old(turn), looks))
+
+    // If this list has more copies of an item here, there's no telling which of them stayed.
+    (in_own, in_other) = (counts(own), counts(other))
+    placed = own.filter(look => seen_once.has(look) or in_own[look] <= (in_other.get(look) else 0))
+    is_shuffled = not order.is_subsequence(placed.filter(look => not seen_once.has(look)), other)
+    if not placed.is_empty() { stretches.push(Stretch { looks: placed, is_shuffled }) }
+    if gap.landmark is some(look) {
+      stretches.push(Stretch { looks: [look], is_shuffled: false })
+    }
+  }
+
+  stretches
+}
+
 // Each item has the looks of the old items in its row that it passes for. `lacking` has the looks
 // of which the list hasn't every copy, so that they have no place to keep.
-type NewList { items: List<[Look?; 2]>, lacking: Set<Look>, seen_once: read Set<Look> }
+type NewList { items: List<Olds<Look?>>, lacking: Set<Look> }
 
-fn NewList.new(
-  rows: [Row],
-  labels: [[Label]; 3],
-  first: [Look],
-  second: [Look],
-  seen_once: Set<Look>,
-) -> NewList {
-  var items: List<[Look?; 2]> = List.filled(labels[1].size, [none, none])
+fn NewList.new(rows: [Row], labels: Three<List<Label>>, old_lists: Layout) -> NewList {
+  var items = List.filled(labels.new.size, Olds<Look?> { first: none, second: none })
   var lacking = Set<Look>()
   for row in rows {
     did_stay =
-      row.first is some(a) and row.second is some(b) and labels[0][a].key == labels[2][b].key
-    for side, index in [row.first, row.second] {
-      at = index else continue
-      (label, look) = if side == 0 {
-        (labels[0][at], first[at])
-      } else {
-        (labels[2][at], second[at])
-      }
-
+      row.first is some(a) and row.second is some(b) and labels.first[a].key == labels.second[b].key
+    for turn in three.old_turns {
+      at = row.at(turn) else continue
+      (label, look) = (labels.at(turn)[at], old_lists.looks.at(turn)[at])
       if row.new is some(new)
-          and (labels[1][new].key == label.key or labels[1][new].likeness == label.likeness) {
-        items[new][side] = look
-      } else if did_stay or seen_once.has(look) {
+          and (labels.new[new].key == label.key or labels.new[new].likeness == label.likeness) {
+        items[new].at(turn) = look
+      } else if did_stay or old_lists.seen_once.has(look) {
         lacking.add(look)
       }
     }
   }
 
-  NewList { items, lacking, seen_once }
+  NewList { items, lacking }
 }
 
-data Followed { is_kept: Bool = true, is_shuffled: Bool = false }
-
-// Looks in the new list for the items of one old list, from each cut to the next.
-fn NewList.follow(self, own: [Look], other: [Look], cuts: [Places]) -> Followed {
-  var followed = Followed {}, rest: Size? = 0
-  for at in 1..cuts.size {
-    (piece, other_piece) = (own[cuts[at - 1].0..cuts[at].0], other[cuts[at - 1].1..cuts[at].1])
-
-    // If this piece has more copies of an item, there's no telling which of them stayed.
-    (in_own, in_other) = (counts(piece), counts(other_piece))
-    placed =
-      piece.filter(look => @seen_once.has(look) or in_own[look] <= (in_other.get(look) else 0))
-    is_in_order = order.is_subsequence(placed.filter(look => not @seen_once.has(look)), other_piece)
-    if not is_in_order { followed.is_shuffled = true }
-
-    wanted = placed.filter(look => not @lacking.has(look))
-    for group in wanted.chunks(if is_in_order { 1 } else { max(wanted.size, 1) }) {
-      if rest is some(start) { rest = @find(group, start) }
+// Returns whether the list has each stretch after the one before, whatever else is among them.
+fn NewList.keeps(self, stretches: [Stretch]) -> Bool {
+  var next: Size = 0
+  for stretch in stretches {
+    wanted = stretch.looks.filter(look => not @lacking.has(look))
+    for group in wanted.chunks(if stretch.is_shuffled { max(wanted.size, 1) } else { 1 }) {
+      next = @find(group, next) else return false
     }
   }
 
-  followed.is_kept = rest is not none
-  followed
+  true
 }
 
 // Returns how far the new list has to be read from `start` to find all of `looks`, in any order.
@@ -178,7 +226,8 @@ fn NewList.find(self, looks: [Look], start: Size) -> Size? {
   while not wanted.is_empty() {
     item = try @items.get(end)
     end += 1
-    look = item.filter_map(it => it).first_where(it => wanted.has(it)) else continue
+    look =
+      [item.first, item.second].filter_map(it => it).first_where(it => wanted.has(it)) else continue
     wanted[look] -= 1
     if wanted[look] == 0 { _ = wanted.swap_remove(look) }
   }
@@ -186,27 +235,24 @@ fn NewList.find(self, looks: [Look], start: Size) -> Size? {
   end
 }
 
-// Returns a look that the new list has more often between two landmarks than either old list does.
-// The cuts come in pairs, with a landmark between each pair and the next.
-fn NewList.find_stray(self, first: [Look], second: [Look], cuts: [Places]) -> Look? {
+// Returns a look that the new list has more often in some gap than either old list does.
+fn NewList.find_stray(self, gaps: [Gap], looks: Olds<List<Look>>) -> Look? {
   var next = 0
-  for at in 0..cuts.size by 2 {
-    (start, end) = (cuts[at], cuts[at + 1])
-    landmark = first.get(end.0)
-    if landmark is some(look) and @lacking.has(look) { return none }
+  for gap in gaps {
+    if gap.landmark is some(look) and @lacking.has(look) { return none }
 
-    var room = counts(first[start.0..end.0])
-    for look, count in counts(second[start.1..end.1]) {
+    var room = counts(gap.looks_in(:first, looks))
+    for look, count in counts(gap.looks_in(:second, looks)) {
       room[look] = max(room.get(look) else 0, count)
     }
 
     while @items.get(next) is some(item) {
       next += 1
-      look = item[0] else item[1] else continue
+      look = item.first else item.second else continue
 
       // After an item that passes for two unlike ones, there's no telling where the list is.
-      if item[1] is some(other) and other != look { return none }
-      if look == landmark { break }
+      if item.second is some(other) and other != look { return none }
+      if look == gap.landmark { break }
       if (room.get(look) else 0) == 0 { return look }
       room[look] -= 1
     }

@@ -25,3 +25,12 @@ pub fn Three.map<T, U>(self, f: fn(T) -> U) -> Three<U> {
 pub fn by_turn<T>(f: fn(Turn) -> T) -> Three<T> {
   Three { first: f(:first), new: f(:new), second: f(:second) }
 }
+
+// The same for the old server's two answers alone.
+pub data Olds<T> { first: T, second: T }
+
+pub const old_turns: [OldTurn] = [:first, :second]
+
+pub fn Olds.at(self, turn: OldTurn) -> edit T {
+  if turn is :first { @first } else { @second }
+}
