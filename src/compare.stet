@@ -3,13 +3,13 @@ import ./agreement { agrees, agrees_at, items_agree, members_agree, row_agrees, 
 import ./judge { Change, judge, seen_once }
 import ./leftovers
 import ./lineup { Lineup }
-import ./look_alikes
+import ./list_order
 import ./field_values
-import ./order { Positions, Sighting }
-import ./pairing { Label, Row }
+import ./order
+import ./pairing { Row }
 import ./path { Step, place_of }
 import ./rules { Rules }
-import ./three { Three, Turn }
+import ./three { Three }
 import ./value { Member, Members, Value, kind_of, member }
 import ./words
 
@@ -219,13 +219,11 @@ fn Walk.visit_items(edit self, first: [Value], new: [Value], second: [Value]) {
   found_before = @findings.differences.size
   list = lineup.of(Three { first, new, second }, @rules, @steps)
   @visit_rows(list)
-
-  is_old_list = new == first or new == second
-  if not @rules.is_unordered(@steps) { @check_order(list, is_old_list) }
+  if not @rules.is_unordered(@steps) { @check_order(list) }
 
   // Unless each item has a key of its own, the pairing was a guess, and may have hidden a change.
   is_guess = first != second and list.labeling?.has_own_keys != true
-  if is_guess and not is_old_list and @findings.differences.size == found_before {
+  if is_guess and not list.is_old_list and @findings.differences.size == found_before {
     @check_field_values(list.lists)
   }
 }
@@ -233,7 +231,7 @@ fn Walk.visit_items(edit self, first: [Value], new: [Value], second: [Value]) {
 fn Walk.visit_rows(edit self, list: Lineup) {
   spec lists = list.lists
   spec place = place_of(old @steps)
-  proved require agreement.is_fair(list.rows, lists.first, lists.new, lists.second)
+  proved require list.is_fair()
   claim goes_on(old self, self)
   claim if found_none(old self, self) {
     every row in list.rows {
@@ -241,12 +239,12 @@ fn Walk.visit_rows(edit self, list: Lineup) {
     }
   }
 
-  claim if list.repeats_old_list() { found_none(old self, self) }
+  claim if list.is_old_list { found_none(old self, self) }
 
   census = leftovers.census(list)
   for done, row in list.rows {
     invariant goes_on(old self, self)
-    invariant if list.repeats_old_list() { found_none(old self, self) }
+    invariant if list.is_old_list { found_none(old self, self) }
     invariant if found_none(old self, self) {
       every at in 0..done {
         not leftovers.is_lacking(list.rows[at])
@@ -273,6 +271,25 @@ fn Walk.visit_rows(edit self, list: Lineup) {
   }
 }
 
+fn Walk.check_order(edit self, list: Lineup) {
+  proved require list.is_fair()
+  claim goes_on(old self, self)
+  claim if found_none(old self, self) {
+    order.is_kept(list.rows.filter_map(row => agreement.positions(row)))
+  }
+
+  claim if list.is_old_list { found_none(old self, self) }
+
+  match list_order.check(list) {
+    :steady => {}
+    :shuffled => @record_noise()
+    :broken(turn) => {
+      (was, now) = list_order.example(list, turn)
+      @record(:other_order, was, now)
+    }
+  }
+}
+
 fn Walk.check_field_values(edit self, lists: Three<[Value]>) {
   claim goes_on(old self, self)
 
@@ -285,104 +302,6 @@ fn Walk.check_field_values(edit self, lists: Three<[Value]>) {
     @record(:other_value, mismatch.lost, mismatch.gained, did_vary: true)
     @steps.truncate(depth)
   }
-}
-
-// Returns whether the items that one old list shares with the new one are out of that old one's
-// order.
-fn breaks_order(labels: Three<List<Label>>, rows: [Row], own: Turn, other: Turn) -> Bool {
-  var found = List<(Size, Sighting)>()
-  for row in rows {
-    new = row.new else continue
-    key = labels.new[new].key
-    at = position_if_keyed(labels, row, own, key) else continue
-    found.push((at, Sighting { new, other: position_if_keyed(labels, row, other, key) }))
-  }
-
-  if not order.is_broken_beside(found.sorted_by(it => it.0).map(it => it.1)) { return false }
-
-  // A new item may just have been paired with the wrong copy.
-  in_new = found.sorted_by(it => it.1.new).map(it => labels.at(own)[it.0].content[..])
-  not order.is_subsequence(in_new, labels.at(own).map(label => label.content[..]))
-}
-
-fn position_if_keyed(labels: Three<List<Label>>, row: Row, turn: Turn, key: Str) -> Size? {
-  at = try row.at(turn)
-  if labels.at(turn)[at].key == key { at } else { none }
-}
-
-fn Walk.check_order(edit self, list: Lineup, is_old_list: Bool) {
-  proved require pairing.follows_first(list.rows, list.lists.first.size)
-  proved require list.labeling is not none or pairing.is_by_position(list.rows)
-  claim goes_on(old self, self)
-  claim if found_none(old self, self) {
-    order.is_kept(list.rows.filter_map(row => agreement.positions(row)))
-  }
-
-  claim if is_old_list
-      and ((every row in list.rows { row.new == row.first })
-        or (every row in list.rows { row.new == row.second })) {
-    found_none(old self, self)
-  }
-
-  labeling = list.labeling else return
-  (rows, labels) = (list.rows, labeling.labels)
-  all = rows.filter_map(row => positions_of(row))
-
-  // When a feed moves on, its oldest item is paired with its newest, which looks like a shuffle of
-  // the whole list. So the items that stayed are checked by themselves too.
-  stayed = all.filter(it => labels.first[it.first].key == labels.second[it.second].key)
-
-  // What seems to be a shuffle may only be copies that came or went.
-  varies = order.varies(stayed)
-  layout = if varies { look_alikes.layout(labels) } else { none }
-  among_copies = layout?.broken_in(rows, labels)
-
-  // Those that came or went have their places too, in the one old list that has them.
-  has_others = stayed.size < rows.size
-  breaks_first = order.is_broken(stayed)
-    or (not is_old_list
-      and (among_copies == :first or (has_others and breaks_order(labels, rows, :first, :second))))
-  breaks_only_second = not breaks_first
-    and not is_old_list
-    and (among_copies == :second or (has_others and breaks_order(labels, rows, :second, :first)))
-  if breaks_first or breaks_only_second or order.is_broken(all) {
-    (was, now) = listed(list, labels, if breaks_only_second { :second } else { :first })
-    @record(:other_order, was, now)
-  } else if varies and layout?.is_shuffled() != false {
-    @record_noise()
-  }
-}
-
-fn positions_of(row: Row) -> Positions? {
-  Positions { first: try row.first, new: try row.new, second: try row.second }
-}
-
-// Shows the order of two lists. An item is shown whole, unless its key says which one it is.
-fn listed(list: Lineup, labels: Three<List<Label>>, was: Turn) -> (Text, Text) {
-  names =
-    [was, :new].map(turn => List.filled_by(labels.at(turn).size, at => list.name_of(turn, at)))
-  var shared = Set<Str>()
-  for own in names {
-    var seen = Set<Str>()
-    for name in own {
-      if name is some(text) and not seen.add(text) { shared.add(text) }
-    }
-  }
-
-  texts = [0, 1].map(side => {
-    own = labels.at([was, :new][side])
-    List
-      .filled_by(own.size, at => {
-        if names[side][at] is some(name) and not shared.has(name) {
-          name[..]
-        } else {
-          own[at].content[..]
-        }
-      })
-      .join("; ")
-  })
-
-  (texts[0], texts[1])
 }
 
 fn Walk.record(

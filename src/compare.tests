@@ -288,7 +288,7 @@ test "however the items are shuffled, just the values that the old server varied
   seed: u64,
 ) {
   var rng = random.new(seed), answers = List<Value>(), expected = List<Text>()
-  for turn in Turn.all {
+  for turn in three.Turn.all {
     var entries = List<Text>()
     for id, it in stocked {
       price = it.price.at(turn)

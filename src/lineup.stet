@@ -8,8 +8,12 @@ import ./stand_ins { StandIns }
 import ./three { OldTurn, Three, Turn }
 import ./value { Value }
 
-// Items that are paired by position have no `labeling`.
-pub data Lineup { lists: Three<[Value]>, rows: List<Row>, labeling: Labeling? }
+pub data Lineup {
+  lists: Three<[Value]>,
+  rows: List<Row>,
+  labeling: Labeling?,  // none if the items are paired by position
+  is_old_list: Bool,    // whether the new list equals one of the old ones
+}
 
 pub data Labeling {
   key: Key,
@@ -18,19 +22,20 @@ pub data Labeling {
   has_stand_ins: Bool,  // whether the labels overlook what an `allow` lets through
 }
 
-// The new list is paired with one of the old ones item for item.
-pub spec fn Lineup.repeats_old_list(self) -> Bool {
-  (@lists.new == @lists.first and every row in @rows { row.new == row.first })
-    or (@lists.new == @lists.second and every row in @rows { row.new == row.second })
+// The rows are fair, and a new list that equals an old one is paired with it item for item.
+pub spec fn Lineup.is_fair(self) -> Bool {
+  agreement.is_fair(@rows, @lists.first, @lists.new, @lists.second)
+    and (@labeling is not none or pairing.is_by_position(@rows))
+    and (not @is_old_list
+      or (@lists.new == @lists.first and every row in @rows { row.new == row.first })
+      or (@lists.new == @lists.second and every row in @rows { row.new == row.second }))
 }
 
 // `steps` lead to the list.
 pub fn of(lists: Three<[Value]>, rules: Rules, steps: [Step]) -> Lineup {
   from lists
-  claim identical(result.lists, lists)
-  claim agreement.is_fair(result.rows, lists.first, lists.new, lists.second)
-  claim if result.labeling is none { pairing.is_by_position(result.rows) }
-  claim if lists.new == lists.first or lists.new == lists.second { result.repeats_old_list() }
+  claim identical(result.lists, lists), result.is_fair()
+  claim result.is_old_list == (lists.new == lists.first or lists.new == lists.second)
 
   labeling = labeling_of(lists, rules, steps)
   rows = if labeling is some(Labeling { key, labels, .. }) {
@@ -39,7 +44,8 @@ pub fn of(lists: Three<[Value]>, rules: Rules, steps: [Step]) -> Lineup {
     pairing.by_position(lists.first.size, lists.new.size, lists.second.size)
   }
 
-  Lineup { lists, rows, labeling }
+  is_old_list = lists.new == lists.first or lists.new == lists.second
+  Lineup { lists, rows, labeling, is_old_list }
 }
 
 fn labeling_of(lists: Three<[Value]>, rules: Rules, steps: [Step]) -> Labeling? {

@@ -1,4 +1,5 @@
-// Compares the order of items that have been paired by key.
+// Compares orders by positions alone, whatever the items are and however they were paired.
+// list_order.stet says which items to compare.
 
 // Where one item is in each of the three lists.
 pub data Positions { first: Size, new: Size, second: Size }
