@@ -1,6 +1,7 @@
 // Learns which parts of a list's items say which item is which, from the old server's two answers.
 // Places and values are both hashed. A collision can only spoil the guess.
 import xxh
+import ./three { OldTurn, Olds }
 import ./value { Value }
 import ./words
 
@@ -106,24 +107,23 @@ fn add_words(edit parts: List<Part>, line: [u8]) {
   }
 }
 
-// Here and below, a pair has the first answer's and then the second's.
-type Column { id: u64, is_field: Bool, entries: [List<Entry>; 2] = [[], []] }
+type Column { id: u64, is_field: Bool, entries: Olds<List<Entry>> = Olds { first: [], second: [] } }
 type Entry { item: Size, digest: u64 }
 
 // A steady field that every item has is part of what an item is. Any other column only counts if
 // it's needed, since a cell may be in a list whose order doesn't matter.
 fn Column.is_essential(self, item_count: Int) -> Bool {
-  @is_field and @entries[0].size + @entries[1].size == item_count
+  @is_field and @entries.first.size + @entries.second.size == item_count
 }
 
 fn columns_of(first: [Value], second: [Value]) -> Map<u64, Column> {
   var columns = Map<u64, Column>()
-  for side, items in [first, second] {
-    for item, given in items {
+  for turn in three.old_turns {
+    for item, given in (if turn is :first { first } else { second }) {
       for part in parts_of(given) {
         edit column =
           columns.get_or_insert(part.column, Column { id: part.column, is_field: part.is_field })
-        column.entries[side].push(Entry { item, digest: part.digest })
+        column.entries.at(turn).push(Entry { item, digest: part.digest })
       }
     }
   }
@@ -138,16 +138,16 @@ fn ranked(take columns: Map<u64, Column>) -> List<Column> {
   var scored = List<((Int, Int, Int), Column)>()
   for _, column in take columns {
     var hashes = HashCounts {}, in_place = 0
-    for side, entries in column.entries {
-      for entry in entries { hashes.add(side, entry.digest, 1) }
+    for turn in three.old_turns {
+      for entry in column.entries.at(turn) { hashes.add(turn, entry.digest, 1) }
     }
 
-    for at, entry in column.entries[0] {
-      if column.entries[1].get(at) == entry { in_place += 1 }
+    for at, entry in column.entries.first {
+      if column.entries.second.get(at) == entry { in_place += 1 }
     }
 
     pairs = hashes.pairs()
-    unpaired = min(column.entries[0].size, column.entries[1].size) - pairs
+    unpaired = min(column.entries.first.size, column.entries.second.size) - pairs
     if unpaired < pairs {
       scored.push(((unpaired, -hashes.in_both, -in_place), column))
     }
@@ -158,41 +158,46 @@ fn ranked(take columns: Map<u64, Column>) -> List<Column> {
 }
 
 // How often each answer has each hash, and how many different hashes they both have.
-type HashCounts { counts: Map<u64, [Int; 2]> = Map(), in_both: Int = 0 }
+type HashCounts { counts: Map<u64, Olds<Int>> = Map(), in_both: Int = 0 }
 
-fn HashCounts.add(edit self, side: Size, hash: u64, change: Int) {
-  edit counts = @counts.get_or_insert(hash, [0, 0])
-  if min(counts[0], counts[1]) > 0 { @in_both -= 1 }
-  counts[side] += change
-  if min(counts[0], counts[1]) > 0 { @in_both += 1 }
-  if counts == [0, 0] { _ = @counts.swap_remove(hash) }
+fn HashCounts.add(edit self, turn: OldTurn, hash: u64, change: Int) {
+  edit counts = @counts.get_or_insert(hash, Olds { first: 0, second: 0 })
+  if min(counts.first, counts.second) > 0 { @in_both -= 1 }
+  counts.at(turn) += change
+  if min(counts.first, counts.second) > 0 { @in_both += 1 }
+  if counts.first == 0 and counts.second == 0 { _ = @counts.swap_remove(hash) }
 }
 
-fn HashCounts.pairs(self) -> Int { @counts.values().sum(counts => min(counts[0], counts[1])) }
+fn HashCounts.pairs(self) -> Int {
+  @counts.values().sum(counts => min(counts.first, counts.second))
+}
 
 // Each item's key, which is the sum of its parts in `columns`.
-type Keys { columns: Set<u64> = Set(), sums: [List<u64>; 2], hashes: HashCounts }
+type Keys { columns: Set<u64> = Set(), sums: Olds<List<u64>>, hashes: HashCounts }
 
 fn Keys.new(first_size: Size, second_size: Size) -> Keys {
   var hashes = HashCounts {}
-  hashes.add(0, 0, first_size)
-  hashes.add(1, 0, second_size)
-  Keys { sums: [List.filled(first_size, 0), List.filled(second_size, 0)], hashes }
+  hashes.add(:first, 0, first_size)
+  hashes.add(:second, 0, second_size)
+  Keys {
+    sums: Olds { first: List.filled(first_size, 0), second: List.filled(second_size, 0) },
+    hashes,
+  }
 }
 
 // Every item of the shorter list has a key of its own, which the other list has too.
-fn Keys.are_unique(self) -> Bool { @hashes.in_both == min(@sums[0].size, @sums[1].size) }
+fn Keys.are_unique(self) -> Bool { @hashes.in_both == min(@sums.first.size, @sums.second.size) }
 
 // Adds the column, or takes it out if it's there. Returns how many more keys both answers now have.
 fn Keys.toggle(edit self, column: Column) -> Int {
   (before, was_there) = (@hashes.in_both, @columns.has(column.id))
   if was_there { _ = @columns.swap_remove(column.id) } else { _ = @columns.add(column.id) }
-  for side, entries in column.entries {
-    for entry in entries {
-      edit sum = @sums[side][entry.item]
-      @hashes.add(side, sum, -1)
+  for turn in three.old_turns {
+    for entry in column.entries.at(turn) {
+      edit sum = @sums.at(turn)[entry.item]
+      @hashes.add(turn, sum, -1)
       sum = if was_there { sum -% entry.digest } else { sum +% entry.digest }
-      @hashes.add(side, sum, 1)
+      @hashes.add(turn, sum, 1)
     }
   }
 
