@@ -26,9 +26,13 @@ pub data Labeling {
 pub spec fn Lineup.is_fair(self) -> Bool {
   agreement.is_fair(@rows, @lists.first, @lists.new, @lists.second)
     and (@labeling is not none or pairing.is_by_position(@rows))
-    and (not @is_old_list
-      or (@lists.new == @lists.first and every row in @rows { row.new == row.first })
-      or (@lists.new == @lists.second and every row in @rows { row.new == row.second }))
+    and (not @is_old_list or @repeats(:first) or @repeats(:second))
+}
+
+spec fn Lineup.repeats(self, turn: OldTurn) -> Bool {
+  @lists.new == @lists.at(turn)
+    and (if @labeling is some(it) { it.labels.new == it.labels.at(turn) } else { true })
+    and every row in @rows { row.new == row.at(turn) }
 }
 
 // `steps` lead to the list.

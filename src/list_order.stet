@@ -24,6 +24,8 @@ pub fn check(list: Lineup) -> Finding {
   labels = (list.labeling else return :steady).labels
   paired = list.rows.filter_map(row => positions_of(row))
   stayed = paired.filter(it => labels.first[it.first].key == labels.second[it.second].key)
+  prove order.follows_first(paired)
+  prove order.follows_first(stayed)
 
   // What seems to be a shuffle may only be copies that came or went.
   seems_shuffled = order.varies(stayed)
