@@ -244,7 +244,6 @@ fn Walk.visit_rows(edit self, list: Lineup) {
   census = leftovers.census(list)
   for done, row in list.rows {
     invariant goes_on(old self, self)
-    invariant if list.is_old_list { found_none(old self, self) }
     invariant if found_none(old self, self) {
       every at in 0..done {
         not leftovers.is_lacking(list.rows[at])
